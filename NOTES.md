@@ -1,0 +1,22 @@
+# Notes
+
+## Open questions
+SPEC.md is a brief, so these were decided here. The owner may want them otherwise.
+
+- **What if a rival wants an item that has already joined a category?** The earlier round stands,
+  and the item isn't listed as contested. Taking it back would cut off the additions that trace
+  through it. Rejecting it frees it for the rival.
+- **Is any support from a rival a contest?** No. The rival needs several contexts too, and it loses
+  outright to a category with three times as many (`winning_ratio`). Otherwise a few stray entries
+  in a large corpus would set aside every common item.
+- **Does a rejection apply to every category?** No, only to the one that the item was rejected from.
+
+## Rules that must always hold
+1. No item is in two categories that I declared exclusive.
+2. An item that rivals contested is set aside, and none of them gets it later.
+3. Every addition has several supporting contexts. Each of them really lists it beside a seed or an
+   addition from an earlier round, so I can trace it back to my seeds.
+4. Rejecting an addition gives the same result as if I had banned it from the start.
+5. An item that I banned is never proposed.
+6. The reason that I'm given for a category's stopping is the true one.
+7. The order in which I list things never decides who gets an item, or how it ranks.
