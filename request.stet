@@ -1,0 +1,39 @@
+// What a caller asks for, and the ways in which that can be refused.
+
+pub data Category { name: Text, seeds: List<Text> }
+
+// Keeps an item out of one category, or out of all of them if `category` is none.
+pub data Ban { item: Text, category: Text? = none }
+
+pub data Request {
+  categories: List<Category>,
+  // Groups of category names. Two categories in the same group are rivals, and share no item.
+  exclusive: List<List<Text>> = [],
+  bans: List<Ban> = [],
+}
+
+pub data Seed { category: Text, item: Text }
+pub data SharedSeed { item: Text, category: Text, rival: Text }
+
+pub type Problem =
+  | repeated_category(Text)
+  | unknown_category(Text)
+  | no_seeds(Text)
+  | unknown_seed(Seed)
+  | banned_seed(Seed)
+  | shared_seed(SharedSeed)
+
+Problem is Shown {
+  fn text(self) -> Text {
+    match self {
+      :repeated_category(name) => "two categories are named \"{name}\""
+      :unknown_category(name) => "no category is named \"{name}\""
+      :no_seeds(name) => "\"{name}\" has no seeds"
+      :unknown_seed(seed) => "\"{seed.item}\", a seed of \"{seed.category}\", isn't in the corpus"
+      :banned_seed(seed) =>
+        "\"{seed.item}\" is a seed of \"{seed.category}\", so it can't be banned"
+      :shared_seed(seed) =>
+        "\"{seed.item}\" is a seed of both \"{seed.category}\" and its rival \"{seed.rival}\""
+    }
+  }
+}
