@@ -17,6 +17,11 @@ pub fn Incidence.find_item(self, name: Str) -> ItemId? {
   if at < @items.size and @items[at].name == name { ItemId(at) } else { none }
 }
 
+pub fn Incidence.lists(self, context: ContextId, item: ItemId) -> Bool {
+  items = @contexts[context].items
+  items.get(items.partition_point(other => other < item)) == item
+}
+
 // Collects appearances in any order. Each context lists its items by their positions in `names`.
 pub type Builder { names: Map<Text, Bool> = Map(), contexts: Map<Text, List<Int>> = Map() }
 

@@ -1,7 +1,7 @@
 // Checks a request against a corpus, and replaces its names with ids.
 
 import ./incidence { Incidence, ItemId }
-import ./request { Ban, Problem, Request, Seed, SharedSeed }
+import ./request { Ban, Options, Problem, Request, Seed, SharedSeed }
 
 // Categories are numbered in the request's order.
 pub type CategoryId = index of Plan.categories
@@ -16,12 +16,13 @@ pub data Category {
 
 pub type Plan {
   pub readonly categories: List<Category>,
+  pub readonly options: Options,
   ids: Map<Text, CategoryId>,
   banned_everywhere: Set<ItemId>,
 }
 
 pub fn Plan.new(incidence: Incidence, request: Request) -> Plan fails Problem {
-  var plan = Plan { categories: [], ids: Map(), banned_everywhere: Set() }
+  var plan = Plan { categories: [], options: request.options, ids: Map(), banned_everywhere: Set() }
   for id, category in request.categories {
     if plan.ids.has(category.name) { fail :repeated_category(category.name) }
     plan.ids[category.name] = CategoryId(id)

@@ -5,11 +5,19 @@ pub data Category { name: Text, seeds: List<Text> }
 // Keeps an item out of one category, or out of all of them if `category` is none.
 pub data Ban { item: Text, category: Text? = none }
 
+pub type Several = Int where it >= 2
+
+pub data Options {
+  // How many of the picked contexts have to list an item before it can be added.
+  min_support: Several = 2,
+}
+
 pub data Request {
   categories: List<Category>,
   // Groups of category names. Two categories in the same group are rivals, and share no item.
   exclusive: List<List<Text>> = [],
   bans: List<Ban> = [],
+  options: Options = Options {},
 }
 
 pub data Seed { category: Text, item: Text }

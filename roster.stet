@@ -1,0 +1,66 @@
+// Records who has each item, and on what evidence. Every change to a category goes through this
+// module, so its claims hold however the candidates were chosen.
+
+import ./incidence { ContextId, Incidence, ItemId }
+import ./plan { CategoryId, Plan }
+
+// A context that supported an addition. It listed `members` of the category's members at the time,
+// and `via` was the first of those to join.
+pub data Support { context: ContextId, members: Size, via: ItemId }
+
+// A seed is in round 0, and has no score or support.
+pub data Member { round: Size, score: Int = 0, support: List<Support> = [] }
+
+pub type Roster {
+  pub readonly incidence: Frozen<Incidence>,
+  pub readonly plan: Plan,
+  // Each category's members, in the order in which they joined.
+  pub readonly members: SideTable<CategoryId, Map<ItemId, Member>>,
+  // The categories that have each item.
+  holders: Map<ItemId, List<CategoryId>>,
+}
+
+pub fn Roster.new(take incidence: Frozen<Incidence>, take plan: Plan) -> Roster {
+  members = SideTable<CategoryId, Map<ItemId, Member>>.filled(plan.categories, Map())
+  Roster { incidence, plan, members, holders: Map() }
+}
+
+// Returns a roster in which each category has just its seeds.
+pub fn Roster.of_seeds(take incidence: Frozen<Incidence>, plan: Plan) -> Roster {
+  var roster = Roster(incidence, plan)
+  for id: CategoryId, category in plan.categories {
+    for seed in category.seeds { roster.admit(id, seed, Member { round: 0 }) }
+  }
+
+  roster
+}
+
+pub fn Roster.is_held_by_rival(self, category: CategoryId, item: ItemId) -> Bool {
+  @holders.get(item) is some(holders) and holders.any(other => @plan.are_rivals(category, other))
+}
+
+// Whether an item is free to join a category.
+pub fn Roster.is_open(self, category: CategoryId, item: ItemId) -> Bool {
+  if @plan.is_banned(category, item) { return false }
+  holders = @holders.get(item) else return true
+  holders.all(other => other != category and not @plan.are_rivals(category, other))
+}
+
+// Whether a member is a seed, or else has enough contexts that tie it to earlier members.
+fn Roster.is_grounded(self, category: CategoryId, item: ItemId, member: Member) -> Bool {
+  if member.round == 0 { return @plan.categories[category].seeds.has(item) }
+
+  member.support.size >= @plan.options.min_support and member.support.all(support => {
+    @members[category].get(support.via) is some(via)
+      and via.round < member.round
+      and @incidence.lists(support.context, item)
+      and @incidence.lists(support.context, support.via)
+  })
+}
+
+pub fn Roster.admit(edit self, category: CategoryId, item: ItemId, take member: Member) {
+  require @is_open(category, item), @is_grounded(category, item, member)
+
+  @members[category][item] = member
+  @holders.get_or_insert(item, []).push(category)
+}

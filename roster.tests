@@ -1,0 +1,55 @@
+import ./request { Ban, Request }
+import ./samples { category, incidence_of, item_id, words }
+
+const metal = CategoryId(0)
+const color = CategoryId(1)
+const prize = CategoryId(2)
+const coins = ContextId(0)
+const ores = ContextId(1)
+const paints = ContextId(2)
+
+fn corpus() -> Incidence {
+  incidence_of("coins: tin gold\nores: tin gold iron\npaints: red gold")
+}
+
+fn id(name: Str) -> ItemId { item_id(corpus(), name) }
+
+// Metal and color are rivals, and prize is a rival of neither.
+fn seeded() -> Roster {
+  request = Request {
+    categories: [category("metal", "tin"), category("color", "red"), category("prize", "tin")],
+    exclusive: [words("metal color")],
+    bans: [Ban { item: "iron", category: "color" }],
+  }
+
+  Roster.of_seeds(Frozen.of(corpus()), Plan(corpus(), request))
+}
+
+fn addition(round: Size, contexts: [ContextId], via: Str) -> Member {
+  Member { round, support: contexts.map(context => Support { context, members: 1, via: id(via) }) }
+}
+
+test "an item that joins a category is closed to it and its rivals, and to nobody else" {
+  var roster = seeded()
+  expect [metal, color, prize].all(each => roster.is_open(each, id("gold")))
+  roster.admit(metal, id("gold"), addition(1, [coins, ores], "tin"))
+  expect roster.members[metal].keys() == [id("tin"), id("gold")]
+  expect not roster.is_open(metal, id("gold")) and not roster.is_open(color, id("gold"))
+  expect roster.is_open(prize, id("gold"))
+  expect roster.is_held_by_rival(color, id("gold"))
+  expect not roster.is_held_by_rival(metal, id("gold"))
+}
+
+test "a banned item isn't open" {
+  expect not seeded().is_open(color, id("iron")) and seeded().is_open(metal, id("iron"))
+}
+
+test "a member has to be a seed, or share several contexts with earlier members" {
+  (roster, gold) = (seeded(), id("gold"))
+  expect roster.is_grounded(metal, gold, addition(1, [coins, ores], "tin"))
+  expect not roster.is_grounded(metal, gold, Member { round: 0 })
+  expect not roster.is_grounded(metal, gold, addition(1, [coins], "tin"))
+  expect not roster.is_grounded(metal, gold, addition(1, [coins, paints], "tin"))
+  expect not roster.is_grounded(metal, gold, addition(1, [coins, ores], "gold"))
+  expect not roster.is_grounded(metal, id("iron"), addition(1, [coins, ores], "tin"))
+}
