@@ -5,11 +5,19 @@ pub data Category { name: Text, seeds: List<Text> }
 // Keeps an item out of one category, or out of all of them if `category` is none.
 pub data Ban { item: Text, category: Text? = none }
 
+pub type Positive = Int where it >= 1
 pub type Several = Int where it >= 2
+pub type Percent = Int where 0 <= it <= 100
 
 pub data Options {
   // How many of the picked contexts have to list an item before it can be added.
   min_support: Several = 2,
+  // How many members a context has to list to be picked. If no context lists that many, as with a
+  // single seed, those that list the most will do.
+  min_members: Positive = 2,
+  // Sets the bar that contexts and items have to reach, as a percentage of how closely the
+  // category's own members keep together. Raise it to stop sooner, and lower it to find more.
+  strictness: Percent = 40,
 }
 
 pub data Request {

@@ -1,0 +1,61 @@
+import ./plan { Plan }
+import ./request { Ban, Options, Request }
+import ./samples { category, incidence_of, item_id, words }
+
+const metal = CategoryId(0)
+
+fn seeded(text: Str, request: Request) -> Roster {
+  incidence = incidence_of(text)
+  Roster.of_seeds(Frozen.of(incidence), Plan(incidence, request))
+}
+
+fn metals(seeds: Str = "tin zinc") -> Request { Request { categories: [category("metal", seeds)] } }
+
+fn picked_names(text: Str, request: Request) -> List<Text> {
+  roster = seeded(text, request)
+  Survey.of(roster, metal).picked.map((id, _) => copy roster.incidence.contexts[id].name).sorted()
+}
+
+test "a context that lists the members among too much else isn't picked" {
+  text = "ores: tin zinc iron\npair: tin zinc\nnouns: tin zinc a b c d e f g h i"
+
+  // The members' company is 1/2, 1 and 1/10, and the nouns' specificity is 2/10.
+  expect Survey.of(seeded(text, metals()), metal).bar == 213_333_333
+  expect picked_names(text, metals()) == ["ores", "pair"]
+  expect picked_names(text, Request { ..metals(), options: Options { strictness: 37 } })
+    == ["nouns", "ores", "pair"]
+}
+
+test "one member isn't enough to pick a context, unless no context has more" {
+  text = "ores: tin zinc iron\ncans: tin foil\nwire: copper steel"
+  expect picked_names(text, metals()) == ["ores"]
+  expect picked_names(text, metals("tin")) == ["cans", "ores"]
+  expect picked_names(text, metals("tin copper")) == ["cans", "ores", "wire"]
+}
+
+test "a context isn't picked if rivals have as many of its items" {
+  text = "ores: tin zinc red iron\npaints: tin zinc red blue"
+  request = Request { categories: [category("metal", "tin zinc"), category("color", "red blue")] }
+  expect picked_names(text, request) == ["ores", "paints"]
+  expect picked_names(text, Request { ..request, exclusive: [words("metal color")] }) == ["ores"]
+}
+
+test "a candidate is scored on all of its contexts, and supported by the picked ones" {
+  text = "a: tin zinc iron etc lead\nb: tin zinc iron\nc: tin iron foil\nd: iron starch"
+  roster = seeded(text, Request { ..metals(), bans: [Ban { item: "etc" }] })
+  (iron, lead) = (item_id(roster.incidence, "iron"), item_id(roster.incidence, "lead"))
+  survey = Survey.of(roster, metal)
+
+  // Iron's company is 1/2, 1, 1/2 and 0, and lead's is 1/2.
+  expect survey.candidates.sorted_by(candidate => candidate.item) == [
+    Candidate { item: iron, support: 2, score: 2 * whole / 5 },
+    Candidate { item: lead, support: 1, score: whole / 4 },
+  ]
+
+  support = survey.support_for(roster, iron)
+  expect support.map(each => copy roster.incidence.contexts[each.context].name) == ["b", "a"]
+}
+
+test "a seed that's alone in its contexts suggests nothing" {
+  expect Survey.of(seeded("cans: tin", metals("tin")), metal).candidates == []
+}
