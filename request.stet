@@ -18,6 +18,9 @@ pub data Options {
   // Sets the bar that contexts and items have to reach, as a percentage of how closely the
   // category's own members keep together. Raise it to stop sooner, and lower it to find more.
   strictness: Percent = 40,
+  // A category outvotes a rival for an item if it has this many times the supporting contexts. With
+  // none, every item that two rivals support is contested.
+  winning_ratio: Several? = 3,
 }
 
 pub data Request {

@@ -11,18 +11,23 @@ pub data Support { context: ContextId, members: Size, via: ItemId }
 // A seed is in round 0, and has no score or support.
 pub data Member { round: Size, score: Int = 0, support: List<Support> = [] }
 
+// One side of a contest.
+pub data Contestant { category: CategoryId, round: Size, support: List<Support> }
+
 pub type Roster {
   pub readonly incidence: Frozen<Incidence>,
   pub readonly plan: Plan,
   // Each category's members, in the order in which they joined.
   pub readonly members: SideTable<CategoryId, Map<ItemId, Member>>,
+  // The items that were set aside, and who wanted them.
+  pub readonly contests: Map<ItemId, List<Contestant>>,
   // The categories that have each item.
   holders: Map<ItemId, List<CategoryId>>,
 }
 
 pub fn Roster.new(take incidence: Frozen<Incidence>, take plan: Plan) -> Roster {
   members = SideTable<CategoryId, Map<ItemId, Member>>.filled(plan.categories, Map())
-  Roster { incidence, plan, members, holders: Map() }
+  Roster { incidence, plan, members, contests: Map(), holders: Map() }
 }
 
 // Returns a roster in which each category has just its seeds.
@@ -41,9 +46,14 @@ pub fn Roster.is_held_by_rival(self, category: CategoryId, item: ItemId) -> Bool
 
 // Whether an item is free to join a category.
 pub fn Roster.is_open(self, category: CategoryId, item: ItemId) -> Bool {
-  if @plan.is_banned(category, item) { return false }
-  holders = @holders.get(item) else return true
-  holders.all(other => other != category and not @plan.are_rivals(category, other))
+  if @plan.is_banned(category, item) or @members[category].has(item) { return false }
+  if @is_held_by_rival(category, item) { return false }
+
+  // A contest closes an item to the contestants' rivals too, or a weaker one could take it later.
+  contestants = @contests.get(item) else return true
+  not contestants.any(
+    side => side.category == category or @plan.are_rivals(category, side.category)
+  )
 }
 
 // Whether a member is a seed, or else has enough contexts that tie it to earlier members.
@@ -63,4 +73,10 @@ pub fn Roster.admit(edit self, category: CategoryId, item: ItemId, take member: 
 
   @members[category][item] = member
   @holders.get_or_insert(item, []).push(category)
+}
+
+pub fn Roster.set_aside(edit self, item: ItemId, take contestants: List<Contestant>) {
+  require contestants.all(side => @is_open(side.category, item))
+
+  @contests.get_or_insert(item, []).append(contestants)
 }

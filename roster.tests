@@ -40,6 +40,13 @@ test "an item that joins a category is closed to it and its rivals, and to nobod
   expect not roster.is_held_by_rival(metal, id("gold"))
 }
 
+test "an item that's set aside is closed to the contestants and their rivals" {
+  var roster = seeded()
+  roster.set_aside(id("gold"), [Contestant { category: metal, round: 1, support: [] }])
+  expect not roster.is_open(metal, id("gold")) and not roster.is_open(color, id("gold"))
+  expect roster.is_open(prize, id("gold")) and not roster.is_held_by_rival(color, id("gold"))
+}
+
 test "a banned item isn't open" {
   expect not seeded().is_open(color, id("iron")) and seeded().is_open(metal, id("iron"))
 }
