@@ -3,7 +3,30 @@
 
 pub module
 
+import ./growth
 import ./incidence { Builder, Incidence }
+import ./plan { Plan }
+import ./report
+import ./request as input
+import ./roster { Roster }
+
+// request.stet and report.stet describe these.
+pub type Request = input.Request
+pub type Category = input.Category
+pub type Ban = input.Ban
+pub type Options = input.Options
+pub type Positive = input.Positive
+pub type Several = input.Several
+pub type Percent = input.Percent
+pub type Problem = input.Problem
+pub type Seed = input.Seed
+pub type SharedSeed = input.SharedSeed
+
+pub type Outcome = report.Outcome
+pub type Addition = report.Addition
+pub type Support = report.Support
+pub type Contest = report.Contest
+pub type Contestant = report.Contestant
 
 // A list, a table's column, a phrase such as "an alloy of _", or anywhere else that items appear.
 pub data Context { name: Text, items: List<Text> }
@@ -30,3 +53,17 @@ pub fn Corpus.of_pairs(pairs: [(Str, Str)]) -> Corpus {
 }
 
 pub fn Corpus.has_item(self, item: Str) -> Bool { @incidence.find_item(item) is not none }
+
+pub type Expansion {
+  // These are in the request's order.
+  pub readonly categories: List<Outcome>,
+  // The items that were set aside, the earliest first.
+  pub readonly contested: List<Contest>,
+}
+
+// Grows all of the request's categories together, in rounds, until none of them can grow.
+pub fn expand(corpus: Corpus, request: Request) -> Expansion fails Problem {
+  var roster = Roster.of_seeds(corpus.incidence, Plan(corpus.incidence, request))
+  growth.grow(edit roster)
+  Expansion { categories: report.outcomes(roster), contested: report.contests(roster) }
+}

@@ -1,3 +1,5 @@
+import ./samples { category, pairs_in, vocabulary, words }
+
 test "lists and pairs make the same corpus, whatever their order and repeats" {
   from_lists = Corpus.of([
     Context { name: "ores", items: ["tin", "iron", "tin"] },
@@ -18,3 +20,83 @@ test "lists and pairs make the same corpus, whatever their order and repeats" {
 }
 
 test "an empty corpus has no items" { expect not Corpus.of([]).has_item("") }
+
+fn run(text: Str, request: Request) -> Expansion {
+  expand(Corpus.of_pairs(pairs_in(text)), request)
+}
+
+fn metals(seeds: Str = "copper zinc tin") -> Request {
+  Request { categories: [category("metals", seeds)] }
+}
+
+fn metals_and_colors() -> Request {
+  Request {
+    categories: [category("metals", "copper zinc tin"), category("colors", "red blue green")],
+    exclusive: [words("metals colors")],
+  }
+}
+
+// Each category's additions, in their ranked order.
+fn added(expansion: Expansion) -> List<Text> {
+  expansion.categories.map(outcome => outcome.items().join(" "))
+}
+
+test "copper, zinc and tin grow into the metals, and stop before the colors" {
+  expect added(run(vocabulary, metals()))
+    == ["lead nickel iron gold silver aluminum chromium titanium cobalt mercury palladium platinum"]
+}
+
+test "with no bar, the metals drift into the colors unless those are their rivals" {
+  options = Options { strictness: 0 }
+  alone = run(vocabulary, Request { ..metals(), options })
+  expect alone.categories[0].items().last_items(6) == words("green red black white blue yellow")
+
+  with_rival = run(vocabulary, Request { ..metals_and_colors(), options })
+  expect with_rival.categories[0].items().sorted().join(" ")
+    == "aluminum chromium cobalt iron lead mercury nickel titanium"
+}
+
+test "an item that rivals both support is set aside, with each side's contexts" {
+  expansion = run(vocabulary, metals_and_colors())
+  expect added(expansion)
+    == ["lead nickel iron aluminum chromium titanium cobalt mercury", "yellow black white"]
+  expect expansion.contested.map(contest => copy contest.item) == ["gold", "silver"]
+
+  sides = expansion.contested[0].contestants.map(side => {
+    "{side.category} in round {side.round}: {side.support.map(each => copy each.context).join(", ")}"
+  })
+
+  expect sides
+    == ["metals in round 1: coinage, known to the Romans", "colors in round 1: car paints, crayons"]
+}
+
+test "categories that aren't exclusive may share an item" {
+  text = "a: tin zinc gold\nb: tin zinc gold\nc: red blue gold\nd: red blue gold"
+  categories = [category("metals", "tin zinc"), category("colors", "red blue")]
+  expansion = run(text, Request { categories })
+  expect added(expansion) == ["gold", "gold"] and expansion.contested == []
+}
+
+test "an addition has its round, its score and its contexts" {
+  expansion = run("cans: tin zinc iron foil lid\nores: tin zinc iron", metals("zinc tin"))
+  support = [
+    Support { context: "ores", specificity: 1.0, via: "tin" },
+    Support { context: "cans", specificity: 0.5, via: "tin" },
+  ]
+
+  expect expansion.categories[0].additions
+    == [Addition { item: "iron", round: 1, score: 0.5, support }]
+}
+
+test "a category grows by at most its percentage in each round" {
+  text = "a: tin zinc c d e f g h i\nb: tin zinc c d e f g h i"
+  growth_percent = each(1, 50, Int.max_value())
+  outcome =
+    run(text, Request { ..metals("tin zinc"), options: Options { growth_percent } }).categories[0]
+  expect outcome.items().join(" ") == "c d e f g h i"
+  expect outcome.additions.map(addition => "{addition.round}").join("") == match growth_percent {
+    1 => "1234567"
+    50 => "1223334"
+    else => "1111111"
+  }
+}

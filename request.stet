@@ -21,6 +21,9 @@ pub data Options {
   // A category outvotes a rival for an item if it has this many times the supporting contexts. With
   // none, every item that two rivals support is contested.
   winning_ratio: Several? = 3,
+  // The most that a category may grow in one round, as a percentage of its size, rounded up. So it
+  // starts cautiously, while one mistake could still mislead it.
+  growth_percent: Positive = 50,
 }
 
 pub data Request {
