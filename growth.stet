@@ -7,19 +7,39 @@ import ./plan { CategoryId }
 import ./roster { Contestant, Member, Roster }
 import ./survey { Candidate, Survey }
 
+// Why a category stopped growing. The cases follow the steps of a round backward, and the one
+// that's given is the step that stopped the item that got furthest.
+pub table Stop         | description: Str {
+  addition_limit       | "it has as many additions as max_additions allows"
+  round_limit          | "it was still growing after max_rounds"
+  poor_fit             | "the items left mostly keep other company"
+  rivals               | "its rivals hold or dispute the items left"
+  too_little_support   | "too few of its contexts agree on any item left"
+  exhausted            | "its most specific contexts list nothing new"
+  no_specific_contexts | "no context is specific to it"
+}
+
 // What a round would do.
 type Proposal {
   surveys: SideTable<CategoryId, Survey>,
+  // The bids that no rival opposed.
+  won: Set<(CategoryId, ItemId)>,
   // The candidates that each category won and that reach its bar, the best first.
   shortlists: SideTable<CategoryId, List<Candidate>>,
   contests: List<(ItemId, List<Bid>)>,
 }
 
-pub fn grow(edit roster: Roster) {
+// Runs rounds until one would change nothing. A category that adds nothing in one round may still
+// add something in a later one, so the reasons for stopping all come from that last look.
+pub fn grow(edit roster: Roster) -> SideTable<CategoryId, Stop> {
   var round = 1
   loop {
     proposal = propose(roster)
-    if not proposal.changes_anything() { return }
+    is_past_limit = roster.plan.options.max_rounds is some(limit) and round > limit
+    if is_past_limit or not proposal.changes_anything(roster) {
+      return SideTable { items: roster.plan.ids().map(category => proposal.stop(roster, category)) }
+    }
+
     proposal.carry_out(edit roster, round)
     round += 1
   }
@@ -27,7 +47,7 @@ pub fn grow(edit roster: Roster) {
 
 fn propose(roster: Roster) -> Proposal {
   var surveys = SideTable<CategoryId, Survey>(), bids = Map<ItemId, List<Bid>>()
-  for category: CategoryId, _ in roster.plan.categories {
+  for category in roster.plan.ids() {
     surveys.push(Survey.of(roster, category))
     for candidate in surveys[category].candidates {
       if is_supported(roster, candidate) and roster.is_open(category, candidate.item) {
@@ -46,14 +66,14 @@ fn propose(roster: Roster) -> Proposal {
   contests.sort_by(((item, _)) => item)
 
   var shortlists = SideTable<CategoryId, List<Candidate>>()
-  for category: CategoryId, _ in roster.plan.categories {
+  for category in roster.plan.ids() {
     survey = surveys[category]
     shortlist =
       survey.candidates.filter(each => each.score >= survey.bar and won.has((category, each.item)))
     shortlists.push(shortlist.sorted_by(each => (-each.score, each.item)))
   }
 
-  Proposal { surveys, shortlists, contests }
+  Proposal { surveys, won, shortlists, contests }
 }
 
 fn is_supported(roster: Roster, candidate: Candidate) -> Bool {
@@ -61,14 +81,35 @@ fn is_supported(roster: Roster, candidate: Candidate) -> Bool {
 }
 
 // How many items a category may add in the next round.
-fn quota(roster: Roster, category: CategoryId) -> Int {
-  // A product that overflows is far more than there are items.
+fn quota(roster: Roster, category: CategoryId) -> Size {
+  options = roster.plan.options
   size = roster.members[category].size
-  size.mul_div(roster.plan.options.growth_percent, 100, :ceiling) else roster.incidence.items.size
+  var most = (i128(size) * options.growth_percent + 99) / 100
+  if options.max_additions is some(limit) {
+    most = min(most, limit - (size - roster.plan.categories[category].seeds.size))
+  }
+
+  Size(min(most, roster.incidence.items.size))
 }
 
-fn Proposal.changes_anything(self) -> Bool {
-  not @contests.is_empty() or @shortlists.items.any(shortlist => not shortlist.is_empty())
+fn Proposal.admitted(self, roster: Roster, category: CategoryId) -> List<Candidate> {
+  copy @shortlists[category].first_items(quota(roster, category))
+}
+
+fn Proposal.changes_anything(self, roster: Roster) -> Bool {
+  not @contests.is_empty() or roster.plan.ids().any(id => not @admitted(roster, id).is_empty())
+}
+
+fn Proposal.stop(self, roster: Roster, category: CategoryId) -> Stop {
+  survey = @surveys[category]
+  if not @shortlists[category].is_empty() {
+    return if quota(roster, category) == 0 { :addition_limit } else { :round_limit }
+  }
+
+  if survey.candidates.any(each => @won.has((category, each.item))) { return :poor_fit }
+  if survey.candidates.any(each => is_supported(roster, each)) { return :rivals }
+  if not survey.candidates.is_empty() { return :too_little_support }
+  if survey.picked.is_empty() { :no_specific_contexts } else { :exhausted }
 }
 
 fn Proposal.carry_out(self, edit roster: Roster, round: Size) {
@@ -81,9 +122,8 @@ fn Proposal.carry_out(self, edit roster: Roster, round: Size) {
     roster.set_aside(item, contestants)
   }
 
-  for position, shortlist in @shortlists.items {
-    category = CategoryId(position)
-    for candidate in shortlist.first_items(quota(roster, category)) {
+  for category in roster.plan.ids() {
+    for candidate in @admitted(roster, category) {
       support = @surveys[category].support_for(roster, candidate.item)
       roster.admit(category, candidate.item, Member { round, score: candidate.score, support })
     }

@@ -23,6 +23,7 @@ pub type Seed = input.Seed
 pub type SharedSeed = input.SharedSeed
 
 pub type Outcome = report.Outcome
+pub type Stop = growth.Stop
 pub type Addition = report.Addition
 pub type Support = report.Support
 pub type Contest = report.Contest
@@ -64,6 +65,6 @@ pub type Expansion {
 // Grows all of the request's categories together, in rounds, until none of them can grow.
 pub fn expand(corpus: Corpus, request: Request) -> Expansion fails Problem {
   var roster = Roster.of_seeds(corpus.incidence, Plan(corpus.incidence, request))
-  growth.grow(edit roster)
-  Expansion { categories: report.outcomes(roster), contested: report.contests(roster) }
+  stops = growth.grow(edit roster)
+  Expansion { categories: report.outcomes(roster, stops), contested: report.contests(roster) }
 }

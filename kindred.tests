@@ -100,3 +100,53 @@ test "a category grows by at most its percentage in each round" {
     else => "1111111"
   }
 }
+
+// Returns the first category's additions, and why it stopped.
+fn ending(text: Str, request: Request) -> (Text, Stop) {
+  expansion = run(text, request)
+  (added(expansion)[0], expansion.categories[0].stop)
+}
+
+test "a category says which step stopped it" {
+  request = metals("tin zinc")
+  expect ending("a: tin\nb: zinc", request) == ("", :no_specific_contexts)
+  expect ending("a: tin zinc iron\nb: tin zinc iron", request) == ("iron", :exhausted)
+  expect ending("a: tin zinc iron\nb: tin zinc lead", request) == ("", :too_little_support)
+
+  elsewhere = words("red up pear cat oak").map(item => "\n{item}s: {item} etc").join("")
+  expect ending("a: tin zinc etc\nb: tin zinc etc\nc: tin zinc" + elsewhere, request)
+    == ("", :poor_fit)
+}
+
+test "a category says so when its rivals stop it" {
+  categories = [category("metals", "tin zinc"), category("colors", "red blue")]
+  request = Request { categories, exclusive: [words("metals colors")] }
+  held = "a: tin zinc red\nb: tin zinc red\nc: red blue"
+  contested = "a: tin zinc gold\nb: tin zinc gold\nc: red blue gold\nd: red blue gold"
+  expect ending(each(held, contested), request) == ("", :rivals)
+  expect ending("a: tin zinc red blue iron", request) == ("", :no_specific_contexts)
+}
+
+test "a limit is the reason only if it kept an item out" {
+  text = "a: tin zinc iron lead\nb: tin zinc iron lead"
+  for (options, expected) in [
+    (Options { max_additions: 0 }, ("", Stop.addition_limit)),
+    (Options { max_additions: 1 }, ("iron", Stop.addition_limit)),
+    (Options { max_additions: 2 }, ("iron lead", Stop.exhausted)),
+    (Options { max_rounds: 0 }, ("", Stop.round_limit)),
+    (Options { max_rounds: 1 }, ("iron", Stop.round_limit)),
+    (Options { max_rounds: 2 }, ("iron lead", Stop.exhausted)),
+  ] {
+    expect ending(text, Request { ..metals("tin zinc"), options }) == expected
+  }
+}
+
+test "a category that's full still contests its rival's items" {
+  expansion =
+    run(vocabulary, Request { ..metals_and_colors(), options: Options { max_additions: 0 } })
+  expect expansion.contested.map(contest => copy contest.item) == ["gold", "silver"]
+}
+
+test "a request with no categories has no outcomes" {
+  expect run(vocabulary, Request { categories: [] }).categories == []
+}

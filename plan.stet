@@ -17,15 +17,21 @@ pub data Category {
 pub type Plan {
   pub readonly categories: List<Category>,
   pub readonly options: Options,
-  ids: Map<Text, CategoryId>,
+  by_name: Map<Text, CategoryId>,
   banned_everywhere: Set<ItemId>,
 }
 
 pub fn Plan.new(incidence: Incidence, request: Request) -> Plan fails Problem {
-  var plan = Plan { categories: [], options: request.options, ids: Map(), banned_everywhere: Set() }
+  var plan = Plan {
+    categories: [],
+    options: request.options,
+    by_name: Map(),
+    banned_everywhere: Set(),
+  }
+
   for id, category in request.categories {
-    if plan.ids.has(category.name) { fail :repeated_category(category.name) }
-    plan.ids[category.name] = CategoryId(id)
+    if plan.by_name.has(category.name) { fail :repeated_category(category.name) }
+    plan.by_name[category.name] = CategoryId(id)
     plan.categories.push(Category { name: category.name })
   }
 
@@ -42,8 +48,10 @@ pub fn Plan.new(incidence: Incidence, request: Request) -> Plan fails Problem {
   plan
 }
 
+pub fn Plan.ids(self) -> List<CategoryId> { List.filled_by(@categories.size, at => CategoryId(at)) }
+
 pub fn Plan.id_of(self, name: Str) -> CategoryId fails Problem {
-  @ids.get(name) else fail :unknown_category(name)
+  @by_name.get(name) else fail :unknown_category(name)
 }
 
 pub fn Plan.are_rivals(self, a: CategoryId, b: CategoryId) -> Bool {

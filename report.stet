@@ -1,5 +1,6 @@
 // What a caller gets back: the roster, with names in place of ids.
 
+import ./growth { Stop }
 import ./incidence { ItemId }
 import ./plan { CategoryId }
 import ./roster as records { Roster }
@@ -14,7 +15,7 @@ pub data Support { context: Text, specificity: F64, via: Text }
 pub data Addition { item: Text, round: Int, score: F64, support: List<Support> }
 
 // `additions` are ranked by round, then by score, and then by name.
-pub data Outcome { name: Text, additions: List<Addition> }
+pub data Outcome { name: Text, additions: List<Addition>, stop: Stop }
 
 // An item that was set aside, and the categories that wanted it.
 pub data Contest { item: Text, contestants: List<Contestant> }
@@ -23,13 +24,14 @@ pub data Contestant { category: Text, round: Int, support: List<Support> }
 // Returns just the additions' names, in their ranked order.
 pub fn Outcome.items(self) -> List<Text> { @additions.map(addition => addition.item) }
 
-pub fn outcomes(roster: Roster) -> List<Outcome> {
-  var all = List<Outcome>()
-  for id: CategoryId, category in roster.plan.categories {
-    all.push(Outcome { name: category.name, additions: additions(roster, id) })
-  }
-
-  all
+pub fn outcomes(roster: Roster, stops: SideTable<CategoryId, Stop>) -> List<Outcome> {
+  roster.plan.ids().map(id => {
+    Outcome {
+      name: roster.plan.categories[id].name,
+      additions: additions(roster, id),
+      stop: stops[id],
+    }
+  })
 }
 
 pub fn contests(roster: Roster) -> List<Contest> {

@@ -24,6 +24,9 @@ pub data Options {
   // The most that a category may grow in one round, as a percentage of its size, rounded up. So it
   // starts cautiously, while one mistake could still mislead it.
   growth_percent: Positive = 50,
+  // The most that each category may add. One that's full still keeps its rivals from its items.
+  max_additions: Size? = none,
+  max_rounds: Size? = none,
 }
 
 pub data Request {
