@@ -26,6 +26,7 @@ pub type Outcome = report.Outcome
 pub type Stop = growth.Stop
 pub type Addition = report.Addition
 pub type Support = report.Support
+pub type Link = report.Link
 pub type Contest = report.Contest
 pub type Contestant = report.Contestant
 
@@ -60,11 +61,28 @@ pub type Expansion {
   pub readonly categories: List<Outcome>,
   // The items that were set aside, the earliest first.
   pub readonly contested: List<Contest>,
+  roster: Roster,
 }
 
 // Grows all of the request's categories together, in rounds, until none of them can grow.
 pub fn expand(corpus: Corpus, request: Request) -> Expansion fails Problem {
   var roster = Roster.of_seeds(corpus.incidence, Plan(corpus.incidence, request))
   stops = growth.grow(edit roster)
-  Expansion { categories: report.outcomes(roster, stops), contested: report.contests(roster) }
+  Expansion {
+    categories: report.outcomes(roster, stops),
+    contested: report.contests(roster),
+    roster,
+  }
+}
+
+pub fn Expansion.category(self, name: Str) -> read Outcome fails Problem {
+  @categories[Int(@roster.plan.id_of(name))]
+}
+
+// Returns the steps from an item back to one of a category's seeds. A seed needs no steps, and an
+// item that isn't in the category gives none.
+pub fn Expansion.trace(self, category: Str, item: Str) -> List<Link>? fails Problem {
+  id = @roster.plan.id_of(category)
+  member = try @roster.incidence.find_item(item)
+  if @roster.members[id].has(member) { report.trace(@roster, id, member) } else { none }
 }

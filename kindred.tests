@@ -150,3 +150,21 @@ test "a category that's full still contests its rival's items" {
 test "a request with no categories has no outcomes" {
   expect run(vocabulary, Request { categories: [] }).categories == []
 }
+
+test "an addition traces back through earlier rounds to a seed" {
+  expansion = run(vocabulary, metals())
+  expect expansion.trace("metals", "platinum") == [
+    Link { item: "platinum", round: 4, context: "bullion", via: "gold" },
+    Link { item: "gold", round: 2, context: "coinage", via: "copper" },
+  ]
+
+  expect expansion.trace("metals", "tin") == []
+  expect expansion.trace("metals", each("red", "unobtainium")) is none
+  expect expansion.trace("medals", "tin") fails :unknown_category("medals")
+}
+
+test "a category's outcome can be looked up by its name" {
+  expansion = run(vocabulary, metals_and_colors())
+  expect expansion.category("colors").items() == words("yellow black white")
+  expect expansion.category("colours") fails :unknown_category("colours")
+}

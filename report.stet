@@ -21,6 +21,10 @@ pub data Outcome { name: Text, additions: List<Addition>, stop: Stop }
 pub data Contest { item: Text, contestants: List<Contestant> }
 pub data Contestant { category: Text, round: Int, support: List<Support> }
 
+// One step toward the seeds: `item` joined in `round`, and `context` lists it beside `via`, which
+// is a seed or joined in an earlier round.
+pub data Link { item: Text, round: Int, context: Text, via: Text }
+
 // Returns just the additions' names, in their ranked order.
 pub fn Outcome.items(self) -> List<Text> { @additions.map(addition => addition.item) }
 
@@ -43,6 +47,20 @@ pub fn contests(roster: Roster) -> List<Contest> {
     })
 
     Contest { item: item_name(roster, item), contestants }
+  })
+}
+
+pub fn trace(roster: Roster, category: CategoryId, start: ItemId) -> List<Link> {
+  lineage = roster.lineage(category, start)
+  lineage[..lineage.size - 1].map(item => {
+    member = roster.members[category][item]
+    best = named_support(roster, member.support[0])
+    Link {
+      item: item_name(roster, item),
+      round: member.round,
+      context: best.context,
+      via: best.via,
+    }
   })
 }
 

@@ -80,3 +80,16 @@ pub fn Roster.set_aside(edit self, item: ItemId, take contestants: List<Contesta
 
   @contests.get_or_insert(item, []).append(contestants)
 }
+
+// Returns the members that lead from a member back to a seed, by way of each one's best context.
+pub fn Roster.lineage(self, category: CategoryId, item: ItemId) -> List<ItemId> {
+  require @members[category].has(item)
+
+  var lineage: List<ItemId> = [item], last = item
+  while @members[category][last].round > 0 {
+    last = @members[category][last].support[0].via
+    lineage.push(last)
+  }
+
+  lineage
+}
