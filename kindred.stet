@@ -57,6 +57,8 @@ pub fn Corpus.of_pairs(pairs: [(Str, Str)]) -> Corpus {
 pub fn Corpus.has_item(self, item: Str) -> Bool { @incidence.find_item(item) is not none }
 
 pub type Expansion {
+  // What was asked for, with a ban for each item that has been rejected since.
+  pub readonly request: Request,
   // These are in the request's order.
   pub readonly categories: List<Outcome>,
   // The items that were set aside, the earliest first.
@@ -69,6 +71,7 @@ pub fn expand(corpus: Corpus, request: Request) -> Expansion fails Problem {
   var roster = Roster.of_seeds(corpus.incidence, Plan(corpus.incidence, request))
   stops = growth.grow(edit roster)
   Expansion {
+    request,
     categories: report.outcomes(roster, stops),
     contested: report.contests(roster),
     roster,
@@ -85,4 +88,20 @@ pub fn Expansion.trace(self, category: Str, item: Str) -> List<Link>? fails Prob
   id = @roster.plan.id_of(category)
   member = try @roster.incidence.find_item(item)
   if @roster.members[id].has(member) { report.trace(@roster, id, member) } else { none }
+}
+
+// Returns the expansion that there would have been if an item had been banned from a category from
+// the start. The item needn't be an addition, since an earlier rejection may have taken it away.
+pub fn Expansion.reject(self, category: Str, item: Str) -> Expansion fails Problem {
+  @with_bans([Ban { item, category }])
+}
+
+// Rejects several items for the price of one.
+pub fn Expansion.with_bans(self, bans: [Ban]) -> Expansion fails Problem {
+  // Removing the item and what traces through it wouldn't do. It also took a place in its round,
+  // moved the bar and held off rivals, so the rounds are run again.
+  expand(
+    Corpus { incidence: @roster.incidence },
+    Request { ..@request, bans: @request.bans + bans },
+  )
 }

@@ -168,3 +168,33 @@ test "a category's outcome can be looked up by its name" {
   expect expansion.category("colors").items() == words("yellow black white")
   expect expansion.category("colours") fails :unknown_category("colours")
 }
+
+test "rejecting an addition takes away what rested on it, as a ban would have" {
+  rejected = run(vocabulary, metals()).reject("metals", "gold")
+  banned = run(vocabulary, Request { ..metals(), bans: [Ban { item: "gold", category: "metals" }] })
+  expect rejected.categories == banned.categories and rejected.request == banned.request
+  expect rejected.trace("metals", each("gold", "platinum", "palladium")) is none
+}
+
+test "rejecting a contested item from one side gives it to the other" {
+  expansion = run(vocabulary, metals_and_colors()).reject("colors", "gold")
+  expect expansion.category("metals").items().has("gold")
+  expect expansion.contested.map(contest => copy contest.item) == ["silver"]
+}
+
+test "rejections add up, even of an item that an earlier one took away" {
+  first = run(vocabulary, metals())
+  one_by_one = first.reject("metals", "gold").reject("metals", "platinum")
+  together = first.with_bans([Ban { item: "platinum" }, Ban { item: "gold" }])
+  expect one_by_one.categories == together.categories and one_by_one.request.bans.size == 2
+}
+
+test "a seed can't be rejected, and nor can an item of an unknown category" {
+  expansion = run(vocabulary, metals())
+  expect expansion.reject("metals", "tin") fails :banned_seed(Seed {
+    category: "metals",
+    item: "tin",
+  })
+
+  expect expansion.reject("medals", "gold") fails :unknown_category("medals")
+}
