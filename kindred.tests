@@ -67,7 +67,7 @@ test "an item that rivals both support is set aside, with each side's contexts" 
   })
 
   expect sides
-    == ["metals in round 1: coinage, known to the Romans", "colors in round 1: car paints, crayons"]
+    == ["colors in round 1: car paints, crayons", "metals in round 1: coinage, known to the Romans"]
 }
 
 test "categories that aren't exclusive may share an item" {

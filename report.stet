@@ -17,7 +17,7 @@ pub data Addition { item: Text, round: Int, score: F64, support: List<Support> }
 // `additions` are ranked by round, then by score, and then by name.
 pub data Outcome { name: Text, additions: List<Addition>, stop: Stop }
 
-// An item that was set aside, and the categories that wanted it.
+// An item that was set aside, and the categories that wanted it, by round and then by name.
 pub data Contest { item: Text, contestants: List<Contestant> }
 pub data Contestant { category: Text, round: Int, support: List<Support> }
 
@@ -40,12 +40,13 @@ pub fn outcomes(roster: Roster, stops: SideTable<CategoryId, Stop>) -> List<Outc
 
 pub fn contests(roster: Roster) -> List<Contest> {
   roster.contests.map((item, sides) => {
-    contestants = sides.map(side => Contestant {
+    var contestants = sides.map(side => Contestant {
       category: roster.plan.categories[side.category].name,
       round: side.round,
       support: side.support.map(each => named_support(roster, each)),
     })
 
+    contestants.sort_by(side => (side.round, side.category[..]))
     Contest { item: item_name(roster, item), contestants }
   })
 }

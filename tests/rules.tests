@@ -1,0 +1,121 @@
+// Checks the rules in NOTES.md on what a caller gets back, without regard to how it was chosen.
+
+import kindred { Ban, Corpus, Expansion, expand }
+import random
+import ./worlds { World, random_world }
+
+// Returns the round in which each of a category's members joined it. Seeds are in round 0.
+fn rounds(world: World, expansion: Expansion, name: Str) -> Map<Text, Int> {
+  category =
+    world.request.categories.first_where(each => each.name == name) else panic("no such category")
+  var joined = Map.of(category.seeds, seed => (copy seed, 0))
+  for addition in expansion.category(name).additions {
+    expect not joined.has(addition.item)
+    joined[addition.item] = addition.round
+  }
+
+  joined
+}
+
+fn names(world: World) -> List<Text> { world.request.categories.map(category => category.name) }
+
+test "rivals share no item, and no category has one that's banned from it" (seed: u64) {
+  world = random_world(seed)
+  expansion = world.expanded()
+  for name in names(world) {
+    for item, _ in rounds(world, expansion, name) {
+      expect not world.is_banned(name, item)
+      for rival in names(world).filter(other => world.are_rivals(name, other)) {
+        expect not rounds(world, expansion, rival).has(item)
+      }
+    }
+  }
+}
+
+test "a contested item had rival contestants, and goes to neither them nor their rivals" (
+  seed: u64,
+) {
+  world = random_world(seed)
+  expansion = world.expanded()
+  for contest in expansion.contested {
+    for side in contest.contestants {
+      expect side.support.size >= world.request.options.min_support
+      expect contest.contestants.any(
+        other => other.round == side.round and world.are_rivals(side.category, other.category)
+      )
+      for name in names(world)
+          .filter(name => name == side.category or world.are_rivals(name, side.category)) {
+        expect not rounds(world, expansion, name).has(contest.item)
+      }
+    }
+  }
+}
+
+test "several different contexts list each addition beside an earlier member" (seed: u64) {
+  world = random_world(seed)
+  expansion = world.expanded()
+  for outcome in expansion.categories {
+    joined = rounds(world, expansion, outcome.name)
+    for addition in outcome.additions {
+      contexts = Set.of(addition.support.map(support => copy support.context))
+      expect contexts.size >= world.request.options.min_support
+      for support in addition.support {
+        expect joined[support.via] < addition.round
+        expect world.lists(support.context, addition.item)
+          and world.lists(support.context, support.via)
+        expect 0.0 < support.specificity <= 1.0 and 0.0 < addition.score < 1.0
+      }
+    }
+  }
+}
+
+test "each member's trace is an unbroken chain that ends at a seed" (seed: u64) {
+  world = random_world(seed)
+  expansion = world.expanded()
+  for name in names(world) {
+    joined = rounds(world, expansion, name)
+    for item, _ in joined {
+      var last = copy item
+      for link in expansion.trace(name, item) else panic("a member has no trace") {
+        expect link.item == last and link.round == joined[last] and joined[link.via] < link.round
+        expect world.lists(link.context, link.item) and world.lists(link.context, link.via)
+        last = link.via
+      }
+
+      expect joined[last] == 0
+    }
+  }
+}
+
+test "rejecting additions one after another is the same as banning them from the start" (
+  seed: u64,
+) {
+  world = random_world(seed)
+  var rng = random.new(seed), expansion = world.expanded(), request = copy world.request
+  for _ in 0..3 {
+    name = rng.choice(names(world)) else panic("a world has a category")
+    item = rng.choice(expansion.category(name).items()) else continue
+    expansion = expansion.reject(name, item)
+    request.bans.insert(0, Ban { item, category: name })
+
+    banned = expand(Corpus.of(world.contexts), request)
+    expect expansion.categories == banned.categories and expansion.contested == banned.contested
+    expect expansion.trace(name, item) is none
+  }
+}
+
+test "the order of the input makes no difference" (seed: u64) {
+  world = random_world(seed)
+  var rng = random.new(seed), shuffled = copy world
+  rng.shuffle(edit shuffled.contexts)
+  rng.shuffle(edit shuffled.request.categories)
+  rng.shuffle(edit shuffled.request.exclusive)
+  rng.shuffle(edit shuffled.request.bans)
+  for edit context in shuffled.contexts { rng.shuffle(edit context.items) }
+  for edit category in shuffled.request.categories { rng.shuffle(edit category.seeds) }
+  for edit group in shuffled.request.exclusive { rng.shuffle(edit group) }
+
+  (before, after) = (world.expanded(), shuffled.expanded())
+  expect names(world).all(name => before.category(name) == after.category(name))
+  expect before.contested == after.contested
+}

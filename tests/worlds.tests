@@ -1,0 +1,74 @@
+// Makes small random corpora and requests, in which categories overlap and often collide.
+
+import kindred { Ban, Category, Context, Corpus, Expansion, Options, Request, expand }
+import random
+
+pub data World { contexts: List<Context>, request: Request }
+
+pub fn World.expanded(self) -> Expansion { expand(Corpus.of(@contexts), @request) }
+
+pub fn World.are_rivals(self, a: Str, b: Str) -> Bool {
+  a != b and @request.exclusive.any(group => group.has(a) and group.has(b))
+}
+
+pub fn World.is_banned(self, category: Str, item: Str) -> Bool {
+  @request.bans.any(ban => ban.item == item and (ban.category is none or ban.category == category))
+}
+
+pub fn World.lists(self, context: Str, item: Str) -> Bool {
+  @contexts.any(each => each.name == context and each.items.has(item))
+}
+
+// The items stand in a ring, and most of a context's items come from one stretch of it. A few
+// common items turn up anywhere, which makes for contests. The request is always valid, since each
+// category draws its seeds from three items of its own, and isn't banned from those that it drew.
+pub fn random_world(seed: u64) -> World {
+  var rng = random.new(seed), world = World { contexts: [], request: Request { categories: [] } }
+  category_count = 1 + rng.below(4)
+  item_count = category_count * (4 + rng.below(3))
+  stride = item_count / category_count
+  for _ in 0..rng.below(item_count * 4) {
+    start = rng.below(item_count)
+    var items = List.filled_by(rng.below(7), _ => {
+      "item {(start + rng.below(if rng.below(8) == 0 { item_count } else { 6 })) % item_count}"
+    })
+
+    if rng.below(2) == 0 { items.push("common {rng.below(3)}") }
+    world.contexts.push(Context { name: "context {rng.below(200)}", items })
+  }
+
+  for at in 0..category_count {
+    name = "category {at}"
+    seeds = List.filled_by(1 + rng.below(3), _ => "item {at * stride + rng.below(3)}")
+    for item in seeds {
+      world.contexts.push(Context { name: "only {item}", items: [item] })
+    }
+
+    world.request.categories.push(Category { name, seeds })
+
+    item = "item {rng.below(item_count)}"
+    if rng.below(3) == 0 and not seeds.has(item) {
+      world.request.bans.push(Ban { item, category: name })
+    }
+  }
+
+  if rng.below(4) == 0 { world.request.bans.push(Ban { item: "item 3" }) }
+
+  names = world.request.categories.map(category => category.name)
+  world.request.exclusive =
+    List.filled_by(1 + rng.below(3), _ => names.filter(_ => rng.below(3) > 0))
+  if rng.below(3) > 0 { world.request.options = random_options(edit rng) }
+  world
+}
+
+fn random_options(edit rng: random.Rng) -> Options {
+  Options {
+    min_support: 2 + rng.below(4) / 3,
+    min_members: 1 + rng.below(3),
+    strictness: [0, 0, 20, 40, 100][rng.below(5)],
+    winning_ratio: if rng.below(4) == 0 { none } else { 2 + rng.below(2) },
+    growth_percent: [1, 50, 300][rng.below(3)],
+    max_additions: if rng.below(4) == 0 { rng.below(4) } else { none },
+    max_rounds: if rng.below(4) == 0 { rng.below(4) } else { none },
+  }
+}
