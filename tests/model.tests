@@ -1,0 +1,202 @@
+// Compares the package with a slow version that works on names, keeps no index and works every
+// number out afresh. It follows "How it chooses" in README.md, and calls none of the package's
+// code.
+
+import kindred { Addition, Contest, Contestant, Outcome, Stop, Support }
+import ./worlds { World, random_world }
+
+const billion = 1_000_000_000
+
+type Model {
+  world: World,
+  contexts: Map<Text, Set<Text>>,
+  items: List<Text>,
+  members: Map<Text, List<Text>>,
+  additions: Map<Text, List<Addition>>,
+  contests: Map<Text, List<Contestant>> = Map(),
+}
+
+fn Model.new(world: World) -> Model {
+  var contexts = Map<Text, Set<Text>>()
+  for context in world.contexts.sorted_by(each => each.name[..]) {
+    contexts.get_or_insert(context.name, Set()).extend(context.items)
+  }
+
+  categories = world.request.categories
+  Model {
+    world,
+    contexts: contexts.filter((_, items) => items.size > 1),
+    items: Set.of(world.contexts.flat_map(each => copy each.items)).keys().sorted(),
+    members: Map.of(categories, each => (copy each.name, Set.of(each.seeds).keys().sorted())),
+    additions: Map.of(categories, each => (copy each.name, List<Addition>())),
+  }
+}
+
+fn Model.rivals(self, name: Str) -> List<Text> {
+  @members.keys().filter(other => @world.are_rivals(name, other))
+}
+
+fn Model.contexts_of(self, item: Str) -> List<Text> {
+  @contexts.keys().filter(context => @contexts[context].has(item))
+}
+
+fn Model.members_in(self, name: Str, context: Str) -> List<Text> {
+  @members[name].filter(member => @contexts[context].has(member))
+}
+
+fn Model.company(self, name: Str, context: Str, item: Str) -> Int {
+  @members_in(name, context).count(member => member != item) * billion
+    / (@contexts[context].size - 1)
+}
+
+fn Model.bar(self, name: Str) -> Int {
+  shares = @members[name].flat_map(
+    member => @contexts_of(member).map(context => @company(name, context, member))
+  )
+  if shares.is_empty() {
+    0
+  } else {
+    shares.sum() / shares.size * @world.request.options.strictness / 100
+  }
+}
+
+fn Model.score(self, name: Str, item: Str) -> Int {
+  @contexts_of(item).sum(context => @company(name, context, item)) / (@contexts_of(item).size + 1)
+}
+
+fn Model.picked(self, name: Str) -> List<Text> {
+  most = @contexts.map((context, _) => @members_in(name, context).size).max() else 0
+  bar = @bar(name)
+  @contexts.keys().filter(context => {
+    own = @members_in(name, context).size
+    theirs = Set.of(@rivals(name).flat_map(rival => @members_in(rival, context))).size
+    own > theirs
+      and (own >= @world.request.options.min_members or own == most)
+      and @company(name, context, "") >= bar
+  })
+}
+
+// What one category sees in a round. Each list of items is a part of the one before it.
+type View { picked: List<Text>, listed: List<Text>, supported: List<Text>, bids: List<Text> }
+
+fn Model.view(self, name: Str) -> View {
+  picked = @picked(name)
+  listed = @items.filter(item => {
+    @votes(picked, item) > 0 and not @members[name].has(item) and not @world.is_banned(name, item)
+  })
+
+  supported = listed.filter(item => @votes(picked, item) >= @world.request.options.min_support)
+  bids = supported.filter(item => {
+    (@rivals(name) + [copy name]).all(other => {
+      not @members[other].has(item)
+        and not (@contests.get(item) is some(sides) and sides.any(side => side.category == other))
+    })
+  })
+
+  View { picked, listed, supported, bids }
+}
+
+fn Model.votes(self, picked: [Text], item: Str) -> Int {
+  picked.count(context => @contexts[context].has(item))
+}
+
+fn Model.stands(self, views: Map<Text, View>, name: Str, item: Str) -> Bool {
+  views[name].bids.has(item) and not @rivals(name).any(rival => {
+    views[rival].bids.has(item)
+      and @world.request.options.winning_ratio is some(ratio)
+      and @votes(views[rival].picked, item) >= ratio * @votes(views[name].picked, item)
+  })
+}
+
+fn Model.support(self, name: Str, view: View, item: Str) -> List<Support> {
+  contexts = view.picked.filter(context => @contexts[context].has(item))
+  contexts.sorted_by(context => -@company(name, context, item)).map(context => Support {
+    context,
+    specificity: F64(@company(name, context, item)) / F64(billion),
+    via: @members_in(name, context)[0],
+  })
+}
+
+// Returns the model after a round, and why each category would have stopped without that round.
+fn Model.after(self, round: Int) -> (Model, Map<Text, Stop>) {
+  options = @world.request.options
+  views = Map.of(@members.keys(), name => (copy name, @view(name)))
+  var next = copy self, stops = Map<Text, Stop>()
+  for item in @items {
+    for name in @members.keys().sorted() {
+      if @stands(views, name, item) and @rivals(name).any(rival => @stands(views, rival, item)) {
+        support = @support(name, views[name], item)
+        next.contests.get_or_insert(item, []).push(Contestant { category: name, round, support })
+      }
+    }
+  }
+
+  for name, view in views {
+    won = view.bids.filter(
+      item => @stands(views, name, item)
+        and not @rivals(name).any(rival => @stands(views, rival, item))
+    )
+    fitting = won.filter(item => @score(name, item) >= @bar(name))
+    for taken, item in fitting.sorted_by(each => -@score(name, each)) {
+      if taken * 100 >= @members[name].size * options.growth_percent { break }
+      if next.additions[name].size == options.max_additions { break }
+      score = F64(@score(name, item)) / F64(billion)
+      next.members[name].push(item)
+      next.additions[name].push(Addition {
+        item,
+        round,
+        score,
+        support: @support(name, view, item),
+      })
+    }
+
+    var stop = Stop.no_specific_contexts
+    if view.picked.size > 0 { stop = :exhausted }
+    if view.listed.size > 0 { stop = :too_little_support }
+    if view.supported.size > 0 { stop = :rivals }
+    if won.size > 0 { stop = :poor_fit }
+    if fitting.size > 0 { stop = :addition_limit }
+    if next.members[name] != @members[name] { stop = :round_limit }
+    stops[name] = stop
+  }
+
+  (next, stops)
+}
+
+fn expected(world: World) -> (List<Outcome>, List<Contest>) {
+  var model = Model(world), round = 0
+  loop {
+    (next, stops) = model.after(round + 1)
+    is_settled = next.members == model.members and next.contests == model.contests
+    if is_settled or round == world.request.options.max_rounds {
+      outcomes =
+        model.additions.map((name, additions) => Outcome { name, additions, stop: stops[name] })
+      return (outcomes, model.contests.map((item, contestants) => Contest { item, contestants }))
+    }
+
+    model = next
+    round += 1
+  }
+}
+
+test "it agrees with the model" (seed: u64) {
+  world = random_world(seed)
+  expansion = world.expanded()
+  expect (expansion.categories, expansion.contested) == expected(world)
+}
+
+test "the random worlds reach contests, late rounds and every reason for stopping" {
+  var stops = Set<Stop>(), contests = 0, late_additions = 0
+  for seed in 0..300 {
+    world = random_world(u64(seed))
+    expansion = world.expanded()
+    expect (expansion.categories, expansion.contested) == expected(world)
+    contests += expansion.contested.size
+    for outcome in expansion.categories {
+      stops.add(outcome.stop)
+      late_additions += outcome.additions.count(addition => addition.round >= 3)
+    }
+  }
+
+  expect stops == Set.of(Stop.all) and contests >= 50 and late_additions >= 50
+}
