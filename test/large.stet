@@ -1,0 +1,86 @@
+// Runs large corpora of several shapes through the package, checks what comes out and prints the
+// times. An argument multiplies their sizes.
+
+import kindred { Category, Context, Corpus, Expansion, Request, expand }
+import random
+
+data Wrong { what: Text }
+
+fn check(holds: Bool, what: Str) {
+  if not holds { fail Wrong { what } }
+}
+
+fn timed(name: Str, contexts: [Context], request: Request) -> Expansion {
+  start = Clock.monotonic()
+  corpus = Corpus.of(contexts)
+  indexed = Clock.monotonic()
+  expansion = expand(corpus, request)
+  Console.print(
+    "{name}: {contexts.sum(each => each.items.size)} appearances, indexed in {indexed - start}, expanded in {Clock.monotonic() - indexed}"
+  )
+  expansion
+}
+
+// Plants categories of 500 items, whose lists favor some items over others. A tenth of each list
+// comes from other categories, a third of the lists end with "etc", and two contexts list every
+// item. The first `wanted` categories are asked for, as rivals.
+fn planted(category_count: Int, wanted: Int) {
+  var rng = random.new(1), contexts = List<Context>()
+  for list in 0..category_count * 2000 {
+    var items = List.filled_by(3 + rng.below(15), _ => {
+      category = if rng.below(10) == 0 { rng.below(category_count) } else { list % category_count }
+      "{category}/{rng.below(1 + rng.below(500))}"
+    })
+
+    if rng.below(3) == 0 { items.push("etc") }
+    contexts.push(Context { name: "list {list}", items })
+  }
+
+  everything = List.filled_by(category_count * 500, at => "{at / 500}/{at % 500}")
+  for name in ["the _", "a _"] { contexts.push(Context { name, items: everything }) }
+
+  categories =
+    List.filled_by(wanted, at => Category { name: "{at}/", seeds: ["{at}/0", "{at}/1", "{at}/2"] })
+  request = Request { categories, exclusive: [categories.map(each => each.name)] }
+  expansion = timed("{wanted} of {category_count} planted categories", contexts, request)
+  for outcome in expansion.categories {
+    right = outcome.items().count(item => item.starts_with(outcome.name))
+    check(right == outcome.additions.size, "{outcome.name} drifted")
+    check(right >= 450, "{outcome.name} found only {right} items")
+  }
+}
+
+// Two lists of the same items, each of which supports every addition.
+fn long_lists(size: Int) {
+  items = List.filled_by(size, at => "{at}")
+  contexts = [Context { name: "a", items }, Context { name: "b", items }]
+  request = Request { categories: [Category { name: "all", seeds: ["0", "1"] }] }
+  check(
+    timed("two long lists", contexts, request).categories[0].additions.size == size - 2,
+    "the lists weren't finished",
+  )
+}
+
+// Each item leads only to the next, so there are as many rounds as items.
+fn chain(size: Int) {
+  contexts = List.filled_by(2 * size, at => Context {
+    name: "{at}",
+    items: List.filled_by(3, step => "{at / 2 + step}"),
+  })
+
+  request = Request { categories: [Category { name: "chain", seeds: ["0", "1"] }] }
+  trace = timed("a chain", contexts, request).trace("chain", "{size + 1}")
+  check(trace is some(links) and links[0].round == size, "the chain's end wasn't reached")
+}
+
+fn main() {
+  scale = match Env.args() {
+    [arg] => arg.to_int() else fail Wrong { what: "the scale isn't a number" }
+    else => 1
+  }
+
+  planted(50 * scale, 1)
+  planted(50 * scale, 50 * scale)
+  long_lists(200_000 * scale)
+  chain(2000 * scale)
+}
