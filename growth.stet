@@ -5,7 +5,7 @@ import ./contest { Bid }
 import ./incidence { ItemId }
 import ./plan { CategoryId }
 import ./roster { Contestant, Member, Roster }
-import ./survey { Candidate, Survey }
+import ./survey { Survey }
 
 // Why a category stopped growing. The cases follow the steps of a round backward, and the one
 // that's given is the step that stopped the item that got furthest.
@@ -19,13 +19,13 @@ pub table Stop         | description: Str {
   no_specific_contexts | "no context is specific to it"
 }
 
+type Candidate { item: ItemId, score: Int }
+
 // What a round would do.
 type Proposal {
   surveys: SideTable<CategoryId, Survey>,
-  // The bids that no rival opposed.
-  won: Set<(CategoryId, ItemId)>,
-  // The candidates that each category won and that reach its bar, the best first.
-  shortlists: SideTable<CategoryId, List<Candidate>>,
+  // The items that each category bid for and that no rival opposed, the best first.
+  won: SideTable<CategoryId, List<Candidate>>,
   contests: List<(ItemId, List<Bid>)>,
 }
 
@@ -46,39 +46,40 @@ pub fn grow(edit roster: Roster) -> SideTable<CategoryId, Stop> {
 }
 
 fn propose(roster: Roster) -> Proposal {
-  var surveys = SideTable<CategoryId, Survey>(), bids = Map<ItemId, List<Bid>>()
+  surveys = SideTable<CategoryId, Survey> {
+    items: roster.plan.ids().map(id => Survey.of(roster, id)),
+  }
+
+  var won = SideTable<CategoryId, List<Candidate>>.filled(roster.plan.categories, [])
+  var contests = List<(ItemId, List<Bid>)>()
+  for item, bids in collect_bids(roster, surveys) {
+    ruling = contest.judge(roster.plan, bids)
+    for bid in ruling.unopposed {
+      won[bid.category].push(Candidate { item, score: surveys[bid.category].score(roster, item) })
+    }
+
+    if not ruling.contested.is_empty() { contests.push((item, ruling.contested)) }
+  }
+
+  for edit candidates in won.items { candidates.sort_by(each => (-each.score, each.item)) }
+  contests.sort_by(((item, _)) => item)
+  Proposal { surveys, won, contests }
+}
+
+fn collect_bids(roster: Roster, surveys: SideTable<CategoryId, Survey>) -> Map<ItemId, List<Bid>> {
+  var bids = Map<ItemId, List<Bid>>()
   for category in roster.plan.ids() {
-    surveys.push(Survey.of(roster, category))
-    for candidate in surveys[category].candidates {
-      if is_supported(roster, candidate) and roster.is_open(category, candidate.item) {
-        bids.get_or_insert(candidate.item, []).push(Bid { category, support: candidate.support })
+    for item, support in surveys[category].candidates {
+      if is_enough(roster, support) and roster.is_open(category, item) {
+        bids.get_or_insert(item, []).push(Bid { category, support })
       }
     }
   }
 
-  var won = Set<(CategoryId, ItemId)>(), contests = List<(ItemId, List<Bid>)>()
-  for item, item_bids in bids {
-    ruling = contest.judge(roster.plan, item_bids)
-    for bid in ruling.unopposed { won.add((bid.category, item)) }
-    if not ruling.contested.is_empty() { contests.push((item, ruling.contested)) }
-  }
-
-  contests.sort_by(((item, _)) => item)
-
-  var shortlists = SideTable<CategoryId, List<Candidate>>()
-  for category in roster.plan.ids() {
-    survey = surveys[category]
-    shortlist =
-      survey.candidates.filter(each => each.score >= survey.bar and won.has((category, each.item)))
-    shortlists.push(shortlist.sorted_by(each => (-each.score, each.item)))
-  }
-
-  Proposal { surveys, won, shortlists, contests }
+  bids
 }
 
-fn is_supported(roster: Roster, candidate: Candidate) -> Bool {
-  candidate.support >= roster.plan.options.min_support
-}
+fn is_enough(roster: Roster, support: Int) -> Bool { support >= roster.plan.options.min_support }
 
 // How many items a category may add in the next round.
 fn quota(roster: Roster, category: CategoryId) -> Size {
@@ -92,8 +93,13 @@ fn quota(roster: Roster, category: CategoryId) -> Size {
   Size(min(most, roster.incidence.items.size))
 }
 
+// Returns the items that a category won and that reach its bar.
+fn Proposal.shortlist(self, category: CategoryId) -> [Candidate] {
+  @won[category][..@won[category].partition_point(each => each.score >= @surveys[category].bar)]
+}
+
 fn Proposal.admitted(self, roster: Roster, category: CategoryId) -> List<Candidate> {
-  copy @shortlists[category].first_items(quota(roster, category))
+  copy @shortlist(category).first_items(quota(roster, category))
 }
 
 fn Proposal.changes_anything(self, roster: Roster) -> Bool {
@@ -102,12 +108,12 @@ fn Proposal.changes_anything(self, roster: Roster) -> Bool {
 
 fn Proposal.stop(self, roster: Roster, category: CategoryId) -> Stop {
   survey = @surveys[category]
-  if not @shortlists[category].is_empty() {
+  if not @shortlist(category).is_empty() {
     return if quota(roster, category) == 0 { :addition_limit } else { :round_limit }
   }
 
-  if survey.candidates.any(each => @won.has((category, each.item))) { return :poor_fit }
-  if survey.candidates.any(each => is_supported(roster, each)) { return :rivals }
+  if not @won[category].is_empty() { return :poor_fit }
+  if survey.candidates.any((_, support) => is_enough(roster, support)) { return :rivals }
   if not survey.candidates.is_empty() { return :too_little_support }
   if survey.picked.is_empty() { :no_specific_contexts } else { :exhausted }
 }

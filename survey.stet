@@ -11,20 +11,33 @@ import ./roster { Roster, Support }
 // Shares are whole numbers of billionths, so that sums and ties are exact.
 pub const whole = 1_000_000_000
 
-// An item that a picked context lists, and that is neither a member nor banned.
-pub data Candidate { item: ItemId, support: Size, score: Int }
-
 pub type Survey {
+  // Every context that lists a member.
+  overlaps: Map<ContextId, Support>,
   pub readonly bar: Int,
   pub readonly picked: Map<ContextId, Support>,
-  pub readonly candidates: List<Candidate>,
+  // How many picked contexts list each item, leaving out members and banned items.
+  pub readonly candidates: Map<ItemId, Int>,
 }
 
 pub fn Survey.of(roster: Roster, category: CategoryId) -> Survey {
   overlaps = find_overlaps(roster, category)
   bar = cohesion(roster, overlaps) * roster.plan.options.strictness / 100
   picked = pick_contexts(roster, category, overlaps, bar)
-  Survey { bar, picked, candidates: find_candidates(roster, category, overlaps, picked) }
+  candidates = find_candidates(roster, category, picked)
+  Survey { overlaps, bar, picked, candidates }
+}
+
+// A candidate's average company. That's over all of its contexts, so a word that's everywhere
+// scores badly. Counting one more, with no members in it, favors the item that has more evidence.
+pub fn Survey.score(self, roster: Roster, item: ItemId) -> Int {
+  contexts = roster.incidence.items[item].contexts
+  var total = 0
+  for context in contexts {
+    if @overlaps.get(context) is some(overlap) { total += specificity(roster, overlap) }
+  }
+
+  total / (contexts.size + 1)
 }
 
 // Returns the picked contexts that list an item, the most specific first.
@@ -43,7 +56,6 @@ fn company(roster: Roster, context: ContextId, other_members: Int) -> Int {
   other_members * whole / (roster.incidence.contexts[context].items.size - 1)
 }
 
-// Returns every context that lists a member.
 fn find_overlaps(roster: Roster, category: CategoryId) -> Map<ContextId, Support> {
   var overlaps = Map<ContextId, Support>()
   for via, _ in roster.members[category] {
@@ -84,31 +96,19 @@ fn pick_contexts(
   })
 }
 
-type Tally { support: Size = 0, company: Int = 0 }
-
 fn find_candidates(
   roster: Roster,
   category: CategoryId,
-  overlaps: Map<ContextId, Support>,
   picked: Map<ContextId, Support>,
-) -> List<Candidate> {
-  var tallies = Map<ItemId, Tally>()
-  for context, overlap in overlaps {
-    (support, company) = (Int(picked.has(context)), specificity(roster, overlap))
-    for item in roster.incidence.contexts[context].items {
-      edit tally = tallies.get_or_insert(item, Tally {})
-      tally.support += support
-      tally.company += company
-    }
+) -> Map<ItemId, Int> {
+  var votes = Map<ItemId, Int>()
+  for context, _ in picked {
+    for item in roster.incidence.contexts[context].items { votes.increment(item) }
   }
 
-  tallies.filter_map((item, tally) => {
-    if tally.support == 0 { return none }
-    if roster.members[category].has(item) or roster.plan.is_banned(category, item) { return none }
-
-    // The average is over all of the item's contexts, so a word that's everywhere scores badly.
-    // Counting one more, with no members in it, favors the item that has more evidence.
-    score = tally.company / (roster.incidence.items[item].contexts.size + 1)
-    Candidate { item, support: tally.support, score }
-  })
+  votes.retain(
+    (item, _) => not roster.members[category].has(item)
+      and not roster.plan.is_banned(category, item)
+  )
+  votes
 }

@@ -47,15 +47,13 @@ test "a candidate is scored on all of its contexts, and supported by the picked 
   survey = Survey.of(roster, metal)
 
   // Iron's company is 1/2, 1, 1/2 and 0, and lead's is 1/2.
-  expect survey.candidates.sorted_by(candidate => candidate.item) == [
-    Candidate { item: iron, support: 2, score: 2 * whole / 5 },
-    Candidate { item: lead, support: 1, score: whole / 4 },
-  ]
+  expect survey.score(roster, iron) == 2 * whole / 5 and survey.score(roster, lead) == whole / 4
+  expect survey.candidates == Map.of_pairs([(iron, 2), (lead, 1)])
 
   support = survey.support_for(roster, iron)
   expect support.map(each => copy roster.incidence.contexts[each.context].name) == ["b", "a"]
 }
 
 test "a seed that's alone in its contexts suggests nothing" {
-  expect Survey.of(seeded("cans: tin", metals("tin")), metal).candidates == []
+  expect Survey.of(seeded("cans: tin", metals("tin")), metal).candidates.is_empty()
 }
