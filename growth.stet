@@ -125,12 +125,15 @@ fn Proposal.carry_out(self, edit roster: Roster, round: Size) {
       Contestant { category: bid.category, round, support }
     })
 
+    // allow(slow-guard): the roster's claims rest on this check, which runs once for each contest.
     roster.set_aside(item, contestants)
   }
 
   for category in roster.plan.ids() {
     for candidate in @admitted(roster, category) {
       support = @surveys[category].support_for(roster, candidate.item)
+
+      // allow(slow-guard): the roster's claims rest on this check, which runs once for each addition.
       roster.admit(category, candidate.item, Member { round, score: candidate.score, support })
     }
   }

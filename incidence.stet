@@ -17,7 +17,13 @@ pub fn Incidence.find_item(self, name: Str) -> ItemId? {
   if at < @items.size and @items[at].name == name { ItemId(at) } else { none }
 }
 
+pub spec fn Incidence.appears(self, item: ItemId, context: ContextId) -> Bool {
+  Int(context) < @contexts.size and @contexts[context].items.has(item)
+}
+
 pub fn Incidence.lists(self, context: ContextId, item: ItemId) -> Bool {
+  claim if result { @appears(item, context) }
+
   items = @contexts[context].items
   items.get(items.partition_point(other => other < item)) == item
 }

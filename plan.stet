@@ -55,6 +55,9 @@ pub fn Plan.id_of(self, name: Str) -> CategoryId fails Problem {
 }
 
 pub fn Plan.are_rivals(self, a: CategoryId, b: CategoryId) -> Bool {
+  claim result
+    == (a != b and any group in @categories[a].groups { @categories[b].groups.has(group) })
+
   a != b and @categories[a].groups.has_any(@categories[b].groups)
 }
 

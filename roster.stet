@@ -24,6 +24,51 @@ pub type Roster {
   // The categories that have each item.
   holders: Map<ItemId, List<CategoryId>>,
 }
+  claim @members.items.size == @plan.categories.size
+  claim every category: CategoryId, item: ItemId {
+    if @has(category, item) {
+      @holders.get(item) is some(holders) and holders.has(category)
+    }
+  }
+
+  // No item is in two rival categories.
+  claim every a: CategoryId, b: CategoryId, item: ItemId {
+    if @has(a, item) and @has(b, item) { not @plan.are_rivals(a, b) }
+  }
+
+  // No category has an item that's banned from it.
+  claim every category: CategoryId, item: ItemId {
+    if @has(category, item) { not @plan.is_banned(category, item) }
+  }
+
+  // An item that was set aside is in none of the contestants, and none of their rivals.
+  claim every category: CategoryId, item: ItemId {
+    if @has(category, item) and @contests.get(item) is some(sides) {
+      every side in sides {
+        side.category != category and not @plan.are_rivals(category, side.category)
+      }
+    }
+  }
+
+  // Every member is a seed, or has enough contexts that list it beside earlier members.
+  claim every category: CategoryId, item: ItemId {
+    if @has(category, item) { @traces_back(category, item, @members[category][item]) }
+  }
+
+pub spec fn Roster.has(self, category: CategoryId, item: ItemId) -> Bool {
+  @members.get(category) is some(members) and members.has(item)
+}
+
+spec fn Roster.traces_back(self, category: CategoryId, item: ItemId, member: Member) -> Bool {
+  if member.round == 0 { return @plan.categories[category].seeds.has(item) }
+
+  member.support.size >= @plan.options.min_support and every support in member.support {
+    @has(category, support.via)
+      and @members[category][support.via].round < member.round
+      and @incidence.appears(item, support.context)
+      and @incidence.appears(support.via, support.context)
+  }
+}
 
 pub fn Roster.new(take incidence: Frozen<Incidence>, take plan: Plan) -> Roster {
   members = SideTable<CategoryId, Map<ItemId, Member>>.filled(plan.categories, Map())
@@ -34,6 +79,7 @@ pub fn Roster.new(take incidence: Frozen<Incidence>, take plan: Plan) -> Roster 
 pub fn Roster.of_seeds(take incidence: Frozen<Incidence>, plan: Plan) -> Roster {
   var roster = Roster(incidence, plan)
   for id: CategoryId, category in plan.categories {
+    // allow(slow-guard): the roster's claims rest on this check.
     for seed in category.seeds { roster.admit(id, seed, Member { round: 0 }) }
   }
 
@@ -58,6 +104,8 @@ pub fn Roster.is_open(self, category: CategoryId, item: ItemId) -> Bool {
 
 // Whether a member is a seed, or else has enough contexts that tie it to earlier members.
 fn Roster.is_grounded(self, category: CategoryId, item: ItemId, member: Member) -> Bool {
+  claim if result { @traces_back(category, item, member) }
+
   if member.round == 0 { return @plan.categories[category].seeds.has(item) }
 
   member.support.size >= @plan.options.min_support and member.support.all(support => {
@@ -84,9 +132,15 @@ pub fn Roster.set_aside(edit self, item: ItemId, take contestants: List<Contesta
 // Returns the members that lead from a member back to a seed, by way of each one's best context.
 pub fn Roster.lineage(self, category: CategoryId, item: ItemId) -> List<ItemId> {
   require @members[category].has(item)
+  claim terminates
+  claim result.first() == item
+    and result.last() is some(seed)
+    and @plan.categories[category].seeds.has(seed)
 
   var lineage: List<ItemId> = [item], last = item
   while @members[category][last].round > 0 {
+    decreases @members[category][last].round
+
     last = @members[category][last].support[0].via
     lineage.push(last)
   }
