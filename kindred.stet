@@ -63,6 +63,7 @@ pub type Expansion {
   pub readonly categories: List<Outcome>,
   // The items that were set aside, the earliest first.
   pub readonly contested: List<Contest>,
+  corpus: Corpus,
   roster: Roster,
 }
 
@@ -74,6 +75,7 @@ pub fn expand(corpus: Corpus, request: Request) -> Expansion fails Problem {
     request,
     categories: report.outcomes(roster, stops),
     contested: report.contests(roster),
+    corpus,
     roster,
   }
 }
@@ -100,8 +102,5 @@ pub fn Expansion.reject(self, category: Str, item: Str) -> Expansion fails Probl
 pub fn Expansion.with_bans(self, bans: [Ban]) -> Expansion fails Problem {
   // Removing the item and what traces through it wouldn't do. It also took a place in its round,
   // moved the bar and held off rivals, so the rounds are run again.
-  expand(
-    Corpus { incidence: @roster.incidence },
-    Request { ..@request, bans: @request.bans + bans },
-  )
+  expand(@corpus, Request { ..@request, bans: @request.bans + bans })
 }
