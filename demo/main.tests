@@ -1,0 +1,27 @@
+import system { FakeLog, FakeStdout }
+
+test "the demo finds the metals, explains one and settles a contest" {
+  var stdout = FakeStdout.new()
+  code = with Console = edit stdout, Log = FakeLog.new() { main() }
+  expect code == 0
+  expect stdout.out.utf8_lossy().trim_end() == """
+    From copper, zinc and tin
+      metals: lead, nickel, iron, gold, silver, aluminum, chromium, titanium, cobalt, mercury, palladium, platinum
+        stopped because too few of its contexts agree on any item left
+    Why platinum?
+      round 4: "bullion" lists platinum beside gold
+      round 2: "coinage" lists gold beside copper
+    With the colors as rivals
+      metals: lead, nickel, iron, aluminum, chromium, titanium, cobalt, mercury
+        stopped because its rivals hold or dispute the items left
+      colors: yellow, black, white
+        stopped because its rivals hold or dispute the items left
+      set aside: gold, wanted by colors and metals
+      set aside: silver, wanted by colors and metals
+    After rejecting gold and silver as colors
+      metals: lead, nickel, iron, gold, silver, aluminum, chromium, titanium, cobalt, mercury, palladium, platinum
+        stopped because too few of its contexts agree on any item left
+      colors: yellow, black, white
+        stopped because too few of its contexts agree on any item left
+    """
+}
