@@ -20,3 +20,15 @@ SPEC.md is a brief, so these were decided here. The owner may want them otherwis
 5. An item that I banned is never proposed.
 6. The reason that I'm given for a category's stopping is the true one.
 7. The order in which I list things never decides who gets an item, or how it ranks.
+
+## Other rules that a user would notice
+- Categories are rivals only if an exclusive group names both. A group of one does nothing.
+- A request is refused if two categories have the same name, a group or a ban names no category, a
+  category has no seeds, or a seed is unknown, is banned from its category or is also a rival's seed.
+- A ban on an item that the corpus lacks is accepted, and so is rejecting an item that wasn't added.
+- A banned item still counts in its contexts, as a non-member. A category doesn't contest an item
+  that it's banned from, so a rejection can settle a contest.
+- A context with only one item is ignored, though that item may still be a seed.
+- Two contexts with different names count as two supports, even if they list the same items.
+- Additions are ranked by round before score, since scores from different rounds aren't comparable.
+- A category that has stopped, or is full, goes on bidding against its rivals.

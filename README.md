@@ -2,6 +2,59 @@
 A Stet package that grows a few seed items into the category they suggest. Given copper, zinc and
 tin, and some lists of words, it proposes more metals and stops before it reaches the colors.
 
+## Using it
+Add it to your project with `stet add PATH/TO/THIS/FOLDER words/kindred`. It uses no ports.
+
+```stet
+import words/kindred { Category, Context, Corpus, Request, expand }
+
+fn main() {
+  corpus = Corpus.of([
+    Context { name: "coins", items: ["copper", "zinc", "nickel", "gold"] },
+    Context { name: "alloys", items: ["copper", "tin", "nickel", "iron", "gold"] },
+    Context { name: "cans", items: ["zinc", "tin", "iron"] },
+    Context { name: "flags", items: ["red", "blue", "green", "gold"] },
+    Context { name: "crayons", items: ["red", "blue", "green", "gold", "copper"] },
+  ])
+
+  expansion = expand(corpus, Request {
+    categories: [
+      Category { name: "metals", seeds: ["copper", "zinc", "tin"] },
+      Category { name: "colors", seeds: ["red", "blue"] },
+    ],
+    exclusive: [["metals", "colors"]],
+  })
+
+  for outcome in expansion.categories {
+    Console.print("{outcome.name}: {outcome.items().join(", ")} ({outcome.stop.name})")
+  }
+
+  for contest in expansion.contested { Console.print("set aside: {contest.item}") }
+
+  corrected = expansion.reject("metals", "nickel")
+  Console.print("without nickel: {corrected.category("metals").items().join(", ")}")
+}
+```
+```text
+metals: iron, nickel (rivals)
+colors: green (rivals)
+set aside: gold
+without nickel: iron
+```
+demo/main.stet is a longer example, which `stet run demo/main.stet` builds and runs.
+
+| Call | What it does |
+|-|-|
+| `Corpus.of(contexts)`, `Corpus.of_pairs(pairs)` | Indexes lists, or (item, context) pairs, for any number of requests. Names are compared exactly, so fold case first if you need to. |
+| `corpus.has_item(item)` | Says whether an item is known, as every seed has to be. |
+| `expand(corpus, request)` | Grows the categories. A request has `categories`, and may have `exclusive` groups, `bans` and `options`. A mistake in it, such as a misspelled name, fails with a `Problem`. |
+| `expansion.categories`, `expansion.category(name)` | Each category's ranked `additions`, with their rounds, scores and supporting contexts, and its `stop`. |
+| `expansion.contested` | The items that were set aside, with each side's contexts. |
+| `expansion.trace(category, item)` | The steps from an addition back to a seed. |
+| `expansion.reject(category, item)`, `expansion.with_bans(bans)` | Returns the expansion without an item, or several. It runs the rounds again. |
+
+request.stet describes a request and its options, and report.stet the results.
+
 ## How it chooses
 An item's *company* in a context is the share of the context's other items that are members of the
 category. In each round, all categories take these steps at once:
@@ -19,4 +72,42 @@ category. In each round, all categories take these steps at once:
 6. **Admit** those whose scores reach the bar, the best first and ties by name, until the category has
    grown by 50% (`growth_percent`, rounded up) or has `max_additions`.
 
-It ends when a round would change nothing, or after `max_rounds`.
+It ends when a round would change nothing, or after `max_rounds`. Each category's `stop` is then the
+first of these that applies:
+
+| `stop` | What was left |
+|-|-|
+| `addition_limit`, `round_limit` | An item that would have been admitted, but for that limit |
+| `poor_fit` | An item that it won, whose score is under the bar |
+| `rivals` | An item with enough support, which a rival holds, outvoted it for, or is in a contest over |
+| `too_little_support` | An item that too few picked contexts list |
+| `exhausted` | Nothing but members and banned items, in the picked contexts |
+| `no_specific_contexts` | No context that could be picked |
+
+On one core, 200 rival categories grow to about 500 items each in 5 s, from 4 million appearances
+that take 1 s to index. Each round looks at the whole category again, so data that yields just one
+item a round is slow: 8,000 such rounds take 8 s. `max_rounds` bounds that.
+
+## What's proved, and what isn't
+**Proved**
+- Rejecting an item gives the same expansion as banning it from the start, also after earlier
+  rejections, and is refused exactly when that ban would be.
+- Of the bids for an item in one round, two rivals' never both win, a contest always has two rivals in
+  it, and a bid is dropped exactly when a rival's has the winning ratio.
+- Following an addition's best contexts back always ends, and ends at a seed.
+
+**Checked on every call.** Each item is checked as it joins a category or is set aside, and a failed
+check would be a panic. It's proved that these checks are enough to keep the following true:
+- No item is in two rival categories, or in one that it's banned from.
+- An item that was set aside is in none of the contestants, and none of their rivals.
+- Every addition has `min_support` supports, each of which lists it beside a seed or an addition
+  from an earlier round.
+
+Apart from the rule on rejection, all of that is about numbered items and categories. Turning your
+lists, groups and bans into numbers, and the results back into names, is only tested.
+
+**Only tested.** The rules above are also tested by name, on random corpora. So is that the order of
+the input doesn't matter, and that an addition's supports are different contexts. The picking of
+contexts, the bids, the scores, the ranking and the reasons for stopping are compared with a slow
+model. Whether the additions are what you meant depends on your data: test/large.stet checks that
+planted categories are found, without drift, in noisy lists.
