@@ -94,7 +94,6 @@ item a round is slow: 8,000 such rounds take 8 s. `max_rounds` bounds that.
   rejections, and is refused exactly when that ban would be.
 - Of the bids for an item in one round, two rivals' never both win, a contest always has two rivals in
   it, and a bid is dropped exactly when a rival's has the winning ratio.
-- Following an addition's best contexts back always ends, and ends at a seed.
 
 **Checked on every call.** Each item is checked as it joins a category or is set aside, and a failed
 check would be a panic. It's proved that these checks are enough to keep the following true:
@@ -102,12 +101,15 @@ check would be a panic. It's proved that these checks are enough to keep the fol
 - An item that was set aside is in none of the contestants, and none of their rivals.
 - Every addition has `min_support` supports, each of which lists it beside a seed or an addition
   from an earlier round.
+- Following an addition's best contexts back always ends, and ends at a seed.
 
 Apart from the rule on rejection, all of that is about numbered items and categories. Turning your
-lists, groups and bans into numbers, and the results back into names, is only tested.
+lists and groups into numbers, looking up bans, and naming the results are only tested.
 
 **Only tested.** The rules above are also tested by name, on random corpora. So is that the order of
 the input doesn't matter, and that an addition's supports are different contexts. The picking of
-contexts, the bids, the scores, the ranking and the reasons for stopping are compared with a slow
-model. Whether the additions are what you meant depends on your data: test/large.stet checks that
+contexts, making and carrying out bids, the scores, the ranking and the reasons for stopping are
+compared with a slow model.
+
+Whether the additions are what you meant depends on your data. test/large.stet checks that
 planted categories are found, without drift, in noisy lists.

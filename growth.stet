@@ -125,7 +125,7 @@ fn Proposal.carry_out(self, edit roster: Roster, round: Size) {
       Contestant { category: bid.category, round, support }
     })
 
-    // allow(slow-guard): the roster's claims rest on this check, which runs once for each contest.
+    // allow(slow-guard): the roster's claims rest on this check, which runs once a contest.
     roster.set_aside(item, contestants)
   }
 
@@ -133,7 +133,7 @@ fn Proposal.carry_out(self, edit roster: Roster, round: Size) {
     for candidate in @admitted(roster, category) {
       support = @surveys[category].support_for(roster, candidate.item)
 
-      // allow(slow-guard): the roster's claims rest on this check, which runs once for each addition.
+      // allow(slow-guard): the roster's claims rest on this check, which runs once an addition.
       roster.admit(category, candidate.item, Member { round, score: candidate.score, support })
     }
   }

@@ -118,6 +118,7 @@ fn Roster.is_grounded(self, category: CategoryId, item: ItemId, member: Member) 
 
 pub fn Roster.admit(edit self, category: CategoryId, item: ItemId, take member: Member) {
   require @is_open(category, item), @is_grounded(category, item, member)
+  claim @has(category, item)
 
   @members[category][item] = member
   @holders.get_or_insert(item, []).push(category)
@@ -125,6 +126,7 @@ pub fn Roster.admit(edit self, category: CategoryId, item: ItemId, take member: 
 
 pub fn Roster.set_aside(edit self, item: ItemId, take contestants: List<Contestant>) {
   require contestants.all(side => @is_open(side.category, item))
+  claim @contests.get(item) is some(sides) and every side in old contestants { sides.has(side) }
 
   @contests.get_or_insert(item, []).append(contestants)
 }
@@ -136,9 +138,15 @@ pub fn Roster.lineage(self, category: CategoryId, item: ItemId) -> List<ItemId> 
   claim result.first() == item
     and result.last() is some(seed)
     and @plan.categories[category].seeds.has(seed)
+  claim every step in 1..result.size { @leads_to(category, result[step - 1], result[step]) }
 
   var lineage: List<ItemId> = [item], last = item
   while @members[category][last].round > 0 {
+    invariant lineage.last() == last and @has(category, last)
+    invariant every step in 1..lineage.size {
+      @leads_to(category, lineage[step - 1], lineage[step])
+    }
+
     decreases @members[category][last].round
 
     last = @members[category][last].support[0].via
@@ -146,4 +154,10 @@ pub fn Roster.lineage(self, category: CategoryId, item: ItemId) -> List<ItemId> 
   }
 
   lineage
+}
+
+spec fn Roster.leads_to(self, category: CategoryId, item: ItemId, via: ItemId) -> Bool {
+  @has(category, item)
+    and @members[category][item].support.first() is some(best)
+    and best.via == via
 }
