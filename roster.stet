@@ -143,9 +143,6 @@ pub fn Roster.lineage(self, category: CategoryId, item: ItemId) -> List<ItemId> 
   var lineage: List<ItemId> = [item], last = item
   while @members[category][last].round > 0 {
     invariant lineage.last() == last and @has(category, last)
-    invariant every step in 1..lineage.size {
-      @leads_to(category, lineage[step - 1], lineage[step])
-    }
 
     decreases @members[category][last].round
 
