@@ -70,6 +70,40 @@ test "an item that rivals both support is set aside, with each side's contexts" 
     == ["colors in round 1: car paints, crayons", "metals in round 1: coinage, known to the Romans"]
 }
 
+test "a second contest over an item is added to the first" {
+  // The prizes and the ranks only come to gold in round 2, once they have a third member each.
+  text = """
+    a: tin zinc gold
+    b: tin zinc gold
+    c: red blue gold
+    d: red blue gold
+    e: cup vase plate
+    f: cup vase plate
+    g: cup plate gold
+    h: vase plate gold
+    i: one two top
+    j: one two top
+    k: one top gold
+    l: two top gold
+    """
+
+  expansion = run(text, Request {
+    categories: [
+      category("metals", "tin zinc"),
+      category("colors", "red blue"),
+      category("prizes", "cup vase"),
+      category("ranks", "one two"),
+    ],
+    exclusive: [words("metals colors"), words("prizes ranks")],
+    options: Options { max_rounds: 5 },
+  })
+
+  expect added(expansion) == ["", "", "plate", "top"]
+  expect expansion.contested.map(contest => copy contest.item) == ["gold"]
+  expect expansion.contested[0].contestants.map(side => "{side.category} {side.round}")
+    == ["colors 1", "metals 1", "prizes 2", "ranks 2"]
+}
+
 test "categories that aren't exclusive may share an item" {
   text = "a: tin zinc gold\nb: tin zinc gold\nc: red blue gold\nd: red blue gold"
   categories = [category("metals", "tin zinc"), category("colors", "red blue")]
@@ -86,6 +120,21 @@ test "an addition has its round, its score and its contexts" {
 
   expect expansion.categories[0].additions
     == [Addition { item: "iron", round: 1, score: 0.5, support }]
+}
+
+test "an addition and each side of a contest report all of their contexts, however many" {
+  count = each(31, 1000)
+  ores = List.filled_by(count, at => "ore {at.zero_pad(4)}")
+  paints = List.filled_by(count, at => "paint {at.zero_pad(4)}")
+  lines =
+    ores.map(name => "{name}: tin zinc iron gold") + paints.map(name => "{name}: red blue gold")
+  categories = [category("metals", "tin zinc"), category("colors", "red blue")]
+  expansion = run(lines.join("\n"), Request { categories, exclusive: [words("metals colors")] })
+
+  expect added(expansion) == ["iron", ""]
+  expect expansion.categories[0].additions[0].support.map(each => copy each.context) == ores
+  expect expansion.contested[0].contestants.map(side => side.support.map(each => copy each.context))
+    == [paints, ores]
 }
 
 test "a category grows by at most its percentage in each round" {
@@ -139,6 +188,18 @@ test "a limit is the reason only if it kept an item out" {
   ] {
     expect ending(text, Request { ..metals("tin zinc"), options }) == expected
   }
+}
+
+test "each reason for stopping has its own description" {
+  expect Stop.all.map(stop => "{stop.name}: {stop.description}") == [
+    "addition_limit: it has as many additions as max_additions allows",
+    "round_limit: it was still growing after max_rounds",
+    "poor_fit: the items left mostly keep other company",
+    "rivals: its rivals hold or dispute the items left",
+    "too_little_support: too few of its contexts agree on any item left",
+    "exhausted: its most specific contexts list nothing new",
+    "no_specific_contexts: no context is specific to it",
+  ]
 }
 
 test "a category that's full still contests its rival's items" {
