@@ -61,3 +61,9 @@ test "categories may share a seed unless they're rivals" {
   expect refusal(Request { ..request, exclusive: [words("metal color")] })
     == `"gold" is a seed of both "metal" and its rival "color"`
 }
+
+test "rivals can't share a seed, though a category between them has it too" {
+  categories = ["metal", "prize", "color"].map(name => category(name, "gold"))
+  expect refusal(Request { categories, exclusive: [words("metal color")] })
+    == `"gold" is a seed of both "metal" and its rival "color"`
+}
