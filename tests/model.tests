@@ -180,7 +180,13 @@ fn expected(world: World) -> (List<Outcome>, List<Contest>) {
 }
 
 test "it agrees with the model" (seed: u64) {
-  world = random_world(seed)
+  world = random_world(seed, :small)
+  expansion = world.expanded()
+  expect (expansion.categories, expansion.contested) == expected(world)
+}
+
+test "it agrees with the model on many categories, groups and bans" {
+  world = random_world(u64(each(0..30)), :wide)
   expansion = world.expanded()
   expect (expansion.categories, expansion.contested) == expected(world)
 }
@@ -188,7 +194,7 @@ test "it agrees with the model" (seed: u64) {
 test "the random worlds reach contests, late rounds and every reason for stopping" {
   var stops = Set<Stop>(), contests = 0, late_additions = 0
   for seed in 0..300 {
-    world = random_world(u64(seed))
+    world = random_world(u64(seed), :small)
     expansion = world.expanded()
     expect (expansion.categories, expansion.contested) == expected(world)
     contests += expansion.contested.size

@@ -2,7 +2,7 @@
 
 import kindred { Ban, Corpus, Expansion, expand }
 import random
-import ./worlds { World, random_world }
+import ./worlds { Shape, World, random_world }
 
 // Returns the round in which each of a category's members joined it. Seeds are in round 0.
 fn rounds(world: World, expansion: Expansion, name: Str) -> Map<Text, Int> {
@@ -20,7 +20,7 @@ fn rounds(world: World, expansion: Expansion, name: Str) -> Map<Text, Int> {
 fn names(world: World) -> List<Text> { world.request.categories.map(category => category.name) }
 
 test "rivals share no item, and no category has one that's banned from it" (seed: u64) {
-  world = random_world(seed)
+  world = random_world(seed, each(Shape.all))
   expansion = world.expanded()
   for name in names(world) {
     for item, _ in rounds(world, expansion, name) {
@@ -35,7 +35,7 @@ test "rivals share no item, and no category has one that's banned from it" (seed
 test "a contested item had rival contestants, and goes to neither them nor their rivals" (
   seed: u64,
 ) {
-  world = random_world(seed)
+  world = random_world(seed, each(Shape.all))
   expansion = world.expanded()
   for contest in expansion.contested {
     for side in contest.contestants {
@@ -52,7 +52,7 @@ test "a contested item had rival contestants, and goes to neither them nor their
 }
 
 test "several different contexts list each addition beside an earlier member" (seed: u64) {
-  world = random_world(seed)
+  world = random_world(seed, each(Shape.all))
   expansion = world.expanded()
   for outcome in expansion.categories {
     joined = rounds(world, expansion, outcome.name)
@@ -70,7 +70,7 @@ test "several different contexts list each addition beside an earlier member" (s
 }
 
 test "each member's trace is an unbroken chain that ends at a seed" (seed: u64) {
-  world = random_world(seed)
+  world = random_world(seed, each(Shape.all))
   expansion = world.expanded()
   for name in names(world) {
     joined = rounds(world, expansion, name)
@@ -90,7 +90,7 @@ test "each member's trace is an unbroken chain that ends at a seed" (seed: u64) 
 test "rejecting additions one after another is the same as banning them from the start" (
   seed: u64,
 ) {
-  world = random_world(seed)
+  world = random_world(seed, each(Shape.all))
   var rng = random.new(seed), expansion = world.expanded(), request = copy world.request
   for _ in 0..3 {
     name = rng.choice(names(world)) else panic("a world has a category")
@@ -105,7 +105,7 @@ test "rejecting additions one after another is the same as banning them from the
 }
 
 test "the order of the input makes no difference" (seed: u64) {
-  world = random_world(seed)
+  world = random_world(seed, each(Shape.all))
   var rng = random.new(seed), shuffled = copy world
   rng.shuffle(edit shuffled.contexts)
   rng.shuffle(edit shuffled.request.categories)

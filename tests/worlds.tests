@@ -19,12 +19,16 @@ pub fn World.lists(self, context: Str, item: Str) -> Bool {
   @contexts.any(each => each.name == context and each.items.has(item))
 }
 
+// A small world has up to 4 categories, 3 groups and 5 bans. A wide one has 5 to 12 categories, and
+// up to 12 groups and 60 bans.
+pub type Shape = small | wide
+
 // The items stand in a ring, and most of a context's items come from one stretch of it. A few
 // common items turn up anywhere, which makes for contests. The request is always valid, since each
 // category draws its seeds from three items of its own, and isn't banned from those that it drew.
-pub fn random_world(seed: u64) -> World {
+pub fn random_world(seed: u64, shape: Shape) -> World {
   var rng = random.new(seed), world = World { contexts: [], request: Request { categories: [] } }
-  category_count = 1 + rng.below(4)
+  category_count = if shape is :wide { 5 + rng.below(8) } else { 1 + rng.below(4) }
   item_count = category_count * (4 + rng.below(3))
   stride = item_count / category_count
   for _ in 0..rng.below(item_count * 4) {
@@ -58,7 +62,26 @@ pub fn random_world(seed: u64) -> World {
   world.request.exclusive =
     List.filled_by(1 + rng.below(3), _ => names.filter(_ => rng.below(3) > 0))
   if rng.below(3) > 0 { world.request.options = random_options(edit rng) }
+  if shape is :wide { widen(edit world.request, item_count, edit rng) }
   world
+}
+
+// Adds small groups, each of which is likely to make new rivals, and bans on anything but seeds.
+fn widen(edit request: Request, item_count: Int, edit rng: random.Rng) {
+  names = request.categories.map(category => category.name)
+  for _ in 0..rng.below(10) {
+    at = rng.below(names.size - 1)
+    request.exclusive.push([names[at], names[at + 1]])
+  }
+
+  for _ in 0..rng.below(48) {
+    item = "item {rng.below(item_count)}"
+    if request.categories.any(category => category.seeds.has(item)) { continue }
+    request.bans.push(Ban {
+      item,
+      category: if rng.below(8) == 0 { none } else { rng.choice(names) },
+    })
+  }
 }
 
 fn random_options(edit rng: random.Rng) -> Options {
