@@ -38,23 +38,102 @@ pub data Context { name: Text, items: List<Text> }
 // contexts with the same name are one context.
 pub type Corpus { incidence: Frozen<Incidence> }
 
+pub spec fn Corpus.has_appearance(self, item: Str, context: Str) -> Bool {
+  @incidence.has_appearance(item, context)
+}
+
+spec fn is_listed(contexts: [Context], item: Str, context: Str) -> Bool {
+  any each in contexts { each.name == context and each.items.has(item) }
+}
+
 pub fn Corpus.of(contexts: [Context]) -> Corpus {
+  // The corpus has exactly what it was given, but for the contexts that have only one item.
+  claim every item: Text {
+    result.has_item(item) == any context in contexts { context.items.has(item) }
+  }
+
+  claim every item: Text, context: Text {
+    if result.has_appearance(item, context) { is_listed(contexts, item, context) }
+  }
+
+  claim every item: Text, other: Text, context: Text {
+    if is_listed(contexts, item, context)
+        and is_listed(contexts, other, context)
+        and item != other {
+      result.has_appearance(item, context)
+    }
+  }
+
   var builder = Builder()
-  for context in contexts {
-    for item in context.items { builder.add(item, context.name) }
+  for at, context in contexts {
+    invariant every name: Text {
+      builder.has_item(name) == any each in contexts[..at] { each.items.has(name) }
+    }
+
+    invariant every name: Text, list: Text {
+      builder.has_appearance(name, list) == is_listed(contexts[..at], name, list)
+    }
+
+    spec before = builder
+    for done, item in context.items {
+      invariant every name: Text {
+        builder.has_item(name) == (before.has_item(name) or context.items[..done].has(name))
+      }
+
+      invariant every name: Text, list: Text {
+        builder.has_appearance(name, list)
+          == (before.has_appearance(name, list)
+            or (list == context.name and context.items[..done].has(name)))
+      }
+
+      builder.add(item, context.name)
+    }
   }
 
   Corpus { incidence: Frozen.of(builder.finish()) }
 }
 
+spec fn is_paired(pairs: [(Str, Str)], item: Str, context: Str) -> Bool {
+  any pair in pairs { pair.0 == item and pair.1 == context }
+}
+
 // Makes a corpus from (item, context) pairs.
 pub fn Corpus.of_pairs(pairs: [(Str, Str)]) -> Corpus {
+  claim every item: Text {
+    result.has_item(item) == any pair in pairs { pair.0 == item }
+  }
+
+  claim every item: Text, context: Text {
+    if result.has_appearance(item, context) { is_paired(pairs, item, context) }
+  }
+
+  claim every item: Text, other: Text, context: Text {
+    if is_paired(pairs, item, context) and is_paired(pairs, other, context) and item != other {
+      result.has_appearance(item, context)
+    }
+  }
+
   var builder = Builder()
-  for (item, context) in pairs { builder.add(item, context) }
+  for at, (item, context) in pairs {
+    invariant every name: Text {
+      builder.has_item(name) == any pair in pairs[..at] { pair.0 == name }
+    }
+
+    invariant every name: Text, list: Text {
+      builder.has_appearance(name, list) == is_paired(pairs[..at], name, list)
+    }
+
+    builder.add(item, context)
+  }
+
   Corpus { incidence: Frozen.of(builder.finish()) }
 }
 
-pub fn Corpus.has_item(self, item: Str) -> Bool { @incidence.find_item(item) is not none }
+pub fn Corpus.has_item(self, item: Str) -> Bool {
+  claim result == @incidence.has_item(item)
+
+  @incidence.find_item(item) is not none
+}
 
 pub type Expansion {
   // What was asked for, with a ban for each item that has been rejected since.
