@@ -20,37 +20,235 @@ pub type Plan {
   by_name: Map<Text, CategoryId>,
   banned_everywhere: Set<ItemId>,
 }
+  claim @categories.size <= 1 << 32
+  claim every name, id in @by_name { Int(id) < @categories.size and @categories[id].name == name }
+  claim every id, category in @categories { @by_name.get(category.name) == CategoryId(id) }
+
+// Whether a plan says of ids just what a request says of their names.
+pub spec fn Plan.follows(self, incidence: Incidence, request: Request) -> Bool {
+  @has_names_of(request)
+    and @options == request.options
+    and every id, category in request.categories {
+      are_ids_of(incidence, @categories[id].seeds, category.seeds)
+    }
+    and every a, first in @categories {
+      every b, second in @categories {
+        @are_rivals(CategoryId(a), CategoryId(b)) == request.are_rivals(first.name, second.name)
+      }
+    }
+    and every a, category in @categories {
+      every id, item in incidence.items {
+        @is_banned(CategoryId(a), ItemId(id)) == request.is_banned(category.name, item.name)
+      }
+    }
+}
+
+spec fn Plan.has_names_of(self, request: Request) -> Bool {
+  @categories.size == request.categories.size
+    and every id, category in @categories { category.name == request.categories[id].name }
+}
+
+spec fn Plan.has_groups(self, groups: [List<Text>]) -> Bool {
+  every category in @categories {
+    every group: Int {
+      category.groups.has(group) == (0 <= group < groups.size and groups[group].has(category.name))
+    }
+  }
+}
+
+spec fn Plan.has_bans(self, incidence: Incidence, bans: [Ban]) -> Bool {
+  every category in @categories {
+    every id, item in incidence.items {
+      (@banned_everywhere.has(ItemId(id)) or category.banned.has(ItemId(id)))
+        == any ban in bans { ban.covers(category.name, item.name) }
+    }
+  }
+}
+
+spec fn are_ids_of(incidence: Incidence, ids: [ItemId], names: [Text]) -> Bool {
+  ids.strictly_sorted((a, b) => a < b)
+    and every id in ids {
+      Int(id) < incidence.items.size and names.has(incidence.items[id].name)
+    }
+    and every name in names {
+      any id in ids { incidence.items[id].name == name }
+    }
+}
+
+// Whether what a refusal says is true of a request.
+pub spec fn has_mistake(incidence: Incidence, request: Request, problem: Problem) -> Bool {
+  match problem {
+    :repeated_category(name) => any b in 0..request.categories.size {
+      request.categories[b].name == name and any a in 0..b { request.categories[a].name == name }
+    }
+    :unknown_category(name) => not request.has_category(name)
+      and (any group in request.exclusive { group.has(name) }
+        or any ban in request.bans { ban.category == name })
+    :no_seeds(name) => any category in request.categories {
+      category.name == name and category.seeds.is_empty()
+    }
+    :unknown_seed(seed) =>
+      request.has_seed(seed.category, seed.item) and not incidence.has_item(seed.item)
+    :banned_seed(seed) =>
+      request.has_seed(seed.category, seed.item) and request.is_banned(seed.category, seed.item)
+    :shared_seed(seed) => request.has_seed(seed.category, seed.item)
+      and request.has_seed(seed.rival, seed.item)
+      and request.are_rivals(seed.category, seed.rival)
+  }
+}
 
 pub fn Plan.new(incidence: Incidence, request: Request) -> Plan fails Problem {
-  var plan = Plan {
-    categories: [],
-    options: request.options,
-    by_name: Map(),
-    banned_everywhere: Set(),
+  // The plan has the request's categories, seeds, rivals and bans, and no others.
+  claim if succeeds { result.follows(incidence, request) }
+
+  // A request is refused exactly when it has a mistake, and for one that it has.
+  claim if fails problem { has_mistake(incidence, request, problem) }
+  claim if succeeds {
+    every problem: Problem { not has_mistake(incidence, request, problem) }
   }
 
-  for id, category in request.categories {
-    if plan.by_name.has(category.name) { fail :repeated_category(category.name) }
-    plan.by_name[category.name] = CategoryId(id)
-    plan.categories.push(Category { name: category.name })
-  }
-
+  var plan = Plan.of_names(request)
   for group, names in request.exclusive {
-    for name in names { plan.categories[plan.id_of(name)].groups.add(group) }
+    invariant plan.has_names_of(request) and plan.options == request.options
+    invariant plan.has_groups(request.exclusive[..group]) and plan.has_bans(incidence, [])
+    invariant every done in request.exclusive[..group] {
+      every name in done { request.has_category(name) }
+    }
+
+    plan.add_group(group, names)
   }
 
-  for ban in request.bans { plan.add_ban(incidence, ban) }
+  for at, ban in request.bans {
+    invariant plan.has_names_of(request) and plan.options == request.options
+    invariant plan.has_groups(request.exclusive) and plan.has_bans(incidence, request.bans[..at])
+    invariant every done in request.bans[..at] {
+      if done.category is some(name) { request.has_category(name) }
+    }
+
+    plan.add_ban(incidence, ban)
+  }
+
   for id, category in request.categories {
+    invariant plan.has_names_of(request) and plan.options == request.options
+    invariant plan.has_groups(request.exclusive) and plan.has_bans(incidence, request.bans)
+    invariant every done in 0..id {
+      not request.categories[done].seeds.is_empty()
+        and are_ids_of(incidence, plan.categories[done].seeds, request.categories[done].seeds)
+        and every seed in plan.categories[done].seeds { not plan.is_banned(CategoryId(done), seed) }
+    }
+
     plan.categories[id].seeds = plan.find_seeds(incidence, CategoryId(id), category.seeds)
+  }
+
+  prove every a, first in plan.categories {
+    every b, second in plan.categories {
+      plan.are_rivals(CategoryId(a), CategoryId(b)) == request.are_rivals(first.name, second.name)
+    }
   }
 
   plan.refuse_shared_seeds(incidence)
   plan
 }
 
+// Returns a plan that has a request's categories, with no seeds, groups or bans yet.
+fn Plan.of_names(request: Request) -> Plan fails Problem {
+  claim if succeeds {
+    result.has_names_of(request)
+      and result.options == request.options
+      and result.banned_everywhere.is_empty()
+  }
+
+  claim if succeeds {
+    every category in result.categories {
+      category.groups.is_empty() and category.banned.is_empty()
+    }
+  }
+
+  claim if fails problem {
+    problem is :repeated_category(name) and any b in 0..request.categories.size {
+      request.categories[b].name == name and any a in 0..b { request.categories[a].name == name }
+    }
+  }
+
+  var categories = List<Category>(), by_name = Map<Text, CategoryId>()
+  for id, category in request.categories {
+    invariant categories.size == id and id <= 1 << 32
+    invariant every at, each in categories {
+      each.name == request.categories[at].name and each.groups.is_empty() and each.banned.is_empty()
+    }
+
+    invariant every name, at in by_name { Int(at) < id and categories[Int(at)].name == name }
+    invariant every at, each in categories { by_name.get(each.name) == CategoryId(at) }
+
+    if by_name.has(category.name) { fail :repeated_category(category.name) }
+    by_name[category.name] = CategoryId(id)
+    categories.push(Category { name: category.name })
+  }
+
+  Plan { categories, options: request.options, by_name, banned_everywhere: Set() }
+}
+
+fn Plan.add_group(edit self, group: Int, names: [Text]) fails Problem {
+  claim @options == old @options
+    and identical(@banned_everywhere, old @banned_everywhere)
+    and @categories.size == old @categories.size
+  claim every id, was in old @categories {
+    @categories[id].name == was.name and identical(@categories[id].banned, was.banned)
+  }
+
+  claim if succeeds {
+    every id, was in old @categories {
+      every other: Int {
+        @categories[id].groups.has(other)
+          == (was.groups.has(other) or (other == group and names.has(was.name)))
+      }
+    }
+  }
+
+  claim if succeeds {
+    every name in names {
+      any category in @categories { category.name == name }
+    }
+  }
+
+  claim if fails problem {
+    problem is :unknown_category(name)
+      and names.has(name)
+      and every category in @categories { category.name != name }
+  }
+
+  for at, name in names {
+    invariant @categories.size == old @categories.size
+    invariant every id, was in old @categories {
+      @categories[id].name == was.name and identical(@categories[id].banned, was.banned)
+    }
+
+    invariant every id, was in old @categories {
+      every other: Int {
+        @categories[id].groups.has(other)
+          == (was.groups.has(other) or (other == group and names[..at].has(was.name)))
+      }
+    }
+
+    invariant every done in names[..at] { @by_name.has(done) }
+
+    @categories[@id_of(name)].groups.add(group)
+  }
+}
+
 pub fn Plan.ids(self) -> List<CategoryId> { List.filled_by(@categories.size, at => CategoryId(at)) }
 
 pub fn Plan.id_of(self, name: Str) -> CategoryId fails Problem {
+  claim if succeeds {
+    Int(result) < @categories.size and @categories[result].name == name
+  }
+
+  claim if fails problem {
+    problem is :unknown_category(missing)
+      and missing == name
+      and every category in @categories { category.name != name }
+  }
+
   @by_name.get(name) else fail :unknown_category(name)
 }
 
@@ -66,6 +264,31 @@ pub fn Plan.is_banned(self, category: CategoryId, item: ItemId) -> Bool {
 }
 
 fn Plan.add_ban(edit self, incidence: Incidence, ban: Ban) fails Problem {
+  claim @options == old @options and @categories.size == old @categories.size
+  claim every id, was in old @categories {
+    @categories[id].name == was.name and identical(@categories[id].groups, was.groups)
+  }
+
+  claim if succeeds {
+    every category, was in old @categories {
+      every id, item in incidence.items {
+        @is_banned(CategoryId(category), ItemId(id))
+          == ((old self).is_banned(CategoryId(category), ItemId(id))
+            or ban.covers(was.name, item.name))
+      }
+    }
+  }
+
+  claim if succeeds and ban.category is some(name) {
+    any category in @categories { category.name == name }
+  }
+
+  claim if fails problem {
+    problem is :unknown_category(name)
+      and ban.category == name
+      and every category in @categories { category.name != name }
+  }
+
   edit banned = match ban.category {
     some(name) => @categories[@id_of(name)].banned
     none => @banned_everywhere
@@ -78,11 +301,42 @@ fn Plan.add_ban(edit self, incidence: Incidence, ban: Ban) fails Problem {
 // Returns a category's seeds in order, without repeats.
 fn Plan.find_seeds(self, incidence: Incidence, id: CategoryId, names: [Text]) -> List<ItemId>
     fails Problem {
+  proved require Int(id) < @categories.size
+  claim if succeeds {
+    not names.is_empty() and are_ids_of(incidence, result, names)
+  }
+
+  claim if succeeds {
+    every seed in result { not @is_banned(id, seed) }
+  }
+
+  claim if fails problem {
+    match problem {
+      :no_seeds(name) => name == @categories[id].name and names.is_empty()
+      :unknown_seed(seed) => seed.category == @categories[id].name
+        and names.has(seed.item)
+        and not incidence.has_item(seed.item)
+      :banned_seed(seed) => seed.category == @categories[id].name
+        and names.has(seed.item)
+        and any at, item in incidence.items {
+          item.name == seed.item and @is_banned(id, ItemId(at))
+        }
+      else => false
+    }
+  }
+
   category = @categories[id].name
   if names.is_empty() { fail :no_seeds(category) }
 
   var seeds = List<ItemId>()
-  for item in names {
+  for at, item in names {
+    invariant seeds.size == at
+    invariant every done, seed in seeds {
+      Int(seed) < incidence.items.size
+        and incidence.items[seed].name == names[done]
+        and not @is_banned(id, seed)
+    }
+
     // A misspelled seed would otherwise change the category without anyone noticing.
     seed = incidence.find_item(item) else fail :unknown_seed(Seed { category, item })
     if @is_banned(id, seed) { fail :banned_seed(Seed { category, item }) }
@@ -95,9 +349,73 @@ fn Plan.find_seeds(self, incidence: Incidence, id: CategoryId, names: [Text]) ->
 }
 
 fn Plan.refuse_shared_seeds(self, incidence: Incidence) fails Problem {
+  claim if succeeds {
+    every b in 0..@categories.size {
+      every a in 0..b {
+        every seed in @categories[a].seeds {
+          if @categories[b].seeds.has(seed) { not @are_rivals(CategoryId(b), CategoryId(a)) }
+        }
+      }
+    }
+  }
+
+  claim if fails problem {
+    problem is :shared_seed(shared) and any b in 0..@categories.size {
+      any a in 0..@categories.size {
+        @categories[a].name == shared.category
+          and @categories[b].name == shared.rival
+          and @are_rivals(CategoryId(b), CategoryId(a))
+          and any seed in @categories[a].seeds {
+            @categories[b].seeds.has(seed)
+              and Int(seed) < incidence.items.size
+              and incidence.items[seed].name == shared.item
+          }
+      }
+    }
+  }
+
   var owners = Map<ItemId, List<CategoryId>>()
   for id: CategoryId, category in @categories {
-    for seed in category.seeds {
+    invariant every seed, ids in owners {
+      every owner in ids {
+        Int(owner) < @categories.size and @categories[owner].seeds.has(seed)
+      }
+    }
+
+    invariant every a in 0..Int(id) {
+      every seed in @categories[a].seeds {
+        owners.get(seed) is some(ids) and ids.has(CategoryId(a))
+      }
+    }
+
+    invariant every b in 0..Int(id) {
+      every a in 0..b {
+        every seed in @categories[a].seeds {
+          if @categories[b].seeds.has(seed) { not @are_rivals(CategoryId(b), CategoryId(a)) }
+        }
+      }
+    }
+
+    for at, seed in category.seeds {
+      invariant every each, ids in owners {
+        every owner in ids {
+          Int(owner) < @categories.size and @categories[owner].seeds.has(each)
+        }
+      }
+
+      invariant every a in 0..Int(id) {
+        every each in @categories[a].seeds {
+          owners.get(each) is some(ids) and ids.has(CategoryId(a))
+        }
+      }
+
+      invariant every each in category.seeds[..at] { owners.get(each) is some(ids) and ids.has(id) }
+      invariant every a in 0..Int(id) {
+        every each in category.seeds[..at] {
+          if @categories[a].seeds.has(each) { not @are_rivals(id, CategoryId(a)) }
+        }
+      }
+
       edit earlier = owners.get_or_insert(seed, [])
       if earlier.first_where(other => @are_rivals(id, other)) is some(other) {
         item = incidence.items[seed].name

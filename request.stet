@@ -37,6 +37,27 @@ pub data Request {
   options: Options = Options {},
 }
 
+// The claims read a request through these, which only look at its names.
+pub spec fn Request.has_category(self, name: Str) -> Bool {
+  any category in @categories { category.name == name }
+}
+
+pub spec fn Request.has_seed(self, name: Str, item: Str) -> Bool {
+  any category in @categories { category.name == name and category.seeds.has(item) }
+}
+
+pub spec fn Request.are_rivals(self, a: Str, b: Str) -> Bool {
+  a != b and any group in @exclusive { group.has(a) and group.has(b) }
+}
+
+pub spec fn Request.is_banned(self, category: Str, item: Str) -> Bool {
+  any ban in @bans { ban.covers(category, item) }
+}
+
+pub spec fn Ban.covers(self, category: Str, item: Str) -> Bool {
+  @item == item and (@category is none or (@category is some(name) and name == category))
+}
+
 pub data Seed { category: Text, item: Text }
 pub data SharedSeed { item: Text, category: Text, rival: Text }
 
