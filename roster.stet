@@ -26,9 +26,10 @@ pub type Roster {
 }
   claim @members.items.size == @plan.categories.size
   claim every category: CategoryId, item: ItemId {
-    if @has(category, item) {
-      @holders.get(item) is some(holders) and holders.has(category)
-    }
+    @has(category, item) == (@holders.get(item) is some(holders) and holders.has(category))
+  }
+  claim every _, sides in @contests {
+    every side in sides { Int(side.category) < @plan.categories.size }
   }
 
   // No item is in two rival categories.
@@ -54,6 +55,26 @@ pub type Roster {
   claim every category: CategoryId, item: ItemId {
     if @has(category, item) { @traces_back(category, item, @members[category][item]) }
   }
+
+  // Nothing is ever taken back: not a member, its evidence, or a side of a contest.
+  claim every method { @extends(old self) }
+
+pub spec fn Roster.extends(self, earlier: Roster) -> Bool {
+  identical(@incidence, earlier.incidence)
+    and identical(@plan, earlier.plan)
+    and every category: CategoryId, item: ItemId {
+      if earlier.has(category, item) {
+        @has(category, item) and @members[category][item] == earlier.members[category][item]
+      }
+    }
+    and every item: ItemId, side: Contestant {
+      if earlier.has_side(item, side) { @has_side(item, side) }
+    }
+}
+
+pub spec fn Roster.has_side(self, item: ItemId, side: Contestant) -> Bool {
+  @contests.get(item) is some(sides) and sides.has(side)
+}
 
 pub spec fn Roster.has(self, category: CategoryId, item: ItemId) -> Bool {
   @members.get(category) is some(members) and members.has(item)
@@ -118,7 +139,12 @@ fn Roster.is_grounded(self, category: CategoryId, item: ItemId, member: Member) 
 
 pub fn Roster.admit(edit self, category: CategoryId, item: ItemId, take member: Member) {
   require @is_open(category, item), @is_grounded(category, item, member)
-  claim @has(category, item)
+  claim @has(category, item) and @members[category][item] == old member
+  claim every other: CategoryId, each: ItemId {
+    @has(other, each) == ((old self).has(other, each) or (other == category and each == item))
+  }
+
+  claim identical(@contests, old @contests)
 
   @members[category][item] = member
   @holders.get_or_insert(item, []).push(category)
@@ -126,7 +152,12 @@ pub fn Roster.admit(edit self, category: CategoryId, item: ItemId, take member: 
 
 pub fn Roster.set_aside(edit self, item: ItemId, take contestants: List<Contestant>) {
   require contestants.all(side => @is_open(side.category, item))
-  claim @contests.get(item) is some(sides) and every side in old contestants { sides.has(side) }
+  claim every each: ItemId, side: Contestant {
+    @has_side(each, side)
+      == ((old self).has_side(each, side) or (each == item and (old contestants).has(side)))
+  }
+
+  claim identical(@members, old @members)
 
   @contests.get_or_insert(item, []).append(contestants)
 }
