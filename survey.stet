@@ -4,7 +4,7 @@
 // members. That's about the same for a member as for an item that deserves to be one, however much
 // of the category has been found, so the members themselves can set the bar.
 
-import ./incidence { ContextId, ItemId }
+import ./incidence { ContextId, Incidence, ItemId }
 import ./plan { CategoryId }
 import ./roster { Roster, Support }
 
@@ -19,8 +19,36 @@ pub type Survey {
   // How many picked contexts list each item, leaving out members and banned items.
   pub readonly candidates: Map<ItemId, Int>,
 }
+  claim every context, overlap in @picked { overlap.context == context }
+
+// Whether a survey's evidence is real: each picked context lists a member, and a candidate's count
+// is the number of picked contexts that list it.
+pub spec fn Survey.is_of(self, roster: Roster, category: CategoryId) -> Bool {
+  are_overlaps(roster, category, @picked) and every item, votes in @candidates {
+    Int(item) < roster.incidence.items.size
+      and votes == votes_for(roster.incidence, @picked.keys(), item)
+  }
+}
+
+spec fn are_overlaps(
+  roster: Roster,
+  category: CategoryId,
+  overlaps: Map<ContextId, Support>,
+) -> Bool {
+  every context, overlap in overlaps {
+    overlap.context == context
+      and roster.has(category, overlap.via)
+      and roster.incidence.appears(overlap.via, context)
+  }
+}
+
+spec fn votes_for(incidence: Incidence, voters: [ContextId], item: ItemId) -> Int {
+  incidence.items[item].contexts.count(context => voters.has(context))
+}
 
 pub fn Survey.of(roster: Roster, category: CategoryId) -> Survey {
+  claim result.is_of(roster, category)
+
   overlaps = find_overlaps(roster, category)
   bar = cohesion(roster, overlaps) * roster.plan.options.strictness / 100
   picked = pick_contexts(roster, category, overlaps, bar)
@@ -42,7 +70,20 @@ pub fn Survey.score(self, roster: Roster, item: ItemId) -> Int {
 
 // Returns the picked contexts that list an item, the most specific first.
 pub fn Survey.support_for(self, roster: Roster, item: ItemId) -> List<Support> {
+  // Every picked context that lists the item is there once, and no other is.
+  claim result.size == votes_for(roster.incidence, @picked.keys(), item)
+  claim every context, overlap in @picked {
+    if roster.incidence.appears(item, context) { result.has(overlap) }
+  }
+
+  claim every each in result {
+    @picked.get(each.context) == each and roster.incidence.appears(item, each.context)
+  }
+
+  claim result.all_distinct(each => each.context)
+
   var support = roster.incidence.items[item].contexts.filter_map(id => @picked.get(id))
+  proof found_once(roster.incidence.items[item].contexts, @picked)
   support.sort_by(each => -specificity(roster, each))
   support
 }
@@ -57,9 +98,15 @@ fn company(roster: Roster, context: ContextId, other_members: Int) -> Int {
 }
 
 fn find_overlaps(roster: Roster, category: CategoryId) -> Map<ContextId, Support> {
+  claim are_overlaps(roster, category, result)
+
   var overlaps = Map<ContextId, Support>()
   for via, _ in roster.members[category] {
+    invariant are_overlaps(roster, category, overlaps)
+
     for context in roster.incidence.items[via].contexts {
+      invariant are_overlaps(roster, category, overlaps)
+
       overlaps.get_or_insert(context, Support { context, members: 0, via }).members += 1
     }
   }
@@ -84,6 +131,8 @@ fn pick_contexts(
   overlaps: Map<ContextId, Support>,
   bar: Int,
 ) -> Map<ContextId, Support> {
+  claim every context, overlap in result { overlaps.get(context) == overlap }
+
   var most_members = 0
   for _, overlap in overlaps { most_members = max(most_members, overlap.members) }
   min_members = min(roster.plan.options.min_members, most_members)
@@ -101,14 +150,74 @@ fn find_candidates(
   category: CategoryId,
   picked: Map<ContextId, Support>,
 ) -> Map<ItemId, Int> {
-  var votes = Map<ItemId, Int>()
-  for context, _ in picked {
-    for item in roster.incidence.contexts[context].items { votes.increment(item) }
+  claim every item, count in result {
+    Int(item) < roster.incidence.items.size
+      and count == votes_for(roster.incidence, picked.keys(), item)
   }
 
+  var votes = count_votes(roster.incidence, picked.keys())
   votes.retain(
     (item, _) => not roster.members[category].has(item)
       and not roster.plan.is_banned(category, item)
   )
   votes
+}
+
+// Returns how many of some contexts list each item.
+fn count_votes(incidence: Incidence, voters: [ContextId]) -> Map<ItemId, Int> {
+  proved require voters.all_distinct(context => context)
+  claim every item, count in result {
+    Int(item) < incidence.items.size and count == votes_for(incidence, voters, item)
+  }
+
+  var votes = Map<ItemId, Int>()
+  for at, context in voters {
+    invariant every item, count in votes { Int(item) < incidence.items.size and count <= at }
+    invariant every item: ItemId {
+      if Int(item) < incidence.items.size {
+        (votes.get(item) else 0) == votes_for(incidence, voters[..at], item)
+      }
+    }
+
+    spec before = votes
+    items = incidence.contexts[context].items
+    for done, item in items {
+      invariant every each, count in votes { Int(each) < incidence.items.size and count <= at + 1 }
+      invariant every each: ItemId {
+        (votes.get(each) else 0)
+          == (before.get(each) else 0) + if items[..done].has(each) { 1 } else { 0 }
+      }
+
+      votes.increment(item)
+    }
+
+    prove every item: ItemId {
+      if Int(item) < incidence.items.size {
+        votes_for(incidence, voters[..at + 1], item)
+          == votes_for(incidence, voters[..at], item) + if items.has(item) { 1 } else { 0 }
+      }
+    } by {
+      one_more_voter(incidence.items[item].contexts, voters, at)
+    }
+  }
+
+  votes
+}
+
+proof fn one_more_voter(contexts: [ContextId], voters: [ContextId], at: Int) {
+  require 0 <= at < voters.size,
+    not voters[..at].has(voters[at]),
+    contexts.all_distinct(context => context)
+  claim contexts.count(context => voters[..at + 1].has(context))
+    == contexts.count(context => voters[..at].has(context))
+      + if contexts.has(voters[at]) { 1 } else { 0 }
+}
+
+proof fn found_once(contexts: [ContextId], picked: Map<ContextId, Support>) {
+  require contexts.all_distinct(context => context),
+    every context, overlap in picked { overlap.context == context }
+  claim contexts.filter_map(id => picked.get(id)).all_distinct(each => each.context)
+  claim every each in contexts.filter_map(id => picked.get(id)) { contexts.has(each.context) }
+
+  if contexts.size > 0 { found_once(contexts[..contexts.size - 1], picked) }
 }
