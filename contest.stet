@@ -30,6 +30,12 @@ pub fn judge(plan: Plan, bids: [Bid]) -> Ruling {
     }
   }
 
+  // No bid is made up or repeated.
+  claim every bid in result.unopposed + result.contested { bids.has(bid) }
+  claim if bids.all_distinct(bid => bid.category) {
+    result.unopposed.all_distinct(bid => bid.category)
+  }
+
   standing = bids.filter(bid => not bids.any(other => outvotes(plan, other, bid)))
   Ruling {
     unopposed: standing.filter(bid => not is_opposed(plan, bid, standing)),

@@ -29,11 +29,79 @@ type Proposal {
   contests: List<(ItemId, List<Bid>)>,
 }
 
+// Whether a category has the support to bid for an item.
+spec fn is_supported(roster: Roster, survey: Survey, item: ItemId) -> Bool {
+  survey.candidates.get(item) is some(support) and support >= roster.plan.options.min_support
+}
+
+spec fn may_bid(
+  roster: Roster,
+  surveys: SideTable<CategoryId, Survey>,
+  category: CategoryId,
+  item: ItemId,
+) -> Bool {
+  roster.is_free(category, item)
+    and surveys.get(category) is some(survey)
+    and is_supported(roster, survey, item)
+}
+
+// Whether the winners and the contests could all be recorded, in any order, without breaking a
+// rule.
+spec fn Proposal.fits(self, roster: Roster) -> Bool {
+  @surveys.items.size == roster.plan.categories.size
+    and every id, survey in @surveys.items { survey.is_of(roster, CategoryId(id)) }
+    and are_fair_wins(roster, @surveys, @won)
+    and are_fair_contests(roster, @surveys, @won, @contests)
+}
+
+spec fn has_won(
+  won: SideTable<CategoryId, List<Candidate>>,
+  category: CategoryId,
+  item: ItemId,
+) -> Bool {
+  won.get(category) is some(candidates) and any each in candidates { each.item == item }
+}
+
+spec fn are_fair_wins(
+  roster: Roster,
+  surveys: SideTable<CategoryId, Survey>,
+  won: SideTable<CategoryId, List<Candidate>>,
+) -> Bool {
+  won.items.size == roster.plan.categories.size
+    and every candidates in won.items { candidates.all_distinct(each => each.item) }
+    and every category: CategoryId, item: ItemId {
+      if has_won(won, category, item) { may_bid(roster, surveys, category, item) }
+    }
+    and every a: CategoryId, b: CategoryId, item: ItemId {
+      if has_won(won, a, item) and has_won(won, b, item) { not roster.plan.are_rivals(a, b) }
+    }
+}
+
+spec fn are_fair_contests(
+  roster: Roster,
+  surveys: SideTable<CategoryId, Survey>,
+  won: SideTable<CategoryId, List<Candidate>>,
+  contests: [(ItemId, List<Bid>)],
+) -> Bool {
+  contests.all_distinct(each => each.0) and every each in contests {
+    not each.1.is_empty() and every bid in each.1 {
+      may_bid(roster, surveys, bid.category, each.0) and every winner: CategoryId {
+        if has_won(won, winner, each.0) { not roster.plan.excludes(winner, bid.category) }
+      }
+    }
+  }
+}
+
 // Runs rounds until one would change nothing. A category that adds nothing in one round may still
 // add something in a later one, so the reasons for stopping all come from that last look.
 pub fn grow(edit roster: Roster) -> SideTable<CategoryId, Stop> {
+  proved require roster.is_before(1)
+  claim roster.extends(old roster)
+
   var round = 1
   loop {
+    invariant round >= 1 and roster.is_before(round) and roster.extends(old roster)
+
     proposal = propose(roster)
     is_past_limit = roster.plan.options.max_rounds is some(limit) and round > limit
     if is_past_limit or not proposal.changes_anything(roster) {
@@ -46,30 +114,125 @@ pub fn grow(edit roster: Roster) -> SideTable<CategoryId, Stop> {
 }
 
 fn propose(roster: Roster) -> Proposal {
+  claim result.fits(roster)
+
   surveys = SideTable<CategoryId, Survey> {
     items: roster.plan.ids().map(id => Survey.of(roster, id)),
   }
 
   var won = SideTable<CategoryId, List<Candidate>>.filled(roster.plan.categories, [])
   var contests = List<(ItemId, List<Bid>)>()
-  for item, bids in collect_bids(roster, surveys) {
+  bids_by_item = collect_bids(roster, surveys)
+  for item, bids in bids_by_item {
+    invariant are_fair_wins(roster, surveys, won)
+    invariant are_fair_contests(roster, surveys, won, contests)
+    invariant every category: CategoryId, each: ItemId {
+      if has_won(won, category, each) { not _rest.has(each) }
+    }
+
+    invariant every each in contests { not _rest.has(each.0) }
+
     ruling = contest.judge(roster.plan, bids)
-    for bid in ruling.unopposed {
-      won[bid.category].push(Candidate { item, score: surveys[bid.category].score(roster, item) })
+    prove every a in ruling.unopposed {
+      every b in ruling.unopposed { not roster.plan.are_rivals(a.category, b.category) }
+    }
+
+    prove every a in ruling.unopposed {
+      every b in ruling.contested { not roster.plan.are_rivals(a.category, b.category) }
+    }
+
+    prove every a in ruling.unopposed {
+      every b in ruling.contested { a.category != b.category }
+    }
+
+    prove every category: CategoryId { not has_won(won, category, item) }
+    record_wins(edit won, roster, surveys, item, ruling.unopposed)
+    prove every category: CategoryId {
+      if has_won(won, category, item) {
+        any bid in ruling.unopposed { bid.category == category }
+      }
     }
 
     if not ruling.contested.is_empty() { contests.push((item, ruling.contested)) }
   }
 
-  for edit candidates in won.items { candidates.sort_by(each => (-each.score, each.item)) }
+  rank(edit won)
+  prove are_fair_wins(roster, surveys, won)
+  prove are_fair_contests(roster, surveys, won, contests)
   contests.sort_by(((item, _)) => item)
+  prove are_fair_contests(roster, surveys, won, contests)
   Proposal { surveys, won, contests }
 }
 
+fn record_wins(
+  edit won: SideTable<CategoryId, List<Candidate>>,
+  roster: Roster,
+  surveys: SideTable<CategoryId, Survey>,
+  item: ItemId,
+  winners: [Bid],
+) {
+  proved require winners.all_distinct(bid => bid.category)
+    and every bid in winners { not has_won(won, bid.category, item) }
+  proved require every candidates in won.items { candidates.all_distinct(each => each.item) }
+  claim won.items.size == old won.items.size
+    and every candidates in won.items { candidates.all_distinct(each => each.item) }
+  claim every category: CategoryId, each: ItemId {
+    has_won(won, category, each)
+      == (has_won(old won, category, each)
+        or (each == item and any bid in winners { bid.category == category }))
+  }
+
+  for at, bid in winners {
+    invariant won.items.size == old won.items.size
+      and every candidates in won.items { candidates.all_distinct(each => each.item) }
+    invariant every category: CategoryId, each: ItemId {
+      has_won(won, category, each)
+        == (has_won(old won, category, each)
+          or (each == item and any done in winners[..at] { done.category == category }))
+    }
+
+    won[bid.category].push(Candidate { item, score: surveys[bid.category].score(roster, item) })
+  }
+}
+
+// Puts each category's best candidates first.
+fn rank(edit won: SideTable<CategoryId, List<Candidate>>) {
+  claim won.items.size == old won.items.size
+  proved require every candidates in won.items { candidates.all_distinct(each => each.item) }
+  claim every candidates in won.items { candidates.all_distinct(each => each.item) }
+  claim every category: CategoryId, item: ItemId {
+    has_won(won, category, item) == has_won(old won, category, item)
+  }
+
+  for edit candidates in won.items { candidates.sort_by(each => (-each.score, each.item)) }
+  prove every id, candidates in won.items { is_permutation(candidates, (old won).items[id]) }
+}
+
 fn collect_bids(roster: Roster, surveys: SideTable<CategoryId, Survey>) -> Map<ItemId, List<Bid>> {
+  proved require surveys.items.size == roster.plan.categories.size
+  proved require every id, survey in surveys.items { survey.is_of(roster, CategoryId(id)) }
+  claim every item, offers in result {
+    offers.all_distinct(bid => bid.category)
+      and every bid in offers { may_bid(roster, surveys, bid.category, item) }
+  }
+
   var bids = Map<ItemId, List<Bid>>()
-  for category in roster.plan.ids() {
-    for item, support in surveys[category].candidates {
+  for at, category in roster.plan.ids() {
+    invariant every item, offers in bids {
+      offers.all_distinct(bid => bid.category) and every bid in offers {
+        may_bid(roster, surveys, bid.category, item) and Int(bid.category) < at
+      }
+    }
+
+    candidates = surveys[category].candidates
+    for item, support in candidates {
+      invariant every each, offers in bids {
+        offers.all_distinct(bid => bid.category) and every bid in offers {
+          may_bid(roster, surveys, bid.category, each)
+            and (Int(bid.category) < at or (bid.category == category and not _rest.has(each)))
+        }
+      }
+
       if is_enough(roster, support) and roster.is_open(category, item) {
         bids.get_or_insert(item, []).push(Bid { category, support })
       }
@@ -99,6 +262,8 @@ fn Proposal.shortlist(self, category: CategoryId) -> [Candidate] {
 }
 
 fn Proposal.admitted(self, roster: Roster, category: CategoryId) -> List<Candidate> {
+  claim result.is_prefix_of(@won[category])
+
   copy @shortlist(category).first_items(quota(roster, category))
 }
 
@@ -119,22 +284,84 @@ fn Proposal.stop(self, roster: Roster, category: CategoryId) -> Stop {
 }
 
 fn Proposal.carry_out(self, edit roster: Roster, round: Size) {
-  for (item, bids) in @contests {
+  proved require @fits(roster) and round >= 1 and roster.is_before(round)
+  claim roster.extends(old roster) and roster.is_before(round + 1)
+
+  @set_contests_aside(edit roster, round)
+  for at, category in roster.plan.ids() {
+    invariant roster.extends(old roster) and roster.is_before(round + 1)
+    invariant every other: CategoryId, item: ItemId {
+      if Int(other) >= at and has_won(@won, other, item) { roster.is_free(other, item) }
+    }
+
+    admitted = @admitted(roster, category)
+    prove every each in admitted { has_won(@won, category, each.item) }
+    prove @surveys[category].is_of(old roster, category)
+    admit_all(edit roster, category, @surveys[category], admitted, round)
+  }
+}
+
+fn Proposal.set_contests_aside(self, edit roster: Roster, round: Size) {
+  proved require @fits(roster)
+  claim roster.extends(old roster) and identical(roster.members, old roster.members)
+  claim every category: CategoryId, item: ItemId {
+    if has_won(@won, category, item) { roster.is_free(category, item) }
+  }
+
+  for at, (item, bids) in @contests {
+    invariant roster.extends(old roster) and identical(roster.members, old roster.members)
+    invariant every category: CategoryId, each: ItemId {
+      if has_won(@won, category, each) { roster.is_free(category, each) }
+    }
+
+    invariant every later in at..@contests.size {
+      every bid in @contests[later].1 { roster.is_free(bid.category, @contests[later].0) }
+    }
+
     contestants = bids.map(bid => {
       support = @surveys[bid.category].support_for(roster, item)
       Contestant { category: bid.category, round, support }
     })
 
-    // allow(slow-guard): the roster's claims rest on this check, which runs once a contest.
     roster.set_aside(item, contestants)
   }
+}
 
-  for category in roster.plan.ids() {
-    for candidate in @admitted(roster, category) {
-      support = @surveys[category].support_for(roster, candidate.item)
+fn admit_all(
+  edit roster: Roster,
+  category: CategoryId,
+  survey: Survey,
+  candidates: [Candidate],
+  round: Size,
+) {
+  proved require round >= 1 and roster.is_before(round + 1) and survey.is_of(roster, category)
+  proved require every _, overlap in survey.picked {
+    roster.members[category][overlap.via].round < round
+  }
 
-      // allow(slow-guard): the roster's claims rest on this check, which runs once an addition.
-      roster.admit(category, candidate.item, Member { round, score: candidate.score, support })
+  proved require candidates.all_distinct(each => each.item)
+  proved require every each in candidates {
+    roster.is_free(category, each.item) and is_supported(roster, survey, each.item)
+  }
+
+  claim roster.extends(old roster) and roster.is_before(round + 1)
+  claim every other: CategoryId, item: ItemId {
+    roster.is_free(other, item)
+      == ((old roster).is_free(other, item)
+        and not (any each in candidates { each.item == item }
+          and roster.plan.excludes(other, category)))
+  }
+
+  for at, candidate in candidates {
+    invariant roster.extends(old roster) and roster.is_before(round + 1)
+    invariant every other: CategoryId, item: ItemId {
+      roster.is_free(other, item)
+        == ((old roster).is_free(other, item)
+          and not (any each in candidates[..at] { each.item == item }
+            and roster.plan.excludes(other, category)))
     }
+
+    support = survey.support_for(roster, candidate.item)
+    roster.admit(category, candidate.item, Member { round, score: candidate.score, support })
   }
 }

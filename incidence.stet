@@ -57,13 +57,6 @@ pub spec fn Incidence.appears(self, item: ItemId, context: ContextId) -> Bool {
   Int(context) < @contexts.size and @contexts[context].items.has(item)
 }
 
-pub fn Incidence.lists(self, context: ContextId, item: ItemId) -> Bool {
-  claim if result { @appears(item, context) }
-
-  items = @contexts[context].items
-  items.get(items.partition_point(other => other < item)) == item
-}
-
 // Collects appearances in any order. Each context lists its items by their positions in `names`.
 pub type Builder { names: Map<Text, Bool> = Map(), contexts: Map<Text, List<Int>> = Map() }
   claim every _, positions in @contexts {

@@ -75,6 +75,19 @@ spec fn are_ids_of(incidence: Incidence, ids: [ItemId], names: [Text]) -> Bool {
     }
 }
 
+// Whether every category can be given its seeds.
+pub spec fn Plan.has_fair_seeds(self, incidence: Incidence) -> Bool {
+  every a, category in @categories {
+    category.seeds.all_distinct(seed => seed) and every seed in category.seeds {
+      Int(seed) < incidence.items.size
+        and not @is_banned(CategoryId(a), seed)
+        and every b, other in @categories {
+          if other.seeds.has(seed) { not @are_rivals(CategoryId(a), CategoryId(b)) }
+        }
+    }
+  }
+}
+
 // Whether what a refusal says is true of a request.
 pub spec fn has_mistake(incidence: Incidence, request: Request, problem: Problem) -> Bool {
   match problem {
@@ -100,6 +113,7 @@ pub spec fn has_mistake(incidence: Incidence, request: Request, problem: Problem
 pub fn Plan.new(incidence: Incidence, request: Request) -> Plan fails Problem {
   // The plan has the request's categories, seeds, rivals and bans, and no others.
   claim if succeeds { result.follows(incidence, request) }
+  claim if succeeds { result.has_fair_seeds(incidence) }
 
   // A request is refused exactly when it has a mistake, and for one that it has.
   claim if fails problem { has_mistake(incidence, request, problem) }
@@ -257,6 +271,11 @@ pub fn Plan.are_rivals(self, a: CategoryId, b: CategoryId) -> Bool {
     == (a != b and any group in @categories[a].groups { @categories[b].groups.has(group) })
 
   a != b and @categories[a].groups.has_any(@categories[b].groups)
+}
+
+// Whether an item's going to one category closes it to the other.
+pub spec fn Plan.excludes(self, a: CategoryId, b: CategoryId) -> Bool {
+  a == b or @are_rivals(a, b)
 }
 
 pub fn Plan.is_banned(self, category: CategoryId, item: ItemId) -> Bool {

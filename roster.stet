@@ -72,6 +72,13 @@ pub spec fn Roster.extends(self, earlier: Roster) -> Bool {
     }
 }
 
+// Whether every member joined before a round.
+pub spec fn Roster.is_before(self, round: Int) -> Bool {
+  every category: CategoryId, item: ItemId {
+    if @has(category, item) { @members[category][item].round < round }
+  }
+}
+
 pub spec fn Roster.has_side(self, item: ItemId, side: Contestant) -> Bool {
   @contests.get(item) is some(sides) and sides.has(side)
 }
@@ -80,7 +87,20 @@ pub spec fn Roster.has(self, category: CategoryId, item: ItemId) -> Bool {
   @members.get(category) is some(members) and members.has(item)
 }
 
-spec fn Roster.traces_back(self, category: CategoryId, item: ItemId, member: Member) -> Bool {
+// Whether an item could join a category without breaking a rule.
+pub spec fn Roster.is_free(self, category: CategoryId, item: ItemId) -> Bool {
+  Int(category) < @plan.categories.size
+    and Int(item) < @incidence.items.size
+    and not @plan.is_banned(category, item)
+    and every other: CategoryId {
+      if @has(other, item) { not @plan.excludes(category, other) }
+    }
+    and every side: Contestant {
+      if @has_side(item, side) { not @plan.excludes(category, side.category) }
+    }
+}
+
+pub spec fn Roster.traces_back(self, category: CategoryId, item: ItemId, member: Member) -> Bool {
   if member.round == 0 { return @plan.categories[category].seeds.has(item) }
 
   member.support.size >= @plan.options.min_support and every support in member.support {
@@ -98,10 +118,36 @@ pub fn Roster.new(take incidence: Frozen<Incidence>, take plan: Plan) -> Roster 
 
 // Returns a roster in which each category has just its seeds.
 pub fn Roster.of_seeds(take incidence: Frozen<Incidence>, plan: Plan) -> Roster {
+  proved require plan.has_fair_seeds(incidence)
+  claim identical(result.incidence, old incidence) and identical(result.plan, plan)
+  claim result.is_before(1)
+  claim every id, category in plan.categories {
+    every seed in category.seeds { result.has(CategoryId(id), seed) }
+  }
+
   var roster = Roster(incidence, plan)
   for id: CategoryId, category in plan.categories {
-    // allow(slow-guard): the roster's claims rest on this check.
-    for seed in category.seeds { roster.admit(id, seed, Member { round: 0 }) }
+    invariant identical(roster.incidence, old incidence)
+      and identical(roster.plan, plan)
+      and roster.contests.is_empty()
+      and roster.is_before(1)
+    invariant every other: CategoryId, item: ItemId {
+      roster.has(other, item) == (Int(other) < Int(id) and plan.categories[other].seeds.has(item))
+    }
+
+    for at, seed in category.seeds {
+      invariant identical(roster.incidence, old incidence)
+        and identical(roster.plan, plan)
+        and roster.contests.is_empty()
+        and roster.is_before(1)
+      invariant every other: CategoryId, item: ItemId {
+        roster.has(other, item)
+          == ((other < id and plan.categories[other].seeds.has(item))
+            or (other == id and category.seeds[..at].has(item)))
+      }
+
+      roster.admit(id, seed, Member { round: 0 })
+    }
   }
 
   roster
@@ -113,6 +159,8 @@ pub fn Roster.is_held_by_rival(self, category: CategoryId, item: ItemId) -> Bool
 
 // Whether an item is free to join a category.
 pub fn Roster.is_open(self, category: CategoryId, item: ItemId) -> Bool {
+  claim if Int(item) < @incidence.items.size { result == @is_free(category, item) }
+
   if @plan.is_banned(category, item) or @members[category].has(item) { return false }
   if @is_held_by_rival(category, item) { return false }
 
@@ -123,41 +171,38 @@ pub fn Roster.is_open(self, category: CategoryId, item: ItemId) -> Bool {
   )
 }
 
-// Whether a member is a seed, or else has enough contexts that tie it to earlier members.
-fn Roster.is_grounded(self, category: CategoryId, item: ItemId, member: Member) -> Bool {
-  claim if result { @traces_back(category, item, member) }
-
-  if member.round == 0 { return @plan.categories[category].seeds.has(item) }
-
-  member.support.size >= @plan.options.min_support and member.support.all(support => {
-    @members[category].get(support.via) is some(via)
-      and via.round < member.round
-      and @incidence.lists(support.context, item)
-      and @incidence.lists(support.context, support.via)
-  })
-}
-
 pub fn Roster.admit(edit self, category: CategoryId, item: ItemId, take member: Member) {
-  require @is_open(category, item), @is_grounded(category, item, member)
+  proved require @is_free(category, item) and @traces_back(category, item, member)
   claim @has(category, item) and @members[category][item] == old member
   claim every other: CategoryId, each: ItemId {
     @has(other, each) == ((old self).has(other, each) or (other == category and each == item))
   }
 
   claim identical(@contests, old @contests)
+  claim every other: CategoryId, each: ItemId {
+    @is_free(other, each)
+      == ((old self).is_free(other, each)
+        and not (each == item and @plan.excludes(other, category)))
+  }
 
   @members[category][item] = member
   @holders.get_or_insert(item, []).push(category)
 }
 
 pub fn Roster.set_aside(edit self, item: ItemId, take contestants: List<Contestant>) {
-  require contestants.all(side => @is_open(side.category, item))
+  proved require every side in contestants { @is_free(side.category, item) }
   claim every each: ItemId, side: Contestant {
     @has_side(each, side)
       == ((old self).has_side(each, side) or (each == item and (old contestants).has(side)))
   }
 
   claim identical(@members, old @members)
+  claim every other: CategoryId, each: ItemId {
+    @is_free(other, each)
+      == ((old self).is_free(other, each)
+        and not (each == item
+          and any side in old contestants { @plan.excludes(other, side.category) }))
+  }
 
   @contests.get_or_insert(item, []).append(contestants)
 }

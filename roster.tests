@@ -53,10 +53,10 @@ test "a banned item isn't open" {
 
 test "a member has to be a seed, or share several contexts with earlier members" {
   (roster, gold) = (seeded(), id("gold"))
-  expect roster.is_grounded(metal, gold, addition(1, [coins, ores], "tin"))
-  expect not roster.is_grounded(metal, gold, Member { round: 0 })
-  expect not roster.is_grounded(metal, gold, addition(1, [coins], "tin"))
-  expect not roster.is_grounded(metal, gold, addition(1, [coins, paints], "tin"))
-  expect not roster.is_grounded(metal, gold, addition(1, [coins, ores], "gold"))
-  expect not roster.is_grounded(metal, id("iron"), addition(1, [coins, ores], "tin"))
+  claim roster.traces_back(metal, gold, addition(1, [coins, ores], "tin"))
+  claim not roster.traces_back(metal, gold, Member { round: 0 })
+  claim not roster.traces_back(metal, gold, addition(1, [coins], "tin"))
+  claim not roster.traces_back(metal, gold, addition(1, [coins, paints], "tin"))
+  claim not roster.traces_back(metal, gold, addition(1, [coins, ores], "gold"))
+  claim not roster.traces_back(metal, id("iron"), addition(1, [coins, ores], "tin"))
 }
