@@ -4,7 +4,7 @@
 import ./contest { Bid }
 import ./incidence { ItemId }
 import ./plan { CategoryId }
-import ./roster { Contestant, Member, Roster }
+import ./roster { Contestant, Member, Roster, closing_leaves_fewer }
 import ./survey { Survey }
 
 // Why a category stopped growing. The cases follow the steps of a round backward, and the one
@@ -97,10 +97,14 @@ spec fn are_fair_contests(
 pub fn grow(edit roster: Roster) -> SideTable<CategoryId, Stop> {
   proved require roster.is_before(1)
   claim roster.extends(old roster)
+  claim terminates
 
   var round = 1
   loop {
     invariant round >= 1 and roster.is_before(round) and roster.extends(old roster)
+
+    // Each round closes some item to some category, and nothing opens one again.
+    decreases roster.free_pairs()
 
     proposal = propose(roster)
     is_past_limit = roster.plan.options.max_rounds is some(limit) and round > limit
@@ -108,7 +112,9 @@ pub fn grow(edit roster: Roster) -> SideTable<CategoryId, Stop> {
       return SideTable { items: roster.plan.ids().map(category => proposal.stop(roster, category)) }
     }
 
+    spec before = roster
     proposal.carry_out(edit roster, round)
+    proof closing_leaves_fewer(roster, before)
     round += 1
   }
 }
@@ -285,7 +291,9 @@ fn Proposal.stop(self, roster: Roster, category: CategoryId) -> Stop {
 
 fn Proposal.carry_out(self, edit roster: Roster, round: Size) {
   proved require @fits(roster) and round >= 1 and roster.is_before(round)
+  proved require @changes_anything(roster)
   claim roster.extends(old roster) and roster.is_before(round + 1)
+  claim roster.has_closed_a_pair(old roster)
 
   @set_contests_aside(edit roster, round)
   for at, category in roster.plan.ids() {
@@ -294,10 +302,38 @@ fn Proposal.carry_out(self, edit roster: Roster, round: Size) {
       if Int(other) >= at and has_won(@won, other, item) { roster.is_free(other, item) }
     }
 
+    invariant every later in at..roster.plan.categories.size {
+      roster.members.items[later].size == (old roster).members.items[later].size
+    }
+
+    invariant every each in @contests {
+      every bid in each.1 { not roster.is_free(bid.category, each.0) }
+    }
+
+    invariant every done in 0..at {
+      every each in @admitted(old roster, CategoryId(done)) {
+        not roster.is_free(CategoryId(done), each.item)
+      }
+    }
+
     admitted = @admitted(roster, category)
+    prove admitted == @admitted(old roster, category)
     prove every each in admitted { has_won(@won, category, each.item) }
     prove @surveys[category].is_of(old roster, category)
     admit_all(edit roster, category, @surveys[category], admitted, round)
+  }
+
+  prove if @contests.size > 0 {
+    (old roster).is_free(@contests[0].1[0].category, @contests[0].0)
+      and not roster.is_free(@contests[0].1[0].category, @contests[0].0)
+  }
+
+  prove every id in 0..roster.plan.categories.size {
+    if @admitted(old roster, CategoryId(id)).first() is some(each) {
+      has_won(@won, CategoryId(id), each.item)
+        and (old roster).is_free(CategoryId(id), each.item)
+        and not roster.is_free(CategoryId(id), each.item)
+    }
   }
 }
 
@@ -308,7 +344,15 @@ fn Proposal.set_contests_aside(self, edit roster: Roster, round: Size) {
     if has_won(@won, category, item) { roster.is_free(category, item) }
   }
 
+  claim every each in @contests {
+    every bid in each.1 { not roster.is_free(bid.category, each.0) }
+  }
+
   for at, (item, bids) in @contests {
+    invariant every each in @contests[..at] {
+      every bid in each.1 { not roster.is_free(bid.category, each.0) }
+    }
+
     invariant roster.extends(old roster) and identical(roster.members, old roster.members)
     invariant every category: CategoryId, each: ItemId {
       if has_won(@won, category, each) { roster.is_free(category, each) }
@@ -352,7 +396,16 @@ fn admit_all(
           and roster.plan.excludes(other, category)))
   }
 
+  claim every id, members in roster.members.items {
+    members.size
+      == (old roster).members.items[id].size + if id == Int(category) { candidates.size } else { 0 }
+  }
+
   for at, candidate in candidates {
+    invariant every id, members in roster.members.items {
+      members.size == (old roster).members.items[id].size + if id == Int(category) { at } else { 0 }
+    }
+
     invariant roster.extends(old roster) and roster.is_before(round + 1)
     invariant every other: CategoryId, item: ItemId {
       roster.is_free(other, item)

@@ -148,6 +148,8 @@ pub type Expansion {
 
 // Grows all of the request's categories together, in rounds, until none of them can grow.
 pub fn expand(corpus: Corpus, request: Request) -> Expansion fails Problem {
+  claim terminates
+
   var roster = Roster.of_seeds(corpus.incidence, Plan(corpus.incidence, request))
   stops = growth.grow(edit roster)
   Expansion {

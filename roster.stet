@@ -4,6 +4,8 @@
 import ./incidence { ContextId, Incidence, ItemId }
 import ./plan { CategoryId, Plan }
 
+part proofs/roster
+
 // A context that supported an addition. It listed `members` of the category's members at the time,
 // and `via` was the first of those to join.
 pub data Support { context: ContextId, members: Size, via: ItemId }
@@ -179,6 +181,10 @@ pub fn Roster.admit(edit self, category: CategoryId, item: ItemId, take member: 
   }
 
   claim identical(@contests, old @contests)
+  claim every id, members in @members.items {
+    members.size == (old @members).items[id].size + if id == Int(category) { 1 } else { 0 }
+  }
+
   claim every other: CategoryId, each: ItemId {
     @is_free(other, each)
       == ((old self).is_free(other, each)
