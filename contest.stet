@@ -12,19 +12,19 @@ pub fn judge(plan: Plan, bids: [Bid]) -> Ruling {
   // Two rivals never both win an item, and nobody wins one that its rival is contesting.
   claim every winner in result.unopposed {
     every other in result.unopposed + result.contested {
-      not plan.are_rivals(winner.category, other.category)
+      not plan.opposes(winner.category, other.category)
     }
   }
 
   // It takes two rivals to set an item aside.
   claim every bid in result.contested {
-    any other in result.contested { plan.are_rivals(bid.category, other.category) }
+    any other in result.contested { plan.opposes(bid.category, other.category) }
   }
 
   // A bid is only dropped for a rival with the winning ratio.
   claim every bid in bids {
     (result.unopposed.has(bid) or result.contested.has(bid)) == not any other in bids {
-      plan.are_rivals(other.category, bid.category)
+      plan.opposes(other.category, bid.category)
         and plan.options.winning_ratio is some(ratio)
         and other.support >= ratio * bid.support
     }

@@ -73,7 +73,7 @@ spec fn are_fair_wins(
       if has_won(won, category, item) { may_bid(roster, surveys, category, item) }
     }
     and every a: CategoryId, b: CategoryId, item: ItemId {
-      if has_won(won, a, item) and has_won(won, b, item) { not roster.plan.are_rivals(a, b) }
+      if has_won(won, a, item) and has_won(won, b, item) { not roster.plan.opposes(a, b) }
     }
 }
 
@@ -140,11 +140,11 @@ fn propose(roster: Roster) -> Proposal {
 
     ruling = contest.judge(roster.plan, bids)
     prove every a in ruling.unopposed {
-      every b in ruling.unopposed { not roster.plan.are_rivals(a.category, b.category) }
+      every b in ruling.unopposed { not roster.plan.opposes(a.category, b.category) }
     }
 
     prove every a in ruling.unopposed {
-      every b in ruling.contested { not roster.plan.are_rivals(a.category, b.category) }
+      every b in ruling.contested { not roster.plan.opposes(a.category, b.category) }
     }
 
     prove every a in ruling.unopposed {

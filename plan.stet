@@ -33,12 +33,12 @@ pub spec fn Plan.follows(self, incidence: Incidence, request: Request) -> Bool {
     }
     and every a, first in @categories {
       every b, second in @categories {
-        @are_rivals(CategoryId(a), CategoryId(b)) == request.are_rivals(first.name, second.name)
+        @opposes(CategoryId(a), CategoryId(b)) == request.are_rivals(first.name, second.name)
       }
     }
     and every a, category in @categories {
       every id, item in incidence.items {
-        @is_banned(CategoryId(a), ItemId(id)) == request.is_banned(category.name, item.name)
+        @bars(CategoryId(a), ItemId(id)) == request.is_banned(category.name, item.name)
       }
     }
 }
@@ -80,9 +80,9 @@ pub spec fn Plan.has_fair_seeds(self, incidence: Incidence) -> Bool {
   every a, category in @categories {
     category.seeds.all_distinct(seed => seed) and every seed in category.seeds {
       Int(seed) < incidence.items.size
-        and not @is_banned(CategoryId(a), seed)
+        and not @bars(CategoryId(a), seed)
         and every b, other in @categories {
-          if other.seeds.has(seed) { not @are_rivals(CategoryId(a), CategoryId(b)) }
+          if other.seeds.has(seed) { not @opposes(CategoryId(a), CategoryId(b)) }
         }
     }
   }
@@ -148,7 +148,7 @@ pub fn Plan.new(incidence: Incidence, request: Request) -> Plan fails Problem {
     invariant every done in 0..id {
       not request.categories[done].seeds.is_empty()
         and are_ids_of(incidence, plan.categories[done].seeds, request.categories[done].seeds)
-        and every seed in plan.categories[done].seeds { not plan.is_banned(CategoryId(done), seed) }
+        and every seed in plan.categories[done].seeds { not plan.bars(CategoryId(done), seed) }
     }
 
     plan.categories[id].seeds = plan.find_seeds(incidence, CategoryId(id), category.seeds)
@@ -156,7 +156,7 @@ pub fn Plan.new(incidence: Incidence, request: Request) -> Plan fails Problem {
 
   prove every a, first in plan.categories {
     every b, second in plan.categories {
-      plan.are_rivals(CategoryId(a), CategoryId(b)) == request.are_rivals(first.name, second.name)
+      plan.opposes(CategoryId(a), CategoryId(b)) == request.are_rivals(first.name, second.name)
     }
   }
 
@@ -266,19 +266,32 @@ pub fn Plan.id_of(self, name: Str) -> CategoryId fails Problem {
   @by_name.get(name) else fail :unknown_category(name)
 }
 
+// The claims use `opposes` and `bars` in place of `are_rivals` and `is_banned`, since these have an
+// answer for any id.
+pub spec fn Plan.opposes(self, a: CategoryId, b: CategoryId) -> Bool {
+  a != b
+    and Int(a) < @categories.size
+    and Int(b) < @categories.size
+    and any group in @categories[a].groups { @categories[b].groups.has(group) }
+}
+
+pub spec fn Plan.bars(self, category: CategoryId, item: ItemId) -> Bool {
+  @banned_everywhere.has(item)
+    or (Int(category) < @categories.size and @categories[category].banned.has(item))
+}
+
 pub fn Plan.are_rivals(self, a: CategoryId, b: CategoryId) -> Bool {
-  claim result
-    == (a != b and any group in @categories[a].groups { @categories[b].groups.has(group) })
+  claim result == @opposes(a, b)
 
   a != b and @categories[a].groups.has_any(@categories[b].groups)
 }
 
 // Whether an item's going to one category closes it to the other.
-pub spec fn Plan.excludes(self, a: CategoryId, b: CategoryId) -> Bool {
-  a == b or @are_rivals(a, b)
-}
+pub spec fn Plan.excludes(self, a: CategoryId, b: CategoryId) -> Bool { a == b or @opposes(a, b) }
 
 pub fn Plan.is_banned(self, category: CategoryId, item: ItemId) -> Bool {
+  claim result == @bars(category, item)
+
   @banned_everywhere.has(item) or @categories[category].banned.has(item)
 }
 
@@ -291,9 +304,8 @@ fn Plan.add_ban(edit self, incidence: Incidence, ban: Ban) fails Problem {
   claim if succeeds {
     every category, was in old @categories {
       every id, item in incidence.items {
-        @is_banned(CategoryId(category), ItemId(id))
-          == ((old self).is_banned(CategoryId(category), ItemId(id))
-            or ban.covers(was.name, item.name))
+        @bars(CategoryId(category), ItemId(id))
+          == ((old self).bars(CategoryId(category), ItemId(id)) or ban.covers(was.name, item.name))
       }
     }
   }
@@ -326,7 +338,7 @@ fn Plan.find_seeds(self, incidence: Incidence, id: CategoryId, names: [Text]) ->
   }
 
   claim if succeeds {
-    every seed in result { not @is_banned(id, seed) }
+    every seed in result { not @bars(id, seed) }
   }
 
   claim if fails problem {
@@ -337,9 +349,7 @@ fn Plan.find_seeds(self, incidence: Incidence, id: CategoryId, names: [Text]) ->
         and not incidence.has_item(seed.item)
       :banned_seed(seed) => seed.category == @categories[id].name
         and names.has(seed.item)
-        and any at, item in incidence.items {
-          item.name == seed.item and @is_banned(id, ItemId(at))
-        }
+        and any at, item in incidence.items { item.name == seed.item and @bars(id, ItemId(at)) }
       else => false
     }
   }
@@ -353,7 +363,7 @@ fn Plan.find_seeds(self, incidence: Incidence, id: CategoryId, names: [Text]) ->
     invariant every done, seed in seeds {
       Int(seed) < incidence.items.size
         and incidence.items[seed].name == names[done]
-        and not @is_banned(id, seed)
+        and not @bars(id, seed)
     }
 
     // A misspelled seed would otherwise change the category without anyone noticing.
@@ -372,7 +382,7 @@ fn Plan.refuse_shared_seeds(self, incidence: Incidence) fails Problem {
     every b in 0..@categories.size {
       every a in 0..b {
         every seed in @categories[a].seeds {
-          if @categories[b].seeds.has(seed) { not @are_rivals(CategoryId(b), CategoryId(a)) }
+          if @categories[b].seeds.has(seed) { not @opposes(CategoryId(b), CategoryId(a)) }
         }
       }
     }
@@ -383,7 +393,7 @@ fn Plan.refuse_shared_seeds(self, incidence: Incidence) fails Problem {
       any a in 0..@categories.size {
         @categories[a].name == shared.category
           and @categories[b].name == shared.rival
-          and @are_rivals(CategoryId(b), CategoryId(a))
+          and @opposes(CategoryId(b), CategoryId(a))
           and any seed in @categories[a].seeds {
             @categories[b].seeds.has(seed)
               and Int(seed) < incidence.items.size
@@ -410,7 +420,7 @@ fn Plan.refuse_shared_seeds(self, incidence: Incidence) fails Problem {
     invariant every b in 0..Int(id) {
       every a in 0..b {
         every seed in @categories[a].seeds {
-          if @categories[b].seeds.has(seed) { not @are_rivals(CategoryId(b), CategoryId(a)) }
+          if @categories[b].seeds.has(seed) { not @opposes(CategoryId(b), CategoryId(a)) }
         }
       }
     }
@@ -431,7 +441,7 @@ fn Plan.refuse_shared_seeds(self, incidence: Incidence) fails Problem {
       invariant every each in category.seeds[..at] { owners.get(each) is some(ids) and ids.has(id) }
       invariant every a in 0..Int(id) {
         every each in category.seeds[..at] {
-          if @categories[a].seeds.has(each) { not @are_rivals(id, CategoryId(a)) }
+          if @categories[a].seeds.has(each) { not @opposes(id, CategoryId(a)) }
         }
       }
 

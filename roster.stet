@@ -36,19 +36,19 @@ pub type Roster {
 
   // No item is in two rival categories.
   claim every a: CategoryId, b: CategoryId, item: ItemId {
-    if @has(a, item) and @has(b, item) { not @plan.are_rivals(a, b) }
+    if @has(a, item) and @has(b, item) { not @plan.opposes(a, b) }
   }
 
   // No category has an item that's banned from it.
   claim every category: CategoryId, item: ItemId {
-    if @has(category, item) { not @plan.is_banned(category, item) }
+    if @has(category, item) { not @plan.bars(category, item) }
   }
 
   // An item that was set aside is in none of the contestants, and none of their rivals.
   claim every category: CategoryId, item: ItemId {
     if @has(category, item) and @contests.get(item) is some(sides) {
       every side in sides {
-        side.category != category and not @plan.are_rivals(category, side.category)
+        side.category != category and not @plan.opposes(category, side.category)
       }
     }
   }
@@ -93,7 +93,7 @@ pub spec fn Roster.has(self, category: CategoryId, item: ItemId) -> Bool {
 pub spec fn Roster.is_free(self, category: CategoryId, item: ItemId) -> Bool {
   Int(category) < @plan.categories.size
     and Int(item) < @incidence.items.size
-    and not @plan.is_banned(category, item)
+    and not @plan.bars(category, item)
     and every other: CategoryId {
       if @has(other, item) { not @plan.excludes(category, other) }
     }
