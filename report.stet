@@ -3,7 +3,7 @@
 import ./growth { Stop }
 import ./incidence { ItemId }
 import ./plan { CategoryId }
-import ./roster as records { Roster }
+import ./roster as records { Member, Roster }
 import ./survey
 
 // A context that supported an item. `specificity` is the share of its other items that were members
@@ -28,7 +28,78 @@ pub data Link { item: Text, round: Int, context: Text, via: Text }
 // Returns just the additions' names, in their ranked order.
 pub fn Outcome.items(self) -> List<Text> { @additions.map(addition => addition.item) }
 
+// Whether some outcomes have all of a roster's additions, and no others.
+pub spec fn are_outcomes_of(roster: Roster, reported: [Outcome]) -> Bool {
+  reported.size == roster.plan.categories.size and every id, outcome in reported {
+    outcome.name == roster.plan.categories[id].name
+      and are_additions_of(roster, CategoryId(id), outcome.additions)
+  }
+}
+
+spec fn are_additions_of(roster: Roster, category: CategoryId, reported: [Addition]) -> Bool {
+  every addition in reported {
+    any item, member in roster.members[category] {
+      member.round > 0 and is_addition_of(roster, item, member, addition)
+    }
+  }
+    and every item, member in roster.members[category] {
+      member.round == 0
+        or any addition in reported { is_addition_of(roster, item, member, addition) }
+    }
+}
+
+pub spec fn is_addition_of(
+  roster: Roster,
+  item: ItemId,
+  member: Member,
+  reported: Addition,
+) -> Bool {
+  is_name_of(roster, item, reported.item)
+    and reported.round == member.round
+    and is_support_of(roster, member.support, reported.support)
+}
+
+// Whether some contests are all of a roster's, with all of their sides.
+pub spec fn are_contests_of(roster: Roster, reported: [Contest]) -> Bool {
+  reported.size == roster.contests.size and every at, contest in reported {
+    is_name_of(roster, roster.contests.key_at(at), contest.item)
+      and are_sides_of(roster, roster.contests.value_at(at), contest.contestants)
+  }
+}
+
+spec fn are_sides_of(roster: Roster, sides: [records.Contestant], reported: [Contestant]) -> Bool {
+  reported.size == sides.size
+    and every each in reported {
+      any side in sides { is_side_of(roster, side, each) }
+    }
+    and every side in sides {
+      any each in reported { is_side_of(roster, side, each) }
+    }
+}
+
+spec fn is_side_of(roster: Roster, side: records.Contestant, reported: Contestant) -> Bool {
+  Int(side.category) < roster.plan.categories.size
+    and reported.category == roster.plan.categories[side.category].name
+    and reported.round == side.round
+    and is_support_of(roster, side.support, reported.support)
+}
+
+spec fn is_support_of(roster: Roster, support: [records.Support], reported: [Support]) -> Bool {
+  reported.size == support.size and every at, each in support {
+    Int(each.context) < roster.incidence.contexts.size
+      and reported[at].context == roster.incidence.contexts[each.context].name
+      and is_name_of(roster, each.via, reported[at].via)
+  }
+}
+
+pub spec fn is_name_of(roster: Roster, item: ItemId, name: Str) -> Bool {
+  Int(item) < roster.incidence.items.size and roster.incidence.items[item].name == name
+}
+
 pub fn outcomes(roster: Roster, stops: SideTable<CategoryId, Stop>) -> List<Outcome> {
+  claim are_outcomes_of(roster, result)
+  claim every id, outcome in result { outcome.stop == stops.items[id] }
+
   roster.plan.ids().map(id => {
     Outcome {
       name: roster.plan.categories[id].name,
@@ -39,15 +110,11 @@ pub fn outcomes(roster: Roster, stops: SideTable<CategoryId, Stop>) -> List<Outc
 }
 
 pub fn contests(roster: Roster) -> List<Contest> {
-  roster.contests.map((item, sides) => {
-    var contestants = sides.map(side => Contestant {
-      category: roster.plan.categories[side.category].name,
-      round: side.round,
-      support: side.support.map(each => named_support(roster, each)),
-    })
+  claim are_contests_of(roster, result)
 
-    contestants.sort_by(side => (side.round, side.category[..]))
-    Contest { item: item_name(roster, item), contestants }
+  roster.contests.map((item, sides) => Contest {
+    item: item_name(roster, item),
+    contestants: named_sides(roster, sides),
   })
 }
 
@@ -66,16 +133,42 @@ pub fn trace(roster: Roster, category: CategoryId, start: ItemId) -> List<Link> 
 }
 
 fn additions(roster: Roster, category: CategoryId) -> List<Addition> {
-  roster.members[category].filter_map((item, member) => {
-    if member.round == 0 { return none }
+  claim are_additions_of(roster, category, result)
 
-    Addition {
-      item: item_name(roster, item),
-      round: member.round,
-      score: fraction(member.score),
-      support: member.support.map(each => named_support(roster, each)),
-    }
+  roster.members[category].filter_map((item, member) => {
+    if member.round == 0 { none } else { named_addition(roster, item, member) }
   })
+}
+
+fn named_addition(roster: Roster, item: ItemId, member: Member) -> Addition {
+  claim is_addition_of(roster, item, member, result)
+
+  Addition {
+    item: item_name(roster, item),
+    round: member.round,
+    score: fraction(member.score),
+    support: named_supports(roster, member.support),
+  }
+}
+
+fn named_sides(roster: Roster, sides: [records.Contestant]) -> List<Contestant> {
+  claim are_sides_of(roster, sides, result)
+
+  var contestants = sides.map(side => Contestant {
+    category: roster.plan.categories[side.category].name,
+    round: side.round,
+    support: named_supports(roster, side.support),
+  })
+
+  prove every at, side in sides { is_side_of(roster, side, contestants[at]) }
+  contestants.sort_by(side => (side.round, side.category[..]))
+  contestants
+}
+
+fn named_supports(roster: Roster, support: [records.Support]) -> List<Support> {
+  claim is_support_of(roster, support, result)
+
+  support.map(each => named_support(roster, each))
 }
 
 fn named_support(roster: Roster, support: records.Support) -> Support {

@@ -30,8 +30,12 @@ pub type Roster {
   claim every category: CategoryId, item: ItemId {
     @has(category, item) == (@holders.get(item) is some(holders) and holders.has(category))
   }
-  claim every _, sides in @contests {
-    every side in sides { Int(side.category) < @plan.categories.size }
+  claim every item, sides in @contests {
+    Int(item) < @incidence.items.size
+      and every side in sides { Int(side.category) < @plan.categories.size }
+  }
+  claim every category: CategoryId, item: ItemId {
+    if @has(category, item) { Int(item) < @incidence.items.size }
   }
 
   // No item is in two rival categories.
@@ -53,7 +57,7 @@ pub type Roster {
     }
   }
 
-  // Every member is a seed, or has enough contexts that list it beside earlier members.
+  // Every member is a seed, or has enough different contexts that list it beside earlier members.
   claim every category: CategoryId, item: ItemId {
     if @has(category, item) { @traces_back(category, item, @members[category][item]) }
   }
@@ -105,12 +109,14 @@ pub spec fn Roster.is_free(self, category: CategoryId, item: ItemId) -> Bool {
 pub spec fn Roster.traces_back(self, category: CategoryId, item: ItemId, member: Member) -> Bool {
   if member.round == 0 { return @plan.categories[category].seeds.has(item) }
 
-  member.support.size >= @plan.options.min_support and every support in member.support {
-    @has(category, support.via)
-      and @members[category][support.via].round < member.round
-      and @incidence.appears(item, support.context)
-      and @incidence.appears(support.via, support.context)
-  }
+  member.support.size >= @plan.options.min_support
+    and member.support.all_distinct(support => support.context)
+    and every support in member.support {
+      @has(category, support.via)
+        and @members[category][support.via].round < member.round
+        and @incidence.appears(item, support.context)
+        and @incidence.appears(support.via, support.context)
+    }
 }
 
 pub fn Roster.new(take incidence: Frozen<Incidence>, take plan: Plan) -> Roster {
@@ -196,6 +202,7 @@ pub fn Roster.admit(edit self, category: CategoryId, item: ItemId, take member: 
 }
 
 pub fn Roster.set_aside(edit self, item: ItemId, take contestants: List<Contestant>) {
+  proved require not contestants.is_empty()
   proved require every side in contestants { @is_free(side.category, item) }
   claim every each: ItemId, side: Contestant {
     @has_side(each, side)

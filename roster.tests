@@ -56,6 +56,7 @@ test "a member has to be a seed, or share several contexts with earlier members"
   claim roster.traces_back(metal, gold, addition(1, [coins, ores], "tin"))
   claim not roster.traces_back(metal, gold, Member { round: 0 })
   claim not roster.traces_back(metal, gold, addition(1, [coins], "tin"))
+  claim not roster.traces_back(metal, gold, addition(1, [coins, coins], "tin"))
   claim not roster.traces_back(metal, gold, addition(1, [coins, paints], "tin"))
   claim not roster.traces_back(metal, gold, addition(1, [coins, ores], "gold"))
   claim not roster.traces_back(metal, id("iron"), addition(1, [coins, ores], "tin"))
