@@ -4,11 +4,13 @@
 pub module
 
 import ./growth
-import ./incidence { Builder, Incidence }
-import ./plan { Plan }
+import ./incidence { Builder, Incidence, ItemId }
+import ./plan { CategoryId, Plan, has_mistake }
 import ./report
 import ./request as input
 import ./roster { Roster }
+
+part proofs/kindred
 
 // request.stet and report.stet describe these.
 pub type Request = input.Request
@@ -145,20 +147,84 @@ pub type Expansion {
   corpus: Corpus,
   roster: Roster,
 }
+  claim is_report_of(@roster, @request, @categories)
+    and identical(@roster.incidence, @corpus.incidence)
+
+  // No item is in two categories that the request declares exclusive.
+  claim every a: Text, b: Text, item: Text {
+    if is_member(@request, @categories, a, item) and is_member(@request, @categories, b, item) {
+      not @request.are_rivals(a, b)
+    }
+  }
+
+  // No category has an item that the request bans from it.
+  claim every category: Text, item: Text {
+    if is_member(@request, @categories, category, item) { not @request.is_banned(category, item) }
+  }
+
+  // An item that was set aside is in none of the contestants, and none of their rivals.
+  claim every contest in @contested {
+    every side in contest.contestants {
+      every category: Text {
+        if is_member(@request, @categories, category, contest.item) {
+          category != side.category and not @request.are_rivals(category, side.category)
+        }
+      }
+    }
+  }
+
+  // Enough different contexts list each addition beside a seed or an addition from an earlier
+  // round.
+  claim every outcome in @categories {
+    every addition in outcome.additions {
+      is_well_supported(@corpus.incidence, @request, outcome, addition)
+    }
+  }
+
+// Whether an item is a seed or an addition of a category.
+spec fn is_member(request: Request, outcomes: [Outcome], category: Str, item: Str) -> Bool {
+  request.has_seed(category, item) or any outcome in outcomes {
+    outcome.name == category and any addition in outcome.additions { addition.item == item }
+  }
+}
+
+spec fn is_well_supported(
+  incidence: Incidence,
+  request: Request,
+  outcome: Outcome,
+  addition: Addition,
+) -> Bool {
+  addition.round >= 1
+    and addition.support.size >= request.options.min_support
+    and addition.support.all_distinct(support => support.context)
+    and every support in addition.support {
+      incidence.has_appearance(addition.item, support.context)
+        and incidence.has_appearance(support.via, support.context)
+        and (request.has_seed(outcome.name, support.via) or any earlier in outcome.additions {
+          earlier.item == support.via and earlier.round < addition.round
+        })
+    }
+}
 
 // Grows all of the request's categories together, in rounds, until none of them can grow.
 pub fn expand(corpus: Corpus, request: Request) -> Expansion fails Problem {
   claim terminates
+  claim if succeeds {
+    result.request == request and identical(result.corpus, corpus)
+  }
+
+  // A request is refused exactly when it has a mistake, and for one that it has.
+  claim if fails problem { has_mistake(corpus.incidence, request, problem) }
+  claim if succeeds {
+    every problem: Problem { not has_mistake(corpus.incidence, request, problem) }
+  }
 
   var roster = Roster.of_seeds(corpus.incidence, Plan(corpus.incidence, request))
   stops = growth.grow(edit roster)
-  Expansion {
-    request,
-    categories: report.outcomes(roster, stops),
-    contested: report.contests(roster),
-    corpus,
-    roster,
-  }
+  categories = report.outcomes(roster, stops)
+  contested = report.contests(roster)
+  proof names_keep_the_rules(roster, request, categories, contested)
+  Expansion { request, categories, contested, corpus, roster }
 }
 
 pub fn Expansion.category(self, name: Str) -> read Outcome fails Problem {
