@@ -228,12 +228,28 @@ pub fn expand(corpus: Corpus, request: Request) -> Expansion fails Problem {
 }
 
 pub fn Expansion.category(self, name: Str) -> read Outcome fails Problem {
+  claim succeeds == @request.has_category(name)
+  claim if succeeds { result.name == name }
+
   @categories[Int(@roster.plan.id_of(name))]
 }
 
 // Returns the steps from an item back to one of a category's seeds. A seed needs no steps, and an
 // item that isn't in the category gives none.
 pub fn Expansion.trace(self, category: Str, item: Str) -> List<Link>? fails Problem {
+  claim terminates
+  claim succeeds == @request.has_category(category)
+  claim if succeeds {
+    (result is not none) == is_member(@request, @categories, category, item)
+  }
+
+  // The steps lead from the item to a seed without a break, and each is a real appearance.
+  claim if succeeds and result is some(links) {
+    report.is_trace(@corpus.incidence, item, links)
+      and @request.has_seed(category, report.end_of(item, links))
+  }
+
+  proof members_are_in_the_roster(@roster, @request, @categories)
   id = @roster.plan.id_of(category)
   member = try @roster.incidence.find_item(item)
   if @roster.members[id].has(member) { report.trace(@roster, id, member) } else { none }
@@ -242,11 +258,19 @@ pub fn Expansion.trace(self, category: Str, item: Str) -> List<Link>? fails Prob
 // Returns the expansion that there would have been if an item had been banned from a category from
 // the start. The item needn't be an addition, since an earlier rejection may have taken it away.
 pub fn Expansion.reject(self, category: Str, item: Str) -> Expansion fails Problem {
+  claim if succeeds {
+    not is_member(result.request, result.categories, category, item)
+  }
+
   @with_bans([Ban { item, category }])
 }
 
 // Rejects several items for the price of one.
 pub fn Expansion.with_bans(self, bans: [Ban]) -> Expansion fails Problem {
+  claim if succeeds {
+    result.request == Request { ..@request, bans: @request.bans + bans }
+  }
+
   // Removing the item and what traces through it wouldn't do. It also took a place in its round,
   // moved the bar and held off rivals, so the rounds are run again.
   expand(@corpus, Request { ..@request, bans: @request.bans + bans })

@@ -1,7 +1,7 @@
 // What a caller gets back: the roster, with names in place of ids.
 
 import ./growth { Stop }
-import ./incidence { ItemId }
+import ./incidence { Incidence, ItemId }
 import ./plan { CategoryId }
 import ./roster as records { Member, Roster }
 import ./survey
@@ -118,18 +118,46 @@ pub fn contests(roster: Roster) -> List<Contest> {
   })
 }
 
+// Whether some links lead on from an item, each to an earlier round, by contexts that list both
+// ends.
+pub spec fn is_trace(incidence: Incidence, start: Str, links: [Link]) -> Bool {
+  every at, link in links {
+    link.item == (if at == 0 { start } else { links[at - 1].via })
+      and link.round >= 1
+      and (at == 0 or link.round < links[at - 1].round)
+      and incidence.has_appearance(link.item, link.context)
+      and incidence.has_appearance(link.via, link.context)
+  }
+}
+
+pub spec fn end_of(start: Str, links: [Link]) -> Str {
+  if links.size == 0 { start } else { links[links.size - 1].via }
+}
+
 pub fn trace(roster: Roster, category: CategoryId, start: ItemId) -> List<Link> {
+  proved require roster.has(category, start)
+  spec name = roster.incidence.items[start].name
+  claim is_trace(roster.incidence, name, result)
+  claim any seed in roster.plan.categories[category].seeds {
+    is_name_of(roster, seed, end_of(name, result))
+  }
+
   lineage = roster.lineage(category, start)
-  lineage[..lineage.size - 1].map(item => {
-    member = roster.members[category][item]
-    best = named_support(roster, member.support[0])
-    Link {
-      item: item_name(roster, item),
-      round: member.round,
-      context: best.context,
-      via: best.via,
-    }
-  })
+  lineage[..lineage.size - 1].map(item => first_link(roster, category, item))
+}
+
+fn first_link(roster: Roster, category: CategoryId, item: ItemId) -> Link {
+  spec recorded = roster.members[category][item]
+  proved require roster.has(category, item) and roster.members[category][item].round > 0
+  claim is_name_of(roster, item, result.item)
+    and result.round == recorded.round
+    and is_name_of(roster, recorded.support[0].via, result.via)
+  claim roster.incidence.has_appearance(result.item, result.context)
+    and roster.incidence.has_appearance(result.via, result.context)
+
+  member = roster.members[category][item]
+  best = named_support(roster, member.support[0])
+  Link { item: item_name(roster, item), round: member.round, context: best.context, via: best.via }
 }
 
 fn additions(roster: Roster, category: CategoryId) -> List<Addition> {

@@ -242,8 +242,9 @@ pub fn Roster.lineage(self, category: CategoryId, item: ItemId) -> List<ItemId> 
   lineage
 }
 
-spec fn Roster.leads_to(self, category: CategoryId, item: ItemId, via: ItemId) -> Bool {
+pub spec fn Roster.leads_to(self, category: CategoryId, item: ItemId, via: ItemId) -> Bool {
   @has(category, item)
+    and @members[category][item].round > 0
     and @members[category][item].support.first() is some(best)
     and best.via == via
 }
