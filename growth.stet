@@ -92,16 +92,31 @@ spec fn are_fair_contests(
   }
 }
 
+spec fn is_full(roster: Roster, category: CategoryId) -> Bool {
+  roster.plan.options.max_additions is some(limit) and roster.addition_count(category) == limit
+}
+
 // Runs rounds until one would change nothing. A category that adds nothing in one round may still
 // add something in a later one, so the reasons for stopping all come from that last look.
 pub fn grow(edit roster: Roster) -> SideTable<CategoryId, Stop> {
-  proved require roster.is_before(1)
+  proved require roster.is_before(1) and roster.is_within_limit()
+  proved require roster.plan.has_fair_seeds(roster.incidence)
   claim roster.extends(old roster)
   claim terminates
+
+  // The limits are kept, and one is only given as the reason if it applies.
+  claim roster.is_within_limit()
+  claim if roster.plan.options.max_rounds is some(limit) { roster.is_before(limit + 1) }
+  claim result.items.size == roster.plan.categories.size and every id, stop in result.items {
+    (stop is not :addition_limit or is_full(roster, CategoryId(id)))
+      and (stop is not :round_limit or roster.plan.options.max_rounds is not none)
+  }
 
   var round = 1
   loop {
     invariant round >= 1 and roster.is_before(round) and roster.extends(old roster)
+    invariant roster.is_within_limit()
+    invariant if roster.plan.options.max_rounds is some(limit) { round <= limit + 1 }
 
     // Each round closes some item to some category, and nothing opens one again.
     decreases roster.free_pairs()
@@ -252,6 +267,15 @@ fn is_enough(roster: Roster, support: Int) -> Bool { support >= roster.plan.opti
 
 // How many items a category may add in the next round.
 fn quota(roster: Roster, category: CategoryId) -> Size {
+  proved require Int(category) < roster.plan.categories.size and roster.is_within_limit()
+  claim if roster.plan.options.max_additions is some(limit) {
+    roster.addition_count(category) + result <= limit
+  }
+
+  claim if roster.plan.has_fair_seeds(roster.incidence) {
+    (result == 0) == is_full(roster, category)
+  }
+
   options = roster.plan.options
   size = roster.members[category].size
   var most = (i128(size) * options.growth_percent + 99) / 100
@@ -268,16 +292,30 @@ fn Proposal.shortlist(self, category: CategoryId) -> [Candidate] {
 }
 
 fn Proposal.admitted(self, roster: Roster, category: CategoryId) -> List<Candidate> {
+  proved require Int(category) < roster.plan.categories.size and roster.is_within_limit()
   claim result.is_prefix_of(@won[category])
+  claim result.size == min(@shortlist(category).size, quota(roster, category))
 
   copy @shortlist(category).first_items(quota(roster, category))
 }
 
 fn Proposal.changes_anything(self, roster: Roster) -> Bool {
+  proved require @fits(roster) and roster.is_within_limit()
+  claim result
+    == (@contests.size > 0
+      or any id in 0..roster.plan.categories.size { @admitted(roster, CategoryId(id)).size > 0 })
+
   not @contests.is_empty() or roster.plan.ids().any(id => not @admitted(roster, id).is_empty())
 }
 
 fn Proposal.stop(self, roster: Roster, category: CategoryId) -> Stop {
+  proved require @fits(roster)
+    and Int(category) < roster.plan.categories.size
+    and roster.is_within_limit()
+  proved require roster.plan.has_fair_seeds(roster.incidence)
+  claim if result is :addition_limit { is_full(roster, category) }
+  claim if result is :round_limit { not @admitted(roster, category).is_empty() }
+
   survey = @surveys[category]
   if not @shortlist(category).is_empty() {
     return if quota(roster, category) == 0 { :addition_limit } else { :round_limit }
@@ -291,7 +329,8 @@ fn Proposal.stop(self, roster: Roster, category: CategoryId) -> Stop {
 
 fn Proposal.carry_out(self, edit roster: Roster, round: Size) {
   proved require @fits(roster) and round >= 1 and roster.is_before(round)
-  proved require @changes_anything(roster)
+  proved require roster.is_within_limit() and @changes_anything(roster)
+  claim roster.is_within_limit()
   claim roster.extends(old roster) and roster.is_before(round + 1)
   claim roster.has_closed_a_pair(old roster)
 
@@ -302,6 +341,7 @@ fn Proposal.carry_out(self, edit roster: Roster, round: Size) {
       if Int(other) >= at and has_won(@won, other, item) { roster.is_free(other, item) }
     }
 
+    invariant roster.is_within_limit()
     invariant every later in at..roster.plan.categories.size {
       roster.members.items[later].size == (old roster).members.items[later].size
     }
@@ -401,7 +441,17 @@ fn admit_all(
       == (old roster).members.items[id].size + if id == Int(category) { candidates.size } else { 0 }
   }
 
+  claim every other: CategoryId {
+    roster.addition_count(other)
+      == (old roster).addition_count(other) + if other == category { candidates.size } else { 0 }
+  }
+
   for at, candidate in candidates {
+    invariant every other: CategoryId {
+      roster.addition_count(other)
+        == (old roster).addition_count(other) + if other == category { at } else { 0 }
+    }
+
     invariant every id, members in roster.members.items {
       members.size == (old roster).members.items[id].size + if id == Int(category) { at } else { 0 }
     }

@@ -181,6 +181,26 @@ pub type Expansion {
     }
   }
 
+  // The request's limits are kept, and one is only given as the reason for stopping if it applies.
+  claim every outcome in @categories {
+    keeps_max_additions(@request.options, outcome) and keeps_max_rounds(@request.options, outcome)
+  }
+
+spec fn keeps_max_additions(options: Options, outcome: Outcome) -> Bool {
+  match options.max_additions {
+    some(limit) => outcome.additions.size <= limit
+      and (outcome.stop is not :addition_limit or outcome.additions.size == limit)
+    none => outcome.stop is not :addition_limit
+  }
+}
+
+spec fn keeps_max_rounds(options: Options, outcome: Outcome) -> Bool {
+  match options.max_rounds {
+    some(limit) => every addition in outcome.additions { addition.round <= limit }
+    none => outcome.stop is not :round_limit
+  }
+}
+
 // Whether an item is a seed or an addition of a category.
 spec fn is_member(request: Request, outcomes: [Outcome], category: Str, item: Str) -> Bool {
   request.has_seed(category, item) or any outcome in outcomes {
@@ -223,6 +243,7 @@ pub fn expand(corpus: Corpus, request: Request) -> Expansion fails Problem {
   stops = growth.grow(edit roster)
   categories = report.outcomes(roster, stops)
   contested = report.contests(roster)
+  proof rounds_keep_their_limit(roster, categories)
   proof names_keep_the_rules(roster, request, categories, contested)
   Expansion { request, categories, contested, corpus, roster }
 }
@@ -252,7 +273,10 @@ pub fn Expansion.trace(self, category: Str, item: Str) -> List<Link>? fails Prob
   proof members_are_in_the_roster(@roster, @request, @categories)
   id = @roster.plan.id_of(category)
   member = try @roster.incidence.find_item(item)
-  if @roster.members[id].has(member) { report.trace(@roster, id, member) } else { none }
+  if not @roster.members[id].has(member) { return none }
+
+  proof member_is_reported(@roster, @request, @categories, id, member)
+  report.trace(@roster, id, member)
 }
 
 // Returns the expansion that there would have been if an item had been banned from a category from

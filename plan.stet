@@ -78,13 +78,15 @@ spec fn are_ids_of(incidence: Incidence, ids: [ItemId], names: [Text]) -> Bool {
 // Whether every category can be given its seeds.
 pub spec fn Plan.has_fair_seeds(self, incidence: Incidence) -> Bool {
   every a, category in @categories {
-    category.seeds.all_distinct(seed => seed) and every seed in category.seeds {
-      Int(seed) < incidence.items.size
-        and not @bars(CategoryId(a), seed)
-        and every b, other in @categories {
-          if other.seeds.has(seed) { not @opposes(CategoryId(a), CategoryId(b)) }
-        }
-    }
+    not category.seeds.is_empty()
+      and category.seeds.all_distinct(seed => seed)
+      and every seed in category.seeds {
+        Int(seed) < incidence.items.size
+          and not @bars(CategoryId(a), seed)
+          and every b, other in @categories {
+            if other.seeds.has(seed) { not @opposes(CategoryId(a), CategoryId(b)) }
+          }
+      }
   }
 }
 

@@ -37,11 +37,12 @@ pub spec fn are_outcomes_of(roster: Roster, reported: [Outcome]) -> Bool {
 }
 
 spec fn are_additions_of(roster: Roster, category: CategoryId, reported: [Addition]) -> Bool {
-  every addition in reported {
-    any item, member in roster.members[category] {
-      member.round > 0 and is_addition_of(roster, item, member, addition)
+  reported.size == roster.addition_count(category)
+    and every addition in reported {
+      any item, member in roster.members[category] {
+        member.round > 0 and is_addition_of(roster, item, member, addition)
+      }
     }
-  }
     and every item, member in roster.members[category] {
       member.round == 0
         or any addition in reported { is_addition_of(roster, item, member, addition) }

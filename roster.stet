@@ -85,6 +85,20 @@ pub spec fn Roster.is_before(self, round: Int) -> Bool {
   }
 }
 
+pub spec fn Roster.addition_count(self, category: CategoryId) -> Int {
+  members = @members.get(category) else return 0
+  members.entry_list().count(entry => entry.value.round > 0)
+}
+
+// Whether each category has all of its seeds, and no more additions than `max_additions`.
+pub spec fn Roster.is_within_limit(self) -> Bool {
+  every id, category in @plan.categories {
+    added = @addition_count(CategoryId(id))
+    @members.items[id].size == category.seeds.size + added
+      and (if @plan.options.max_additions is some(limit) { added <= limit } else { true })
+  }
+}
+
 pub spec fn Roster.has_side(self, item: ItemId, side: Contestant) -> Bool {
   @contests.get(item) is some(sides) and sides.has(side)
 }
@@ -128,7 +142,7 @@ pub fn Roster.new(take incidence: Frozen<Incidence>, take plan: Plan) -> Roster 
 pub fn Roster.of_seeds(take incidence: Frozen<Incidence>, plan: Plan) -> Roster {
   proved require plan.has_fair_seeds(incidence)
   claim identical(result.incidence, old incidence) and identical(result.plan, plan)
-  claim result.is_before(1)
+  claim result.is_before(1) and result.is_within_limit()
   claim every id, category in plan.categories {
     every seed in category.seeds { result.has(CategoryId(id), seed) }
   }
@@ -143,7 +157,24 @@ pub fn Roster.of_seeds(take incidence: Frozen<Incidence>, plan: Plan) -> Roster 
       roster.has(other, item) == (Int(other) < Int(id) and plan.categories[other].seeds.has(item))
     }
 
+    invariant every other, members in roster.members.items {
+      roster.addition_count(CategoryId(other)) == 0
+        and members.size == if other < Int(id) { plan.categories[other].seeds.size } else { 0 }
+    }
+
     for at, seed in category.seeds {
+      invariant every other, members in roster.members.items {
+        roster.addition_count(CategoryId(other)) == 0
+          and members.size
+            == if other < Int(id) {
+              plan.categories[other].seeds.size
+            } else if other == Int(id) {
+              at
+            } else {
+              0
+            }
+      }
+
       invariant identical(roster.incidence, old incidence)
         and identical(roster.plan, plan)
         and roster.contests.is_empty()
@@ -187,6 +218,12 @@ pub fn Roster.admit(edit self, category: CategoryId, item: ItemId, take member: 
   }
 
   claim identical(@contests, old @contests)
+  claim every other: CategoryId {
+    @addition_count(other)
+      == (old self).addition_count(other)
+        + if other == category and old member.round > 0 { 1 } else { 0 }
+  }
+
   claim every id, members in @members.items {
     members.size == (old @members).items[id].size + if id == Int(category) { 1 } else { 0 }
   }

@@ -79,4 +79,55 @@ proof fn supports_keep_their_names(
   claim every addition in outcomes[Int(category)].additions {
     is_well_supported(roster.incidence, request, outcomes[Int(category)], addition)
   }
+
+  outcome = outcomes[Int(category)]
+  prove every addition in outcome.additions {
+    every item, member in roster.members[category] {
+      if member.round > 0 and report.is_addition_of(roster, item, member, addition) {
+        is_well_supported(roster.incidence, request, outcome, addition)
+      }
+    }
+  } by {
+    prove roster.traces_back(category, item, member)
+    prove addition.support.all_distinct(support => support.context)
+    prove every at, support in addition.support {
+      roster.incidence.has_appearance(addition.item, support.context)
+        and roster.incidence.has_appearance(support.via, support.context)
+    }
+
+    prove every at, support in addition.support {
+      request.has_seed(outcome.name, support.via) or any earlier in outcome.additions {
+        earlier.item == support.via and earlier.round < addition.round
+      }
+    } by {
+      member_is_reported(roster, request, outcomes, category, member.support[at].via)
+    }
+  }
+}
+
+proof fn member_is_reported(
+  roster: Roster,
+  request: Request,
+  outcomes: [Outcome],
+  category: CategoryId,
+  item: ItemId,
+) {
+  require is_report_of(roster, request, outcomes), roster.has(category, item)
+
+  spec name = roster.incidence.items[item].name
+  claim request.has_seed(outcomes[Int(category)].name, name)
+    or any addition in outcomes[Int(category)].additions {
+      addition.item == name and addition.round == roster.members[category][item].round
+    }
+
+  claim is_member(request, outcomes, roster.plan.categories[category].name, name)
+}
+
+proof fn rounds_keep_their_limit(roster: Roster, outcomes: [Outcome]) {
+  require report.are_outcomes_of(roster, outcomes)
+  claim if roster.plan.options.max_rounds is some(limit) and roster.is_before(limit + 1) {
+    every outcome in outcomes {
+      every addition in outcome.additions { addition.round <= limit }
+    }
+  }
 }
