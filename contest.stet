@@ -9,6 +9,8 @@ pub data Bid { category: CategoryId, support: Size }
 pub data Ruling { unopposed: List<Bid>, contested: List<Bid> }
 
 pub fn judge(plan: Plan, bids: [Bid]) -> Ruling {
+  proved require every bid in bids { Int(bid.category) < plan.categories.size }
+
   // Two rivals never both win an item, and nobody wins one that its rival is contesting.
   claim every winner in result.unopposed {
     every other in result.unopposed + result.contested {
@@ -37,6 +39,8 @@ pub fn judge(plan: Plan, bids: [Bid]) -> Ruling {
   }
 
   standing = bids.filter(bid => not bids.any(other => outvotes(plan, other, bid)))
+
+  // allow(slow-guard): testing the ids costs less than comparing each pair of bids did.
   Ruling {
     unopposed: standing.filter(bid => not is_opposed(plan, bid, standing)),
     contested: standing.filter(bid => is_opposed(plan, bid, standing)),
@@ -44,11 +48,16 @@ pub fn judge(plan: Plan, bids: [Bid]) -> Ruling {
 }
 
 fn outvotes(plan: Plan, winner: Bid, loser: Bid) -> Bool {
+  require Int(winner.category) < plan.categories.size and Int(loser.category) < plan.categories.size
+
   plan.options.winning_ratio is some(ratio)
     and winner.support / ratio >= loser.support
     and plan.are_rivals(winner.category, loser.category)
 }
 
 fn is_opposed(plan: Plan, bid: Bid, standing: [Bid]) -> Bool {
+  require Int(bid.category) < plan.categories.size
+  require every other in standing { Int(other.category) < plan.categories.size }
+
   standing.any(other => plan.are_rivals(bid.category, other.category))
 }

@@ -5,7 +5,7 @@ import ./contest { Bid }
 import ./incidence { ItemId }
 import ./plan { CategoryId }
 import ./roster { Contestant, Member, Roster, closing_leaves_fewer }
-import ./survey { Survey }
+import ./survey { Share, Survey }
 
 // Why a category stopped growing. The cases follow the steps of a round backward, and the one
 // that's given is the step that stopped the item that got furthest.
@@ -19,7 +19,7 @@ pub table Stop         | description: Str {
   no_specific_contexts | "no context is specific to it"
 }
 
-type Candidate { item: ItemId, score: Int }
+type Candidate { item: ItemId, score: Share }
 
 // What a round would do.
 type Proposal {
@@ -112,7 +112,7 @@ pub fn grow(edit roster: Roster) -> SideTable<CategoryId, Stop> {
       and (stop is not :round_limit or roster.plan.options.max_rounds is not none)
   }
 
-  var round = 1
+  var round: Size = 1
   loop {
     invariant round >= 1 and roster.is_before(round) and roster.extends(old roster)
     invariant roster.is_within_limit()
@@ -192,6 +192,12 @@ fn record_wins(
   item: ItemId,
   winners: [Bid],
 ) {
+  proved require won.items.size == surveys.items.size and every bid in winners {
+    Int(bid.category) < won.items.size
+      and surveys[bid.category].is_within(roster.incidence)
+      and Int(item) < roster.incidence.items.size
+  }
+
   proved require winners.all_distinct(bid => bid.category)
     and every bid in winners { not has_won(won, bid.category, item) }
   proved require every candidates in won.items { candidates.all_distinct(each => each.item) }
@@ -288,11 +294,14 @@ fn quota(roster: Roster, category: CategoryId) -> Size {
 
 // Returns the items that a category won and that reach its bar.
 fn Proposal.shortlist(self, category: CategoryId) -> [Candidate] {
+  require Int(category) < @won.items.size and Int(category) < @surveys.items.size
+
   @won[category][..@won[category].partition_point(each => each.score >= @surveys[category].bar)]
 }
 
 fn Proposal.admitted(self, roster: Roster, category: CategoryId) -> List<Candidate> {
   proved require Int(category) < roster.plan.categories.size and roster.is_within_limit()
+  require Int(category) < @won.items.size and Int(category) < @surveys.items.size
   claim result.is_prefix_of(@won[category])
   claim result.size == min(@shortlist(category).size, quota(roster, category))
 

@@ -3,6 +3,9 @@
 
 pub module
 
+// A panic here would be one in the caller's program, so each index and sum has to be proved.
+must only panic explicitly
+
 import ./growth
 import ./incidence { Builder, Incidence, ItemId }
 import ./plan { CategoryId, Plan, has_mistake }

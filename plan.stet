@@ -283,6 +283,7 @@ pub spec fn Plan.bars(self, category: CategoryId, item: ItemId) -> Bool {
 }
 
 pub fn Plan.are_rivals(self, a: CategoryId, b: CategoryId) -> Bool {
+  require Int(a) < @categories.size and Int(b) < @categories.size
   claim result == @opposes(a, b)
 
   a != b and @categories[a].groups.has_any(@categories[b].groups)
@@ -292,6 +293,7 @@ pub fn Plan.are_rivals(self, a: CategoryId, b: CategoryId) -> Bool {
 pub spec fn Plan.excludes(self, a: CategoryId, b: CategoryId) -> Bool { a == b or @opposes(a, b) }
 
 pub fn Plan.is_banned(self, category: CategoryId, item: ItemId) -> Bool {
+  require Int(category) < @categories.size
   claim result == @bars(category, item)
 
   @banned_everywhere.has(item) or @categories[category].banned.has(item)
@@ -334,7 +336,7 @@ fn Plan.add_ban(edit self, incidence: Incidence, ban: Ban) fails Problem {
 // Returns a category's seeds in order, without repeats.
 fn Plan.find_seeds(self, incidence: Incidence, id: CategoryId, names: [Text]) -> List<ItemId>
     fails Problem {
-  proved require Int(id) < @categories.size
+  require Int(id) < @categories.size
   claim if succeeds {
     not names.is_empty() and are_ids_of(incidence, result, names)
   }
@@ -380,6 +382,10 @@ fn Plan.find_seeds(self, incidence: Incidence, id: CategoryId, names: [Text]) ->
 }
 
 fn Plan.refuse_shared_seeds(self, incidence: Incidence) fails Problem {
+  proved require every category in @categories {
+    every seed in category.seeds { Int(seed) < incidence.items.size }
+  }
+
   claim if succeeds {
     every b in 0..@categories.size {
       every a in 0..b {

@@ -97,7 +97,15 @@ pub spec fn is_name_of(roster: Roster, item: ItemId, name: Str) -> Bool {
   Int(item) < roster.incidence.items.size and roster.incidence.items[item].name == name
 }
 
+spec fn can_name(roster: Roster, support: [records.Support]) -> Bool {
+  every each in support {
+    Int(each.context) < roster.incidence.contexts.size
+      and Int(each.via) < roster.incidence.items.size
+  }
+}
+
 pub fn outcomes(roster: Roster, stops: SideTable<CategoryId, Stop>) -> List<Outcome> {
+  proved require stops.items.size == roster.plan.categories.size
   claim are_outcomes_of(roster, result)
   claim every id, outcome in result { outcome.stop == stops.items[id] }
 
@@ -162,6 +170,7 @@ fn first_link(roster: Roster, category: CategoryId, item: ItemId) -> Link {
 }
 
 fn additions(roster: Roster, category: CategoryId) -> List<Addition> {
+  require Int(category) < roster.plan.categories.size
   claim are_additions_of(roster, category, result)
 
   roster.members[category].filter_map((item, member) => {
@@ -170,6 +179,7 @@ fn additions(roster: Roster, category: CategoryId) -> List<Addition> {
 }
 
 fn named_addition(roster: Roster, item: ItemId, member: Member) -> Addition {
+  proved require Int(item) < roster.incidence.items.size and can_name(roster, member.support)
   claim is_addition_of(roster, item, member, result)
 
   Addition {
@@ -181,6 +191,10 @@ fn named_addition(roster: Roster, item: ItemId, member: Member) -> Addition {
 }
 
 fn named_sides(roster: Roster, sides: [records.Contestant]) -> List<Contestant> {
+  proved require every side in sides {
+    Int(side.category) < roster.plan.categories.size and can_name(roster, side.support)
+  }
+
   claim are_sides_of(roster, sides, result)
 
   var contestants = sides.map(side => Contestant {
@@ -195,12 +209,15 @@ fn named_sides(roster: Roster, sides: [records.Contestant]) -> List<Contestant> 
 }
 
 fn named_supports(roster: Roster, support: [records.Support]) -> List<Support> {
+  proved require can_name(roster, support)
   claim is_support_of(roster, support, result)
 
   support.map(each => named_support(roster, each))
 }
 
 fn named_support(roster: Roster, support: records.Support) -> Support {
+  proved require can_name(roster, [support])
+
   Support {
     context: roster.incidence.contexts[support.context].name,
     specificity: fraction(survey.specificity(roster, support)),
@@ -208,6 +225,10 @@ fn named_support(roster: Roster, support: records.Support) -> Support {
   }
 }
 
-fn item_name(roster: Roster, item: ItemId) -> Text { roster.incidence.items[item].name }
+fn item_name(roster: Roster, item: ItemId) -> Text {
+  require Int(item) < roster.incidence.items.size
+
+  roster.incidence.items[item].name
+}
 
 fn fraction(share: Int) -> F64 { F64(share) / F64(survey.whole) }

@@ -6,9 +6,12 @@ import ./plan { CategoryId, Plan }
 
 part proofs/roster
 
+// A Map, which holds the members, has room for no more.
+pub type MemberCount = Int where 0 <= it <= 1 << 32
+
 // A context that supported an addition. It listed `members` of the category's members at the time,
 // and `via` was the first of those to join.
-pub data Support { context: ContextId, members: Size, via: ItemId }
+pub data Support { context: ContextId, members: MemberCount, via: ItemId }
 
 // A seed is in round 0, and has no score or support.
 pub data Member { round: Size, score: Int = 0, support: List<Support> = [] }
@@ -55,6 +58,11 @@ pub type Roster {
         side.category != category and not @plan.opposes(category, side.category)
       }
     }
+  }
+
+  // Each side of a contest has enough contexts that list the item beside its members.
+  claim every item: ItemId, side: Contestant {
+    if @has_side(item, side) { @is_backed(item, side) }
   }
 
   // Every member is a seed, or has enough different contexts that list it beside earlier members.
@@ -133,6 +141,14 @@ pub spec fn Roster.traces_back(self, category: CategoryId, item: ItemId, member:
     }
 }
 
+pub spec fn Roster.is_backed(self, item: ItemId, side: Contestant) -> Bool {
+  side.support.size >= @plan.options.min_support and every support in side.support {
+    @has(side.category, support.via)
+      and @incidence.appears(item, support.context)
+      and @incidence.appears(support.via, support.context)
+  }
+}
+
 pub fn Roster.new(take incidence: Frozen<Incidence>, take plan: Plan) -> Roster {
   members = SideTable<CategoryId, Map<ItemId, Member>>.filled(plan.categories, Map())
   Roster { incidence, plan, members, contests: Map(), holders: Map() }
@@ -193,11 +209,14 @@ pub fn Roster.of_seeds(take incidence: Frozen<Incidence>, plan: Plan) -> Roster 
 }
 
 pub fn Roster.is_held_by_rival(self, category: CategoryId, item: ItemId) -> Bool {
+  require Int(category) < @plan.categories.size
+
   @holders.get(item) is some(holders) and holders.any(other => @plan.are_rivals(category, other))
 }
 
 // Whether an item is free to join a category.
 pub fn Roster.is_open(self, category: CategoryId, item: ItemId) -> Bool {
+  require Int(category) < @plan.categories.size
   claim if Int(item) < @incidence.items.size { result == @is_free(category, item) }
 
   if @plan.is_banned(category, item) or @members[category].has(item) { return false }
@@ -240,7 +259,10 @@ pub fn Roster.admit(edit self, category: CategoryId, item: ItemId, take member: 
 
 pub fn Roster.set_aside(edit self, item: ItemId, take contestants: List<Contestant>) {
   proved require not contestants.is_empty()
-  proved require every side in contestants { @is_free(side.category, item) }
+  proved require every side in contestants {
+    @is_free(side.category, item) and @is_backed(item, side)
+  }
+
   claim every each: ItemId, side: Contestant {
     @has_side(each, side)
       == ((old self).has_side(each, side) or (each == item and (old contestants).has(side)))

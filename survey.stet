@@ -6,10 +6,14 @@
 
 import ./incidence { ContextId, Incidence, ItemId }
 import ./plan { CategoryId }
-import ./roster { Roster, Support }
+import ./roster { MemberCount, Roster, Support }
 
 // Shares are whole numbers of billionths, so that sums and ties are exact.
 pub const whole = 1_000_000_000
+
+// A share is really at most `whole`. This looser limit needs no counting to prove, and is enough to
+// rule out an overflow, since shares are added up in 128 bits.
+pub type Share = Int where 0 <= it <= whole << 32
 
 pub type Survey {
   // Every context that lists a member.
@@ -24,10 +28,17 @@ pub type Survey {
 // Whether a survey's evidence is real: each picked context lists a member, and a candidate's count
 // is the number of picked contexts that list it.
 pub spec fn Survey.is_of(self, roster: Roster, category: CategoryId) -> Bool {
-  are_overlaps(roster, category, @picked) and every item, votes in @candidates {
-    Int(item) < roster.incidence.items.size
-      and votes == votes_for(roster.incidence, @picked.keys(), item)
-  }
+  @is_within(roster.incidence)
+    and are_overlaps(roster, category, @picked)
+    and every item, votes in @candidates {
+      Int(item) < roster.incidence.items.size
+        and votes == votes_for(roster.incidence, @picked.keys(), item)
+    }
+}
+
+pub spec fn Survey.is_within(self, incidence: Incidence) -> Bool {
+  every _, overlap in @overlaps { Int(overlap.context) < incidence.contexts.size }
+    and every _, overlap in @picked { Int(overlap.context) < incidence.contexts.size }
 }
 
 spec fn are_overlaps(
@@ -37,6 +48,7 @@ spec fn are_overlaps(
 ) -> Bool {
   every context, overlap in overlaps {
     overlap.context == context
+      and overlap.members >= 1
       and roster.has(category, overlap.via)
       and roster.incidence.appears(overlap.via, context)
   }
@@ -47,10 +59,11 @@ spec fn votes_for(incidence: Incidence, voters: [ContextId], item: ItemId) -> In
 }
 
 pub fn Survey.of(roster: Roster, category: CategoryId) -> Survey {
+  require Int(category) < roster.plan.categories.size
   claim result.is_of(roster, category)
 
   overlaps = find_overlaps(roster, category)
-  bar = cohesion(roster, overlaps) * roster.plan.options.strictness / 100
+  bar = Int(i128(cohesion(roster, overlaps)) * roster.plan.options.strictness / 100)
   picked = pick_contexts(roster, category, overlaps, bar)
   candidates = find_candidates(roster, category, picked)
   Survey { overlaps, bar, picked, candidates }
@@ -58,18 +71,24 @@ pub fn Survey.of(roster: Roster, category: CategoryId) -> Survey {
 
 // A candidate's average company. That's over all of its contexts, so a word that's everywhere
 // scores badly. Counting one more, with no members in it, favors the item that has more evidence.
-pub fn Survey.score(self, roster: Roster, item: ItemId) -> Int {
+pub fn Survey.score(self, roster: Roster, item: ItemId) -> Share {
+  proved require Int(item) < roster.incidence.items.size and @is_within(roster.incidence)
+
   contexts = roster.incidence.items[item].contexts
-  var total = 0
-  for context in contexts {
+  var total = i128(0)
+  for at, context in contexts {
+    invariant 0 <= total <= at * (whole << 32)
+
     if @overlaps.get(context) is some(overlap) { total += specificity(roster, overlap) }
   }
 
-  total / (contexts.size + 1)
+  Share(total / (contexts.size + 1))
 }
 
 // Returns the picked contexts that list an item, the most specific first.
 pub fn Survey.support_for(self, roster: Roster, item: ItemId) -> List<Support> {
+  proved require Int(item) < roster.incidence.items.size and @is_within(roster.incidence)
+
   // Every picked context that lists the item is there once, and no other is.
   claim result.size == votes_for(roster.incidence, @picked.keys(), item)
   claim every context, overlap in @picked {
@@ -89,23 +108,37 @@ pub fn Survey.support_for(self, roster: Roster, item: ItemId) -> List<Support> {
 }
 
 // The company that a context offers to an item that isn't a member.
-pub fn specificity(roster: Roster, overlap: Support) -> Int {
+pub fn specificity(roster: Roster, overlap: Support) -> Share {
+  require Int(overlap.context) < roster.incidence.contexts.size
+
   company(roster, overlap.context, overlap.members)
 }
 
-fn company(roster: Roster, context: ContextId, other_members: Int) -> Int {
+fn company(roster: Roster, context: ContextId, other_members: MemberCount) -> Share {
+  require Int(context) < roster.incidence.contexts.size
+
   other_members * whole / (roster.incidence.contexts[context].items.size - 1)
 }
 
 fn find_overlaps(roster: Roster, category: CategoryId) -> Map<ContextId, Support> {
+  require Int(category) < roster.plan.categories.size
   claim are_overlaps(roster, category, result)
 
   var overlaps = Map<ContextId, Support>()
-  for via, _ in roster.members[category] {
+  members = roster.members[category]
+  for via, _ in members {
     invariant are_overlaps(roster, category, overlaps)
+    invariant every _, overlap in overlaps { overlap.members <= members.size - _rest.size() }
 
-    for context in roster.incidence.items[via].contexts {
+    spec before = overlaps
+    contexts = roster.incidence.items[via].contexts
+    prove every _, overlap in overlaps { overlap.members < 1 << 32 }
+    for at, context in contexts {
       invariant are_overlaps(roster, category, overlaps)
+      invariant every each, overlap in overlaps {
+        overlap.members
+          <= (before.get(each)?.members else 0) + if contexts[..at].has(each) { 1 } else { 0 }
+      }
 
       overlaps.get_or_insert(context, Support { context, members: 0, via }).members += 1
     }
@@ -115,14 +148,21 @@ fn find_overlaps(roster: Roster, category: CategoryId) -> Map<ContextId, Support
 }
 
 // The members' average company, over all of their appearances.
-fn cohesion(roster: Roster, overlaps: Map<ContextId, Support>) -> Int {
-  var total = 0, appearances = 0
+fn cohesion(roster: Roster, overlaps: Map<ContextId, Support>) -> Share {
+  proved require every context, overlap in overlaps {
+    Int(context) < roster.incidence.contexts.size and overlap.members >= 1
+  }
+
+  var total = i128(0), appearances = i128(0)
   for context, overlap in overlaps {
-    total += overlap.members * company(roster, context, overlap.members - 1)
+    invariant 0 <= appearances <= (overlaps.size - _rest.size()) << 32
+    invariant 0 <= total <= appearances * (whole << 32)
+
+    total += i128(overlap.members) * company(roster, context, overlap.members - 1)
     appearances += overlap.members
   }
 
-  if appearances == 0 { 0 } else { total / appearances }
+  if appearances == 0 { 0 } else { Share(total / appearances) }
 }
 
 fn pick_contexts(
@@ -131,6 +171,8 @@ fn pick_contexts(
   overlaps: Map<ContextId, Support>,
   bar: Int,
 ) -> Map<ContextId, Support> {
+  require Int(category) < roster.plan.categories.size
+  proved require are_overlaps(roster, category, overlaps)
   claim every context, overlap in result { overlaps.get(context) == overlap }
 
   var most_members = 0
@@ -150,6 +192,8 @@ fn find_candidates(
   category: CategoryId,
   picked: Map<ContextId, Support>,
 ) -> Map<ItemId, Int> {
+  require Int(category) < roster.plan.categories.size
+  proved require are_overlaps(roster, category, picked)
   claim every item, count in result {
     Int(item) < roster.incidence.items.size
       and count == votes_for(roster.incidence, picked.keys(), item)
@@ -165,6 +209,7 @@ fn find_candidates(
 
 // Returns how many of some contexts list each item.
 fn count_votes(incidence: Incidence, voters: [ContextId]) -> Map<ItemId, Int> {
+  proved require every context in voters { Int(context) < incidence.contexts.size }
   proved require voters.all_distinct(context => context)
   claim every item, count in result {
     Int(item) < incidence.items.size and count == votes_for(incidence, voters, item)
