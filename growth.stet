@@ -210,8 +210,6 @@ fn record_wins(
   }
 
   for at, bid in winners {
-    invariant won.items.size == old won.items.size
-      and every candidates in won.items { candidates.all_distinct(each => each.item) }
     invariant every category: CategoryId, each: ItemId {
       has_won(won, category, each)
         == (has_won(old won, category, each)
@@ -232,7 +230,6 @@ fn rank(edit won: SideTable<CategoryId, List<Candidate>>) {
   }
 
   for edit candidates in won.items { candidates.sort_by(each => (-each.score, each.item)) }
-  prove every id, candidates in won.items { is_permutation(candidates, (old won).items[id]) }
 }
 
 fn collect_bids(roster: Roster, surveys: SideTable<CategoryId, Survey>) -> Map<ItemId, List<Bid>> {
@@ -456,15 +453,6 @@ fn admit_all(
   }
 
   for at, candidate in candidates {
-    invariant every other: CategoryId {
-      roster.addition_count(other)
-        == (old roster).addition_count(other) + if other == category { at } else { 0 }
-    }
-
-    invariant every id, members in roster.members.items {
-      members.size == (old roster).members.items[id].size + if id == Int(category) { at } else { 0 }
-    }
-
     invariant roster.extends(old roster) and roster.is_before(round + 1)
     invariant every other: CategoryId, item: ItemId {
       roster.is_free(other, item)

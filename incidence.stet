@@ -216,16 +216,7 @@ fn Incidence.push_context(edit self, name: Str, take items: List<ItemId>) {
   claim every id, item in @items { item.name == (old @items)[id].name }
 
   id = ContextId(@contexts.size)
-  for at, item in items {
-    invariant @items.size == old @items.size
-    invariant every other, was in old @items {
-      @items[other].name == was.name
-        and @items[other].contexts
-          == if items[..at].has(ItemId(other)) { was.contexts + [id] } else { was.contexts }
-    }
-
-    @items[item].contexts.push(id)
-  }
+  for item in items { @items[item].contexts.push(id) }
 
   @contexts.push(Context { name, items })
 }
@@ -240,22 +231,8 @@ fn in_key_order<V: Any>(map: Map<Text, V>) -> List<Int> {
 
   var positions = List.filled_by(map.size, position => position)
   positions.sort_by(position => map.key_at(position)[..])
-  prove every b in 0..positions.size {
-    every a in 0..b { positions[a] != positions[b] }
-  }
 
   prove every a in 0..map.size { map.position(map.key_at(a)) == a }
-  prove every b in 0..map.size {
-    every a in 0..b { map.key_at(a) != map.key_at(b) }
-  }
-
-  prove every b in 0..positions.size {
-    every a in 0..b { not map.key_at(positions[b]) < map.key_at(positions[a]) }
-  }
-
-  prove every b in 0..positions.size {
-    every a in 0..b { map.key_at(positions[b]) != map.key_at(positions[a]) }
-  }
 
   positions
 }

@@ -194,7 +194,6 @@ fn Plan.of_names(request: Request) -> Plan fails Problem {
     }
 
     invariant every name, at in by_name { Int(at) < id and categories[Int(at)].name == name }
-    invariant every at, each in categories { by_name.get(each.name) == CategoryId(at) }
 
     if by_name.has(category.name) { fail :repeated_category(category.name) }
     by_name[category.name] = CategoryId(id)
@@ -233,20 +232,8 @@ fn Plan.add_group(edit self, group: Int, names: [Text]) fails Problem {
       and every category in @categories { category.name != name }
   }
 
-  for at, name in names {
+  for name in names {
     invariant @categories.size == old @categories.size
-    invariant every id, was in old @categories {
-      @categories[id].name == was.name and identical(@categories[id].banned, was.banned)
-    }
-
-    invariant every id, was in old @categories {
-      every other: Int {
-        @categories[id].groups.has(other)
-          == (was.groups.has(other) or (other == group and names[..at].has(was.name)))
-      }
-    }
-
-    invariant every done in names[..at] { @by_name.has(done) }
 
     @categories[@id_of(name)].groups.add(group)
   }

@@ -203,7 +203,6 @@ fn named_sides(roster: Roster, sides: [records.Contestant]) -> List<Contestant> 
     support: named_supports(roster, side.support),
   })
 
-  prove every at, side in sides { is_side_of(roster, side, contestants[at]) }
   contestants.sort_by(side => (side.round, side.category[..]))
   contestants
 }

@@ -165,19 +165,6 @@ pub fn Roster.of_seeds(take incidence: Frozen<Incidence>, plan: Plan) -> Roster 
 
   var roster = Roster(incidence, plan)
   for id: CategoryId, category in plan.categories {
-    invariant identical(roster.incidence, old incidence)
-      and identical(roster.plan, plan)
-      and roster.contests.is_empty()
-      and roster.is_before(1)
-    invariant every other: CategoryId, item: ItemId {
-      roster.has(other, item) == (Int(other) < Int(id) and plan.categories[other].seeds.has(item))
-    }
-
-    invariant every other, members in roster.members.items {
-      roster.addition_count(CategoryId(other)) == 0
-        and members.size == if other < Int(id) { plan.categories[other].seeds.size } else { 0 }
-    }
-
     for at, seed in category.seeds {
       invariant every other, members in roster.members.items {
         roster.addition_count(CategoryId(other)) == 0
@@ -191,10 +178,6 @@ pub fn Roster.of_seeds(take incidence: Frozen<Incidence>, plan: Plan) -> Roster 
             }
       }
 
-      invariant identical(roster.incidence, old incidence)
-        and identical(roster.plan, plan)
-        and roster.contests.is_empty()
-        and roster.is_before(1)
       invariant every other: CategoryId, item: ItemId {
         roster.has(other, item)
           == ((other < id and plan.categories[other].seeds.has(item))

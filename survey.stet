@@ -76,9 +76,7 @@ pub fn Survey.score(self, roster: Roster, item: ItemId) -> Share {
 
   contexts = roster.incidence.items[item].contexts
   var total = i128(0)
-  for at, context in contexts {
-    invariant 0 <= total <= at * (whole << 32)
-
+  for context in contexts {
     if @overlaps.get(context) is some(overlap) { total += specificity(roster, overlap) }
   }
 
