@@ -7,6 +7,8 @@ import ./plan { CategoryId }
 import ./roster { Contestant, Member, Roster, closing_leaves_fewer }
 import ./survey { Share, Survey }
 
+part proofs/growth
+
 // Why a category stopped growing. The cases follow the steps of a round backward, and the one
 // that's given is the step that stopped the item that got furthest.
 pub table Stop         | description: Str {
@@ -27,69 +29,6 @@ type Proposal {
   // The items that each category bid for and that no rival opposed, the best first.
   won: SideTable<CategoryId, List<Candidate>>,
   contests: List<(ItemId, List<Bid>)>,
-}
-
-// Whether a category has the support to bid for an item.
-spec fn is_supported(roster: Roster, survey: Survey, item: ItemId) -> Bool {
-  survey.candidates.get(item) is some(support) and support >= roster.plan.options.min_support
-}
-
-spec fn may_bid(
-  roster: Roster,
-  surveys: SideTable<CategoryId, Survey>,
-  category: CategoryId,
-  item: ItemId,
-) -> Bool {
-  roster.is_free(category, item)
-    and surveys.get(category) is some(survey)
-    and is_supported(roster, survey, item)
-}
-
-// Whether the winners and the contests could all be recorded, in any order, without breaking a
-// rule.
-spec fn Proposal.fits(self, roster: Roster) -> Bool {
-  @surveys.items.size == roster.plan.categories.size
-    and every id, survey in @surveys.items { survey.is_of(roster, CategoryId(id)) }
-    and are_fair_wins(roster, @surveys, @won)
-    and are_fair_contests(roster, @surveys, @won, @contests)
-}
-
-spec fn has_won(
-  won: SideTable<CategoryId, List<Candidate>>,
-  category: CategoryId,
-  item: ItemId,
-) -> Bool {
-  won.get(category) is some(candidates) and any each in candidates { each.item == item }
-}
-
-spec fn are_fair_wins(
-  roster: Roster,
-  surveys: SideTable<CategoryId, Survey>,
-  won: SideTable<CategoryId, List<Candidate>>,
-) -> Bool {
-  won.items.size == roster.plan.categories.size
-    and every candidates in won.items { candidates.all_distinct(each => each.item) }
-    and every category: CategoryId, item: ItemId {
-      if has_won(won, category, item) { may_bid(roster, surveys, category, item) }
-    }
-    and every a: CategoryId, b: CategoryId, item: ItemId {
-      if has_won(won, a, item) and has_won(won, b, item) { not roster.plan.opposes(a, b) }
-    }
-}
-
-spec fn are_fair_contests(
-  roster: Roster,
-  surveys: SideTable<CategoryId, Survey>,
-  won: SideTable<CategoryId, List<Candidate>>,
-  contests: [(ItemId, List<Bid>)],
-) -> Bool {
-  contests.all_distinct(each => each.0) and every each in contests {
-    not each.1.is_empty() and every bid in each.1 {
-      may_bid(roster, surveys, bid.category, each.0) and every winner: CategoryId {
-        if has_won(won, winner, each.0) { not roster.plan.excludes(winner, bid.category) }
-      }
-    }
-  }
 }
 
 spec fn is_full(roster: Roster, category: CategoryId) -> Bool {
@@ -185,6 +124,7 @@ fn propose(roster: Roster) -> Proposal {
   Proposal { surveys, won, contests }
 }
 
+// Scores an item for each category that won it.
 fn record_wins(
   edit won: SideTable<CategoryId, List<Candidate>>,
   roster: Roster,
@@ -222,8 +162,8 @@ fn record_wins(
 
 // Puts each category's best candidates first.
 fn rank(edit won: SideTable<CategoryId, List<Candidate>>) {
-  claim won.items.size == old won.items.size
   proved require every candidates in won.items { candidates.all_distinct(each => each.item) }
+  claim won.items.size == old won.items.size
   claim every candidates in won.items { candidates.all_distinct(each => each.item) }
   claim every category: CategoryId, item: ItemId {
     has_won(won, category, item) == has_won(old won, category, item)
@@ -336,8 +276,7 @@ fn Proposal.stop(self, roster: Roster, category: CategoryId) -> Stop {
 fn Proposal.carry_out(self, edit roster: Roster, round: Size) {
   proved require @fits(roster) and round >= 1 and roster.is_before(round)
   proved require roster.is_within_limit() and @changes_anything(roster)
-  claim roster.is_within_limit()
-  claim roster.extends(old roster) and roster.is_before(round + 1)
+  claim roster.extends(old roster) and roster.is_before(round + 1) and roster.is_within_limit()
   claim roster.has_closed_a_pair(old roster)
 
   @set_contests_aside(edit roster, round)
@@ -369,6 +308,7 @@ fn Proposal.carry_out(self, edit roster: Roster, round: Size) {
     admit_all(edit roster, category, @surveys[category], admitted, round)
   }
 
+  // Either the first contest or some category's first addition closed an item.
   prove if @contests.size > 0 {
     (old roster).is_free(@contests[0].1[0].category, @contests[0].0)
       and not roster.is_free(@contests[0].1[0].category, @contests[0].0)
@@ -417,6 +357,7 @@ fn Proposal.set_contests_aside(self, edit roster: Roster, round: Size) {
   }
 }
 
+// Adds some candidates to a category, each with all of the picked contexts that list it.
 fn admit_all(
   edit roster: Roster,
   category: CategoryId,

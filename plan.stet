@@ -3,6 +3,8 @@
 import ./incidence { Incidence, ItemId }
 import ./request { Ban, Options, Problem, Request, Seed, SharedSeed }
 
+part proofs/plan
+
 // Categories are numbered in the request's order.
 pub type CategoryId = index of Plan.categories
 
@@ -48,23 +50,6 @@ spec fn Plan.has_names_of(self, request: Request) -> Bool {
     and every id, category in @categories { category.name == request.categories[id].name }
 }
 
-spec fn Plan.has_groups(self, groups: [List<Text>]) -> Bool {
-  every category in @categories {
-    every group: Int {
-      category.groups.has(group) == (0 <= group < groups.size and groups[group].has(category.name))
-    }
-  }
-}
-
-spec fn Plan.has_bans(self, incidence: Incidence, bans: [Ban]) -> Bool {
-  every category in @categories {
-    every id, item in incidence.items {
-      (@banned_everywhere.has(ItemId(id)) or category.banned.has(ItemId(id)))
-        == any ban in bans { ban.covers(category.name, item.name) }
-    }
-  }
-}
-
 spec fn are_ids_of(incidence: Incidence, ids: [ItemId], names: [Text]) -> Bool {
   ids.strictly_sorted((a, b) => a < b)
     and every id in ids {
@@ -90,7 +75,8 @@ pub spec fn Plan.has_fair_seeds(self, incidence: Incidence) -> Bool {
   }
 }
 
-// Whether what a refusal says is true of a request.
+// Whether what a refusal says is true of a request. The claims count on this to cover every mistake
+// that NOTES.md lists.
 pub spec fn has_mistake(incidence: Incidence, request: Request, problem: Problem) -> Bool {
   match problem {
     :repeated_category(name) => any b in 0..request.categories.size {

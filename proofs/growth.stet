@@ -1,0 +1,66 @@
+// Says what a proposal has to be like for the roster to accept all of it.
+
+part of growth
+
+// Whether a category has the support to bid for an item.
+spec fn is_supported(roster: Roster, survey: Survey, item: ItemId) -> Bool {
+  survey.candidates.get(item) is some(support) and support >= roster.plan.options.min_support
+}
+
+spec fn may_bid(
+  roster: Roster,
+  surveys: SideTable<CategoryId, Survey>,
+  category: CategoryId,
+  item: ItemId,
+) -> Bool {
+  roster.is_free(category, item)
+    and surveys.get(category) is some(survey)
+    and is_supported(roster, survey, item)
+}
+
+// Whether the winners and the contests could all be recorded, in any order, without breaking a
+// rule.
+spec fn Proposal.fits(self, roster: Roster) -> Bool {
+  @surveys.items.size == roster.plan.categories.size
+    and every id, survey in @surveys.items { survey.is_of(roster, CategoryId(id)) }
+    and are_fair_wins(roster, @surveys, @won)
+    and are_fair_contests(roster, @surveys, @won, @contests)
+}
+
+spec fn has_won(
+  won: SideTable<CategoryId, List<Candidate>>,
+  category: CategoryId,
+  item: ItemId,
+) -> Bool {
+  won.get(category) is some(candidates) and any each in candidates { each.item == item }
+}
+
+spec fn are_fair_wins(
+  roster: Roster,
+  surveys: SideTable<CategoryId, Survey>,
+  won: SideTable<CategoryId, List<Candidate>>,
+) -> Bool {
+  won.items.size == roster.plan.categories.size
+    and every candidates in won.items { candidates.all_distinct(each => each.item) }
+    and every category: CategoryId, item: ItemId {
+      if has_won(won, category, item) { may_bid(roster, surveys, category, item) }
+    }
+    and every a: CategoryId, b: CategoryId, item: ItemId {
+      if has_won(won, a, item) and has_won(won, b, item) { not roster.plan.opposes(a, b) }
+    }
+}
+
+spec fn are_fair_contests(
+  roster: Roster,
+  surveys: SideTable<CategoryId, Survey>,
+  won: SideTable<CategoryId, List<Candidate>>,
+  contests: [(ItemId, List<Bid>)],
+) -> Bool {
+  contests.all_distinct(each => each.0) and every each in contests {
+    not each.1.is_empty() and every bid in each.1 {
+      may_bid(roster, surveys, bid.category, each.0) and every winner: CategoryId {
+        if has_won(won, winner, each.0) { not roster.plan.excludes(winner, bid.category) }
+      }
+    }
+  }
+}
