@@ -13,13 +13,14 @@ SPEC.md is a brief, so these were decided here. The owner may want them otherwis
 
 ## Rules that must always hold
 1. No item is in two categories that I declared exclusive.
-2. An item that rivals contested is set aside, and none of them gets it later.
+2. An item that rivals contested is set aside for good, and none of them gets it later.
 3. Every addition has several supporting contexts. Each of them really lists it beside a seed or an
    addition from an earlier round, so I can trace it back to my seeds.
 4. Rejecting an addition gives the same result as if I had banned it from the start.
 5. An item that I banned is never proposed.
 6. The reason that I'm given for a category's stopping is the true one.
 7. The order in which I list things never decides who gets an item, or how it ranks.
+8. Every call ends, and a bad request gets a `Problem`, never a panic.
 
 ## Other rules that a user would notice
 - Categories are rivals only if an exclusive group names both. A group of one does nothing.

@@ -89,27 +89,39 @@ that take 1 s to index. Each round looks at the whole category again, so data th
 item a round is slow: 8,000 such rounds take 8 s. `max_rounds` bounds that.
 
 ## What's proved, and what isn't
-**Proved**
+**Proved,** for any corpus and request, in the names that you give and get back:
+- No item is a seed or an addition of two exclusive categories, or of one that it's banned from.
+- An item that's listed as contested is in none of the contestants, and none of their rivals.
+- Every addition has at least `min_support` different contexts, each of which lists it beside a seed
+  or an addition from an earlier round.
+- Every seed and addition has a trace, and nothing else does. It ends at a seed, with no break, and
+  each step's context lists both of its items.
 - Rejecting an item gives the same expansion as banning it from the start, also after earlier
   rejections, and is refused exactly when that ban would be.
+- A request is refused exactly when it has one of the mistakes in NOTES.md, and the `Problem` names
+  one that it has.
+- A corpus has just the items and appearances that it was given, less the contexts with one item.
+- `max_additions` and `max_rounds` are kept. `addition_limit` is only given for a category that's
+  full, and `round_limit` only if `max_rounds` is set.
+- The rounds end. That says nothing about how long they take.
+
+Also proved, of the steps inside:
 - Of the bids for an item in one round, two rivals' never both win, a contest always has two rivals in
   it, and a bid is dropped exactly when a rival's has the winning ratio.
+- Once an addition or a side of a contest is recorded, it's never changed or dropped, and it's
+  reported with all of the contexts that were recorded for it.
+- No lookup or sum in the package's code can panic.
 
-**Checked on every call.** Each item is checked as it joins a category or is set aside, and a failed
-check would be a panic. It's proved that these checks are enough to keep the following true:
-- No item is in two rival categories, or in one that it's banned from.
-- An item that was set aside is in none of the contestants, and none of their rivals.
-- Every addition has `min_support` supports, each of which lists it beside a seed or an addition
-  from an earlier round.
-- Following an addition's best contexts back always ends, and ends at a seed.
+**Only checked at run time.** That ids and counters have room, as they do for about four billion
+items, contexts or categories. Running out of that or of memory is a panic. The proofs also trust
+what Stet's own library says of itself.
 
-Apart from the rule on rejection, all of that is about numbered items and categories. Turning your
-lists and groups into numbers, looking up bans, and naming the results are only tested.
-
-**Only tested.** The rules above are also tested by name, on random corpora. So is that the order of
-the input doesn't matter, and that an addition's supports are different contexts. The picking of
-contexts, making and carrying out bids, the scores, the ranking and the reasons for stopping are
-compared with a slow model.
+**Only tested.** The rules above would still hold if nothing were ever added or contested. Which
+items are added or contested is only tested, so these are compared with a slow model on random
+corpora: picking contexts, making and carrying out bids, the scores and specificities, the ranking,
+the growth in each round, and that the reason for stopping is the right one. Random corpora also
+test that the order of the input doesn't matter. Examples test the wording of reasons and refusals,
+and that an item with a thousand supporting contexts is reported with all of them.
 
 Whether the additions are what you meant depends on your data. test/large.stet checks that
 planted categories are found, without drift, in noisy lists.
