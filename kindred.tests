@@ -156,6 +156,38 @@ fn ending(text: Str, request: Request) -> (Text, Stop) {
   (added(expansion)[0], expansion.categories[0].stop)
 }
 
+test "items whose scores are equal are ranked by name, however their shares add up" {
+  // Iron's company is 1/3 + 1/3 + 1/3, and lead's is 1/2 + 1/2 + 0.
+  text = """
+    a: tin zinc iron a1 a2 a3 a4
+    b: tin zinc iron b1 b2 b3 b4
+    c: tin zinc iron c1 c2 c3 c4
+    d: tin zinc lead d1 d2
+    e: tin zinc lead e1 e2
+    f: lead pencil
+    """
+
+  request = Request { ..metals("tin zinc"), options: Options { max_additions: 1 } }
+  expect run(text, request).categories[0].additions.map(each => (copy each.item, each.score))
+    == [("iron", 0.25)]
+}
+
+test "an item whose score is exactly the bar is admitted" {
+  // The bar is 40% of 2/8, and iron's score is (1 + 1 + 1/3 + 1/3 + 1/3) / 30.
+  // 0.1.
+  text = """
+    a: tin zinc iron
+    b: tin zinc iron
+    c: tin iron c1 c2
+    d: tin iron d1 d2
+    e: tin iron e1 e2
+    f: tin foil
+    """
+
+  elsewhere = List.filled_by(24, at => "\nother {at}: iron word{at}").join("")
+  expect ending(text + elsewhere, metals("tin zinc")).0 == "iron"
+}
+
 test "a category says which step stopped it" {
   request = metals("tin zinc")
   expect ending("a: tin\nb: zinc", request) == ("", :no_specific_contexts)
