@@ -10,6 +10,8 @@ const billion = 1_000_000_000
 type Model {
   world: World,
   contexts: Map<Text, Set<Text>>,
+  // Every share is a whole number of parts in this many, so shares add up exactly.
+  parts: Int,
   items: List<Text>,
   members: Map<Text, List<Text>>,
   additions: Map<Text, List<Addition>>,
@@ -22,10 +24,15 @@ fn Model.new(world: World) -> Model {
     contexts.get_or_insert(context.name, Set()).extend(context.items)
   }
 
+  contexts.retain((_, items) => items.size > 1)
+  var parts = 1
+  for _, items in contexts { parts *= (items.size - 1) / parts.gcd(items.size - 1) }
+
   categories = world.request.categories
   Model {
     world,
-    contexts: contexts.filter((_, items) => items.size > 1),
+    contexts,
+    parts,
     items: Set.of(world.contexts.flat_map(each => copy each.items)).keys().sorted(),
     members: Map.of(categories, each => (copy each.name, Set.of(each.seeds).keys().sorted())),
     additions: Map.of(categories, each => (copy each.name, List<Addition>())),
@@ -45,23 +52,30 @@ fn Model.members_in(self, name: Str, context: Str) -> List<Text> {
 }
 
 fn Model.company(self, name: Str, context: Str, item: Str) -> Int {
-  @members_in(name, context).count(member => member != item) * billion
+  @members_in(name, context).count(member => member != item) * @parts
     / (@contexts[context].size - 1)
+}
+
+// Divides a sum of shares, and rounds the answer down to nine places. Nothing else is rounded.
+fn Model.billionths(self, total: Int, divisor: Int) -> Int {
+  Int(i128(total) * billion / (i128(@parts) * divisor))
+}
+
+fn Model.specificity(self, name: Str, context: Str) -> Int {
+  @billionths(@company(name, context, ""), 1)
 }
 
 fn Model.bar(self, name: Str) -> Int {
   shares = @members[name].flat_map(
     member => @contexts_of(member).map(context => @company(name, context, member))
   )
-  if shares.is_empty() {
-    0
-  } else {
-    shares.sum() / shares.size * @world.request.options.strictness / 100
-  }
+  if shares.is_empty() { return 0 }
+  @billionths(shares.sum() * @world.request.options.strictness, shares.size * 100)
 }
 
 fn Model.score(self, name: Str, item: Str) -> Int {
-  @contexts_of(item).sum(context => @company(name, context, item)) / (@contexts_of(item).size + 1)
+  contexts = @contexts_of(item)
+  @billionths(contexts.sum(context => @company(name, context, item)), contexts.size + 1)
 }
 
 fn Model.picked(self, name: Str) -> List<Text> {
@@ -72,7 +86,7 @@ fn Model.picked(self, name: Str) -> List<Text> {
     theirs = Set.of(@rivals(name).flat_map(rival => @members_in(rival, context))).size
     own > theirs
       and (own >= @world.request.options.min_members or own == most)
-      and @company(name, context, "") >= bar
+      and @specificity(name, context) >= bar
   })
 }
 
@@ -110,9 +124,9 @@ fn Model.stands(self, views: Map<Text, View>, name: Str, item: Str) -> Bool {
 
 fn Model.support(self, name: Str, view: View, item: Str) -> List<Support> {
   contexts = view.picked.filter(context => @contexts[context].has(item))
-  contexts.sorted_by(context => -@company(name, context, item)).map(context => Support {
+  contexts.sorted_by(context => -@specificity(name, context)).map(context => Support {
     context,
-    specificity: F64(@company(name, context, item)) / F64(billion),
+    specificity: F64(@specificity(name, context)) / F64(billion),
     via: @members_in(name, context)[0],
   })
 }
