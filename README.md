@@ -72,6 +72,8 @@ category. In each round, all categories take these steps at once:
 6. **Admit** those whose scores reach the bar, the best first and ties by name, until the category has
    grown by 50% (`growth_percent`, rounded up) or has `max_additions`.
 
+Scores, specificities and the bar are rounded down to nine places, once they've been worked out.
+
 It ends when a round would change nothing, or after `max_rounds`. Each category's `stop` is then the
 first of these that applies:
 

@@ -6,11 +6,13 @@
 
 import ./incidence { ContextId, Incidence, ItemId }
 import ./plan { CategoryId }
-import ./roster { MemberCount, Roster, Support }
+import ./roster { Roster, Support }
+import ./sum { Sum }
 
 part proofs/survey
 
-// Shares are whole numbers of billionths, so that sums and ties are exact.
+// Shares are whole numbers of billionths. Each is rounded down just once, after any adding up, so
+// that equal shares tie.
 pub const whole = 1_000_000_000
 
 // A share is really at most `whole`. This looser limit needs no counting to prove, and is enough to
@@ -65,7 +67,7 @@ pub fn Survey.of(roster: Roster, category: CategoryId) -> Survey {
   claim result.is_of(roster, category)
 
   overlaps = find_overlaps(roster, category)
-  bar = Int(i128(cohesion(roster, overlaps)) * roster.plan.options.strictness / 100)
+  bar = find_bar(roster, overlaps)
   picked = pick_contexts(roster, category, overlaps, bar)
   candidates = find_candidates(roster, category, picked)
   Survey { overlaps, bar, picked, candidates }
@@ -77,12 +79,16 @@ pub fn Survey.score(self, roster: Roster, item: ItemId) -> Share {
   proved require Int(item) < roster.incidence.items.size and @is_within(roster.incidence)
 
   contexts = roster.incidence.items[item].contexts
-  var total = i128(0)
-  for context in contexts {
-    if @overlaps.get(context) is some(overlap) { total += specificity(roster, overlap) }
+  var total = Sum()
+  for at, context in contexts {
+    invariant total.rounded_down <= at * (whole << 32)
+
+    if @overlaps.get(context) is some(overlap) {
+      total.add(overlap.members * whole, others_in(roster, overlap.context))
+    }
   }
 
-  Share(total / (contexts.size + 1))
+  Share(total.rounded_down / (contexts.size + 1))
 }
 
 // Returns the picked contexts that list an item, the most specific first.
@@ -111,13 +117,14 @@ pub fn Survey.support_for(self, roster: Roster, item: ItemId) -> List<Support> {
 pub fn specificity(roster: Roster, overlap: Support) -> Share {
   require Int(overlap.context) < roster.incidence.contexts.size
 
-  company(roster, overlap.context, overlap.members)
+  overlap.members * whole / others_in(roster, overlap.context)
 }
 
-fn company(roster: Roster, context: ContextId, other_members: MemberCount) -> Share {
+// How many other items a context lists beside each of its items.
+fn others_in(roster: Roster, context: ContextId) -> Int {
   require Int(context) < roster.incidence.contexts.size
 
-  other_members * whole / (roster.incidence.contexts[context].items.size - 1)
+  roster.incidence.contexts[context].items.size - 1
 }
 
 fn find_overlaps(roster: Roster, category: CategoryId) -> Map<ContextId, Support> {
@@ -147,22 +154,26 @@ fn find_overlaps(roster: Roster, category: CategoryId) -> Map<ContextId, Support
   overlaps
 }
 
-// The members' average company, over all of their appearances.
-fn cohesion(roster: Roster, overlaps: Map<ContextId, Support>) -> Share {
+// Returns `strictness` percent of the members' average company, over all of their appearances.
+fn find_bar(roster: Roster, overlaps: Map<ContextId, Support>) -> Share {
   proved require every context, overlap in overlaps {
     Int(context) < roster.incidence.contexts.size and overlap.members >= 1
   }
 
-  var total = i128(0), appearances = i128(0)
+  strictness = roster.plan.options.strictness * (whole / 100)
+  var total = Sum(), appearances = i128(0)
   for context, overlap in overlaps {
     invariant 0 <= appearances <= (overlaps.size - _rest.size()) << 32
-    invariant 0 <= total <= appearances * (whole << 32)
+    invariant total.rounded_down <= appearances * (whole << 32)
 
-    total += i128(overlap.members) * company(roster, context, overlap.members - 1)
+    total.add(
+      i128(overlap.members) * ((overlap.members - 1) * strictness),
+      others_in(roster, context),
+    )
     appearances += overlap.members
   }
 
-  if appearances == 0 { 0 } else { Share(total / appearances) }
+  if appearances == 0 { 0 } else { Share(total.rounded_down / appearances) }
 }
 
 fn pick_contexts(
