@@ -104,6 +104,21 @@ test "a second contest over an item is added to the first" {
     == ["colors 1", "metals 1", "prizes 2", "ranks 2"]
 }
 
+test "a broad context that lists both seeds doesn't shut out the specific ones" {
+  lists =
+    "cans: tin iron lead\nfoil: tin iron lead\nwire: copper iron lead\npipes: copper iron lead"
+  nouns = "tin copper iron lead red blue " + List.filled_by(200, at => "noun{at}").join(" ")
+  expect ending("{lists}\nthe _: {nouns}", metals("tin copper")).0 == "iron lead"
+
+  // With a rival, the broad contexts can't even be picked.
+  request = Request {
+    categories: [category("metals", "tin copper"), category("colors", "red blue")],
+    exclusive: [words("metals colors")],
+  }
+
+  expect ending("{lists}\nthe _: {nouns}\na _: {nouns}", request).0 == "iron lead"
+}
+
 test "categories that aren't exclusive may share an item" {
   text = "a: tin zinc gold\nb: tin zinc gold\nc: red blue gold\nd: red blue gold"
   categories = [category("metals", "tin zinc"), category("colors", "red blue")]
