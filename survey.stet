@@ -186,16 +186,29 @@ fn pick_contexts(
   proved require are_overlaps(roster, category, overlaps)
   claim every context, overlap in result { overlaps.get(context) == overlap }
 
+  // Only specific contexts are picked, and none is passed over if too few are left to support an
+  // item.
+  claim every _, overlap in result { is_specific(roster, category, overlap, bar) }
+  claim result.size >= roster.plan.options.min_support or every context, overlap in overlaps {
+    if is_specific(roster, category, overlap, bar) { result.has(context) }
+  }
+
   var most_members = 0
   for _, overlap in overlaps { most_members = max(most_members, overlap.members) }
   min_members = min(roster.plan.options.min_members, most_members)
 
-  overlaps.filter((context, overlap) => {
-    items = roster.incidence.contexts[context].items
-    overlap.members >= min_members
-      and specificity(roster, overlap) >= bar
-      and overlap.members > items.count(item => roster.is_held_by_rival(category, item))
+  overlaps.filter((_, overlap) => {
+    overlap.members >= min_members and is_specific(roster, category, overlap, bar)
   })
+}
+
+fn is_specific(roster: Roster, category: CategoryId, overlap: Support, bar: Int) -> Bool {
+  require Int(category) < roster.plan.categories.size
+  require Int(overlap.context) < roster.incidence.contexts.size
+
+  items = roster.incidence.contexts[overlap.context].items
+  specificity(roster, overlap) >= bar
+    and overlap.members > items.count(item => roster.is_held_by_rival(category, item))
 }
 
 fn find_candidates(
