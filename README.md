@@ -61,8 +61,8 @@ category. In each round, all categories take these steps at once:
 
 1. **Set a bar,** at 40% of the members' own average company (`strictness`).
 2. **Pick contexts.** A context is picked if the company that it offers reaches the bar, and it lists
-   more members than items that rivals hold. It also has to list 2 members (`min_members`), or as
-   many as any context does.
+   more members than items that rivals hold. It also has to list 2 members (`min_members`), but
+   that's lowered as far as it takes to pick enough contexts for a bid.
 3. **Bid** for each item that 2 picked contexts list (`min_support`), unless it's banned, a rival
    holds it, or the category or a rival has contested it.
 4. **Settle with rivals.** A bid is dropped if a rival's has 3 times as many contexts

@@ -12,8 +12,8 @@ pub type Percent = Int where 0 <= it <= 100
 pub data Options {
   // How many of the picked contexts have to list an item before it can be added.
   min_support: Several = 2,
-  // How many members a context has to list to be picked. If no context lists that many, as with a
-  // single seed, those that list the most will do.
+  // How many members a context has to list to be picked. It's lowered as far as it takes to pick
+  // `min_support` contexts, as with a single seed, or seeds that seldom meet.
   min_members: Positive = 2,
   // Sets the bar that contexts and items have to reach, as a percentage of how closely the
   // category's own members keep together. Raise it to stop sooner, and lower it to find more.

@@ -193,13 +193,20 @@ fn pick_contexts(
     if is_specific(roster, category, overlap, bar) { result.has(context) }
   }
 
-  var most_members = 0
-  for _, overlap in overlaps { most_members = max(most_members, overlap.members) }
-  min_members = min(roster.plan.options.min_members, most_members)
+  var needed: Int = roster.plan.options.min_members
+  loop {
+    decreases needed
 
-  overlaps.filter((_, overlap) => {
-    overlap.members >= min_members and is_specific(roster, category, overlap, bar)
-  })
+    picked = overlaps.filter((_, overlap) => {
+      overlap.members >= needed and is_specific(roster, category, overlap, bar)
+    })
+
+    if picked.size >= roster.plan.options.min_support { return picked }
+
+    // So few couldn't support any item, so it tries those with the next most members too.
+    fewer = overlaps.values().filter(overlap => overlap.members < needed)
+    needed = fewer.max_by(overlap => overlap.members)?.members else return picked
+  }
 }
 
 fn is_specific(roster: Roster, category: CategoryId, overlap: Support, bar: Int) -> Bool {

@@ -21,24 +21,29 @@ fn timed(name: Str, contexts: [Context], request: Request) -> Expansion {
   expansion
 }
 
-// Plants categories of 500 items, whose lists favor some items over others. A tenth of each list
+// Plants categories of `size` items, whose lists favor some items over others. A tenth of each list
 // comes from other categories, a third of the lists end with "etc", and two contexts list every
-// item. The first `wanted` categories are asked for, as rivals.
-fn planted(category_count: Int, wanted: Int) {
+// item.
+fn planted_lists(category_count: Int, size: Int, lists_each: Int) -> List<Context> {
   var rng = random.new(1), contexts = List<Context>()
-  for list in 0..category_count * 2000 {
+  for list in 0..category_count * lists_each {
     var items = List.filled_by(3 + rng.below(15), _ => {
       category = if rng.below(10) == 0 { rng.below(category_count) } else { list % category_count }
-      "{category}/{rng.below(1 + rng.below(500))}"
+      "{category}/{rng.below(1 + rng.below(size))}"
     })
 
     if rng.below(3) == 0 { items.push("etc") }
     contexts.push(Context { name: "list {list}", items })
   }
 
-  everything = List.filled_by(category_count * 500, at => "{at / 500}/{at % 500}")
+  everything = List.filled_by(category_count * size, at => "{at / size}/{at % size}")
   for name in ["the _", "a _"] { contexts.push(Context { name, items: everything }) }
+  contexts
+}
 
+// The first `wanted` of the planted categories are asked for, as rivals.
+fn planted(category_count: Int, wanted: Int) {
+  contexts = planted_lists(category_count, 500, 2000)
   categories =
     List.filled_by(wanted, at => Category { name: "{at}/", seeds: ["{at}/0", "{at}/1", "{at}/2"] })
   request = Request { categories, exclusive: [categories.map(each => each.name)] }
@@ -48,6 +53,19 @@ fn planted(category_count: Int, wanted: Int) {
     check(right == outcome.additions.size, "{outcome.name} drifted")
     check(right >= 450, "{outcome.name} found only {right} items")
   }
+}
+
+// The lists are few and the seeds are rare, so most pairs only meet where every item does.
+fn rare_seeds(count: Int) {
+  categories =
+    List.filled_by(count, at => Category { name: "{at}/", seeds: ["{at}/60", "{at}/61"] })
+  request = Request { categories, exclusive: [categories.map(each => each.name)] }
+  outcomes = timed("rare seeds", planted_lists(count, 200, 200), request).categories
+  started = outcomes.count(outcome => not outcome.additions.is_empty())
+  check(started * 100 >= count * 95, "only {started} categories grew from rare seeds")
+
+  right = outcomes.sum(outcome => outcome.items().count(item => item.starts_with(outcome.name)))
+  check(right * 100 >= outcomes.sum(outcome => outcome.additions.size) * 99, "rare seeds drifted")
 }
 
 // Two lists of the same items, each of which supports every addition.
@@ -81,6 +99,7 @@ fn main() {
 
   planted(50 * scale, 1)
   planted(50 * scale, 50 * scale)
+  rare_seeds(100 * scale)
   long_lists(200_000 * scale)
   chain(2000 * scale)
 }

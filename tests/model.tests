@@ -79,14 +79,17 @@ fn Model.score(self, name: Str, item: Str) -> Int {
 }
 
 fn Model.picked(self, name: Str) -> List<Text> {
-  most = @contexts.map((context, _) => @members_in(name, context).size).max() else 0
   bar = @bar(name)
-  @contexts.keys().filter(context => {
-    own = @members_in(name, context).size
+  specific = @contexts.keys().filter(context => {
     theirs = Set.of(@rivals(name).flat_map(rival => @members_in(rival, context))).size
-    own > theirs
-      and (own >= @world.request.options.min_members or own == most)
-      and @specificity(name, context) >= bar
+    @members_in(name, context).size > theirs and @specificity(name, context) >= bar
+  })
+
+  options = @world.request.options
+  counts = specific.map(context => @members_in(name, context).size)
+  specific.filter(context => {
+    own = @members_in(name, context).size
+    own >= options.min_members or counts.count(other => other > own) < options.min_support
   })
 }
 
