@@ -68,6 +68,37 @@ fn rare_seeds(count: Int) {
   check(right * 100 >= outcomes.sum(outcome => outcome.additions.size) * 99, "rare seeds drifted")
 }
 
+// Categories in different teams aren't rivals, so asking for the teams together should give what
+// asking for each does, in about the same time.
+fn check_teams(name: Str, contexts: [Context], teams: [List<Category>]) {
+  corpus = Corpus.of(contexts)
+  start = Clock.monotonic()
+  apart = teams.flat_map(team => copy expand(corpus, request_for([team])).categories)
+  middle = Clock.monotonic()
+  together = expand(corpus, request_for(teams)).categories
+  (time_apart, time_together) = (middle - start, Clock.monotonic() - middle)
+
+  Console.print("{name}: {time_apart} apart, and {time_together} together")
+  check(together == apart, "{name} changed each other's results")
+  check(time_together < time_apart * 10 + 1s, "{name} slowed each other down")
+}
+
+fn request_for(teams: [List<Category>]) -> Request {
+  Request {
+    categories: teams.flat_map(team => copy team),
+    exclusive: teams.filter(team => team.size > 1).map(team => team.map(each => each.name)),
+  }
+}
+
+// Every category bids for every item, as those with one seed do if some contexts list everything.
+fn crowds(count: Int) {
+  items = List.filled_by(50, at => "{at}")
+  contexts = [Context { name: "a", items }, Context { name: "b", items }]
+  loners =
+    List.filled_by(count, at => List.filled(1, Category { name: "{at}", seeds: ["{at % 50}"] }))
+  check_teams("categories with no rivals", contexts, loners)
+}
+
 // Two lists of the same items, each of which supports every addition.
 fn long_lists(size: Int) {
   items = List.filled_by(size, at => "{at}")
@@ -100,6 +131,7 @@ fn main() {
   planted(50 * scale, 1)
   planted(50 * scale, 50 * scale)
   rare_seeds(100 * scale)
+  crowds(3000 * scale)
   long_lists(200_000 * scale)
   chain(2000 * scale)
 }
