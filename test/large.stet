@@ -1,7 +1,7 @@
 // Runs large corpora of several shapes through the package, checks what comes out and prints the
 // times. An argument multiplies their sizes.
 
-import kindred { Category, Context, Corpus, Expansion, Request, expand }
+import kindred { Category, Context, Corpus, Expansion, Options, Request, expand }
 import random
 
 data Wrong { what: Text }
@@ -70,12 +70,12 @@ fn rare_seeds(count: Int) {
 
 // Categories in different teams aren't rivals, so asking for the teams together should give what
 // asking for each does, in about the same time.
-fn check_teams(name: Str, contexts: [Context], teams: [List<Category>]) {
+fn check_teams(name: Str, contexts: [Context], teams: [List<Category>], options: Options) {
   corpus = Corpus.of(contexts)
   start = Clock.monotonic()
-  apart = teams.flat_map(team => copy expand(corpus, request_for([team])).categories)
+  apart = teams.flat_map(team => copy expand(corpus, request_for([team], options)).categories)
   middle = Clock.monotonic()
-  together = expand(corpus, request_for(teams)).categories
+  together = expand(corpus, request_for(teams, options)).categories
   (time_apart, time_together) = (middle - start, Clock.monotonic() - middle)
 
   Console.print("{name}: {time_apart} apart, and {time_together} together")
@@ -83,10 +83,11 @@ fn check_teams(name: Str, contexts: [Context], teams: [List<Category>]) {
   check(time_together < time_apart * 10 + 1s, "{name} slowed each other down")
 }
 
-fn request_for(teams: [List<Category>]) -> Request {
+fn request_for(teams: [List<Category>], options: Options) -> Request {
   Request {
     categories: teams.flat_map(team => copy team),
     exclusive: teams.filter(team => team.size > 1).map(team => team.map(each => each.name)),
+    options,
   }
 }
 
@@ -96,7 +97,20 @@ fn crowds(count: Int) {
   contexts = [Context { name: "a", items }, Context { name: "b", items }]
   loners =
     List.filled_by(count, at => List.filled(1, Category { name: "{at}", seeds: ["{at % 50}"] }))
-  check_teams("categories with no rivals", contexts, loners)
+  check_teams("categories with no rivals", contexts, loners, Options {})
+}
+
+// Two lists have every seed. Only a team's first category has enough seeds to pick them, so it bids
+// for the other teams' seeds.
+fn crowded_teams(count: Int, size: Int) {
+  teams = List.filled_by(count, team => List.filled_by(size, at => Category {
+    name: "{team}/{at}",
+    seeds: List.filled_by(if at == 0 { size } else { 1 }, seed => "{team}/{at}/{seed}"),
+  }))
+
+  items = teams.flat_map(team => team.flat_map(category => copy category.seeds))
+  contexts = [Context { name: "a", items }, Context { name: "b", items }]
+  check_teams("teams of {size}", contexts, teams, Options { max_rounds: 1 })
 }
 
 // Two lists of the same items, each of which supports every addition.
@@ -132,6 +146,7 @@ fn main() {
   planted(50 * scale, 50 * scale)
   rare_seeds(100 * scale)
   crowds(3000 * scale)
+  for size in 2..=4 { crowded_teams(400 * scale, size) }
   long_lists(200_000 * scale)
   chain(2000 * scale)
 }
