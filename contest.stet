@@ -2,11 +2,21 @@
 
 import ./plan { CategoryId, Plan }
 
+part proofs/contest
+
 // `support` is the number of the category's picked contexts that list the item.
 pub data Bid { category: CategoryId, support: Size }
 
 // A bid that's in neither list was outvoted.
 pub data Ruling { unopposed: List<Bid>, contested: List<Bid> }
+
+spec fn is_outvoted(plan: Plan, bids: [Bid], bid: Bid) -> Bool {
+  any other in bids {
+    plan.opposes(other.category, bid.category)
+      and plan.options.winning_ratio is some(ratio)
+      and other.support >= ratio * bid.support
+  }
+}
 
 pub fn judge(plan: Plan, bids: [Bid]) -> Ruling {
   proved require every bid in bids { Int(bid.category) < plan.categories.size }
@@ -25,11 +35,7 @@ pub fn judge(plan: Plan, bids: [Bid]) -> Ruling {
 
   // A bid is only dropped for a rival with the winning ratio.
   claim every bid in bids {
-    (result.unopposed.has(bid) or result.contested.has(bid)) == not any other in bids {
-      plan.opposes(other.category, bid.category)
-        and plan.options.winning_ratio is some(ratio)
-        and other.support >= ratio * bid.support
-    }
+    (result.unopposed.has(bid) or result.contested.has(bid)) == not is_outvoted(plan, bids, bid)
   }
 
   // No bid is made up or repeated.
@@ -38,26 +44,81 @@ pub fn judge(plan: Plan, bids: [Bid]) -> Ruling {
     result.unopposed.all_distinct(bid => bid.category)
   }
 
-  standing = bids.filter(bid => not bids.any(other => outvotes(plan, other, bid)))
+  // Most items have one bid, which isn't worth sorting into groups.
+  if bids.size == 1 { return Ruling { unopposed: copy bids, contested: [] } }
 
-  // allow(slow-guard): testing the ids costs less than comparing each pair of bids did.
+  standing = drop_outvoted(plan, bids)
+  groups = by_group(plan, standing)
+  prove every bid in standing {
+    has_rival(plan, groups, bid.category, 0)
+      == any other in standing { plan.opposes(bid.category, other.category) }
+  } by {
+    rivals_share_a_group(plan, standing, groups, bid.category, 0)
+  }
+
+  prove every bid in standing {
+    every other in standing {
+      if plan.opposes(bid.category, other.category) { has_rival(plan, groups, other.category, 0) }
+    }
+  }
+
   Ruling {
-    unopposed: standing.filter(bid => not is_opposed(plan, bid, standing)),
-    contested: standing.filter(bid => is_opposed(plan, bid, standing)),
+    unopposed: standing.filter(bid => not has_rival(plan, groups, bid.category, 0)),
+    contested: standing.filter(bid => has_rival(plan, groups, bid.category, 0)),
   }
 }
 
-fn outvotes(plan: Plan, winner: Bid, loser: Bid) -> Bool {
-  require Int(winner.category) < plan.categories.size and Int(loser.category) < plan.categories.size
+fn drop_outvoted(plan: Plan, bids: [Bid]) -> List<Bid> {
+  proved require every bid in bids { Int(bid.category) < plan.categories.size }
+  claim every bid in result { bids.has(bid) }
+  claim every bid in bids { result.has(bid) == not is_outvoted(plan, bids, bid) }
+  claim if bids.all_distinct(bid => bid.category) { result.all_distinct(bid => bid.category) }
 
-  plan.options.winning_ratio is some(ratio)
-    and winner.support / ratio >= loser.support
-    and plan.are_rivals(winner.category, loser.category)
+  ratio = plan.options.winning_ratio else return copy bids
+  groups = by_group(plan, bids)
+  prove every bid in bids {
+    has_rival(plan, groups, bid.category, i128(ratio) * bid.support) == is_outvoted(plan, bids, bid)
+  } by {
+    rivals_share_a_group(plan, bids, groups, bid.category, i128(ratio) * bid.support)
+  }
+
+  bids.filter(bid => not has_rival(plan, groups, bid.category, i128(ratio) * bid.support))
 }
 
-fn is_opposed(plan: Plan, bid: Bid, standing: [Bid]) -> Bool {
-  require Int(bid.category) < plan.categories.size
-  require every other in standing { Int(other.category) < plan.categories.size }
+// The bids in each exclusive group. Going by these keeps a bid from being compared with those of
+// categories that aren't its rivals, of which there may be thousands.
+type Groups = Map<Int, List<Bid>>
 
-  standing.any(other => plan.are_rivals(bid.category, other.category))
+fn by_group(plan: Plan, bids: [Bid]) -> Groups {
+  proved require every bid in bids { Int(bid.category) < plan.categories.size }
+  claim are_groups_of(plan, bids, result)
+
+  var groups = Groups()
+  for at, bid in bids {
+    invariant are_groups_of(plan, bids[..at], groups)
+
+    spec before = groups
+    own = plan.categories[bid.category].groups
+    for group in own {
+      invariant every other: Int, each: Bid {
+        is_in(groups, other, each)
+          == (is_in(before, other, each)
+            or (each == bid and own.has(other) and not _rest.has(other)))
+      }
+
+      groups.get_or_insert(group, []).push(bid)
+    }
+  }
+
+  groups
+}
+
+// Whether a rival of a category has a bid with at least this much support.
+fn has_rival(plan: Plan, groups: Groups, category: CategoryId, support: i128) -> Bool {
+  require Int(category) < plan.categories.size
+
+  plan.categories[category].groups.any(group => {
+    groups.get(group) is some(bids)
+      and bids.any(other => other.category != category and other.support >= support)
+  })
 }

@@ -194,6 +194,8 @@ pub fn Roster.of_seeds(take incidence: Frozen<Incidence>, plan: Plan) -> Roster 
 pub fn Roster.is_held_by_rival(self, category: CategoryId, item: ItemId) -> Bool {
   require Int(category) < @plan.categories.size
 
+  // A category with no rivals may share its items with any number of others.
+  if @plan.categories[category].groups.is_empty() { return false }
   @holders.get(item) is some(holders) and holders.any(other => @plan.are_rivals(category, other))
 }
 
