@@ -151,6 +151,7 @@ pub type Expansion {
   roster: Roster,
 }
   claim is_report_of(@roster, @request, @categories)
+    and report.are_contests_of(@roster, @contested)
     and identical(@roster.incidence, @corpus.incidence)
 
   // No item is in two categories that the request declares exclusive.
@@ -175,6 +176,9 @@ pub type Expansion {
       }
     }
   }
+
+  // An item is only set aside if rivals wanted it in the same round.
+  claim every contest in @contested { is_between_rivals(@request, contest) }
 
   // Enough different contexts list each addition beside a seed or an addition from an earlier
   // round.
@@ -208,6 +212,14 @@ spec fn keeps_max_rounds(options: Options, outcome: Outcome) -> Bool {
 spec fn is_member(request: Request, outcomes: [Outcome], category: Str, item: Str) -> Bool {
   request.has_seed(category, item) or any outcome in outcomes {
     outcome.name == category and any addition in outcome.additions { addition.item == item }
+  }
+}
+
+spec fn is_between_rivals(request: Request, contest: Contest) -> Bool {
+  not contest.contestants.is_empty() and every side in contest.contestants {
+    side.support.size >= request.options.min_support and any other in contest.contestants {
+      other.round == side.round and request.are_rivals(side.category, other.category)
+    }
   }
 }
 
@@ -248,6 +260,7 @@ pub fn expand(corpus: Corpus, request: Request) -> Expansion fails Problem {
   contested = report.contests(roster)
   proof rounds_keep_their_limit(roster, categories)
   proof names_keep_the_rules(roster, request, categories, contested)
+  proof contests_are_between_rivals(roster, request, contested)
   Expansion { request, categories, contested, corpus, roster }
 }
 

@@ -63,8 +63,8 @@ pub spec fn is_addition_of(
 // Whether some contests are all of a roster's, with all of their sides.
 pub spec fn are_contests_of(roster: Roster, reported: [Contest]) -> Bool {
   reported.size == roster.contests.size and every at, contest in reported {
-    is_name_of(roster, roster.contests.key_at(at), contest.item)
-      and are_sides_of(roster, roster.contests.value_at(at), contest.contestants)
+    is_name_of(roster, roster.contests.keys()[at], contest.item)
+      and are_sides_of(roster, roster.contests.values()[at], contest.contestants)
   }
 }
 

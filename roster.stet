@@ -65,6 +65,9 @@ pub type Roster {
     if @has_side(item, side) { @is_backed(item, side) }
   }
 
+  // It takes rivals to set an item aside.
+  claim every _, sides in @contests { @is_dispute(sides) }
+
   // Every member is a seed, or has enough different contexts that list it beside earlier members.
   claim every category: CategoryId, item: ItemId {
     if @has(category, item) { @traces_back(category, item, @members[category][item]) }
@@ -146,6 +149,15 @@ pub spec fn Roster.is_backed(self, item: ItemId, side: Contestant) -> Bool {
     @has(side.category, support.via)
       and @incidence.appears(item, support.context)
       and @incidence.appears(support.via, support.context)
+  }
+}
+
+// Whether there are sides, and each had a rival among them in its round.
+pub spec fn Roster.is_dispute(self, sides: [Contestant]) -> Bool {
+  not sides.is_empty() and every side in sides {
+    any other in sides {
+      other.round == side.round and @plan.opposes(side.category, other.category)
+    }
   }
 }
 
@@ -243,7 +255,7 @@ pub fn Roster.admit(edit self, category: CategoryId, item: ItemId, take member: 
 }
 
 pub fn Roster.set_aside(edit self, item: ItemId, take contestants: List<Contestant>) {
-  proved require not contestants.is_empty()
+  proved require @is_dispute(contestants)
   proved require every side in contestants {
     @is_free(side.category, item) and @is_backed(item, side)
   }

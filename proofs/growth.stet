@@ -50,6 +50,12 @@ spec fn are_fair_wins(
     }
 }
 
+spec fn are_opposed(roster: Roster, bids: [Bid]) -> Bool {
+  not bids.is_empty() and every bid in bids {
+    any other in bids { roster.plan.opposes(bid.category, other.category) }
+  }
+}
+
 spec fn are_fair_contests(
   roster: Roster,
   surveys: SideTable<CategoryId, Survey>,
@@ -57,7 +63,7 @@ spec fn are_fair_contests(
   contests: [(ItemId, List<Bid>)],
 ) -> Bool {
   contests.all_distinct(each => each.0) and every each in contests {
-    not each.1.is_empty() and every bid in each.1 {
+    are_opposed(roster, each.1) and every bid in each.1 {
       may_bid(roster, surveys, bid.category, each.0) and every winner: CategoryId {
         if has_won(won, winner, each.0) { not roster.plan.excludes(winner, bid.category) }
       }

@@ -69,6 +69,19 @@ proof fn names_keep_the_rules(
   }
 }
 
+proof fn contests_are_between_rivals(roster: Roster, request: Request, contested: [Contest]) {
+  require roster.plan.follows(roster.incidence, request), report.are_contests_of(roster, contested)
+  claim every contest in contested { is_between_rivals(request, contest) }
+
+  prove every at, contest in contested { is_between_rivals(request, contest) } by {
+    sides = roster.contests.value_at(at)
+    prove roster.contests.get(roster.contests.key_at(at)) == sides
+    prove roster.is_dispute(sides)
+    prove every side in sides { roster.has_side(roster.contests.key_at(at), side) }
+    prove every side in sides { side.support.size >= request.options.min_support }
+  }
+}
+
 proof fn supports_keep_their_names(
   roster: Roster,
   request: Request,
