@@ -286,13 +286,35 @@ pub fn Expansion.trace(self, category: Str, item: Str) -> List<Link>? fails Prob
       and @request.has_seed(category, report.end_of(item, links))
   }
 
+  // Each step is one of the category's additions, with its round and one of its supports.
+  claim if succeeds and result is some(links) {
+    every link in links { is_step_of(@categories, category, link) }
+  }
+
   proof members_are_in_the_roster(@roster, @request, @categories)
   id = @roster.plan.id_of(category)
   member = try @roster.incidence.find_item(item)
   if not @roster.members[id].has(member) { return none }
 
   proof member_is_reported(@roster, @request, @categories, id, member)
-  report.trace(@roster, id, member)
+  links = report.trace(@roster, id, member)
+  prove every link in links { is_step_of(@categories, category, link) } by {
+    link_is_reported(@roster, @categories, id, link)
+  }
+
+  links
+}
+
+spec fn is_step_of(outcomes: [Outcome], category: Str, link: Link) -> Bool {
+  any outcome in outcomes {
+    outcome.name == category and any addition in outcome.additions {
+      addition.item == link.item
+        and addition.round == link.round
+        and any support in addition.support {
+          support.context == link.context and support.via == link.via
+        }
+    }
+  }
 }
 
 // Returns the expansion that there would have been if an item had been banned from a category from

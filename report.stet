@@ -143,10 +143,24 @@ pub spec fn end_of(start: Str, links: [Link]) -> Str {
   if links.size == 0 { start } else { links[links.size - 1].via }
 }
 
+// Whether a link gives an addition's round and its first support.
+pub spec fn is_link_of(roster: Roster, category: CategoryId, link: Link) -> Bool {
+  roster.members.get(category) is some(members) and any item, member in members {
+    member.round > 0
+      and is_name_of(roster, item, link.item)
+      and link.round == member.round
+      and member.support.first() is some(best)
+      and Int(best.context) < roster.incidence.contexts.size
+      and link.context == roster.incidence.contexts[best.context].name
+      and is_name_of(roster, best.via, link.via)
+  }
+}
+
 pub fn trace(roster: Roster, category: CategoryId, start: ItemId) -> List<Link> {
   proved require roster.has(category, start)
   spec name = roster.incidence.items[start].name
   claim is_trace(roster.incidence, name, result)
+  claim every link in result { is_link_of(roster, category, link) }
   claim any seed in roster.plan.categories[category].seeds {
     is_name_of(roster, seed, end_of(name, result))
   }
@@ -161,6 +175,7 @@ fn first_link(roster: Roster, category: CategoryId, item: ItemId) -> Link {
   claim is_name_of(roster, item, result.item)
     and result.round == recorded.round
     and is_name_of(roster, recorded.support[0].via, result.via)
+  claim is_link_of(roster, category, result)
   claim roster.incidence.has_appearance(result.item, result.context)
     and roster.incidence.has_appearance(result.via, result.context)
 

@@ -136,6 +136,12 @@ proof fn member_is_reported(
   claim is_member(request, outcomes, roster.plan.categories[category].name, name)
 }
 
+proof fn link_is_reported(roster: Roster, outcomes: [Outcome], category: CategoryId, link: Link) {
+  require report.are_outcomes_of(roster, outcomes), Int(category) < outcomes.size
+  require report.is_link_of(roster, category, link)
+  claim is_step_of(outcomes, roster.plan.categories[category].name, link)
+}
+
 proof fn rounds_keep_their_limit(roster: Roster, outcomes: [Outcome]) {
   require report.are_outcomes_of(roster, outcomes)
   claim if roster.plan.options.max_rounds is some(limit) and roster.is_before(limit + 1) {
