@@ -79,7 +79,7 @@ first of these that applies:
 
 | `stop` | What was left |
 |-|-|
-| `addition_limit`, `round_limit` | An item that would have been admitted, but for that limit |
+| `addition_limit`, `round_limit` | An item that the next round would have admitted, but for that limit |
 | `poor_fit` | An item that it won, whose score is under the bar |
 | `rivals` | An item with enough support, which a rival holds, outvoted it for, or is in a contest over |
 | `too_little_support` | An item that too few picked contexts list |

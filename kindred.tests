@@ -1,3 +1,4 @@
+import tasks
 import ./samples { category, pairs_in, vocabulary, words }
 
 test "lists and pairs make the same corpus, whatever their order and repeats" {
@@ -237,6 +238,31 @@ test "a limit is the reason only if it kept an item out" {
   }
 }
 
+test "max_rounds only looks one round ahead for its reason" {
+  // The prizes outvote the colors for gold, and the colors outvote the metals. The colors only
+  // stop bidding once the prizes hold it.
+  lines = List.filled_by(2, at => "ore {at}: tin zinc gold")
+    + List.filled_by(6, at => "paint {at}: red blue gold")
+    + List.filled_by(18, at => "award {at}: cup vase gold")
+  request = Request {
+    categories: [
+      category("metals", "tin zinc"),
+      category("colors", "red blue"),
+      category("prizes", "cup vase"),
+    ],
+    exclusive: [words("metals colors"), words("colors prizes")],
+  }
+
+  for (max_rounds, expected) in [
+    (0, ("", Stop.rivals)),
+    (1, ("", Stop.round_limit)),
+    (2, ("gold", Stop.exhausted)),
+  ] {
+    options = Options { max_rounds, strictness: 0 }
+    expect ending(lines.join("\n"), Request { ..request, options }) == expected
+  }
+}
+
 test "each reason for stopping has its own description" {
   expect Stop.all.map(stop => "{stop.name}: {stop.description}") == [
     "addition_limit: it has as many additions as max_additions allows",
@@ -295,6 +321,13 @@ test "rejections add up, even of an item that an earlier one took away" {
   one_by_one = first.reject("metals", "gold").reject("metals", "platinum")
   together = first.with_bans([Ban { item: "platinum" }, Ban { item: "gold" }])
   expect one_by_one.categories == together.categories and one_by_one.request.bans.size == 2
+}
+
+test "tasks that share an expansion each get their own rejection" {
+  expansion = run(vocabulary, metals_and_colors())
+  items = words("gold iron lead nickel")
+  expect tasks.map(items, item => added(expansion.reject("metals", item)))
+    == items.map(item => added(expansion.reject("metals", item)))
 }
 
 test "a seed can't be rejected, and nor can an item of an unknown category" {
