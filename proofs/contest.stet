@@ -26,16 +26,4 @@ proof fn rivals_share_a_group(
   claim has_rival(plan, groups, category, support) == any other in bids {
     plan.opposes(category, other.category) and other.support >= support
   }
-
-  prove every group in plan.categories[category].groups {
-    if groups.get(group) is some(found) {
-      every other in found { is_in(groups, group, other) }
-    }
-  }
-
-  prove every other in bids {
-    if plan.opposes(category, other.category) {
-      any group in plan.categories[category].groups { is_in(groups, group, other) }
-    }
-  }
 }
