@@ -3,6 +3,14 @@
 ## Open questions
 SPEC.md is a brief, so these were decided here. The owner may want them otherwise.
 
+- **Should contexts that list nearly everything be ignored?** They aren't, if they reach the bar, and
+  this can break SPEC.md's own example. Given two lists of five metals, two of five colors and three
+  of all ten, copper, zinc and tin grow into every color. A rival with fewer seeds only turns that
+  into contests, and with six such lists it's outvoted. `strictness: 70` stops it, but finds 3 of the
+  demo's 12 metals. Ignoring such contexts would stop a corpus that's all one category from growing.
+- **Should a category bid for an item that it would turn down as a poor fit?** It does, since bids
+  are settled before they're scored. So it can contest or outvote a rival that the item fits well.
+  Scoring first would give the rival the item, and set fewer aside.
 - **What if a rival wants an item that has already joined a category?** The earlier round stands,
   and the item isn't listed as contested. Taking it back would cut off the additions that trace
   through it. Rejecting it frees it for the rival.

@@ -53,7 +53,9 @@ demo/main.stet is a longer example, which `stet run demo/main.stet` builds and r
 | `expansion.trace(category, item)` | The steps from an addition back to a seed. |
 | `expansion.reject(category, item)`, `expansion.with_bans(bans)` | Returns the expansion without an item, or several. It runs the rounds again. |
 
-request.stet describes a request and its options, and report.stet the results.
+request.stet describes a request and its options, and report.stet the results. Each option's type has
+a range, and building `Options` with a number outside it panics. So check one that comes from a user
+first, as in `Percent.of(n)`.
 
 ## How it chooses
 An item's *company* in a context is the share of the context's other items that are members of the
@@ -87,29 +89,37 @@ first of these that applies:
 | `no_specific_contexts` | No context that could be picked |
 
 On one core, 200 rival categories grow to about 500 items each in 5 s, from 4 million appearances
-that take 1 s to index. Each round looks at the whole category again, so data that yields just one
-item a round is slow: 8,000 such rounds take 8 s. `max_rounds` bounds that.
+that take 1 s to index. Two things cost more than their size suggests:
+- **Many rounds.** Each round looks at all of every category again, even one that has stopped. Data
+  that yields one item a round takes 5 s for 8,000 rounds, and 200 such rounds beside 50 large
+  categories take 15 s. `max_rounds` bounds that.
+- **An item that thousands of categories want.** Each scores it on all of its contexts in every
+  round, and one that has rivals checks everyone who holds or contested it. With "etc" in a third
+  of the lists, 2,000 categories that aren't rivals take 5 s in place of 1 s.
 
 ## What's proved, and what isn't
 **Proved,** for any corpus and request, in the names that you give and get back:
 - No item is a seed or an addition of two exclusive categories, or of one that it's banned from.
-- An item that's listed as contested is in none of the contestants, and none of their rivals.
+- An item that's listed as contested is in none of the contestants, and none of their rivals. It has
+  contestants, and each had a rival among them in the same round.
 - Every addition has at least `min_support` different contexts, each of which lists it beside a seed
   or an addition from an earlier round.
-- Every seed and addition has a trace, and nothing else does. It ends at a seed, with no break, and
-  each step's context lists both of its items.
+- Every seed and addition has a trace, and nothing else does. It ends at a seed, with no break. Each
+  step is an addition, with its round and one of its supports, whose context lists both items.
 - Rejecting an item gives the same expansion as banning it from the start, also after earlier
   rejections, and is refused exactly when that ban would be.
 - A request is refused exactly when it has one of the mistakes in NOTES.md, and the `Problem` names
   one that it has.
 - A corpus has just the items and appearances that it was given, less the contexts with one item.
-- `max_additions` and `max_rounds` are kept. `addition_limit` is only given for a category that's
-  full, and `round_limit` only if `max_rounds` is set.
+- No category adds more than `max_additions`, or adds anything after `max_rounds`. `addition_limit`
+  is only given for a category that's full, and `round_limit` only if `max_rounds` is set.
 - The rounds end. That says nothing about how long they take.
 
 Also proved, of the steps inside:
-- Of the bids for an item in one round, two rivals' never both win, a contest always has two rivals in
-  it, and a bid is dropped exactly when a rival's has the winning ratio.
+- A category picks all of the contexts that are specific to it, or at least `min_support` of them.
+  Telling which are specific, by the bar and by what rivals hold, is only tested.
+- Of the bids for an item in one round, two rivals' never both win, and a bid is dropped exactly when
+  a rival's has the winning ratio.
 - Once an addition or a side of a contest is recorded, it's never changed or dropped, and it's
   reported with all of the contexts that were recorded for it.
 - No lookup or sum in the package's code can panic.
@@ -119,11 +129,13 @@ items, contexts or categories. Running out of that or of memory is a panic. The 
 what Stet's own library says of itself.
 
 **Only tested.** The rules above would still hold if nothing were ever added or contested. Which
-items are added or contested is only tested, so these are compared with a slow model on random
-corpora: picking contexts, making and carrying out bids, the scores and specificities, the ranking,
-the growth in each round, and that the reason for stopping is the right one. Random corpora also
-test that the order of the input doesn't matter. Examples test the wording of reasons and refusals,
-and that an item with a thousand supporting contexts is reported with all of them.
+items are added or contested is only tested, so these are compared with a slow, exact model on
+random corpora: picking contexts, making and carrying out bids, the scores and specificities, the
+ranking, the growth in each round, and that the reason for stopping is the right one. Random corpora
+also test that the order of the input doesn't matter. Examples test the wording of reasons and
+refusals, and that an item with a thousand supporting contexts is reported with all of them.
 
 Whether the additions are what you meant depends on your data. test/large.stet checks that
-planted categories are found, without drift, in noisy lists.
+planted categories are found, without drift, in noisy lists, and that rare seeds get started. If most
+of your contexts list nearly everything, a category can drift, so drop those or raise `strictness`.
+In sparse lists it can stop after one addition, which `min_members: 1` avoids.
