@@ -279,6 +279,9 @@ fn Proposal.carry_out(self, edit roster: Roster, round: Size) {
   claim roster.extends(old roster) and roster.is_before(round + 1) and roster.is_within_limit()
   claim roster.has_closed_a_pair(old roster)
 
+  // No supporting context listed more than half of a rival's members as the round began.
+  claim roster.has_spared_rivals_since(old roster)
+
   @set_contests_aside(edit roster, round)
   for at, category in roster.plan.ids() {
     invariant roster.extends(old roster) and roster.is_before(round + 1)
@@ -286,7 +289,7 @@ fn Proposal.carry_out(self, edit roster: Roster, round: Size) {
       if Int(other) >= at and has_won(@won, other, item) { roster.is_free(other, item) }
     }
 
-    invariant roster.is_within_limit()
+    invariant roster.is_within_limit() and roster.has_spared_rivals_since(old roster)
     invariant every later in at..roster.plan.categories.size {
       roster.members.items[later].size == (old roster).members.items[later].size
     }
@@ -326,6 +329,7 @@ fn Proposal.carry_out(self, edit roster: Roster, round: Size) {
 fn Proposal.set_contests_aside(self, edit roster: Roster, round: Size) {
   proved require @fits(roster)
   claim roster.extends(old roster) and identical(roster.members, old roster.members)
+  claim roster.has_spared_rivals_since(old roster)
   claim every category: CategoryId, item: ItemId {
     if has_won(@won, category, item) { roster.is_free(category, item) }
   }
@@ -340,6 +344,7 @@ fn Proposal.set_contests_aside(self, edit roster: Roster, round: Size) {
     }
 
     invariant roster.extends(old roster) and identical(roster.members, old roster.members)
+    invariant roster.has_spared_rivals_since(old roster)
     invariant every category: CategoryId, each: ItemId {
       if has_won(@won, category, each) { roster.is_free(category, each) }
     }
@@ -352,6 +357,10 @@ fn Proposal.set_contests_aside(self, edit roster: Roster, round: Size) {
       support = @surveys[bid.category].support_for(roster, item)
       Contestant { category: bid.category, round, support }
     })
+
+    prove every side in contestants {
+      every each in side.support { (old roster).spares_rivals(side.category, each.context) }
+    }
 
     roster.set_aside(item, contestants)
   }
@@ -376,6 +385,14 @@ fn admit_all(
   }
 
   claim roster.extends(old roster) and roster.is_before(round + 1)
+  claim identical(roster.contests, old roster.contests)
+  claim every other: CategoryId, item: ItemId {
+    if roster.has(other, item) and not (old roster).has(other, item) {
+      other == category
+        and every each in roster.members[other][item].support { survey.picked.has(each.context) }
+    }
+  }
+
   claim every other: CategoryId, item: ItemId {
     roster.is_free(other, item)
       == ((old roster).is_free(other, item)

@@ -161,6 +161,32 @@ pub spec fn Roster.is_dispute(self, sides: [Contestant]) -> Bool {
   }
 }
 
+// Whether a context lists at most half of the members of each of a category's rivals.
+pub spec fn Roster.spares_rivals(self, category: CategoryId, context: ContextId) -> Bool {
+  Int(context) < @incidence.contexts.size and every rival, members in @members.items {
+    if @plan.opposes(category, CategoryId(rival)) {
+      @incidence.contexts[context].items.count(item => members.has(item)) * 2 <= members.size
+    }
+  }
+}
+
+// Whether that was so, in an earlier roster, of every context that has since supported an addition
+// or a side of a contest.
+pub spec fn Roster.has_spared_rivals_since(self, earlier: Roster) -> Bool {
+  every category: CategoryId, item: ItemId {
+    if @has(category, item) and not earlier.has(category, item) {
+      every each in @members[category][item].support {
+        earlier.spares_rivals(category, each.context)
+      }
+    }
+  }
+    and every item: ItemId, side: Contestant {
+      if @has_side(item, side) and not earlier.has_side(item, side) {
+        every each in side.support { earlier.spares_rivals(side.category, each.context) }
+      }
+    }
+}
+
 pub fn Roster.new(take incidence: Frozen<Incidence>, take plan: Plan) -> Roster {
   members = SideTable<CategoryId, Map<ItemId, Member>>.filled(plan.categories, Map())
   Roster { incidence, plan, members, contests: Map(), holders: Map() }

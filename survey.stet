@@ -65,6 +65,7 @@ spec fn votes_for(incidence: Incidence, voters: [ContextId], item: ItemId) -> In
 pub fn Survey.of(roster: Roster, category: CategoryId) -> Survey {
   require Int(category) < roster.plan.categories.size
   claim result.is_of(roster, category)
+  claim every context, _ in result.picked { roster.spares_rivals(category, context) }
 
   overlaps = find_overlaps(roster, category)
   bar = find_bar(roster, overlaps)

@@ -23,6 +23,9 @@ spec fn may_bid(
 spec fn Proposal.fits(self, roster: Roster) -> Bool {
   @surveys.items.size == roster.plan.categories.size
     and every id, survey in @surveys.items { survey.is_of(roster, CategoryId(id)) }
+    and every id, survey in @surveys.items {
+      every context, _ in survey.picked { roster.spares_rivals(CategoryId(id), context) }
+    }
     and are_fair_wins(roster, @surveys, @won)
     and are_fair_contests(roster, @surveys, @won, @contests)
 }

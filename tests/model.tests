@@ -82,7 +82,9 @@ fn Model.picked(self, name: Str) -> List<Text> {
   bar = @bar(name)
   specific = @contexts.keys().filter(context => {
     theirs = Set.of(@rivals(name).flat_map(rival => @members_in(rival, context))).size
-    @members_in(name, context).size > theirs and @specificity(name, context) >= bar
+    @members_in(name, context).size > theirs
+      and @specificity(name, context) >= bar
+      and @rivals(name).all(rival => @members_in(rival, context).size * 2 <= @members[rival].size)
   })
 
   options = @world.request.options

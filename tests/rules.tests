@@ -1,6 +1,6 @@
 // Checks the rules in NOTES.md on what a caller gets back, without regard to how it was chosen.
 
-import kindred { Ban, Corpus, Expansion, expand }
+import kindred { Ban, Contestant, Corpus, Expansion, expand }
 import random
 import ./worlds { Shape, World, random_world }
 
@@ -64,6 +64,27 @@ test "several different contexts list each addition beside an earlier member" (s
         expect world.lists(support.context, addition.item)
           and world.lists(support.context, support.via)
         expect 0.0 < support.specificity <= 1.0 and 0.0 < addition.score < 1.0
+      }
+    }
+  }
+}
+
+fn members_before(world: World, expansion: Expansion, name: Str, round: Int) -> List<Text> {
+  rounds(world, expansion, name).filter((_, joined) => joined < round).keys()
+}
+
+test "no supporting context listed more than half of a rival as its round began" (seed: u64) {
+  world = random_world(seed, each(Shape.all))
+  expansion = world.expanded()
+  additions = expansion.categories.flat_map(outcome => outcome.additions.map(addition => {
+    Contestant { category: outcome.name, round: addition.round, support: addition.support }
+  }))
+
+  for side in additions + expansion.contested.flat_map(contest => copy contest.contestants) {
+    for rival in names(world).filter(other => world.are_rivals(side.category, other)) {
+      members = members_before(world, expansion, rival, side.round)
+      for support in side.support {
+        expect members.count(item => world.lists(support.context, item)) * 2 <= members.size
       }
     }
   }
