@@ -3,11 +3,6 @@
 ## Open questions
 SPEC.md is a brief, so these were decided here. The owner may want them otherwise.
 
-- **Should contexts that list nearly everything be ignored?** They aren't, if they reach the bar, and
-  this can break SPEC.md's own example. Given two lists of five metals, two of five colors and three
-  of all ten, copper, zinc and tin grow into every color. A rival with fewer seeds only turns that
-  into contests, and with six such lists it's outvoted. `strictness: 70` stops it, but finds 3 of the
-  demo's 12 metals. Ignoring such contexts would stop a corpus that's all one category from growing.
 - **Should a category bid for an item that it would turn down as a poor fit?** It does, since bids
   are settled before they're scored. So it can contest or outvote a rival that the item fits well.
   Scoring first would give the rival the item, and set fewer aside.
@@ -29,6 +24,8 @@ SPEC.md is a brief, so these were decided here. The owner may want them otherwis
 6. The reason that I'm given for a category's stopping is the true one.
 7. The order in which I list things never decides who gets an item, or how it ranks.
 8. Every call ends, and a bad request gets a `Problem`, never a panic.
+9. No context supports an addition or a side of a contest if, as that round began, it listed more
+   than half of the members of one of that category's rivals.
 
 ## Other rules that a user would notice
 - Categories are rivals only if an exclusive group names both. A group of one does nothing.

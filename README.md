@@ -62,9 +62,11 @@ An item's *company* in a context is the share of the context's other items that 
 category. In each round, all categories take these steps at once:
 
 1. **Set a bar,** at 40% of the members' own average company (`strictness`).
-2. **Pick contexts.** A context is picked if the company that it offers reaches the bar, and it lists
-   more members than items that rivals hold. It also has to list 2 members (`min_members`), but
-   that's lowered as far as it takes to pick enough contexts for a bid.
+2. **Pick contexts.** A context is picked if the company that it offers reaches the bar, it lists
+   more members than items that rivals hold, and it lists at most half of each rival's members. So a
+   rival with one member rules out every context that lists that member. A context also has to list
+   2 members (`min_members`), but that's lowered as far as it takes to pick enough contexts for a
+   bid. One that isn't picked still counts in the bar and in scores.
 3. **Bid** for each item that 2 picked contexts list (`min_support`), unless it's banned, a rival
    holds it, or the category or a rival has contested it.
 4. **Settle with rivals.** A bid is dropped if a rival's has 3 times as many contexts
@@ -118,6 +120,8 @@ that take 1 s to index. Two things cost more than their size suggests:
 Also proved, of the steps inside:
 - A category picks all of the contexts that are specific to it, or at least `min_support` of them.
   Telling which are specific, by the bar and by what rivals hold, is only tested.
+- No context that a round records for an addition or a side of a contest listed more than half of
+  the members of one of that category's rivals, as the round began.
 - Of the bids for an item in one round, two rivals' never both win, and a bid is dropped exactly when
   a rival's has the winning ratio.
 - Once an addition or a side of a contest is recorded, it's never changed or dropped, and it's
@@ -136,6 +140,9 @@ also test that the order of the input doesn't matter. Examples test the wording 
 refusals, and that an item with a thousand supporting contexts is reported with all of them.
 
 Whether the additions are what you meant depends on your data. test/large.stet checks that
-planted categories are found, without drift, in noisy lists, and that rare seeds get started. If most
-of your contexts list nearly everything, a category can drift, so drop those or raise `strictness`.
-In sparse lists it can stop after one addition, which `min_members: 1` avoids.
+planted categories are found, without drift, in noisy lists, and that rare seeds get started.
+- **Lists of everything.** Without a rival, nothing says where such a list divides, so a category
+  can drift through it. Given two lists of five metals, two of five colors and three of all ten,
+  copper, zinc and tin alone grow into every color. Name the colors as a rival, drop those lists, or
+  raise `strictness`, which also finds fewer of the right items.
+- **Sparse lists.** A category can stop after one addition, which `min_members: 1` avoids.

@@ -33,6 +33,7 @@ pub type Roster {
   claim every category: CategoryId, item: ItemId {
     @has(category, item) == (@holders.get(item) is some(holders) and holders.has(category))
   }
+  claim every _, holders in @holders { holders.all_distinct(holder => holder) }
   claim every item, sides in @contests {
     Int(item) < @incidence.items.size
       and every side in sides { Int(side.category) < @plan.categories.size }
@@ -235,6 +236,42 @@ pub fn Roster.is_held_by_rival(self, category: CategoryId, item: ItemId) -> Bool
   // A category with no rivals may share its items with any number of others.
   if @plan.categories[category].groups.is_empty() { return false }
   @holders.get(item) is some(holders) and holders.any(other => @plan.are_rivals(category, other))
+}
+
+// Whether a context lists more than half of the members of any one of a category's rivals.
+pub fn Roster.lists_most_of_a_rival(self, category: CategoryId, context: ContextId) -> Bool {
+  require Int(category) < @plan.categories.size and Int(context) < @incidence.contexts.size
+  claim result == not @spares_rivals(category, context)
+
+  if @plan.categories[category].groups.is_empty() { return false }
+
+  var listed = Map<CategoryId, Int>()
+  items = @incidence.contexts[context].items
+  for at, item in items {
+    invariant every rival, count in listed { @plan.opposes(category, rival) and count <= at }
+    invariant every rival, members in @members.items {
+      if @plan.opposes(category, CategoryId(rival)) {
+        (listed.get(CategoryId(rival)) else 0) == items[..at].count(each => members.has(each))
+      }
+    }
+
+    spec before = listed
+    holders = @holders.get(item) else continue
+    for done, holder in holders {
+      invariant every rival, count in listed { @plan.opposes(category, rival) and count <= at + 1 }
+      invariant every rival: CategoryId {
+        if @plan.opposes(category, rival) {
+          (listed.get(rival) else 0)
+            == (before.get(rival) else 0) + if holders[..done].has(rival) { 1 } else { 0 }
+        }
+      }
+
+      prove @has(holder, item)
+      if @plan.are_rivals(category, holder) { listed.increment(holder) }
+    }
+  }
+
+  listed.any((rival, count) => count * 2 > @members[rival].size)
 }
 
 // Whether an item is free to join a category.

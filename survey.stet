@@ -217,6 +217,7 @@ fn is_specific(roster: Roster, category: CategoryId, overlap: Support, bar: Int)
   items = roster.incidence.contexts[overlap.context].items
   specificity(roster, overlap) >= bar
     and overlap.members > items.count(item => roster.is_held_by_rival(category, item))
+    and not roster.lists_most_of_a_rival(category, overlap.context)
 }
 
 fn find_candidates(

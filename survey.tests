@@ -41,10 +41,25 @@ test "min_members is only lowered until there are enough contexts to support an 
 }
 
 test "a context isn't picked if rivals have as many of its items" {
-  text = "ores: tin zinc red iron\npaints: tin zinc red blue"
-  request = Request { categories: [category("metal", "tin zinc"), category("color", "red blue")] }
+  text = "ores: tin zinc red iron\npaints: tin zinc red blue\nfabrics: pink tan"
+  colors = category("color", each("red blue", "red blue pink tan"))
+  request = Request { categories: [category("metal", "tin zinc"), colors] }
   expect picked_names(text, request) == ["ores", "paints"]
   expect picked_names(text, Request { ..request, exclusive: [words("metal color")] }) == ["ores"]
+}
+
+test "a context with most of a rival is never picked, but counts in the bar and in scores" {
+  text = "index: tin zinc lead iron red blue\ncans: tin iron\nflags: green white"
+  categories = [category("metal", "tin zinc lead"), category("color", "red blue green")]
+  apart = Request { categories, options: Options { min_members: each(1, 2, 3) } }
+  rivals = Request { ..apart, exclusive: [words("metal color")] }
+  expect picked_names(text, apart) == ["cans", "index"] and picked_names(text, rivals) == ["cans"]
+
+  // The members' company is 2/5 three times and 0 once, and iron's is 3/5 and 1.
+  roster = seeded(text, rivals)
+  survey = Survey.of(roster, metal)
+  expect survey.bar == 120_000_000
+  expect survey.score(roster, item_id(roster.incidence, "iron")) == 533_333_333
 }
 
 test "a candidate is scored on all of its contexts, and supported by the picked ones" {

@@ -79,6 +79,7 @@ fn check_teams(name: Str, contexts: [Context], teams: [List<Category>], options:
   (time_apart, time_together) = (middle - start, Clock.monotonic() - middle)
 
   Console.print("{name}: {time_apart} apart, and {time_together} together")
+  check(together.any(outcome => not outcome.additions.is_empty()), "{name} never bid")
   check(together == apart, "{name} changed each other's results")
   check(time_together < time_apart * 10 + 1s, "{name} slowed each other down")
 }
@@ -100,16 +101,18 @@ fn crowds(count: Int) {
   check_teams("categories with no rivals", contexts, loners, Options {})
 }
 
-// Two lists have every seed. Only a team's first category has enough seeds to pick them, so it bids
-// for the other teams' seeds.
+// Two lists have half of every category's seeds. Only a team's first category has enough seeds to
+// pick them, so it bids for the other teams' seeds.
 fn crowded_teams(count: Int, size: Int) {
   teams = List.filled_by(count, team => List.filled_by(size, at => Category {
     name: "{team}/{at}",
-    seeds: List.filled_by(if at == 0 { size } else { 1 }, seed => "{team}/{at}/{seed}"),
+    seeds: List.filled_by(if at == 0 { 2 * size } else { 2 }, seed => "{team}/{at}/{seed}"),
   }))
 
-  items = teams.flat_map(team => team.flat_map(category => copy category.seeds))
-  contexts = [Context { name: "a", items }, Context { name: "b", items }]
+  categories = teams.flat_map(team => copy team)
+  items = categories.flat_map(each => copy each.seeds[..each.seeds.size / 2])
+  alone = categories.flat_map(each => each.seeds.map(seed => Context { name: seed, items: [seed] }))
+  contexts = alone + [Context { name: "a", items }, Context { name: "b", items }]
   check_teams("teams of {size}", contexts, teams, Options { max_rounds: 1 })
 }
 
