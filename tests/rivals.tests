@@ -56,3 +56,59 @@ test "a context may list half of each rival, and no more than half of any" {
   whole = compete(contexts, ["metals: copper zinc tin", "colors: red blue", "fruit: apple"])
   expect summary(whole)[0] == "metals: no_specific_contexts" and whole.contested == []
 }
+
+// Returns some lists of the same items, each with `extra` more words that are in no other list.
+fn padded(count: Size, items: Str, extra: Size) -> List<Context> {
+  lists(count, items).map(list => Context {
+    ..list,
+    items: list.items + List.filled_by(extra, at => "word {at} of {list.name}"),
+  })
+}
+
+test "a category doesn't contest an item that scores under its bar" {
+  contexts = lists(4, "copper zinc tin nickel")
+    + lists(2, "red blue green")
+    + lists(1, "red blue nickel")
+    + lists(1, "red green nickel")
+  expansion = compete(contexts, ["metals: copper zinc tin", "colors: red blue green"])
+  expect summary(expansion) == ["metals: nickel 1, exhausted", "colors: rivals"]
+  expect expansion.category("metals").additions[0].score == 0.571428571
+}
+
+// Gold scores 2/7 for both categories, and each list of just the metals' seeds raises their bar.
+fn bids_for_gold(seed_lists: Size) -> List<Text> {
+  contexts =
+    lists(2, "red blue gold") + padded(4, "copper zinc gold", 2) + lists(seed_lists, "copper zinc")
+  options = Options { strictness: 50, winning_ratio: 2 }
+  summary(compete(contexts, ["metals: copper zinc", "colors: red blue"], options))
+}
+
+test "a category only outvotes for an item that reaches its bar" {
+  expect bids_for_gold(3) == ["metals: gold 1, too_little_support", "colors: rivals"]
+  expect bids_for_gold(4) == ["metals: rivals", "colors: gold 1, exhausted"]
+}
+
+fn bids_for_etc(other_lists: Size) -> List<Text> {
+  contexts = lists(2, "red blue etc") + lists(2, "copper zinc etc") + padded(other_lists, "etc", 1)
+  summary(compete(contexts, ["metals: copper zinc", "colors: red blue"]))
+}
+
+test "an item that fits neither rival is a poor fit for both, and isn't set aside" {
+  expect bids_for_etc(5) == ["metals: rivals", "colors: rivals", "set aside: etc 1"]
+  expect bids_for_etc(6) == ["metals: poor_fit", "colors: poor_fit"]
+}
+
+test "README.md's example sets gold aside" {
+  contexts = [
+    Context { name: "coins", items: words("copper zinc nickel gold") },
+    Context { name: "alloys", items: words("copper tin nickel iron gold") },
+    Context { name: "cans", items: words("zinc tin iron") },
+    Context { name: "flags", items: words("red blue green gold") },
+    Context { name: "crayons", items: words("red blue green gold copper") },
+  ]
+
+  expansion = compete(contexts, ["metals: copper zinc tin", "colors: red blue"])
+  expect summary(expansion)
+    == ["metals: iron 1, nickel 1, rivals", "colors: green 1, rivals", "set aside: gold 1"]
+  expect expansion.reject("metals", "nickel").category("metals").items() == ["iron"]
+}
