@@ -175,6 +175,8 @@ fn rank(edit won: SideTable<CategoryId, List<Candidate>>) {
 fn collect_bids(roster: Roster, surveys: SideTable<CategoryId, Survey>) -> Map<ItemId, List<Bid>> {
   proved require surveys.items.size == roster.plan.categories.size
   proved require every id, survey in surveys.items { survey.is_of(roster, CategoryId(id)) }
+
+  // Only a bid can contest or outvote, and each is for an item that reaches the bidder's bar.
   claim every item, offers in result {
     offers.all_distinct(bid => bid.category)
       and every bid in offers { may_bid(roster, surveys, bid.category, item) }
@@ -282,6 +284,9 @@ fn Proposal.carry_out(self, edit roster: Roster, round: Size) {
   // No supporting context listed more than half of a rival's members as the round began.
   claim roster.has_spared_rivals_since(old roster)
 
+  // A category only contests an item that reaches its own bar.
+  claim are_new_sides_bids(roster, old roster, @surveys)
+
   @set_contests_aside(edit roster, round)
   for at, category in roster.plan.ids() {
     invariant roster.extends(old roster) and roster.is_before(round + 1)
@@ -290,6 +295,7 @@ fn Proposal.carry_out(self, edit roster: Roster, round: Size) {
     }
 
     invariant roster.is_within_limit() and roster.has_spared_rivals_since(old roster)
+    invariant are_new_sides_bids(roster, old roster, @surveys)
     invariant every later in at..roster.plan.categories.size {
       roster.members.items[later].size == (old roster).members.items[later].size
     }
@@ -330,6 +336,7 @@ fn Proposal.set_contests_aside(self, edit roster: Roster, round: Size) {
   proved require @fits(roster)
   claim roster.extends(old roster) and identical(roster.members, old roster.members)
   claim roster.has_spared_rivals_since(old roster)
+  claim are_new_sides_bids(roster, old roster, @surveys)
   claim every category: CategoryId, item: ItemId {
     if has_won(@won, category, item) { roster.is_free(category, item) }
   }
@@ -345,6 +352,7 @@ fn Proposal.set_contests_aside(self, edit roster: Roster, round: Size) {
 
     invariant roster.extends(old roster) and identical(roster.members, old roster.members)
     invariant roster.has_spared_rivals_since(old roster)
+    invariant are_new_sides_bids(roster, old roster, @surveys)
     invariant every category: CategoryId, each: ItemId {
       if has_won(@won, category, each) { roster.is_free(category, each) }
     }

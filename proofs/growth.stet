@@ -16,6 +16,21 @@ spec fn may_bid(
   roster.is_free(category, item)
     and surveys.get(category) is some(survey)
     and is_supported(roster, survey, item)
+    and survey.is_within(roster.incidence)
+    and survey.score(roster, item) >= survey.bar
+}
+
+// Whether each side of a contest that's been recorded since an earlier roster had the right to bid.
+spec fn are_new_sides_bids(
+  roster: Roster,
+  earlier: Roster,
+  surveys: SideTable<CategoryId, Survey>,
+) -> Bool {
+  every item: ItemId, side: Contestant {
+    if roster.has_side(item, side) and not earlier.has_side(item, side) {
+      may_bid(earlier, surveys, side.category, item)
+    }
+  }
 }
 
 // Whether the winners and the contests could all be recorded, in any order, without breaking a

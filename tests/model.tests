@@ -96,7 +96,13 @@ fn Model.picked(self, name: Str) -> List<Text> {
 }
 
 // What one category sees in a round. Each list of items is a part of the one before it.
-type View { picked: List<Text>, listed: List<Text>, supported: List<Text>, bids: List<Text> }
+type View {
+  picked: List<Text>,
+  listed: List<Text>,
+  supported: List<Text>,
+  free: List<Text>,
+  bids: List<Text>,
+}
 
 fn Model.view(self, name: Str) -> View {
   picked = @picked(name)
@@ -105,14 +111,15 @@ fn Model.view(self, name: Str) -> View {
   })
 
   supported = listed.filter(item => @votes(picked, item) >= @world.request.options.min_support)
-  bids = supported.filter(item => {
+  free = supported.filter(item => {
     (@rivals(name) + [copy name]).all(other => {
       not @members[other].has(item)
         and not (@contests.get(item) is some(sides) and sides.any(side => side.category == other))
     })
   })
 
-  View { picked, listed, supported, bids }
+  bar = @bar(name)
+  View { picked, listed, supported, free, bids: free.filter(item => @score(name, item) >= bar) }
 }
 
 fn Model.votes(self, picked: [Text], item: Str) -> Int {
@@ -155,8 +162,7 @@ fn Model.after(self, round: Int) -> (Model, Map<Text, Stop>) {
       item => @stands(views, name, item)
         and not @rivals(name).any(rival => @stands(views, rival, item))
     )
-    fitting = won.filter(item => @score(name, item) >= @bar(name))
-    for taken, item in fitting.sorted_by(each => -@score(name, each)) {
+    for taken, item in won.sorted_by(each => -@score(name, each)) {
       if taken * 100 >= @members[name].size * options.growth_percent { break }
       if next.additions[name].size == options.max_additions { break }
       score = F64(@score(name, item)) / F64(billion)
@@ -173,8 +179,8 @@ fn Model.after(self, round: Int) -> (Model, Map<Text, Stop>) {
     if view.picked.size > 0 { stop = :exhausted }
     if view.listed.size > 0 { stop = :too_little_support }
     if view.supported.size > 0 { stop = :rivals }
-    if won.size > 0 { stop = :poor_fit }
-    if fitting.size > 0 { stop = :addition_limit }
+    if view.free.size > view.bids.size { stop = :poor_fit }
+    if won.size > 0 { stop = :addition_limit }
     if next.members[name] != @members[name] { stop = :round_limit }
     stops[name] = stop
   }

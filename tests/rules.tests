@@ -1,6 +1,6 @@
 // Checks the rules in NOTES.md on what a caller gets back, without regard to how it was chosen.
 
-import kindred { Ban, Contestant, Corpus, Expansion, expand }
+import kindred { Ban, Category, Contestant, Corpus, Expansion, Options, Request, expand }
 import random
 import ./worlds { Shape, World, random_world }
 
@@ -86,6 +86,27 @@ test "no supporting context listed more than half of a rival as its round began"
       for support in side.support {
         expect members.count(item => world.lists(support.context, item)) * 2 <= members.size
       }
+    }
+  }
+}
+
+test "a category only contests an item that it would have taken if it had been alone" (seed: u64) {
+  world = random_world(seed, each(Shape.all))
+  expansion = world.expanded()
+
+  // These leave the bar as it was, and nothing else that could keep out a supported item.
+  options = Options {
+    strictness: world.request.options.strictness,
+    min_members: 1,
+    growth_percent: Int.max_value(),
+    max_rounds: 1,
+  }
+
+  for contest in expansion.contested {
+    for side in contest.contestants {
+      seeds = members_before(world, expansion, side.category, side.round)
+      request = Request { categories: [Category { name: side.category, seeds }], options }
+      expect World { ..world, request }.expanded().categories[0].items().has(contest.item)
     }
   }
 }
