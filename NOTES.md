@@ -3,9 +3,6 @@
 ## Open questions
 SPEC.md is a brief, so these were decided here. The owner may want them otherwise.
 
-- **Should a category bid for an item that it would turn down as a poor fit?** It does, since bids
-  are settled before they're scored. So it can contest or outvote a rival that the item fits well.
-  Scoring first would give the rival the item, and set fewer aside.
 - **What if a rival wants an item that has already joined a category?** The earlier round stands,
   and the item isn't listed as contested. Taking it back would cut off the additions that trace
   through it. Rejecting it frees it for the rival.
@@ -26,6 +23,7 @@ SPEC.md is a brief, so these were decided here. The owner may want them otherwis
 8. Every call ends, and a bad request gets a `Problem`, never a panic.
 9. No context supports an addition or a side of a contest if, as that round began, it listed more
    than half of the members of one of that category's rivals.
+10. A category only contests or outvotes for an item that reaches its own bar in that round.
 
 ## Other rules that a user would notice
 - Categories are rivals only if an exclusive group names both. A group of one does nothing.
@@ -37,4 +35,6 @@ SPEC.md is a brief, so these were decided here. The owner may want them otherwis
 - A context with only one item is ignored, though that item may still be a seed.
 - Two contexts with different names count as two supports, even if they list the same items.
 - Additions are ranked by round before score, since scores from different rounds aren't comparable.
-- A category that has stopped, or is full, goes on bidding against its rivals.
+- A category that has stopped, or is full, goes on bidding against its rivals for what fits it.
+- A contest between categories that aren't its rivals leaves an item free to a category. So if that
+  item is under its bar, it counts under `poor_fit`, and not `rivals`.

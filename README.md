@@ -67,14 +67,15 @@ category. In each round, all categories take these steps at once:
    rival with one member rules out every context that lists that member. A context also has to list
    2 members (`min_members`), but that's lowered as far as it takes to pick enough contexts for a
    bid. One that isn't picked still counts in the bar and in scores.
-3. **Bid** for each item that 2 picked contexts list (`min_support`), unless it's banned, a rival
-   holds it, or the category or a rival has contested it.
-4. **Settle with rivals.** A bid is dropped if a rival's has 3 times as many contexts
+3. **Score** each item that 2 picked contexts list (`min_support`), unless it's banned, a rival holds
+   it, or the category or a rival has contested it. Its score is its total company in all of its
+   contexts, divided by one more than the number of those contexts. A word such as "etc", which is
+   everywhere, scores badly.
+4. **Bid** for those whose scores reach the bar. The others are scored again in later rounds.
+5. **Settle with rivals.** A bid is dropped if a rival's has 3 times as many contexts
    (`winning_ratio`). If rivals' bids still stand, the item is contested, and set aside for good.
-5. **Score** the items that were won: their total company in all of their contexts, divided by one
-   more than the number of those contexts. A word such as "etc", which is everywhere, scores badly.
-6. **Admit** those whose scores reach the bar, the best first and ties by name, until the category has
-   grown by 50% (`growth_percent`, rounded up) or has `max_additions`.
+6. **Admit** the items that were won, the best first and ties by name, until the category has grown
+   by 50% (`growth_percent`, rounded up) or has `max_additions`.
 
 Scores, specificities and the bar are rounded down to nine places, once they've been worked out.
 
@@ -84,8 +85,8 @@ first of these that applies:
 | `stop` | What was left |
 |-|-|
 | `addition_limit`, `round_limit` | An item that the next round would have admitted, but for that limit |
-| `poor_fit` | An item that it won, whose score is under the bar |
-| `rivals` | An item with enough support, which a rival holds, outvoted it for, or is in a contest over |
+| `poor_fit` | An item that it would have bid for, but for its score |
+| `rivals` | An item with enough support, which a rival outvoted it for, or, whatever its score, holds or is in a contest over |
 | `too_little_support` | An item that too few picked contexts list |
 | `exhausted` | Nothing but members and banned items, in the picked contexts |
 | `no_specific_contexts` | No context that could be picked |
@@ -122,6 +123,8 @@ Also proved, of the steps inside:
   Telling which are specific, by the bar and by what rivals hold, is only tested.
 - No context that a round records for an addition or a side of a contest listed more than half of
   the members of one of that category's rivals, as the round began.
+- A category only bids for an item whose score reaches its bar in that round, and each side of a
+  contest was such a bid. That the score and the bar are the right numbers is only tested.
 - Of the bids for an item in one round, two rivals' never both win, and a bid is dropped exactly when
   a rival's has the winning ratio.
 - Once an addition or a side of a contest is recorded, it's never changed or dropped, and it's

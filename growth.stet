@@ -9,8 +9,7 @@ import ./survey { Share, Survey }
 
 part proofs/growth
 
-// Why a category stopped growing. The cases follow the steps of a round backward, and the one
-// that's given is the step that stopped the item that got furthest.
+// Why a category stopped growing. The one that's given is the first that's true of an item left.
 pub table Stop         | description: Str {
   addition_limit       | "it has as many additions as max_additions allows"
   round_limit          | "it was still growing after max_rounds"
@@ -190,8 +189,8 @@ fn collect_bids(roster: Roster, surveys: SideTable<CategoryId, Survey>) -> Map<I
       }
     }
 
-    candidates = surveys[category].candidates
-    for item, support in candidates {
+    survey = surveys[category]
+    for item, support in survey.candidates {
       invariant every each, offers in bids {
         offers.all_distinct(bid => bid.category) and every bid in offers {
           may_bid(roster, surveys, bid.category, each)
@@ -199,7 +198,9 @@ fn collect_bids(roster: Roster, surveys: SideTable<CategoryId, Survey>) -> Map<I
         }
       }
 
-      if is_enough(roster, support) and roster.is_open(category, item) {
+      if is_enough(roster, support)
+          and roster.is_open(category, item)
+          and survey.score(roster, item) >= survey.bar {
         bids.get_or_insert(item, []).push(Bid { category, support })
       }
     }
@@ -231,20 +232,13 @@ fn quota(roster: Roster, category: CategoryId) -> Size {
   Size(min(most, roster.incidence.items.size))
 }
 
-// Returns the items that a category won and that reach its bar.
-fn Proposal.shortlist(self, category: CategoryId) -> [Candidate] {
-  require Int(category) < @won.items.size and Int(category) < @surveys.items.size
-
-  @won[category][..@won[category].partition_point(each => each.score >= @surveys[category].bar)]
-}
-
 fn Proposal.admitted(self, roster: Roster, category: CategoryId) -> List<Candidate> {
   proved require Int(category) < roster.plan.categories.size and roster.is_within_limit()
-  require Int(category) < @won.items.size and Int(category) < @surveys.items.size
+  require Int(category) < @won.items.size
   claim result.is_prefix_of(@won[category])
-  claim result.size == min(@shortlist(category).size, quota(roster, category))
+  claim result.size == min(@won[category].size, quota(roster, category))
 
-  copy @shortlist(category).first_items(quota(roster, category))
+  copy @won[category].first_items(quota(roster, category))
 }
 
 fn Proposal.changes_anything(self, roster: Roster) -> Bool {
@@ -265,11 +259,17 @@ fn Proposal.stop(self, roster: Roster, category: CategoryId) -> Stop {
   claim if result is :round_limit { not @admitted(roster, category).is_empty() }
 
   survey = @surveys[category]
-  if not @shortlist(category).is_empty() {
+  if not @won[category].is_empty() {
     return if quota(roster, category) == 0 { :addition_limit } else { :round_limit }
   }
 
-  if not @won[category].is_empty() { return :poor_fit }
+  has_poor_fit = survey.candidates.any((item, support) => {
+    is_enough(roster, support)
+      and roster.is_open(category, item)
+      and survey.score(roster, item) < survey.bar
+  })
+
+  if has_poor_fit { return :poor_fit }
   if survey.candidates.any((_, support) => is_enough(roster, support)) { return :rivals }
   if not survey.candidates.is_empty() { return :too_little_support }
   if survey.picked.is_empty() { :no_specific_contexts } else { :exhausted }

@@ -50,7 +50,7 @@ test "copper, zinc and tin grow into the metals, and stop before the colors" {
 test "with no bar, the metals drift into the colors unless those are their rivals" {
   options = Options { strictness: 0 }
   alone = run(vocabulary, Request { ..metals(), options })
-  expect alone.categories[0].items().last_items(6) == words("green red black white blue yellow")
+  expect alone.categories[0].items().last_items(6) == words("green red blue black white yellow")
 
   with_rival = run(vocabulary, Request { ..metals_and_colors(), options })
   expect with_rival.categories[0].items().sorted().join(" ")
@@ -73,6 +73,7 @@ test "an item that rivals both support is set aside, with each side's contexts" 
 
 test "a second contest over an item is added to the first" {
   // The prizes and the ranks only come to gold in round 2, once they have a third member each.
+  // It's in so many other lists that it only reaches a low bar.
   text = """
     a: tin zinc gold
     b: tin zinc gold
@@ -96,7 +97,7 @@ test "a second contest over an item is added to the first" {
       category("ranks", "one two"),
     ],
     exclusive: [words("metals colors"), words("prizes ranks")],
-    options: Options { max_rounds: 5 },
+    options: Options { max_rounds: 5, strictness: 20 },
   })
 
   expect added(expansion) == ["", "", "plate", "top"]
@@ -222,6 +223,60 @@ test "a category says so when its rivals stop it" {
   contested = "a: tin zinc gold\nb: tin zinc gold\nc: red blue gold\nd: red blue gold"
   expect ending(each(held, contested), request) == ("", :rivals)
   expect ending("a: tin zinc red blue iron", request) == ("", :no_specific_contexts)
+}
+
+test "a poor fit comes before the rivals as a reason, if it's free to the category" {
+  text = "a: tin zinc etc red\nb: tin zinc etc red\nc: red blue\nd: tin zinc"
+    + words("up pear cat oak").map(item => "\n{item}s: {item} etc").join("")
+  categories = [category("metals", "tin zinc"), category("colors", "red blue")]
+  request = Request { categories, exclusive: [words("metals colors")] }
+  expect ending(text, request) == ("", :poor_fit)
+  expect ending(text, Request { ..request, bans: [Ban { item: "etc" }] }) == ("", :rivals)
+}
+
+test "an item that's set aside counts under the rivals, unless they're someone else's" {
+  // Gold scores 1/4 for the metals and the colors, and 1/8 for the prizes, whose bar is 1/5.
+  text = """
+    a: tin zinc gold
+    b: tin zinc gold
+    c: red blue gold
+    d: red blue gold
+    e: cup vase gold e1 e2
+    f: cup vase gold f1 f2
+    g: cup vase
+    h: gold leaf
+    """
+
+  categories = [
+    category("prizes", "cup vase"),
+    category("metals", "tin zinc"),
+    category("colors", "red blue"),
+  ]
+  for (group, stop) in [("metals colors prizes", Stop.rivals), ("metals colors", Stop.poor_fit)] {
+    expansion = run(text, Request { categories, exclusive: [words(group)] })
+    expect expansion.categories[0].stop == stop
+    expect expansion.contested[0].contestants.map(side => copy side.category)
+      == ["colors", "metals"]
+  }
+}
+
+test "an item that was under the bar may be added in a later round" {
+  text = """
+    a: tin zinc iron lead
+    b: tin zinc iron lead
+    c: tin zinc iron
+    d: iron lead
+    e: iron lead
+    f: iron lead
+    """
+
+  request = Request {
+    ..metals("tin zinc"),
+    options: Options { strictness: 70, growth_percent: 100 },
+  }
+
+  expect run(text, request).categories[0].additions.map(each => (copy each.item, each.round))
+    == [("iron", 1), ("lead", 2)]
 }
 
 test "a limit is the reason only if it kept an item out" {

@@ -42,7 +42,7 @@ pub const vocabulary = """
   rainbow: red orange yellow green blue violet
   flags: red blue green yellow black white
   car paints: red blue gold silver black white green
-  crayons: gold silver copper red green purple pink
+  crayons: gold silver copper red green blue pink
   nail polish: pink purple violet orange blue bronze
   orchard: apple orange pear plum cherry
   juices: apple pear cherry lemon orange
