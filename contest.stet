@@ -1,11 +1,13 @@
 // Decides between the categories that want the same item in the same round.
 
 import ./plan { CategoryId, Plan }
+import ./survey { Share }
 
 part proofs/contest
 
-// `support` is the number of the category's picked contexts that list the item.
-pub data Bid { category: CategoryId, support: Size }
+// `support` is the number of the category's picked contexts that list the item. `score` has no say
+// here, and is kept to rank the item if the bid wins.
+pub data Bid { category: CategoryId, support: Size, score: Share = 0 }
 
 // A bid that's in neither list was outvoted.
 pub data Ruling { unopposed: List<Bid>, contested: List<Bid> }

@@ -105,7 +105,7 @@ fn propose(roster: Roster) -> Proposal {
     }
 
     prove every category: CategoryId { not has_won(won, category, item) }
-    record_wins(edit won, roster, surveys, item, ruling.unopposed)
+    record_wins(edit won, item, ruling.unopposed)
     prove every category: CategoryId {
       if has_won(won, category, item) {
         any bid in ruling.unopposed { bid.category == category }
@@ -123,20 +123,9 @@ fn propose(roster: Roster) -> Proposal {
   Proposal { surveys, won, contests }
 }
 
-// Scores an item for each category that won it.
-fn record_wins(
-  edit won: SideTable<CategoryId, List<Candidate>>,
-  roster: Roster,
-  surveys: SideTable<CategoryId, Survey>,
-  item: ItemId,
-  winners: [Bid],
-) {
-  proved require won.items.size == surveys.items.size and every bid in winners {
-    Int(bid.category) < won.items.size
-      and surveys[bid.category].is_within(roster.incidence)
-      and Int(item) < roster.incidence.items.size
-  }
-
+// Lists an item under each category that won it.
+fn record_wins(edit won: SideTable<CategoryId, List<Candidate>>, item: ItemId, winners: [Bid]) {
+  proved require every bid in winners { Int(bid.category) < won.items.size }
   proved require winners.all_distinct(bid => bid.category)
     and every bid in winners { not has_won(won, bid.category, item) }
   proved require every candidates in won.items { candidates.all_distinct(each => each.item) }
@@ -155,7 +144,7 @@ fn record_wins(
           or (each == item and any done in winners[..at] { done.category == category }))
     }
 
-    won[bid.category].push(Candidate { item, score: surveys[bid.category].score(roster, item) })
+    won[bid.category].push(Candidate { item, score: bid.score })
   }
 }
 
@@ -198,10 +187,10 @@ fn collect_bids(roster: Roster, surveys: SideTable<CategoryId, Survey>) -> Map<I
         }
       }
 
-      if is_enough(roster, support)
-          and roster.is_open(category, item)
-          and survey.score(roster, item) >= survey.bar {
-        bids.get_or_insert(item, []).push(Bid { category, support })
+      if not is_enough(roster, support) or not roster.is_open(category, item) { continue }
+      score = survey.score(roster, item)
+      if score >= survey.bar {
+        bids.get_or_insert(item, []).push(Bid { category, support, score })
       }
     }
   }

@@ -57,6 +57,29 @@ pub spec fn Incidence.appears(self, item: ItemId, context: ContextId) -> Bool {
   Int(context) < @contexts.size and @contexts[context].items.has(item)
 }
 
+// Searching a context for an item takes about as long as going through this many of its items.
+const search_cost = 16
+
+// Estimates how many steps `listed_among` takes for some number of items.
+pub fn Incidence.cost_of_finding(self, context: ContextId, items: Size) -> Size {
+  require Int(context) < @contexts.size
+
+  min(@contexts[context].items.size, items * search_cost)
+}
+
+// Returns those of some items that a context lists.
+pub fn Incidence.listed_among(self, context: ContextId, items: Set<ItemId>) -> List<ItemId> {
+  require Int(context) < @contexts.size
+  claim result.all_distinct(item => item)
+  claim every item: ItemId {
+    result.has(item) == (items.has(item) and @appears(item, context))
+  }
+
+  listed = @contexts[context].items
+  if listed.size <= items.size * search_cost { return listed.filter(item => items.has(item)) }
+  items.keys().filter(item => listed.get(listed.partition_point(each => each < item)) == item)
+}
+
 // Collects appearances in any order. Each context lists its items by their positions in `names`.
 pub type Builder { names: Map<Text, Bool> = Map(), contexts: Map<Text, List<Int>> = Map() }
   claim every _, positions in @contexts {

@@ -19,6 +19,9 @@ pub const whole = 1_000_000_000
 // rule out an overflow, since shares are added up in 128 bits.
 pub type Share = Int where 0 <= it <= whole << 32
 
+// An item that's in no more contexts than this is always quick to score by itself.
+const few_contexts = 64
+
 pub type Survey {
   // Every context that lists a member.
   overlaps: Map<ContextId, Support>,
@@ -26,6 +29,8 @@ pub type Survey {
   pub readonly picked: Map<ContextId, Support>,
   // How many picked contexts list each item, leaving out members and banned items.
   pub readonly candidates: Map<ItemId, Int>,
+  // The scores that were quicker to work out together.
+  common_scores: Map<ItemId, Share>,
 }
   claim every context, overlap in @picked { overlap.context == context }
 
@@ -71,7 +76,9 @@ pub fn Survey.of(roster: Roster, category: CategoryId) -> Survey {
   bar = find_bar(roster, overlaps)
   picked = pick_contexts(roster, category, overlaps, bar)
   candidates = find_candidates(roster, category, picked)
-  Survey { overlaps, bar, picked, candidates }
+  common = find_common(roster, category, overlaps, candidates)
+  common_scores = score_together(roster, overlaps, common)
+  Survey { overlaps, bar, picked, candidates, common_scores }
 }
 
 // A candidate's average company. That's over all of its contexts, so a word that's everywhere
@@ -79,17 +86,107 @@ pub fn Survey.of(roster: Roster, category: CategoryId) -> Survey {
 pub fn Survey.score(self, roster: Roster, item: ItemId) -> Share {
   proved require Int(item) < roster.incidence.items.size and @is_within(roster.incidence)
 
+  if @common_scores.get(item) is some(score) { return score }
+
   contexts = roster.incidence.items[item].contexts
   var total = Sum()
   for at, context in contexts {
     invariant total.rounded_down <= at * (whole << 32)
 
-    if @overlaps.get(context) is some(overlap) {
-      total.add(overlap.members * whole, others_in(roster, overlap.context))
+    if @overlaps.get(context) is some(overlap) { add_company(edit total, roster, overlap) }
+  }
+
+  average(total, contexts.size)
+}
+
+fn add_company(edit total: Sum, roster: Roster, overlap: Support) {
+  proved require Int(overlap.context) < roster.incidence.contexts.size
+  proved require total.rounded_down <= (1 << 56) * (whole << 32)
+  claim total.rounded_down <= old total.rounded_down + (whole << 32)
+
+  total.add(overlap.members * whole, others_in(roster, overlap.context))
+}
+
+fn average(total: Sum, contexts: Size) -> Share {
+  proved require total.rounded_down <= contexts * (whole << 32)
+
+  Share(total.rounded_down / (contexts + 1))
+}
+
+// Returns the candidates that are quicker to score from the category's contexts than from their
+// own. A word such as "etc" is everywhere, and as nobody bids for it, it's scored again in every
+// round.
+fn find_common(
+  roster: Roster,
+  category: CategoryId,
+  overlaps: Map<ContextId, Support>,
+  candidates: Map<ItemId, Int>,
+) -> Set<ItemId> {
+  require Int(category) < roster.plan.categories.size
+  proved require are_overlaps(roster, category, overlaps)
+  proved require every item, _ in candidates { Int(item) < roster.incidence.items.size }
+  claim every item in result { candidates.has(item) }
+
+  incidence = roster.incidence
+  common = candidates.keys().filter(item => {
+    incidence.items[item].contexts.size > few_contexts
+      and candidates[item] >= roster.plan.options.min_support
+      and roster.is_open(category, item)
+  })
+
+  if common.is_empty() { return Set() }
+  apart = common.sum(item => i128(incidence.items[item].contexts.size))
+  together = overlaps.keys().sum(context => i128(incidence.cost_of_finding(context, common.size)))
+  if together < apart { Set.of(common) } else { Set() }
+}
+
+// Gives some items the scores that they'd get one by one, in one pass over the category's contexts.
+fn score_together(
+  roster: Roster,
+  overlaps: Map<ContextId, Support>,
+  items: Set<ItemId>,
+) -> Map<ItemId, Share> {
+  proved require every context, overlap in overlaps {
+    overlap.context == context and Int(context) < roster.incidence.contexts.size
+  }
+
+  proved require every item in items { Int(item) < roster.incidence.items.size }
+  claim every item, _ in result { items.has(item) }
+
+  if items.is_empty() { return Map() }
+
+  var totals = Map<ItemId, Sum>()
+  incidence = roster.incidence
+  voters = overlaps.keys()
+  for at, context in voters {
+    invariant every item, total in totals {
+      items.has(item)
+        and total.rounded_down <= votes_for(incidence, voters[..at], item) * (whole << 32)
+    }
+
+    listed = incidence.listed_among(context, items)
+    for done, item in listed {
+      invariant every each, total in totals {
+        items.has(each)
+          and total.rounded_down
+            <= (votes_for(incidence, voters[..at], each) + Int(listed[..done].has(each)))
+              * (whole << 32)
+      }
+
+      add_company(edit totals.get_or_insert(item, Sum()), roster, overlaps.value_at(at))
+    }
+
+    prove every item in items {
+      votes_for(incidence, voters[..at + 1], item)
+        == votes_for(incidence, voters[..at], item) + Int(listed.has(item))
+    } by {
+      one_more_voter(incidence.items[item].contexts, voters, at)
     }
   }
 
-  Share(total.rounded_down / (contexts.size + 1))
+  Map.of_pairs(totals.map((item, total) => {
+    (item, average(total, incidence.items[item].contexts.size))
+  }))
 }
 
 // Returns the picked contexts that list an item, the most specific first.

@@ -1,3 +1,4 @@
+import random
 import ./plan { Plan }
 import ./request { Ban, Options, Request }
 import ./samples { category, incidence_of, item_id, words }
@@ -74,6 +75,26 @@ test "a candidate is scored on all of its contexts, and supported by the picked 
 
   support = survey.support_for(roster, iron)
   expect support.map(each => copy roster.incidence.contexts[each.context].name) == ["b", "a"]
+}
+
+test "common words get the same scores together as they would one by one" (seed: u64) {
+  var rng = random.new(seed), lines: List<Text> = ["a: tin zinc w0", "b: tin zinc w0"]
+  word_count = 1 + rng.below(4)
+  for at in 0..rng.below(12) {
+    items = List.filled_by(rng.below(6), _ => "w{rng.below(word_count)}")
+      + List.filled_by(rng.below(2) * rng.below(70), _ => "other{rng.below(200)}")
+    lines.push("{at}: {["tin", "zinc", "tin zinc"][rng.below(3)]} {items.join(" ")}")
+  }
+
+  prose = List.filled_by(word_count, at => "w{at}").join(" ")
+  lines.append(List.filled_by(250, at => "prose {at}: {prose} the"))
+  roster = seeded(lines.join("\n"), Request { ..metals(), options: Options { strictness: 0 } })
+  survey = Survey.of(roster, metal)
+  one_by_one = Survey { ..survey, common_scores: Map() }
+  expect survey.common_scores.has(item_id(roster.incidence, "w0"))
+  for item, _ in survey.candidates {
+    expect survey.score(roster, item) == one_by_one.score(roster, item)
+  }
 }
 
 test "a seed that's alone in its contexts suggests nothing" {

@@ -1,7 +1,7 @@
 // Runs large corpora of several shapes through the package, checks what comes out and prints the
 // times. An argument multiplies their sizes.
 
-import kindred { Category, Context, Corpus, Expansion, Options, Request, expand }
+import kindred { Ban, Category, Context, Corpus, Expansion, Options, Request, expand }
 import random
 
 data Wrong { what: Text }
@@ -66,6 +66,42 @@ fn rare_seeds(count: Int) {
 
   right = outcomes.sum(outcome => outcome.items().count(item => item.starts_with(outcome.name)))
   check(right * 100 >= outcomes.sum(outcome => outcome.additions.size) * 99, "rare seeds drifted")
+}
+
+// Words that are in every category's lists fit none of them, so they stay free, and are scored in
+// every round. That should take about as long as passing over them because they're banned.
+fn common_words(category_count: Int, word_count: Int) {
+  var rng = random.new(2), contexts = planted_lists(category_count, 100, 200)
+  words = List.filled_by(word_count, at => "word {at}")
+  for at in 0..category_count * 2000 {
+    items = List.filled_by(5, _ => words[rng.below(word_count)])
+    if at < contexts.size {
+      contexts[at].items.push(items[0])
+    } else {
+      contexts.push(Context { name: "prose {at}", items })
+    }
+  }
+
+  categories = List.filled_by(category_count, at => Category {
+    name: "{at}/",
+    seeds: ["{at}/0", "{at}/1", "{at}/2"],
+  })
+
+  corpus = Corpus.of(contexts)
+  request = request_for([categories], Options {})
+  start = Clock.monotonic()
+  banned = expand(corpus, Request { ..request, bans: words.map(item => Ban { item }) })
+  middle = Clock.monotonic()
+  free = expand(corpus, request)
+  (time_banned, time_free) = (middle - start, Clock.monotonic() - middle)
+
+  Console.print("{word_count} common words: {time_banned} banned, and {time_free} free")
+  check(
+    free.categories.map(each => each.items()) == banned.categories.map(each => each.items())
+      and free.contested == banned.contested,
+    "common words changed the results",
+  )
+  check(time_free < time_banned * 3 + 500ms, "common words slowed the categories down")
 }
 
 // Categories in different teams aren't rivals, so asking for the teams together should give what
@@ -148,6 +184,7 @@ fn main() {
   planted(50 * scale, 1)
   planted(50 * scale, 50 * scale)
   rare_seeds(100 * scale)
+  for word_count in [10, 100, 1000] { common_words(100 * scale, word_count) }
   crowds(3000 * scale)
   for size in 2..=4 { crowded_teams(400 * scale, size) }
   long_lists(200_000 * scale)

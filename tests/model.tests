@@ -2,7 +2,7 @@
 // number out afresh. It follows "How it chooses" in README.md, and calls none of the package's
 // code.
 
-import kindred { Addition, Contest, Contestant, Outcome, Stop, Support }
+import kindred { Addition, Contest, Contestant, Context, Outcome, Stop, Support }
 import ./worlds { World, random_world }
 
 const billion = 1_000_000_000
@@ -212,6 +212,17 @@ test "it agrees with the model" (seed: u64) {
 
 test "it agrees with the model on many categories, groups and bans" {
   world = random_world(u64(each(0..30)), :wide)
+  expansion = world.expanded()
+  expect (expansion.categories, expansion.contested) == expected(world)
+}
+
+test "it agrees with the model on words that are in far more contexts than any category" {
+  var world = random_world(u64(each(0..30)), :small)
+  world.request.options.strictness = each(0, 5)
+  for at in 0..70 {
+    world.contexts.push(Context { name: "prose {at}", items: ["common 0", "common 1", "the"] })
+  }
+
   expansion = world.expanded()
   expect (expansion.categories, expansion.contested) == expected(world)
 }
