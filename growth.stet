@@ -188,10 +188,8 @@ fn collect_bids(roster: Roster, surveys: SideTable<CategoryId, Survey>) -> Map<I
       }
 
       if not is_enough(roster, support) or not roster.is_open(category, item) { continue }
-      score = survey.score(roster, item)
-      if score >= survey.bar {
-        bids.get_or_insert(item, []).push(Bid { category, support, score })
-      }
+      score = survey.fit(roster, item) else continue
+      bids.get_or_insert(item, []).push(Bid { category, support, score })
     }
   }
 
@@ -255,7 +253,7 @@ fn Proposal.stop(self, roster: Roster, category: CategoryId) -> Stop {
   has_poor_fit = survey.candidates.any((item, support) => {
     is_enough(roster, support)
       and roster.is_open(category, item)
-      and survey.score(roster, item) < survey.bar
+      and survey.fit(roster, item) is none
   })
 
   if has_poor_fit { return :poor_fit }

@@ -76,10 +76,24 @@ pub fn Survey.of(roster: Roster, category: CategoryId) -> Survey {
   bar = find_bar(roster, overlaps)
   picked = pick_contexts(roster, category, overlaps, bar)
   candidates = find_candidates(roster, category, picked)
-  common = find_common(roster, category, overlaps, candidates)
+  common = find_common(roster, category, overlaps, bar, candidates)
   common_scores = score_together(roster, overlaps, common)
   Survey { overlaps, bar, picked, candidates, common_scores }
 }
+
+// Returns a candidate's score if it reaches the bar.
+pub fn Survey.fit(self, roster: Roster, item: ItemId) -> Share? {
+  proved require Int(item) < roster.incidence.items.size and @is_within(roster.incidence)
+  claim if result is some(score) { score == @score(roster, item) and score >= @bar }
+
+  contexts = roster.incidence.items[item].contexts.size
+  if highest_score(@overlaps.size, contexts) < @bar { return none }
+  score = @score(roster, item)
+  if score >= @bar { score } else { none }
+}
+
+// What an item would score if it had only members for company in every context that lists one.
+fn highest_score(overlaps: Size, contexts: Size) -> i128 { i128(overlaps) * whole / (contexts + 1) }
 
 // A candidate's average company. That's over all of its contexts, so a word that's everywhere
 // scores badly. Counting one more, with no members in it, favors the item that has more evidence.
@@ -120,6 +134,7 @@ fn find_common(
   roster: Roster,
   category: CategoryId,
   overlaps: Map<ContextId, Support>,
+  bar: Int,
   candidates: Map<ItemId, Int>,
 ) -> Set<ItemId> {
   require Int(category) < roster.plan.categories.size
@@ -129,7 +144,9 @@ fn find_common(
 
   incidence = roster.incidence
   common = candidates.keys().filter(item => {
-    incidence.items[item].contexts.size > few_contexts
+    contexts = incidence.items[item].contexts.size
+    contexts > few_contexts
+      and highest_score(overlaps.size, contexts) >= bar
       and candidates[item] >= roster.plan.options.min_support
       and roster.is_open(category, item)
   })

@@ -97,6 +97,14 @@ test "common words get the same scores together as they would one by one" (seed:
   }
 }
 
+test "an item fits exactly when its score reaches the bar, however many contexts it's in" {
+  elsewhere = List.filled_by(each(0..12), at => "\nother {at}: iron word{at}").join("")
+  options = Options { strictness: each(40, 100) }
+  roster = seeded("a: tin zinc iron\nb: tin zinc iron" + elsewhere, Request { ..metals(), options })
+  (survey, iron) = (Survey.of(roster, metal), item_id(roster.incidence, "iron"))
+  expect (survey.fit(roster, iron) is none) == (survey.score(roster, iron) < survey.bar)
+}
+
 test "a seed that's alone in its contexts suggests nothing" {
   expect Survey.of(seeded("cans: tin", metals("tin")), metal).candidates.is_empty()
 }
