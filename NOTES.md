@@ -1,15 +1,7 @@
 # Notes
 
 ## Open questions
-SPEC.md is a brief, so these were decided here. The owner may want them otherwise.
-
-- **What if a rival wants an item that has already joined a category?** The earlier round stands,
-  and the item isn't listed as contested. Taking it back would cut off the additions that trace
-  through it. Rejecting it frees it for the rival.
-- **Is any support from a rival a contest?** No. The rival needs several contexts too, and it loses
-  outright to a category with three times as many (`winning_ratio`). Otherwise a few stray entries
-  in a large corpus would set aside every common item.
-- **Does a rejection apply to every category?** No, only to the one that the item was rejected from.
+None.
 
 ## Rules that must always hold
 1. No item is in two categories that I declared exclusive.
@@ -38,3 +30,10 @@ SPEC.md is a brief, so these were decided here. The owner may want them otherwis
 - A category that has stopped, or is full, goes on bidding against its rivals for what fits it.
 - A contest between categories that aren't its rivals leaves an item free to a category. So if that
   item is under its bar, it counts under `poor_fit`, and not `rivals`.
+- An earlier round stands against a later rival, and the item isn't listed as contested. Rejecting it
+  frees it for the rival.
+- The winning ratio wins outright, so an item isn't listed as contested for a bid that was outvoted.
+- A rejection is from one category, and the others may still take the item.
+- `max_rounds` is the only limit on data that trickles. `round_limit` looks just one round ahead, so
+  it isn't given for a category that would only have grown after that.
+- `min_members` is 2 by default, even though sparse lists may then stop a category early.

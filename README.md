@@ -86,19 +86,21 @@ first of these that applies:
 |-|-|
 | `addition_limit`, `round_limit` | An item that the next round would have admitted, but for that limit |
 | `poor_fit` | An item that it would have bid for, but for its score |
-| `rivals` | An item with enough support, which a rival outvoted it for, or, whatever its score, holds or is in a contest over |
+| `rivals` | An item that a rival outvoted it for, or one with enough support and any score that a rival holds or is in a contest over |
 | `too_little_support` | An item that too few picked contexts list |
 | `exhausted` | Nothing but members and banned items, in the picked contexts |
 | `no_specific_contexts` | No context that could be picked |
 
-On one core, 200 rival categories grow to about 500 items each in 5 s, from 4 million appearances
-that take 1 s to index. Two things cost more than their size suggests:
+On one core, 200 rival categories grow to about 500 items each in 6 s, from 4 million appearances
+that take 1 s to index. Three things cost more than their size suggests:
 - **Many rounds.** Each round looks at all of every category again, even one that has stopped. Data
   that yields one item a round takes 5 s for 8,000 rounds, and 200 such rounds beside 50 large
   categories take 15 s. `max_rounds` bounds that.
-- **An item that thousands of categories want.** Each scores it on all of its contexts in every
-  round, and one that has rivals checks everyone who holds or contested it. With "etc" in a third
-  of the lists, 2,000 categories that aren't rivals take 5 s in place of 1 s.
+- **An item that thousands of categories want.** Each one that has rivals checks everyone who holds
+  or contested it. 1,600 teams of four that want each other's seeds take about three times as long
+  together as apart.
+- **Hundreds of common words.** An item under the bar is scored again in every round. Beside many
+  long contexts, such words can nearly double the time, and banning them avoids that.
 
 ## What's proved, and what isn't
 **Proved,** for any corpus and request, in the names that you give and get back:
@@ -139,8 +141,10 @@ what Stet's own library says of itself.
 items are added or contested is only tested, so these are compared with a slow, exact model on
 random corpora: picking contexts, making and carrying out bids, the scores and specificities, the
 ranking, the growth in each round, and that the reason for stopping is the right one. Random corpora
-also test that the order of the input doesn't matter. Examples test the wording of reasons and
-refusals, and that an item with a thousand supporting contexts is reported with all of them.
+also test that the order of the input doesn't matter, that a category only contests what it would
+have taken alone, and that common words get the same scores together as one by one. Examples test
+the wording of reasons and refusals, and that an item with a thousand supporting contexts is
+reported with all of them.
 
 Whether the additions are what you meant depends on your data. test/large.stet checks that
 planted categories are found, without drift, in noisy lists, and that rare seeds get started.
@@ -148,4 +152,6 @@ planted categories are found, without drift, in noisy lists, and that rare seeds
   can drift through it. Given two lists of five metals, two of five colors and three of all ten,
   copper, zinc and tin alone grow into every color. Name the colors as a rival, drop those lists, or
   raise `strictness`, which also finds fewer of the right items.
-- **Sparse lists.** A category can stop after one addition, which `min_members: 1` avoids.
+- **Sparse lists.** A category can stop after one addition, which `min_members: 1` avoids. But if
+  the lists are also noisy, that lets it drift. For a lone category in sparse lists with 30% stray
+  entries, 115 of 141 additions were right at 2, and only 166 of 558 at 1.

@@ -19,7 +19,7 @@ pub data Options {
   // category's own members keep together. Raise it to stop sooner, and lower it to find more.
   strictness: Percent = 40,
   // A category outvotes a rival for an item if it has this many times the supporting contexts. With
-  // none, every item that two rivals support is contested.
+  // none, every item that two rivals bid for is contested.
   winning_ratio: Several? = 3,
   // The most that a category may grow in one round, as a percentage of its size, rounded up. So it
   // starts cautiously, while one mistake could still mislead it.

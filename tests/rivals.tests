@@ -46,6 +46,14 @@ test "lists of everything don't let a category contest its rival's items" {
     == ["metals: iron 1, lead 1, exhausted", "colors: blue 1, brown 2, green 3, pink 3, exhausted"]
 }
 
+test "with no rival, only a higher bar keeps a category from drifting through such lists" {
+  (contexts, metals) = (with_lists_of_everything(3), "metals: copper zinc tin")
+  expect summary(compete(contexts, [metals]))
+    == ["metals: iron 1, lead 1, blue 2, brown 2, green 2, pink 3, red 3, exhausted"]
+  expect summary(compete(contexts, [metals], Options { strictness: 70 }))
+    == ["metals: iron 1, lead 1, poor_fit"]
+}
+
 test "a context may list half of each rival, and no more than half of any" {
   contexts =
     lists(2, "copper zinc tin iron red apple") + lists(1, "red blue") + lists(1, "apple pear")
