@@ -4,24 +4,36 @@
 None.
 
 ## Rules that must always hold
-1. No item is in two categories that I declared exclusive.
-2. An item that rivals contested is set aside for good, and none of them gets it later.
-3. Every addition has several supporting contexts. Each of them really lists it beside a seed or an
-   addition from an earlier round, so I can trace it back to my seeds.
-4. Rejecting an addition gives the same result as if I had banned it from the start.
-5. An item that I banned is never proposed.
+1. No item is in two categories that I declared exclusive, whatever I accept.
+2. An item that rivals contested is set aside for good, and none of them gets it in a later round.
+3. Every addition has several supporting contexts. Each of them really lists it beside a seed, an
+   accepted item or an addition from an earlier round, so I can trace it back to what I gave.
+4. Rejecting an item gives the same result as if I had banned it from the start, and had never
+   accepted it there.
+5. An item whose ban still stands is never proposed, not even as a near miss.
 6. The reason that I'm given for a category's stopping is the true one.
 7. The order in which I list things never decides who gets an item, or how it ranks.
 8. Every call ends, and a bad request gets a `Problem`, never a panic.
 9. No context supports an addition or a side of a contest if, as that round began, it listed more
    than half of the members of one of that category's rivals.
 10. A category only contests or outvotes for an item that reaches its own bar in that round.
+11. What I'm told about an item is true, and agrees with the additions, the contests and the reason
+    for stopping.
+12. Any series of decisions gives the same expansion as a fresh request with just those that still
+    stand.
+13. An accepted item acts just as a seed would have, from the start.
 
 ## Other rules that a user would notice
 - Categories are rivals only if an exclusive group names both. A group of one does nothing.
 - A request is refused if two categories have the same name, a group or a ban names no category, a
   category has no seeds, or a seed is unknown, is banned from its category or is also a rival's seed.
-- A ban on an item that the corpus lacks is accepted, and so is rejecting an item that wasn't added.
+- It's also refused if an acceptance names no category, or its item is unknown, is a rival's seed, is
+  banned from that category or from all, or is also accepted for a rival. A call that makes decisions
+  is refused if the request that it leaves would be.
+- A decision that was overruled is gone, and doesn't come back when the later one is overruled too.
+- An expansion's request keeps decisions in the order in which I made them. It leaves out a repeated
+  acceptance, and one of a category's own seed, even if they came in my request.
+- A ban on an item that the corpus lacks is allowed, and so is rejecting an item that wasn't added.
 - A banned item still counts in its contexts, as a non-member. A category doesn't contest an item
   that it's banned from, so a rejection can settle a contest.
 - A context with only one item is ignored, though that item may still be a seed.
@@ -36,4 +48,7 @@ None.
 - A rejection is from one category, and the others may still take the item.
 - `max_rounds` is the only limit on data that trickles. `round_limit` looks just one round ahead, so
   it isn't given for a category that would only have grown after that.
+- A bid stands unless it's outvoted. So if `max_rounds` ended the run just before a contest, its item
+  is `full` or `out_of_rounds`, though the category's reason for stopping may be `rivals`.
+- `outvoted` names each rival whose bid has the winning ratio, even one that was outvoted itself.
 - `min_members` is 2 by default, even though sparse lists may then stop a category early.
