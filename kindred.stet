@@ -6,6 +6,7 @@ pub module
 // A panic here would be one in the caller's program, so each index and sum has to be proved.
 must only panic explicitly
 
+import ./decisions
 import ./growth
 import ./incidence { Builder, Incidence, ItemId }
 import ./plan { CategoryId, Plan, has_mistake }
@@ -19,6 +20,7 @@ part proofs/kindred
 pub type Request = input.Request
 pub type Category = input.Category
 pub type Ban = input.Ban
+pub type Acceptance = input.Acceptance
 pub type Options = input.Options
 pub type Positive = input.Positive
 pub type Several = input.Several
@@ -26,6 +28,7 @@ pub type Percent = input.Percent
 pub type Problem = input.Problem
 pub type Seed = input.Seed
 pub type SharedSeed = input.SharedSeed
+pub type Clash = input.Clash
 
 pub type Outcome = report.Outcome
 pub type Stop = growth.Stop
@@ -141,7 +144,7 @@ pub fn Corpus.has_item(self, item: Str) -> Bool {
 }
 
 pub type Expansion {
-  // What was asked for, with a ban for each item that has been rejected since.
+  // What was asked for, with just the acceptances and bans that still stand.
   pub readonly request: Request,
   // These are in the request's order.
   pub readonly categories: List<Outcome>,
@@ -180,8 +183,8 @@ pub type Expansion {
   // An item is only set aside if rivals wanted it in the same round.
   claim every contest in @contested { is_between_rivals(@request, contest) }
 
-  // Enough different contexts list each addition beside a seed or an addition from an earlier
-  // round.
+  // Enough different contexts list each addition beside a seed, an accepted item or an addition
+  // from an earlier round.
   claim every outcome in @categories {
     every addition in outcome.additions {
       is_well_supported(@corpus.incidence, @request, outcome, addition)
@@ -208,9 +211,9 @@ spec fn keeps_max_rounds(options: Options, outcome: Outcome) -> Bool {
   }
 }
 
-// Whether an item is a seed or an addition of a category.
+// Whether an item is a seed, an accepted item or an addition of a category.
 spec fn is_member(request: Request, outcomes: [Outcome], category: Str, item: Str) -> Bool {
-  request.has_seed(category, item) or any outcome in outcomes {
+  request.starts_with(category, item) or any outcome in outcomes {
     outcome.name == category and any addition in outcome.additions { addition.item == item }
   }
 }
@@ -235,7 +238,7 @@ spec fn is_well_supported(
     and every support in addition.support {
       incidence.has_appearance(addition.item, support.context)
         and incidence.has_appearance(support.via, support.context)
-        and (request.has_seed(outcome.name, support.via) or any earlier in outcome.additions {
+        and (request.starts_with(outcome.name, support.via) or any earlier in outcome.additions {
           earlier.item == support.via and earlier.round < addition.round
         })
     }
@@ -245,7 +248,7 @@ spec fn is_well_supported(
 pub fn expand(corpus: Corpus, request: Request) -> Expansion fails Problem {
   claim terminates
   claim if succeeds {
-    result.request == request and identical(result.corpus, corpus)
+    result.request == decisions.tidy(request) and identical(result.corpus, corpus)
   }
 
   // A request is refused exactly when it has a mistake, and for one that it has.
@@ -254,14 +257,15 @@ pub fn expand(corpus: Corpus, request: Request) -> Expansion fails Problem {
     every problem: Problem { not has_mistake(corpus.incidence, request, problem) }
   }
 
-  var roster = Roster.of_seeds(corpus.incidence, Plan(corpus.incidence, request))
+  standing = decisions.tidy(request)
+  var roster = Roster.of_seeds(corpus.incidence, Plan(corpus.incidence, standing))
   stops = growth.grow(edit roster)
   categories = report.outcomes(roster, stops)
   contested = report.contests(roster)
   proof rounds_keep_their_limit(roster, categories)
-  proof names_keep_the_rules(roster, request, categories, contested)
-  proof contests_are_between_rivals(roster, request, contested)
-  Expansion { request, categories, contested, corpus, roster }
+  proof names_keep_the_rules(roster, standing, categories, contested)
+  proof contests_are_between_rivals(roster, standing, contested)
+  Expansion { request: standing, categories, contested, corpus, roster }
 }
 
 pub fn Expansion.category(self, name: Str) -> read Outcome fails Problem {
@@ -271,8 +275,8 @@ pub fn Expansion.category(self, name: Str) -> read Outcome fails Problem {
   @categories[Int(@roster.plan.id_of(name))]
 }
 
-// Returns the steps from an item back to one of a category's seeds. A seed needs no steps, and an
-// item that isn't in the category gives none.
+// Returns the steps from an item back to one of a category's seeds or accepted items. Those need no
+// steps, and an item that isn't in the category gives none.
 pub fn Expansion.trace(self, category: Str, item: Str) -> List<Link>? fails Problem {
   claim terminates
   claim succeeds == @request.has_category(category)
@@ -280,10 +284,10 @@ pub fn Expansion.trace(self, category: Str, item: Str) -> List<Link>? fails Prob
     (result is not none) == is_member(@request, @categories, category, item)
   }
 
-  // The steps lead from the item to a seed without a break, and each is a real appearance.
+  // The steps lead from the item to one of those without a break, and each is a real appearance.
   claim if succeeds and result is some(links) {
     report.is_trace(@corpus.incidence, item, links)
-      and @request.has_seed(category, report.end_of(item, links))
+      and @request.starts_with(category, report.end_of(item, links))
   }
 
   // Each step is one of the category's additions, with its round and one of its supports.

@@ -1,7 +1,7 @@
 // Checks a request against a corpus, and replaces its names with ids.
 
 import ./incidence { Incidence, ItemId }
-import ./request { Ban, Options, Problem, Request, Seed, SharedSeed }
+import ./request { Acceptance, Ban, Clash, Options, Problem, Request, Seed, SharedSeed }
 
 part proofs/plan
 
@@ -10,7 +10,9 @@ pub type CategoryId = index of Plan.categories
 
 pub data Category {
   name: Text,
+  // These include the accepted items, which the rounds treat as seeds.
   seeds: List<ItemId> = [],
+  accepted: Set<ItemId> = Set(),
   banned: Set<ItemId> = Set(),
   // The positions of the exclusive groups that name this category.
   groups: Set<Int> = Set(),
@@ -30,8 +32,9 @@ pub type Plan {
 pub spec fn Plan.follows(self, incidence: Incidence, request: Request) -> Bool {
   @has_names_of(request)
     and @options == request.options
+    and @has_acceptances(incidence, request.acceptances)
     and every id, category in request.categories {
-      are_ids_of(incidence, @categories[id].seeds, category.seeds)
+      are_ids_of(incidence, @categories[id].seeds, category.seeds, @categories[id].accepted)
     }
     and every a, first in @categories {
       every b, second in @categories {
@@ -50,11 +53,32 @@ spec fn Plan.has_names_of(self, request: Request) -> Bool {
     and every id, category in @categories { category.name == request.categories[id].name }
 }
 
-spec fn are_ids_of(incidence: Incidence, ids: [ItemId], names: [Text]) -> Bool {
+spec fn Plan.has_acceptances(self, incidence: Incidence, acceptances: [Acceptance]) -> Bool {
+  every category in @categories {
+    every id in category.accepted {
+      Int(id) < incidence.items.size and any each in acceptances {
+        each.category == category.name and each.item == incidence.items[id].name
+      }
+    }
+      and every each in acceptances {
+        each.category != category.name
+          or any id in category.accepted { incidence.items[id].name == each.item }
+      }
+  }
+}
+
+// Whether some ids are those of a category's own seeds and its accepted items, in order.
+spec fn are_ids_of(
+  incidence: Incidence,
+  ids: [ItemId],
+  names: [Text],
+  accepted: Set<ItemId>,
+) -> Bool {
   ids.strictly_sorted((a, b) => a < b)
     and every id in ids {
-      Int(id) < incidence.items.size and names.has(incidence.items[id].name)
+      Int(id) < incidence.items.size and (names.has(incidence.items[id].name) or accepted.has(id))
     }
+    and every id in accepted { ids.has(id) }
     and every name in names {
       any id in ids { incidence.items[id].name == name }
     }
@@ -84,7 +108,8 @@ pub spec fn has_mistake(incidence: Incidence, request: Request, problem: Problem
     }
     :unknown_category(name) => not request.has_category(name)
       and (any group in request.exclusive { group.has(name) }
-        or any ban in request.bans { ban.category == name })
+        or any ban in request.bans { ban.category == name }
+        or any each in request.acceptances { each.category == name })
     :no_seeds(name) => any category in request.categories {
       category.name == name and category.seeds.is_empty()
     }
@@ -95,11 +120,23 @@ pub spec fn has_mistake(incidence: Incidence, request: Request, problem: Problem
     :shared_seed(seed) => request.has_seed(seed.category, seed.item)
       and request.has_seed(seed.rival, seed.item)
       and request.are_rivals(seed.category, seed.rival)
+    :accepted_unknown(each) =>
+      request.has_accepted(each.category, each.item) and not incidence.has_item(each.item)
+    :accepted_and_banned(each) => request.has_accepted(each.category, each.item)
+      and any ban in request.bans { ban.item == each.item and ban.category == each.category }
+    :accepted_and_banned_from_all(each) => request.has_accepted(each.category, each.item)
+      and any ban in request.bans { ban.item == each.item and ban.category is none }
+    :accepted_rivals_seed(clash) => request.has_accepted(clash.category, clash.item)
+      and request.has_seed(clash.rival, clash.item)
+      and request.are_rivals(clash.category, clash.rival)
+    :accepted_by_rivals(clash) => request.has_accepted(clash.category, clash.item)
+      and request.has_accepted(clash.rival, clash.item)
+      and request.are_rivals(clash.category, clash.rival)
   }
 }
 
 pub fn Plan.new(incidence: Incidence, request: Request) -> Plan fails Problem {
-  // The plan has the request's categories, seeds, rivals and bans, and no others.
+  // The plan has the request's categories, seeds, rivals, bans and acceptances, and no others.
   claim if succeeds { result.follows(incidence, request) }
   claim if succeeds { result.has_fair_seeds(incidence) }
 
@@ -130,12 +167,19 @@ pub fn Plan.new(incidence: Incidence, request: Request) -> Plan fails Problem {
     plan.add_ban(incidence, ban)
   }
 
+  for acceptance in request.acceptances { plan.add_acceptance(incidence, acceptance) }
+
   for id, category in request.categories {
     invariant plan.has_names_of(request) and plan.options == request.options
     invariant plan.has_groups(request.exclusive) and plan.has_bans(incidence, request.bans)
     invariant every done in 0..id {
       not request.categories[done].seeds.is_empty()
-        and are_ids_of(incidence, plan.categories[done].seeds, request.categories[done].seeds)
+        and are_ids_of(
+          incidence,
+          plan.categories[done].seeds,
+          request.categories[done].seeds,
+          plan.categories[done].accepted,
+        )
         and every seed in plan.categories[done].seeds { not plan.bars(CategoryId(done), seed) }
     }
 
@@ -152,7 +196,7 @@ pub fn Plan.new(incidence: Incidence, request: Request) -> Plan fails Problem {
   plan
 }
 
-// Returns a plan that has a request's categories, with no seeds, groups or bans yet.
+// Returns a plan that has a request's categories, with nothing in them yet.
 fn Plan.of_names(request: Request) -> Plan fails Problem {
   claim if succeeds {
     result.has_names_of(request)
@@ -306,16 +350,24 @@ fn Plan.add_ban(edit self, incidence: Incidence, ban: Ban) fails Problem {
   if incidence.find_item(ban.item) is some(item) { banned.add(item) }
 }
 
-// Returns a category's seeds in order, without repeats.
+fn Plan.add_acceptance(edit self, incidence: Incidence, acceptance: Acceptance) fails Problem {
+  id = @id_of(acceptance.category)
+  item = incidence.find_item(acceptance.item) else fail :accepted_unknown(acceptance)
+  if @banned_everywhere.has(item) { fail :accepted_and_banned_from_all(acceptance) }
+  if @categories[id].banned.has(item) { fail :accepted_and_banned(acceptance) }
+  @categories[id].accepted.add(item)
+}
+
+// Returns a category's own seeds and its accepted items, in order and without repeats.
 fn Plan.find_seeds(self, incidence: Incidence, id: CategoryId, names: [Text]) -> List<ItemId>
     fails Problem {
   require Int(id) < @categories.size
   claim if succeeds {
-    not names.is_empty() and are_ids_of(incidence, result, names)
+    not names.is_empty() and are_ids_of(incidence, result, names, @categories[id].accepted)
   }
 
   claim if succeeds {
-    every seed in result { not @bars(id, seed) }
+    every seed in result { @categories[id].accepted.has(seed) or not @bars(id, seed) }
   }
 
   claim if fails problem {
@@ -349,6 +401,7 @@ fn Plan.find_seeds(self, incidence: Incidence, id: CategoryId, names: [Text]) ->
     seeds.push(seed)
   }
 
+  seeds.append(@categories[id].accepted.keys())
   seeds.sort()
   seeds.dedup()
   seeds
@@ -370,16 +423,14 @@ fn Plan.refuse_shared_seeds(self, incidence: Incidence) fails Problem {
   }
 
   claim if fails problem {
-    problem is :shared_seed(shared) and any b in 0..@categories.size {
+    any b in 0..@categories.size {
       any a in 0..@categories.size {
-        @categories[a].name == shared.category
-          and @categories[b].name == shared.rival
-          and @opposes(CategoryId(b), CategoryId(a))
-          and any seed in @categories[a].seeds {
-            @categories[b].seeds.has(seed)
-              and Int(seed) < incidence.items.size
-              and incidence.items[seed].name == shared.item
-          }
+        @opposes(CategoryId(b), CategoryId(a)) and any seed in @categories[a].seeds {
+          @categories[b].seeds.has(seed)
+            and Int(seed) < incidence.items.size
+            and problem
+              == sharing_problem(@categories[a], @categories[b], seed, incidence.items[seed].name)
+        }
       }
     }
   }
@@ -428,15 +479,20 @@ fn Plan.refuse_shared_seeds(self, incidence: Incidence) fails Problem {
 
       edit earlier = owners.get_or_insert(seed, [])
       if earlier.first_where(other => @are_rivals(id, other)) is some(other) {
-        item = incidence.items[seed].name
-        fail :shared_seed(SharedSeed {
-          item,
-          category: @categories[other].name,
-          rival: category.name,
-        })
+        fail sharing_problem(@categories[other], category, seed, incidence.items[seed].name)
       }
 
       earlier.push(id)
     }
+  }
+}
+
+// Says what's wrong when two rivals start with the same item, by how each came to have it.
+fn sharing_problem(a: Category, b: Category, id: ItemId, item: Str) -> Problem {
+  match (a.accepted.has(id), b.accepted.has(id)) {
+    (false, false) => :shared_seed(SharedSeed { item, category: a.name, rival: b.name })
+    (true, false) => :accepted_rivals_seed(Clash { item, category: a.name, rival: b.name })
+    (false, true) => :accepted_rivals_seed(Clash { item, category: b.name, rival: a.name })
+    (true, true) => :accepted_by_rivals(Clash { item, category: a.name, rival: b.name })
   }
 }

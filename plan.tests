@@ -67,3 +67,20 @@ test "rivals can't share a seed, though a category between them has it too" {
   expect refusal(Request { categories, exclusive: [words("metal color")] })
     == `"gold" is a seed of both "metal" and its rival "color"`
 }
+
+test "a refused acceptance says what's wrong with it" {
+  bans = [Ban { item: "zinc" }, Ban { item: "pear", category: "metal" }]
+  for (text, message) in [
+    ("medal gold", `no category is named "medal"`),
+    ("metal Gold", `"Gold" isn't in the corpus, so "metal" can't accept it`),
+    ("metal pear", `"pear" is both accepted into "metal" and banned from it`),
+    ("metal zinc", `"zinc" is banned from all categories, so "metal" can't accept it`),
+    ("metal red", `"red" is a seed of "color", so its rival "metal" can't accept it`),
+    ("color tin", `"tin" is a seed of "metal", so its rival "color" can't accept it`),
+    ("color gold metal gold", `"gold" is accepted into both "metal" and its rival "color"`),
+  ] {
+    acceptances = words(text).chunks(2).map(pair => Acceptance { category: pair[0], item: pair[1] })
+    expect refusal(Request { ..three(), exclusive: [words("metal color")], bans, acceptances })
+      == message
+  }
+}

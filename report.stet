@@ -14,15 +14,15 @@ pub data Support { context: Text, specificity: F64, via: Text }
 // of its contexts, was members in that round. `support` has the most specific context first.
 pub data Addition { item: Text, round: Int, score: F64, support: List<Support> }
 
-// `additions` are ranked by round, then by score, and then by name.
-pub data Outcome { name: Text, additions: List<Addition>, stop: Stop }
+// `accepted` is in order of name. `additions` are ranked by round, then by score, and then by name.
+pub data Outcome { name: Text, accepted: List<Text> = [], additions: List<Addition>, stop: Stop }
 
 // An item that was set aside, and the categories that wanted it, by round and then by name.
 pub data Contest { item: Text, contestants: List<Contestant> }
 pub data Contestant { category: Text, round: Int, support: List<Support> }
 
 // One step toward the seeds: `item` joined in `round`, and `context` lists it beside `via`, which
-// is a seed or joined in an earlier round.
+// is a seed, was accepted or joined in an earlier round.
 pub data Link { item: Text, round: Int, context: Text, via: Text }
 
 // Returns just the additions' names, in their ranked order.
@@ -112,6 +112,7 @@ pub fn outcomes(roster: Roster, stops: SideTable<CategoryId, Stop>) -> List<Outc
   roster.plan.ids().map(id => {
     Outcome {
       name: roster.plan.categories[id].name,
+      accepted: accepted(roster, id),
       additions: additions(roster, id),
       stop: stops[id],
     }
@@ -182,6 +183,13 @@ fn first_link(roster: Roster, category: CategoryId, item: ItemId) -> Link {
   member = roster.members[category][item]
   best = named_support(roster, member.support[0])
   Link { item: item_name(roster, item), round: member.round, context: best.context, via: best.via }
+}
+
+fn accepted(roster: Roster, id: CategoryId) -> List<Text> {
+  require Int(id) < roster.plan.categories.size
+
+  category = roster.plan.categories[id]
+  category.seeds.filter(seed => category.accepted.has(seed)).map(seed => item_name(roster, seed))
 }
 
 fn additions(roster: Roster, category: CategoryId) -> List<Addition> {

@@ -5,6 +5,9 @@ pub data Category { name: Text, seeds: List<Text> }
 // Keeps an item out of one category, or out of all of them if `category` is none.
 pub data Ban { item: Text, category: Text? = none }
 
+// Puts an item in a category from the start, as a seed would. But a later decision can overrule it.
+pub data Acceptance { item: Text, category: Text }
+
 pub type Positive = Int where it >= 1
 pub type Several = Int where it >= 2
 pub type Percent = Int where 0 <= it <= 100
@@ -34,6 +37,7 @@ pub data Request {
   // Groups of category names. Two categories in the same group are rivals, and share no item.
   exclusive: List<List<Text>> = [],
   bans: List<Ban> = [],
+  acceptances: List<Acceptance> = [],
   options: Options = Options {},
 }
 
@@ -44,6 +48,15 @@ pub spec fn Request.has_category(self, name: Str) -> Bool {
 
 pub spec fn Request.has_seed(self, name: Str, item: Str) -> Bool {
   any category in @categories { category.name == name and category.seeds.has(item) }
+}
+
+pub spec fn Request.has_accepted(self, name: Str, item: Str) -> Bool {
+  any acceptance in @acceptances { acceptance.category == name and acceptance.item == item }
+}
+
+// Whether an item is in a category before the first round.
+pub spec fn Request.starts_with(self, name: Str, item: Str) -> Bool {
+  @has_seed(name, item) or @has_accepted(name, item)
 }
 
 pub spec fn Request.are_rivals(self, a: Str, b: Str) -> Bool {
@@ -61,6 +74,9 @@ pub spec fn Ban.covers(self, category: Str, item: Str) -> Bool {
 pub data Seed { category: Text, item: Text }
 pub data SharedSeed { item: Text, category: Text, rival: Text }
 
+// An item that was accepted into `category`, and that `rival` also starts with.
+pub data Clash { item: Text, category: Text, rival: Text }
+
 pub type Problem =
   | repeated_category(Text)
   | unknown_category(Text)
@@ -68,6 +84,11 @@ pub type Problem =
   | unknown_seed(Seed)
   | banned_seed(Seed)
   | shared_seed(SharedSeed)
+  | accepted_unknown(Acceptance)
+  | accepted_and_banned(Acceptance)
+  | accepted_and_banned_from_all(Acceptance)
+  | accepted_rivals_seed(Clash)
+  | accepted_by_rivals(Clash)
 
 Problem is Shown {
   fn text(self) -> Text {
@@ -80,6 +101,15 @@ Problem is Shown {
         "\"{seed.item}\" is a seed of \"{seed.category}\", so it can't be banned"
       :shared_seed(seed) =>
         "\"{seed.item}\" is a seed of both \"{seed.category}\" and its rival \"{seed.rival}\""
+      :accepted_unknown(each) =>
+        "\"{each.item}\" isn't in the corpus, so \"{each.category}\" can't accept it"
+      :accepted_and_banned(each) =>
+        "\"{each.item}\" is both accepted into \"{each.category}\" and banned from it"
+      :accepted_and_banned_from_all(each) =>
+        "\"{each.item}\" is banned from all categories, so \"{each.category}\" can't accept it"
+      :accepted_rivals_seed(each) => "\"{each.item}\" is a seed of \"{each.rival}\", so its rival \"{each.category}\" can't accept it"
+      :accepted_by_rivals(each) =>
+        "\"{each.item}\" is accepted into both \"{each.category}\" and its rival \"{each.rival}\""
     }
   }
 }

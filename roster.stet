@@ -13,7 +13,7 @@ pub type MemberCount = Int where 0 <= it <= 1 << 32
 // and `via` was the first of those to join.
 pub data Support { context: ContextId, members: MemberCount, via: ItemId }
 
-// A seed is in round 0, and has no score or support.
+// A seed is in round 0, and has no score or support. Here an accepted item counts as a seed.
 pub data Member { round: Size, score: Int = 0, support: List<Support> = [] }
 
 // One side of a contest.

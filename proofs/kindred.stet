@@ -109,7 +109,7 @@ proof fn supports_keep_their_names(
     }
 
     prove every at, support in addition.support {
-      request.has_seed(outcome.name, support.via) or any earlier in outcome.additions {
+      request.starts_with(outcome.name, support.via) or any earlier in outcome.additions {
         earlier.item == support.via and earlier.round < addition.round
       }
     } by {
@@ -128,7 +128,7 @@ proof fn member_is_reported(
   require is_report_of(roster, request, outcomes), roster.has(category, item)
 
   spec name = roster.incidence.items[item].name
-  claim request.has_seed(outcomes[Int(category)].name, name)
+  claim request.starts_with(outcomes[Int(category)].name, name)
     or any addition in outcomes[Int(category)].additions {
       addition.item == name and addition.round == roster.members[category][item].round
     }

@@ -33,8 +33,8 @@ fn Model.new(world: World) -> Model {
     world,
     contexts,
     parts,
-    items: Set.of(world.contexts.flat_map(each => copy each.items)).keys().sorted(),
-    members: Map.of(categories, each => (copy each.name, Set.of(each.seeds).keys().sorted())),
+    items: world.items(),
+    members: Map.of(categories, each => (copy each.name, world.first_members(each.name))),
     additions: Map.of(categories, each => (copy each.name, List<Addition>())),
   }
 }
@@ -194,8 +194,13 @@ fn expected(world: World) -> (List<Outcome>, List<Contest>) {
     (next, stops) = model.after(round + 1)
     is_settled = next.members == model.members and next.contests == model.contests
     if is_settled or round == world.request.options.max_rounds {
-      outcomes =
-        model.additions.map((name, additions) => Outcome { name, additions, stop: stops[name] })
+      outcomes = model.additions.map((name, additions) => Outcome {
+        name,
+        accepted: world.accepted(name),
+        additions,
+        stop: stops[name],
+      })
+
       return (outcomes, model.contests.map((item, contestants) => Contest { item, contestants }))
     }
 

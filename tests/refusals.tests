@@ -1,6 +1,8 @@
 // Checks which requests are refused, against a list of their mistakes that's made from the names.
 
-import kindred { Ban, Category, Context, Options, Problem, Request, Seed, SharedSeed }
+import kindred {
+  Acceptance, Ban, Category, Clash, Context, Options, Problem, Request, Seed, SharedSeed,
+}
 import random
 import ./worlds { World }
 
@@ -10,7 +12,8 @@ fn mistakes(world: World) -> List<Problem> {
   names = request.categories.map(category => category.name)
   var found = List<Problem>()
   for name in request.exclusive.flat_map(group => copy group)
-      + request.bans.filter_map(ban => ban.category) {
+      + request.bans.filter_map(ban => ban.category)
+      + request.acceptances.map(each => copy each.category) {
     if not names.has(name) { found.push(:unknown_category(name)) }
   }
 
@@ -32,11 +35,30 @@ fn mistakes(world: World) -> List<Problem> {
     }
   }
 
+  found + request.acceptances.flat_map(each => acceptance_mistakes(world, each))
+}
+
+fn acceptance_mistakes(world: World, acceptance: Acceptance) -> List<Problem> {
+  Acceptance { item, category } = acceptance
+  var found = List<Problem>()
+  if not world.items().has(item) { found.push(:accepted_unknown(acceptance)) }
+  if world.request.bans.has(Ban { item, category }) { found.push(:accepted_and_banned(acceptance)) }
+  if world.request.bans.has(Ban { item }) { found.push(:accepted_and_banned_from_all(acceptance)) }
+  for at, rival in world.names() {
+    if not world.are_rivals(category, rival) { continue }
+    clash = Clash { item, category, rival }
+    if world.has_seed(rival, item) { found.push(:accepted_rivals_seed(clash)) }
+    if world.names()[..at].has(category)
+        and world.request.acceptances.has(Acceptance { item, category: rival }) {
+      found.push(:accepted_by_rivals(clash))
+    }
+  }
+
   found
 }
 
-// Makes a request in which seeds, bans and names are drawn with no regard for each other. Most of
-// the slips are rare, so that one often stands alone.
+// Makes a request in which seeds, decisions and names are drawn with no regard for each other. Most
+// of the slips are rare, so that one often stands alone.
 fn careless_world(seed: u64) -> World {
   var rng = random.new(seed)
   count = 1 + rng.below(8)
@@ -58,9 +80,21 @@ fn careless_world(seed: u64) -> World {
     category: if rng.below(4) == 0 { none } else { any_name(edit rng, "category", count) },
   })
 
+  // These come from the first few items, so that rivals often accept the same one.
+  acceptances = List.filled_by(rng.below(2) * rng.below(6), _ => Acceptance {
+    item: any_name(edit rng, "item", 1 + rng.below(items.size)),
+    category: any_name(edit rng, "category", count),
+  })
+
   World {
     contexts: [Context { name: "a", items }, Context { name: "b", items }],
-    request: Request { categories, exclusive, bans, options: Options { max_rounds: 1 } },
+    request: Request {
+      categories,
+      exclusive,
+      bans,
+      acceptances,
+      options: Options { max_rounds: 1 },
+    },
   }
 }
 
@@ -86,7 +120,7 @@ test "a request is refused exactly when it has a mistake, and for one that it ha
 
 test "the careless requests include valid ones, and each kind of mistake on its own" {
   var counts = Map<Text, Int>()
-  for seed in 0..2000 {
+  for seed in 0..4000 {
     world = careless_world(u64(seed))
     kind = match checked_refusal(world) {
       none => "valid"
@@ -96,10 +130,15 @@ test "the careless requests include valid ones, and each kind of mistake on its 
       some(:unknown_seed(_)) => "unknown_seed"
       some(:banned_seed(_)) => "banned_seed"
       some(:shared_seed(_)) => "shared_seed"
+      some(:accepted_unknown(_)) => "accepted_unknown"
+      some(:accepted_and_banned(_)) => "accepted_and_banned"
+      some(:accepted_and_banned_from_all(_)) => "accepted_and_banned_from_all"
+      some(:accepted_rivals_seed(_)) => "accepted_rivals_seed"
+      some(:accepted_by_rivals(_)) => "accepted_by_rivals"
     }
 
     if mistakes(world).size <= 1 { counts.increment(kind) }
   }
 
-  expect counts.size == 7 and counts.all((_, count) => count >= 5)
+  expect counts.size == 12 and counts.all((_, count) => count >= 5)
 }

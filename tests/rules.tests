@@ -1,14 +1,12 @@
 // Checks the rules in NOTES.md on what a caller gets back, without regard to how it was chosen.
 
-import kindred { Ban, Category, Contestant, Corpus, Expansion, Options, Request, expand }
+import kindred { Ban, Category, Contestant, Corpus, Expansion, Options, Outcome, Request, expand }
 import random
 import ./worlds { Shape, World, random_world }
 
-// Returns the round in which each of a category's members joined it. Seeds are in round 0.
+// Returns the round in which each of a category's members joined it. It starts in round 0.
 fn rounds(world: World, expansion: Expansion, name: Str) -> Map<Text, Int> {
-  category =
-    world.request.categories.first_where(each => each.name == name) else panic("no such category")
-  var joined = Map.of(category.seeds, seed => (copy seed, 0))
+  var joined = Map.of(world.first_members(name), item => (copy item, 0))
   for addition in expansion.category(name).additions {
     expect not joined.has(addition.item)
     joined[addition.item] = addition.round
@@ -17,15 +15,13 @@ fn rounds(world: World, expansion: Expansion, name: Str) -> Map<Text, Int> {
   joined
 }
 
-fn names(world: World) -> List<Text> { world.request.categories.map(category => category.name) }
-
 test "rivals share no item, and no category has one that's banned from it" (seed: u64) {
   world = random_world(seed, each(Shape.all))
   expansion = world.expanded()
-  for name in names(world) {
+  for name in world.names() {
     for item, _ in rounds(world, expansion, name) {
       expect not world.is_banned(name, item)
-      for rival in names(world).filter(other => world.are_rivals(name, other)) {
+      for rival in world.names().filter(other => world.are_rivals(name, other)) {
         expect not rounds(world, expansion, rival).has(item)
       }
     }
@@ -43,7 +39,7 @@ test "a contested item had rival contestants, and goes to neither them nor their
       expect contest.contestants.any(
         other => other.round == side.round and world.are_rivals(side.category, other.category)
       )
-      for name in names(world)
+      for name in world.names()
           .filter(name => name == side.category or world.are_rivals(name, side.category)) {
         expect not rounds(world, expansion, name).has(contest.item)
       }
@@ -81,7 +77,7 @@ test "no supporting context listed more than half of a rival as its round began"
   }))
 
   for side in additions + expansion.contested.flat_map(contest => copy contest.contestants) {
-    for rival in names(world).filter(other => world.are_rivals(side.category, other)) {
+    for rival in world.names().filter(other => world.are_rivals(side.category, other)) {
       members = members_before(world, expansion, rival, side.round)
       for support in side.support {
         expect members.count(item => world.lists(support.context, item)) * 2 <= members.size
@@ -111,10 +107,12 @@ test "a category only contests an item that it would have taken if it had been a
   }
 }
 
-test "each member's trace is an unbroken chain that ends at a seed" (seed: u64) {
+test "each member's trace is an unbroken chain that ends at a seed or an accepted item" (
+  seed: u64,
+) {
   world = random_world(seed, each(Shape.all))
   expansion = world.expanded()
-  for name in names(world) {
+  for name in world.names() {
     joined = rounds(world, expansion, name)
     for item, _ in joined {
       var last = copy item
@@ -135,7 +133,7 @@ test "rejecting additions one after another is the same as banning them from the
   world = random_world(seed, each(Shape.all))
   var rng = random.new(seed), expansion = world.expanded(), request = copy world.request
   for _ in 0..3 {
-    name = rng.choice(names(world)) else panic("a world has a category")
+    name = rng.choice(world.names()) else panic("a world has a category")
     item = rng.choice(expansion.category(name).items()) else continue
     expansion = expansion.reject(name, item)
     request.bans.insert(0, Ban { item, category: name })
@@ -146,6 +144,15 @@ test "rejecting additions one after another is the same as banning them from the
   }
 }
 
+test "an accepted item acts just as a seed would have" (seed: u64) {
+  world = random_world(seed, each(Shape.all))
+  categories = world.names().map(name => Category { name, seeds: world.first_members(name) })
+  seeded = World { ..world, request: Request { ..world.request, categories, acceptances: [] } }
+  (expansion, expected) = (world.expanded(), seeded.expanded())
+  expect expansion.categories.map(each => Outcome { ..each, accepted: [] }) == expected.categories
+  expect expansion.contested == expected.contested
+}
+
 test "the order of the input makes no difference" (seed: u64) {
   world = random_world(seed, each(Shape.all))
   var rng = random.new(seed), shuffled = copy world
@@ -153,11 +160,12 @@ test "the order of the input makes no difference" (seed: u64) {
   rng.shuffle(edit shuffled.request.categories)
   rng.shuffle(edit shuffled.request.exclusive)
   rng.shuffle(edit shuffled.request.bans)
+  rng.shuffle(edit shuffled.request.acceptances)
   for edit context in shuffled.contexts { rng.shuffle(edit context.items) }
   for edit category in shuffled.request.categories { rng.shuffle(edit category.seeds) }
   for edit group in shuffled.request.exclusive { rng.shuffle(edit group) }
 
   (before, after) = (world.expanded(), shuffled.expanded())
-  expect names(world).all(name => before.category(name) == after.category(name))
+  expect world.names().all(name => before.category(name) == after.category(name))
   expect before.contested == after.contested
 }

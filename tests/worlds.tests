@@ -1,6 +1,6 @@
 // Makes small random corpora and requests, in which categories overlap and often collide.
 
-import kindred { Ban, Category, Context, Corpus, Expansion, Options, Request, expand }
+import kindred { Acceptance, Ban, Category, Context, Corpus, Expansion, Options, Request, expand }
 import random
 
 pub data World { contexts: List<Context>, request: Request }
@@ -14,6 +14,31 @@ pub fn World.are_rivals(self, a: Str, b: Str) -> Bool {
 pub fn World.is_banned(self, category: Str, item: Str) -> Bool {
   @request.bans.any(ban => ban.item == item and (ban.category is none or ban.category == category))
 }
+
+pub fn World.has_seed(self, name: Str, item: Str) -> Bool {
+  @request.categories.any(category => category.name == name and category.seeds.has(item))
+}
+
+// A category's accepted items, in order of name. Accepting its own seed changes nothing.
+pub fn World.accepted(self, name: Str) -> List<Text> {
+  own = @request.acceptances.filter(
+    each => each.category == name and not @has_seed(name, each.item)
+  )
+  Set.of(own.map(each => copy each.item)).keys().sorted()
+}
+
+// What a category has before the first round, in order of name.
+pub fn World.first_members(self, name: Str) -> List<Text> {
+  category =
+    @request.categories.first_where(each => each.name == name) else panic("no such category")
+  Set.of(category.seeds + @accepted(name)).keys().sorted()
+}
+
+pub fn World.items(self) -> List<Text> {
+  Set.of(@contexts.flat_map(each => copy each.items)).keys().sorted()
+}
+
+pub fn World.names(self) -> List<Text> { @request.categories.map(category => category.name) }
 
 pub fn World.lists(self, context: Str, item: Str) -> Bool {
   @contexts.any(each => each.name == context and each.items.has(item))
@@ -63,7 +88,21 @@ pub fn random_world(seed: u64, shape: Shape) -> World {
     List.filled_by(1 + rng.below(3), _ => names.filter(_ => rng.below(3) > 0))
   if rng.below(3) > 0 { world.request.options = random_options(edit rng) }
   if shape is :wide { widen(edit world.request, item_count, edit rng) }
+  if rng.below(3) == 0 { accept_some(edit world, edit rng) }
   world
+}
+
+// Accepts any items that the request allows, which now and then are repeats or a category's seeds.
+fn accept_some(edit world: World, edit rng: random.Rng) {
+  (names, items) = (world.names(), world.items())
+  for _ in 0..=rng.below(3 * names.size) {
+    (category, item) = (names[rng.below(names.size)], items[rng.below(items.size)])
+    is_taken =
+      names.any(other => world.are_rivals(category, other) and world.first_members(other).has(item))
+    if not is_taken and not world.is_banned(category, item) {
+      world.request.acceptances.push(Acceptance { item, category })
+    }
+  }
 }
 
 // Adds small groups, each of which is likely to make new rivals, and bans on anything but seeds.
