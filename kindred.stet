@@ -323,6 +323,7 @@ spec fn is_step_of(outcomes: [Outcome], category: Str, link: Link) -> Bool {
 
 // Returns the expansion that there would have been if an item had been banned from a category from
 // the start. The item needn't be an addition, since an earlier rejection may have taken it away.
+// If the category had accepted it, that's taken back.
 pub fn Expansion.reject(self, category: Str, item: Str) -> Expansion fails Problem {
   claim if succeeds {
     not is_member(result.request, result.categories, category, item)
@@ -334,10 +335,26 @@ pub fn Expansion.reject(self, category: Str, item: Str) -> Expansion fails Probl
 // Rejects several items for the price of one.
 pub fn Expansion.with_bans(self, bans: [Ban]) -> Expansion fails Problem {
   claim if succeeds {
-    result.request == Request { ..@request, bans: @request.bans + bans }
+    result.request
+      == Request { ..@request, bans: @request.bans + bans, acceptances: result.request.acceptances }
   }
 
-  // Removing the item and what traces through it wouldn't do. It also took a place in its round,
+  @with_decisions([], bans)
+}
+
+// Returns the expansion that there would have been if an item had been one of a category's seeds.
+// That lifts the category's own ban of the item, and takes back any rival's acceptance of it.
+pub fn Expansion.accept(self, category: Str, item: Str) -> Expansion fails Problem {
+  claim if succeeds { result.request.starts_with(category, item) }
+
+  @with_decisions([Acceptance { item, category }], [])
+}
+
+// Accepts and rejects several items for the price of one. These decisions overrule earlier ones,
+// and are refused if they contradict each other.
+pub fn Expansion.with_decisions(self, acceptances: [Acceptance], bans: [Ban]) -> Expansion
+    fails Problem {
+  // Removing an item and what traces through it wouldn't do. It also took a place in its round,
   // moved the bar and held off rivals, so the rounds are run again.
-  expand(@corpus, Request { ..@request, bans: @request.bans + bans })
+  expand(@corpus, decisions.revise(@request, @roster.plan, acceptances, bans))
 }

@@ -385,6 +385,13 @@ test "tasks that share an expansion each get their own rejection" {
     == items.map(item => added(expansion.reject("metals", item)))
 }
 
+test "tasks that share an expansion each get their own acceptance" {
+  expansion = run(vocabulary, metals_and_colors())
+  items = words("gold silver bronze brass")
+  expect tasks.map(items, item => expansion.accept("metals", item).categories)
+    == items.map(item => expansion.accept("metals", item).categories)
+}
+
 test "a seed can't be rejected, and nor can an item of an unknown category" {
   expansion = run(vocabulary, metals())
   expect expansion.reject("metals", "tin") fails :banned_seed(Seed {

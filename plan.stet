@@ -306,6 +306,10 @@ pub fn Plan.are_rivals(self, a: CategoryId, b: CategoryId) -> Bool {
   a != b and @categories[a].groups.has_any(@categories[b].groups)
 }
 
+pub fn Plan.names_rivals(self, a: Str, b: Str) -> Bool {
+  @by_name.get(a) is some(first) and @by_name.get(b) is some(second) and @are_rivals(first, second)
+}
+
 // Whether an item's going to one category closes it to the other.
 pub spec fn Plan.excludes(self, a: CategoryId, b: CategoryId) -> Bool { a == b or @opposes(a, b) }
 
