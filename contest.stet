@@ -87,6 +87,19 @@ fn drop_outvoted(plan: Plan, bids: [Bid]) -> List<Bid> {
   bids.filter(bid => not has_rival(plan, groups, bid.category, i128(ratio) * bid.support))
 }
 
+// Returns the rivals whose bids have the winning ratio over a bid.
+pub fn outvoters(plan: Plan, bids: [Bid], bid: Bid) -> List<CategoryId> {
+  proved require Int(bid.category) < plan.categories.size
+  proved require every other in bids { Int(other.category) < plan.categories.size }
+
+  // This names someone for exactly the bids that `judge` drops.
+  claim result.is_empty() == not is_outvoted(plan, bids, bid)
+
+  ratio = plan.options.winning_ratio else return []
+  stronger = bids.filter(other => other.support >= i128(ratio) * bid.support)
+  stronger.map(other => other.category).filter(other => plan.are_rivals(other, bid.category))
+}
+
 // The bids in each exclusive group. Going by these keeps a bid from being compared with those of
 // categories that aren't its rivals, of which there may be thousands.
 type Groups = Map<Int, List<Bid>>

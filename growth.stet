@@ -25,9 +25,17 @@ type Candidate { item: ItemId, score: Share }
 // What a round would do.
 type Proposal {
   surveys: SideTable<CategoryId, Survey>,
+  bids: Map<ItemId, List<Bid>>,
   // The items that each category bid for and that no rival opposed, the best first.
   won: SideTable<CategoryId, List<Candidate>>,
   contests: List<(ItemId, List<Bid>)>,
+}
+
+// The round that would have come next, which says why each category stopped and what it left out.
+pub data LastLook {
+  stops: SideTable<CategoryId, Stop>,
+  surveys: SideTable<CategoryId, Survey>,
+  bids: Map<ItemId, List<Bid>>,
 }
 
 spec fn is_full(roster: Roster, category: CategoryId) -> Bool {
@@ -36,7 +44,7 @@ spec fn is_full(roster: Roster, category: CategoryId) -> Bool {
 
 // Runs rounds until one would change nothing. A category that adds nothing in one round may still
 // add something in a later one, so the reasons for stopping all come from that last look.
-pub fn grow(edit roster: Roster) -> SideTable<CategoryId, Stop> {
+pub fn grow(edit roster: Roster) -> LastLook {
   proved require roster.is_before(1) and roster.is_within_limit()
   proved require roster.plan.has_fair_seeds(roster.incidence)
   claim roster.extends(old roster)
@@ -45,10 +53,11 @@ pub fn grow(edit roster: Roster) -> SideTable<CategoryId, Stop> {
   // The limits are kept, and one is only given as the reason if it applies.
   claim roster.is_within_limit()
   claim if roster.plan.options.max_rounds is some(limit) { roster.is_before(limit + 1) }
-  claim result.items.size == roster.plan.categories.size and every id, stop in result.items {
-    (stop is not :addition_limit or is_full(roster, CategoryId(id)))
-      and (stop is not :round_limit or roster.plan.options.max_rounds is not none)
-  }
+  claim result.stops.items.size == roster.plan.categories.size
+    and every id, stop in result.stops.items {
+      (stop is not :addition_limit or is_full(roster, CategoryId(id)))
+        and (stop is not :round_limit or roster.plan.options.max_rounds is not none)
+    }
 
   var round: Size = 1
   loop {
@@ -62,7 +71,9 @@ pub fn grow(edit roster: Roster) -> SideTable<CategoryId, Stop> {
     proposal = propose(roster)
     is_past_limit = roster.plan.options.max_rounds is some(limit) and round > limit
     if is_past_limit or not proposal.changes_anything(roster) {
-      return SideTable { items: roster.plan.ids().map(category => proposal.stop(roster, category)) }
+      stops = roster.plan.ids().map(category => proposal.stop(roster, category))
+      Proposal { surveys, bids, .. } = take proposal
+      return LastLook { stops: SideTable { items: stops }, surveys, bids }
     }
 
     spec before = roster
@@ -120,7 +131,7 @@ fn propose(roster: Roster) -> Proposal {
   prove are_fair_contests(roster, surveys, won, contests)
   contests.sort_by(((item, _)) => item)
   prove are_fair_contests(roster, surveys, won, contests)
-  Proposal { surveys, won, contests }
+  Proposal { surveys, bids: bids_by_item, won, contests }
 }
 
 // Lists an item under each category that won it.
@@ -197,6 +208,12 @@ fn collect_bids(roster: Roster, surveys: SideTable<CategoryId, Survey>) -> Map<I
 }
 
 fn is_enough(roster: Roster, support: Int) -> Bool { support >= roster.plan.options.min_support }
+
+pub fn has_room(roster: Roster, category: CategoryId) -> Bool {
+  proved require Int(category) < roster.plan.categories.size and roster.is_within_limit()
+
+  quota(roster, category) > 0
+}
 
 // How many items a category may add in the next round.
 fn quota(roster: Roster, category: CategoryId) -> Size {

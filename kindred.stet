@@ -7,16 +7,17 @@ pub module
 must only panic explicitly
 
 import ./decisions
-import ./growth
+import ./growth { LastLook }
 import ./incidence { Builder, Incidence, ItemId }
 import ./plan { CategoryId, Plan, has_mistake }
 import ./report
 import ./request as input
+import ./review
 import ./roster { Roster }
 
 part proofs/kindred
 
-// request.stet and report.stet describe these.
+// request.stet, report.stet and review.stet describe these.
 pub type Request = input.Request
 pub type Category = input.Category
 pub type Ban = input.Ban
@@ -37,6 +38,10 @@ pub type Support = report.Support
 pub type Link = report.Link
 pub type Contest = report.Contest
 pub type Contestant = report.Contestant
+
+pub type Answer = review.Answer
+pub type Verdict = review.Verdict
+pub type Evidence = review.Evidence
 
 // A list, a table's column, a phrase such as "an alloy of _", or anywhere else that items appear.
 pub data Context { name: Text, items: List<Text> }
@@ -152,6 +157,8 @@ pub type Expansion {
   pub readonly contested: List<Contest>,
   corpus: Corpus,
   roster: Roster,
+  // This is kept so that a question needn't run a round.
+  last_look: Frozen<LastLook>,
 }
   claim is_report_of(@roster, @request, @categories)
     and report.are_contests_of(@roster, @contested)
@@ -259,13 +266,20 @@ pub fn expand(corpus: Corpus, request: Request) -> Expansion fails Problem {
 
   standing = decisions.tidy(request)
   var roster = Roster.of_seeds(corpus.incidence, Plan(corpus.incidence, standing))
-  stops = growth.grow(edit roster)
-  categories = report.outcomes(roster, stops)
+  last_look = growth.grow(edit roster)
+  categories = report.outcomes(roster, last_look.stops)
   contested = report.contests(roster)
   proof rounds_keep_their_limit(roster, categories)
   proof names_keep_the_rules(roster, standing, categories, contested)
   proof contests_are_between_rivals(roster, standing, contested)
-  Expansion { request: standing, categories, contested, corpus, roster }
+  Expansion {
+    request: standing,
+    categories,
+    contested,
+    corpus,
+    roster,
+    last_look: Frozen.of(last_look),
+  }
 }
 
 pub fn Expansion.category(self, name: Str) -> read Outcome fails Problem {
@@ -319,6 +333,15 @@ spec fn is_step_of(outcomes: [Outcome], category: Str, link: Link) -> Bool {
         }
     }
   }
+}
+
+// Says why a category didn't add an item, as judged in the round that would have come next.
+pub fn Expansion.why_not(self, category: Str, item: Str) -> Answer fails Problem {
+  claim succeeds == @request.has_category(category)
+
+  id = @roster.plan.id_of(category)
+  known = @roster.incidence.find_item(item) else return Answer { item, verdict: :unknown }
+  review.answer(@roster, @last_look, id, known)
 }
 
 // Returns the expansion that there would have been if an item had been banned from a category from

@@ -230,7 +230,7 @@ fn named_sides(roster: Roster, sides: [records.Contestant]) -> List<Contestant> 
   contestants
 }
 
-fn named_supports(roster: Roster, support: [records.Support]) -> List<Support> {
+pub fn named_supports(roster: Roster, support: [records.Support]) -> List<Support> {
   proved require can_name(roster, support)
   claim is_support_of(roster, support, result)
 
@@ -247,10 +247,10 @@ fn named_support(roster: Roster, support: records.Support) -> Support {
   }
 }
 
-fn item_name(roster: Roster, item: ItemId) -> Text {
+pub fn item_name(roster: Roster, item: ItemId) -> Text {
   require Int(item) < roster.incidence.items.size
 
   roster.incidence.items[item].name
 }
 
-fn fraction(share: Int) -> F64 { F64(share) / F64(survey.whole) }
+pub fn fraction(share: Int) -> F64 { F64(share) / F64(survey.whole) }

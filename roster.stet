@@ -238,6 +238,16 @@ pub fn Roster.is_held_by_rival(self, category: CategoryId, item: ItemId) -> Bool
   @holders.get(item) is some(holders) and holders.any(other => @plan.are_rivals(category, other))
 }
 
+pub fn Roster.rivals_holding(self, category: CategoryId, item: ItemId) -> List<CategoryId> {
+  require Int(category) < @plan.categories.size
+  claim every other: CategoryId {
+    result.has(other) == (@has(other, item) and @plan.opposes(category, other))
+  }
+
+  holders = @holders.get(item) else return []
+  holders.filter(other => @plan.are_rivals(category, other))
+}
+
 // Whether a context lists more than half of the members of any one of a category's rivals.
 pub fn Roster.lists_most_of_a_rival(self, category: CategoryId, context: ContextId) -> Bool {
   require Int(category) < @plan.categories.size and Int(context) < @incidence.contexts.size

@@ -95,7 +95,7 @@ pub fn Survey.fit(self, roster: Roster, item: ItemId) -> Share? {
 // What an item would score if it had only members for company in every context that lists one.
 fn highest_score(overlaps: Size, contexts: Size) -> i128 { i128(overlaps) * whole / (contexts + 1) }
 
-// A candidate's average company. That's over all of its contexts, so a word that's everywhere
+// A non-member's average company. That's over all of its contexts, so a word that's everywhere
 // scores badly. Counting one more, with no members in it, favors the item that has more evidence.
 pub fn Survey.score(self, roster: Roster, item: ItemId) -> Share {
   proved require Int(item) < roster.incidence.items.size and @is_within(roster.incidence)

@@ -2,7 +2,10 @@
 // number out afresh. It follows "How it chooses" in README.md, and calls none of the package's
 // code.
 
-import kindred { Addition, Contest, Contestant, Context, Outcome, Stop, Support }
+import kindred {
+  Addition, Answer, Contest, Contestant, Context, Evidence, Expansion, Outcome, Stop, Support,
+  Verdict,
+}
 import ./worlds { World, random_world }
 
 const billion = 1_000_000_000
@@ -188,37 +191,87 @@ fn Model.after(self, round: Int) -> (Model, Map<Text, Stop>) {
   (next, stops)
 }
 
-fn expected(world: World) -> (List<Outcome>, List<Contest>) {
+// Returns the model as the rounds end, and why each category stopped.
+fn finished(world: World) -> (Model, Map<Text, Stop>) {
   var model = Model(world), round = 0
   loop {
     (next, stops) = model.after(round + 1)
     is_settled = next.members == model.members and next.contests == model.contests
-    if is_settled or round == world.request.options.max_rounds {
-      outcomes = model.additions.map((name, additions) => Outcome {
-        name,
-        accepted: world.accepted(name),
-        additions,
-        stop: stops[name],
-      })
-
-      return (outcomes, model.contests.map((item, contestants) => Contest { item, contestants }))
-    }
-
+    if is_settled or round == world.request.options.max_rounds { return (model, stops) }
     model = next
     round += 1
   }
 }
 
+fn Model.verdict(self, views: Map<Text, View>, name: Str, item: Str) -> Verdict {
+  (options, rivals) = (@world.request.options, @rivals(name).sorted())
+  votes = @votes(views[name].picked, item)
+  holders = rivals.filter(rival => @members[rival].has(item))
+  outvoters = rivals.filter(rival => {
+    views[rival].bids.has(item)
+      and options.winning_ratio is some(ratio)
+      and @votes(views[rival].picked, item) >= ratio * votes
+  })
+
+  if not @items.has(item) { return :unknown }
+  if @members[name].has(item) { return :member }
+  if @world.is_banned(name, item) { return :banned }
+  if holders.size > 0 { return :held(holders) }
+  if @contests.get(item) is some(sides)
+      and sides.any(side => side.category == name or rivals.has(side.category)) {
+    return :set_aside
+  }
+
+  if votes < options.min_support { return :too_little_support }
+  if @score(name, item) < @bar(name) { return :poor_fit }
+  if outvoters.size > 0 { return :outvoted(outvoters) }
+  if @additions[name].size == options.max_additions { return :full }
+  expect options.max_rounds is not none
+  :out_of_rounds
+}
+
+fn Model.answer(self, views: Map<Text, View>, name: Str, item: Str) -> Answer {
+  verdict = @verdict(views, name, item)
+  if verdict is :unknown | :member | :banned { return Answer { item, verdict } }
+  Answer {
+    item,
+    verdict,
+    evidence: Evidence {
+      score: F64(@score(name, item)) / F64(billion),
+      bar: F64(@bar(name)) / F64(billion),
+      support: @support(name, views[name], item),
+    },
+  }
+}
+
+// Returns the package's expansion, once it's been compared with the model's.
+fn checked(world: World) -> Expansion {
+  (model, stops) = finished(world)
+  expansion = world.expanded()
+  expect expansion.categories == model.additions.map((name, additions) => {
+    Outcome { name, accepted: world.accepted(name), additions, stop: stops[name] }
+  })
+
+  expect expansion.contested
+    == model.contests.map((item, contestants) => Contest { item, contestants })
+
+  views = Map.of(world.names(), name => (copy name, model.view(name)))
+  for name in world.names() {
+    answers = (model.items + ["no such item"]).map(item => model.answer(views, name, item))
+    for answer in answers { expect expansion.why_not(name, answer.item) == answer }
+  }
+
+  expansion
+}
+
 test "it agrees with the model" (seed: u64) {
   world = random_world(seed, :small)
-  expansion = world.expanded()
-  expect (expansion.categories, expansion.contested) == expected(world)
+  _ = checked(world)
 }
 
 test "it agrees with the model on many categories, groups and bans" {
   world = random_world(u64(each(0..30)), :wide)
-  expansion = world.expanded()
-  expect (expansion.categories, expansion.contested) == expected(world)
+  _ = checked(world)
 }
 
 test "it agrees with the model on words that are in far more contexts than any category" {
@@ -228,22 +281,28 @@ test "it agrees with the model on words that are in far more contexts than any c
     world.contexts.push(Context { name: "prose {at}", items: ["common 0", "common 1", "the"] })
   }
 
-  expansion = world.expanded()
-  expect (expansion.categories, expansion.contested) == expected(world)
+  _ = checked(world)
 }
 
-test "the random worlds reach contests, late rounds and every reason for stopping" {
-  var stops = Set<Stop>(), contests = 0, late_additions = 0
+test "the random worlds reach contests, late rounds, every reason for stopping and every verdict" {
+  var stops = Set<Stop>(), verdicts = Set<Verdict>(), contests = 0, late_additions = 0
   for seed in 0..300 {
     world = random_world(u64(seed), :small)
-    expansion = world.expanded()
-    expect (expansion.categories, expansion.contested) == expected(world)
+    expansion = checked(world)
     contests += expansion.contested.size
     for outcome in expansion.categories {
       stops.add(outcome.stop)
       late_additions += outcome.additions.count(addition => addition.round >= 3)
+      for item in world.items() + ["no such item"] {
+        verdicts.add(match expansion.why_not(outcome.name, item).verdict {
+          :held(_) => :held([])
+          :outvoted(_) => :outvoted([])
+          other => other
+        })
+      }
     }
   }
 
   expect stops == Set.of(Stop.all) and contests >= 50 and late_additions >= 50
+  expect verdicts.size == 10
 }

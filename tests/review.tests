@@ -1,8 +1,8 @@
 // Examples of a review: asking what was left out, and then accepting and rejecting items.
 
 import kindred {
-  Acceptance, Ban, Category, Clash, Context, Corpus, Expansion, Link, Options, Request, Seed,
-  expand,
+  Acceptance, Answer, Ban, Category, Clash, Context, Corpus, Evidence, Expansion, Link, Options,
+  Request, Seed, Support, Verdict, expand,
 }
 
 fn words(text: Str) -> List<Text> { text.words().map(word => copy word) }
@@ -52,6 +52,127 @@ fn expect_fresh(expansion: Expansion, request: Request) {
   expect expansion.categories == fresh.categories and expansion.contested == fresh.contested
 }
 
+// Returns a fraction, rounded down to nine places.
+fn share(numerator: Int, denominator: Int) -> F64 {
+  F64(numerator * 1_000_000_000 / denominator) / 1_000_000_000.0
+}
+
+fn evidence(answer: Answer) -> Evidence { answer.evidence else panic("the answer has no evidence") }
+
+// Returns an answer's verdict, its score and the names of its contexts.
+fn gist(answer: Answer) -> (Verdict, F64, Text) {
+  contexts = evidence(answer).support.map(each => copy each.context)
+  (answer.verdict, evidence(answer).score, contexts.join(" "))
+}
+
+test "an item that's unknown, a member or banned gets a verdict and no evidence" {
+  expansion = expand(corpus(), rivals())
+  expect expansion.why_not("metals", "Gold") == Answer { item: "Gold", verdict: :unknown }
+  item = each("copper", "iron")
+  expect expansion.why_not("metals", item) == Answer { item, verdict: :member }
+  expect expansion.why_not("fruit", item) fails :unknown_category("fruit")
+  expect expansion.why_not("fruit", "Gold") fails :unknown_category("fruit")
+
+  banned = expansion.with_bans([Ban { item: "Gold" }, Ban { item: "red", category: "metals" }])
+  expect banned.why_not("metals", "Gold").verdict == :unknown
+  expect banned.why_not("metals", "red") == Answer { item: "red", verdict: :banned }
+}
+
+test "any other item gets a score, the bar and the picked contexts that list it" {
+  expansion = expand(corpus(), rivals())
+  expect expansion.why_not("metals", "green") == Answer {
+    item: "green",
+    verdict: :held(["colors"]),
+    evidence: Evidence { score: share(1, 12), bar: 0.24, support: [] },
+  }
+
+  expect gist(expansion.why_not("metals", "silver")) == (:too_little_support, share(1, 3), "")
+
+  support = [Support { context: "crayons", specificity: 0.75, via: "blue" }]
+  expect expansion.why_not("colors", "copper") == Answer {
+    item: "copper",
+    verdict: :held(["metals"]),
+    evidence: Evidence { score: 0.15, bar: share(7, 30), support },
+  }
+}
+
+// Returns some lists of the same items, named by a label and a number.
+fn lists(count: Size, label: Str, items: Str) -> List<Context> {
+  List.filled_by(count, at => Context { name: "{label}{at}", items: words(items) })
+}
+
+test "a category that's full still outvotes its rival" {
+  contexts = lists(6, "m", "copper zinc gold") + lists(2, "c", "red blue gold")
+  request = Request { ..rivals(metals: "copper zinc"), options: Options { max_additions: 0 } }
+  expansion = expand(Corpus.of(contexts), request)
+  expect gist(expansion.why_not("metals", "gold")) == (:full, share(2, 3), "m0 m1 m2 m3 m4 m5")
+
+  lost = expansion.why_not("colors", "gold")
+  expect gist(lost) == (:outvoted(["metals"]), share(2, 9), "c0 c1") and evidence(lost).bar == 0.2
+}
+
+test "a verdict names all of the rivals that outvote or hold, in order of name" {
+  contexts = lists(6, "p", "cup vase gold")
+    + lists(6, "m", "copper zinc gold")
+    + lists(2, "c", "red blue gold")
+  request = Request {
+    categories: [Category { name: "prizes", seeds: words("cup vase") }]
+      + rivals(metals: "copper zinc").categories,
+    exclusive: [words("prizes colors"), words("metals colors")],
+    options: Options { strictness: 0 },
+  }
+
+  held = expand(Corpus.of(contexts), request)
+  expect held.why_not("colors", "gold").verdict == :held(["metals", "prizes"])
+  early = expand(Corpus.of(contexts), Request {
+    ..request,
+    options: Options { strictness: 0, max_rounds: 0 },
+  })
+
+  expect early.why_not("colors", "gold").verdict == :outvoted(["metals", "prizes"])
+}
+
+test "a bid that was about to be contested still stands" {
+  contexts = lists(2, "m", "copper zinc gold") + lists(2, "c", "red blue gold")
+  for (options, verdict) in [
+    (Options { max_rounds: 0 }, Verdict.out_of_rounds),
+    (Options { max_rounds: 0, max_additions: 0 }, Verdict.full),
+    (Options { max_rounds: 1, max_additions: 0 }, Verdict.set_aside),
+  ] {
+    expansion = expand(Corpus.of(contexts), Request { ..rivals(metals: "copper zinc"), options })
+    expect expansion.why_not("metals", "gold").verdict == verdict
+    expect expansion.categories[0].stop == :rivals
+  }
+}
+
+test "each verdict reads as a sentence" {
+  verdicts: List<Verdict> = [
+    :unknown,
+    :member,
+    :banned,
+    :held(["colors"]),
+    :set_aside,
+    :too_little_support,
+    :poor_fit,
+    :outvoted(["colors", "fruit"]),
+    :full,
+    :out_of_rounds,
+  ]
+
+  expect verdicts.map(verdict => "{verdict}") == [
+    "It isn't in the corpus.",
+    "It's already in the category.",
+    "It's banned from the category.",
+    `It's held by "colors".`,
+    "It was set aside, as the category or a rival contested it.",
+    "Too few of the category's picked contexts list it.",
+    "Its score is under the category's bar.",
+    `The category's bid for it is outvoted by "colors" and "fruit".`,
+    "The bid for it stands, but the category has as many additions as max_additions allows.",
+    "The bid for it stands, but max_rounds ended the run.",
+  ]
+}
+
 test "an accepted item settles a contest, changes other additions and may end a trace" {
   expect summary(expand(corpus(), rivals()))
     == ["metals: iron 1, nickel 1, rivals", "colors: green 1, rivals", "set aside: gold"]
@@ -96,6 +217,7 @@ test "a later decision overrules an earlier one" {
   expect_fresh(rejected, Request { ..rivals(), bans: [Ban { item: "gold", category: "colors" }] })
   expect rejected.categories[0].additions.map(each => "{each.item} {each.round}")
     == ["iron 1", "nickel 1", "gold 2", "silver 3"]
+  expect rejected.why_not("colors", "gold").verdict == :banned
 
   expect_fresh(rejected.accept("colors", "gold"), as_color.request)
   expect as_color.request == Request { ..rivals(), acceptances: into("colors", "gold") }
