@@ -42,6 +42,7 @@ pub type Contestant = report.Contestant
 pub type Answer = review.Answer
 pub type Verdict = review.Verdict
 pub type Evidence = review.Evidence
+pub type Count = review.Count
 
 // A list, a table's column, a phrase such as "an alloy of _", or anywhere else that items appear.
 pub data Context { name: Text, items: List<Text> }
@@ -342,6 +343,15 @@ pub fn Expansion.why_not(self, category: Str, item: Str) -> Answer fails Problem
   id = @roster.plan.id_of(category)
   known = @roster.incidence.find_item(item) else return Answer { item, verdict: :unknown }
   review.answer(@roster, @last_look, id, known)
+}
+
+// Returns `why_not`'s answers for the items that a category's picked contexts list, but for those
+// that are members, banned or held by rivals. The best score is first, with ties by name.
+pub fn Expansion.near_misses(self, category: Str, at_most: Count) -> List<Answer> fails Problem {
+  claim succeeds == @request.has_category(category)
+  claim if succeeds { result.size <= at_most }
+
+  review.near_misses(@roster, @last_look, @roster.plan.id_of(category), at_most)
 }
 
 // Returns the expansion that there would have been if an item had been banned from a category from

@@ -46,6 +46,23 @@ pub data Evidence { score: F64, bar: F64, support: List<Support> }
 // There's no evidence for an item that's unknown, a member or banned.
 pub data Answer { item: Text, verdict: Verdict, evidence: Evidence? = none }
 
+pub type Count = Int where it >= 0
+
+// Returns the answers for the items that picked contexts list and that no rival holds, the best
+// first.
+pub fn near_misses(
+  roster: Roster,
+  look: LastLook,
+  category: CategoryId,
+  at_most: Count,
+) -> List<Answer> {
+  survey = look.surveys[category]
+  missed = survey.candidates.keys().filter(item => not roster.is_held_by_rival(category, item))
+  var scored = missed.map(item => (item, survey.score(roster, item)))
+  scored.sort_by(((item, score)) => (-score, item))
+  scored.first_items(at_most).map(((item, _)) => answer(roster, look, category, item))
+}
+
 pub fn answer(roster: Roster, look: LastLook, category: CategoryId, item: ItemId) -> Answer {
   name = report.item_name(roster, item)
   if roster.members[category].has(item) { return Answer { item: name, verdict: :member } }

@@ -259,6 +259,17 @@ fn checked(world: World) -> Expansion {
   for name in world.names() {
     answers = (model.items + ["no such item"]).map(item => model.answer(views, name, item))
     for answer in answers { expect expansion.why_not(name, answer.item) == answer }
+
+    missed = answers.filter(answer => {
+      answer.evidence is some(evidence)
+        and evidence.support.size > 0
+        and answer.verdict is not :held(_)
+    })
+
+    ranked = missed.sorted_by(answer => -model.score(name, answer.item))
+    for at_most in [0, 2, Int.max_value()] {
+      expect expansion.near_misses(name, at_most) == ranked.first_items(at_most)
+    }
   }
 
   expansion

@@ -145,6 +145,54 @@ test "a bid that was about to be contested still stands" {
   }
 }
 
+// Returns each of a category's near misses, with the gist of its answer.
+fn misses(expansion: Expansion, category: Str) -> List<(Text, (Verdict, F64, Text))> {
+  expansion.near_misses(category, 10).map(answer => (copy answer.item, gist(answer)))
+}
+
+test "the near misses have the best score first, and there are as many as were asked for" {
+  expansion = expand(corpus(), rivals())
+  expect misses(expansion, "metals") == [
+    ("lead", (:too_little_support, 0.5, "solder")),
+    ("gold", (:set_aside, share(13, 28), "alloys coins")),
+  ]
+
+  expect evidence(expansion.near_misses("metals", 10)[1]).support
+    == words("alloys coins").map(context => Support { context, specificity: 1.0, via: "copper" })
+  expect expansion.near_misses("metals", 1) == [expansion.why_not("metals", "lead")]
+  expect expansion.near_misses("metals", 0) == []
+  expect misses(expansion, "colors") == [("gold", (:set_aside, 0.25, "flags crayons"))]
+  expect expansion.near_misses("fruit", each(0, 10)) fails :unknown_category("fruit")
+}
+
+test "the near misses include what a limit kept out" {
+  acceptances = into("metals", "lead")
+  full =
+    expand(corpus(), Request { ..rivals(), acceptances, options: Options { max_additions: 1 } })
+  expect full.near_misses("metals", 10)
+      .map(each => (copy each.item, each.verdict, evidence(each).score))
+    == [("nickel", :full, share(17, 48)), ("gold", :set_aside, share(13, 42))]
+
+  early = expand(corpus(), Request { ..rivals(), options: Options { max_rounds: 0 } })
+  expect early.near_misses("metals", 10)
+      .map(each => (copy each.item, each.verdict, evidence(each).score))
+    == [
+      ("lead", :too_little_support, 0.5),
+      ("iron", :out_of_rounds, share(3, 8)),
+      ("nickel", :out_of_rounds, share(7, 24)),
+      ("gold", :out_of_rounds, share(17, 84)),
+    ]
+}
+
+test "a word that's everywhere is a near miss for both rivals, as a poor fit" {
+  elsewhere = List.filled_by(6, at => Context { name: "other{at}", items: ["etc", "word{at}"] })
+  contexts = lists(2, "colors", "red blue etc") + lists(2, "metals", "copper zinc etc") + elsewhere
+  expansion = expand(Corpus.of(contexts), rivals(metals: "copper zinc"))
+  name = each("metals", "colors")
+  expect misses(expansion, name) == [("etc", (:poor_fit, share(2, 11), "{name}0 {name}1"))]
+  expect evidence(expansion.why_not(name, "etc")).bar == 0.2
+}
+
 test "each verdict reads as a sentence" {
   verdicts: List<Verdict> = [
     :unknown,
@@ -188,6 +236,7 @@ test "an accepted item settles a contest, changes other additions and may end a 
   expect expansion.trace("metals", "silver")
     == [Link { item: "silver", round: 2, context: "bars", via: "gold" }]
   expect expansion.trace("metals", "gold") == []
+  expect misses(expansion, "colors") == [("green", (:too_little_support, share(7, 18), "flags"))]
 }
 
 test "an accepted item doesn't count toward max_additions" {

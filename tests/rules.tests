@@ -144,6 +144,52 @@ test "rejecting additions one after another is the same as banning them from the
   }
 }
 
+test "what's said of the items left out agrees with the reason for stopping" (seed: u64) {
+  world = random_world(seed, each(Shape.all))
+  expansion = world.expanded()
+  for outcome in expansion.categories {
+    answers = world.items().map(item => expansion.why_not(outcome.name, item))
+    verdicts = answers.map(answer => answer.verdict)
+    most_support = answers.map(answer => answer.evidence?.support.size else 0).max() else 0
+    is_supported = most_support >= world.request.options.min_support
+    is_limited = verdicts.has(:full) or verdicts.has(:out_of_rounds)
+    expect match outcome.stop {
+      :addition_limit => verdicts.has(:full) and not verdicts.has(:out_of_rounds)
+      :round_limit => verdicts.has(:out_of_rounds) and not verdicts.has(:full)
+      :poor_fit => verdicts.has(:poor_fit)
+      :rivals => is_supported and not verdicts.has(:poor_fit)
+      :too_little_support => most_support > 0 and not is_supported
+      :exhausted | :no_specific_contexts => most_support == 0
+    }
+
+    // Unless the run was cut short, a bid that stands has won, and so only wants room.
+    if world.request.options.max_rounds is none {
+      expect is_limited == (outcome.stop == :addition_limit)
+    }
+  }
+}
+
+test "an item that's out of rounds is added or contested in one more, if there's room" (seed: u64) {
+  var world = random_world(seed, each(Shape.all))
+  world.request.options = Options {
+    ..world.request.options,
+    max_rounds: 0,
+    max_additions: none,
+    growth_percent: Int.max_value(),
+  }
+
+  before = world.expanded()
+  world.request.options.max_rounds = 1
+  after = world.expanded()
+  for name in world.names() {
+    missed =
+      before.near_misses(name, Int.max_value()).filter(each => each.verdict == :out_of_rounds)
+    contested = after.contested.filter(each => each.contestants.any(side => side.category == name))
+    expect Set.of(missed.map(each => copy each.item))
+      == Set.of(after.category(name).items() + contested.map(each => copy each.item))
+  }
+}
+
 test "an accepted item acts just as a seed would have" (seed: u64) {
   world = random_world(seed, each(Shape.all))
   categories = world.names().map(name => Category { name, seeds: world.first_members(name) })
