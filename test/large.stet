@@ -1,7 +1,7 @@
 // Runs large corpora of several shapes through the package, checks what comes out and prints the
 // times. An argument multiplies their sizes.
 
-import kindred { Ban, Category, Context, Corpus, Expansion, Options, Request, expand }
+import kindred { Acceptance, Ban, Category, Context, Corpus, Expansion, Options, Request, expand }
 import random
 
 data Wrong { what: Text }
@@ -53,6 +53,47 @@ fn planted(category_count: Int, wanted: Int) {
     check(right == outcome.additions.size, "{outcome.name} drifted")
     check(right >= 450, "{outcome.name} found only {right} items")
   }
+}
+
+// Questions shouldn't run the rounds again, and any number of decisions should cost about one run.
+fn review(category_count: Int, wanted: Int) {
+  corpus = Corpus.of(planted_lists(category_count, 500, 2000))
+  names = List.filled_by(wanted, at => "{at}/")
+  categories = names.map(name => Category { name, seeds: ["{name}0", "{name}1", "{name}2"] })
+  start = Clock.monotonic()
+  expansion = expand(corpus, Request { categories, exclusive: [names] })
+  expanded = Clock.monotonic()
+  answers = List.filled_by(1000, at => {
+    expansion.why_not(names[at % wanted], "{at * 7 % category_count}/{at % 500}")
+  })
+
+  asked = Clock.monotonic()
+  missed = names.flat_map(name => expansion.near_misses(name, Int.max_value()))
+  listed = Clock.monotonic()
+
+  // Each category accepts 400 of its items. The second call overrules every one of those.
+  acceptances = names.flat_map(category => {
+    List.filled_by(400, at => Acceptance { item: "{category}{at + 3}", category })
+  })
+
+  accepted = expansion.with_decisions(acceptances, [])
+  bans = acceptances.map(each => Ban { item: each.item, category: each.category })
+  banned = accepted.with_bans(bans)
+  restored = banned.with_decisions(acceptances, [])
+  (time_run, time_decided) = (expanded - start, (Clock.monotonic() - listed) / 3)
+
+  Console.print(
+    "a review of {wanted}: {time_run} to run, {asked - expanded} for 1000 questions, {listed - asked} for {missed.size} near misses, and {time_decided} for {bans.size} decisions"
+  )
+  check(answers.count(each => each.evidence is not none) >= 900, "the questions were too easy")
+  check(asked - expanded < time_run + 200ms, "the questions took longer than the run")
+  check(listed - asked < time_run + 200ms, "the near misses took longer than the run")
+  check(banned.request.acceptances.is_empty(), "the bans left acceptances standing")
+  check(
+    restored.request == accepted.request and restored.categories == accepted.categories,
+    "accepting didn't lift the bans",
+  )
+  check(time_decided < time_run * 2 + 500ms, "the decisions took longer than a run")
 }
 
 // The lists are few and the seeds are rare, so most pairs only meet where every item does.
@@ -157,10 +198,13 @@ fn long_lists(size: Int) {
   items = List.filled_by(size, at => "{at}")
   contexts = [Context { name: "a", items }, Context { name: "b", items }]
   request = Request { categories: [Category { name: "all", seeds: ["0", "1"] }] }
-  check(
-    timed("two long lists", contexts, request).categories[0].additions.size == size - 2,
-    "the lists weren't finished",
-  )
+  expansion = timed("two long lists", contexts, request)
+  check(expansion.categories[0].additions.size == size - 2, "the lists weren't finished")
+
+  start = Clock.monotonic()
+  accepted = expansion.with_decisions(items.map(item => Acceptance { item, category: "all" }), [])
+  Console.print("accepting all of them: {Clock.monotonic() - start}")
+  check(accepted.categories[0].accepted.size == size - 2, "the lists weren't accepted")
 }
 
 // Each item leads only to the next, so there are as many rounds as items.
@@ -183,6 +227,8 @@ fn main() {
 
   planted(50 * scale, 1)
   planted(50 * scale, 50 * scale)
+  review(50 * scale, 1)
+  review(50 * scale, 50 * scale)
   rare_seeds(100 * scale)
   for word_count in [10, 100, 1000] { common_words(100 * scale, word_count) }
   crowds(3000 * scale)
