@@ -1,7 +1,7 @@
 // A vocabulary tool. It grows the metals alone, and then against the colors, and then corrects
-// them.
+// and reviews them.
 
-import kindred { Category, Context, Corpus, Expansion, Request, expand }
+import kindred { Acceptance, Ban, Category, Context, Corpus, Expansion, Request, expand }
 
 // Each line is a list's name, a colon and its items.
 const lists: [u8] = embed "lists.txt"
@@ -19,6 +19,10 @@ fn show(title: Str, expansion: Expansion) {
   Console.print(title)
   for outcome in expansion.categories {
     Console.print("  {outcome.name}: {outcome.items().join(", ")}")
+    if not outcome.accepted.is_empty() {
+      Console.print("    accepted: {outcome.accepted.join(", ")}")
+    }
+
     Console.print("    stopped because {outcome.stop.description}")
   }
 
@@ -33,6 +37,14 @@ fn explain(expansion: Expansion, category: Str, item: Str) {
   links = expansion.trace(category, item) else return Console.print("  It wasn't added.")
   for link in links {
     Console.print("  round {link.round}: \"{link.context}\" lists {link.item} beside {link.via}")
+  }
+}
+
+fn show_near_misses(expansion: Expansion, category: Str) {
+  Console.print("Near misses of the {category}")
+  for answer in expansion.near_misses(category, 6) {
+    evidence = answer.evidence else panic("a near miss has evidence")
+    Console.print("  {answer.item} ({evidence.score.to_fixed(2)}): {answer.verdict}")
   }
 }
 
@@ -51,5 +63,13 @@ fn main() {
   show(
     "After rejecting gold and silver as colors",
     rivals.reject("colors", "gold").reject("colors", "silver"),
+  )
+
+  show_near_misses(rivals, "metals")
+  Console.print("Why not yellow? {rivals.why_not("metals", "yellow").verdict}")
+  acceptances = ["gold", "silver", "steel"].map(item => Acceptance { item, category: "metals" })
+  show(
+    "After accepting gold, silver and steel as metals, and rejecting brass",
+    rivals.with_decisions(acceptances, [Ban { item: "brass", category: "metals" }]),
   )
 }
