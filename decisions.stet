@@ -6,36 +6,110 @@ import ./request { Acceptance, Ban, Request }
 // Leaves out the acceptances that change nothing: repeats, and those of a category's own seeds.
 pub fn tidy(request: Request) -> Request {
   claim result == Request { ..request, acceptances: result.acceptances }
-  claim result.acceptances.all_distinct(each => each)
+  claim is_tidy(request, result.acceptances)
   claim every each: Acceptance {
     result.acceptances.has(each)
       == (request.acceptances.has(each) and not request.has_seed(each.category, each.item))
   }
 
+  claim if is_tidy(request, request.acceptances) { result == request }
+
   if request.acceptances.is_empty() { return request }
 
-  seeds = Set.of(request.categories.flat_map(category => {
+  var acceptances = List<Acceptance>()
+  var seen = Set.of(request.categories.flat_map(category => {
     category.seeds.map(item => Acceptance { item, category: category.name })
   }))
 
-  Request { ..request, acceptances: Set.of(request.acceptances).difference(seeds).keys() }
+  for at, acceptance in request.acceptances {
+    invariant is_tidy(request, acceptances)
+    invariant every each: Acceptance {
+      seen.has(each)
+        == (request.has_seed(each.category, each.item) or request.acceptances[..at].has(each))
+    }
+
+    invariant every each: Acceptance {
+      acceptances.has(each)
+        == (request.acceptances[..at].has(each) and not request.has_seed(each.category, each.item))
+    }
+
+    invariant if is_tidy(request, request.acceptances) { acceptances == request.acceptances[..at] }
+
+    if seen.add(acceptance) { acceptances.push(acceptance) }
+  }
+
+  Request { ..request, acceptances }
+}
+
+spec fn is_tidy(request: Request, acceptances: [Acceptance]) -> Bool {
+  acceptances.all_distinct(each => each)
+    and every each in acceptances { not request.has_seed(each.category, each.item) }
+}
+
+// Whether a request has some new decisions, and those of an earlier one that they don't overrule.
+pub spec fn is_revision(
+  revised: Request,
+  earlier: Request,
+  acceptances: [Acceptance],
+  bans: [Ban],
+) -> Bool {
+  revised == Request { ..earlier, bans: revised.bans, acceptances: revised.acceptances }
+    and revised.bans == earlier.bans.filter(ban => not is_lifted(ban, acceptances)) + bans
+    and revised.acceptances
+      == earlier.acceptances.filter(each => not is_taken_back(earlier, each, acceptances, bans))
+        + acceptances
+}
+
+pub spec fn is_lifted(ban: Ban, acceptances: [Acceptance]) -> Bool {
+  any each in acceptances { each.item == ban.item and ban.category == each.category }
+}
+
+pub spec fn is_taken_back(
+  request: Request,
+  earlier: Acceptance,
+  acceptances: [Acceptance],
+  bans: [Ban],
+) -> Bool {
+  any ban in bans { ban.covers(earlier.category, earlier.item) } or any each in acceptances {
+    each.item == earlier.item and request.are_rivals(earlier.category, each.category)
+  }
 }
 
 // Adds one call's decisions to a request, and drops the earlier ones that they overrule. Decisions
 // that can't both stand are left in, so that the request is refused as a fresh one would be.
 pub fn revise(request: Request, plan: Plan, acceptances: [Acceptance], bans: [Ban]) -> Request {
+  proved require every a: Text, b: Text { plan.names_rivals(a, b) == request.are_rivals(a, b) }
+  claim is_revision(result, request, acceptances, bans)
+
   (accepted, banned) = (Set.of(acceptances), Set.of(bans))
   kept_bans = request.bans.filter(ban => {
     not (ban.category is some(category) and accepted.has(Acceptance { item: ban.item, category }))
   })
 
   by_item = acceptances.group_by(each => copy each.item)
-  kept_acceptances = request.acceptances.filter(earlier => {
-    not banned.has(Ban { item: earlier.item })
-      and not banned.has(Ban { item: earlier.item, category: earlier.category })
-      and not (by_item.get(earlier.item) is some(later)
-        and later.any(each => plan.names_rivals(earlier.category, each.category)))
+  prove every earlier in request.acceptances {
+    has_rival_in(plan, by_item, earlier) == any each in acceptances {
+      each.item == earlier.item and request.are_rivals(earlier.category, each.category)
+    }
+  }
+
+  prove every earlier in request.acceptances {
+    is_covered(banned, earlier) == any ban in bans { ban.covers(earlier.category, earlier.item) }
+  }
+
+  kept_acceptances = request.acceptances.filter(each => {
+    not is_covered(banned, each) and not has_rival_in(plan, by_item, each)
   })
 
   Request { ..request, bans: kept_bans + bans, acceptances: kept_acceptances + acceptances }
+}
+
+fn is_covered(bans: Set<Ban>, acceptance: Acceptance) -> Bool {
+  Acceptance { item, category } = acceptance
+  bans.has(Ban { item }) or bans.has(Ban { item, category })
+}
+
+fn has_rival_in(plan: Plan, by_item: Map<Text, List<Acceptance>>, acceptance: Acceptance) -> Bool {
+  by_item.get(acceptance.item) is some(others)
+    and others.any(other => plan.names_rivals(acceptance.category, other.category))
 }

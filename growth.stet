@@ -47,7 +47,7 @@ spec fn is_full(roster: Roster, category: CategoryId) -> Bool {
 pub fn grow(edit roster: Roster) -> LastLook {
   proved require roster.is_before(1) and roster.is_within_limit()
   proved require roster.plan.has_fair_seeds(roster.incidence)
-  claim roster.extends(old roster)
+  claim roster.extends(old roster) and result.is_of(roster)
   claim terminates
 
   // The limits are kept, and one is only given as the reason if it applies.
@@ -84,7 +84,7 @@ pub fn grow(edit roster: Roster) -> LastLook {
 }
 
 fn propose(roster: Roster) -> Proposal {
-  claim result.fits(roster)
+  claim result.fits(roster) and are_fair_bids(roster, result.surveys, result.bids)
 
   surveys = SideTable<CategoryId, Survey> {
     items: roster.plan.ids().map(id => Survey.of(roster, id)),

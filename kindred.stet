@@ -9,7 +9,7 @@ must only panic explicitly
 import ./decisions
 import ./growth { LastLook }
 import ./incidence { Builder, Incidence, ItemId }
-import ./plan { CategoryId, Plan, has_mistake }
+import ./plan { CategoryId, Plan, has_mistake, names_rivals_as_asked }
 import ./report
 import ./request as input
 import ./review
@@ -164,6 +164,10 @@ pub type Expansion {
   claim is_report_of(@roster, @request, @categories)
     and report.are_contests_of(@roster, @contested)
     and identical(@roster.incidence, @corpus.incidence)
+  claim @last_look.is_of(@roster)
+
+  // Each category lists just the items that the request accepts into it.
+  claim every outcome in @categories { lists_its_acceptances(@request, outcome) }
 
   // No item is in two categories that the request declares exclusive.
   claim every a: Text, b: Text, item: Text {
@@ -203,6 +207,12 @@ pub type Expansion {
   claim every outcome in @categories {
     keeps_max_additions(@request.options, outcome) and keeps_max_rounds(@request.options, outcome)
   }
+
+spec fn lists_its_acceptances(request: Request, outcome: Outcome) -> Bool {
+  every item: Text {
+    outcome.accepted.has(item) == request.has_accepted(outcome.name, item)
+  }
+}
 
 spec fn keeps_max_additions(options: Options, outcome: Outcome) -> Bool {
   match options.max_additions {
@@ -270,6 +280,7 @@ pub fn expand(corpus: Corpus, request: Request) -> Expansion fails Problem {
   last_look = growth.grow(edit roster)
   categories = report.outcomes(roster, last_look.stops)
   contested = report.contests(roster)
+  proof acceptances_are_listed(roster, standing, categories)
   proof rounds_keep_their_limit(roster, categories)
   proof names_keep_the_rules(roster, standing, categories, contested)
   proof contests_are_between_rivals(roster, standing, contested)
@@ -317,6 +328,7 @@ pub fn Expansion.trace(self, category: Str, item: Str) -> List<Link>? fails Prob
 
   proof member_is_reported(@roster, @request, @categories, id, member)
   links = report.trace(@roster, id, member)
+  proof seeds_were_given(@roster, @request, id)
   prove every link in links { is_step_of(@categories, category, link) } by {
     link_is_reported(@roster, @categories, id, link)
   }
@@ -387,6 +399,8 @@ pub fn Expansion.accept(self, category: Str, item: Str) -> Expansion fails Probl
 // and are refused if they contradict each other.
 pub fn Expansion.with_decisions(self, acceptances: [Acceptance], bans: [Ban]) -> Expansion
     fails Problem {
+  proof names_rivals_as_asked(@roster.plan, @roster.incidence, @request)
+
   // Removing an item and what traces through it wouldn't do. It also took a place in its round,
   // moved the bar and held off rivals, so the rounds are run again.
   expand(@corpus, decisions.revise(@request, @roster.plan, acceptances, bans))

@@ -33,6 +33,10 @@ pub spec fn Plan.follows(self, incidence: Incidence, request: Request) -> Bool {
   @has_names_of(request)
     and @options == request.options
     and @has_acceptances(incidence, request.acceptances)
+    and every each in request.acceptances { request.has_category(each.category) }
+    and every group in request.exclusive {
+      every name in group { request.has_category(name) }
+    }
     and every id, category in request.categories {
       are_ids_of(incidence, @categories[id].seeds, category.seeds, @categories[id].accepted)
     }
@@ -89,6 +93,7 @@ pub spec fn Plan.has_fair_seeds(self, incidence: Incidence) -> Bool {
   every a, category in @categories {
     not category.seeds.is_empty()
       and category.seeds.all_distinct(seed => seed)
+      and every item in category.accepted { category.seeds.has(item) }
       and every seed in category.seeds {
         Int(seed) < incidence.items.size
           and not @bars(CategoryId(a), seed)
@@ -150,6 +155,8 @@ pub fn Plan.new(incidence: Incidence, request: Request) -> Plan fails Problem {
   for group, names in request.exclusive {
     invariant plan.has_names_of(request) and plan.options == request.options
     invariant plan.has_groups(request.exclusive[..group]) and plan.has_bans(incidence, [])
+    invariant plan.has_bans_from_all(incidence, [])
+    invariant every category in plan.categories { category.accepted.is_empty() }
     invariant every done in request.exclusive[..group] {
       every name in done { request.has_category(name) }
     }
@@ -160,6 +167,8 @@ pub fn Plan.new(incidence: Incidence, request: Request) -> Plan fails Problem {
   for at, ban in request.bans {
     invariant plan.has_names_of(request) and plan.options == request.options
     invariant plan.has_groups(request.exclusive) and plan.has_bans(incidence, request.bans[..at])
+    invariant plan.has_bans_from_all(incidence, request.bans[..at])
+    invariant every category in plan.categories { category.accepted.is_empty() }
     invariant every done in request.bans[..at] {
       if done.category is some(name) { request.has_category(name) }
     }
@@ -167,11 +176,21 @@ pub fn Plan.new(incidence: Incidence, request: Request) -> Plan fails Problem {
     plan.add_ban(incidence, ban)
   }
 
-  for acceptance in request.acceptances { plan.add_acceptance(incidence, acceptance) }
+  for at, acceptance in request.acceptances {
+    invariant plan.has_names_of(request) and plan.options == request.options
+    invariant plan.has_groups(request.exclusive) and plan.has_bans(incidence, request.bans)
+    invariant plan.has_bans_from_all(incidence, request.bans)
+    invariant plan.has_acceptances(incidence, request.acceptances[..at])
+    invariant plan.allows_acceptances()
+    invariant every done in request.acceptances[..at] { request.has_category(done.category) }
+
+    plan.add_acceptance(incidence, acceptance)
+  }
 
   for id, category in request.categories {
     invariant plan.has_names_of(request) and plan.options == request.options
     invariant plan.has_groups(request.exclusive) and plan.has_bans(incidence, request.bans)
+    invariant plan.has_acceptances(incidence, request.acceptances) and plan.allows_acceptances()
     invariant every done in 0..id {
       not request.categories[done].seeds.is_empty()
         and are_ids_of(
@@ -192,7 +211,9 @@ pub fn Plan.new(incidence: Incidence, request: Request) -> Plan fails Problem {
     }
   }
 
+  proof sharing_is_a_mistake(plan, incidence, request)
   plan.refuse_shared_seeds(incidence)
+  proof fair_seeds_leave_no_mistake(plan, incidence, request)
   plan
 }
 
@@ -206,7 +227,7 @@ fn Plan.of_names(request: Request) -> Plan fails Problem {
 
   claim if succeeds {
     every category in result.categories {
-      category.groups.is_empty() and category.banned.is_empty()
+      category.groups.is_empty() and category.banned.is_empty() and category.accepted.is_empty()
     }
   }
 
@@ -220,7 +241,10 @@ fn Plan.of_names(request: Request) -> Plan fails Problem {
   for id, category in request.categories {
     invariant categories.size == id and id <= 1 << 32
     invariant every at, each in categories {
-      each.name == request.categories[at].name and each.groups.is_empty() and each.banned.is_empty()
+      each.name == request.categories[at].name
+        and each.groups.is_empty()
+        and each.banned.is_empty()
+        and each.accepted.is_empty()
     }
 
     invariant every name, at in by_name { Int(at) < id and categories[Int(at)].name == name }
@@ -238,7 +262,9 @@ fn Plan.add_group(edit self, group: Int, names: [Text]) fails Problem {
     and identical(@banned_everywhere, old @banned_everywhere)
     and @categories.size == old @categories.size
   claim every id, was in old @categories {
-    @categories[id].name == was.name and identical(@categories[id].banned, was.banned)
+    @categories[id].name == was.name
+      and identical(@categories[id].banned, was.banned)
+      and identical(@categories[id].accepted, was.accepted)
   }
 
   claim if succeeds {
@@ -323,7 +349,9 @@ pub fn Plan.is_banned(self, category: CategoryId, item: ItemId) -> Bool {
 fn Plan.add_ban(edit self, incidence: Incidence, ban: Ban) fails Problem {
   claim @options == old @options and @categories.size == old @categories.size
   claim every id, was in old @categories {
-    @categories[id].name == was.name and identical(@categories[id].groups, was.groups)
+    @categories[id].name == was.name
+      and identical(@categories[id].groups, was.groups)
+      and identical(@categories[id].accepted, was.accepted)
   }
 
   claim if succeeds {
@@ -332,6 +360,14 @@ fn Plan.add_ban(edit self, incidence: Incidence, ban: Ban) fails Problem {
         @bars(CategoryId(category), ItemId(id))
           == ((old self).bars(CategoryId(category), ItemId(id)) or ban.covers(was.name, item.name))
       }
+    }
+  }
+
+  claim if succeeds {
+    every id, item in incidence.items {
+      @banned_everywhere.has(ItemId(id))
+        == ((old @banned_everywhere).has(ItemId(id))
+          or (ban.category is none and ban.item == item.name))
     }
   }
 
@@ -355,6 +391,46 @@ fn Plan.add_ban(edit self, incidence: Incidence, ban: Ban) fails Problem {
 }
 
 fn Plan.add_acceptance(edit self, incidence: Incidence, acceptance: Acceptance) fails Problem {
+  claim @options == old @options
+    and identical(@banned_everywhere, old @banned_everywhere)
+    and @categories.size == old @categories.size
+  claim every id, was in old @categories {
+    @categories[id].name == was.name
+      and identical(@categories[id].groups, was.groups)
+      and identical(@categories[id].banned, was.banned)
+  }
+
+  claim if succeeds {
+    incidence.find_item(acceptance.item) is some(item)
+      and any id, category in @categories {
+        category.name == acceptance.category and not @bars(CategoryId(id), item)
+      }
+      and every id, was in old @categories {
+        every other: ItemId {
+          @categories[id].accepted.has(other)
+            == (was.accepted.has(other) or (other == item and was.name == acceptance.category))
+        }
+      }
+  }
+
+  claim if fails problem {
+    match problem {
+      :unknown_category(name) => name == acceptance.category
+        and every category in @categories { category.name != name }
+      :accepted_unknown(each) => each == acceptance and not incidence.has_item(each.item)
+      :accepted_and_banned_from_all(each) => each == acceptance
+        and incidence.find_item(each.item) is some(item)
+        and @banned_everywhere.has(item)
+      :accepted_and_banned(each) => each == acceptance
+        and incidence.find_item(each.item) is some(item)
+        and not @banned_everywhere.has(item)
+        and any category in @categories {
+          category.name == each.category and category.banned.has(item)
+        }
+      else => false
+    }
+  }
+
   id = @id_of(acceptance.category)
   item = incidence.find_item(acceptance.item) else fail :accepted_unknown(acceptance)
   if @banned_everywhere.has(item) { fail :accepted_and_banned_from_all(acceptance) }
@@ -366,12 +442,16 @@ fn Plan.add_acceptance(edit self, incidence: Incidence, acceptance: Acceptance) 
 fn Plan.find_seeds(self, incidence: Incidence, id: CategoryId, names: [Text]) -> List<ItemId>
     fails Problem {
   require Int(id) < @categories.size
+  proved require every item in @categories[id].accepted {
+    Int(item) < incidence.items.size and not @bars(id, item)
+  }
+
   claim if succeeds {
     not names.is_empty() and are_ids_of(incidence, result, names, @categories[id].accepted)
   }
 
   claim if succeeds {
-    every seed in result { @categories[id].accepted.has(seed) or not @bars(id, seed) }
+    every seed in result { not @bars(id, seed) }
   }
 
   claim if fails problem {

@@ -36,6 +36,16 @@ pub spec fn are_outcomes_of(roster: Roster, reported: [Outcome]) -> Bool {
   }
 }
 
+pub spec fn are_accepted_of(roster: Roster, category: CategoryId, reported: [Text]) -> Bool {
+  Int(category) < roster.plan.categories.size
+    and every name in reported {
+      any item in roster.plan.categories[category].accepted { is_name_of(roster, item, name) }
+    }
+    and every item in roster.plan.categories[category].accepted {
+      any name in reported { is_name_of(roster, item, name) }
+    }
+}
+
 spec fn are_additions_of(roster: Roster, category: CategoryId, reported: [Addition]) -> Bool {
   reported.size == roster.addition_count(category)
     and every addition in reported {
@@ -106,8 +116,10 @@ spec fn can_name(roster: Roster, support: [records.Support]) -> Bool {
 
 pub fn outcomes(roster: Roster, stops: SideTable<CategoryId, Stop>) -> List<Outcome> {
   proved require stops.items.size == roster.plan.categories.size
+  proved require roster.plan.has_fair_seeds(roster.incidence)
   claim are_outcomes_of(roster, result)
   claim every id, outcome in result { outcome.stop == stops.items[id] }
+  claim every id, outcome in result { are_accepted_of(roster, CategoryId(id), outcome.accepted) }
 
   roster.plan.ids().map(id => {
     Outcome {
@@ -186,7 +198,9 @@ fn first_link(roster: Roster, category: CategoryId, item: ItemId) -> Link {
 }
 
 fn accepted(roster: Roster, id: CategoryId) -> List<Text> {
-  require Int(id) < roster.plan.categories.size
+  proved require Int(id) < roster.plan.categories.size
+    and roster.plan.has_fair_seeds(roster.incidence)
+  claim are_accepted_of(roster, id, result)
 
   category = roster.plan.categories[id]
   category.seeds.filter(seed => category.accepted.has(seed)).map(seed => item_name(roster, seed))

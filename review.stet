@@ -56,6 +56,8 @@ pub fn near_misses(
   category: CategoryId,
   at_most: Count,
 ) -> List<Answer> {
+  proved require look.is_of(roster) and Int(category) < roster.plan.categories.size
+
   survey = look.surveys[category]
   missed = survey.candidates.keys().filter(item => not roster.is_held_by_rival(category, item))
   var scored = missed.map(item => (item, survey.score(roster, item)))
@@ -64,6 +66,9 @@ pub fn near_misses(
 }
 
 pub fn answer(roster: Roster, look: LastLook, category: CategoryId, item: ItemId) -> Answer {
+  proved require look.is_of(roster) and Int(category) < roster.plan.categories.size
+  proved require Int(item) < roster.incidence.items.size
+
   name = report.item_name(roster, item)
   if roster.members[category].has(item) { return Answer { item: name, verdict: :member } }
   if roster.plan.is_banned(category, item) { return Answer { item: name, verdict: :banned } }
@@ -83,6 +88,8 @@ pub fn answer(roster: Roster, look: LastLook, category: CategoryId, item: ItemId
 
 // Judges an item that's neither a member nor banned. `bid` is what the category would offer for it.
 fn verdict(roster: Roster, look: LastLook, item: ItemId, bid: Bid) -> Verdict {
+  proved require look.is_of(roster) and Int(bid.category) < roster.plan.categories.size
+
   holders = roster.rivals_holding(bid.category, item)
   if not holders.is_empty() { return :held(names_of(roster.plan, holders)) }
   if not roster.is_open(bid.category, item) { return :set_aside }
@@ -99,5 +106,7 @@ fn verdict(roster: Roster, look: LastLook, item: ItemId, bid: Bid) -> Verdict {
 }
 
 fn names_of(plan: Plan, categories: [CategoryId]) -> List<Text> {
+  proved require every id in categories { Int(id) < plan.categories.size }
+
   categories.map(id => copy plan.categories[id].name).sorted()
 }

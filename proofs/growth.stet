@@ -88,3 +88,22 @@ spec fn are_fair_contests(
     }
   }
 }
+
+spec fn are_fair_bids(
+  roster: Roster,
+  surveys: SideTable<CategoryId, Survey>,
+  bids: Map<ItemId, List<Bid>>,
+) -> Bool {
+  every item, offers in bids {
+    every bid in offers { may_bid(roster, surveys, bid.category, item) }
+  }
+}
+
+// Whether a look was taken at the roster as it is now.
+pub spec fn LastLook.is_of(self, roster: Roster) -> Bool {
+  roster.is_within_limit()
+    and roster.plan.has_fair_seeds(roster.incidence)
+    and @surveys.items.size == roster.plan.categories.size
+    and every id, survey in @surveys.items { survey.is_of(roster, CategoryId(id)) }
+    and are_fair_bids(roster, @surveys, @bids)
+}

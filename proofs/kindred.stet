@@ -118,6 +118,23 @@ proof fn supports_keep_their_names(
   }
 }
 
+proof fn acceptances_are_listed(roster: Roster, request: Request, outcomes: [Outcome]) {
+  require is_report_of(roster, request, outcomes)
+  require every id, outcome in outcomes {
+    report.are_accepted_of(roster, CategoryId(id), outcome.accepted)
+  }
+
+  claim every outcome in outcomes { lists_its_acceptances(request, outcome) }
+}
+
+proof fn seeds_were_given(roster: Roster, request: Request, category: CategoryId) {
+  require roster.plan.follows(roster.incidence, request),
+    Int(category) < roster.plan.categories.size
+  claim every seed in roster.plan.categories[category].seeds {
+    request.starts_with(roster.plan.categories[category].name, roster.incidence.items[seed].name)
+  }
+}
+
 proof fn member_is_reported(
   roster: Roster,
   request: Request,

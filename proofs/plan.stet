@@ -1,4 +1,5 @@
-// Describes a plan that has only been given some of its groups and bans.
+// Describes a plan that has only been given some of its groups, bans and acceptances, and carries
+// what's true of a whole plan over to its request.
 
 part of plan
 
@@ -15,6 +16,86 @@ spec fn Plan.has_bans(self, incidence: Incidence, bans: [Ban]) -> Bool {
     every id, item in incidence.items {
       (@banned_everywhere.has(ItemId(id)) or category.banned.has(ItemId(id)))
         == any ban in bans { ban.covers(category.name, item.name) }
+    }
+  }
+}
+
+spec fn Plan.has_bans_from_all(self, incidence: Incidence, bans: [Ban]) -> Bool {
+  every id, item in incidence.items {
+    @banned_everywhere.has(ItemId(id))
+      == any ban in bans { ban.category is none and ban.item == item.name }
+  }
+}
+
+spec fn Plan.allows_acceptances(self) -> Bool {
+  every category in @categories {
+    every item in category.accepted {
+      not @banned_everywhere.has(item) and not category.banned.has(item)
+    }
+  }
+}
+
+pub proof fn names_rivals_as_asked(plan: Plan, incidence: Incidence, request: Request) {
+  require plan.follows(incidence, request)
+  claim every a: Text, b: Text { plan.names_rivals(a, b) == request.are_rivals(a, b) }
+}
+
+proof fn seeds_are_first_members(plan: Plan, incidence: Incidence, request: Request) {
+  require plan.follows(incidence, request)
+  claim every category in plan.categories {
+    every id, item in incidence.items {
+      category.accepted.has(ItemId(id)) == request.has_accepted(category.name, item.name)
+        and category.seeds.has(ItemId(id)) == request.starts_with(category.name, item.name)
+    }
+  }
+}
+
+proof fn sharing_is_a_mistake(plan: Plan, incidence: Incidence, request: Request) {
+  require plan.follows(incidence, request)
+  claim every a, first in plan.categories {
+    every b, second in plan.categories {
+      every seed in first.seeds {
+        if second.seeds.has(seed) and plan.opposes(CategoryId(b), CategoryId(a)) {
+          has_mistake(
+            incidence,
+            request,
+            sharing_problem(first, second, seed, incidence.items[seed].name),
+          )
+        }
+      }
+    }
+  }
+
+  seeds_are_first_members(plan, incidence, request)
+}
+
+proof fn fair_seeds_leave_no_mistake(plan: Plan, incidence: Incidence, request: Request) {
+  require plan.follows(incidence, request), plan.has_fair_seeds(incidence)
+  require every category in request.categories { not category.seeds.is_empty() }
+  require every ban in request.bans {
+    if ban.category is some(name) { request.has_category(name) }
+  }
+
+  claim every problem: Problem { not has_mistake(incidence, request, problem) }
+
+  seeds_are_first_members(plan, incidence, request)
+  prove every name: Text, item: Text {
+    if request.starts_with(name, item) {
+      any category in plan.categories {
+        category.name == name and any seed in category.seeds { incidence.items[seed].name == item }
+      }
+    }
+  }
+
+  prove every name: Text, item: Text {
+    if request.starts_with(name, item) {
+      incidence.has_item(item) and not request.is_banned(name, item)
+    }
+  }
+
+  prove every a: Text, b: Text, item: Text {
+    if request.starts_with(a, item) and request.starts_with(b, item) {
+      not request.are_rivals(a, b)
     }
   }
 }
