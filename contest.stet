@@ -12,7 +12,7 @@ pub data Bid { category: CategoryId, support: Size, score: Share = 0 }
 // A bid that's in neither list was outvoted.
 pub data Ruling { unopposed: List<Bid>, contested: List<Bid> }
 
-spec fn is_outvoted(plan: Plan, bids: [Bid], bid: Bid) -> Bool {
+pub spec fn is_outvoted(plan: Plan, bids: [Bid], bid: Bid) -> Bool {
   any other in bids {
     plan.opposes(other.category, bid.category)
       and plan.options.winning_ratio is some(ratio)
@@ -94,6 +94,7 @@ pub fn outvoters(plan: Plan, bids: [Bid], bid: Bid) -> List<CategoryId> {
 
   // This names someone for exactly the bids that `judge` drops.
   claim result.is_empty() == not is_outvoted(plan, bids, bid)
+  claim every other in result { plan.opposes(other, bid.category) }
 
   ratio = plan.options.winning_ratio else return []
   stronger = bids.filter(other => other.support >= i128(ratio) * bid.support)

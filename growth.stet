@@ -5,7 +5,7 @@ import ./contest { Bid }
 import ./incidence { ItemId }
 import ./plan { CategoryId }
 import ./roster { Contestant, Member, Roster, closing_leaves_fewer }
-import ./survey { Share, Survey }
+import ./survey { Share, Survey, are_left_out }
 
 part proofs/growth
 
@@ -38,7 +38,7 @@ pub data LastLook {
   bids: Map<ItemId, List<Bid>>,
 }
 
-spec fn is_full(roster: Roster, category: CategoryId) -> Bool {
+pub spec fn is_full(roster: Roster, category: CategoryId) -> Bool {
   roster.plan.options.max_additions is some(limit) and roster.addition_count(category) == limit
 }
 
@@ -85,6 +85,13 @@ pub fn grow(edit roster: Roster) -> LastLook {
 
 fn propose(roster: Roster) -> Proposal {
   claim result.fits(roster) and are_fair_bids(roster, result.surveys, result.bids)
+  claim every id, survey in result.surveys.items {
+    are_left_out(roster, CategoryId(id), survey.candidates)
+  }
+
+  // A bid that stands is won or contested.
+  claim result.contests.size > 0
+    or every item, bids in result.bids { are_settled(roster, result.won, item, bids) }
 
   surveys = SideTable<CategoryId, Survey> {
     items: roster.plan.ids().map(id => Survey.of(roster, id)),
@@ -101,6 +108,9 @@ fn propose(roster: Roster) -> Proposal {
     }
 
     invariant every each in contests { not _rest.has(each.0) }
+    invariant contests.size > 0 or every each, offers in bids_by_item {
+      _rest.has(each) or are_settled(roster, won, each, offers)
+    }
 
     ruling = contest.judge(roster.plan, bids)
     prove every a in ruling.unopposed {
@@ -211,6 +221,7 @@ fn is_enough(roster: Roster, support: Int) -> Bool { support >= roster.plan.opti
 
 pub fn has_room(roster: Roster, category: CategoryId) -> Bool {
   proved require Int(category) < roster.plan.categories.size and roster.is_within_limit()
+  claim if roster.plan.has_fair_seeds(roster.incidence) { result == not is_full(roster, category) }
 
   quota(roster, category) > 0
 }

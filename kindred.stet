@@ -351,10 +351,79 @@ spec fn is_step_of(outcomes: [Outcome], category: Str, link: Link) -> Bool {
 // Says why a category didn't add an item, as judged in the round that would have come next.
 pub fn Expansion.why_not(self, category: Str, item: Str) -> Answer fails Problem {
   claim succeeds == @request.has_category(category)
+  claim if succeeds { result.item == item and @agrees_with(category, result) }
 
   id = @roster.plan.id_of(category)
   known = @roster.incidence.find_item(item) else return Answer { item, verdict: :unknown }
-  review.answer(@roster, @last_look, id, known)
+  answer = review.answer(@roster, @last_look, id, known)
+  proof answer_agrees(self, id, known, answer)
+  answer
+}
+
+// Whether an answer agrees with the corpus, the request, the additions and the contests, and no
+// earlier verdict applies. This says nothing of scores, or of which contexts were picked.
+spec fn Expansion.agrees_with(self, category: Str, answer: Answer) -> Bool {
+  @is_verdict(category, answer.item, answer.support().size, answer.verdict)
+    and (answer.evidence is none) == (answer.verdict is :unknown | :member | :banned)
+    and answer.support().all_distinct(each => each.context)
+    and every each in answer.support() {
+      @corpus.has_appearance(answer.item, each.context)
+        and @corpus.has_appearance(each.via, each.context)
+        and is_member(@request, @categories, category, each.via)
+    }
+}
+
+spec fn Expansion.is_verdict(
+  self,
+  category: Str,
+  item: Str,
+  support: Int,
+  verdict: Verdict,
+) -> Bool {
+  is_known = @corpus.incidence.has_item(item)
+  is_left = is_known
+    and not is_member(@request, @categories, category, item)
+    and not @request.is_banned(category, item)
+  is_unheld = is_left and every rival: Text { not @is_held_by(category, rival, item) }
+  is_free = is_unheld and not @is_set_aside(category, item)
+  is_supported = is_free and support >= @request.options.min_support
+  match verdict {
+    :unknown => not is_known
+    :member => is_known and is_member(@request, @categories, category, item)
+    :banned => is_known and @request.is_banned(category, item)
+    :held(rivals) => is_left
+      and not rivals.is_empty()
+      and every rival: Text { rivals.has(rival) == @is_held_by(category, rival, item) }
+    :set_aside => is_unheld and @is_set_aside(category, item)
+    :too_little_support => is_free and not is_supported
+    :poor_fit => is_supported
+    :outvoted(rivals) => is_supported
+      and not rivals.is_empty()
+      and every rival in rivals { @request.are_rivals(category, rival) }
+    :full => is_supported and @is_full(category)
+    :out_of_rounds =>
+      is_supported and not @is_full(category) and @request.options.max_rounds is not none
+  }
+}
+
+spec fn Expansion.is_held_by(self, category: Str, rival: Str, item: Str) -> Bool {
+  @request.are_rivals(category, rival) and is_member(@request, @categories, rival, item)
+}
+
+spec fn Expansion.is_set_aside(self, category: Str, item: Str) -> Bool {
+  any contest in @contested {
+    contest.item == item and any side in contest.contestants {
+      side.category == category or @request.are_rivals(category, side.category)
+    }
+  }
+}
+
+spec fn Expansion.is_full(self, category: Str) -> Bool {
+  any outcome in @categories {
+    outcome.name == category
+      and @request.options.max_additions is some(limit)
+      and outcome.additions.size == limit
+  }
 }
 
 // Returns `why_not`'s answers for the items that a category's picked contexts list, but for those
@@ -362,8 +431,23 @@ pub fn Expansion.why_not(self, category: Str, item: Str) -> Answer fails Problem
 pub fn Expansion.near_misses(self, category: Str, at_most: Count) -> List<Answer> fails Problem {
   claim succeeds == @request.has_category(category)
   claim if succeeds { result.size <= at_most }
+  claim if succeeds {
+    every answer in result {
+      review.is_near_miss(answer.verdict) and @agrees_with(category, answer)
+    }
+  }
 
-  review.near_misses(@roster, @last_look, @roster.plan.id_of(category), at_most)
+  id = @roster.plan.id_of(category)
+  answers = review.near_misses(@roster, @last_look, id, at_most)
+  prove every answer in answers {
+    every item: ItemId {
+      if review.is_answer_of(@roster, id, item, answer) { @agrees_with(category, answer) }
+    }
+  } by {
+    answer_agrees(self, id, item, answer)
+  }
+
+  answers
 }
 
 // Returns the expansion that there would have been if an item had been banned from a category from

@@ -63,6 +63,16 @@ spec fn are_overlaps(
   }
 }
 
+pub spec fn are_left_out(
+  roster: Roster,
+  category: CategoryId,
+  candidates: Map<ItemId, Int>,
+) -> Bool {
+  every item, _ in candidates {
+    not roster.has(category, item) and not roster.plan.bars(category, item)
+  }
+}
+
 spec fn votes_for(incidence: Incidence, voters: [ContextId], item: ItemId) -> Int {
   incidence.items[item].contexts.count(context => voters.has(context))
 }
@@ -71,6 +81,7 @@ pub fn Survey.of(roster: Roster, category: CategoryId) -> Survey {
   require Int(category) < roster.plan.categories.size
   claim result.is_of(roster, category)
   claim every context, _ in result.picked { roster.spares_rivals(category, context) }
+  claim are_left_out(roster, category, result.candidates)
 
   overlaps = find_overlaps(roster, category)
   bar = find_bar(roster, overlaps)
@@ -345,6 +356,8 @@ fn find_candidates(
     Int(item) < roster.incidence.items.size
       and count == votes_for(roster.incidence, picked.keys(), item)
   }
+
+  claim are_left_out(roster, category, result)
 
   var votes = count_votes(roster.incidence, picked.keys())
   votes.retain(

@@ -99,11 +99,31 @@ spec fn are_fair_bids(
   }
 }
 
-// Whether a look was taken at the roster as it is now.
+spec fn are_settled(
+  roster: Roster,
+  won: SideTable<CategoryId, List<Candidate>>,
+  item: ItemId,
+  bids: [Bid],
+) -> Bool {
+  every bid in bids {
+    contest.is_outvoted(roster.plan, bids, bid) or has_won(won, bid.category, item)
+  }
+}
+
+// Whether a look was taken at the roster as it is now. Unless `max_rounds` cut the run short, every
+// bid that stands in it is from a category that's full.
 pub spec fn LastLook.is_of(self, roster: Roster) -> Bool {
   roster.is_within_limit()
     and roster.plan.has_fair_seeds(roster.incidence)
     and @surveys.items.size == roster.plan.categories.size
     and every id, survey in @surveys.items { survey.is_of(roster, CategoryId(id)) }
+    and every id, survey in @surveys.items {
+      are_left_out(roster, CategoryId(id), survey.candidates)
+    }
     and are_fair_bids(roster, @surveys, @bids)
+    and (roster.plan.options.max_rounds is not none or every _, bids in @bids {
+      every bid in bids {
+        contest.is_outvoted(roster.plan, bids, bid) or is_full(roster, bid.category)
+      }
+    })
 }

@@ -127,6 +127,134 @@ proof fn acceptances_are_listed(roster: Roster, request: Request, outcomes: [Out
   claim every outcome in outcomes { lists_its_acceptances(request, outcome) }
 }
 
+proof fn membership_keeps_its_names(expansion: Expansion, category: CategoryId, item: ItemId) {
+  spec roster = expansion.roster
+
+  require Int(category) < roster.plan.categories.size, Int(item) < roster.incidence.items.size
+
+  claim roster.has(category, item) == is_member(
+    expansion.request,
+    expansion.categories,
+    roster.plan.categories[category].name,
+    roster.incidence.items[item].name,
+  )
+
+  members_are_in_the_roster(roster, expansion.request, expansion.categories)
+  if roster.has(category, item) {
+    member_is_reported(roster, expansion.request, expansion.categories, category, item)
+  }
+}
+
+proof fn holders_keep_their_names(expansion: Expansion, category: CategoryId, item: ItemId) {
+  spec roster = expansion.roster
+
+  require Int(category) < roster.plan.categories.size, Int(item) < roster.incidence.items.size
+
+  claim every rival: Text {
+    expansion.is_held_by(
+      roster.plan.categories[category].name,
+      rival,
+      roster.incidence.items[item].name,
+    )
+      == any other: CategoryId {
+        roster.has(other, item)
+          and roster.plan.opposes(category, other)
+          and roster.plan.categories[other].name == rival
+      }
+  }
+
+  members_are_in_the_roster(roster, expansion.request, expansion.categories)
+  prove every other: CategoryId {
+    if roster.has(other, item) {
+      is_member(
+        expansion.request,
+        expansion.categories,
+        roster.plan.categories[other].name,
+        roster.incidence.items[item].name,
+      )
+    }
+  } by {
+    membership_keeps_its_names(expansion, other, item)
+  }
+}
+
+proof fn contests_keep_their_names(expansion: Expansion, category: CategoryId, item: ItemId) {
+  spec roster = expansion.roster
+
+  require Int(category) < roster.plan.categories.size, Int(item) < roster.incidence.items.size
+
+  claim expansion.is_set_aside(
+    roster.plan.categories[category].name,
+    roster.incidence.items[item].name,
+  )
+    == (roster.contests.get(item) is some(sides)
+      and any side in sides { roster.plan.excludes(category, side.category) })
+
+  spec name = roster.plan.categories[category].name
+  prove every id, other in roster.plan.categories {
+    roster.plan.excludes(category, CategoryId(id))
+      == (other.name == name or expansion.request.are_rivals(name, other.name))
+  }
+
+  prove every at, contest in expansion.contested {
+    (contest.item == roster.incidence.items[item].name) == (roster.contests.position(item) == at)
+  }
+
+  prove every at, contest in expansion.contested {
+    (any side in contest.contestants {
+      side.category == name or expansion.request.are_rivals(name, side.category)
+    }) == any side in roster.contests.value_at(at) { roster.plan.excludes(category, side.category) }
+  }
+}
+
+proof fn verdict_agrees(
+  expansion: Expansion,
+  category: CategoryId,
+  item: ItemId,
+  support: Int,
+  verdict: Verdict,
+) {
+  spec roster = expansion.roster
+
+  require Int(category) < roster.plan.categories.size, Int(item) < roster.incidence.items.size
+  require review.is_verdict_of(roster, category, item, support, verdict)
+
+  claim expansion.is_verdict(
+    roster.plan.categories[category].name,
+    roster.incidence.items[item].name,
+    support,
+    verdict,
+  )
+
+  membership_keeps_its_names(expansion, category, item)
+  holders_keep_their_names(expansion, category, item)
+  contests_keep_their_names(expansion, category, item)
+  prove expansion.is_full(roster.plan.categories[category].name) == growth.is_full(roster, category)
+}
+
+proof fn answer_agrees(expansion: Expansion, category: CategoryId, item: ItemId, answer: Answer) {
+  spec roster = expansion.roster
+
+  require Int(category) < roster.plan.categories.size,
+    review.is_answer_of(roster, category, item, answer)
+
+  claim expansion.agrees_with(roster.plan.categories[category].name, answer)
+
+  verdict_agrees(expansion, category, item, answer.support().size, answer.verdict)
+  prove every via: ItemId {
+    if roster.has(category, via) {
+      is_member(
+        expansion.request,
+        expansion.categories,
+        roster.plan.categories[category].name,
+        roster.incidence.items[via].name,
+      )
+    }
+  } by {
+    membership_keeps_its_names(expansion, category, via)
+  }
+}
+
 proof fn seeds_were_given(roster: Roster, request: Request, category: CategoryId) {
   require roster.plan.follows(roster.incidence, request),
     Int(category) < roster.plan.categories.size
