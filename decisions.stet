@@ -22,7 +22,6 @@ pub fn tidy(request: Request) -> Request {
   }))
 
   for at, acceptance in request.acceptances {
-    invariant is_tidy(request, acceptances)
     invariant every each: Acceptance {
       seen.has(each)
         == (request.has_seed(each.category, each.item) or request.acceptances[..at].has(each))

@@ -277,6 +277,9 @@ pub fn expand(corpus: Corpus, request: Request) -> Expansion fails Problem {
 
   standing = decisions.tidy(request)
   var roster = Roster.of_seeds(corpus.incidence, Plan(corpus.incidence, standing))
+
+  // This spares the prover a long search.
+  proof tidying_hides_no_mistake(corpus.incidence, request, standing)
   last_look = growth.grow(edit roster)
   categories = report.outcomes(roster, last_look.stops)
   contested = report.contests(roster)

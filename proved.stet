@@ -22,7 +22,6 @@ pub fn rejecting_is_banning(
     not is_taken_back(expansion.request, each, [], [Ban { item, category }])
   })
 
-  prove expansion.request.bans == request.bans + earlier
   prove expansion.request.bans.filter(ban => not is_lifted(ban, [])) == expansion.request.bans
   prove is_revision(
     Request { ..request, bans, acceptances },

@@ -118,6 +118,48 @@ proof fn supports_keep_their_names(
   }
 }
 
+// Whatever is wrong with accepting a category's own seed is also wrong with that seed.
+proof fn tidying_hides_no_mistake(incidence: Incidence, request: Request, tidied: Request) {
+  require tidied == Request { ..request, acceptances: tidied.acceptances }
+  require every each in request.acceptances { tidied.starts_with(each.category, each.item) }
+  require every problem: Problem { not has_mistake(incidence, tidied, problem) }
+  claim every problem: Problem { not has_mistake(incidence, request, problem) }
+
+  prove every category: Text, item: Text {
+    if tidied.starts_with(category, item) {
+      tidied.has_category(category)
+        and incidence.has_item(item)
+        and not tidied.is_banned(category, item)
+    }
+  } by {
+    prove not has_mistake(incidence, tidied, :unknown_category(category))
+    prove not has_mistake(incidence, tidied, :unknown_seed(Seed { category, item }))
+    prove not has_mistake(incidence, tidied, :banned_seed(Seed { category, item }))
+    prove not has_mistake(incidence, tidied, :accepted_unknown(Acceptance { category, item }))
+    prove not has_mistake(incidence, tidied, :accepted_and_banned(Acceptance { category, item }))
+    prove not has_mistake(incidence, tidied, :accepted_and_banned_from_all(Acceptance {
+      category,
+      item,
+    }))
+  }
+
+  prove every category: Text, rival: Text, item: Text {
+    if tidied.starts_with(category, item) and tidied.starts_with(rival, item) {
+      not tidied.are_rivals(category, rival)
+    }
+  } by {
+    prove not has_mistake(incidence, tidied, :shared_seed(SharedSeed { item, category, rival }))
+    prove not has_mistake(incidence, tidied, :accepted_rivals_seed(Clash { item, category, rival }))
+    prove not has_mistake(incidence, tidied, :accepted_rivals_seed(Clash {
+      item,
+      category: rival,
+      rival: category,
+    }))
+
+    prove not has_mistake(incidence, tidied, :accepted_by_rivals(Clash { item, category, rival }))
+  }
+}
+
 proof fn acceptances_are_listed(roster: Roster, request: Request, outcomes: [Outcome]) {
   require is_report_of(roster, request, outcomes)
   require every id, outcome in outcomes {

@@ -40,16 +40,6 @@ pub proof fn names_rivals_as_asked(plan: Plan, incidence: Incidence, request: Re
   claim every a: Text, b: Text { plan.names_rivals(a, b) == request.are_rivals(a, b) }
 }
 
-proof fn seeds_are_first_members(plan: Plan, incidence: Incidence, request: Request) {
-  require plan.follows(incidence, request)
-  claim every category in plan.categories {
-    every id, item in incidence.items {
-      category.accepted.has(ItemId(id)) == request.has_accepted(category.name, item.name)
-        and category.seeds.has(ItemId(id)) == request.starts_with(category.name, item.name)
-    }
-  }
-}
-
 proof fn sharing_is_a_mistake(plan: Plan, incidence: Incidence, request: Request) {
   require plan.follows(incidence, request)
   claim every a, first in plan.categories {
@@ -65,8 +55,6 @@ proof fn sharing_is_a_mistake(plan: Plan, incidence: Incidence, request: Request
       }
     }
   }
-
-  seeds_are_first_members(plan, incidence, request)
 }
 
 proof fn fair_seeds_leave_no_mistake(plan: Plan, incidence: Incidence, request: Request) {
@@ -78,7 +66,6 @@ proof fn fair_seeds_leave_no_mistake(plan: Plan, incidence: Incidence, request: 
 
   claim every problem: Problem { not has_mistake(incidence, request, problem) }
 
-  seeds_are_first_members(plan, incidence, request)
   prove every name: Text, item: Text {
     if request.starts_with(name, item) {
       any category in plan.categories {
