@@ -8,8 +8,8 @@ None.
 2. An item that rivals contested is set aside for good, and none of them gets it in a later round.
 3. Every addition has several supporting contexts. Each of them really lists it beside a seed, an
    accepted item or an addition from an earlier round, so I can trace it back to what I gave.
-4. Rejecting an item gives the same result as if I had banned it from the start, and had never
-   accepted it there.
+4. Rejecting an item gives the same result as if I had banned it from the start, beside my other
+   decisions that still stand.
 5. An item whose ban still stands is never proposed, not even as a near miss.
 6. The reason that I'm given for a category's stopping is the true one.
 7. The order in which I list things never decides who gets an item, or how it ranks.

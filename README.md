@@ -13,6 +13,7 @@ fn main() {
     Context { name: "coins", items: ["copper", "zinc", "nickel", "gold"] },
     Context { name: "alloys", items: ["copper", "tin", "nickel", "iron", "gold"] },
     Context { name: "cans", items: ["zinc", "tin", "iron"] },
+    Context { name: "solder", items: ["copper", "tin", "lead"] },
     Context { name: "flags", items: ["red", "blue", "green", "gold"] },
     Context { name: "crayons", items: ["red", "blue", "green", "gold", "copper"] },
   ])
@@ -33,6 +34,17 @@ fn main() {
 
   corrected = expansion.reject("metals", "nickel")
   Console.print("without nickel: {corrected.category("metals").items().join(", ")}")
+
+  // A review: see what was left out, and say yes to some of it.
+  for answer in expansion.near_misses("metals", 10) {
+    Console.print("near miss: {answer.item}. {answer.verdict}")
+  }
+
+  Console.print("why not green? {expansion.why_not("metals", "green").verdict}")
+  reviewed = expansion.accept("metals", "lead").accept("metals", "gold")
+  for outcome in reviewed.categories {
+    Console.print("{outcome.name}: accepted {outcome.accepted}, added {outcome.items()}")
+  }
 }
 ```
 ```text
@@ -40,22 +52,65 @@ metals: iron, nickel (rivals)
 colors: green (rivals)
 set aside: gold
 without nickel: iron
+near miss: lead. Too few of the category's picked contexts list it.
+near miss: gold. It was set aside, as the category or a rival contested it.
+why not green? It's held by "colors".
+metals: accepted ["gold", "lead"], added ["iron", "nickel"]
+colors: accepted [], added []
 ```
 demo/main.stet is a longer example, which `stet run demo/main.stet` builds and runs.
 
 | Call | What it does |
 |-|-|
 | `Corpus.of(contexts)`, `Corpus.of_pairs(pairs)` | Indexes lists, or (item, context) pairs, for any number of requests. Names are compared exactly, so fold case first if you need to. |
-| `corpus.has_item(item)` | Says whether an item is known, as every seed has to be. |
-| `expand(corpus, request)` | Grows the categories. A request has `categories`, and may have `exclusive` groups, `bans` and `options`. A mistake in it, such as a misspelled name, fails with a `Problem`. |
-| `expansion.categories`, `expansion.category(name)` | Each category's ranked `additions`, with their rounds, scores and supporting contexts, and its `stop`. |
+| `corpus.has_item(item)` | Says whether an item is known, as every seed and accepted item has to be. |
+| `expand(corpus, request)` | Grows the categories. A request has `categories`, and may have `exclusive` groups, `bans`, `acceptances` and `options`. A mistake in it, such as a misspelled name, fails with a `Problem`. |
+| `expansion.categories`, `expansion.category(name)` | Each category's `accepted` items, its ranked `additions`, with their rounds, scores and supporting contexts, and its `stop`. |
 | `expansion.contested` | The items that were set aside, with each side's contexts. |
-| `expansion.trace(category, item)` | The steps from an addition back to a seed. |
+| `expansion.trace(category, item)` | The steps from an addition back to a seed or an accepted item. |
 | `expansion.reject(category, item)`, `expansion.with_bans(bans)` | Returns the expansion without an item, or several. It runs the rounds again. |
+| `expansion.why_not(category, item)` | An `Answer`, with the `verdict` on any item and the `evidence` for it. |
+| `expansion.near_misses(category, at_most)` | The answers for the best items that the category left out. |
+| `expansion.accept(category, item)`, `expansion.with_decisions(acceptances, bans)` | Returns the expansion with an item accepted, or with many accepted and banned. It runs the rounds again, once. |
+| `expansion.request` | The request, with just the decisions that still stand. Save it to save a review. |
 
-request.stet describes a request and its options, and report.stet the results. Each option's type has
-a range, and building `Options` with a number outside it panics. So check one that comes from a user
-first, as in `Percent.of(n)`.
+request.stet describes a request and its options, report.stet the results, and review.stet the
+answers. Each option's type has a range, and building `Options` with a number outside it panics, as
+does a negative `at_most`. So check one that comes from a user first, as in `Percent.of(n)`.
+
+## Reviewing
+`why_not` gives the first verdict that applies, as judged in the round that would come next. Each
+prints as a sentence.
+
+| `verdict` | The item |
+|-|-|
+| `unknown` | Isn't in the corpus |
+| `member` | Is a seed, accepted or added |
+| `banned` | Is banned from this category, or from all |
+| `held(rivals)` | Is in those rivals |
+| `set_aside` | Was contested by this category or a rival |
+| `too_little_support` | Is in fewer than `min_support` picked contexts, perhaps none |
+| `poor_fit` | Scores under the bar |
+| `outvoted(rivals)` | Has bids from those rivals, each with the winning ratio over this category's |
+| `full` | Has a bid that stands, but the category has `max_additions` |
+| `out_of_rounds` | Has a bid that stands, but `max_rounds` ended the run |
+
+Rivals are in order of name. From `held` on, the `evidence` has that round's `score` and `bar`, and
+the picked contexts that list the item, as `support`. The *near misses* are the items that a picked
+context lists, and whose verdict is `set_aside` or later. The best score is first, with ties by name.
+
+An accepted item acts just as a seed would have, from the start. It needs no support, keeps rivals
+off and doesn't count toward `max_additions`. But unlike a seed, a decision can be overruled by a
+later call:
+- Accepting lifts that category's own ban of the item, and takes back any rival's acceptance.
+- Rejecting or banning takes back its acceptance by each category that the ban covers.
+
+You can't accept an unknown item, a rival's seed or an item that's banned from all categories. Nor
+can one call or request both accept and ban an item for a category, or accept it for two rivals.
+
+**Accepting can change other additions, even another category's.** In the example, once gold is a
+metal, the crayons list as many metals as colors. So the colors no longer pick that list, and lose
+green. Look at every category again after a decision.
 
 ## How it chooses
 An item's *company* in a context is the share of the context's other items that are members of the
@@ -91,6 +146,10 @@ first of these that applies:
 | `exhausted` | Nothing but members and banned items, in the picked contexts |
 | `no_specific_contexts` | No context that could be picked |
 
+An expansion keeps what it saw in its last round, so a question runs no round. Beside a run of 1 s, a
+thousand calls of `why_not` take 4 ms. `near_misses` scores everything that the picked contexts list,
+however few you ask for, which there takes about 1 ms a category.
+
 On one core, 200 rival categories grow to about 500 items each in 6 s, from 4 million appearances
 that take 1 s to index. Three things cost more than their size suggests:
 - **Many rounds.** Each round looks at all of every category again, even one that has stopped. Data
@@ -104,15 +163,26 @@ that take 1 s to index. Three things cost more than their size suggests:
 
 ## What's proved, and what isn't
 **Proved,** for any corpus and request, in the names that you give and get back:
-- No item is a seed or an addition of two exclusive categories, or of one that it's banned from.
+- No item is a seed, an accepted item or an addition of two exclusive categories, or of one that it's
+  banned from. Each category lists just the items that the request accepts into it.
 - An item that's listed as contested is in none of the contestants, and none of their rivals. It has
   contestants, and each had a rival among them in the same round.
-- Every addition has at least `min_support` different contexts, each of which lists it beside a seed
-  or an addition from an earlier round.
-- Every seed and addition has a trace, and nothing else does. It ends at a seed, with no break. Each
-  step is an addition, with its round and one of its supports, whose context lists both items.
+- Every addition has at least `min_support` different contexts, each of which lists it beside a seed,
+  an accepted item or an addition from an earlier round.
+- Every member has a trace, and nothing else does. It ends at a seed or an accepted item, with no
+  break. Each step is an addition, with its round and one of its supports, whose context lists both
+  items.
 - Rejecting an item gives the same expansion as banning it from the start, also after earlier
   rejections, and is refused exactly when that ban would be.
+- Each call that makes decisions gives the same expansion as a fresh request with just those that
+  still stand, and is refused exactly when that would be. An expansion's request gives it again.
+- The verdicts from `unknown` to `set_aside` are given exactly when they're the first to apply, by
+  the corpus, the request, the additions and the contests, and `held` names all of the holders. For
+  any other item, `too_little_support` is given exactly when the answer has too few contexts.
+  `outvoted` names only rivals. `full` is only given for a category that's full, and `out_of_rounds`
+  only for one that isn't, and if `max_rounds` is set.
+- An answer's contexts are different, and each lists the item beside a member. The near misses are
+  such answers, no more than you asked for, and none is a member, banned or held by a rival.
 - A request is refused exactly when it has one of the mistakes in NOTES.md, and the `Problem` names
   one that it has.
 - A corpus has just the items and appearances that it was given, less the contexts with one item.
@@ -134,17 +204,21 @@ Also proved, of the steps inside:
 - No lookup or sum in the package's code can panic.
 
 **Only checked at run time.** That ids and counters have room, as they do for about four billion
-items, contexts or categories. Running out of that or of memory is a panic. The proofs also trust
-what Stet's own library says of itself.
+items, contexts or categories. Running out of that or of memory is a panic. A verdict also checks
+that the category did bid for an item that's free, supported and fits, and would panic otherwise. The
+proofs trust what Stet's own library says of itself.
 
 **Only tested.** The rules above would still hold if nothing were ever added or contested. Which
 items are added or contested is only tested, so these are compared with a slow, exact model on
 random corpora: picking contexts, making and carrying out bids, the scores and specificities, the
-ranking, the growth in each round, and that the reason for stopping is the right one. Random corpora
-also test that the order of the input doesn't matter, that a category only contests what it would
-have taken alone, and that common words get the same scores together as one by one. Examples test
-the wording of reasons and refusals, and that an item with a thousand supporting contexts is
-reported with all of them.
+ranking, the growth in each round, and that the reason for stopping is the right one. So are an
+answer's score, bar and choice of contexts, when an item is a `poor_fit` or `outvoted` and by whom,
+which near misses are listed, and the order of those, of rivals and of accepted items. Random corpora
+also test that the verdicts agree with the reason for stopping, that an accepted item gives the same
+additions as a seed, that the order of the input doesn't matter, that a category only contests what
+it would have taken alone, and that common words get the same scores together as one by one.
+Examples test the wording of reasons, verdicts and refusals, and that an item with a thousand
+supporting contexts is reported with all of them.
 
 Whether the additions are what you meant depends on your data. test/large.stet checks that
 planted categories are found, without drift, in noisy lists, and that rare seeds get started.

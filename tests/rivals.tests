@@ -106,17 +106,33 @@ test "an item that fits neither rival is a poor fit for both, and isn't set asid
   expect bids_for_etc(6) == ["metals: poor_fit", "colors: poor_fit"]
 }
 
-test "README.md's example sets gold aside" {
-  contexts = [
+fn example_lists() -> List<Context> {
+  [
     Context { name: "coins", items: words("copper zinc nickel gold") },
     Context { name: "alloys", items: words("copper tin nickel iron gold") },
     Context { name: "cans", items: words("zinc tin iron") },
+    Context { name: "solder", items: words("copper tin lead") },
     Context { name: "flags", items: words("red blue green gold") },
     Context { name: "crayons", items: words("red blue green gold copper") },
   ]
+}
 
+test "README.md's example sets gold aside" {
+  left_out = each("", "solder")
+  contexts = example_lists().filter(context => context.name != left_out)
   expansion = compete(contexts, ["metals: copper zinc tin", "colors: red blue"])
   expect summary(expansion)
     == ["metals: iron 1, nickel 1, rivals", "colors: green 1, rivals", "set aside: gold 1"]
   expect expansion.reject("metals", "nickel").category("metals").items() == ["iron"]
+}
+
+test "README.md's review accepts lead and gold, and the colors lose green" {
+  expansion = compete(example_lists(), ["metals: copper zinc tin", "colors: red blue"])
+  expect expansion.near_misses("metals", 10).map(answer => (copy answer.item, answer.verdict))
+    == [("lead", :too_little_support), ("gold", :set_aside)]
+  expect expansion.why_not("metals", "green").verdict == :held(["colors"])
+
+  reviewed = expansion.accept("metals", "lead").accept("metals", "gold")
+  expect reviewed.categories.map(outcome => (copy outcome.accepted, outcome.items()))
+    == [(["gold", "lead"], ["iron", "nickel"]), ([], [])]
 }
