@@ -27,9 +27,9 @@ None.
 - Categories are rivals only if an exclusive group names both. A group of one does nothing.
 - A request is refused if two categories have the same name, a group or a ban names no category, a
   category has no seeds, or a seed is unknown, is banned from its category or is also a rival's seed.
-- It's also refused if an acceptance names no category, or its item is unknown, is a rival's seed, is
-  banned from that category or from all, or is also accepted for a rival. A call that makes decisions
-  is refused if the request that it leaves would be.
+- It's also refused if an acceptance names no category, or its item is unknown, is a rival's seed,
+  is banned from that category or from all, or is also accepted for a rival. A call that makes
+  decisions is refused if the request that it leaves would be.
 - A decision that was overruled is gone, and doesn't come back when the later one is overruled too.
 - An expansion's request keeps decisions in the order in which I made them. It leaves out a repeated
   acceptance, and one of a category's own seed, even if they came in my request.
@@ -48,7 +48,7 @@ None.
 - A rejection is from one category, and the others may still take the item.
 - `max_rounds` is the only limit on data that trickles. `round_limit` looks just one round ahead, so
   it isn't given for a category that would only have grown after that.
-- A bid stands unless it's outvoted. So if `max_rounds` ended the run just before a contest, its item
-  is `full` or `out_of_rounds`, though the category's reason for stopping may be `rivals`.
+- A bid stands unless it's outvoted. So if `max_rounds` ended the run just before a contest, its
+  item is `full` or `out_of_rounds`, though the category's reason for stopping may be `rivals`.
 - `outvoted` names each rival whose bid has the winning ratio, even one that was outvoted itself.
 - `min_members` is 2 by default, even though sparse lists may then stop a category early.

@@ -97,7 +97,8 @@ prints as a sentence.
 
 Rivals are in order of name. From `held` on, the `evidence` has that round's `score` and `bar`, and
 the picked contexts that list the item, as `support`. The *near misses* are the items that a picked
-context lists, and whose verdict is `set_aside` or later. The best score is first, with ties by name.
+context lists, and whose verdict is `set_aside` or later. The best score is first, with ties by
+name.
 
 An accepted item acts just as a seed would have, from the start. It needs no support, keeps rivals
 off and doesn't count toward `max_additions`. But unlike a seed, a decision can be overruled by a
@@ -146,9 +147,9 @@ first of these that applies:
 | `exhausted` | Nothing but members and banned items, in the picked contexts |
 | `no_specific_contexts` | No context that could be picked |
 
-An expansion keeps what it saw in its last round, so a question runs no round. Beside a run of 1 s, a
-thousand calls of `why_not` take 4 ms. `near_misses` scores everything that the picked contexts list,
-however few you ask for, which there takes about 1 ms a category.
+An expansion keeps what it saw in its last round, so a question runs no round. Beside a run of 1 s,
+a thousand calls of `why_not` take 4 ms. `near_misses` scores everything that the picked contexts
+list, however few you ask for, which there takes about 1 ms a category.
 
 On one core, 200 rival categories grow to about 500 items each in 6 s, from 4 million appearances
 that take 1 s to index. Three things cost more than their size suggests:
@@ -163,12 +164,12 @@ that take 1 s to index. Three things cost more than their size suggests:
 
 ## What's proved, and what isn't
 **Proved,** for any corpus and request, in the names that you give and get back:
-- No item is a seed, an accepted item or an addition of two exclusive categories, or of one that it's
-  banned from. Each category lists just the items that the request accepts into it.
+- No item is a seed, an accepted item or an addition of two exclusive categories, or of one that
+  it's banned from. Each category lists just the items that the request accepts into it.
 - An item that's listed as contested is in none of the contestants, and none of their rivals. It has
   contestants, and each had a rival among them in the same round.
-- Every addition has at least `min_support` different contexts, each of which lists it beside a seed,
-  an accepted item or an addition from an earlier round.
+- Every addition has at least `min_support` different contexts, each of which lists it beside a
+  seed, an accepted item or an addition from an earlier round.
 - Every member has a trace, and nothing else does. It ends at a seed or an accepted item, with no
   break. Each step is an addition, with its round and one of its supports, whose context lists both
   items.
@@ -205,20 +206,20 @@ Also proved, of the steps inside:
 
 **Only checked at run time.** That ids and counters have room, as they do for about four billion
 items, contexts or categories. Running out of that or of memory is a panic. A verdict also checks
-that the category did bid for an item that's free, supported and fits, and would panic otherwise. The
-proofs trust what Stet's own library says of itself.
+that the category did bid for an item that's free, supported and fits, and would panic otherwise.
+The proofs trust what Stet's own library says of itself.
 
 **Only tested.** The rules above would still hold if nothing were ever added or contested. Which
 items are added or contested is only tested, so these are compared with a slow, exact model on
 random corpora: picking contexts, making and carrying out bids, the scores and specificities, the
 ranking, the growth in each round, and that the reason for stopping is the right one. So are an
 answer's score, bar and choice of contexts, when an item is a `poor_fit` or `outvoted` and by whom,
-which near misses are listed, and the order of those, of rivals and of accepted items. Random corpora
-also test that the verdicts agree with the reason for stopping, that an accepted item gives the same
-additions as a seed, that the order of the input doesn't matter, that a category only contests what
-it would have taken alone, and that common words get the same scores together as one by one.
-Examples test the wording of reasons, verdicts and refusals, and that an item with a thousand
-supporting contexts is reported with all of them.
+which near misses are listed, and the order of those, of rivals and of accepted items. Random
+corpora also test that the verdicts agree with the reason for stopping, that an accepted item gives
+the same additions as a seed, that the order of the input doesn't matter, that a category only
+contests what it would have taken alone, and that common words get the same scores together as one
+by one. Examples test the wording of reasons, verdicts and refusals, and that an item with a
+thousand supporting contexts is reported with all of them.
 
 Whether the additions are what you meant depends on your data. test/large.stet checks that
 planted categories are found, without drift, in noisy lists, and that rare seeds get started.

@@ -95,7 +95,7 @@ spec fn is_side_of(roster: Roster, side: records.Contestant, reported: Contestan
     and is_support_of(roster, side.support, reported.support)
 }
 
-pub spec fn is_support_of(roster: Roster, support: [records.Support], reported: [Support]) -> Bool {
+spec fn is_support_of(roster: Roster, support: [records.Support], reported: [Support]) -> Bool {
   reported.size == support.size and every at, each in support {
     Int(each.context) < roster.incidence.contexts.size
       and reported[at].context == roster.incidence.contexts[each.context].name
@@ -107,7 +107,7 @@ pub spec fn is_name_of(roster: Roster, item: ItemId, name: Str) -> Bool {
   Int(item) < roster.incidence.items.size and roster.incidence.items[item].name == name
 }
 
-pub spec fn can_name(roster: Roster, support: [records.Support]) -> Bool {
+spec fn can_name(roster: Roster, support: [records.Support]) -> Bool {
   every each in support {
     Int(each.context) < roster.incidence.contexts.size
       and Int(each.via) < roster.incidence.items.size
