@@ -32,6 +32,7 @@ pub fn tidy(request: Request) -> Request {
         == (request.acceptances[..at].has(each) and not request.has_seed(each.category, each.item))
     }
 
+    // A request that's already tidy loses nothing, and keeps its order.
     invariant if is_tidy(request, request.acceptances) { acceptances == request.acceptances[..at] }
 
     if seen.add(acceptance) { acceptances.push(acceptance) }

@@ -61,8 +61,11 @@ pub fn grow(edit roster: Roster) -> LastLook {
 
   var round: Size = 1
   loop {
+    // Every member joined in an earlier round.
     invariant round >= 1 and roster.is_before(round) and roster.extends(old roster)
     invariant roster.is_within_limit()
+
+    // The last look may be one round past the limit.
     invariant if roster.plan.options.max_rounds is some(limit) { round <= limit + 1 }
 
     // Each round closes some item to some category, and nothing opens one again.
