@@ -1,7 +1,9 @@
 # Notes
 
 ## Open questions
-None.
+- **Does a ban from all categories take an item out of a finished one?** It does here, since it
+  rejects the item from each category, and is no decision for just the others. The other choice is
+  to refuse the ban until the item has been rejected from the finished category by name.
 
 ## Rules that must always hold
 1. No item is in two categories that I declared exclusive, whatever I accept.
@@ -22,24 +24,33 @@ None.
 12. Any series of decisions gives the same expansion as a fresh request with just those that still
     stand.
 13. An accepted item acts just as a seed would have, from the start.
+14. A finished category gains or loses an item only when I accept it into that category, or reject
+    it from there.
 
 ## Other rules that a user would notice
 - Categories are rivals only if an exclusive group names both. A group of one does nothing.
-- A request is refused if two categories have the same name, a group or a ban names no category, a
-  category has no seeds, or a seed is unknown, is banned from its category or is also a rival's seed.
+- A request is refused if two categories have the same name, a group, a ban or `finished` names no
+  category, a category has no seeds, or a seed is unknown, is banned from its category or is also a
+  rival's seed.
 - It's also refused if an acceptance names no category, or its item is unknown, is a rival's seed,
   is banned from that category or from all, or is also accepted for a rival. A call that makes
   decisions is refused if the request that it leaves would be.
+- Accepting an item that a finished rival has accepted is refused as `accepted_by_rivals`, unless
+  the same call rejects it from that rival.
 - A decision that was overruled is gone, and doesn't come back when the later one is overruled too.
 - An expansion's request keeps decisions in the order in which I made them. It leaves out a repeated
   acceptance, and one of a category's own seed, even if they came in my request.
+- Finishing accepts a category's additions in their ranked order. A request may name a finished
+  category twice, and reopening removes both.
 - A ban on an item that the corpus lacks is allowed, and so is rejecting an item that wasn't added.
 - A banned item still counts in its contexts, as a non-member. A category doesn't contest an item
   that it's banned from, so a rejection can settle a contest.
 - A context with only one item is ignored, though that item may still be a seed.
 - Two contexts with different names count as two supports, even if they list the same items.
 - Additions are ranked by round before score, since scores from different rounds aren't comparable.
-- A category that has stopped, or is full, goes on bidding against its rivals for what fits it.
+- A category that has stopped, is full or is finished goes on bidding against its rivals for what
+  fits it.
+- If a finished category's bid stands, the item's verdict is `finished`, whatever the limits are.
 - A contest between categories that aren't its rivals leaves an item free to a category. So if that
   item is under its bar, it counts under `poor_fit`, and not `rivals`.
 - An earlier round stands against a later rival, and the item isn't listed as contested. Rejecting it
@@ -49,6 +60,7 @@ None.
 - `max_rounds` is the only limit on data that trickles. `round_limit` looks just one round ahead, so
   it isn't given for a category that would only have grown after that.
 - A bid stands unless it's outvoted. So if `max_rounds` ended the run just before a contest, its
-  item is `full` or `out_of_rounds`, though the category's reason for stopping may be `rivals`.
+  item is `finished`, `full` or `out_of_rounds`. With the last two, the category's reason for
+  stopping may still be `rivals`.
 - `outvoted` names each rival whose bid has the winning ratio, even one that was outvoted itself.
 - `min_members` is 2 by default, even though sparse lists may then stop a category early.
