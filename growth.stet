@@ -9,8 +9,10 @@ import ./survey { Share, Survey, are_left_out }
 
 part proofs/growth
 
-// Why a category stopped growing. The one that's given is the first that's true of an item left.
+// Why a category stopped growing. Unless it's finished, the one that's given is the first that's
+// true of an item left.
 pub table Stop         | description: Str {
+  finished             | "it was marked as finished"
   addition_limit       | "it has as many additions as max_additions allows"
   round_limit          | "it was still growing after max_rounds"
   poor_fit             | "the items left mostly keep other company"
@@ -40,6 +42,10 @@ pub data LastLook {
 
 pub spec fn is_full(roster: Roster, category: CategoryId) -> Bool {
   roster.plan.options.max_additions is some(limit) and roster.addition_count(category) == limit
+}
+
+pub spec fn is_capped(roster: Roster, category: CategoryId) -> Bool {
+  roster.plan.finished.has(category) or is_full(roster, category)
 }
 
 // Runs rounds until one would change nothing. A category that adds nothing in one round may still
@@ -224,7 +230,9 @@ fn is_enough(roster: Roster, support: Int) -> Bool { support >= roster.plan.opti
 
 pub fn has_room(roster: Roster, category: CategoryId) -> Bool {
   proved require Int(category) < roster.plan.categories.size and roster.is_within_limit()
-  claim if roster.plan.has_fair_seeds(roster.incidence) { result == not is_full(roster, category) }
+  claim if roster.plan.has_fair_seeds(roster.incidence) {
+    result == not is_capped(roster, category)
+  }
 
   quota(roster, category) > 0
 }
@@ -237,8 +245,10 @@ fn quota(roster: Roster, category: CategoryId) -> Size {
   }
 
   claim if roster.plan.has_fair_seeds(roster.incidence) {
-    (result == 0) == is_full(roster, category)
+    (result == 0) == is_capped(roster, category)
   }
+
+  if roster.plan.finished.has(category) { return 0 }
 
   options = roster.plan.options
   size = roster.members[category].size
@@ -275,6 +285,8 @@ fn Proposal.stop(self, roster: Roster, category: CategoryId) -> Stop {
   proved require roster.plan.has_fair_seeds(roster.incidence)
   claim if result is :addition_limit { is_full(roster, category) }
   claim if result is :round_limit { not @admitted(roster, category).is_empty() }
+
+  if roster.plan.finished.has(category) { return :finished }
 
   survey = @surveys[category]
   if not @won[category].is_empty() {

@@ -390,6 +390,7 @@ spec fn Expansion.is_verdict(
   is_unheld = is_left and every rival: Text { not @is_held_by(category, rival, item) }
   is_free = is_unheld and not @is_set_aside(category, item)
   is_supported = is_free and support >= @request.options.min_support
+  is_finished = @request.finished.has(category)
   match verdict {
     :unknown => not is_known
     :member => is_known and is_member(@request, @categories, category, item)
@@ -403,9 +404,12 @@ spec fn Expansion.is_verdict(
     :outvoted(rivals) => is_supported
       and not rivals.is_empty()
       and every rival in rivals { @request.are_rivals(category, rival) }
-    :full => is_supported and @is_full(category)
-    :out_of_rounds =>
-      is_supported and not @is_full(category) and @request.options.max_rounds is not none
+    :finished => is_supported and is_finished
+    :full => is_supported and not is_finished and @is_full(category)
+    :out_of_rounds => is_supported
+      and not is_finished
+      and not @is_full(category)
+      and @request.options.max_rounds is not none
   }
 }
 

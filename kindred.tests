@@ -320,6 +320,7 @@ test "max_rounds only looks one round ahead for its reason" {
 
 test "each reason for stopping has its own description" {
   expect Stop.all.map(stop => "{stop.name}: {stop.description}") == [
+    "finished: it was marked as finished",
     "addition_limit: it has as many additions as max_additions allows",
     "round_limit: it was still growing after max_rounds",
     "poor_fit: the items left mostly keep other company",

@@ -21,6 +21,7 @@ pub data Category {
 pub type Plan {
   pub readonly categories: List<Category>,
   pub readonly options: Options,
+  pub readonly finished: Set<CategoryId>,
   by_name: Map<Text, CategoryId>,
   banned_everywhere: Set<ItemId>,
 }
@@ -34,6 +35,10 @@ pub spec fn Plan.follows(self, incidence: Incidence, request: Request) -> Bool {
     and @options == request.options
     and @has_acceptances(incidence, request.acceptances)
     and every each in request.acceptances { request.has_category(each.category) }
+    and every name in request.finished { request.has_category(name) }
+    and every id, category in @categories {
+      @finished.has(CategoryId(id)) == request.finished.has(category.name)
+    }
     and every group in request.exclusive {
       every name in group { request.has_category(name) }
     }
@@ -114,7 +119,8 @@ pub spec fn has_mistake(incidence: Incidence, request: Request, problem: Problem
     :unknown_category(name) => not request.has_category(name)
       and (any group in request.exclusive { group.has(name) }
         or any ban in request.bans { ban.category == name }
-        or any each in request.acceptances { each.category == name })
+        or any each in request.acceptances { each.category == name }
+        or request.finished.has(name))
     :no_seeds(name) => any category in request.categories {
       category.name == name and category.seeds.is_empty()
     }
@@ -141,7 +147,7 @@ pub spec fn has_mistake(incidence: Incidence, request: Request, problem: Problem
 }
 
 pub fn Plan.new(incidence: Incidence, request: Request) -> Plan fails Problem {
-  // The plan has the request's categories, seeds, rivals, bans and acceptances, and no others.
+  // The plan has the request's categories, seeds, rivals and decisions, and no others.
   claim if succeeds { result.follows(incidence, request) }
   claim if succeeds { result.has_fair_seeds(incidence) }
 
@@ -205,6 +211,7 @@ pub fn Plan.new(incidence: Incidence, request: Request) -> Plan fails Problem {
     plan.categories[id].seeds = plan.find_seeds(incidence, CategoryId(id), category.seeds)
   }
 
+  plan.finished = plan.ids_of(request.finished)
   prove every a, first in plan.categories {
     every b, second in plan.categories {
       plan.opposes(CategoryId(a), CategoryId(b)) == request.are_rivals(first.name, second.name)
@@ -254,7 +261,7 @@ fn Plan.of_names(request: Request) -> Plan fails Problem {
     categories.push(Category { name: category.name })
   }
 
-  Plan { categories, options: request.options, by_name, banned_everywhere: Set() }
+  Plan { categories, options: request.options, finished: Set(), by_name, banned_everywhere: Set() }
 }
 
 fn Plan.add_group(edit self, group: Int, names: [Text]) fails Problem {
@@ -309,6 +316,10 @@ pub fn Plan.id_of(self, name: Str) -> CategoryId fails Problem {
   }
 
   @by_name.get(name) else fail :unknown_category(name)
+}
+
+fn Plan.ids_of(self, names: [Text]) -> Set<CategoryId> fails Problem {
+  Set.of(names.map(name => @id_of(name)))
 }
 
 // The claims use `opposes` and `bars` in place of `are_rivals` and `is_banned`, since these have an

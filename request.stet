@@ -38,6 +38,8 @@ pub data Request {
   exclusive: List<List<Text>> = [],
   bans: List<Ban> = [],
   acceptances: List<Acceptance> = [],
+  // The names of the categories that add nothing. They still bid against their rivals.
+  finished: List<Text> = [],
   options: Options = Options {},
 }
 

@@ -20,6 +20,7 @@ pub type Verdict =
   | too_little_support
   | poor_fit
   | outvoted(List<Text>)
+  | finished
   | full
   | out_of_rounds
 
@@ -34,6 +35,7 @@ Verdict is Shown {
       :too_little_support => "Too few of the category's picked contexts list it."
       :poor_fit => "Its score is under the category's bar."
       :outvoted(rivals) => "The category's bid for it is outvoted by {quoted(rivals)}."
+      :finished => "The bid for it stands, but the category is finished."
       :full =>
         "The bid for it stands, but the category has as many additions as max_additions allows."
       :out_of_rounds => "The bid for it stands, but max_rounds ended the run."
@@ -141,6 +143,7 @@ fn verdict(
     else panic("a category bids for each free item that's supported and fits")
   outvoters = contest.outvoters(roster.plan, bids, bid)
   if not outvoters.is_empty() { return :outvoted(names_of(roster.plan, outvoters)) }
+  if roster.plan.finished.has(category) { return :finished }
 
   // With room for the item, this bid would have won it or set it aside, had the rounds gone on.
   if growth.has_room(roster, category) { :out_of_rounds } else { :full }

@@ -111,7 +111,7 @@ spec fn are_settled(
 }
 
 // Whether a look was taken at the roster as it is now. Unless `max_rounds` cut the run short, every
-// bid that stands in it is from a category that's full.
+// bid that stands in it is from a category that's finished or full.
 pub spec fn LastLook.is_of(self, roster: Roster) -> Bool {
   roster.is_within_limit()
     and roster.plan.has_fair_seeds(roster.incidence)
@@ -123,7 +123,7 @@ pub spec fn LastLook.is_of(self, roster: Roster) -> Bool {
     and are_fair_bids(roster, @surveys, @bids)
     and (roster.plan.options.max_rounds is not none or every _, bids in @bids {
       every bid in bids {
-        contest.is_outvoted(roster.plan, bids, bid) or is_full(roster, bid.category)
+        contest.is_outvoted(roster.plan, bids, bid) or is_capped(roster, bid.category)
       }
     })
 }

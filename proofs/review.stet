@@ -17,6 +17,7 @@ pub spec fn is_verdict_of(
 ) -> Bool {
   is_left = not roster.has(category, item) and not roster.plan.bars(category, item)
   is_supported = roster.is_free(category, item) and support >= roster.plan.options.min_support
+  is_finished = roster.plan.finished.has(category)
   match verdict {
     :unknown => false
     :member => roster.has(category, item)
@@ -38,8 +39,10 @@ pub spec fn is_verdict_of(
         roster.plan.opposes(category, other) and roster.plan.categories[other].name == name
       }
     }
-    :full => is_supported and growth.is_full(roster, category)
+    :finished => is_supported and is_finished
+    :full => is_supported and not is_finished and growth.is_full(roster, category)
     :out_of_rounds => is_supported
+      and not is_finished
       and not growth.is_full(roster, category)
       and roster.plan.options.max_rounds is not none
   }

@@ -166,6 +166,7 @@ fn Model.after(self, round: Int) -> (Model, Map<Text, Stop>) {
         and not @rivals(name).any(rival => @stands(views, rival, item))
     )
     for taken, item in won.sorted_by(each => -@score(name, each)) {
+      if @world.is_finished(name) { break }
       if taken * 100 >= @members[name].size * options.growth_percent { break }
       if next.additions[name].size == options.max_additions { break }
       score = F64(@score(name, item)) / F64(billion)
@@ -185,6 +186,7 @@ fn Model.after(self, round: Int) -> (Model, Map<Text, Stop>) {
     if view.free.size > view.bids.size { stop = :poor_fit }
     if won.size > 0 { stop = :addition_limit }
     if next.members[name] != @members[name] { stop = :round_limit }
+    if @world.is_finished(name) { stop = :finished }
     stops[name] = stop
   }
 
@@ -192,7 +194,7 @@ fn Model.after(self, round: Int) -> (Model, Map<Text, Stop>) {
 }
 
 // Returns the model as the rounds end, and why each category stopped.
-fn finished(world: World) -> (Model, Map<Text, Stop>) {
+fn last_round(world: World) -> (Model, Map<Text, Stop>) {
   var model = Model(world), round = 0
   loop {
     (next, stops) = model.after(round + 1)
@@ -225,6 +227,7 @@ fn Model.verdict(self, views: Map<Text, View>, name: Str, item: Str) -> Verdict 
   if votes < options.min_support { return :too_little_support }
   if @score(name, item) < @bar(name) { return :poor_fit }
   if outvoters.size > 0 { return :outvoted(outvoters) }
+  if @world.is_finished(name) { return :finished }
   if @additions[name].size == options.max_additions { return :full }
   expect options.max_rounds is not none
   :out_of_rounds
@@ -246,7 +249,7 @@ fn Model.answer(self, views: Map<Text, View>, name: Str, item: Str) -> Answer {
 
 // Returns the package's expansion, once it's been compared with the model's.
 fn checked(world: World) -> Expansion {
-  (model, stops) = finished(world)
+  (model, stops) = last_round(world)
   expansion = world.expanded()
   expect expansion.categories == model.additions.map((name, additions) => {
     Outcome { name, accepted: world.accepted(name), additions, stop: stops[name] }
@@ -315,5 +318,5 @@ test "the random worlds reach contests, late rounds, every reason for stopping a
   }
 
   expect stops == Set.of(Stop.all) and contests >= 50 and late_additions >= 50
-  expect verdicts.size == 10
+  expect verdicts.size == 11
 }

@@ -13,7 +13,8 @@ fn mistakes(world: World) -> List<Problem> {
   var found = List<Problem>()
   for name in request.exclusive.flat_map(group => copy group)
       + request.bans.filter_map(ban => ban.category)
-      + request.acceptances.map(each => copy each.category) {
+      + request.acceptances.map(each => copy each.category)
+      + request.finished {
     if not names.has(name) { found.push(:unknown_category(name)) }
   }
 
@@ -86,6 +87,7 @@ fn careless_world(seed: u64) -> World {
     category: any_name(edit rng, "category", count),
   })
 
+  finished = List.filled_by(rng.below(3), _ => any_name(edit rng, "category", count))
   World {
     contexts: [Context { name: "a", items }, Context { name: "b", items }],
     request: Request {
@@ -93,6 +95,7 @@ fn careless_world(seed: u64) -> World {
       exclusive,
       bans,
       acceptances,
+      finished,
       options: Options { max_rounds: 1 },
     },
   }

@@ -203,6 +203,7 @@ test "each verdict reads as a sentence" {
     :too_little_support,
     :poor_fit,
     :outvoted(["colors", "fruit"]),
+    :finished,
     :full,
     :out_of_rounds,
   ]
@@ -216,6 +217,7 @@ test "each verdict reads as a sentence" {
     "Too few of the category's picked contexts list it.",
     "Its score is under the category's bar.",
     `The category's bid for it is outvoted by "colors" and "fruit".`,
+    "The bid for it stands, but the category is finished.",
     "The bid for it stands, but the category has as many additions as max_additions allows.",
     "The bid for it stands, but max_rounds ended the run.",
   ]
@@ -335,4 +337,25 @@ test "a decision that can't stand is refused" {
     category: "metals",
     item: "tin",
   })
+}
+
+test "a category that a request names as finished has just what it was given" {
+  request = Request { ..rivals(), finished: ["metals"] }
+  expect summary(expand(corpus(), request))
+    == ["metals: finished", "colors: green 1, rivals", "set aside: gold"]
+  expect summary(expand(corpus(), Request { ..request, acceptances: into("metals", "lead") }))[0]
+    == "metals: lead accepted, finished"
+  expect expand(corpus(), Request { ..rivals(), finished: ["fruit"] }) fails :unknown_category(
+    "fruit"
+  )
+}
+
+test "a finished category still outvotes its rival, and no limit is blamed for what it leaves" {
+  contexts = lists(6, "m", "copper zinc gold") + lists(2, "c", "red blue gold")
+  options = each(Options {}, Options { max_additions: 0 }, Options { max_rounds: 0 })
+  request = Request { ..rivals(metals: "copper zinc"), finished: ["metals"], options }
+  expansion = expand(Corpus.of(contexts), request)
+  expect summary(expansion) == ["metals: finished", "colors: rivals"]
+  expect misses(expansion, "metals") == [("gold", (:finished, share(2, 3), "m0 m1 m2 m3 m4 m5"))]
+  expect expansion.why_not("colors", "gold").verdict == :outvoted(["metals"])
 }

@@ -154,6 +154,7 @@ test "what's said of the items left out agrees with the reason for stopping" (se
     is_supported = most_support >= world.request.options.min_support
     is_limited = verdicts.has(:full) or verdicts.has(:out_of_rounds)
     expect match outcome.stop {
+      :finished => world.is_finished(outcome.name) and not is_limited
       :addition_limit => verdicts.has(:full) and not verdicts.has(:out_of_rounds)
       :round_limit => verdicts.has(:out_of_rounds) and not verdicts.has(:full)
       :poor_fit => verdicts.has(:poor_fit)
@@ -161,6 +162,8 @@ test "what's said of the items left out agrees with the reason for stopping" (se
       :too_little_support => most_support > 0 and not is_supported
       :exhausted | :no_specific_contexts => most_support == 0
     }
+
+    if verdicts.has(:finished) { expect outcome.stop == :finished }
 
     // Unless the run was cut short, a bid that stands has won, and so only wants room.
     if world.request.options.max_rounds is none {
@@ -182,9 +185,14 @@ test "an item that's out of rounds is added or contested in one more, if there's
   world.request.options.max_rounds = 1
   after = world.expanded()
   for name in world.names() {
+    contested = after.contested.filter(each => each.contestants.any(side => side.category == name))
+    if world.is_finished(name) {
+      expect contested.all(each => before.why_not(name, each.item).verdict == :finished)
+      continue
+    }
+
     missed =
       before.near_misses(name, Int.max_value()).filter(each => each.verdict == :out_of_rounds)
-    contested = after.contested.filter(each => each.contestants.any(side => side.category == name))
     expect Set.of(missed.map(each => copy each.item))
       == Set.of(after.category(name).items() + contested.map(each => copy each.item))
   }
@@ -207,6 +215,7 @@ test "the order of the input makes no difference" (seed: u64) {
   rng.shuffle(edit shuffled.request.exclusive)
   rng.shuffle(edit shuffled.request.bans)
   rng.shuffle(edit shuffled.request.acceptances)
+  rng.shuffle(edit shuffled.request.finished)
   for edit context in shuffled.contexts { rng.shuffle(edit context.items) }
   for edit category in shuffled.request.categories { rng.shuffle(edit category.seeds) }
   for edit group in shuffled.request.exclusive { rng.shuffle(edit group) }

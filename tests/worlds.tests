@@ -15,6 +15,8 @@ pub fn World.is_banned(self, category: Str, item: Str) -> Bool {
   @request.bans.any(ban => ban.item == item and (ban.category is none or ban.category == category))
 }
 
+pub fn World.is_finished(self, name: Str) -> Bool { @request.finished.has(name) }
+
 pub fn World.has_seed(self, name: Str, item: Str) -> Bool {
   @request.categories.any(category => category.name == name and category.seeds.has(item))
 }
@@ -89,6 +91,10 @@ pub fn random_world(seed: u64, shape: Shape) -> World {
   if rng.below(3) > 0 { world.request.options = random_options(edit rng) }
   if shape is :wide { widen(edit world.request, item_count, edit rng) }
   if rng.below(3) == 0 { accept_some(edit world, edit rng) }
+  if rng.below(4) == 0 {
+    world.request.finished = names.filter(_ => rng.below(2) == 0)
+  }
+
   world
 }
 
