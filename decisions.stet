@@ -70,15 +70,17 @@ pub spec fn is_taken_back(
   acceptances: [Acceptance],
   bans: [Ban],
 ) -> Bool {
-  any ban in bans { ban.covers(earlier.category, earlier.item) } or any each in acceptances {
-    each.item == earlier.item and request.are_rivals(earlier.category, each.category)
-  }
+  any ban in bans { ban.covers(earlier.category, earlier.item) }
+    or (not request.finished.has(earlier.category) and any each in acceptances {
+      each.item == earlier.item and request.are_rivals(earlier.category, each.category)
+    })
 }
 
 // Adds one call's decisions to a request, and drops the earlier ones that they overrule. Decisions
 // that can't both stand are left in, so that the request is refused as a fresh one would be.
 pub fn revise(request: Request, plan: Plan, acceptances: [Acceptance], bans: [Ban]) -> Request {
   proved require every a: Text, b: Text { plan.names_rivals(a, b) == request.are_rivals(a, b) }
+  proved require every name: Text { plan.names_finished(name) == request.finished.has(name) }
   claim is_revision(result, request, acceptances, bans)
 
   (accepted, banned) = (Set.of(acceptances), Set.of(bans))
@@ -97,8 +99,10 @@ pub fn revise(request: Request, plan: Plan, acceptances: [Acceptance], bans: [Ba
     is_covered(banned, earlier) == any ban in bans { ban.covers(earlier.category, earlier.item) }
   }
 
+  // A finished category doesn't give an item up to a rival.
   kept_acceptances = request.acceptances.filter(each => {
-    not is_covered(banned, each) and not has_rival_in(plan, by_item, each)
+    not is_covered(banned, each)
+      and (plan.names_finished(each.category) or not has_rival_in(plan, by_item, each))
   })
 
   Request { ..request, bans: kept_bans + bans, acceptances: kept_acceptances + acceptances }

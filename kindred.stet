@@ -9,7 +9,7 @@ must only panic explicitly
 import ./decisions
 import ./growth { LastLook }
 import ./incidence { Builder, Incidence, ItemId }
-import ./plan { CategoryId, Plan, has_mistake, names_rivals_as_asked }
+import ./plan { CategoryId, Plan, has_mistake, names_as_asked }
 import ./report
 import ./request as input
 import ./review
@@ -480,6 +480,7 @@ pub fn Expansion.with_bans(self, bans: [Ban]) -> Expansion fails Problem {
 
 // Returns the expansion that there would have been if an item had been one of a category's seeds.
 // That lifts the category's own ban of the item, and takes back any rival's acceptance of it.
+// But if that rival is finished, it keeps the item, and this is refused.
 pub fn Expansion.accept(self, category: Str, item: Str) -> Expansion fails Problem {
   claim if succeeds { result.request.starts_with(category, item) }
 
@@ -490,7 +491,7 @@ pub fn Expansion.accept(self, category: Str, item: Str) -> Expansion fails Probl
 // and are refused if they contradict each other.
 pub fn Expansion.with_decisions(self, acceptances: [Acceptance], bans: [Ban]) -> Expansion
     fails Problem {
-  proof names_rivals_as_asked(@roster.plan, @roster.incidence, @request)
+  proof names_as_asked(@roster.plan, @roster.incidence, @request)
 
   // Removing an item and what traces through it wouldn't do. It also took a place in its round,
   // moved the bar and held off rivals, so the rounds are run again.

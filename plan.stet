@@ -347,6 +347,10 @@ pub fn Plan.names_rivals(self, a: Str, b: Str) -> Bool {
   @by_name.get(a) is some(first) and @by_name.get(b) is some(second) and @are_rivals(first, second)
 }
 
+pub fn Plan.names_finished(self, name: Str) -> Bool {
+  @by_name.get(name) is some(id) and @finished.has(id)
+}
+
 // Whether an item's going to one category closes it to the other.
 pub spec fn Plan.excludes(self, a: CategoryId, b: CategoryId) -> Bool { a == b or @opposes(a, b) }
 

@@ -35,9 +35,10 @@ spec fn Plan.allows_acceptances(self) -> Bool {
   }
 }
 
-pub proof fn names_rivals_as_asked(plan: Plan, incidence: Incidence, request: Request) {
+pub proof fn names_as_asked(plan: Plan, incidence: Incidence, request: Request) {
   require plan.follows(incidence, request)
   claim every a: Text, b: Text { plan.names_rivals(a, b) == request.are_rivals(a, b) }
+  claim every name: Text { plan.names_finished(name) == request.finished.has(name) }
 }
 
 proof fn sharing_is_a_mistake(plan: Plan, incidence: Incidence, request: Request) {

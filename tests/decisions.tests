@@ -14,6 +14,14 @@ fn clash(world: World, a: Acceptance, b: Acceptance) -> Bool {
   a.item == b.item and world.are_rivals(a.category, b.category)
 }
 
+fn robs_a_finished_rival(world: World, call: Call, acceptance: Acceptance) -> Bool {
+  world.request.acceptances.any(kept => {
+    world.is_finished(kept.category)
+      and clash(world, acceptance, kept)
+      and not call.bans.any(ban => covers(ban, kept))
+  })
+}
+
 fn is_refused(world: World, call: Call) -> Bool {
   bans_a_seed = call.bans.any(ban => world.names().any(name => {
     world.has_seed(name, ban.item) and (ban.category is none or ban.category == name)
@@ -25,6 +33,7 @@ fn is_refused(world: World, call: Call) -> Bool {
         .any(name => world.are_rivals(name, each.category) and world.has_seed(name, each.item))
       or call.bans.any(ban => covers(ban, each))
       or call.acceptances.any(other => clash(world, each, other))
+      or robs_a_finished_rival(world, call, each)
   })
 }
 

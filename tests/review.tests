@@ -359,3 +359,27 @@ test "a finished category still outvotes its rival, and no limit is blamed for w
   expect misses(expansion, "metals") == [("gold", (:finished, share(2, 3), "m0 m1 m2 m3 m4 m5"))]
   expect expansion.why_not("colors", "gold").verdict == :outvoted(["metals"])
 }
+
+test "a rival can't accept a finished category's item until it's been rejected from there" {
+  request = Request { ..rivals(), acceptances: into("colors", "green"), finished: ["colors"] }
+  expansion = expand(corpus(), request)
+  expect expansion.accept("metals", "green") fails :accepted_by_rivals(Clash {
+    item: "green",
+    category: "metals",
+    rival: "colors",
+  })
+
+  bans = [Ban { item: "green", category: "colors" }]
+  moved = Request { ..request, acceptances: into("metals", "green"), bans }
+  expect_fresh(expansion.with_decisions(into("metals", "green"), bans), moved)
+  expect_fresh(expansion.reject("colors", "green").accept("metals", "green"), moved)
+
+  // The other way round, the rival isn't finished, and so gives the item up.
+  expect_fresh(expand(corpus(), moved).accept("colors", "green"), request)
+}
+
+test "a ban from all categories rejects an item from a finished one too" {
+  request = Request { ..rivals(), acceptances: into("colors", "green"), finished: ["colors"] }
+  expansion = expand(corpus(), request).with_bans([Ban { item: "green" }])
+  expect summary(expansion)[1] == "colors: finished"
+}
