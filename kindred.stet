@@ -150,7 +150,7 @@ pub fn Corpus.has_item(self, item: Str) -> Bool {
 }
 
 pub type Expansion {
-  // What was asked for, with just the acceptances and bans that still stand.
+  // What was asked for, with just the decisions that still stand.
   pub readonly request: Request,
   // These are in the request's order.
   pub readonly categories: List<Outcome>,
@@ -496,4 +496,28 @@ pub fn Expansion.with_decisions(self, acceptances: [Acceptance], bans: [Ban]) ->
   // Removing an item and what traces through it wouldn't do. It also took a place in its round,
   // moved the bar and held off rivals, so the rounds are run again.
   expand(@corpus, decisions.revise(@request, @roster.plan, acceptances, bans))
+}
+
+// Returns the expansion in which a category has its additions as accepted items, and adds no more.
+// Its items then change only when one is accepted into it or rejected from it.
+pub fn Expansion.finish(self, category: Str) -> Expansion fails Problem {
+  outcome = @category(category)
+  if @request.finished.has(category) { return self }
+
+  acceptances = outcome.additions.map(addition => Acceptance { item: addition.item, category })
+  expand(@corpus, Request {
+    ..@request,
+    acceptances: @request.acceptances + acceptances,
+    finished: @request.finished + [copy category],
+  })
+}
+
+// Returns the expansion in which a finished category may grow again. It keeps its accepted items.
+pub fn Expansion.reopen(self, category: Str) -> Expansion fails Problem {
+  if not @roster.plan.finished.has(@roster.plan.id_of(category)) { return self }
+
+  expand(@corpus, Request {
+    ..@request,
+    finished: @request.finished.filter(name => name != category),
+  })
 }

@@ -65,6 +65,47 @@ fn random_call(names: [Text], items: [Text], edit rng: random.Rng) -> Call {
   }
 }
 
+// Finishes or reopens any category, in the model and in the package.
+fn finish_or_reopen(edit world: World, expansion: Expansion, edit rng: random.Rng) -> Expansion {
+  category = rng.choice(world.names()) else panic("a world has a category")
+  if rng.below(3) == 0 {
+    world.request.finished.retain(name => name != category)
+    return expansion.reopen(category)
+  }
+
+  for item in expansion.category(category).items() {
+    world.request.acceptances.push(Acceptance { item, category })
+  }
+
+  world.request.finished.push_unique(category)
+  finished = expansion.finish(category)
+  expect items_of(finished, category) == items_of(expansion, category)
+  finished
+}
+
+// A category's items, but for its seeds.
+fn items_of(expansion: Expansion, name: Str) -> Set<Text> {
+  outcome = expansion.category(name)
+  Set.of(outcome.accepted + outcome.items())
+}
+
+// Checks that a call only changed a finished category by what it said of that category.
+fn expect_kept(before: Expansion, after: Expansion, call: Call) {
+  for category in before.request.finished.filter(name => after.request.finished.has(name)) {
+    (was, now) = (items_of(before, category), items_of(after, category))
+    for item in now.difference(was) { expect call.acceptances.has(Acceptance { item, category }) }
+    for item in was.difference(now) {
+      expect call.bans.any(ban => covers(ban, Acceptance { item, category }))
+    }
+  }
+}
+
+fn expect_fresh(expansion: Expansion, world: World) {
+  fresh = world.expanded()
+  expect expansion.request == world.request and fresh.request == world.request
+  expect expansion.categories == fresh.categories and expansion.contested == fresh.contested
+}
+
 // Makes a series of calls about a few items, so that they often meet, and counts what happened.
 fn check_series(seed: u64, shape: Shape, edit counts: Map<Text, Int>) {
   var rng = random.new(seed), world = random_world(seed, shape), expansion = world.expanded()
@@ -73,19 +114,30 @@ fn check_series(seed: u64, shape: Shape, edit counts: Map<Text, Int>) {
   items.truncate(5)
   world.request = expansion.request
   for _ in 0..8 {
+    if rng.below(4) == 0 {
+      next = finish_or_reopen(edit world, expansion, edit rng)
+      expect_fresh(next, world)
+      expect_kept(expansion, next, Call { acceptances: [], bans: [] })
+      expansion = next
+    }
+
     call = random_call(world.names(), items, edit rng)
+    if call.acceptances.any(each => robs_a_finished_rival(world, call, each)) {
+      counts.increment("kept")
+    }
+
     result: Expansion? = expansion.with_decisions(call.acceptances, call.bans) catch _ { none }
     expect (result is none) == is_refused(world, call)
     before = copy world.request
-    expansion = result else {
+    decided = result else {
       counts.increment("refused")
       continue
     }
 
     apply(edit world, call)
-    fresh = world.expanded()
-    expect expansion.request == world.request and fresh.request == world.request
-    expect expansion.categories == fresh.categories and expansion.contested == fresh.contested
+    expect_fresh(decided, world)
+    expect_kept(expansion, decided, call)
+    expansion = decided
 
     if before.bans.any(ban => not world.request.bans.has(ban)) { counts.increment("lifted") }
     for each in before.acceptances.filter(each => not world.request.acceptances.has(each)) {
@@ -99,8 +151,8 @@ test "any series of decisions is the same as a fresh request with those that sta
   check_series(seed, each(Shape.all), edit counts)
 }
 
-test "the random series include refusals, and each way of overruling a decision" {
+test "the random series include refusals, items that a rival keeps, and each way of overruling" {
   var counts = Map<Text, Int>()
   for seed in 0..200 { check_series(u64(seed), :small, edit counts) }
-  expect counts.size == 4 and counts.all((_, count) => count >= 20)
+  expect counts.size == 5 and counts.all((_, count) => count >= 20)
 }

@@ -383,3 +383,68 @@ test "a ban from all categories rejects an item from a finished one too" {
   expansion = expand(corpus(), request).with_bans([Ban { item: "green" }])
   expect summary(expansion)[1] == "colors: finished"
 }
+
+test "a finished category keeps an item that a rival's acceptance would have cost it" {
+  finished = expand(corpus(), rivals()).finish("colors")
+  expect_fresh(finished, Request {
+    ..rivals(),
+    acceptances: into("colors", "green"),
+    finished: ["colors"],
+  })
+
+  expect summary(finished)
+    == ["metals: iron 1, nickel 1, rivals", "colors: green accepted, finished", "set aside: gold"]
+  expect summary(finished.accept("metals", "gold")) == [
+    "metals: gold accepted, iron 1, nickel 1, silver 2, too_little_support",
+    "colors: green accepted, finished",
+  ]
+}
+
+test "a finished category doesn't take an item that a rival lets go, until it's reopened" {
+  finished = expand(corpus(), rivals()).finish("metals")
+  metals = "metals: iron accepted, nickel accepted, finished"
+  expect summary(finished) == [metals, "colors: green 1, rivals", "set aside: gold"]
+
+  rejected = finished.reject("colors", "gold")
+  expect summary(rejected)[0] == metals and rejected.contested == []
+  expect rejected.why_not("metals", "gold").verdict == :finished
+  expect summary(rejected.reopen("metals"))[0]
+    == "metals: iron accepted, nickel accepted, gold 1, silver 2, too_little_support"
+}
+
+test "accepting and rejecting still work in a finished category, and leave it finished" {
+  expansion =
+    expand(corpus(), rivals()).finish("metals").accept("metals", "lead").reject("metals", "nickel")
+  expect summary(expansion) == [
+    "metals: iron accepted, lead accepted, finished",
+    "colors: green 1, rivals",
+    "set aside: gold",
+  ]
+
+  expect_fresh(expansion, expansion.request)
+}
+
+test "finishing and reopening a full category gives it room again" {
+  full = expand(corpus(), Request { ..rivals(), options: Options { max_additions: 1 } })
+  expect full.categories[0].items() == ["iron"]
+  expect summary(full.finish("metals"))[0] == "metals: iron accepted, finished"
+
+  reopened = full.finish("metals").reopen("metals")
+  expect summary(reopened)[0] == "metals: iron accepted, nickel 1, rivals"
+  expect reopened.categories[0].additions[0].score == share(17, 48)
+}
+
+test "finishing twice or reopening what's open changes nothing, and the name has to be known" {
+  expansion = expand(corpus(), rivals())
+  finished = expansion.finish("colors")
+  expect_fresh(finished.finish("colors"), finished.request)
+  expect_fresh(expansion.reopen("metals"), rivals())
+  expect_fresh(finished.reopen("metals"), finished.request)
+  expect expansion.finish("fruit") fails :unknown_category("fruit")
+  expect expansion.reopen("fruit") fails :unknown_category("fruit")
+}
+
+test "one call reopens a category that a request named twice" {
+  twice = expand(corpus(), Request { ..rivals(), finished: words("metals metals") })
+  expect_fresh(twice.reopen("metals"), rivals())
+}
