@@ -1,7 +1,9 @@
 // Runs large corpora of several shapes through the package, checks what comes out and prints the
 // times. An argument multiplies their sizes.
 
-import kindred { Acceptance, Ban, Category, Context, Corpus, Expansion, Options, Request, expand }
+import kindred {
+  Acceptance, Ban, Category, Context, Corpus, Expansion, Options, Outcome, Request, expand,
+}
 import random
 
 data Wrong { what: Text }
@@ -94,6 +96,47 @@ fn review(category_count: Int, wanted: Int) {
     "accepting didn't lift the bans",
   )
   check(time_decided < time_run * 2 + 500ms, "the decisions took longer than a run")
+}
+
+// Reviews some rivals one at a time. Each takes its best near misses, loses its last addition and
+// is finished, and should then be left alone by the work on the others.
+fn finishing(category_count: Int, wanted: Int, reviewed: Int) {
+  corpus = Corpus.of(planted_lists(category_count, 500, 200))
+  names = List.filled_by(wanted, at => "{at}/")
+  categories = names.map(name => Category { name, seeds: ["{name}0", "{name}1", "{name}2"] })
+  var expansion = expand(corpus, Request { categories, exclusive: [names] })
+  var as_left = List<Outcome>(), time_finishing = 0s, time_running = 0s
+  for category in names[..reviewed] {
+    missed =
+      expansion.near_misses(category, 10).map(each => Acceptance { item: each.item, category })
+    last = expansion.category(category).items().last_items(1).map(item => Ban { item, category })
+    decided = expansion.with_decisions(missed, last)
+    outcome = decided.category(category)
+
+    start = Clock.monotonic()
+    expansion = decided.finish(category)
+    middle = Clock.monotonic()
+    saved = expand(corpus, expansion.request)
+    time_finishing += middle - start
+    time_running += Clock.monotonic() - middle
+
+    check(saved.categories == expansion.categories, "the saved review differs")
+    check(not outcome.additions.is_empty(), "{category} had nothing to keep")
+    accepted = (outcome.accepted + outcome.items()).sorted()
+    as_left.push(Outcome { name: category, accepted, additions: [], stop: :finished })
+  }
+
+  start = Clock.monotonic()
+  reopened = expansion.reopen(names[0])
+  time_reopening = Clock.monotonic() - start
+
+  Console.print(
+    "finishing {reviewed} of {wanted}: {time_running / reviewed} to run, {time_finishing / reviewed} to finish one, and {time_reopening} to reopen one"
+  )
+  check(expansion.categories[..reviewed] == as_left, "a finished category changed")
+  check(reopened.categories[1..reviewed] == as_left[1..], "reopening changed another category")
+  check(time_finishing < time_running * 2 + 500ms, "finishing took longer than a run")
+  check(time_reopening < time_running / reviewed * 2 + 500ms, "reopening took longer than a run")
 }
 
 // The lists are few and the seeds are rare, so most pairs only meet where every item does.
@@ -205,6 +248,11 @@ fn long_lists(size: Int) {
   accepted = expansion.with_decisions(items.map(item => Acceptance { item, category: "all" }), [])
   Console.print("accepting all of them: {Clock.monotonic() - start}")
   check(accepted.categories[0].accepted.size == size - 2, "the lists weren't accepted")
+
+  middle = Clock.monotonic()
+  finished = expansion.finish("all")
+  Console.print("finishing them: {Clock.monotonic() - middle}")
+  check(finished.categories[0].accepted.size == size - 2, "finishing lost some items")
 }
 
 // Each item leads only to the next, so there are as many rounds as items.
@@ -229,6 +277,8 @@ fn main() {
   planted(50 * scale, 50 * scale)
   review(50 * scale, 1)
   review(50 * scale, 50 * scale)
+  finishing(8, 8, 8)
+  finishing(50 * scale, 50 * scale, 4)
   rare_seeds(100 * scale)
   for word_count in [10, 100, 1000] { common_words(100 * scale, word_count) }
   crowds(3000 * scale)
