@@ -1,6 +1,7 @@
-// Works out which of a caller's acceptances and bans still stand.
+// Works out which of a caller's decisions still stand.
 
 import ./plan { Plan }
+import ./report { Outcome }
 import ./request { Acceptance, Ban, Request }
 
 // Leaves out the acceptances that change nothing: repeats, and those of a category's own seeds.
@@ -10,6 +11,10 @@ pub fn tidy(request: Request) -> Request {
   claim every each: Acceptance {
     result.acceptances.has(each)
       == (request.acceptances.has(each) and not request.has_seed(each.category, each.item))
+  }
+
+  claim every category: Text, item: Text {
+    result.starts_with(category, item) == request.starts_with(category, item)
   }
 
   claim if is_tidy(request, request.acceptances) { result == request }
@@ -41,7 +46,7 @@ pub fn tidy(request: Request) -> Request {
   Request { ..request, acceptances }
 }
 
-spec fn is_tidy(request: Request, acceptances: [Acceptance]) -> Bool {
+pub spec fn is_tidy(request: Request, acceptances: [Acceptance]) -> Bool {
   acceptances.all_distinct(each => each)
     and every each in acceptances { not request.has_seed(each.category, each.item) }
 }
@@ -106,6 +111,16 @@ pub fn revise(request: Request, plan: Plan, acceptances: [Acceptance], bans: [Ba
   })
 
   Request { ..request, bans: kept_bans + bans, acceptances: kept_acceptances + acceptances }
+}
+
+// Accepts a category's additions, and names it as finished.
+pub fn finish(request: Request, outcome: Outcome) -> Request {
+  added = outcome.additions.map(each => Acceptance { item: each.item, category: outcome.name })
+  Request {
+    ..request,
+    acceptances: request.acceptances + added,
+    finished: request.finished + [copy outcome.name],
+  }
 }
 
 fn is_covered(bans: Set<Ban>, acceptance: Acceptance) -> Bool {

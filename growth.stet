@@ -63,6 +63,7 @@ pub fn grow(edit roster: Roster) -> LastLook {
     and every id, stop in result.stops.items {
       (stop is not :addition_limit or is_full(roster, CategoryId(id)))
         and (stop is not :round_limit or roster.plan.options.max_rounds is not none)
+        and (stop is :finished) == roster.plan.finished.has(CategoryId(id))
     }
 
   var round: Size = 1
@@ -244,6 +245,7 @@ fn quota(roster: Roster, category: CategoryId) -> Size {
     roster.addition_count(category) + result <= limit
   }
 
+  claim if roster.plan.finished.has(category) { result == 0 }
   claim if roster.plan.has_fair_seeds(roster.incidence) {
     (result == 0) == is_capped(roster, category)
   }
@@ -283,6 +285,7 @@ fn Proposal.stop(self, roster: Roster, category: CategoryId) -> Stop {
     and Int(category) < roster.plan.categories.size
     and roster.is_within_limit()
   proved require roster.plan.has_fair_seeds(roster.incidence)
+  claim (result is :finished) == roster.plan.finished.has(category)
   claim if result is :addition_limit { is_full(roster, category) }
   claim if result is :round_limit { not @admitted(roster, category).is_empty() }
 

@@ -165,6 +165,7 @@ pub type Expansion {
     and report.are_contests_of(@roster, @contested)
     and identical(@roster.incidence, @corpus.incidence)
   claim @last_look.is_of(@roster)
+  claim is_sound(@corpus.incidence, @request) and decisions.is_tidy(@request, @request.acceptances)
 
   // Each category lists just the items that the request accepts into it.
   claim every outcome in @categories { lists_its_acceptances(@request, outcome) }
@@ -208,6 +209,14 @@ pub type Expansion {
     keeps_max_additions(@request.options, outcome) and keeps_max_rounds(@request.options, outcome)
   }
 
+  // Just the finished categories stop as `finished`, and they add nothing.
+  claim every outcome in @categories { is_finished_as_asked(@request, outcome) }
+
+spec fn is_finished_as_asked(request: Request, outcome: Outcome) -> Bool {
+  (outcome.stop is :finished) == request.finished.has(outcome.name)
+    and (outcome.stop is not :finished or outcome.additions.is_empty())
+}
+
 spec fn lists_its_acceptances(request: Request, outcome: Outcome) -> Bool {
   every item: Text {
     outcome.accepted.has(item) == request.has_accepted(outcome.name, item)
@@ -234,6 +243,10 @@ spec fn is_member(request: Request, outcomes: [Outcome], category: Str, item: St
   request.starts_with(category, item) or any outcome in outcomes {
     outcome.name == category and any addition in outcome.additions { addition.item == item }
   }
+}
+
+spec fn Expansion.has(self, category: Str, item: Str) -> Bool {
+  is_member(@request, @categories, category, item)
 }
 
 spec fn is_between_rivals(request: Request, contest: Contest) -> Bool {
@@ -299,7 +312,9 @@ pub fn expand(corpus: Corpus, request: Request) -> Expansion fails Problem {
 
 pub fn Expansion.category(self, name: Str) -> read Outcome fails Problem {
   claim succeeds == @request.has_category(name)
-  claim if succeeds { result.name == name }
+  claim if succeeds {
+    result.name == name and any outcome in @categories { identical(outcome, result) }
+  }
 
   @categories[Int(@roster.plan.id_of(name))]
 }
@@ -491,33 +506,114 @@ pub fn Expansion.accept(self, category: Str, item: Str) -> Expansion fails Probl
 // and are refused if they contradict each other.
 pub fn Expansion.with_decisions(self, acceptances: [Acceptance], bans: [Ban]) -> Expansion
     fails Problem {
+  // It's what a fresh request gives, and is refused exactly when that would be.
+  spec standing = decisions.revise(@request, @roster.plan, acceptances, bans)
+  claim if succeeds { identical(result, expand(@corpus, standing)) }
+  claim if expand(@corpus, standing) returns _ { succeeds }
+
+  // A finished category stays so, and only changes by what's accepted into it or banned from it.
+  claim if succeeds { result.request.finished == @request.finished }
+  claim if succeeds { result.changes_finished_as_told(self, acceptances, bans) }
+
   proof names_as_asked(@roster.plan, @roster.incidence, @request)
 
   // Removing an item and what traces through it wouldn't do. It also took a place in its round,
   // moved the bar and held off rivals, so the rounds are run again.
-  expand(@corpus, decisions.revise(@request, @roster.plan, acceptances, bans))
+  revised = decisions.revise(@request, @roster.plan, acceptances, bans)
+  decided = expand(@corpus, revised)
+  proof finished_only_change_as_told(self, acceptances, bans, revised, decided)
+  decided
+}
+
+spec fn Expansion.changes_finished_as_told(
+  self,
+  earlier: Expansion,
+  acceptances: [Acceptance],
+  bans: [Ban],
+) -> Bool {
+  opaque
+
+  every category in earlier.request.finished {
+    every item: Text {
+      @has(category, item)
+        == (acceptances.has(Acceptance { item, category })
+          or (earlier.has(category, item) and every ban in bans { not ban.covers(category, item) }))
+    }
+  }
 }
 
 // Returns the expansion in which a category has its additions as accepted items, and adds no more.
 // Its items then change only when one is accepted into it or rejected from it.
 pub fn Expansion.finish(self, category: Str) -> Expansion fails Problem {
+  claim succeeds == @request.has_category(category)
+  claim if succeeds and @request.finished.has(category) { identical(result, self) }
+  claim if succeeds {
+    every name: Text {
+      result.request.finished.has(name) == (name == category or @request.finished.has(name))
+    }
+  }
+
+  // It's what a fresh request gives, and no other category's decisions change.
+  claim if succeeds and not @request.finished.has(category) {
+    identical(result, expand(@corpus, decisions.finish(@request, @category(category))))
+  }
+
+  claim if succeeds {
+    result.request == Request {
+      ..@request,
+      acceptances: result.request.acceptances,
+      finished: result.request.finished,
+    }
+      and every name: Text, item: Text {
+        name == category
+          or result.request.starts_with(name, item) == @request.starts_with(name, item)
+      }
+  }
+
+  // It has the items that it had, and so does each category that was already finished.
+  claim if succeeds { result.has_items_of(self, result.request.finished) }
+
   outcome = @category(category)
   if @request.finished.has(category) { return self }
 
-  acceptances = outcome.additions.map(addition => Acceptance { item: addition.item, category })
-  expand(@corpus, Request {
-    ..@request,
-    acceptances: @request.acceptances + acceptances,
-    finished: @request.finished + [copy category],
-  })
+  revised = decisions.finish(@request, outcome)
+  proof additions_are_accepted(self, outcome, revised)
+  proof accepting_members_is_sound(self, revised)
+  finished = expand(@corpus, revised)
+  proof finishing_keeps_items(self, category, revised, finished)
+  finished
+}
+
+spec fn Expansion.has_items_of(self, earlier: Expansion, categories: [Text]) -> Bool {
+  opaque
+
+  every category in categories {
+    every item: Text { @has(category, item) == earlier.has(category, item) }
+  }
 }
 
 // Returns the expansion in which a finished category may grow again. It keeps its accepted items.
 pub fn Expansion.reopen(self, category: Str) -> Expansion fails Problem {
+  claim succeeds == @request.has_category(category)
+  claim if succeeds and not @request.finished.has(category) { identical(result, self) }
+  claim if succeeds {
+    result.request
+      == Request { ..@request, finished: @request.finished.filter(name => name != category) }
+  }
+
+  claim if succeeds and @request.finished.has(category) {
+    identical(result, expand(@corpus, result.request))
+  }
+
+  // Each category that's still finished has the items that it had.
+  claim if succeeds { result.has_items_of(self, result.request.finished) }
+
   if not @roster.plan.finished.has(@roster.plan.id_of(category)) { return self }
 
-  expand(@corpus, Request {
-    ..@request,
-    finished: @request.finished.filter(name => name != category),
-  })
+  revised = Request { ..@request, finished: @request.finished.filter(name => name != category) }
+  proof reopening_is_sound(@corpus.incidence, @request, revised)
+  reopened = expand(@corpus, revised)
+  proof finished_have_what_was_given(self)
+  proof finished_have_what_was_given(reopened)
+  reopened
 }

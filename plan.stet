@@ -319,6 +319,19 @@ pub fn Plan.id_of(self, name: Str) -> CategoryId fails Problem {
 }
 
 fn Plan.ids_of(self, names: [Text]) -> Set<CategoryId> fails Problem {
+  claim if succeeds {
+    every id, category in @categories { result.has(CategoryId(id)) == names.has(category.name) }
+      and every name in names {
+        any category in @categories { category.name == name }
+      }
+  }
+
+  claim if fails problem {
+    problem is :unknown_category(name)
+      and names.has(name)
+      and every category in @categories { category.name != name }
+  }
+
   Set.of(names.map(name => @id_of(name)))
 }
 

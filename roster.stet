@@ -102,12 +102,14 @@ pub spec fn Roster.addition_count(self, category: CategoryId) -> Int {
   members.entry_list().count(entry => entry.value.round > 0)
 }
 
-// Whether each category has all of its seeds, and no more additions than `max_additions`.
+// Whether each category has all of its seeds, and no more additions than `max_additions`. One
+// that's finished has none.
 pub spec fn Roster.is_within_limit(self) -> Bool {
   every id, category in @plan.categories {
     added = @addition_count(CategoryId(id))
     @members.items[id].size == category.seeds.size + added
       and (if @plan.options.max_additions is some(limit) { added <= limit } else { true })
+      and (added == 0 or not @plan.finished.has(CategoryId(id)))
   }
 }
 

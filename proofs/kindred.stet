@@ -337,3 +337,164 @@ proof fn rounds_keep_their_limit(roster: Roster, outcomes: [Outcome]) {
     }
   }
 }
+
+spec fn is_sound(incidence: Incidence, request: Request) -> Bool {
+  opaque
+
+  every problem: Problem { not has_mistake(incidence, request, problem) }
+}
+
+proof fn finished_have_what_was_given(expansion: Expansion) {
+  claim every category in expansion.request.finished {
+    every item: Text {
+      expansion.has(category, item) == expansion.request.starts_with(category, item)
+    }
+  }
+}
+
+proof fn finished_only_change_as_told(
+  earlier: Expansion,
+  acceptances: [Acceptance],
+  bans: [Ban],
+  revised: Request,
+  later: Expansion,
+) {
+  require decisions.is_revision(revised, earlier.request, acceptances, bans)
+  require later.request == Request { ..revised, acceptances: later.request.acceptances }
+  require every each: Acceptance {
+    later.request.acceptances.has(each)
+      == (revised.acceptances.has(each) and not revised.has_seed(each.category, each.item))
+  }
+
+  claim later.changes_finished_as_told(earlier, acceptances, bans)
+
+  finished_have_what_was_given(earlier)
+  finished_have_what_was_given(later)
+  prove every category in earlier.request.finished {
+    every item: Text {
+      later.request.starts_with(category, item)
+        == (acceptances.has(Acceptance { item, category })
+          or (earlier.request.starts_with(category, item)
+            and every ban in bans { not ban.covers(category, item) }))
+    }
+  } by {
+    spec each = Acceptance { item, category }
+    prove earlier.request.has_accepted(category, item) == earlier.request.acceptances.has(each)
+    prove later.request.has_accepted(category, item) == later.request.acceptances.has(each)
+    prove later.request.has_seed(category, item) == earlier.request.has_seed(category, item)
+    prove revised.has_seed(category, item) == earlier.request.has_seed(category, item)
+    prove if later.request.has_seed(category, item) { not later.request.is_banned(category, item) }
+    prove every ban in bans { later.request.bans.has(ban) }
+    prove revised.acceptances.has(each)
+      == (acceptances.has(each)
+        or (earlier.request.acceptances.has(each)
+          and every ban in bans { not ban.covers(category, item) }))
+  }
+}
+
+proof fn additions_are_accepted(expansion: Expansion, outcome: Outcome, revised: Request) {
+  require any each in expansion.categories { identical(each, outcome) }
+  require revised.categories == expansion.request.categories
+  require revised.acceptances
+    == expansion.request.acceptances + outcome.additions.map(addition => Acceptance {
+      item: addition.item,
+      category: outcome.name,
+    })
+
+  claim every category: Text, item: Text {
+    revised.starts_with(category, item)
+      == if category == outcome.name {
+        expansion.has(category, item)
+      } else {
+        expansion.request.starts_with(category, item)
+      }
+  }
+}
+
+// An expansion's members obey all of the rules that acceptances have to.
+proof fn accepting_members_is_sound(expansion: Expansion, revised: Request) {
+  spec request = expansion.request
+
+  require revised
+    == Request { ..request, acceptances: revised.acceptances, finished: revised.finished }
+  require every name in revised.finished { request.has_category(name) }
+  require every category: Text, item: Text {
+    if revised.starts_with(category, item) { expansion.has(category, item) }
+  }
+
+  claim is_sound(expansion.corpus.incidence, revised)
+
+  members_are_in_the_roster(expansion.roster, request, expansion.categories)
+  prove every category: Text, item: Text {
+    if revised.starts_with(category, item) {
+      request.has_category(category)
+        and expansion.corpus.incidence.has_item(item)
+        and not request.is_banned(category, item)
+    }
+  }
+
+  fair_decisions_are_sound(expansion.corpus.incidence, request, revised)
+}
+
+proof fn fair_decisions_are_sound(incidence: Incidence, request: Request, revised: Request) {
+  require is_sound(incidence, request)
+  require revised
+    == Request { ..request, acceptances: revised.acceptances, finished: revised.finished }
+  require every name in revised.finished { request.has_category(name) }
+  require every category: Text, item: Text {
+    if revised.starts_with(category, item) {
+      revised.has_category(category)
+        and incidence.has_item(item)
+        and not revised.is_banned(category, item)
+    }
+  }
+
+  require every a: Text, b: Text, item: Text {
+    if revised.starts_with(a, item) and revised.starts_with(b, item) {
+      not revised.are_rivals(a, b)
+    }
+  }
+
+  claim is_sound(incidence, revised)
+
+  prove every problem: Problem { not has_mistake(incidence, revised, problem) } by {
+    prove not has_mistake(incidence, request, problem)
+    prove every each in revised.acceptances { revised.starts_with(each.category, each.item) }
+    cases problem
+  }
+}
+
+proof fn reopening_is_sound(incidence: Incidence, request: Request, revised: Request) {
+  require is_sound(incidence, request)
+  require revised == Request { ..request, finished: revised.finished }
+  require every name in revised.finished { request.finished.has(name) }
+  claim is_sound(incidence, revised)
+
+  prove every problem: Problem { not has_mistake(incidence, revised, problem) } by {
+    prove not has_mistake(incidence, request, problem)
+  }
+}
+
+proof fn finishing_keeps_items(earlier: Expansion, name: Str, revised: Request, later: Expansion) {
+  require every category: Text, item: Text {
+    revised.starts_with(category, item)
+      == if category == name {
+        earlier.has(category, item)
+      } else {
+        earlier.request.starts_with(category, item)
+      }
+  }
+
+  require every category: Text, item: Text {
+    later.request.starts_with(category, item) == revised.starts_with(category, item)
+  }
+
+  require every category in later.request.finished {
+    category == name or earlier.request.finished.has(category)
+  }
+
+  claim later.has_items_of(earlier, later.request.finished)
+
+  finished_have_what_was_given(earlier)
+  finished_have_what_was_given(later)
+}
