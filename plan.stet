@@ -220,6 +220,19 @@ pub fn Plan.new(incidence: Incidence, request: Request) -> Plan fails Problem {
 
   proof sharing_is_a_mistake(plan, incidence, request)
   plan.refuse_shared_seeds(incidence)
+
+  // That only compared each category with the earlier ones, which is enough as rivalry is mutual.
+  prove every a: CategoryId, b: CategoryId { plan.opposes(a, b) == plan.opposes(b, a) }
+  prove every a, first in plan.categories {
+    every b, second in plan.categories {
+      every seed in first.seeds {
+        if second.seeds.has(seed) { not plan.opposes(CategoryId(a), CategoryId(b)) }
+      }
+    }
+  } by {
+    cases a < b
+  }
+
   proof fair_seeds_leave_no_mistake(plan, incidence, request)
   plan
 }

@@ -75,7 +75,6 @@ proof fn contests_are_between_rivals(roster: Roster, request: Request, contested
 
   prove every at, contest in contested { is_between_rivals(request, contest) } by {
     sides = roster.contests.value_at(at)
-    prove roster.contests.get(roster.contests.key_at(at)) == sides
     prove roster.is_dispute(sides)
     prove every side in sides { roster.has_side(roster.contests.key_at(at), side) }
     prove every side in sides { side.support.size >= request.options.min_support }
@@ -368,6 +367,7 @@ proof fn finished_only_change_as_told(
 
   claim later.changes_finished_as_told(earlier, acceptances, bans)
 
+  // A finished category adds nothing, so it's enough to compare the two requests.
   finished_have_what_was_given(earlier)
   finished_have_what_was_given(later)
   prove every category in earlier.request.finished {
@@ -379,12 +379,7 @@ proof fn finished_only_change_as_told(
     }
   } by {
     spec each = Acceptance { item, category }
-    prove earlier.request.has_accepted(category, item) == earlier.request.acceptances.has(each)
-    prove later.request.has_accepted(category, item) == later.request.acceptances.has(each)
-    prove later.request.has_seed(category, item) == earlier.request.has_seed(category, item)
-    prove revised.has_seed(category, item) == earlier.request.has_seed(category, item)
     prove if later.request.has_seed(category, item) { not later.request.is_banned(category, item) }
-    prove every ban in bans { later.request.bans.has(ban) }
     prove revised.acceptances.has(each)
       == (acceptances.has(each)
         or (earlier.request.acceptances.has(each)
@@ -458,9 +453,7 @@ proof fn fair_decisions_are_sound(incidence: Incidence, request: Request, revise
   claim is_sound(incidence, revised)
 
   prove every problem: Problem { not has_mistake(incidence, revised, problem) } by {
-    prove not has_mistake(incidence, request, problem)
     prove every each in revised.acceptances { revised.starts_with(each.category, each.item) }
-    cases problem
   }
 }
 
@@ -469,10 +462,6 @@ proof fn reopening_is_sound(incidence: Incidence, request: Request, revised: Req
   require revised == Request { ..request, finished: revised.finished }
   require every name in revised.finished { request.finished.has(name) }
   claim is_sound(incidence, revised)
-
-  prove every problem: Problem { not has_mistake(incidence, revised, problem) } by {
-    prove not has_mistake(incidence, request, problem)
-  }
 }
 
 proof fn finishing_keeps_items(earlier: Expansion, name: Str, revised: Request, later: Expansion) {
@@ -494,7 +483,4 @@ proof fn finishing_keeps_items(earlier: Expansion, name: Str, revised: Request, 
   }
 
   claim later.has_items_of(earlier, later.request.finished)
-
-  finished_have_what_was_given(earlier)
-  finished_have_what_was_given(later)
 }
