@@ -45,6 +45,11 @@ fn main() {
   for outcome in reviewed.categories {
     Console.print("{outcome.name}: accepted {outcome.accepted}, added {outcome.items()}")
   }
+
+  // Finish the colors first, and the same decisions leave them as they were.
+  finished = expansion.finish("colors")
+  colors = finished.accept("metals", "lead").accept("metals", "gold").category("colors")
+  Console.print("colors: accepted {colors.accepted} ({colors.stop.name})")
 }
 ```
 ```text
@@ -57,6 +62,7 @@ near miss: gold. It was set aside, as the category or a rival contested it.
 why not green? It's held by "colors".
 metals: accepted ["gold", "lead"], added ["iron", "nickel"]
 colors: accepted [], added []
+colors: accepted ["green"] (finished)
 ```
 demo/main.stet is a longer example, which `stet run demo/main.stet` builds and runs.
 
@@ -64,7 +70,7 @@ demo/main.stet is a longer example, which `stet run demo/main.stet` builds and r
 |-|-|
 | `Corpus.of(contexts)`, `Corpus.of_pairs(pairs)` | Indexes lists, or (item, context) pairs, for any number of requests. Names are compared exactly, so fold case first if you need to. |
 | `corpus.has_item(item)` | Says whether an item is known, as every seed and accepted item has to be. |
-| `expand(corpus, request)` | Grows the categories. A request has `categories`, and may have `exclusive` groups, `bans`, `acceptances` and `options`. A mistake in it, such as a misspelled name, fails with a `Problem`. |
+| `expand(corpus, request)` | Grows the categories. A request has `categories`, and may have `exclusive` groups, `bans`, `acceptances`, the names of `finished` categories and `options`. A mistake in it, such as a misspelled name, fails with a `Problem`. |
 | `expansion.categories`, `expansion.category(name)` | Each category's `accepted` items, its ranked `additions`, with their rounds, scores and supporting contexts, and its `stop`. |
 | `expansion.contested` | The items that were set aside, with each side's contexts. |
 | `expansion.trace(category, item)` | The steps from an addition back to a seed or an accepted item. |
@@ -72,6 +78,7 @@ demo/main.stet is a longer example, which `stet run demo/main.stet` builds and r
 | `expansion.why_not(category, item)` | An `Answer`, with the `verdict` on any item and the `evidence` for it. |
 | `expansion.near_misses(category, at_most)` | The answers for the best items that the category left out. |
 | `expansion.accept(category, item)`, `expansion.with_decisions(acceptances, bans)` | Returns the expansion with an item accepted, or with many accepted and banned. It runs the rounds again, once. |
+| `expansion.finish(category)`, `expansion.reopen(category)` | Returns the expansion with a category kept as it is, or free to grow again. It runs the rounds again, once at most. |
 | `expansion.request` | The request, with just the decisions that still stand. Save it to save a review. |
 
 request.stet describes a request and its options, report.stet the results, and review.stet the
@@ -92,6 +99,7 @@ prints as a sentence.
 | `too_little_support` | Is in fewer than `min_support` picked contexts, perhaps none |
 | `poor_fit` | Scores under the bar |
 | `outvoted(rivals)` | Has bids from those rivals, each with the winning ratio over this category's |
+| `finished` | Has a bid that stands, but the category is finished |
 | `full` | Has a bid that stands, but the category has `max_additions` |
 | `out_of_rounds` | Has a bid that stands, but `max_rounds` ended the run |
 
@@ -103,7 +111,8 @@ name.
 An accepted item acts just as a seed would have, from the start. It needs no support, keeps rivals
 off and doesn't count toward `max_additions`. But unlike a seed, a decision can be overruled by a
 later call:
-- Accepting lifts that category's own ban of the item, and takes back any rival's acceptance.
+- Accepting lifts that category's own ban of the item, and takes back any unfinished rival's
+  acceptance.
 - Rejecting or banning takes back its acceptance by each category that the ban covers.
 
 You can't accept an unknown item, a rival's seed or an item that's banned from all categories. Nor
@@ -111,7 +120,22 @@ can one call or request both accept and ban an item for a category, or accept it
 
 **Accepting can change other additions, even another category's.** In the example, once gold is a
 metal, the crayons list as many metals as colors. So the colors no longer pick that list, and lose
-green. Look at every category again after a decision.
+green. Look at every category again after a decision, or finish each one as you go.
+
+## Finishing a category
+`finish` turns a category's additions into accepted items, and it adds nothing more. From then on,
+its items change only when you accept one into it or reject one from it, and it stays finished.
+- A ban from all categories rejects an item from the finished ones too.
+- Accepting one of its items into a rival is refused, as `accepted_by_rivals`. To move the item,
+  reject it from the finished category first, or in the same `with_decisions`.
+- It goes on bidding against its rivals, as a full one does. **Finishing can change other
+  categories' additions,** just as accepting can.
+
+`reopen` lets it grow again, and its accepted items stay accepted. Finishing a finished category
+changes nothing, and nor does reopening one that isn't finished.
+
+A request's `finished` names these categories, so a saved review remembers them. Each has just its
+seeds and the items that the request accepts into it.
 
 ## How it chooses
 An item's *company* in a context is the share of the context's other items that are members of the
@@ -131,7 +155,7 @@ category. In each round, all categories take these steps at once:
 5. **Settle with rivals.** A bid is dropped if a rival's has 3 times as many contexts
    (`winning_ratio`). If rivals' bids still stand, the item is contested, and set aside for good.
 6. **Admit** the items that were won, the best first and ties by name, until the category has grown
-   by 50% (`growth_percent`, rounded up) or has `max_additions`.
+   by 50% (`growth_percent`, rounded up) or has `max_additions`. A finished category admits none.
 
 Scores, specificities and the bar are rounded down to nine places, once they've been worked out.
 
@@ -140,6 +164,7 @@ first of these that applies:
 
 | `stop` | What was left |
 |-|-|
+| `finished` | Anything or nothing, as the category is finished |
 | `addition_limit`, `round_limit` | An item that the next round would have admitted, but for that limit |
 | `poor_fit` | An item that it would have bid for, but for its score |
 | `rivals` | An item that a rival outvoted it for, or one with enough support and any score that a rival holds or is in a contest over |
@@ -153,9 +178,9 @@ list, however few you ask for, which there takes about 1 ms a category.
 
 On one core, 200 rival categories grow to about 500 items each in 6 s, from 4 million appearances
 that take 1 s to index. Three things cost more than their size suggests:
-- **Many rounds.** Each round looks at all of every category again, even one that has stopped. Data
-  that yields one item a round takes 5 s for 8,000 rounds, and 200 such rounds beside 50 large
-  categories take 15 s. `max_rounds` bounds that.
+- **Many rounds.** Each round looks at all of every category again, even one that has stopped or is
+  finished. Data that yields one item a round takes 5 s for 8,000 rounds, and 200 such rounds beside
+  50 large categories take 15 s. `max_rounds` bounds that.
 - **An item that thousands of categories want.** Each one that has rivals checks everyone who holds
   or contested it. 1,600 teams of four that want each other's seeds take about three times as long
   together as apart.
@@ -177,11 +202,17 @@ that take 1 s to index. Three things cost more than their size suggests:
   rejections, and is refused exactly when that ban would be.
 - Each call that makes decisions gives the same expansion as a fresh request with just those that
   still stand, and is refused exactly when that would be. An expansion's request gives it again.
+- A finished category gains just the items that a call accepts into it, and loses just those that a
+  call bans from it or from all. It has no additions, and only `reopen` makes it unfinished. A
+  category stops as `finished` exactly when it is.
+- Finishing a category keeps its items. Neither finishing nor reopening changes the items of any
+  other finished category, or anyone else's decisions. Each is refused only for an unknown category,
+  and changes nothing if the category is already that way.
 - The verdicts from `unknown` to `set_aside` are given exactly when they're the first to apply, by
   the corpus, the request, the additions and the contests, and `held` names all of the holders. For
   any other item, `too_little_support` is given exactly when the answer has too few contexts.
-  `outvoted` names only rivals. `full` is only given for a category that's full, and `out_of_rounds`
-  only for one that isn't, and if `max_rounds` is set.
+  `outvoted` names only rivals. `finished` is only given for a category that's finished, `full` for
+  an unfinished one that's full, and `out_of_rounds` for one that's neither, if `max_rounds` is set.
 - An answer's contexts are different, and each lists the item beside a member. The near misses are
   such answers, no more than you asked for, and none is a member, banned or held by a rival.
 - A request is refused exactly when it has one of the mistakes in NOTES.md, and the `Problem` names
@@ -219,7 +250,8 @@ corpora also test that the verdicts agree with the reason for stopping, that an 
 the same additions as a seed, that the order of the input doesn't matter, that a category only
 contests what it would have taken alone, and that common words get the same scores together as one
 by one. Examples test the wording of reasons, verdicts and refusals, and that an item with a
-thousand supporting contexts is reported with all of them.
+thousand supporting contexts is reported with all of them. test/large.stet times
+finishing and reopening against one run.
 
 Whether the additions are what you meant depends on your data. test/large.stet checks that
 planted categories are found, without drift, in noisy lists, and that rare seeds get started.
