@@ -188,70 +188,86 @@ that take 1 s to index. Three things cost more than their size suggests:
   long contexts, such words can nearly double the time, and banning them avoids that.
 
 ## What's proved, and what isn't
-**Proved,** for any corpus and request, in the names that you give and get back:
-- No item is a seed, an accepted item or an addition of two exclusive categories, or of one that
-  it's banned from. Each category lists just the items that the request accepts into it.
-- An item that's listed as contested is in none of the contestants, and none of their rivals. It has
-  contestants, and each had a rival among them in the same round.
-- Every addition has at least `min_support` different contexts, each of which lists it beside a
-  seed, an accepted item or an addition from an earlier round.
-- Every member has a trace, and nothing else does. It ends at a seed or an accepted item, with no
-  break. Each step is an addition, with its round and one of its supports, whose context lists both
-  items.
-- Rejecting an item gives the same expansion as banning it from the start, also after earlier
-  rejections, and is refused exactly when that ban would be.
-- Each call that makes decisions gives the same expansion as a fresh request with just those that
-  still stand, and is refused exactly when that would be. An expansion's request gives it again.
-- A finished category gains just the items that a call accepts into it, and loses just those that a
-  call bans from it or from all. It has no additions, and only `reopen` makes it unfinished. A
-  category stops as `finished` exactly when it is.
-- Finishing a category keeps its items. Neither finishing nor reopening changes the items of any
-  other finished category, or anyone else's decisions. Each is refused only for an unknown category,
-  and changes nothing if the category is already that way.
-- The verdicts from `unknown` to `set_aside` are given exactly when they're the first to apply, by
-  the corpus, the request, the additions and the contests, and `held` names all of the holders. For
-  any other item, `too_little_support` is given exactly when the answer has too few contexts.
-  `outvoted` names only rivals. `finished` is only given for a category that's finished, `full` for
-  an unfinished one that's full, and `out_of_rounds` for one that's neither, if `max_rounds` is set.
-- An answer's contexts are different, and each lists the item beside a member. The near misses are
-  such answers, no more than you asked for, and none is a member, banned or held by a rival.
+The proofs rule out wrong kinds of answer, for any corpus and request. They would still hold if
+nothing were ever added or contested, so **which items are added or contested is only tested.**
+Below, a category's *members* are its seeds, its accepted items and its additions.
+
+**Proved of an expansion:**
+- No item is a member of two exclusive categories, or of one that it's banned from.
+- A category's `accepted` has just the items that the request accepts into it, less its own seeds.
+- A contested item is in none of its contestants, and none of their rivals. It has contestants, and
+  each had a rival among them in the same round.
+- Every addition has at least `min_support` different contexts. Each lists it beside a seed, an
+  accepted item or an addition from an earlier round.
+- Every member has a trace, and nothing else does. It leads back to a seed or an accepted item, with
+  no break. Each step gives an addition, its round and one of its supporting contexts.
+- No category adds more than `max_additions`, or adds anything after `max_rounds`. `addition_limit`
+  is only given for a category that's full, and `round_limit` only if `max_rounds` is set.
 - A request is refused exactly when it has one of the mistakes in NOTES.md, and the `Problem` names
   one that it has.
 - A corpus has just the items and appearances that it was given, less the contexts with one item.
-- No category adds more than `max_additions`, or adds anything after `max_rounds`. `addition_limit`
-  is only given for a category that's full, and `round_limit` only if `max_rounds` is set.
 - The rounds end. That says nothing about how long they take.
 
-Also proved, of the steps inside:
-- A category picks all of the contexts that are specific to it, or at least `min_support` of them.
-  Telling which are specific, by the bar and by what rivals hold, is only tested.
-- No context that a round records for an addition or a side of a contest listed more than half of
-  the members of one of that category's rivals, as the round began.
-- A category only bids for an item whose score reaches its bar in that round, and each side of a
-  contest was such a bid. That the score and the bar are the right numbers is only tested.
-- Of the bids for an item in one round, two rivals' never both win, and a bid is dropped exactly when
-  a rival's has the winning ratio.
-- Once an addition or a side of a contest is recorded, it's never changed or dropped, and it's
-  reported with all of the contexts that were recorded for it.
-- No lookup or sum in the package's code can panic.
+**Proved of decisions,** when they're made by `with_decisions` or `reject`. `accept` and `with_bans`
+just call `with_decisions`, and that they keep these rules is only tested.
+- Rejecting an item gives the same expansion as banning it from the start, and is refused exactly
+  when that ban would be. Your other decisions stand, so once a category is finished, rejecting an
+  item doesn't take away those that it led to.
+- Any decisions give the same expansion as a fresh request with just those that still stand, and are
+  refused exactly when that request would be.
+- A finished category stays finished. It gains just the items that you accept into it, and loses
+  just those that you ban from it or from all.
 
-**Only checked at run time.** That ids and counters have room, as they do for about four billion
-items, contexts or categories. Running out of that or of memory is a panic. A verdict also checks
-that the category did bid for an item that's free, supported and fits, and would panic otherwise.
-The proofs trust what Stet's own library says of itself.
+**Proved of finishing and saving:**
+- A category stops as `finished` exactly when it's finished, and it then has no additions.
+- Finishing a category keeps its items.
+- Finishing or reopening leaves other categories' decisions, and other finished categories' items,
+  as they were. It's refused only for an unknown category, and doing it again changes nothing.
+- An expansion's request gives that expansion again.
 
-**Only tested.** The rules above would still hold if nothing were ever added or contested. Which
-items are added or contested is only tested, so these are compared with a slow, exact model on
-random corpora: picking contexts, making and carrying out bids, the scores and specificities, the
-ranking, the growth in each round, and that the reason for stopping is the right one. So are an
-answer's score, bar and choice of contexts, when an item is a `poor_fit` or `outvoted` and by whom,
-which near misses are listed, and the order of those, of rivals and of accepted items. Random
-corpora also test that the verdicts agree with the reason for stopping, that an accepted item gives
-the same additions as a seed, that the order of the input doesn't matter, that a category only
-contests what it would have taken alone, and that common words get the same scores together as one
-by one. Examples test the wording of reasons, verdicts and refusals, and that an item with a
-thousand supporting contexts is reported with all of them. test/large.stet times
-finishing and reopening against one run.
+**Proved of `why_not` and `near_misses`:**
+- `unknown`, `member`, `banned`, `held` and `set_aside` are each given exactly when they're the
+  first to apply. `held` names all of the rivals that have the item.
+- Any other item is `too_little_support` exactly when its answer has under `min_support` contexts.
+- `outvoted` names only rivals. `finished` is only given for a finished category, and `full` for an
+  unfinished one that's full. `out_of_rounds` is only given for the rest, if `max_rounds` is set.
+- An answer's contexts are different, and each lists the item beside a member.
+- You get no more near misses than you asked for. None is a member, banned or held by a rival.
+
+**Proved of the steps in "How it chooses":**
+- Of the specific contexts that a category finds, it picks all, or at least `min_support`. Finding
+  them, and telling which are specific, is only tested.
+- No context supports an addition or a contestant if, as the round began, it listed more than half
+  of the members of one of that category's rivals.
+- A category only bids for an item, or contests it, if its score reaches that round's bar.
+- Two rivals never both win an item, and a bid is dropped exactly when a rival's has the winning
+  ratio. Counting each bid's contexts is only tested.
+- A later round never changes or drops an addition or a contestant. Each is reported with all of the
+  contexts that were recorded for it.
+
+**Panics.** It's proved that no lookup or sum in the package can panic, but for two checks at run
+time. One is that ids and counters have room, as they do for about four billion items, contexts or
+categories. The other is that, when a verdict needs a category's bid, that bid was really made.
+Running out of memory is also a panic, and so is an option or an `at_most` that's out of range. The
+proofs trust what Stet's own library says of itself.
+
+**Only tested.** These are compared with a slow, exact model on random corpora:
+- Which contexts are picked, which bids are made, and what's admitted or set aside in each round.
+- Every score, bar and specificity, and the ranking.
+- That the reason for stopping is the right one.
+- Which contexts an answer lists, when an item is a `poor_fit` or `outvoted`, and by whom.
+- Which near misses are listed, and the order of near misses, rivals and accepted items.
+
+Random corpora also test that:
+- The verdicts agree with the reason for stopping.
+- An accepted item gives the same additions as a seed.
+- The order of the input doesn't matter.
+- A category only contests what it could have taken alone.
+- Common words get the same scores together as one by one.
+
+Examples test the wording of reasons, verdicts and refusals, and that an item with a thousand
+supporting contexts is reported with all of them. test/large.stet times finishing and reopening
+against one run.
 
 Whether the additions are what you meant depends on your data. test/large.stet checks that
 planted categories are found, without drift, in noisy lists, and that rare seeds get started.
