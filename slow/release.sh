@@ -1,5 +1,5 @@
 #!/bin/sh
-# Releases a program that imports the package. It takes minutes, so the gate leaves it out. Run it
+# Releases programs that import the package. It takes minutes, so the gate leaves it out. Run it
 # last, after any change to the package's code or proofs.
 #
 # A caller's release proves the package's claims again, without proofs/found/ and beside the
@@ -27,5 +27,30 @@ release() {
 readme_block stet | release example
 readme_block text > "$work/shown"
 "$work/example/out/main" | diff "$work/shown" -
+
+# What's proved again depends on what a caller uses. So one uses little, and one uses everything.
+release least <<'END'
+import words/kindred { Corpus, Request, expand }
+
+fn main() { Console.print("{expand(Corpus.of([]), Request { categories: [] }).categories.size}") }
+END
+
+release most <<'END'
+must only panic explicitly
+
+import words/kindred { Acceptance, Ban, Category, Context, Corpus, Request, expand }
+
+fn main() {
+  corpus = Corpus.of_pairs([("tin", "a"), ("zinc", "a"), ("tin", "b"), ("zinc", "b")])
+  Console.print("{Corpus.of([Context { name: "a", items: ["tin"] }]).has_item("tin")}")
+
+  first = expand(corpus, Request { categories: [Category { name: "metals", seeds: ["tin"] }] })
+  decided = first.reject("metals", "zinc").accept("metals", "zinc").with_bans([Ban { item: "etc" }])
+  again = decided.with_decisions([Acceptance { item: "zinc", category: "metals" }], [])
+  last = again.finish("metals").reopen("metals")
+  Console.print("{last.category("metals").items()} {last.trace("metals", "zinc") is none}")
+  Console.print("{last.why_not("metals", "red").verdict} {last.near_misses("metals", 1).size}")
+}
+END
 
 echo "release.sh: passed."
