@@ -394,17 +394,29 @@ fn Proposal.set_contests_aside(self, edit roster: Roster, round: Size) {
       every bid in @contests[later].1 { roster.is_free(bid.category, @contests[later].0) }
     }
 
-    contestants = bids.map(bid => {
-      support = @surveys[bid.category].support_for(roster, item)
-      Contestant { category: bid.category, round, support }
-    })
-
+    contestants =
+      bids.map(bid => side_for(roster, bid.category, @surveys[bid.category], item, round))
     prove every side in contestants {
       every each in side.support { (old roster).spares_rivals(side.category, each.context) }
     }
 
     roster.set_aside(item, contestants)
   }
+}
+
+// Returns a category's side of a contest, with all of the picked contexts that list the item.
+fn side_for(
+  roster: Roster,
+  category: CategoryId,
+  survey: Survey,
+  item: ItemId,
+  round: Size,
+) -> Contestant {
+  proved require survey.is_of(roster, category) and is_supported(roster, survey, item)
+  claim result.category == category and result.round == round and roster.is_backed(item, result)
+  claim every each in result.support { survey.picked.has(each.context) }
+
+  Contestant { category, round, support: survey.support_for(roster, item) }
 }
 
 // Adds some candidates to a category, each with all of the picked contexts that list it.

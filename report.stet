@@ -134,10 +134,17 @@ pub fn outcomes(roster: Roster, stops: SideTable<CategoryId, Stop>) -> List<Outc
 pub fn contests(roster: Roster) -> List<Contest> {
   claim are_contests_of(roster, result)
 
-  roster.contests.map((item, sides) => Contest {
-    item: item_name(roster, item),
-    contestants: named_sides(roster, sides),
-  })
+  roster.contests.keys().map(item => named_contest(roster, item))
+}
+
+fn named_contest(roster: Roster, item: ItemId) -> Contest {
+  proved require roster.contests.has(item)
+  claim is_name_of(roster, item, result.item)
+    and are_sides_of(roster, roster.contests[item], result.contestants)
+
+  sides = roster.contests[item]
+  prove every side in sides { roster.has_side(item, side) }
+  Contest { item: item_name(roster, item), contestants: named_sides(roster, sides) }
 }
 
 // Whether some links lead on from an item, each to an earlier round, by contexts that list both

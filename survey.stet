@@ -212,9 +212,13 @@ fn score_together(
     }
   }
 
-  Map.of_pairs(totals.map((item, total) => {
-    (item, average(total, incidence.items[item].contexts.size))
-  }))
+  // With `map`, a caller's release can't prove what `average` requires.
+  var scores = Map<ItemId, Share>()
+  for item, total in totals {
+    scores[item] = average(total, incidence.items[item].contexts.size)
+  }
+
+  scores
 }
 
 // Returns the picked contexts that list an item, the most specific first.

@@ -60,12 +60,41 @@ proof fn names_keep_the_rules(
   }
 
   members_are_in_the_roster(roster, request, outcomes)
+
+  // This spares the prover a long search.
+  prove every contest in contested {
+    every side in contest.contestants {
+      every category: Text {
+        if has_by_name(roster, category, contest.item) {
+          category != side.category and not request.are_rivals(category, side.category)
+        }
+      }
+    }
+  } by {
+    contest_is_in_the_roster(roster, contested, contest, side)
+  }
+
   prove every id, outcome in outcomes {
     every addition in outcome.additions {
       is_well_supported(roster.incidence, request, outcome, addition)
     }
   } by {
     supports_keep_their_names(roster, request, outcomes, CategoryId(id))
+  }
+}
+
+proof fn contest_is_in_the_roster(
+  roster: Roster,
+  contested: [Contest],
+  contest: Contest,
+  side: Contestant,
+) {
+  require report.are_contests_of(roster, contested)
+  require any each in contested { identical(each, contest) }
+  require any each in contest.contestants { identical(each, side) }
+  claim any item, sides in roster.contests {
+    report.is_name_of(roster, item, contest.item)
+      and any each in sides { roster.plan.categories[each.category].name == side.category }
   }
 }
 

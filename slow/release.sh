@@ -38,7 +38,16 @@ END
 release most <<'END'
 must only panic explicitly
 
-import words/kindred { Acceptance, Ban, Category, Context, Corpus, Request, expand }
+import words/kindred {
+  Acceptance, Answer, Ban, Category, Context, Corpus, Expansion, Request, expand,
+}
+
+// This rests on the package's claims, so the release has to prove those too.
+fn reviewed(expansion: Expansion, name: Str, item: Str) -> List<Answer> {
+  claim if succeeds { result.size <= 3 and expansion.request.has_category(name) }
+
+  expansion.finish(name).reopen(name).accept(name, item).reject(name, item).near_misses(name, 3)
+}
 
 fn main() {
   corpus = Corpus.of_pairs([("tin", "a"), ("zinc", "a"), ("tin", "b"), ("zinc", "b")])
@@ -49,7 +58,7 @@ fn main() {
   again = decided.with_decisions([Acceptance { item: "zinc", category: "metals" }], [])
   last = again.finish("metals").reopen("metals")
   Console.print("{last.category("metals").items()} {last.trace("metals", "zinc") is none}")
-  Console.print("{last.why_not("metals", "red").verdict} {last.near_misses("metals", 1).size}")
+  Console.print("{last.why_not("metals", "red").verdict} {reviewed(last, "metals", "zinc").size}")
 }
 END
 
