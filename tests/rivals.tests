@@ -1,34 +1,7 @@
 // Examples in which a category might take or block an item that's plainly its rival's.
 
-import kindred { Category, Context, Corpus, Expansion, Options, Request, expand }
-
-fn words(text: Str) -> List<Text> { text.words().map(word => copy word) }
-
-// Returns some lists of the same items, each with its own name.
-fn lists(count: Size, items: Str) -> List<Context> {
-  List.filled_by(count, at => Context { name: "{items} {at}", items: words(items) })
-}
-
-// Grows categories that are all rivals. Each is written as its name, a colon and its seeds.
-fn compete(contexts: [Context], rivals: [Str], options: Options = Options {}) -> Expansion {
-  categories = rivals.map(rival => {
-    (name, seeds) = rival.cut(':')
-    Category { name, seeds: words(seeds else panic("a category needs seeds")) }
-  })
-
-  exclusive = [categories.map(category => category.name)]
-  expand(Corpus.of(contexts), Request { categories, exclusive, options })
-}
-
-// Returns each category's additions, with their rounds, and why it stopped. Then come any contests.
-fn summary(expansion: Expansion) -> List<Text> {
-  outcomes = expansion.categories.map(outcome => {
-    additions = outcome.additions.map(addition => "{addition.item} {addition.round}, ")
-    "{outcome.name}: {additions.join("")}{outcome.stop.name}"
-  })
-
-  outcomes + expansion.contested.map(each => "set aside: {each.item} {each.contestants[0].round}")
-}
+import kindred { Context, Options }
+import ./examples { compete, lists, padded, summary, words }
 
 fn with_lists_of_everything(count: Size) -> List<Context> {
   (metals, colors) = ("copper zinc tin iron lead", "red blue green pink brown")
@@ -63,14 +36,6 @@ test "a context may list half of each rival, and no more than half of any" {
 
   whole = compete(contexts, ["metals: copper zinc tin", "colors: red blue", "fruit: apple"])
   expect summary(whole)[0] == "metals: no_specific_contexts" and whole.contested == []
-}
-
-// Returns some lists of the same items, each with `extra` more words that are in no other list.
-fn padded(count: Size, items: Str, extra: Size) -> List<Context> {
-  lists(count, items).map(list => Context {
-    ..list,
-    items: list.items + List.filled_by(extra, at => "word {at} of {list.name}"),
-  })
 }
 
 test "a category doesn't contest an item that scores under its bar" {

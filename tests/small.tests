@@ -1,0 +1,35 @@
+// Examples of how a category with three members or fewer picks its contexts.
+
+import kindred { Context }
+import ./examples { compete, lists, summary }
+
+// Iron is only ever listed beside one of copper and zinc.
+fn twice_then_iron(items: Str) -> List<Context> {
+  lists(2, items) + lists(1, "copper iron") + lists(1, "zinc iron")
+}
+
+test "lists of just its own members don't stop a small category" {
+  seeds = each("copper zinc", "copper zinc tin")
+  expansion = compete(twice_then_iron(seeds), ["metals: {seeds}"])
+  expect summary(expansion) == ["metals: iron 1, exhausted"]
+
+  iron = expansion.category("metals").additions[0]
+  expect iron.score == 0.666666666
+  expect iron.support.map(each => copy each.context) == ["copper iron 0", "zinc iron 0"]
+}
+
+test "a category with four members doesn't lower min_members to find something new" {
+  seeds = "copper zinc tin lead"
+  expect summary(compete(twice_then_iron(seeds), ["metals: {seeds}"])) == ["metals: exhausted"]
+}
+
+test "a small category lowers min_members once its best lists have only members and banned items" {
+  expansion = compete(twice_then_iron("copper zinc brass"), ["metals: copper zinc"])
+  expect summary(expansion) == ["metals: brass 1, iron 2, exhausted"]
+  expect summary(expansion.reject("metals", "brass")) == ["metals: iron 1, exhausted"]
+}
+
+test "a category with one seed goes on after its first addition" {
+  contexts = lists(2, "copper zinc") + lists(2, "copper iron")
+  expect summary(compete(contexts, ["metals: copper"])) == ["metals: iron 1, zinc 2, exhausted"]
+}
