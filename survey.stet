@@ -77,6 +77,16 @@ spec fn votes_for(incidence: Incidence, voters: [ContextId], item: ItemId) -> In
   incidence.items[item].contexts.count(context => voters.has(context))
 }
 
+// Whether `min_support` of some contexts list an item that's neither a member nor banned.
+spec fn has_support(roster: Roster, category: CategoryId, voters: [ContextId]) -> Bool {
+  any item: ItemId {
+    Int(item) < roster.incidence.items.size
+      and not roster.has(category, item)
+      and not roster.plan.bars(category, item)
+      and votes_for(roster.incidence, voters, item) >= roster.plan.options.min_support
+  }
+}
+
 pub fn Survey.of(roster: Roster, category: CategoryId) -> Survey {
   require Int(category) < roster.plan.categories.size
   claim result.is_of(roster, category)
@@ -322,6 +332,13 @@ fn pick_contexts(
   claim result.size >= roster.plan.options.min_support or every context, overlap in overlaps {
     if is_specific(roster, category, overlap, bar) { result.has(context) }
   }
+
+  // If a small category's specific contexts support some item, so do those that it picks.
+  claim roster.members[category].size > 3
+    or has_support(roster, category, result.keys())
+    or every context, overlap in overlaps {
+      if is_specific(roster, category, overlap, bar) { result.has(context) }
+    }
 
   var needed: Int = roster.plan.options.min_members
   loop {

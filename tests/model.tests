@@ -81,18 +81,40 @@ fn Model.score(self, name: Str, item: Str) -> Int {
   @billionths(contexts.sum(context => @company(name, context, item)), contexts.size + 1)
 }
 
-fn Model.picked(self, name: Str) -> List<Text> {
+fn Model.usable(self, name: Str) -> List<Text> {
   bar = @bar(name)
-  specific = @contexts.keys().filter(context => {
+  @contexts.keys().filter(context => {
     theirs = Set.of(@rivals(name).flat_map(rival => @members_in(rival, context))).size
     @members_in(name, context).size > theirs
       and @specificity(name, context) >= bar
       and @rivals(name).all(rival => @members_in(rival, context).size * 2 <= @members[rival].size)
   })
+}
 
-  options = @world.request.options
-  counts = specific.map(context => @members_in(name, context).size)
-  specific.filter(context => {
+fn Model.support_an_item(self, name: Str, contexts: [Text]) -> Bool {
+  @items.any(item => {
+    @votes(contexts, item) >= @world.request.options.min_support
+      and not @members[name].has(item)
+      and not @world.is_banned(name, item)
+  })
+}
+
+fn Model.picked_while_small(self, name: Str) -> List<Text> {
+  usable = @usable(name)
+  for min_members in reverse 1..=@world.request.options.min_members {
+    picked = usable.filter(context => @members_in(name, context).size >= min_members)
+    if @support_an_item(name, picked) { return picked }
+  }
+
+  usable
+}
+
+fn Model.picked(self, name: Str) -> List<Text> {
+  if @members[name].size <= 3 { return @picked_while_small(name) }
+
+  (options, usable) = (@world.request.options, @usable(name))
+  counts = usable.map(context => @members_in(name, context).size)
+  usable.filter(context => {
     own = @members_in(name, context).size
     own >= options.min_members or counts.count(other => other > own) < options.min_support
   })
