@@ -26,6 +26,8 @@
 13. An accepted item acts just as a seed would have, from the start.
 14. A finished category gains or loses an item only when I accept it into that category, or reject
     it from there.
+15. A program that imports the package can be released.
+16. If a small category's usable contexts support some item, so do the contexts that it picks.
 
 ## Other rules that a user would notice
 - Categories are rivals only if an exclusive group names both. A group of one does nothing.

@@ -146,7 +146,8 @@ category. In each round, all categories take these steps at once:
    more members than items that rivals hold, and it lists at most half of each rival's members. So a
    rival with one member rules out every context that lists that member. A context also has to list
    2 members (`min_members`), but that's lowered as far as it takes to pick enough contexts for a
-   bid. One that isn't picked still counts in the bar and in scores.
+   bid. One that isn't picked still counts in the bar and in scores. A small category has rules of
+   its own, which are below.
 3. **Score** each item that 2 picked contexts list (`min_support`), unless it's banned, a rival holds
    it, or the category or a rival has contested it. Its score is its total company in all of its
    contexts, divided by one more than the number of those contexts. A word such as "etc", which is
@@ -158,6 +159,13 @@ category. In each round, all categories take these steps at once:
    by 50% (`growth_percent`, rounded up) or has `max_additions`. A finished category admits none.
 
 Scores, specificities and the bar are rounded down to nine places, once they've been worked out.
+
+A category is *small* in a round that it begins with three members or fewer. A context is *usable*
+if it meets step 2's conditions, apart from `min_members`. Some contexts *support* an item if
+`min_support` of them list it, and it's neither a member nor banned from the category, whatever it
+scores and whoever holds or contests it.
+- A small category lowers `min_members` just as far as it takes for the picked contexts to support
+  some item. If nothing does that, it's lowered to 1.
 
 It ends when a round would change nothing, or after `max_rounds`. Each category's `stop` is then the
 first of these that applies:

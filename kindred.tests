@@ -122,10 +122,17 @@ test "a broad context that lists both seeds doesn't shut out the specific ones" 
 }
 
 test "categories that aren't exclusive may share an item" {
+  text = "a: tin zinc lead gold\nb: tin zinc lead gold\nc: red blue tan gold\nd: red blue tan gold"
+  categories = [category("metals", "tin zinc lead"), category("colors", "red blue tan")]
+  expansion = run(text, Request { categories })
+  expect added(expansion) == ["gold", "gold"] and expansion.contested == []
+}
+
+test "a category that's still small can drift through an item that it shares" {
   text = "a: tin zinc gold\nb: tin zinc gold\nc: red blue gold\nd: red blue gold"
   categories = [category("metals", "tin zinc"), category("colors", "red blue")]
   expansion = run(text, Request { categories })
-  expect added(expansion) == ["gold", "gold"] and expansion.contested == []
+  expect added(expansion) == ["gold blue red", "gold tin zinc"] and expansion.contested == []
 }
 
 test "an addition has its round, its score and its contexts" {
@@ -296,14 +303,14 @@ test "a limit is the reason only if it kept an item out" {
 test "max_rounds only looks one round ahead for its reason" {
   // The prizes outvote the colors for gold, and the colors outvote the metals. The colors only
   // stop bidding once the prizes hold it.
-  lines = List.filled_by(2, at => "ore {at}: tin zinc gold")
-    + List.filled_by(6, at => "paint {at}: red blue gold")
-    + List.filled_by(18, at => "award {at}: cup vase gold")
+  lines = List.filled_by(2, at => "ore {at}: tin zinc lead gold")
+    + List.filled_by(6, at => "paint {at}: red blue tan gold")
+    + List.filled_by(18, at => "award {at}: cup vase plate gold")
   request = Request {
     categories: [
-      category("metals", "tin zinc"),
-      category("colors", "red blue"),
-      category("prizes", "cup vase"),
+      category("metals", "tin zinc lead"),
+      category("colors", "red blue tan"),
+      category("prizes", "cup vase plate"),
     ],
     exclusive: [words("metals colors"), words("colors prizes")],
   }

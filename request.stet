@@ -16,7 +16,8 @@ pub data Options {
   // How many of the picked contexts have to list an item before it can be added.
   min_support: Several = 2,
   // How many members a context has to list to be picked. It's lowered as far as it takes to pick
-  // `min_support` contexts, as with a single seed, or seeds that seldom meet.
+  // `min_support` contexts, as with a single seed, or seeds that seldom meet. A category with three
+  // members or fewer lowers it until they support some item.
   min_members: Positive = 2,
   // Sets the bar that contexts and items have to reach, as a percentage of how closely the
   // category's own members keep together. Raise it to stop sooner, and lower it to find more.

@@ -22,6 +22,9 @@ pub type Share = Int where 0 <= it <= whole << 32
 // An item that's in no more contexts than this is always quick to score by itself.
 const few_contexts = 64
 
+// A category is small in a round that it begins with no more members than this.
+const few_members = 3
+
 pub type Survey {
   // Every context that lists a member.
   overlaps: Map<ContextId, Support>,
@@ -340,6 +343,7 @@ fn pick_contexts(
       if is_specific(roster, category, overlap, bar) { result.has(context) }
     }
 
+  is_small = roster.members[category].size <= few_members
   var needed: Int = roster.plan.options.min_members
   loop {
     decreases needed
@@ -348,12 +352,25 @@ fn pick_contexts(
       overlap.members >= needed and is_specific(roster, category, overlap, bar)
     })
 
-    if picked.size >= roster.plan.options.min_support { return picked }
+    // A small category has so few contexts with several members that they may list nothing new.
+    if picked.size >= roster.plan.options.min_support
+        and (not is_small or supports_an_item(roster, category, picked)) {
+      return picked
+    }
 
-    // So few couldn't support any item, so it tries those with the next most members too.
+    // These couldn't support any item, so it tries those with the next most members too.
     fewer = overlaps.values().filter(overlap => overlap.members < needed)
     needed = fewer.max_by(overlap => overlap.members)?.members else return picked
   }
+}
+
+fn supports_an_item(roster: Roster, category: CategoryId, picked: Map<ContextId, Support>) -> Bool {
+  require Int(category) < roster.plan.categories.size
+  proved require are_overlaps(roster, category, picked)
+  claim if result { has_support(roster, category, picked.keys()) }
+
+  candidates = find_candidates(roster, category, picked)
+  candidates.any((_, votes) => votes >= roster.plan.options.min_support)
 }
 
 fn is_specific(roster: Roster, category: CategoryId, overlap: Support, bar: Int) -> Bool {

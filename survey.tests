@@ -29,16 +29,24 @@ test "a context that lists the members among too much else isn't picked" {
 
 test "one member isn't enough to pick a context, unless too few contexts have more" {
   text = "ores: tin zinc iron\ncans: tin foil\nwire: copper steel"
-  expect picked_names(text + "\nsolder: tin zinc lead", metals()) == ["ores", "solder"]
+  solder = "\nsolder: tin zinc lead"
+  expect picked_names(text + solder, metals("tin zinc copper steel")) == ["ores", "solder", "wire"]
+  expect picked_names(text + solder + " iron", metals()) == ["ores", "solder"]
+  expect picked_names(text + solder, metals()) == ["cans", "ores", "solder"]
   expect picked_names(text, metals()) == ["cans", "ores"]
   expect picked_names(text, metals("tin")) == ["cans", "ores"]
   expect picked_names(text, metals("tin copper")) == ["cans", "ores", "wire"]
 }
 
 test "min_members is only lowered until there are enough contexts to support an item" {
-  text = "a: tin zinc lead iron\nb: tin zinc foil\nc: tin lead solder\nd: tin can"
+  text = "a: tin zinc lead iron\nb: tin zinc foil\nc: tin lead solder\nd: tin can\ne: gold"
   options = Options { min_members: each(3, Int.max_value()), strictness: 0 }
-  expect picked_names(text, Request { ..metals("tin zinc lead"), options }) == ["a", "b", "c"]
+  expect picked_names(text, Request { ..metals("tin zinc lead gold"), options }) == ["a", "b", "c"]
+
+  // For a small category, they have to support one.
+  small = Request { ..metals("tin zinc lead"), options }
+  expect picked_names(text + "\nb: iron", small) == ["a", "b", "c"]
+  expect picked_names(text, small) == ["a", "b", "c", "d"]
 }
 
 test "a context isn't picked if rivals have as many of its items" {
