@@ -152,6 +152,30 @@ fn rare_seeds(count: Int) {
   check(right * 100 >= outcomes.sum(outcome => outcome.additions.size) * 99, "rare seeds drifted")
 }
 
+// One seed sets no bar, so only their length keeps it from the lists of everything.
+fn single_seeds(count: Int) {
+  corpus = Corpus.of(planted_lists(count, 200, 100))
+  names = List.filled_by(count, at => "{at}/")
+  options = Options { max_additions: 10 }
+  threes = names.map(name => Category { name, seeds: ["{name}0", "{name}1", "{name}2"] })
+  ones = names.map(name => Category { name, seeds: ["{name}0"] })
+
+  start = Clock.monotonic()
+  _ = expand(corpus, Request { categories: threes, options })
+  middle = Clock.monotonic()
+  outcomes = expand(corpus, Request { categories: ones, options }).categories
+  (time_three, time_one) = (middle - start, Clock.monotonic() - middle)
+
+  added = outcomes.sum(outcome => outcome.additions.size)
+  right = outcomes.sum(outcome => outcome.items().count(item => item.starts_with(outcome.name)))
+  Console.print(
+    "single seeds: {added} additions in {time_one}, against {time_three} with three seeds each"
+  )
+  check(time_one < time_three * 3 + 1s, "single seeds were slow")
+  check(right == added, "single seeds drifted")
+  check(added >= count * 9, "single seeds only added {added} items")
+}
+
 // Words that are in every category's lists fit none of them, so they stay free, and are scored in
 // every round. That should take about as long as passing over them because they're banned.
 fn common_words(category_count: Int, word_count: Int) {
@@ -280,6 +304,7 @@ fn main() {
   finishing(8, 8, 8)
   finishing(50 * scale, 50 * scale, 4)
   rare_seeds(100 * scale)
+  single_seeds(500 * scale)
   for word_count in [10, 100, 1000] { common_words(100 * scale, word_count) }
   crowds(3000 * scale)
   for size in 2..=4 { crowded_teams(400 * scale, size) }

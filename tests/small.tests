@@ -1,7 +1,7 @@
 // Examples of how a category with three members or fewer picks its contexts.
 
 import kindred { Context }
-import ./examples { compete, lists, summary }
+import ./examples { compete, lists, padded, summary }
 
 // Iron is only ever listed beside one of copper and zinc.
 fn twice_then_iron(items: Str) -> List<Context> {
@@ -32,4 +32,18 @@ test "a small category lowers min_members once its best lists have only members 
 test "a category with one seed goes on after its first addition" {
   contexts = lists(2, "copper zinc") + lists(2, "copper iron")
   expect summary(compete(contexts, ["metals: copper"])) == ["metals: iron 1, zinc 2, exhausted"]
+}
+
+// The colors' own lists have three items each.
+fn with_stray_lists(length: Size) -> List<Text> {
+  contexts = lists(5, "copper zinc nickel")
+    + lists(20, "red blue green")
+    + padded(2, "red nickel", length - 2)
+  summary(compete(contexts, ["metals: copper zinc", "colors: red"]))
+}
+
+test "a rival with one seed doesn't contest an item through lists over ten times as long as its own" {
+  expect with_stray_lists(31)
+    == ["metals: nickel 1, exhausted", "colors: blue 1, green 2, exhausted"]
+  expect with_stray_lists(30).last() == "set aside: nickel 1"
 }
