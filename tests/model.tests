@@ -101,12 +101,18 @@ fn Model.support_an_item(self, name: Str, contexts: [Text]) -> Bool {
 
 fn Model.picked_while_small(self, name: Str) -> List<Text> {
   usable = @usable(name)
+  least = usable.map(context => @contexts[context].size).sorted().first_where(length => {
+    @support_an_item(name, usable.filter(context => @contexts[context].size <= length))
+  })
+
+  left =
+    usable.filter(context => not (least is some(length) and @contexts[context].size > 10 * length))
   for min_members in reverse 1..=@world.request.options.min_members {
-    picked = usable.filter(context => @members_in(name, context).size >= min_members)
+    picked = left.filter(context => @members_in(name, context).size >= min_members)
     if @support_an_item(name, picked) { return picked }
   }
 
-  usable
+  left
 }
 
 fn Model.picked(self, name: Str) -> List<Text> {
@@ -307,6 +313,11 @@ test "it agrees with the model" (seed: u64) {
 
 test "it agrees with the model on many categories, groups and bans" {
   world = random_world(u64(each(0..30)), :wide)
+  _ = checked(world)
+}
+
+test "it agrees with the model on lists of very different lengths" {
+  world = random_world(u64(each(0..60)), :long)
   _ = checked(world)
 }
 

@@ -47,8 +47,8 @@ pub fn World.lists(self, context: Str, item: Str) -> Bool {
 }
 
 // A small world has up to 4 categories, 3 groups and 5 bans. A wide one has 5 to 12 categories, and
-// up to 12 groups and 60 bans.
-pub type Shape = small | wide
+// up to 12 groups and 60 bans. A long one is a small one that also has a few long lists.
+pub type Shape = small | wide | long
 
 // The items stand in a ring, and most of a context's items come from one stretch of it. A few
 // common items turn up anywhere, which makes for contests. The request is always valid, since each
@@ -90,6 +90,7 @@ pub fn random_world(seed: u64, shape: Shape) -> World {
     List.filled_by(1 + rng.below(3), _ => names.filter(_ => rng.below(3) > 0))
   if rng.below(3) > 0 { world.request.options = random_options(edit rng) }
   if shape is :wide { widen(edit world.request, item_count, edit rng) }
+  if shape is :long { lengthen(edit world, edit rng) }
   if rng.below(3) == 0 { accept_some(edit world, edit rng) }
   if rng.below(4) == 0 {
     world.request.finished = names.filter(_ => rng.below(2) == 0)
@@ -108,6 +109,18 @@ fn accept_some(edit world: World, edit rng: random.Rng) {
     if not is_taken and not world.is_banned(category, item) {
       world.request.acceptances.push(Acceptance { item, category })
     }
+  }
+}
+
+// Adds lists that are ten times as long as some others, or just longer. They're filled up with
+// words, of which two lists may share a few.
+fn lengthen(edit world: World, edit rng: random.Rng) {
+  known = world.items()
+  for list in 0..2 + rng.below(3) {
+    length = 10 * (2 + rng.below(3)) + rng.below(2)
+    own = known.filter(_ => rng.below(3) == 0).first_items(length - 2)
+    filler = List.filled_by(length - own.size, at => "word {list * 20 + at}")
+    world.contexts.push(Context { name: "long {list}", items: own + filler })
   }
 }
 
