@@ -164,8 +164,11 @@ A category is *small* in a round that it begins with three members or fewer. A c
 if it meets step 2's conditions, apart from `min_members`. Some contexts *support* an item if
 `min_support` of them list it, and it's neither a member nor banned from the category, whatever it
 scores and whoever holds or contests it.
-- A small category lowers `min_members` just as far as it takes for the picked contexts to support
-  some item. If nothing does that, it's lowered to 1.
+- A small category first finds the least length at which its usable contexts of that many items or
+  fewer support some item. It picks no context with over ten times that many items. If there's no
+  such length, this rules out nothing.
+- Among the contexts that are left, it lowers `min_members` just as far as it takes for those that
+  it picks to support some item. If nothing does that, it's lowered to 1.
 
 It ends when a round would change nothing, or after `max_rounds`. Each category's `stop` is then the
 first of these that applies:
@@ -270,7 +273,7 @@ Random corpora also test that:
 - The verdicts agree with the reason for stopping.
 - An accepted item gives the same additions as a seed.
 - The order of the input doesn't matter.
-- A category only contests what it could have taken alone.
+- A category only contests what it could have taken alone, but for a small one's limit on length.
 - Common words get the same scores together as one by one.
 
 Examples test the wording of reasons, verdicts and refusals, and that an item with a thousand

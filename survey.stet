@@ -25,6 +25,9 @@ const few_contexts = 64
 // A category is small in a round that it begins with no more members than this.
 const few_members = 3
 
+// A small category picks no context that's over this many times as long as it needs them to be.
+const length_ratio = 10
+
 pub type Survey {
   // Every context that lists a member.
   overlaps: Map<ContextId, Support>,
@@ -343,7 +346,10 @@ fn pick_contexts(
       if is_specific(roster, category, overlap, bar) { result.has(context) }
     }
 
-  is_small = roster.members[category].size <= few_members
+  if roster.members[category].size <= few_members {
+    return pick_while_small(roster, category, overlaps, bar)
+  }
+
   var needed: Int = roster.plan.options.min_members
   loop {
     decreases needed
@@ -352,16 +358,70 @@ fn pick_contexts(
       overlap.members >= needed and is_specific(roster, category, overlap, bar)
     })
 
-    // A small category has so few contexts with several members that they may list nothing new.
-    if picked.size >= roster.plan.options.min_support
-        and (not is_small or supports_an_item(roster, category, picked)) {
-      return picked
-    }
+    if picked.size >= roster.plan.options.min_support { return picked }
 
-    // These couldn't support any item, so it tries those with the next most members too.
+    // So few couldn't support any item, so it tries those with the next most members too.
     fewer = overlaps.values().filter(overlap => overlap.members < needed)
     needed = fewer.max_by(overlap => overlap.members)?.members else return picked
   }
+}
+
+// A small category has little to go on. Its bar may be too low to keep out long, unrelated lists,
+// and its few contexts with several members may list nothing new.
+fn pick_while_small(
+  roster: Roster,
+  category: CategoryId,
+  overlaps: Map<ContextId, Support>,
+  bar: Int,
+) -> Map<ContextId, Support> {
+  require Int(category) < roster.plan.categories.size
+  proved require are_overlaps(roster, category, overlaps)
+  claim every context, overlap in result { overlaps.get(context) == overlap }
+  claim every _, overlap in result { is_specific(roster, category, overlap, bar) }
+  claim has_support(roster, category, result.keys()) or every context, overlap in overlaps {
+    if is_specific(roster, category, overlap, bar) { result.has(context) }
+  }
+
+  length = supporting_length(roster, category, overlaps, bar)
+    else return overlaps.filter((_, overlap) => is_specific(roster, category, overlap, bar))
+  left = overlaps.filter((context, overlap) => {
+    roster.incidence.contexts[context].items.size <= length * length_ratio
+      and is_specific(roster, category, overlap, bar)
+  })
+
+  for needed in reverse 2..=min(roster.plan.options.min_members, few_members) {
+    picked = left.filter((_, overlap) => overlap.members >= needed)
+    if supports_an_item(roster, category, picked) { return picked }
+  }
+
+  left
+}
+
+// Returns the least length at which the specific contexts that are no longer support some item. It
+// never looks inside a longer one, which may list everything.
+fn supporting_length(
+  roster: Roster,
+  category: CategoryId,
+  overlaps: Map<ContextId, Support>,
+  bar: Int,
+) -> Size? {
+  require Int(category) < roster.plan.categories.size
+  proved require are_overlaps(roster, category, overlaps)
+
+  var votes = Map<ItemId, Int>()
+  for context in overlaps.keys().sorted_by(each => roster.incidence.contexts[each].items.size) {
+    if not is_specific(roster, category, overlaps[context], bar) { continue }
+
+    items = roster.incidence.contexts[context].items
+    for item in items {
+      votes.increment(item)
+      if votes[item] >= roster.plan.options.min_support and is_candidate(roster, category, item) {
+        return items.size
+      }
+    }
+  }
+
+  none
 }
 
 fn supports_an_item(roster: Roster, category: CategoryId, picked: Map<ContextId, Support>) -> Bool {
@@ -398,11 +458,14 @@ fn find_candidates(
   claim are_left_out(roster, category, result)
 
   var votes = count_votes(roster.incidence, picked.keys())
-  votes.retain(
-    (item, _) => not roster.members[category].has(item)
-      and not roster.plan.is_banned(category, item)
-  )
+  votes.retain((item, _) => is_candidate(roster, category, item))
   votes
+}
+
+fn is_candidate(roster: Roster, category: CategoryId, item: ItemId) -> Bool {
+  require Int(category) < roster.plan.categories.size
+
+  not roster.members[category].has(item) and not roster.plan.is_banned(category, item)
 }
 
 // Returns how many of some contexts list each item.

@@ -101,7 +101,15 @@ test "a category only contests an item that it would have taken if it had been a
   for contest in expansion.contested {
     for side in contest.contestants {
       seeds = members_before(world, expansion, side.category, side.round)
-      request = Request { categories: [Category { name: side.category, seeds }], options }
+      var request = Request { categories: [Category { name: side.category, seeds }], options }
+
+      // Alone, a small category may find some other item in far shorter lists, and keep to those.
+      if seeds.size <= 3 and side.support.any(each => world.length_of(each.context) > 20) {
+        request.bans = world.items()
+          .filter(item => item != contest.item and not seeds.has(item))
+          .map(item => Ban { item })
+      }
+
       expect World { ..world, request }.expanded().categories[0].items().has(contest.item)
     }
   }

@@ -46,6 +46,10 @@ pub fn World.lists(self, context: Str, item: Str) -> Bool {
   @contexts.any(each => each.name == context and each.items.has(item))
 }
 
+pub fn World.length_of(self, context: Str) -> Size {
+  Set.of(@contexts.filter(each => each.name == context).flat_map(each => copy each.items)).size
+}
+
 // A small world has up to 4 categories, 3 groups and 5 bans. A wide one has 5 to 12 categories, and
 // up to 12 groups and 60 bans. A long one is a small one that also has a few long lists.
 pub type Shape = small | wide | long
