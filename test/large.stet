@@ -260,6 +260,65 @@ fn crowded_teams(count: Int, size: Int) {
   check_teams("teams of {size}", contexts, teams, Options { max_rounds: 1 })
 }
 
+// Each ten children have a parent, whose seeds are their first seeds. Any two categories are
+// rivals, but for a parent and its own child. Returns the request that says so in the fewest
+// groups.
+fn families(count: Int) -> Request {
+  children = List.filled_by(count * 10, at => "{at}/")
+  parents = List.filled_by(count, at => "parent {at}")
+  var request = Request {
+    categories: children.map(name => Category { name, seeds: ["{name}0", "{name}1", "{name}2"] }),
+    exclusive: [children, parents],
+  }
+
+  for at, name in parents {
+    own = children[at * 10..at * 10 + 10]
+    request.categories.push(Category { name, seeds: own.map(child => "{child}0") })
+    request.exclusive.push(children.filter(child => not own.has(child)) + [copy name])
+  }
+
+  request
+}
+
+// Declares a request's rivals in pairs, each once.
+fn in_pairs(request: Request) -> Request {
+  var pairs = Set<List<Text>>()
+  for group in request.exclusive {
+    for at, first in group {
+      for second in group[at + 1..] { pairs.add([first, second]) }
+    }
+  }
+
+  Request { ..request, exclusive: pairs.keys() }
+}
+
+// Rivals in pairs should give what they do in groups, in about the same time. So should a decision.
+fn paired_families(count: Int) {
+  corpus = Corpus.of(planted_lists(count * 10, 100, 400))
+  var runs = List<Expansion>(), times = List<Duration>()
+  for request in [families(count), in_pairs(families(count))] {
+    start = Clock.monotonic()
+    expansion = expand(corpus, request)
+    middle = Clock.monotonic()
+    rejected = expansion.reject("0/", "0/3")
+    times.append([middle - start, Clock.monotonic() - middle])
+    runs.append([expansion, rejected])
+  }
+
+  Console.print(
+    "{count} families: {times[0]} and {times[1]} to run and reject in {runs[0].request.exclusive.size} groups, and {times[2]} and {times[3]} in {runs[2].request.exclusive.size} pairs"
+  )
+  check(runs[0].categories != runs[1].categories, "the rejection changed nothing")
+  for at in 0..2 {
+    (grouped, paired) = (runs[at], runs[at + 2])
+    check(
+      paired.categories == grouped.categories and paired.contested == grouped.contested,
+      "pairs changed the results",
+    )
+    check(times[at + 2] < times[at] * 2 + 500ms, "pairs were slower than groups")
+  }
+}
+
 // Two lists of the same items, each of which supports every addition.
 fn long_lists(size: Int) {
   items = List.filled_by(size, at => "{at}")
@@ -308,6 +367,7 @@ fn main() {
   for word_count in [10, 100, 1000] { common_words(100 * scale, word_count) }
   crowds(3000 * scale)
   for size in 2..=4 { crowded_teams(400 * scale, size) }
+  paired_families(50 * scale)
   long_lists(200_000 * scale)
   chain(2000 * scale)
 }
