@@ -28,6 +28,7 @@
     it from there.
 15. A program that imports the package can be released.
 16. If a small category's usable contexts support some item, so do the contexts that it picks.
+17. Whether I declare the same rivals in pairs or in groups never changes an answer.
 
 ## Other rules that a user would notice
 - Categories are rivals only if an exclusive group names both. A group of one does nothing.

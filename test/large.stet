@@ -319,6 +319,38 @@ fn paired_families(count: Int) {
   }
 }
 
+// Any small groups that make everyone rivals should take about as long as one group does. These
+// come in no order, and each names two blocks of categories.
+fn small_groups(count: Int) {
+  corpus = Corpus.of(planted_lists(count, 30, 150))
+  names = List.filled_by(count, at => "{at}/")
+  categories = names.map(name => Category { name, seeds: ["{name}0", "{name}1", "{name}2"] })
+  start = Clock.monotonic()
+  whole = expand(corpus, Request { categories, exclusive: [names] })
+  time_whole = Clock.monotonic() - start
+
+  var rng = random.new(3)
+  for size in 1..=4 {
+    blocks = names.chunks(size).map(block => copy block)
+    var exclusive = List<List<Text>>()
+    for at, first in blocks {
+      for second in blocks[..at] { exclusive.push(first + second) }
+    }
+
+    rng.shuffle(edit exclusive)
+    before = Clock.monotonic()
+    split = expand(corpus, Request { categories, exclusive })
+    time_split = Clock.monotonic() - before
+
+    Console.print("groups of {2 * size}: {time_split}, against {time_whole} for one group")
+    check(
+      split.categories == whole.categories and split.contested == whole.contested,
+      "groups of {2 * size} changed the results",
+    )
+    check(time_split < time_whole * 2 + 500ms, "groups of {2 * size} were slow")
+  }
+}
+
 // Two lists of the same items, each of which supports every addition.
 fn long_lists(size: Int) {
   items = List.filled_by(size, at => "{at}")
@@ -368,6 +400,7 @@ fn main() {
   crowds(3000 * scale)
   for size in 2..=4 { crowded_teams(400 * scale, size) }
   paired_families(50 * scale)
+  small_groups(1000 * scale)
   long_lists(200_000 * scale)
   chain(2000 * scale)
 }

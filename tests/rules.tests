@@ -232,3 +232,27 @@ test "the order of the input makes no difference" (seed: u64) {
   expect world.names().all(name => before.category(name) == after.category(name))
   expect before.contested == after.contested
 }
+
+test "the same rivals give the same answers in pairs, in groups or in both" (seed: u64) {
+  world = random_world(seed, each(Shape.all))
+  var rng = random.new(seed), pairs = List<List<Text>>()
+  for a in world.names() {
+    for b in world.names() {
+      if a < b and world.are_rivals(a, b) { pairs.push([a, b]) }
+    }
+  }
+
+  // Repeating its names makes a group large, with no more rivals in it.
+  large = world.request.exclusive.map(group => List.filled(9, group).flat_map(names => copy names))
+  mixed = pairs.map(pair => List.filled(1 + rng.below(9), pair).flat_map(names => copy names))
+  expected = world.expanded()
+  for exclusive in [pairs, large, mixed, large + pairs] {
+    expansion = World { ..world, request: Request { ..world.request, exclusive } }.expanded()
+    expect expansion.categories == expected.categories and expansion.contested == expected.contested
+    for name in world.names() {
+      for item in world.items() {
+        expect expansion.why_not(name, item) == expected.why_not(name, item)
+      }
+    }
+  }
+}
