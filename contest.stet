@@ -50,23 +50,23 @@ pub fn judge(plan: Plan, bids: [Bid]) -> Ruling {
   if bids.size == 1 { return Ruling { unopposed: copy bids, contested: [] } }
 
   standing = drop_outvoted(plan, bids)
-  groups = by_group(plan, standing)
+  field = Field.of(plan, standing)
   prove every bid in standing {
-    has_rival(plan, groups, bid.category, 0)
+    field.has_rival(plan, bid.category, 0)
       == any other in standing { plan.opposes(bid.category, other.category) }
   } by {
-    rivals_share_a_group(plan, standing, groups, bid.category, 0)
+    rivals_are_in_the_field(plan, standing, field, bid.category, 0)
   }
 
   prove every bid in standing {
     every other in standing {
-      if plan.opposes(bid.category, other.category) { has_rival(plan, groups, other.category, 0) }
+      if plan.opposes(bid.category, other.category) { field.has_rival(plan, other.category, 0) }
     }
   }
 
   Ruling {
-    unopposed: standing.filter(bid => not has_rival(plan, groups, bid.category, 0)),
-    contested: standing.filter(bid => has_rival(plan, groups, bid.category, 0)),
+    unopposed: standing.filter(bid => not field.has_rival(plan, bid.category, 0)),
+    contested: standing.filter(bid => field.has_rival(plan, bid.category, 0)),
   }
 }
 
@@ -77,14 +77,14 @@ fn drop_outvoted(plan: Plan, bids: [Bid]) -> List<Bid> {
   claim if bids.all_distinct(bid => bid.category) { result.all_distinct(bid => bid.category) }
 
   ratio = plan.options.winning_ratio else return copy bids
-  groups = by_group(plan, bids)
+  field = Field.of(plan, bids)
   prove every bid in bids {
-    has_rival(plan, groups, bid.category, i128(ratio) * bid.support) == is_outvoted(plan, bids, bid)
+    field.has_rival(plan, bid.category, i128(ratio) * bid.support) == is_outvoted(plan, bids, bid)
   } by {
-    rivals_share_a_group(plan, bids, groups, bid.category, i128(ratio) * bid.support)
+    rivals_are_in_the_field(plan, bids, field, bid.category, i128(ratio) * bid.support)
   }
 
-  bids.filter(bid => not has_rival(plan, groups, bid.category, i128(ratio) * bid.support))
+  bids.filter(bid => not field.has_rival(plan, bid.category, i128(ratio) * bid.support))
 }
 
 // Returns the rivals whose bids have the winning ratio over a bid.
@@ -101,9 +101,20 @@ pub fn outvoters(plan: Plan, bids: [Bid], bid: Bid) -> List<CategoryId> {
   stronger.map(other => other.category).filter(other => plan.are_rivals(other, bid.category))
 }
 
-// The bids in each exclusive group. Going by these keeps a bid from being compared with those of
-// categories that aren't its rivals, of which there may be thousands.
+// The bids for an item, sorted so that a bid needn't be compared with those of categories that
+// aren't its rivals, of which there may be thousands.
+type Field { by_group: Groups, by_paired: Map<CategoryId, List<Bid>> }
+
+// The bids in each large exclusive group.
 type Groups = Map<Int, List<Bid>>
+
+fn Field.of(plan: Plan, bids: [Bid]) -> Field {
+  proved require every bid in bids { Int(bid.category) < plan.categories.size }
+  claim result.is_of(plan, bids)
+
+  paired = bids.filter(bid => not plan.paired[bid.category].is_empty())
+  Field { by_group: by_group(plan, bids), by_paired: paired.group_by(bid => bid.category) }
+}
 
 fn by_group(plan: Plan, bids: [Bid]) -> Groups {
   proved require every bid in bids { Int(bid.category) < plan.categories.size }
@@ -130,11 +141,24 @@ fn by_group(plan: Plan, bids: [Bid]) -> Groups {
 }
 
 // Whether a rival of a category has a bid with at least this much support.
-fn has_rival(plan: Plan, groups: Groups, category: CategoryId, support: i128) -> Bool {
+fn Field.has_rival(self, plan: Plan, category: CategoryId, support: i128) -> Bool {
   require Int(category) < plan.categories.size
 
-  plan.categories[category].groups.any(group => {
-    groups.get(group) is some(bids)
-      and bids.any(other => other.category != category and other.support >= support)
+  in_a_group = plan.categories[category].groups.any(group => {
+    @by_group.get(group) is some(bids) and has_other(bids, category, support)
   })
+
+  if in_a_group { return true }
+
+  // This goes through the paired rivals or the bidders, whichever are fewer.
+  rivals = plan.paired[category]
+  if rivals.size <= @by_paired.size {
+    rivals.any(rival => @by_paired.get(rival) is some(bids) and has_other(bids, category, support))
+  } else {
+    @by_paired.any((bidder, bids) => has_other(bids, category, support) and rivals.has(bidder))
+  }
+}
+
+fn has_other(bids: [Bid], category: CategoryId, support: i128) -> Bool {
+  bids.any(other => other.category != category and other.support >= support)
 }

@@ -4,7 +4,10 @@ import ./samples { category, incidence_of, words }
 // Returns what becomes of bids by a, b and c with these amounts of support.
 fn verdicts(groups: [Str], supports: [Size], options: Options = Options {}) -> Text {
   categories = ["a", "b", "c"].map(name => category(name, name))
-  request = Request { categories, exclusive: groups.map(words), options }
+
+  // Repeating its names makes a group large, and large groups are recorded in another way.
+  exclusive = groups.map(group => words("{group} ".repeat(each(1, 5))))
+  request = Request { categories, exclusive, options }
   bids = List.filled_by(supports.size, i => Bid { category: CategoryId(i), support: supports[i] })
   ruling = judge(Plan(incidence_of("all: a b c"), request), bids)
 

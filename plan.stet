@@ -8,18 +8,24 @@ part proofs/plan
 // Categories are numbered in the request's order.
 pub type CategoryId = index of Plan.categories
 
+// An exclusive group with no more names than this is recorded as pairs. A category may be in
+// thousands of those, which would be slow to search. A large group would make too many pairs.
+const few_names = 8
+
 pub data Category {
   name: Text,
   // These include the accepted items, which the rounds treat as seeds.
   seeds: List<ItemId> = [],
   accepted: Set<ItemId> = Set(),
   banned: Set<ItemId> = Set(),
-  // The positions of the exclusive groups that name this category.
+  // The positions of the large exclusive groups that name this category.
   groups: Set<Int> = Set(),
 }
 
 pub type Plan {
   pub readonly categories: List<Category>,
+  // The rivals that each category has from the small exclusive groups.
+  pub readonly paired: SideTable<CategoryId, Set<CategoryId>>,
   pub readonly options: Options,
   pub readonly finished: Set<CategoryId>,
   by_name: Map<Text, CategoryId>,
@@ -28,6 +34,8 @@ pub type Plan {
   claim @categories.size <= 1 << 32
   claim every name, id in @by_name { Int(id) < @categories.size and @categories[id].name == name }
   claim every id, category in @categories { @by_name.get(category.name) == CategoryId(id) }
+  claim @paired.items.size == @categories.size
+  claim every a: CategoryId, b: CategoryId { @are_paired(a, b) == @are_paired(b, a) }
 
 // Whether a plan says of ids just what a request says of their names.
 pub spec fn Plan.follows(self, incidence: Incidence, request: Request) -> Bool {
@@ -167,7 +175,7 @@ pub fn Plan.new(incidence: Incidence, request: Request) -> Plan fails Problem {
       every name in done { request.has_category(name) }
     }
 
-    plan.add_group(group, names)
+    if names.size <= few_names { plan.add_pairs(names) } else { plan.add_group(group, names) }
   }
 
   for at, ban in request.bans {
@@ -243,6 +251,7 @@ fn Plan.of_names(request: Request) -> Plan fails Problem {
     result.has_names_of(request)
       and result.options == request.options
       and result.banned_everywhere.is_empty()
+      and every rivals in result.paired.items { rivals.is_empty() }
   }
 
   claim if succeeds {
@@ -274,7 +283,47 @@ fn Plan.of_names(request: Request) -> Plan fails Problem {
     categories.push(Category { name: category.name })
   }
 
-  Plan { categories, options: request.options, finished: Set(), by_name, banned_everywhere: Set() }
+  paired = SideTable<CategoryId, Set<CategoryId>>.filled(categories, Set())
+  Plan {
+    categories,
+    paired,
+    options: request.options,
+    finished: Set(),
+    by_name,
+    banned_everywhere: Set(),
+  }
+}
+
+fn Plan.add_pairs(edit self, names: [Text]) fails Problem {
+  claim identical(self, Plan { ..old self, paired: @paired })
+  claim if succeeds {
+    every a, first in @categories {
+      every b, second in @categories {
+        @are_paired(CategoryId(a), CategoryId(b))
+          == ((old self).are_paired(CategoryId(a), CategoryId(b))
+            or (a != b and names.has(first.name) and names.has(second.name)))
+      }
+    }
+  }
+
+  claim if succeeds {
+    every name in names {
+      any category in @categories { category.name == name }
+    }
+  }
+
+  claim if fails problem {
+    problem is :unknown_category(name)
+      and names.has(name)
+      and every category in @categories { category.name != name }
+  }
+
+  ids = @ids_of(names)
+  for a in ids {
+    for b in ids {
+      if a != b { @paired[a].add(b) }
+    }
+  }
 }
 
 fn Plan.add_group(edit self, group: Int, names: [Text]) fails Problem {
@@ -354,7 +403,12 @@ pub spec fn Plan.opposes(self, a: CategoryId, b: CategoryId) -> Bool {
   a != b
     and Int(a) < @categories.size
     and Int(b) < @categories.size
-    and any group in @categories[a].groups { @categories[b].groups.has(group) }
+    and (@are_paired(a, b)
+      or any group in @categories[a].groups { @categories[b].groups.has(group) })
+}
+
+pub spec fn Plan.are_paired(self, a: CategoryId, b: CategoryId) -> Bool {
+  @paired.get(a) is some(rivals) and rivals.has(b)
 }
 
 pub spec fn Plan.bars(self, category: CategoryId, item: ItemId) -> Bool {
@@ -366,7 +420,14 @@ pub fn Plan.are_rivals(self, a: CategoryId, b: CategoryId) -> Bool {
   require Int(a) < @categories.size and Int(b) < @categories.size
   claim result == @opposes(a, b)
 
-  a != b and @categories[a].groups.has_any(@categories[b].groups)
+  a != b and (@paired[a].has(b) or @categories[a].groups.has_any(@categories[b].groups))
+}
+
+pub fn Plan.may_have_rivals(self, category: CategoryId) -> Bool {
+  require Int(category) < @categories.size
+  claim result or every other: CategoryId { not @opposes(category, other) }
+
+  not @paired[category].is_empty() or not @categories[category].groups.is_empty()
 }
 
 pub fn Plan.names_rivals(self, a: Str, b: Str) -> Bool {

@@ -236,7 +236,7 @@ pub fn Roster.is_held_by_rival(self, category: CategoryId, item: ItemId) -> Bool
   require Int(category) < @plan.categories.size
 
   // A category with no rivals may share its items with any number of others.
-  if @plan.categories[category].groups.is_empty() { return false }
+  if not @plan.may_have_rivals(category) { return false }
   @holders.get(item) is some(holders) and holders.any(other => @plan.are_rivals(category, other))
 }
 
@@ -255,7 +255,7 @@ pub fn Roster.lists_most_of_a_rival(self, category: CategoryId, context: Context
   require Int(category) < @plan.categories.size and Int(context) < @incidence.contexts.size
   claim result == not @spares_rivals(category, context)
 
-  if @plan.categories[category].groups.is_empty() { return false }
+  if not @plan.may_have_rivals(category) { return false }
 
   var listed = Map<CategoryId, Int>()
   items = @incidence.contexts[context].items

@@ -1,4 +1,5 @@
-// Shows that going through a category's groups finds the bids of all its rivals, and no others.
+// Shows that going through a category's groups and pairs finds the bids of all its rivals, and no
+// others.
 
 part of contest
 
@@ -15,15 +16,25 @@ spec fn are_groups_of(plan: Plan, bids: [Bid], groups: Groups) -> Bool {
   }
 }
 
-proof fn rivals_share_a_group(
+spec fn Field.is_of(self, plan: Plan, bids: [Bid]) -> Bool {
+  are_groups_of(plan, bids, @by_group) and every category: CategoryId, bid: Bid {
+    (@by_paired.get(category) is some(own) and own.has(bid))
+      == (bids.has(bid)
+        and bid.category == category
+        and plan.paired.get(category) is some(rivals)
+        and not rivals.is_empty())
+  }
+}
+
+proof fn rivals_are_in_the_field(
   plan: Plan,
   bids: [Bid],
-  groups: Groups,
+  field: Field,
   category: CategoryId,
   support: i128,
 ) {
-  require are_groups_of(plan, bids, groups), Int(category) < plan.categories.size
-  claim has_rival(plan, groups, category, support) == any other in bids {
+  require field.is_of(plan, bids), Int(category) < plan.categories.size
+  claim field.has_rival(plan, category, support) == any other in bids {
     plan.opposes(category, other.category) and other.support >= support
   }
 }

@@ -6,9 +6,20 @@ part of plan
 spec fn Plan.has_groups(self, groups: [List<Text>]) -> Bool {
   every category in @categories {
     every group: Int {
-      category.groups.has(group) == (0 <= group < groups.size and groups[group].has(category.name))
+      category.groups.has(group)
+        == (0 <= group < groups.size
+          and groups[group].size > few_names
+          and groups[group].has(category.name))
     }
   }
+    and every a, first in @categories {
+      every b, second in @categories {
+        @are_paired(CategoryId(a), CategoryId(b))
+          == (a != b and any group in groups {
+            group.size <= few_names and group.has(first.name) and group.has(second.name)
+          })
+      }
+    }
 }
 
 spec fn Plan.has_bans(self, incidence: Incidence, bans: [Ban]) -> Bool {
