@@ -382,46 +382,49 @@ fn pick_while_small(
     if is_specific(roster, category, overlap, bar) { result.has(context) }
   }
 
-  length = supporting_length(roster, category, overlaps, bar)
-    else return overlaps.filter((_, overlap) => is_specific(roster, category, overlap, bar))
-  left = overlaps.filter((context, overlap) => {
-    roster.incidence.contexts[context].items.size <= length * length_ratio
-      and is_specific(roster, category, overlap, bar)
-  })
-
+  short = find_short(roster, category, overlaps, bar)
   for needed in reverse 2..=min(roster.plan.options.min_members, few_members) {
-    picked = left.filter((_, overlap) => overlap.members >= needed)
+    picked = short.filter((_, overlap) => overlap.members >= needed)
     if supports_an_item(roster, category, picked) { return picked }
   }
 
-  left
+  short
 }
 
-// Returns the least length at which the specific contexts that are no longer support some item. It
-// never looks inside a longer one, which may list everything.
-fn supporting_length(
+// Returns the specific contexts that aren't too long for a small category. It takes the shortest
+// until they support an item, which sets the limit. So it needn't look inside a list of everything.
+fn find_short(
   roster: Roster,
   category: CategoryId,
   overlaps: Map<ContextId, Support>,
   bar: Int,
-) -> Size? {
+) -> Map<ContextId, Support> {
   require Int(category) < roster.plan.categories.size
   proved require are_overlaps(roster, category, overlaps)
-
-  var votes = Map<ItemId, Int>()
-  for context in overlaps.keys().sorted_by(each => roster.incidence.contexts[each].items.size) {
-    if not is_specific(roster, category, overlaps[context], bar) { continue }
-
-    items = roster.incidence.contexts[context].items
-    for item in items {
-      votes.increment(item)
-      if votes[item] >= roster.plan.options.min_support and is_candidate(roster, category, item) {
-        return items.size
-      }
-    }
+  claim every context, overlap in result { overlaps.get(context) == overlap }
+  claim every _, overlap in result { is_specific(roster, category, overlap, bar) }
+  claim has_support(roster, category, result.keys()) or every context, overlap in overlaps {
+    if is_specific(roster, category, overlap, bar) { result.has(context) }
   }
 
-  none
+  var short = Map<ContextId, Support>(), votes = Map<ItemId, Int>(), limit: Int? = none
+  for context in overlaps.keys().sorted_by(each => roster.incidence.contexts[each].items.size) {
+    items = roster.incidence.contexts[context].items
+    if limit is some(longest) and items.size > longest { break }
+    if not is_specific(roster, category, overlaps[context], bar) { continue }
+
+    short[context] = overlaps[context]
+    if limit is not none { continue }
+
+    for item in items { votes.increment(item) }
+    is_enough = items.any(item => {
+      votes[item] >= roster.plan.options.min_support and is_candidate(roster, category, item)
+    })
+
+    if is_enough { limit = items.size * length_ratio }
+  }
+
+  short
 }
 
 fn supports_an_item(roster: Roster, category: CategoryId, picked: Map<ContextId, Support>) -> Bool {
