@@ -105,7 +105,7 @@ pub fn outvoters(plan: Plan, bids: [Bid], bid: Bid) -> List<CategoryId> {
 // aren't its rivals, of which there may be thousands.
 type Field { by_group: Groups, by_paired: Map<CategoryId, List<Bid>> }
 
-// The bids in each large exclusive group.
+// The bids in each exclusive group.
 type Groups = Map<Int, List<Bid>>
 
 fn Field.of(plan: Plan, bids: [Bid]) -> Field {

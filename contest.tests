@@ -5,8 +5,8 @@ import ./samples { category, incidence_of, words }
 fn verdicts(groups: [Str], supports: [Size], options: Options = Options {}) -> Text {
   categories = ["a", "b", "c"].map(name => category(name, name))
 
-  // Repeating its names makes a group large, and large groups are recorded in another way.
-  exclusive = groups.map(group => words("{group} ".repeat(each(1, 5))))
+  // Groups of one make no rivals, but the groups that overlap them are recorded as pairs.
+  exclusive = words(each("", "a b c")).map(name => words(name)) + groups.map(words)
   request = Request { categories, exclusive, options }
   bids = List.filled_by(supports.size, i => Bid { category: CategoryId(i), support: supports[i] })
   ruling = judge(Plan(incidence_of("all: a b c"), request), bids)

@@ -8,8 +8,9 @@ part proofs/plan
 // Categories are numbered in the request's order.
 pub type CategoryId = index of Plan.categories
 
-// An exclusive group with no more names than this is recorded as pairs. A category may be in
-// thousands of those, which would be slow to search. A large group would make too many pairs.
+// A category may be in thousands of small exclusive groups, which would be slow to search. So one
+// with no more names than this is recorded as pairs, if it overlaps an earlier group. A large group
+// would make too many pairs.
 const few_names = 8
 
 pub data Category {
@@ -18,13 +19,13 @@ pub data Category {
   seeds: List<ItemId> = [],
   accepted: Set<ItemId> = Set(),
   banned: Set<ItemId> = Set(),
-  // The positions of the large exclusive groups that name this category.
+  // The positions of the exclusive groups that name this category, but for those in `paired`.
   groups: Set<Int> = Set(),
 }
 
 pub type Plan {
   pub readonly categories: List<Category>,
-  // The rivals that each category has from the small exclusive groups.
+  // The rivals that each category has from the groups that are recorded as pairs.
   pub readonly paired: SideTable<CategoryId, Set<CategoryId>>,
   pub readonly options: Options,
   pub readonly finished: Set<CategoryId>,
@@ -175,7 +176,7 @@ pub fn Plan.new(incidence: Incidence, request: Request) -> Plan fails Problem {
       every name in done { request.has_category(name) }
     }
 
-    if names.size <= few_names { plan.add_pairs(names) } else { plan.add_group(group, names) }
+    plan.add_group(group, names)
   }
 
   for at, ban in request.bans {
@@ -294,13 +295,22 @@ fn Plan.of_names(request: Request) -> Plan fails Problem {
   }
 }
 
-fn Plan.add_pairs(edit self, names: [Text]) fails Problem {
-  claim identical(self, Plan { ..old self, paired: @paired })
+fn Plan.add_group(edit self, group: Int, names: [Text]) fails Problem {
+  proved require @has_groups_before(group)
+  claim @options == old @options
+    and identical(@banned_everywhere, old @banned_everywhere)
+    and @categories.size == old @categories.size
+  claim every id, was in old @categories {
+    @categories[id].name == was.name
+      and identical(@categories[id].banned, was.banned)
+      and identical(@categories[id].accepted, was.accepted)
+  }
+
   claim if succeeds {
-    every a, first in @categories {
+    @has_groups_before(group + 1) and every a, first in @categories {
       every b, second in @categories {
-        @are_paired(CategoryId(a), CategoryId(b))
-          == ((old self).are_paired(CategoryId(a), CategoryId(b))
+        @opposes(CategoryId(a), CategoryId(b))
+          == ((old self).opposes(CategoryId(a), CategoryId(b))
             or (a != b and names.has(first.name) and names.has(second.name)))
       }
     }
@@ -319,48 +329,14 @@ fn Plan.add_pairs(edit self, names: [Text]) fails Problem {
   }
 
   ids = @ids_of(names)
-  for a in ids {
-    for b in ids {
-      if a != b { @paired[a].add(b) }
-    }
-  }
-}
-
-fn Plan.add_group(edit self, group: Int, names: [Text]) fails Problem {
-  claim @options == old @options
-    and identical(@banned_everywhere, old @banned_everywhere)
-    and @categories.size == old @categories.size
-  claim every id, was in old @categories {
-    @categories[id].name == was.name
-      and identical(@categories[id].banned, was.banned)
-      and identical(@categories[id].accepted, was.accepted)
-  }
-
-  claim if succeeds {
-    every id, was in old @categories {
-      every other: Int {
-        @categories[id].groups.has(other)
-          == (was.groups.has(other) or (other == group and names.has(was.name)))
+  if names.size <= few_names and ids.any(id => not @categories[id].groups.is_empty()) {
+    for a in ids {
+      for b in ids {
+        if a != b { @paired[a].add(b) }
       }
     }
-  }
-
-  claim if succeeds {
-    every name in names {
-      any category in @categories { category.name == name }
-    }
-  }
-
-  claim if fails problem {
-    problem is :unknown_category(name)
-      and names.has(name)
-      and every category in @categories { category.name != name }
-  }
-
-  for name in names {
-    invariant @categories.size == old @categories.size
-
-    @categories[@id_of(name)].groups.add(group)
+  } else {
+    for id in ids { @categories[id].groups.add(group) }
   }
 }
 
@@ -420,14 +396,16 @@ pub fn Plan.are_rivals(self, a: CategoryId, b: CategoryId) -> Bool {
   require Int(a) < @categories.size and Int(b) < @categories.size
   claim result == @opposes(a, b)
 
-  a != b and (@paired[a].has(b) or @categories[a].groups.has_any(@categories[b].groups))
+  // Most requests have no pairs, and this is asked too often to search an empty set.
+  is_paired = not @paired[a].is_empty() and @paired[a].has(b)
+  a != b and (is_paired or @categories[a].groups.has_any(@categories[b].groups))
 }
 
 pub fn Plan.may_have_rivals(self, category: CategoryId) -> Bool {
   require Int(category) < @categories.size
   claim result or every other: CategoryId { not @opposes(category, other) }
 
-  not @paired[category].is_empty() or not @categories[category].groups.is_empty()
+  not @categories[category].groups.is_empty() or not @paired[category].is_empty()
 }
 
 pub fn Plan.names_rivals(self, a: Str, b: Str) -> Bool {

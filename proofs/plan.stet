@@ -4,22 +4,18 @@
 part of plan
 
 spec fn Plan.has_groups(self, groups: [List<Text>]) -> Bool {
-  every category in @categories {
-    every group: Int {
-      category.groups.has(group)
-        == (0 <= group < groups.size
-          and groups[group].size > few_names
-          and groups[group].has(category.name))
+  @has_groups_before(groups.size) and every a, first in @categories {
+    every b, second in @categories {
+      @opposes(CategoryId(a), CategoryId(b))
+        == (a != b and any group in groups { group.has(first.name) and group.has(second.name) })
     }
   }
-    and every a, first in @categories {
-      every b, second in @categories {
-        @are_paired(CategoryId(a), CategoryId(b))
-          == (a != b and any group in groups {
-            group.size <= few_names and group.has(first.name) and group.has(second.name)
-          })
-      }
-    }
+}
+
+spec fn Plan.has_groups_before(self, end: Int) -> Bool {
+  every category in @categories {
+    every group in category.groups { group < end }
+  }
 }
 
 spec fn Plan.has_bans(self, incidence: Incidence, bans: [Ban]) -> Bool {
