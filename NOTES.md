@@ -1,9 +1,7 @@
 # Notes
 
 ## Open questions
-- **Does a ban from all categories take an item out of a finished one?** It does here, since it
-  rejects the item from each category, and is no decision for just the others. The other choice is
-  to refuse the ban until the item has been rejected from the finished category by name.
+None.
 
 ## Rules that must always hold
 1. No item is in two categories that I declared exclusive, whatever I accept.
@@ -15,7 +13,8 @@
 5. An item whose ban still stands is never proposed, not even as a near miss.
 6. The reason that I'm given for a category's stopping is the true one.
 7. The order in which I list things never decides who gets an item, or how it ranks.
-8. Every call ends, and a bad request gets a `Problem`, never a panic.
+8. Every call ends, and a bad request gets a `Problem`, never a panic. An option outside its range
+   panics as it's built, before there's any request to refuse.
 9. No context supports an addition or a side of a contest if, as that round began, it listed more
    than half of the members of one of that category's rivals.
 10. A category only contests or outvotes for an item that reaches its own bar in that round.
@@ -25,7 +24,7 @@
     stand.
 13. An accepted item acts just as a seed would have, from the start.
 14. A finished category gains or loses an item only when I accept it into that category, or reject
-    it from there.
+    it from there. A ban from all categories takes it out too, as a rejection from each would.
 15. A program that imports the package can be released.
 16. If a small category's usable contexts support some item, so do the contexts that it picks.
 17. Whether I declare the same rivals in pairs or in groups never changes an answer.
@@ -66,4 +65,5 @@
   item is `finished`, `full` or `out_of_rounds`. With the last two, the category's reason for
   stopping may still be `rivals`.
 - `outvoted` names each rival whose bid has the winning ratio, even one that was outvoted itself.
+- A category's accepted items and additions count toward the three members that make it small.
 - `min_members` is 2 by default, even though sparse lists may then stop a category early.

@@ -286,6 +286,12 @@ planted categories are found, without drift, in noisy lists, and that rare seeds
   can drift through it. Given two lists of five metals, two of five colors and three of all ten,
   copper, zinc and tin alone grow into every color. Name the colors as a rival, drop those lists, or
   raise `strictness`, which also finds fewer of the right items.
-- **Sparse lists.** A category can stop after one addition, which `min_members: 1` avoids. But if
-  the lists are also noisy, that lets it drift. For a lone category in sparse lists with 30% stray
-  entries, 115 of 141 additions were right at 2, and only 166 of 558 at 1.
+- **One short list can stop a category.** Given five lists of the same 50 metals, copper, zinc and
+  tin grow into all of them. Add the list "copper zinc", and they stop at once as `exhausted`, with
+  no near misses. The short list lifts the bar over what the long ones offer, and nothing shows
+  that those aren't lists of everything. Lower `strictness`: at 20, all 47 are added again.
+- **The rules for small categories are guesses.** One seed still contests more than three do, and
+  one rare seed in sparse, noisy lists can drift. So can a category that's still small once it has
+  added an item with two meanings. Give more seeds where you can.
+- **Sparse lists.** A category can stop as soon as it has four members, which `min_members: 1`
+  avoids. But if the lists are also noisy, that lets it drift.

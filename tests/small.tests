@@ -1,6 +1,6 @@
 // Examples of how a category with three members or fewer picks its contexts.
 
-import kindred { Context }
+import kindred { Context, Options }
 import ./examples { compete, lists, padded, summary }
 
 // Iron is only ever listed beside one of copper and zinc.
@@ -46,4 +46,23 @@ test "a rival with one seed doesn't contest an item through lists over ten times
   expect with_stray_lists(31)
     == ["metals: nickel 1, exhausted", "colors: blue 1, green 2, exhausted"]
   expect with_stray_lists(30).last() == "set aside: nickel 1"
+}
+
+fn other_metals() -> List<Text> { List.filled_by(47, at => "metal {at.zero_pad(2)}") }
+
+fn long_lists() -> List<Context> {
+  lists(5, "copper zinc tin").map(list => Context { ..list, items: list.items + other_metals() })
+}
+
+test "one short list can lift the bar over the long ones, unless strictness is lowered" {
+  (contexts, metals) = (long_lists() + lists(1, "copper zinc"), "metals: copper zinc tin")
+  expect summary(compete(contexts, [metals])) == ["metals: exhausted"]
+  expect compete(contexts, [metals], Options { strictness: 20 }).categories[0].items()
+    == other_metals()
+}
+
+test "short lists that support nothing don't keep one seed from the long ones" {
+  contexts = long_lists() + padded(6, "copper", 1)
+  expect compete(contexts, ["metals: copper"]).categories[0].items()
+    == other_metals() + ["tin", "zinc"]
 }
