@@ -23,10 +23,12 @@ pub data Category {
   groups: Set<Int> = Set(),
 }
 
+// The rivals that each category has from the groups that are recorded as pairs.
+pub type Pairs = SideTable<CategoryId, Set<CategoryId>>
+
 pub type Plan {
   pub readonly categories: List<Category>,
-  // The rivals that each category has from the groups that are recorded as pairs.
-  pub readonly paired: SideTable<CategoryId, Set<CategoryId>>,
+  pub readonly paired: Pairs,
   pub readonly options: Options,
   pub readonly finished: Set<CategoryId>,
   by_name: Map<Text, CategoryId>,
@@ -36,7 +38,7 @@ pub type Plan {
   claim every name, id in @by_name { Int(id) < @categories.size and @categories[id].name == name }
   claim every id, category in @categories { @by_name.get(category.name) == CategoryId(id) }
   claim @paired.items.size == @categories.size
-  claim every a: CategoryId, b: CategoryId { @are_paired(a, b) == @are_paired(b, a) }
+  claim every a: CategoryId, b: CategoryId { has_pair(@paired, a, b) == has_pair(@paired, b, a) }
 
 // Whether a plan says of ids just what a request says of their names.
 pub spec fn Plan.follows(self, incidence: Incidence, request: Request) -> Bool {
@@ -284,7 +286,7 @@ fn Plan.of_names(request: Request) -> Plan fails Problem {
     categories.push(Category { name: category.name })
   }
 
-  paired = SideTable<CategoryId, Set<CategoryId>>.filled(categories, Set())
+  paired = Pairs.filled(categories, Set())
   Plan {
     categories,
     paired,
@@ -330,13 +332,48 @@ fn Plan.add_group(edit self, group: Int, names: [Text]) fails Problem {
 
   ids = @ids_of(names)
   if names.size <= few_names and ids.any(id => not @categories[id].groups.is_empty()) {
-    for a in ids {
-      for b in ids {
-        if a != b { @paired[a].add(b) }
-      }
-    }
+    pair_up(edit @paired, ids)
   } else {
-    for id in ids { @categories[id].groups.add(group) }
+    for id in ids {
+      invariant @categories.size == old @categories.size
+      invariant every at, was in old @categories {
+        every other: Int {
+          @categories[at].groups.has(other)
+            == (was.groups.has(other)
+              or (other == group and ids.has(CategoryId(at)) and not _rest.has(CategoryId(at))))
+        }
+      }
+
+      @categories[id].groups.add(group)
+    }
+  }
+}
+
+fn pair_up(edit paired: Pairs, ids: Set<CategoryId>) {
+  proved require every id in ids { Int(id) < paired.items.size }
+  claim paired.items.size == old paired.items.size
+  claim every a: CategoryId, b: CategoryId {
+    has_pair(paired, a, b) == (has_pair(old paired, a, b) or (a != b and ids.has(a) and ids.has(b)))
+  }
+
+  for first in ids {
+    invariant paired.items.size == old paired.items.size
+    invariant every a: CategoryId, b: CategoryId {
+      has_pair(paired, a, b)
+        == (has_pair(old paired, a, b)
+          or (a != b and ids.has(a) and not _rest.has(a) and ids.has(b)))
+    }
+
+    spec before = paired
+    for second in ids {
+      invariant paired.items.size == old paired.items.size
+      invariant every a: CategoryId, b: CategoryId {
+        has_pair(paired, a, b)
+          == (has_pair(before, a, b) or (a == first and a != b and ids.has(b) and not _rest.has(b)))
+      }
+
+      if first != second { paired[first].add(second) }
+    }
   }
 }
 
@@ -357,6 +394,10 @@ pub fn Plan.id_of(self, name: Str) -> CategoryId fails Problem {
 }
 
 fn Plan.ids_of(self, names: [Text]) -> Set<CategoryId> fails Problem {
+  claim if succeeds {
+    every id in result { Int(id) < @categories.size }
+  }
+
   claim if succeeds {
     every id, category in @categories { result.has(CategoryId(id)) == names.has(category.name) }
       and every name in names {
@@ -379,12 +420,12 @@ pub spec fn Plan.opposes(self, a: CategoryId, b: CategoryId) -> Bool {
   a != b
     and Int(a) < @categories.size
     and Int(b) < @categories.size
-    and (@are_paired(a, b)
+    and (has_pair(@paired, a, b)
       or any group in @categories[a].groups { @categories[b].groups.has(group) })
 }
 
-pub spec fn Plan.are_paired(self, a: CategoryId, b: CategoryId) -> Bool {
-  @paired.get(a) is some(rivals) and rivals.has(b)
+spec fn has_pair(paired: Pairs, a: CategoryId, b: CategoryId) -> Bool {
+  paired.get(a) is some(rivals) and rivals.has(b)
 }
 
 pub spec fn Plan.bars(self, category: CategoryId, item: ItemId) -> Bool {

@@ -234,6 +234,7 @@ pub fn Roster.of_seeds(take incidence: Frozen<Incidence>, plan: Plan) -> Roster 
 
 pub fn Roster.is_held_by_rival(self, category: CategoryId, item: ItemId) -> Bool {
   require Int(category) < @plan.categories.size
+  claim result == any other: CategoryId { @has(other, item) and @plan.opposes(category, other) }
 
   // A category with no rivals may share its items with any number of others.
   if not @plan.may_have_rivals(category) { return false }

@@ -347,7 +347,9 @@ fn pick_contexts(
     }
 
   if roster.members[category].size <= few_members {
-    return pick_while_small(roster, category, overlaps, bar)
+    picked = pick_while_small(roster, category, overlaps, bar)
+    proof support_takes_enough(roster, category, picked.keys())
+    return picked
   }
 
   var needed: Int = roster.plan.options.min_members
@@ -408,15 +410,35 @@ fn find_short(
   }
 
   var short = Map<ContextId, Support>(), votes = Map<ItemId, Int>(), limit: Int? = none
-  for context in overlaps.keys().sorted_by(each => roster.incidence.contexts[each].items.size) {
-    items = roster.incidence.contexts[context].items
+  incidence = roster.incidence
+  by_length = overlaps.keys().sorted_by(each => incidence.contexts[each].items.size)
+  prove by_length.all_distinct(each => each)
+  for at, context in by_length {
+    invariant every each, overlap in short {
+      by_length[..at].has(each)
+        and overlaps.get(each) == overlap
+        and is_specific(roster, category, overlap, bar)
+    }
+
+    // Until they support an item, every specific context is taken and its votes are counted.
+    invariant limit is none or has_support(roster, category, short.keys())
+    invariant limit is not none or every each in by_length[..at] {
+      short.has(each) or not is_specific(roster, category, overlaps[each], bar)
+    }
+
+    invariant limit is not none or are_votes_of(incidence, short.keys(), votes)
+
+    items = incidence.contexts[context].items
     if limit is some(longest) and items.size > longest { break }
     if not is_specific(roster, category, overlaps[context], bar) { continue }
 
+    spec voters = short.keys()
     short[context] = overlaps[context]
+    prove short.keys() == voters + [context]
+    proof one_more_vote(incidence, voters, context)
     if limit is not none { continue }
 
-    for item in items { votes.increment(item) }
+    add_votes(edit votes, items)
     is_enough = items.any(item => {
       votes[item] >= roster.plan.options.min_support and is_candidate(roster, category, item)
     })
@@ -481,34 +503,30 @@ fn count_votes(incidence: Incidence, voters: [ContextId]) -> Map<ItemId, Int> {
 
   var votes = Map<ItemId, Int>()
   for at, context in voters {
-    invariant every item, count in votes { Int(item) < incidence.items.size and count <= at }
-    invariant every item: ItemId {
-      if Int(item) < incidence.items.size {
-        (votes.get(item) else 0) == votes_for(incidence, voters[..at], item)
-      }
-    }
+    invariant are_votes_of(incidence, voters[..at], votes)
 
-    spec before = votes
-    items = incidence.contexts[context].items
-    for done, item in items {
-      invariant every each, count in votes { Int(each) < incidence.items.size and count <= at + 1 }
-      invariant every each: ItemId {
-        (votes.get(each) else 0)
-          == (before.get(each) else 0) + if items[..done].has(each) { 1 } else { 0 }
-      }
-
-      votes.increment(item)
-    }
-
-    prove every item: ItemId {
-      if Int(item) < incidence.items.size {
-        votes_for(incidence, voters[..at + 1], item)
-          == votes_for(incidence, voters[..at], item) + if items.has(item) { 1 } else { 0 }
-      }
-    } by {
-      one_more_voter(incidence.items[item].contexts, voters, at)
-    }
+    prove voters[..at + 1] == voters[..at] + [context]
+    proof one_more_vote(incidence, voters[..at], context)
+    add_votes(edit votes, incidence.contexts[context].items)
   }
 
   votes
+}
+
+fn add_votes(edit votes: Map<ItemId, Int>, items: [ItemId]) {
+  proved require items.all_distinct(item => item) and every _, count in votes { count <= 1 << 56 }
+  claim every item: ItemId {
+    votes.has(item) == ((old votes).has(item) or items.has(item))
+      and (votes.get(item) else 0) == ((old votes).get(item) else 0) + Int(items.has(item))
+  }
+
+  for done, item in items {
+    invariant every each: ItemId {
+      votes.has(each) == ((old votes).has(each) or items[..done].has(each))
+        and (votes.get(each) else 0)
+          == ((old votes).get(each) else 0) + Int(items[..done].has(each))
+    }
+
+    votes.increment(item)
+  }
 }

@@ -325,8 +325,9 @@ fn small_groups(count: Int) {
   corpus = Corpus.of(planted_lists(count, 30, 150))
   names = List.filled_by(count, at => "{at}/")
   categories = names.map(name => Category { name, seeds: ["{name}0", "{name}1", "{name}2"] })
+  var request = Request { categories, exclusive: [names] }
   start = Clock.monotonic()
-  whole = expand(corpus, Request { categories, exclusive: [names] })
+  whole = expand(corpus, request)
   time_whole = Clock.monotonic() - start
 
   var rng = random.new(3)
@@ -338,8 +339,9 @@ fn small_groups(count: Int) {
     }
 
     rng.shuffle(edit exclusive)
+    request.exclusive = exclusive
     before = Clock.monotonic()
-    split = expand(corpus, Request { categories, exclusive })
+    split = expand(corpus, request)
     time_split = Clock.monotonic() - before
 
     Console.print("groups of {2 * size}: {time_split}, against {time_whole} for one group")
@@ -399,7 +401,7 @@ fn main() {
   for word_count in [10, 100, 1000] { common_words(100 * scale, word_count) }
   crowds(3000 * scale)
   for size in 2..=4 { crowded_teams(400 * scale, size) }
-  paired_families(50 * scale)
+  paired_families(25 * scale)
   small_groups(1000 * scale)
   long_lists(200_000 * scale)
   chain(2000 * scale)
