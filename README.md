@@ -4,6 +4,7 @@ tin, and some lists of words, it proposes more metals and stops before it reache
 
 ## Using it
 Add it to your project with `stet add PATH/TO/THIS/FOLDER words/kindred`. It uses no ports.
+Your first `stet release` takes a minute or two, as it proves the package's claims again.
 
 ```stet
 import words/kindred { Category, Context, Corpus, Request, expand }
@@ -188,13 +189,16 @@ a thousand calls of `why_not` take 4 ms. `near_misses` scores everything that th
 list, however few you ask for, which there takes about 1 ms a category.
 
 On one core, 200 rival categories grow to about 500 items each in 6 s, from 4 million appearances
-that take 1 s to index. Three things cost more than their size suggests:
+that take 1 s to index. Rivals take about as long in pairs as in groups: 550 categories take 3.5 s
+either way, as 150,475 pairs or as 52 groups. Four things cost more than their size suggests:
 - **Many rounds.** Each round looks at all of every category again, even one that has stopped or is
   finished. Data that yields one item a round takes 5 s for 8,000 rounds, and 200 such rounds beside
   50 large categories take 15 s. `max_rounds` bounds that.
 - **An item that thousands of categories want.** Each one that has rivals checks everyone who holds
   or contested it. 1,600 teams of four that want each other's seeds take about three times as long
   together as apart.
+- **Hundreds of large groups that name one category.** Its groups of more than eight names are
+  searched one by one.
 - **Hundreds of common words.** An item under the bar is scored again in every round. Beside many
   long contexts, such words can nearly double the time, and banning them avoids that.
 
@@ -246,8 +250,9 @@ just call `with_decisions`, and that they keep these rules is only tested.
 - You get no more near misses than you asked for. None is a member, banned or held by a rival.
 
 **Proved of the steps in "How it chooses":**
-- Of the specific contexts that a category finds, it picks all, or at least `min_support`. Finding
-  them, and telling which are specific, is only tested.
+- Of the usable contexts that a category finds, it picks all, or at least `min_support`. If it's
+  small and they support some item, so do those that it picks. Finding them, telling which are
+  usable, the limit on length and how far `min_members` is lowered are only tested.
 - No context supports an addition or a contestant if, as the round began, it listed more than half
   of the members of one of that category's rivals.
 - A category only bids for an item, or contests it, if its score reaches that round's bar.
@@ -272,13 +277,15 @@ proofs trust what Stet's own library says of itself.
 Random corpora also test that:
 - The verdicts agree with the reason for stopping.
 - An accepted item gives the same additions as a seed.
-- The order of the input doesn't matter.
+- The order of the input doesn't matter, and nor does declaring rivals in pairs or in groups.
 - A category only contests what it could have taken alone, but for a small one's limit on length.
 - Common words get the same scores together as one by one.
 
 Examples test the wording of reasons, verdicts and refusals, and that an item with a thousand
 supporting contexts is reported with all of them. test/large.stet times finishing and reopening
-against one run.
+against one run, one seed against three, and pairs against groups. Two checks are too slow for the
+gate. slow/larger.sh runs test/large.stet at twice the size. slow/release.sh releases three programs
+that import the package, one of which is the example above. Run that one last, after any change.
 
 Whether the additions are what you meant depends on your data. test/large.stet checks that
 planted categories are found, without drift, in noisy lists, and that rare seeds get started.
