@@ -383,6 +383,7 @@ fn Proposal.set_contests_aside(self, edit roster: Roster, round: Size) {
       every bid in each.1 { not roster.is_free(bid.category, each.0) }
     }
 
+    // Setting an item aside changes no member, so the surveys still describe the roster.
     invariant roster.extends(old roster) and identical(roster.members, old roster.members)
     invariant roster.has_spared_rivals_since(old roster)
     invariant are_new_sides_bids(roster, old roster, @surveys)

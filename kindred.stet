@@ -613,6 +613,8 @@ pub fn Expansion.reopen(self, category: Str) -> Expansion fails Problem {
   revised = Request { ..@request, finished: @request.finished.filter(name => name != category) }
   proof reopening_is_sound(@corpus.incidence, @request, revised)
   reopened = expand(@corpus, revised)
+
+  // Before and after, a finished category has just what its request gives it.
   proof finished_have_what_was_given(self)
   proof finished_have_what_was_given(reopened)
   reopened

@@ -357,7 +357,6 @@ fn pair_up(edit paired: Pairs, ids: Set<CategoryId>) {
   }
 
   for first in ids {
-    invariant paired.items.size == old paired.items.size
     invariant every a: CategoryId, b: CategoryId {
       has_pair(paired, a, b)
         == (has_pair(old paired, a, b)
@@ -366,7 +365,6 @@ fn pair_up(edit paired: Pairs, ids: Set<CategoryId>) {
 
     spec before = paired
     for second in ids {
-      invariant paired.items.size == old paired.items.size
       invariant every a: CategoryId, b: CategoryId {
         has_pair(paired, a, b)
           == (has_pair(before, a, b) or (a == first and a != b and ids.has(b) and not _rest.has(b)))

@@ -143,7 +143,6 @@ fn named_contest(roster: Roster, item: ItemId) -> Contest {
     and are_sides_of(roster, roster.contests[item], result.contestants)
 
   sides = roster.contests[item]
-  prove every side in sides { roster.has_side(item, side) }
   Contest { item: item_name(roster, item), contestants: named_sides(roster, sides) }
 }
 

@@ -28,9 +28,6 @@ proof fn one_more_vote(incidence: Incidence, voters: [ContextId], context: Conte
       votes_for(incidence, voters + [context], item)
         == votes_for(incidence, voters, item) + Int(incidence.appears(item, context))
     }
-  } by {
-    prove (voters + [context])[..voters.size] == voters
-    one_more_voter(incidence.items[item].contexts, voters + [context], voters.size)
   }
 }
 
