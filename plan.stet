@@ -201,7 +201,11 @@ pub fn Plan.new(incidence: Incidence, request: Request) -> Plan fails Problem {
     invariant plan.allows_acceptances()
     invariant every done in request.acceptances[..at] { request.has_category(done.category) }
 
+    spec before = plan
     plan.add_acceptance(incidence, acceptance)
+
+    // This spares the prover a long search.
+    proof one_more_acceptance(plan, before, incidence, request.acceptances, at)
   }
 
   for id, category in request.categories {
@@ -244,6 +248,8 @@ pub fn Plan.new(incidence: Incidence, request: Request) -> Plan fails Problem {
     cases a < b
   }
 
+  // This spares the prover a long search.
+  proof seeds_are_fair(plan, incidence, request)
   proof fair_seeds_leave_no_mistake(plan, incidence, request)
   plan
 }

@@ -216,9 +216,29 @@ fn additions(roster: Roster, category: CategoryId) -> List<Addition> {
   require Int(category) < roster.plan.categories.size
   claim are_additions_of(roster, category, result)
 
-  roster.members[category].filter_map((item, member) => {
-    if member.round == 0 { none } else { named_addition(roster, item, member) }
-  })
+  // With `filter_map`, this takes so long a search that a caller's release may not prove it.
+  var reported = List<Addition>()
+  members = roster.members[category]
+  for at in 0..members.size {
+    invariant reported.size == members.entry_list()[..at].count(entry => entry.value.round > 0)
+    invariant every addition in reported {
+      any item, member in members {
+        member.round > 0 and is_addition_of(roster, item, member, addition)
+      }
+    }
+
+    invariant every done in 0..at {
+      members.value_at(done).round == 0 or any addition in reported {
+        is_addition_of(roster, members.key_at(done), members.value_at(done), addition)
+      }
+    }
+
+    (item, member) = (members.key_at(at), members.value_at(at))
+    prove roster.has(category, item) and roster.traces_back(category, item, member)
+    if member.round > 0 { reported.push(named_addition(roster, item, member)) }
+  }
+
+  reported
 }
 
 fn named_addition(roster: Roster, item: ItemId, member: Member) -> Addition {

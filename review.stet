@@ -107,13 +107,24 @@ pub fn answer(roster: Roster, look: LastLook, category: CategoryId, item: ItemId
 
   survey = look.surveys[category]
   (score, support) = (survey.score(roster, item), survey.support_for(roster, item))
+  named = report.named_supports(roster, support)
+
+  // This spares the prover a long search.
+  prove named.all_distinct(each => each.context)
+  prove every at, each in named {
+    roster.has(category, support[at].via)
+      and report.is_name_of(roster, support[at].via, each.via)
+      and roster.incidence.has_appearance(name, each.context)
+      and roster.incidence.has_appearance(each.via, each.context)
+  }
+
   Answer {
     item: name,
     verdict: verdict(roster, look, category, item, support.size, score),
     evidence: Evidence {
       score: report.fraction(score),
       bar: report.fraction(survey.bar),
-      support: report.named_supports(roster, support),
+      support: named,
     },
   }
 }

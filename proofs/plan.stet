@@ -42,6 +42,47 @@ spec fn Plan.allows_acceptances(self) -> Bool {
   }
 }
 
+proof fn one_more_acceptance(
+  plan: Plan,
+  before: Plan,
+  incidence: Incidence,
+  acceptances: [Acceptance],
+  at: Int,
+) {
+  require 0 <= at < acceptances.size, before.has_acceptances(incidence, acceptances[..at])
+  require plan.categories.size == before.categories.size
+  require incidence.find_item(acceptances[at].item) is some(item)
+    and every id, was in before.categories {
+      plan.categories[id].name == was.name and every other: ItemId {
+        plan.categories[id].accepted.has(other)
+          == (was.accepted.has(other) or (other == item and was.name == acceptances[at].category))
+      }
+    }
+
+  claim plan.has_acceptances(incidence, acceptances[..at + 1])
+}
+
+proof fn seeds_are_fair(plan: Plan, incidence: Incidence, request: Request) {
+  require plan.follows(incidence, request)
+  require every category in request.categories { not category.seeds.is_empty() }
+  require every a, first in plan.categories {
+    every seed in first.seeds {
+      not plan.bars(CategoryId(a), seed) and every b, second in plan.categories {
+        if second.seeds.has(seed) { not plan.opposes(CategoryId(a), CategoryId(b)) }
+      }
+    }
+  }
+
+  claim plan.has_fair_seeds(incidence)
+
+  // A category's first seed has an id.
+  prove every id, category in plan.categories {
+    any seed in category.seeds {
+      incidence.items[seed].name == request.categories[id].seeds[0]
+    }
+  }
+}
+
 pub proof fn names_as_asked(plan: Plan, incidence: Incidence, request: Request) {
   require plan.follows(incidence, request)
   claim every a: Text, b: Text { plan.names_rivals(a, b) == request.are_rivals(a, b) }
