@@ -1,5 +1,6 @@
 import tasks
-import ./samples { category, pairs_in, vocabulary, words }
+import ./samples { category, metals, pairs_in, vocabulary, words }
+import ./tests/examples { rivals }
 
 test "lists and pairs make the same corpus, whatever their order and repeats" {
   from_lists = Corpus.of([
@@ -26,17 +27,6 @@ fn run(text: Str, request: Request) -> Expansion {
   expand(Corpus.of_pairs(pairs_in(text)), request)
 }
 
-fn metals(seeds: Str = "copper zinc tin") -> Request {
-  Request { categories: [category("metals", seeds)] }
-}
-
-fn metals_and_colors() -> Request {
-  Request {
-    categories: [category("metals", "copper zinc tin"), category("colors", "red blue green")],
-    exclusive: [words("metals colors")],
-  }
-}
-
 // Each category's additions, in their ranked order.
 fn added(expansion: Expansion) -> List<Text> {
   expansion.categories.map(outcome => outcome.items().join(" "))
@@ -52,13 +42,13 @@ test "with no bar, the metals drift into the colors unless those are their rival
   alone = run(vocabulary, Request { ..metals(), options })
   expect alone.categories[0].items().last_items(6) == words("green red blue black white yellow")
 
-  with_rival = run(vocabulary, Request { ..metals_and_colors(), options })
+  with_rival = run(vocabulary, Request { ..rivals(colors: "red blue green"), options })
   expect with_rival.categories[0].items().sorted().join(" ")
     == "aluminum chromium cobalt iron lead mercury nickel titanium"
 }
 
 test "an item that rivals both support is set aside, with each side's contexts" {
-  expansion = run(vocabulary, metals_and_colors())
+  expansion = run(vocabulary, rivals(colors: "red blue green"))
   expect added(expansion)
     == ["lead nickel iron aluminum chromium titanium cobalt mercury", "yellow black white"]
   expect expansion.contested.map(contest => copy contest.item) == ["gold", "silver"]
@@ -339,8 +329,11 @@ test "each reason for stopping has its own description" {
 }
 
 test "a category that's full still contests its rival's items" {
-  expansion =
-    run(vocabulary, Request { ..metals_and_colors(), options: Options { max_additions: 0 } })
+  expansion = run(vocabulary, Request {
+    ..rivals(colors: "red blue green"),
+    options: Options { max_additions: 0 },
+  })
+
   expect expansion.contested.map(contest => copy contest.item) == ["gold", "silver"]
 }
 
@@ -361,7 +354,7 @@ test "an addition traces back through earlier rounds to a seed" {
 }
 
 test "a category's outcome can be looked up by its name" {
-  expansion = run(vocabulary, metals_and_colors())
+  expansion = run(vocabulary, rivals(colors: "red blue green"))
   expect expansion.category("colors").items() == words("yellow black white")
   expect expansion.category("colours") fails :unknown_category("colours")
 }
@@ -374,7 +367,7 @@ test "rejecting an addition takes away what rested on it, as a ban would have" {
 }
 
 test "rejecting a contested item from one side gives it to the other" {
-  expansion = run(vocabulary, metals_and_colors()).reject("colors", "gold")
+  expansion = run(vocabulary, rivals(colors: "red blue green")).reject("colors", "gold")
   expect expansion.category("metals").items().has("gold")
   expect expansion.contested.map(contest => copy contest.item) == ["silver"]
 }
@@ -387,14 +380,14 @@ test "rejections add up, even of an item that an earlier one took away" {
 }
 
 test "tasks that share an expansion each get their own rejection" {
-  expansion = run(vocabulary, metals_and_colors())
+  expansion = run(vocabulary, rivals(colors: "red blue green"))
   items = words("gold iron lead nickel")
   expect tasks.map(items, item => added(expansion.reject("metals", item)))
     == items.map(item => added(expansion.reject("metals", item)))
 }
 
 test "tasks that share an expansion each get their own acceptance" {
-  expansion = run(vocabulary, metals_and_colors())
+  expansion = run(vocabulary, rivals(colors: "red blue green"))
   items = words("gold silver bronze brass")
   expect tasks.map(items, item => expansion.accept("metals", item).categories)
     == items.map(item => expansion.accept("metals", item).categories)

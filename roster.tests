@@ -1,5 +1,5 @@
 import ./request { Ban, Request }
-import ./samples { category, incidence_of, item_id, words }
+import ./samples { category, incidence_of, item_id, seeded, words }
 
 const metal = CategoryId(0)
 const color = CategoryId(1)
@@ -8,21 +8,19 @@ const coins = ContextId(0)
 const ores = ContextId(1)
 const paints = ContextId(2)
 
-fn corpus() -> Incidence {
-  incidence_of("coins: tin gold\nores: tin gold iron\npaints: red gold")
-}
+const text = "coins: tin gold\nores: tin gold iron\npaints: red gold"
 
-fn id(name: Str) -> ItemId { item_id(corpus(), name) }
+fn id(name: Str) -> ItemId { item_id(incidence_of(text), name) }
 
 // Metal and color are rivals, and prize is a rival of neither.
-fn seeded() -> Roster {
+fn three_seeded() -> Roster {
   request = Request {
     categories: [category("metal", "tin"), category("color", "red"), category("prize", "tin")],
     exclusive: [words("metal color")],
     bans: [Ban { item: "iron", category: "color" }],
   }
 
-  Roster.of_seeds(Frozen.of(corpus()), Plan(corpus(), request))
+  seeded(text, request)
 }
 
 fn addition(round: Size, contexts: [ContextId], via: Str) -> Member {
@@ -30,7 +28,7 @@ fn addition(round: Size, contexts: [ContextId], via: Str) -> Member {
 }
 
 test "an item that joins a category is closed to it and its rivals, and to nobody else" {
-  var roster = seeded()
+  var roster = three_seeded()
   expect [metal, color, prize].all(each => roster.is_open(each, id("gold")))
   roster.admit(metal, id("gold"), addition(1, [coins, ores], "tin"))
   expect roster.members[metal].keys() == [id("tin"), id("gold")]
@@ -41,18 +39,18 @@ test "an item that joins a category is closed to it and its rivals, and to nobod
 }
 
 test "an item that's set aside is closed to the contestants and their rivals" {
-  var roster = seeded()
+  var roster = three_seeded()
   roster.set_aside(id("gold"), [Contestant { category: metal, round: 1, support: [] }])
   expect not roster.is_open(metal, id("gold")) and not roster.is_open(color, id("gold"))
   expect roster.is_open(prize, id("gold")) and not roster.is_held_by_rival(color, id("gold"))
 }
 
 test "a banned item isn't open" {
-  expect not seeded().is_open(color, id("iron")) and seeded().is_open(metal, id("iron"))
+  expect not three_seeded().is_open(color, id("iron")) and three_seeded().is_open(metal, id("iron"))
 }
 
 test "a member has to be a seed, or share several contexts with earlier members" {
-  (roster, gold) = (seeded(), id("gold"))
+  (roster, gold) = (three_seeded(), id("gold"))
   claim roster.traces_back(metal, gold, addition(1, [coins, ores], "tin"))
   claim not roster.traces_back(metal, gold, Member { round: 0 })
   claim not roster.traces_back(metal, gold, addition(1, [coins], "tin"))

@@ -1,7 +1,9 @@
 // Small corpora and requests that several modules' tests share.
 
 import ./incidence { Builder, Incidence, ItemId }
-import ./request { Category }
+import ./plan { Plan }
+import ./request { Category, Request }
+import ./roster { Roster }
 
 pub fn words(text: Str) -> List<Text> { text.words().map(word => copy word) }
 
@@ -27,6 +29,16 @@ pub fn item_id(incidence: Incidence, name: Str) -> ItemId {
 }
 
 pub fn category(name: Str, seeds: Str) -> Category { Category { name, seeds: words(seeds) } }
+
+pub fn metals(seeds: Str = "copper zinc tin") -> Request {
+  Request { categories: [category("metals", seeds)] }
+}
+
+// Returns the roster that a request has before its first round.
+pub fn seeded(text: Str, request: Request) -> Roster {
+  incidence = incidence_of(text)
+  Roster.of_seeds(Frozen.of(incidence), Plan(incidence, request))
+}
 
 // Gold and silver are both metals and colors, and orange is both a color and a fruit.
 pub const vocabulary = """

@@ -1,16 +1,8 @@
 import random
-import ./plan { Plan }
 import ./request { Ban, Options, Request }
-import ./samples { category, incidence_of, item_id, words }
+import ./samples { category, item_id, metals, seeded, words }
 
 const metal = CategoryId(0)
-
-fn seeded(text: Str, request: Request) -> Roster {
-  incidence = incidence_of(text)
-  Roster.of_seeds(Frozen.of(incidence), Plan(incidence, request))
-}
-
-fn metals(seeds: Str = "tin zinc") -> Request { Request { categories: [category("metal", seeds)] } }
 
 fn picked_names(text: Str, request: Request) -> List<Text> {
   roster = seeded(text, request)
@@ -21,9 +13,9 @@ test "a context that lists the members among too much else isn't picked" {
   text = "ores: tin zinc iron\npair: tin zinc\nnouns: tin zinc a b c d e f g h i"
 
   // The members' company is 1/2, 1 and 1/10, and the nouns' specificity is 2/10.
-  expect Survey.of(seeded(text, metals()), metal).bar == 213_333_333
-  expect picked_names(text, metals()) == ["ores", "pair"]
-  expect picked_names(text, Request { ..metals(), options: Options { strictness: 37 } })
+  expect Survey.of(seeded(text, metals("tin zinc")), metal).bar == 213_333_333
+  expect picked_names(text, metals("tin zinc")) == ["ores", "pair"]
+  expect picked_names(text, Request { ..metals("tin zinc"), options: Options { strictness: 37 } })
     == ["nouns", "ores", "pair"]
 }
 
@@ -31,9 +23,9 @@ test "one member isn't enough to pick a context, unless too few contexts have mo
   text = "ores: tin zinc iron\ncans: tin foil\nwire: copper steel"
   solder = "\nsolder: tin zinc lead"
   expect picked_names(text + solder, metals("tin zinc copper steel")) == ["ores", "solder", "wire"]
-  expect picked_names(text + solder + " iron", metals()) == ["ores", "solder"]
-  expect picked_names(text + solder, metals()) == ["cans", "ores", "solder"]
-  expect picked_names(text, metals()) == ["cans", "ores"]
+  expect picked_names(text + solder + " iron", metals("tin zinc")) == ["ores", "solder"]
+  expect picked_names(text + solder, metals("tin zinc")) == ["cans", "ores", "solder"]
+  expect picked_names(text, metals("tin zinc")) == ["cans", "ores"]
   expect picked_names(text, metals("tin")) == ["cans", "ores"]
   expect picked_names(text, metals("tin copper")) == ["cans", "ores", "wire"]
 }
@@ -51,17 +43,17 @@ test "min_members is only lowered until there are enough contexts to support an 
 
 test "a context isn't picked if rivals have as many of its items" {
   text = "ores: tin zinc red iron\npaints: tin zinc red blue\nfabrics: pink tan"
-  colors = category("color", each("red blue", "red blue pink tan"))
-  request = Request { categories: [category("metal", "tin zinc"), colors] }
+  colors = category("colors", each("red blue", "red blue pink tan"))
+  request = Request { categories: [category("metals", "tin zinc"), colors] }
   expect picked_names(text, request) == ["ores", "paints"]
-  expect picked_names(text, Request { ..request, exclusive: [words("metal color")] }) == ["ores"]
+  expect picked_names(text, Request { ..request, exclusive: [words("metals colors")] }) == ["ores"]
 }
 
 test "a context with most of a rival is never picked, but counts in the bar and in scores" {
   text = "index: tin zinc lead iron red blue\ncans: tin iron\nflags: green white"
-  categories = [category("metal", "tin zinc lead"), category("color", "red blue green")]
+  categories = [category("metals", "tin zinc lead"), category("colors", "red blue green")]
   apart = Request { categories, options: Options { min_members: each(1, 2, 3) } }
-  rivals = Request { ..apart, exclusive: [words("metal color")] }
+  rivals = Request { ..apart, exclusive: [words("metals colors")] }
   expect picked_names(text, apart) == ["cans", "index"] and picked_names(text, rivals) == ["cans"]
 
   // The members' company is 2/5 three times and 0 once, and iron's is 3/5 and 1.
@@ -73,7 +65,7 @@ test "a context with most of a rival is never picked, but counts in the bar and 
 
 test "a candidate is scored on all of its contexts, and supported by the picked ones" {
   text = "a: tin zinc iron etc lead\nb: tin zinc iron\nc: tin iron foil\nd: iron starch"
-  roster = seeded(text, Request { ..metals(), bans: [Ban { item: "etc" }] })
+  roster = seeded(text, Request { ..metals("tin zinc"), bans: [Ban { item: "etc" }] })
   (iron, lead) = (item_id(roster.incidence, "iron"), item_id(roster.incidence, "lead"))
   survey = Survey.of(roster, metal)
 
@@ -96,7 +88,8 @@ test "common words get the same scores together as they would one by one" (seed:
 
   prose = List.filled_by(word_count, at => "w{at}").join(" ")
   lines.append(List.filled_by(250, at => "prose {at}: {prose} the"))
-  roster = seeded(lines.join("\n"), Request { ..metals(), options: Options { strictness: 0 } })
+  roster =
+    seeded(lines.join("\n"), Request { ..metals("tin zinc"), options: Options { strictness: 0 } })
   survey = Survey.of(roster, metal)
   one_by_one = Survey { ..survey, common_scores: Map() }
   expect survey.common_scores.has(item_id(roster.incidence, "w0"))
@@ -108,7 +101,11 @@ test "common words get the same scores together as they would one by one" (seed:
 test "an item fits exactly when its score reaches the bar, however many contexts it's in" {
   elsewhere = List.filled_by(each(0..12), at => "\nother {at}: iron word{at}").join("")
   options = Options { strictness: each(40, 100) }
-  roster = seeded("a: tin zinc iron\nb: tin zinc iron" + elsewhere, Request { ..metals(), options })
+  roster = seeded("a: tin zinc iron\nb: tin zinc iron" + elsewhere, Request {
+    ..metals("tin zinc"),
+    options,
+  })
+
   (survey, iron) = (Survey.of(roster, metal), item_id(roster.incidence, "iron"))
   expect (survey.fit(roster, iron) is none) == (survey.score(roster, iron) < survey.bar)
 }

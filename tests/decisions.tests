@@ -2,6 +2,7 @@
 
 import kindred { Acceptance, Ban, Expansion }
 import random
+import ./examples { expect_fresh }
 import ./worlds { Shape, World, random_world }
 
 type Call { acceptances: List<Acceptance>, bans: List<Ban> }
@@ -100,12 +101,6 @@ fn expect_kept(before: Expansion, after: Expansion, call: Call) {
   }
 }
 
-fn expect_fresh(expansion: Expansion, world: World) {
-  fresh = world.expanded()
-  expect expansion.request == world.request and fresh.request == world.request
-  expect expansion.categories == fresh.categories and expansion.contested == fresh.contested
-}
-
 // Makes a series of calls about a few items, so that they often meet, and counts what happened.
 fn check_series(seed: u64, shape: Shape, edit counts: Map<Text, Int>) {
   var rng = random.new(seed), world = random_world(seed, shape), expansion = world.expanded()
@@ -116,7 +111,7 @@ fn check_series(seed: u64, shape: Shape, edit counts: Map<Text, Int>) {
   for _ in 0..8 {
     if rng.below(4) == 0 {
       next = finish_or_reopen(edit world, expansion, edit rng)
-      expect_fresh(next, world)
+      expect_fresh(next, world.contexts, world.request)
       expect_kept(expansion, next, Call { acceptances: [], bans: [] })
       expansion = next
     }
@@ -135,7 +130,7 @@ fn check_series(seed: u64, shape: Shape, edit counts: Map<Text, Int>) {
     }
 
     apply(edit world, call)
-    expect_fresh(decided, world)
+    expect_fresh(decided, world.contexts, world.request)
     expect_kept(expansion, decided, call)
     expansion = decided
 

@@ -1,33 +1,13 @@
-// Writes small examples in a few words, and says in a few words what they grow into.
+// Writes small examples in a few words, and says in a few words what they grow into. These helpers
+// only use what a caller can. samples.tests has those that the modules' own tests need too.
 
-import kindred { Category, Context, Corpus, Expansion, Options, Request, expand }
+import kindred { Acceptance, Context, Corpus, Expansion, Options, Request, expand }
+import /samples { category, words }
 
-pub fn words(text: Str) -> List<Text> { text.words().map(word => copy word) }
-
-// Returns some lists of the same items, each with its own name.
-pub fn lists(count: Size, items: Str) -> List<Context> {
-  List.filled_by(count, at => Context { name: "{items} {at}", items: words(items) })
-}
-
-// Grows categories that are all rivals. Each is written as its name, a colon and its seeds.
-pub fn compete(contexts: [Context], rivals: [Str], options: Options = Options {}) -> Expansion {
-  categories = rivals.map(rival => {
-    (name, seeds) = rival.cut(':')
-    Category { name, seeds: words(seeds else panic("a category needs seeds")) }
-  })
-
-  exclusive = [categories.map(category => category.name)]
-  expand(Corpus.of(contexts), Request { categories, exclusive, options })
-}
-
-// Returns each category's additions, with their rounds, and why it stopped. Then come any contests.
-pub fn summary(expansion: Expansion) -> List<Text> {
-  outcomes = expansion.categories.map(outcome => {
-    additions = outcome.additions.map(addition => "{addition.item} {addition.round}, ")
-    "{outcome.name}: {additions.join("")}{outcome.stop.name}"
-  })
-
-  outcomes + expansion.contested.map(each => "set aside: {each.item} {each.contestants[0].round}")
+// Returns some lists of the same items. Each is named by a label, or else its items, and a number.
+pub fn lists(count: Size, items: Str, label: Text? = none) -> List<Context> {
+  prefix = label else "{items} "
+  List.filled_by(count, at => Context { name: "{prefix}{at}", items: words(items) })
 }
 
 // Returns some lists of the same items, each with `extra` more words that are in no other list.
@@ -36,4 +16,69 @@ pub fn padded(count: Size, items: Str, extra: Size) -> List<Context> {
     ..list,
     items: list.items + List.filled_by(extra, at => "word {at} of {list.name}"),
   })
+}
+
+// The lists in README.md's examples.
+pub fn six_lists() -> List<Context> {
+  [
+    Context { name: "coins", items: words("copper zinc nickel gold") },
+    Context { name: "alloys", items: words("copper tin nickel iron gold") },
+    Context { name: "cans", items: words("zinc tin iron") },
+    Context { name: "solder", items: words("copper tin lead") },
+    Context { name: "flags", items: words("red blue green gold") },
+    Context { name: "crayons", items: words("red blue green gold copper") },
+  ]
+}
+
+// With these two more, gold leads on to silver.
+pub fn eight_lists() -> List<Context> {
+  six_lists() + [
+    Context { name: "bullion", items: words("gold nickel silver") },
+    Context { name: "bars", items: words("gold silver iron") },
+  ]
+}
+
+// Asks for metals and colors as rivals, by default with README.md's seeds.
+pub fn rivals(metals: Str = "copper zinc tin", colors: Str = "red blue") -> Request {
+  Request {
+    categories: [category("metals", metals), category("colors", colors)],
+    exclusive: [words("metals colors")],
+  }
+}
+
+pub fn into(name: Str, items: Str) -> List<Acceptance> {
+  words(items).map(item => Acceptance { item, category: name })
+}
+
+pub fn grow(contexts: [Context], request: Request) -> Expansion {
+  expand(Corpus.of(contexts), request)
+}
+
+// Grows categories that are all rivals. Each is written as its name, a colon and its seeds.
+pub fn compete(contexts: [Context], written: [Str], options: Options = Options {}) -> Expansion {
+  categories = written.map(each => {
+    (name, seeds) = each.cut(':')
+    category(name, seeds else panic("a category needs seeds"))
+  })
+
+  grow(contexts, Request { categories, exclusive: [categories.map(each => each.name)], options })
+}
+
+// Returns each category's accepted items, its additions with their rounds, and why it stopped. Then
+// come any contests, with their first rounds.
+pub fn summary(expansion: Expansion) -> List<Text> {
+  outcomes = expansion.categories.map(outcome => {
+    accepted = outcome.accepted.map(item => "{item} accepted, ")
+    additions = outcome.additions.map(addition => "{addition.item} {addition.round}, ")
+    "{outcome.name}: {accepted.join("")}{additions.join("")}{outcome.stop.name}"
+  })
+
+  outcomes + expansion.contested.map(each => "set aside: {each.item} {each.contestants[0].round}")
+}
+
+// Expects an expansion to have just this request, and to be what that gives when it's asked afresh.
+pub fn expect_fresh(expansion: Expansion, contexts: [Context], request: Request) {
+  fresh = grow(contexts, request)
+  expect expansion.request == request and fresh.request == request
+  expect expansion.categories == fresh.categories and expansion.contested == fresh.contested
 }

@@ -4,53 +4,8 @@ import kindred {
   Acceptance, Answer, Ban, Category, Clash, Context, Corpus, Evidence, Expansion, Link, Options,
   Request, Seed, Support, Verdict, expand,
 }
-
-fn words(text: Str) -> List<Text> { text.words().map(word => copy word) }
-
-fn corpus() -> Corpus {
-  Corpus.of([
-    Context { name: "coins", items: words("copper zinc nickel gold") },
-    Context { name: "alloys", items: words("copper tin nickel iron gold") },
-    Context { name: "cans", items: words("zinc tin iron") },
-    Context { name: "solder", items: words("copper tin lead") },
-    Context { name: "bullion", items: words("gold nickel silver") },
-    Context { name: "bars", items: words("gold silver iron") },
-    Context { name: "flags", items: words("red blue green gold") },
-    Context { name: "crayons", items: words("red blue green gold copper") },
-  ])
-}
-
-fn rivals(metals: Str = "copper zinc tin") -> Request {
-  Request {
-    categories: [
-      Category { name: "metals", seeds: words(metals) },
-      Category { name: "colors", seeds: words("red blue") },
-    ],
-    exclusive: [words("metals colors")],
-  }
-}
-
-fn into(category: Str, items: Str) -> List<Acceptance> {
-  words(items).map(item => Acceptance { item, category })
-}
-
-// Returns each category's accepted items, its additions with their rounds, and why it stopped. Then
-// come any contests.
-fn summary(expansion: Expansion) -> List<Text> {
-  outcomes = expansion.categories.map(outcome => {
-    accepted = outcome.accepted.map(item => "{item} accepted, ")
-    additions = outcome.additions.map(addition => "{addition.item} {addition.round}, ")
-    "{outcome.name}: {accepted.join("")}{additions.join("")}{outcome.stop.name}"
-  })
-
-  outcomes + expansion.contested.map(contest => "set aside: {contest.item}")
-}
-
-fn expect_fresh(expansion: Expansion, request: Request) {
-  fresh = expand(corpus(), request)
-  expect expansion.request == request
-  expect expansion.categories == fresh.categories and expansion.contested == fresh.contested
-}
+import /samples { words }
+import ./examples { eight_lists, expect_fresh, grow, into, lists, rivals, summary }
 
 // Returns a fraction, rounded down to nine places.
 fn share(numerator: Int, denominator: Int) -> F64 {
@@ -66,7 +21,7 @@ fn gist(answer: Answer) -> (Verdict, F64, Text) {
 }
 
 test "an item that's unknown, a member or banned gets a verdict and no evidence" {
-  expansion = expand(corpus(), rivals())
+  expansion = grow(eight_lists(), rivals())
   expect expansion.why_not("metals", "Gold") == Answer { item: "Gold", verdict: :unknown }
   item = each("copper", "iron")
   expect expansion.why_not("metals", item) == Answer { item, verdict: :member }
@@ -79,7 +34,7 @@ test "an item that's unknown, a member or banned gets a verdict and no evidence"
 }
 
 test "any other item gets a score, the bar and the picked contexts that list it" {
-  expansion = expand(corpus(), rivals())
+  expansion = grow(eight_lists(), rivals())
   expect expansion.why_not("metals", "green") == Answer {
     item: "green",
     verdict: :held(["colors"]),
@@ -96,15 +51,10 @@ test "any other item gets a score, the bar and the picked contexts that list it"
   }
 }
 
-// Returns some lists of the same items, named by a label and a number.
-fn lists(count: Size, label: Str, items: Str) -> List<Context> {
-  List.filled_by(count, at => Context { name: "{label}{at}", items: words(items) })
-}
-
 test "a category that's full still outvotes its rival" {
-  contexts = lists(6, "m", "copper zinc gold") + lists(2, "c", "red blue gold")
+  contexts = lists(6, "copper zinc gold", label: "m") + lists(2, "red blue gold", label: "c")
   request = Request { ..rivals(metals: "copper zinc"), options: Options { max_additions: 0 } }
-  expansion = expand(Corpus.of(contexts), request)
+  expansion = grow(contexts, request)
   expect gist(expansion.why_not("metals", "gold")) == (:full, share(2, 3), "m0 m1 m2 m3 m4 m5")
 
   lost = expansion.why_not("colors", "gold")
@@ -112,9 +62,9 @@ test "a category that's full still outvotes its rival" {
 }
 
 test "a verdict names all of the rivals that outvote or hold, in order of name" {
-  contexts = lists(6, "p", "cup vase gold")
-    + lists(6, "m", "copper zinc gold")
-    + lists(2, "c", "red blue gold")
+  contexts = lists(6, "cup vase gold", label: "p")
+    + lists(6, "copper zinc gold", label: "m")
+    + lists(2, "red blue gold", label: "c")
   request = Request {
     categories: [Category { name: "prizes", seeds: words("cup vase") }]
       + rivals(metals: "copper zinc").categories,
@@ -122,24 +72,21 @@ test "a verdict names all of the rivals that outvote or hold, in order of name" 
     options: Options { strictness: 0 },
   }
 
-  held = expand(Corpus.of(contexts), request)
+  held = grow(contexts, request)
   expect held.why_not("colors", "gold").verdict == :held(["metals", "prizes"])
-  early = expand(Corpus.of(contexts), Request {
-    ..request,
-    options: Options { strictness: 0, max_rounds: 0 },
-  })
+  early = grow(contexts, Request { ..request, options: Options { strictness: 0, max_rounds: 0 } })
 
   expect early.why_not("colors", "gold").verdict == :outvoted(["metals", "prizes"])
 }
 
 test "a bid that was about to be contested still stands" {
-  contexts = lists(2, "m", "copper zinc gold") + lists(2, "c", "red blue gold")
+  contexts = lists(2, "copper zinc gold", label: "m") + lists(2, "red blue gold", label: "c")
   for (options, verdict) in [
     (Options { max_rounds: 0 }, Verdict.out_of_rounds),
     (Options { max_rounds: 0, max_additions: 0 }, Verdict.full),
     (Options { max_rounds: 1, max_additions: 0 }, Verdict.set_aside),
   ] {
-    expansion = expand(Corpus.of(contexts), Request { ..rivals(metals: "copper zinc"), options })
+    expansion = grow(contexts, Request { ..rivals(metals: "copper zinc"), options })
     expect expansion.why_not("metals", "gold").verdict == verdict
     expect expansion.categories[0].stop == :rivals
   }
@@ -151,7 +98,7 @@ fn misses(expansion: Expansion, category: Str) -> List<(Text, (Verdict, F64, Tex
 }
 
 test "the near misses have the best score first, and there are as many as were asked for" {
-  expansion = expand(corpus(), rivals())
+  expansion = grow(eight_lists(), rivals())
   expect misses(expansion, "metals") == [
     ("lead", (:too_little_support, 0.5, "solder")),
     ("gold", (:set_aside, share(13, 28), "alloys coins")),
@@ -168,12 +115,12 @@ test "the near misses have the best score first, and there are as many as were a
 test "the near misses include what a limit kept out" {
   acceptances = into("metals", "lead")
   full =
-    expand(corpus(), Request { ..rivals(), acceptances, options: Options { max_additions: 1 } })
+    grow(eight_lists(), Request { ..rivals(), acceptances, options: Options { max_additions: 1 } })
   expect full.near_misses("metals", 10)
       .map(each => (copy each.item, each.verdict, evidence(each).score))
     == [("nickel", :full, share(17, 48)), ("gold", :set_aside, share(13, 42))]
 
-  early = expand(corpus(), Request { ..rivals(), options: Options { max_rounds: 0 } })
+  early = grow(eight_lists(), Request { ..rivals(), options: Options { max_rounds: 0 } })
   expect early.near_misses("metals", 10)
       .map(each => (copy each.item, each.verdict, evidence(each).score))
     == [
@@ -186,8 +133,10 @@ test "the near misses include what a limit kept out" {
 
 test "a word that's everywhere is a near miss for both rivals, as a poor fit" {
   elsewhere = List.filled_by(6, at => Context { name: "other{at}", items: ["etc", "word{at}"] })
-  contexts = lists(2, "colors", "red blue etc") + lists(2, "metals", "copper zinc etc") + elsewhere
-  expansion = expand(Corpus.of(contexts), rivals(metals: "copper zinc"))
+  contexts = lists(2, "red blue etc", label: "colors")
+    + lists(2, "copper zinc etc", label: "metals")
+    + elsewhere
+  expansion = grow(contexts, rivals(metals: "copper zinc"))
   name = each("metals", "colors")
   expect misses(expansion, name) == [("etc", (:poor_fit, share(2, 11), "{name}0 {name}1"))]
   expect evidence(expansion.why_not(name, "etc")).bar == 0.2
@@ -224,11 +173,15 @@ test "each verdict reads as a sentence" {
 }
 
 test "an accepted item settles a contest, changes other additions and may end a trace" {
-  expect summary(expand(corpus(), rivals()))
-    == ["metals: iron 1, nickel 1, rivals", "colors: green 1, rivals", "set aside: gold"]
+  expect summary(grow(eight_lists(), rivals()))
+    == ["metals: iron 1, nickel 1, rivals", "colors: green 1, rivals", "set aside: gold 1"]
 
-  expansion = expand(corpus(), rivals()).accept("metals", "gold")
-  expect_fresh(expansion, Request { ..rivals(), acceptances: into("metals", "gold") })
+  expansion = grow(eight_lists(), rivals()).accept("metals", "gold")
+  expect_fresh(expansion, eight_lists(), Request {
+    ..rivals(),
+    acceptances: into("metals", "gold"),
+  })
+
   expect summary(expansion) == [
     "metals: gold accepted, iron 1, nickel 1, silver 2, too_little_support",
     "colors: too_little_support",
@@ -243,60 +196,65 @@ test "an accepted item settles a contest, changes other additions and may end a 
 
 test "an accepted item doesn't count toward max_additions" {
   options = Options { max_additions: 1 }
-  expansion = expand(corpus(), Request { ..rivals(), acceptances: into("metals", "lead"), options })
+  expansion =
+    grow(eight_lists(), Request { ..rivals(), acceptances: into("metals", "lead"), options })
   expect summary(expansion)[0] == "metals: lead accepted, iron 1, addition_limit"
 }
 
 test "an expansion's request leaves out repeated acceptances, and those of a category's own seeds" {
   request = Request { ..rivals(), acceptances: into("metals", "lead tin iron lead") }
-  expansion = expand(corpus(), request)
+  expansion = grow(eight_lists(), request)
   expect expansion.request == Request { ..rivals(), acceptances: into("metals", "lead iron") }
   expect expansion.categories[0].accepted == ["iron", "lead"]
 }
 
 test "a category still needs a seed of its own" {
   request = Request { ..rivals(metals: ""), acceptances: into("metals", "tin") }
-  expect expand(corpus(), request) fails :no_seeds("metals")
+  expect grow(eight_lists(), request) fails :no_seeds("metals")
 }
 
 test "a later decision overrules an earlier one" {
-  as_color = expand(corpus(), rivals()).accept("metals", "gold").accept("colors", "gold")
+  as_color = grow(eight_lists(), rivals()).accept("metals", "gold").accept("colors", "gold")
   expect summary(as_color)[0] == "metals: iron 1, nickel 1, rivals"
   expect as_color.categories[1].accepted == ["gold"] and as_color.categories[1].items() == ["green"]
 
   rejected = as_color.reject("colors", "gold")
-  expect_fresh(rejected, Request { ..rivals(), bans: [Ban { item: "gold", category: "colors" }] })
+  expect_fresh(rejected, eight_lists(), Request {
+    ..rivals(),
+    bans: [Ban { item: "gold", category: "colors" }],
+  })
+
   expect rejected.categories[0].additions.map(each => "{each.item} {each.round}")
     == ["iron 1", "nickel 1", "gold 2", "silver 3"]
   expect rejected.why_not("colors", "gold").verdict == :banned
 
-  expect_fresh(rejected.accept("colors", "gold"), as_color.request)
+  expect_fresh(rejected.accept("colors", "gold"), eight_lists(), as_color.request)
   expect as_color.request == Request { ..rivals(), acceptances: into("colors", "gold") }
 }
 
 test "categories that aren't rivals may accept the same item, and a ban from all takes both back" {
   apart = Request { ..rivals(), exclusive: [] }
-  both = expand(corpus(), apart).accept("metals", "gold").accept("colors", "gold")
+  both = grow(eight_lists(), apart).accept("metals", "gold").accept("colors", "gold")
   expect both.categories.map(outcome => copy outcome.accepted) == [["gold"], ["gold"]]
   expect both.reject("metals", "gold").request.acceptances == into("colors", "gold")
-  expect_fresh(both.with_bans([Ban { item: "gold" }]), Request {
+  expect_fresh(both.with_bans([Ban { item: "gold" }]), eight_lists(), Request {
     ..apart,
     bans: [Ban { item: "gold" }],
   })
 }
 
 test "accepting a category's own seed, or an item that it has accepted, changes nothing" {
-  expansion = expand(corpus(), Request { ..rivals(), acceptances: into("metals", "lead gold") })
-  expect_fresh(expansion.accept("metals", each("tin", "lead")), expansion.request)
+  expansion = grow(eight_lists(), Request { ..rivals(), acceptances: into("metals", "lead gold") })
+  expect_fresh(expansion.accept("metals", each("tin", "lead")), eight_lists(), expansion.request)
 }
 
 test "one call can make many decisions" {
-  expansion = expand(corpus(), rivals())
+  expansion = grow(eight_lists(), rivals())
     .with_decisions(into("metals", "tin lead iron"), [Ban { item: "nickel", category: "metals" }])
   expect summary(expansion) == [
     "metals: iron accepted, lead accepted, rivals",
     "colors: green 1, rivals",
-    "set aside: gold",
+    "set aside: gold 1",
   ]
   expect expansion.reject("metals", "tin") fails :banned_seed(Seed {
     category: "metals",
@@ -305,7 +263,7 @@ test "one call can make many decisions" {
 }
 
 test "a decision that can't stand is refused" {
-  expansion = expand(corpus(), rivals())
+  expansion = grow(eight_lists(), rivals())
   lead = Acceptance { item: "lead", category: "metals" }
   expect expansion.accept("fruit", "lead") fails :unknown_category("fruit")
   expect expansion.accept("metals", "Gold") fails :accepted_unknown(Acceptance {
@@ -341,20 +299,20 @@ test "a decision that can't stand is refused" {
 
 test "a category that a request names as finished has just what it was given" {
   request = Request { ..rivals(), finished: ["metals"] }
-  expect summary(expand(corpus(), request))
-    == ["metals: finished", "colors: green 1, rivals", "set aside: gold"]
-  expect summary(expand(corpus(), Request { ..request, acceptances: into("metals", "lead") }))[0]
+  expect summary(grow(eight_lists(), request))
+    == ["metals: finished", "colors: green 1, rivals", "set aside: gold 1"]
+  expect summary(grow(eight_lists(), Request { ..request, acceptances: into("metals", "lead") }))[0]
     == "metals: lead accepted, finished"
-  expect expand(corpus(), Request { ..rivals(), finished: ["fruit"] }) fails :unknown_category(
+  expect grow(eight_lists(), Request { ..rivals(), finished: ["fruit"] }) fails :unknown_category(
     "fruit"
   )
 }
 
 test "a finished category still outvotes its rival, and no limit is blamed for what it leaves" {
-  contexts = lists(6, "m", "copper zinc gold") + lists(2, "c", "red blue gold")
+  contexts = lists(6, "copper zinc gold", label: "m") + lists(2, "red blue gold", label: "c")
   options = each(Options {}, Options { max_additions: 0 }, Options { max_rounds: 0 })
   request = Request { ..rivals(metals: "copper zinc"), finished: ["metals"], options }
-  expansion = expand(Corpus.of(contexts), request)
+  expansion = grow(contexts, request)
   expect summary(expansion) == ["metals: finished", "colors: rivals"]
   expect misses(expansion, "metals") == [("gold", (:finished, share(2, 3), "m0 m1 m2 m3 m4 m5"))]
   expect expansion.why_not("colors", "gold").verdict == :outvoted(["metals"])
@@ -362,7 +320,7 @@ test "a finished category still outvotes its rival, and no limit is blamed for w
 
 test "a rival can't accept a finished category's item until it's been rejected from there" {
   request = Request { ..rivals(), acceptances: into("colors", "green"), finished: ["colors"] }
-  expansion = expand(corpus(), request)
+  expansion = grow(eight_lists(), request)
   expect expansion.accept("metals", "green") fails :accepted_by_rivals(Clash {
     item: "green",
     category: "metals",
@@ -371,29 +329,29 @@ test "a rival can't accept a finished category's item until it's been rejected f
 
   bans = [Ban { item: "green", category: "colors" }]
   moved = Request { ..request, acceptances: into("metals", "green"), bans }
-  expect_fresh(expansion.with_decisions(into("metals", "green"), bans), moved)
-  expect_fresh(expansion.reject("colors", "green").accept("metals", "green"), moved)
+  expect_fresh(expansion.with_decisions(into("metals", "green"), bans), eight_lists(), moved)
+  expect_fresh(expansion.reject("colors", "green").accept("metals", "green"), eight_lists(), moved)
 
   // The other way round, the rival isn't finished, and so gives the item up.
-  expect_fresh(expand(corpus(), moved).accept("colors", "green"), request)
+  expect_fresh(grow(eight_lists(), moved).accept("colors", "green"), eight_lists(), request)
 }
 
 test "a ban from all categories rejects an item from a finished one too" {
   request = Request { ..rivals(), acceptances: into("colors", "green"), finished: ["colors"] }
-  expansion = expand(corpus(), request).with_bans([Ban { item: "green" }])
+  expansion = grow(eight_lists(), request).with_bans([Ban { item: "green" }])
   expect summary(expansion)[1] == "colors: finished"
 }
 
 test "a finished category keeps an item that a rival's acceptance would have cost it" {
-  finished = expand(corpus(), rivals()).finish("colors")
-  expect_fresh(finished, Request {
+  finished = grow(eight_lists(), rivals()).finish("colors")
+  expect_fresh(finished, eight_lists(), Request {
     ..rivals(),
     acceptances: into("colors", "green"),
     finished: ["colors"],
   })
 
   expect summary(finished)
-    == ["metals: iron 1, nickel 1, rivals", "colors: green accepted, finished", "set aside: gold"]
+    == ["metals: iron 1, nickel 1, rivals", "colors: green accepted, finished", "set aside: gold 1"]
   expect summary(finished.accept("metals", "gold")) == [
     "metals: gold accepted, iron 1, nickel 1, silver 2, too_little_support",
     "colors: green accepted, finished",
@@ -401,9 +359,9 @@ test "a finished category keeps an item that a rival's acceptance would have cos
 }
 
 test "a finished category doesn't take an item that a rival lets go, until it's reopened" {
-  finished = expand(corpus(), rivals()).finish("metals")
+  finished = grow(eight_lists(), rivals()).finish("metals")
   metals = "metals: iron accepted, nickel accepted, finished"
-  expect summary(finished) == [metals, "colors: green 1, rivals", "set aside: gold"]
+  expect summary(finished) == [metals, "colors: green 1, rivals", "set aside: gold 1"]
 
   rejected = finished.reject("colors", "gold")
   expect summary(rejected)[0] == metals and rejected.contested == []
@@ -413,19 +371,21 @@ test "a finished category doesn't take an item that a rival lets go, until it's 
 }
 
 test "accepting and rejecting still work in a finished category, and leave it finished" {
-  expansion =
-    expand(corpus(), rivals()).finish("metals").accept("metals", "lead").reject("metals", "nickel")
+  expansion = grow(eight_lists(), rivals())
+    .finish("metals")
+    .accept("metals", "lead")
+    .reject("metals", "nickel")
   expect summary(expansion) == [
     "metals: iron accepted, lead accepted, finished",
     "colors: green 1, rivals",
-    "set aside: gold",
+    "set aside: gold 1",
   ]
 
-  expect_fresh(expansion, expansion.request)
+  expect_fresh(expansion, eight_lists(), expansion.request)
 }
 
 test "finishing and reopening a full category gives it room again" {
-  full = expand(corpus(), Request { ..rivals(), options: Options { max_additions: 1 } })
+  full = grow(eight_lists(), Request { ..rivals(), options: Options { max_additions: 1 } })
   expect full.categories[0].items() == ["iron"]
   expect summary(full.finish("metals"))[0] == "metals: iron accepted, finished"
 
@@ -435,16 +395,16 @@ test "finishing and reopening a full category gives it room again" {
 }
 
 test "finishing twice or reopening what's open changes nothing, and the name has to be known" {
-  expansion = expand(corpus(), rivals())
+  expansion = grow(eight_lists(), rivals())
   finished = expansion.finish("colors")
-  expect_fresh(finished.finish("colors"), finished.request)
-  expect_fresh(expansion.reopen("metals"), rivals())
-  expect_fresh(finished.reopen("metals"), finished.request)
+  expect_fresh(finished.finish("colors"), eight_lists(), finished.request)
+  expect_fresh(expansion.reopen("metals"), eight_lists(), rivals())
+  expect_fresh(finished.reopen("metals"), eight_lists(), finished.request)
   expect expansion.finish("fruit") fails :unknown_category("fruit")
   expect expansion.reopen("fruit") fails :unknown_category("fruit")
 }
 
 test "one call reopens a category that a request named twice" {
-  twice = expand(corpus(), Request { ..rivals(), finished: words("metals metals") })
-  expect_fresh(twice.reopen("metals"), rivals())
+  twice = grow(eight_lists(), Request { ..rivals(), finished: words("metals metals") })
+  expect_fresh(twice.reopen("metals"), eight_lists(), rivals())
 }

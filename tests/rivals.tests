@@ -1,7 +1,7 @@
 // Examples in which a category might take or block an item that's plainly its rival's.
 
 import kindred { Context, Options }
-import ./examples { compete, lists, padded, summary, words }
+import ./examples { compete, lists, padded, six_lists, summary }
 
 fn with_lists_of_everything(count: Size) -> List<Context> {
   (metals, colors) = ("copper zinc tin iron lead", "red blue green pink brown")
@@ -71,20 +71,9 @@ test "an item that fits neither rival is a poor fit for both, and isn't set asid
   expect bids_for_etc(6) == ["metals: poor_fit", "colors: poor_fit"]
 }
 
-fn example_lists() -> List<Context> {
-  [
-    Context { name: "coins", items: words("copper zinc nickel gold") },
-    Context { name: "alloys", items: words("copper tin nickel iron gold") },
-    Context { name: "cans", items: words("zinc tin iron") },
-    Context { name: "solder", items: words("copper tin lead") },
-    Context { name: "flags", items: words("red blue green gold") },
-    Context { name: "crayons", items: words("red blue green gold copper") },
-  ]
-}
-
 test "README.md's example sets gold aside" {
   left_out = each("", "solder")
-  contexts = example_lists().filter(context => context.name != left_out)
+  contexts = six_lists().filter(context => context.name != left_out)
   expansion = compete(contexts, ["metals: copper zinc tin", "colors: red blue"])
   expect summary(expansion)
     == ["metals: iron 1, nickel 1, rivals", "colors: green 1, rivals", "set aside: gold 1"]
@@ -92,7 +81,7 @@ test "README.md's example sets gold aside" {
 }
 
 test "README.md's review accepts lead and gold, and the colors lose green" {
-  expansion = compete(example_lists(), ["metals: copper zinc tin", "colors: red blue"])
+  expansion = compete(six_lists(), ["metals: copper zinc tin", "colors: red blue"])
   expect expansion.near_misses("metals", 10).map(answer => (copy answer.item, answer.verdict))
     == [("lead", :too_little_support), ("gold", :set_aside)]
   expect expansion.why_not("metals", "green").verdict == :held(["colors"])
