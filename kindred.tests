@@ -1,6 +1,8 @@
-import tasks
-import ./samples { category, metals, pairs_in, vocabulary, words }
-import ./tests/examples { rivals }
+// Examples of making a corpus, growing categories and reading what comes back. tests/ has those of
+// rivals, small categories, reviewing, deciding and finishing, and the checks on random corpora.
+
+import ./samples { category, metals, vocabulary, words }
+import ./tests/examples { added, rivals, run }
 
 test "lists and pairs make the same corpus, whatever their order and repeats" {
   from_lists = Corpus.of([
@@ -22,15 +24,6 @@ test "lists and pairs make the same corpus, whatever their order and repeats" {
 }
 
 test "an empty corpus has no items" { expect not Corpus.of([]).has_item("") }
-
-fn run(text: Str, request: Request) -> Expansion {
-  expand(Corpus.of_pairs(pairs_in(text)), request)
-}
-
-// Each category's additions, in their ranked order.
-fn added(expansion: Expansion) -> List<Text> {
-  expansion.categories.map(outcome => outcome.items().join(" "))
-}
 
 test "copper, zinc and tin grow into the metals, and stop before the colors" {
   expect added(run(vocabulary, metals()))
@@ -116,13 +109,6 @@ test "categories that aren't exclusive may share an item" {
   categories = [category("metals", "tin zinc lead"), category("colors", "red blue tan")]
   expansion = run(text, Request { categories })
   expect added(expansion) == ["gold", "gold"] and expansion.contested == []
-}
-
-test "a category that's still small can drift through an item that it shares" {
-  text = "a: tin zinc gold\nb: tin zinc gold\nc: red blue gold\nd: red blue gold"
-  categories = [category("metals", "tin zinc"), category("colors", "red blue")]
-  expansion = run(text, Request { categories })
-  expect added(expansion) == ["gold blue red", "gold tin zinc"] and expansion.contested == []
 }
 
 test "an addition has its round, its score and its contexts" {
@@ -357,48 +343,4 @@ test "a category's outcome can be looked up by its name" {
   expansion = run(vocabulary, rivals(colors: "red blue green"))
   expect expansion.category("colors").items() == words("yellow black white")
   expect expansion.category("colours") fails :unknown_category("colours")
-}
-
-test "rejecting an addition takes away what rested on it, as a ban would have" {
-  rejected = run(vocabulary, metals()).reject("metals", "gold")
-  banned = run(vocabulary, Request { ..metals(), bans: [Ban { item: "gold", category: "metals" }] })
-  expect rejected.categories == banned.categories and rejected.request == banned.request
-  expect rejected.trace("metals", each("gold", "platinum", "palladium")) is none
-}
-
-test "rejecting a contested item from one side gives it to the other" {
-  expansion = run(vocabulary, rivals(colors: "red blue green")).reject("colors", "gold")
-  expect expansion.category("metals").items().has("gold")
-  expect expansion.contested.map(contest => copy contest.item) == ["silver"]
-}
-
-test "rejections add up, even of an item that an earlier one took away" {
-  first = run(vocabulary, metals())
-  one_by_one = first.reject("metals", "gold").reject("metals", "platinum")
-  together = first.with_bans([Ban { item: "platinum" }, Ban { item: "gold" }])
-  expect one_by_one.categories == together.categories and one_by_one.request.bans.size == 2
-}
-
-test "tasks that share an expansion each get their own rejection" {
-  expansion = run(vocabulary, rivals(colors: "red blue green"))
-  items = words("gold iron lead nickel")
-  expect tasks.map(items, item => added(expansion.reject("metals", item)))
-    == items.map(item => added(expansion.reject("metals", item)))
-}
-
-test "tasks that share an expansion each get their own acceptance" {
-  expansion = run(vocabulary, rivals(colors: "red blue green"))
-  items = words("gold silver bronze brass")
-  expect tasks.map(items, item => expansion.accept("metals", item).categories)
-    == items.map(item => expansion.accept("metals", item).categories)
-}
-
-test "a seed can't be rejected, and nor can an item of an unknown category" {
-  expansion = run(vocabulary, metals())
-  expect expansion.reject("metals", "tin") fails :banned_seed(Seed {
-    category: "metals",
-    item: "tin",
-  })
-
-  expect expansion.reject("medals", "gold") fails :unknown_category("medals")
 }

@@ -1,153 +1,177 @@
-// Compares series of decisions with a model that applies them one at a time, on names alone.
+// Examples of rejecting and accepting items. series.tests has random series of decisions.
 
-import kindred { Acceptance, Ban, Expansion }
-import random
-import ./examples { expect_fresh }
-import ./worlds { Shape, World, random_world }
-
-type Call { acceptances: List<Acceptance>, bans: List<Ban> }
-
-fn covers(ban: Ban, acceptance: Acceptance) -> Bool {
-  ban.item == acceptance.item and (ban.category is none or ban.category == acceptance.category)
+import kindred { Acceptance, Ban, Clash, Link, Options, Request, Seed }
+import tasks
+import /samples { metals, vocabulary, words }
+import ./examples {
+  added, eight_lists, expect_fresh, grow, into, misses, rivals, run, share, summary,
 }
 
-fn clash(world: World, a: Acceptance, b: Acceptance) -> Bool {
-  a.item == b.item and world.are_rivals(a.category, b.category)
+test "rejecting an addition takes away what rested on it, as a ban would have" {
+  rejected = run(vocabulary, metals()).reject("metals", "gold")
+  banned = run(vocabulary, Request { ..metals(), bans: [Ban { item: "gold", category: "metals" }] })
+  expect rejected.categories == banned.categories and rejected.request == banned.request
+  expect rejected.trace("metals", each("gold", "platinum", "palladium")) is none
 }
 
-fn robs_a_finished_rival(world: World, call: Call, acceptance: Acceptance) -> Bool {
-  world.request.acceptances.any(kept => {
-    world.is_finished(kept.category)
-      and clash(world, acceptance, kept)
-      and not call.bans.any(ban => covers(ban, kept))
+test "rejecting a contested item from one side gives it to the other" {
+  expansion = run(vocabulary, rivals(colors: "red blue green")).reject("colors", "gold")
+  expect expansion.category("metals").items().has("gold")
+  expect expansion.contested.map(contest => copy contest.item) == ["silver"]
+}
+
+test "rejections add up, even of an item that an earlier one took away" {
+  first = run(vocabulary, metals())
+  one_by_one = first.reject("metals", "gold").reject("metals", "platinum")
+  together = first.with_bans([Ban { item: "platinum" }, Ban { item: "gold" }])
+  expect one_by_one.categories == together.categories and one_by_one.request.bans.size == 2
+}
+
+test "tasks that share an expansion each get their own rejection" {
+  expansion = run(vocabulary, rivals(colors: "red blue green"))
+  items = words("gold iron lead nickel")
+  expect tasks.map(items, item => added(expansion.reject("metals", item)))
+    == items.map(item => added(expansion.reject("metals", item)))
+}
+
+test "tasks that share an expansion each get their own acceptance" {
+  expansion = run(vocabulary, rivals(colors: "red blue green"))
+  items = words("gold silver bronze brass")
+  expect tasks.map(items, item => expansion.accept("metals", item).categories)
+    == items.map(item => expansion.accept("metals", item).categories)
+}
+
+test "a seed can't be rejected, and nor can an item of an unknown category" {
+  expansion = run(vocabulary, metals())
+  expect expansion.reject("metals", "tin") fails :banned_seed(Seed {
+    category: "metals",
+    item: "tin",
+  })
+
+  expect expansion.reject("medals", "gold") fails :unknown_category("medals")
+}
+
+test "an accepted item settles a contest, changes other additions and may end a trace" {
+  expect summary(grow(eight_lists(), rivals()))
+    == ["metals: iron 1, nickel 1, rivals", "colors: green 1, rivals", "set aside: gold 1"]
+
+  expansion = grow(eight_lists(), rivals()).accept("metals", "gold")
+  expect_fresh(expansion, eight_lists(), Request {
+    ..rivals(),
+    acceptances: into("metals", "gold"),
+  })
+
+  expect summary(expansion) == [
+    "metals: gold accepted, iron 1, nickel 1, silver 2, too_little_support",
+    "colors: too_little_support",
+  ]
+
+  expect expansion.categories[0].additions[..2].all(addition => addition.score == 0.5625)
+  expect expansion.trace("metals", "silver")
+    == [Link { item: "silver", round: 2, context: "bars", via: "gold" }]
+  expect expansion.trace("metals", "gold") == []
+  expect misses(expansion, "colors") == [("green", (:too_little_support, share(7, 18), "flags"))]
+}
+
+test "an accepted item doesn't count toward max_additions" {
+  options = Options { max_additions: 1 }
+  expansion =
+    grow(eight_lists(), Request { ..rivals(), acceptances: into("metals", "lead"), options })
+  expect summary(expansion)[0] == "metals: lead accepted, iron 1, addition_limit"
+}
+
+test "an expansion's request leaves out repeated acceptances, and those of a category's own seeds" {
+  request = Request { ..rivals(), acceptances: into("metals", "lead tin iron lead") }
+  expansion = grow(eight_lists(), request)
+  expect expansion.request == Request { ..rivals(), acceptances: into("metals", "lead iron") }
+  expect expansion.categories[0].accepted == ["iron", "lead"]
+}
+
+test "a category still needs a seed of its own" {
+  request = Request { ..rivals(metals: ""), acceptances: into("metals", "tin") }
+  expect grow(eight_lists(), request) fails :no_seeds("metals")
+}
+
+test "a later decision overrules an earlier one" {
+  as_color = grow(eight_lists(), rivals()).accept("metals", "gold").accept("colors", "gold")
+  expect summary(as_color)[0] == "metals: iron 1, nickel 1, rivals"
+  expect as_color.categories[1].accepted == ["gold"] and as_color.categories[1].items() == ["green"]
+
+  rejected = as_color.reject("colors", "gold")
+  expect_fresh(rejected, eight_lists(), Request {
+    ..rivals(),
+    bans: [Ban { item: "gold", category: "colors" }],
+  })
+
+  expect rejected.categories[0].additions.map(each => "{each.item} {each.round}")
+    == ["iron 1", "nickel 1", "gold 2", "silver 3"]
+  expect rejected.why_not("colors", "gold").verdict == :banned
+
+  expect_fresh(rejected.accept("colors", "gold"), eight_lists(), as_color.request)
+  expect as_color.request == Request { ..rivals(), acceptances: into("colors", "gold") }
+}
+
+test "categories that aren't rivals may accept the same item, and a ban from all takes both back" {
+  apart = Request { ..rivals(), exclusive: [] }
+  both = grow(eight_lists(), apart).accept("metals", "gold").accept("colors", "gold")
+  expect both.categories.map(outcome => copy outcome.accepted) == [["gold"], ["gold"]]
+  expect both.reject("metals", "gold").request.acceptances == into("colors", "gold")
+  expect_fresh(both.with_bans([Ban { item: "gold" }]), eight_lists(), Request {
+    ..apart,
+    bans: [Ban { item: "gold" }],
   })
 }
 
-fn is_refused(world: World, call: Call) -> Bool {
-  bans_a_seed = call.bans.any(ban => world.names().any(name => {
-    world.has_seed(name, ban.item) and (ban.category is none or ban.category == name)
-  }))
+test "accepting a category's own seed, or an item that it has accepted, changes nothing" {
+  expansion = grow(eight_lists(), Request { ..rivals(), acceptances: into("metals", "lead gold") })
+  expect_fresh(expansion.accept("metals", each("tin", "lead")), eight_lists(), expansion.request)
+}
 
-  bans_a_seed or call.acceptances.any(each => {
-    world.request.bans.has(Ban { item: each.item })
-      or world.names()
-        .any(name => world.are_rivals(name, each.category) and world.has_seed(name, each.item))
-      or call.bans.any(ban => covers(ban, each))
-      or call.acceptances.any(other => clash(world, each, other))
-      or robs_a_finished_rival(world, call, each)
+test "one call can make many decisions" {
+  expansion = grow(eight_lists(), rivals())
+    .with_decisions(into("metals", "tin lead iron"), [Ban { item: "nickel", category: "metals" }])
+  expect summary(expansion) == [
+    "metals: iron accepted, lead accepted, rivals",
+    "colors: green 1, rivals",
+    "set aside: gold 1",
+  ]
+  expect expansion.reject("metals", "tin") fails :banned_seed(Seed {
+    category: "metals",
+    item: "tin",
   })
 }
 
-fn apply(edit world: World, call: Call) {
-  before = copy world
-  for each in call.acceptances {
-    if world.has_seed(each.category, each.item) { continue }
-    world.request.bans.retain(ban => ban != Ban { item: each.item, category: each.category })
-    world.request.acceptances.retain(other => not clash(before, each, other))
-    world.request.acceptances.push_unique(each)
-  }
+test "a decision that can't stand is refused" {
+  expansion = grow(eight_lists(), rivals())
+  lead = Acceptance { item: "lead", category: "metals" }
+  expect expansion.accept("fruit", "lead") fails :unknown_category("fruit")
+  expect expansion.accept("metals", "Gold") fails :accepted_unknown(Acceptance {
+    item: "Gold",
+    category: "metals",
+  })
 
-  for ban in call.bans {
-    world.request.acceptances.retain(each => not covers(ban, each))
-    world.request.bans.push(ban)
-  }
-}
+  expect expansion.accept("metals", "red") fails :accepted_rivals_seed(Clash {
+    item: "red",
+    category: "metals",
+    rival: "colors",
+  })
 
-fn random_call(names: [Text], items: [Text], edit rng: random.Rng) -> Call {
-  Call {
-    acceptances: List.filled_by(rng.below(3), _ => Acceptance {
-      item: items[rng.below(items.size)],
-      category: names[rng.below(names.size)],
-    }),
-    bans: List.filled_by(rng.below(2) * rng.below(3), _ => Ban {
-      item: items[rng.below(items.size)],
-      category: if rng.below(8) == 0 { none } else { rng.choice(names) },
-    }),
-  }
-}
+  without_lead = expansion.with_bans([Ban { item: "lead" }])
+  expect without_lead.accept("metals", "lead") fails :accepted_and_banned_from_all(Acceptance {
+    item: "lead",
+    category: "metals",
+  })
 
-// Finishes or reopens any category, in the model and in the package.
-fn finish_or_reopen(edit world: World, expansion: Expansion, edit rng: random.Rng) -> Expansion {
-  category = rng.choice(world.names()) else panic("a world has a category")
-  if rng.below(3) == 0 {
-    world.request.finished.retain(name => name != category)
-    return expansion.reopen(category)
-  }
-
-  for item in expansion.category(category).items() {
-    world.request.acceptances.push(Acceptance { item, category })
-  }
-
-  world.request.finished.push_unique(category)
-  finished = expansion.finish(category)
-  expect items_of(finished, category) == items_of(expansion, category)
-  finished
-}
-
-// A category's items, but for its seeds.
-fn items_of(expansion: Expansion, name: Str) -> Set<Text> {
-  outcome = expansion.category(name)
-  Set.of(outcome.accepted + outcome.items())
-}
-
-// Checks that a call only changed a finished category by what it said of that category.
-fn expect_kept(before: Expansion, after: Expansion, call: Call) {
-  for category in before.request.finished.filter(name => after.request.finished.has(name)) {
-    (was, now) = (items_of(before, category), items_of(after, category))
-    for item in now.difference(was) { expect call.acceptances.has(Acceptance { item, category }) }
-    for item in was.difference(now) {
-      expect call.bans.any(ban => covers(ban, Acceptance { item, category }))
-    }
-  }
-}
-
-// Makes a series of calls about a few items, so that they often meet, and counts what happened.
-fn check_series(seed: u64, shape: Shape, edit counts: Map<Text, Int>) {
-  var rng = random.new(seed), world = random_world(seed, shape), expansion = world.expanded()
-  var items = world.items()
-  rng.shuffle(edit items)
-  items.truncate(5)
-  world.request = expansion.request
-  for _ in 0..8 {
-    if rng.below(4) == 0 {
-      next = finish_or_reopen(edit world, expansion, edit rng)
-      expect_fresh(next, world.contexts, world.request)
-      expect_kept(expansion, next, Call { acceptances: [], bans: [] })
-      expansion = next
-    }
-
-    call = random_call(world.names(), items, edit rng)
-    if call.acceptances.any(each => robs_a_finished_rival(world, call, each)) {
-      counts.increment("kept")
-    }
-
-    result: Expansion? = expansion.with_decisions(call.acceptances, call.bans) catch _ { none }
-    expect (result is none) == is_refused(world, call)
-    before = copy world.request
-    decided = result else {
-      counts.increment("refused")
-      continue
-    }
-
-    apply(edit world, call)
-    expect_fresh(decided, world.contexts, world.request)
-    expect_kept(expansion, decided, call)
-    expansion = decided
-
-    if before.bans.any(ban => not world.request.bans.has(ban)) { counts.increment("lifted") }
-    for each in before.acceptances.filter(each => not world.request.acceptances.has(each)) {
-      counts.increment(if world.is_banned(each.category, each.item) { "banned" } else { "taken" })
-    }
-  }
-}
-
-test "any series of decisions is the same as a fresh request with those that stand" (seed: u64) {
-  var counts = Map<Text, Int>()
-  check_series(seed, each(Shape.all), edit counts)
-}
-
-test "the random series include refusals, items that a rival keeps, and each way of overruling" {
-  var counts = Map<Text, Int>()
-  for seed in 0..200 { check_series(u64(seed), :small, edit counts) }
-  expect counts.size == 5 and counts.all((_, count) => count >= 20)
+  expect expansion.with_decisions(
+    [lead],
+    [Ban { item: "lead", category: "metals" }],
+  ) fails :accepted_and_banned(Acceptance { item: "lead", category: "metals" })
+  expect expansion.with_decisions(
+    into("metals", "gold") + into("colors", "gold"),
+    [],
+  ) fails :accepted_by_rivals(Clash { item: "gold", category: "metals", rival: "colors" })
+  expect expansion.reject("metals", "tin") fails :banned_seed(Seed {
+    category: "metals",
+    item: "tin",
+  })
 }

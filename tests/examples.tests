@@ -1,8 +1,10 @@
 // Writes small examples in a few words, and says in a few words what they grow into. These helpers
 // only use what a caller can. samples.tests has those that the modules' own tests need too.
 
-import kindred { Acceptance, Context, Corpus, Expansion, Options, Request, expand }
-import /samples { category, words }
+import kindred {
+  Acceptance, Answer, Context, Corpus, Evidence, Expansion, Options, Request, Verdict, expand,
+}
+import /samples { category, pairs_in, words }
 
 // Returns some lists of the same items. Each is named by a label, or else its items, and a number.
 pub fn lists(count: Size, items: Str, label: Text? = none) -> List<Context> {
@@ -54,6 +56,11 @@ pub fn grow(contexts: [Context], request: Request) -> Expansion {
   expand(Corpus.of(contexts), request)
 }
 
+// Each line of the text is a context, as in "ores: tin iron lead".
+pub fn run(text: Str, request: Request) -> Expansion {
+  expand(Corpus.of_pairs(pairs_in(text)), request)
+}
+
 // Grows categories that are all rivals. Each is written as its name, a colon and its seeds.
 pub fn compete(contexts: [Context], written: [Str], options: Options = Options {}) -> Expansion {
   categories = written.map(each => {
@@ -62,6 +69,11 @@ pub fn compete(contexts: [Context], written: [Str], options: Options = Options {
   })
 
   grow(contexts, Request { categories, exclusive: [categories.map(each => each.name)], options })
+}
+
+// Each category's additions, in their ranked order.
+pub fn added(expansion: Expansion) -> List<Text> {
+  expansion.categories.map(outcome => outcome.items().join(" "))
 }
 
 // Returns each category's accepted items, its additions with their rounds, and why it stopped. Then
@@ -81,4 +93,24 @@ pub fn expect_fresh(expansion: Expansion, contexts: [Context], request: Request)
   fresh = grow(contexts, request)
   expect expansion.request == request and fresh.request == request
   expect expansion.categories == fresh.categories and expansion.contested == fresh.contested
+}
+
+// Returns a fraction, rounded down to nine places.
+pub fn share(numerator: Int, denominator: Int) -> F64 {
+  F64(numerator * 1_000_000_000 / denominator) / 1_000_000_000.0
+}
+
+pub fn evidence(answer: Answer) -> Evidence {
+  answer.evidence else panic("the answer has no evidence")
+}
+
+// Returns an answer's verdict, its score and the names of its contexts.
+pub fn gist(answer: Answer) -> (Verdict, F64, Text) {
+  contexts = evidence(answer).support.map(each => copy each.context)
+  (answer.verdict, evidence(answer).score, contexts.join(" "))
+}
+
+// Returns each of a category's near misses, with the gist of its answer.
+pub fn misses(expansion: Expansion, category: Str) -> List<(Text, (Verdict, F64, Text))> {
+  expansion.near_misses(category, 10).map(answer => (copy answer.item, gist(answer)))
 }

@@ -1,24 +1,8 @@
-// Examples of a review: asking what was left out, and then accepting and rejecting items.
+// Examples of asking what a category left out, and why.
 
-import kindred {
-  Acceptance, Answer, Ban, Category, Clash, Context, Corpus, Evidence, Expansion, Link, Options,
-  Request, Seed, Support, Verdict, expand,
-}
+import kindred { Answer, Ban, Category, Context, Evidence, Options, Request, Support, Verdict }
 import /samples { words }
-import ./examples { eight_lists, expect_fresh, grow, into, lists, rivals, summary }
-
-// Returns a fraction, rounded down to nine places.
-fn share(numerator: Int, denominator: Int) -> F64 {
-  F64(numerator * 1_000_000_000 / denominator) / 1_000_000_000.0
-}
-
-fn evidence(answer: Answer) -> Evidence { answer.evidence else panic("the answer has no evidence") }
-
-// Returns an answer's verdict, its score and the names of its contexts.
-fn gist(answer: Answer) -> (Verdict, F64, Text) {
-  contexts = evidence(answer).support.map(each => copy each.context)
-  (answer.verdict, evidence(answer).score, contexts.join(" "))
-}
+import ./examples { eight_lists, evidence, gist, grow, into, lists, misses, rivals, share }
 
 test "an item that's unknown, a member or banned gets a verdict and no evidence" {
   expansion = grow(eight_lists(), rivals())
@@ -90,11 +74,6 @@ test "a bid that was about to be contested still stands" {
     expect expansion.why_not("metals", "gold").verdict == verdict
     expect expansion.categories[0].stop == :rivals
   }
-}
-
-// Returns each of a category's near misses, with the gist of its answer.
-fn misses(expansion: Expansion, category: Str) -> List<(Text, (Verdict, F64, Text))> {
-  expansion.near_misses(category, 10).map(answer => (copy answer.item, gist(answer)))
 }
 
 test "the near misses have the best score first, and there are as many as were asked for" {
@@ -170,241 +149,4 @@ test "each verdict reads as a sentence" {
     "The bid for it stands, but the category has as many additions as max_additions allows.",
     "The bid for it stands, but max_rounds ended the run.",
   ]
-}
-
-test "an accepted item settles a contest, changes other additions and may end a trace" {
-  expect summary(grow(eight_lists(), rivals()))
-    == ["metals: iron 1, nickel 1, rivals", "colors: green 1, rivals", "set aside: gold 1"]
-
-  expansion = grow(eight_lists(), rivals()).accept("metals", "gold")
-  expect_fresh(expansion, eight_lists(), Request {
-    ..rivals(),
-    acceptances: into("metals", "gold"),
-  })
-
-  expect summary(expansion) == [
-    "metals: gold accepted, iron 1, nickel 1, silver 2, too_little_support",
-    "colors: too_little_support",
-  ]
-
-  expect expansion.categories[0].additions[..2].all(addition => addition.score == 0.5625)
-  expect expansion.trace("metals", "silver")
-    == [Link { item: "silver", round: 2, context: "bars", via: "gold" }]
-  expect expansion.trace("metals", "gold") == []
-  expect misses(expansion, "colors") == [("green", (:too_little_support, share(7, 18), "flags"))]
-}
-
-test "an accepted item doesn't count toward max_additions" {
-  options = Options { max_additions: 1 }
-  expansion =
-    grow(eight_lists(), Request { ..rivals(), acceptances: into("metals", "lead"), options })
-  expect summary(expansion)[0] == "metals: lead accepted, iron 1, addition_limit"
-}
-
-test "an expansion's request leaves out repeated acceptances, and those of a category's own seeds" {
-  request = Request { ..rivals(), acceptances: into("metals", "lead tin iron lead") }
-  expansion = grow(eight_lists(), request)
-  expect expansion.request == Request { ..rivals(), acceptances: into("metals", "lead iron") }
-  expect expansion.categories[0].accepted == ["iron", "lead"]
-}
-
-test "a category still needs a seed of its own" {
-  request = Request { ..rivals(metals: ""), acceptances: into("metals", "tin") }
-  expect grow(eight_lists(), request) fails :no_seeds("metals")
-}
-
-test "a later decision overrules an earlier one" {
-  as_color = grow(eight_lists(), rivals()).accept("metals", "gold").accept("colors", "gold")
-  expect summary(as_color)[0] == "metals: iron 1, nickel 1, rivals"
-  expect as_color.categories[1].accepted == ["gold"] and as_color.categories[1].items() == ["green"]
-
-  rejected = as_color.reject("colors", "gold")
-  expect_fresh(rejected, eight_lists(), Request {
-    ..rivals(),
-    bans: [Ban { item: "gold", category: "colors" }],
-  })
-
-  expect rejected.categories[0].additions.map(each => "{each.item} {each.round}")
-    == ["iron 1", "nickel 1", "gold 2", "silver 3"]
-  expect rejected.why_not("colors", "gold").verdict == :banned
-
-  expect_fresh(rejected.accept("colors", "gold"), eight_lists(), as_color.request)
-  expect as_color.request == Request { ..rivals(), acceptances: into("colors", "gold") }
-}
-
-test "categories that aren't rivals may accept the same item, and a ban from all takes both back" {
-  apart = Request { ..rivals(), exclusive: [] }
-  both = grow(eight_lists(), apart).accept("metals", "gold").accept("colors", "gold")
-  expect both.categories.map(outcome => copy outcome.accepted) == [["gold"], ["gold"]]
-  expect both.reject("metals", "gold").request.acceptances == into("colors", "gold")
-  expect_fresh(both.with_bans([Ban { item: "gold" }]), eight_lists(), Request {
-    ..apart,
-    bans: [Ban { item: "gold" }],
-  })
-}
-
-test "accepting a category's own seed, or an item that it has accepted, changes nothing" {
-  expansion = grow(eight_lists(), Request { ..rivals(), acceptances: into("metals", "lead gold") })
-  expect_fresh(expansion.accept("metals", each("tin", "lead")), eight_lists(), expansion.request)
-}
-
-test "one call can make many decisions" {
-  expansion = grow(eight_lists(), rivals())
-    .with_decisions(into("metals", "tin lead iron"), [Ban { item: "nickel", category: "metals" }])
-  expect summary(expansion) == [
-    "metals: iron accepted, lead accepted, rivals",
-    "colors: green 1, rivals",
-    "set aside: gold 1",
-  ]
-  expect expansion.reject("metals", "tin") fails :banned_seed(Seed {
-    category: "metals",
-    item: "tin",
-  })
-}
-
-test "a decision that can't stand is refused" {
-  expansion = grow(eight_lists(), rivals())
-  lead = Acceptance { item: "lead", category: "metals" }
-  expect expansion.accept("fruit", "lead") fails :unknown_category("fruit")
-  expect expansion.accept("metals", "Gold") fails :accepted_unknown(Acceptance {
-    item: "Gold",
-    category: "metals",
-  })
-
-  expect expansion.accept("metals", "red") fails :accepted_rivals_seed(Clash {
-    item: "red",
-    category: "metals",
-    rival: "colors",
-  })
-
-  without_lead = expansion.with_bans([Ban { item: "lead" }])
-  expect without_lead.accept("metals", "lead") fails :accepted_and_banned_from_all(Acceptance {
-    item: "lead",
-    category: "metals",
-  })
-
-  expect expansion.with_decisions(
-    [lead],
-    [Ban { item: "lead", category: "metals" }],
-  ) fails :accepted_and_banned(Acceptance { item: "lead", category: "metals" })
-  expect expansion.with_decisions(
-    into("metals", "gold") + into("colors", "gold"),
-    [],
-  ) fails :accepted_by_rivals(Clash { item: "gold", category: "metals", rival: "colors" })
-  expect expansion.reject("metals", "tin") fails :banned_seed(Seed {
-    category: "metals",
-    item: "tin",
-  })
-}
-
-test "a category that a request names as finished has just what it was given" {
-  request = Request { ..rivals(), finished: ["metals"] }
-  expect summary(grow(eight_lists(), request))
-    == ["metals: finished", "colors: green 1, rivals", "set aside: gold 1"]
-  expect summary(grow(eight_lists(), Request { ..request, acceptances: into("metals", "lead") }))[0]
-    == "metals: lead accepted, finished"
-  expect grow(eight_lists(), Request { ..rivals(), finished: ["fruit"] }) fails :unknown_category(
-    "fruit"
-  )
-}
-
-test "a finished category still outvotes its rival, and no limit is blamed for what it leaves" {
-  contexts = lists(6, "copper zinc gold", label: "m") + lists(2, "red blue gold", label: "c")
-  options = each(Options {}, Options { max_additions: 0 }, Options { max_rounds: 0 })
-  request = Request { ..rivals(metals: "copper zinc"), finished: ["metals"], options }
-  expansion = grow(contexts, request)
-  expect summary(expansion) == ["metals: finished", "colors: rivals"]
-  expect misses(expansion, "metals") == [("gold", (:finished, share(2, 3), "m0 m1 m2 m3 m4 m5"))]
-  expect expansion.why_not("colors", "gold").verdict == :outvoted(["metals"])
-}
-
-test "a rival can't accept a finished category's item until it's been rejected from there" {
-  request = Request { ..rivals(), acceptances: into("colors", "green"), finished: ["colors"] }
-  expansion = grow(eight_lists(), request)
-  expect expansion.accept("metals", "green") fails :accepted_by_rivals(Clash {
-    item: "green",
-    category: "metals",
-    rival: "colors",
-  })
-
-  bans = [Ban { item: "green", category: "colors" }]
-  moved = Request { ..request, acceptances: into("metals", "green"), bans }
-  expect_fresh(expansion.with_decisions(into("metals", "green"), bans), eight_lists(), moved)
-  expect_fresh(expansion.reject("colors", "green").accept("metals", "green"), eight_lists(), moved)
-
-  // The other way round, the rival isn't finished, and so gives the item up.
-  expect_fresh(grow(eight_lists(), moved).accept("colors", "green"), eight_lists(), request)
-}
-
-test "a ban from all categories rejects an item from a finished one too" {
-  request = Request { ..rivals(), acceptances: into("colors", "green"), finished: ["colors"] }
-  expansion = grow(eight_lists(), request).with_bans([Ban { item: "green" }])
-  expect summary(expansion)[1] == "colors: finished"
-}
-
-test "a finished category keeps an item that a rival's acceptance would have cost it" {
-  finished = grow(eight_lists(), rivals()).finish("colors")
-  expect_fresh(finished, eight_lists(), Request {
-    ..rivals(),
-    acceptances: into("colors", "green"),
-    finished: ["colors"],
-  })
-
-  expect summary(finished)
-    == ["metals: iron 1, nickel 1, rivals", "colors: green accepted, finished", "set aside: gold 1"]
-  expect summary(finished.accept("metals", "gold")) == [
-    "metals: gold accepted, iron 1, nickel 1, silver 2, too_little_support",
-    "colors: green accepted, finished",
-  ]
-}
-
-test "a finished category doesn't take an item that a rival lets go, until it's reopened" {
-  finished = grow(eight_lists(), rivals()).finish("metals")
-  metals = "metals: iron accepted, nickel accepted, finished"
-  expect summary(finished) == [metals, "colors: green 1, rivals", "set aside: gold 1"]
-
-  rejected = finished.reject("colors", "gold")
-  expect summary(rejected)[0] == metals and rejected.contested == []
-  expect rejected.why_not("metals", "gold").verdict == :finished
-  expect summary(rejected.reopen("metals"))[0]
-    == "metals: iron accepted, nickel accepted, gold 1, silver 2, too_little_support"
-}
-
-test "accepting and rejecting still work in a finished category, and leave it finished" {
-  expansion = grow(eight_lists(), rivals())
-    .finish("metals")
-    .accept("metals", "lead")
-    .reject("metals", "nickel")
-  expect summary(expansion) == [
-    "metals: iron accepted, lead accepted, finished",
-    "colors: green 1, rivals",
-    "set aside: gold 1",
-  ]
-
-  expect_fresh(expansion, eight_lists(), expansion.request)
-}
-
-test "finishing and reopening a full category gives it room again" {
-  full = grow(eight_lists(), Request { ..rivals(), options: Options { max_additions: 1 } })
-  expect full.categories[0].items() == ["iron"]
-  expect summary(full.finish("metals"))[0] == "metals: iron accepted, finished"
-
-  reopened = full.finish("metals").reopen("metals")
-  expect summary(reopened)[0] == "metals: iron accepted, nickel 1, rivals"
-  expect reopened.categories[0].additions[0].score == share(17, 48)
-}
-
-test "finishing twice or reopening what's open changes nothing, and the name has to be known" {
-  expansion = grow(eight_lists(), rivals())
-  finished = expansion.finish("colors")
-  expect_fresh(finished.finish("colors"), eight_lists(), finished.request)
-  expect_fresh(expansion.reopen("metals"), eight_lists(), rivals())
-  expect_fresh(finished.reopen("metals"), eight_lists(), finished.request)
-  expect expansion.finish("fruit") fails :unknown_category("fruit")
-  expect expansion.reopen("fruit") fails :unknown_category("fruit")
-}
-
-test "one call reopens a category that a request named twice" {
-  twice = grow(eight_lists(), Request { ..rivals(), finished: words("metals metals") })
-  expect_fresh(twice.reopen("metals"), eight_lists(), rivals())
 }

@@ -1,7 +1,7 @@
 // Examples in which a category might take or block an item that's plainly its rival's.
 
 import kindred { Context, Options }
-import ./examples { compete, lists, padded, six_lists, summary }
+import ./examples { compete, lists, padded, summary }
 
 fn with_lists_of_everything(count: Size) -> List<Context> {
   (metals, colors) = ("copper zinc tin iron lead", "red blue green pink brown")
@@ -69,24 +69,4 @@ fn bids_for_etc(other_lists: Size) -> List<Text> {
 test "an item that fits neither rival is a poor fit for both, and isn't set aside" {
   expect bids_for_etc(5) == ["metals: rivals", "colors: rivals", "set aside: etc 1"]
   expect bids_for_etc(6) == ["metals: poor_fit", "colors: poor_fit"]
-}
-
-test "README.md's example sets gold aside" {
-  left_out = each("", "solder")
-  contexts = six_lists().filter(context => context.name != left_out)
-  expansion = compete(contexts, ["metals: copper zinc tin", "colors: red blue"])
-  expect summary(expansion)
-    == ["metals: iron 1, nickel 1, rivals", "colors: green 1, rivals", "set aside: gold 1"]
-  expect expansion.reject("metals", "nickel").category("metals").items() == ["iron"]
-}
-
-test "README.md's review accepts lead and gold, and the colors lose green" {
-  expansion = compete(six_lists(), ["metals: copper zinc tin", "colors: red blue"])
-  expect expansion.near_misses("metals", 10).map(answer => (copy answer.item, answer.verdict))
-    == [("lead", :too_little_support), ("gold", :set_aside)]
-  expect expansion.why_not("metals", "green").verdict == :held(["colors"])
-
-  reviewed = expansion.accept("metals", "lead").accept("metals", "gold")
-  expect reviewed.categories.map(outcome => (copy outcome.accepted, outcome.items()))
-    == [(["gold", "lead"], ["iron", "nickel"]), ([], [])]
 }

@@ -1,7 +1,8 @@
 // Examples of how a category with three members or fewer picks its contexts.
 
-import kindred { Context, Options }
-import ./examples { compete, lists, padded, summary }
+import kindred { Context, Options, Request }
+import /samples { category }
+import ./examples { added, compete, lists, padded, run, summary }
 
 // Iron is only ever listed beside one of copper and zinc.
 fn twice_then_iron(items: Str) -> List<Context> {
@@ -32,6 +33,13 @@ test "a small category lowers min_members once its best lists have only members 
 test "a category with one seed goes on after its first addition" {
   contexts = lists(2, "copper zinc") + lists(2, "copper iron")
   expect summary(compete(contexts, ["metals: copper"])) == ["metals: iron 1, zinc 2, exhausted"]
+}
+
+test "a category that's still small can drift through an item that it shares" {
+  text = "a: tin zinc gold\nb: tin zinc gold\nc: red blue gold\nd: red blue gold"
+  categories = [category("metals", "tin zinc"), category("colors", "red blue")]
+  expansion = run(text, Request { categories })
+  expect added(expansion) == ["gold blue red", "gold tin zinc"] and expansion.contested == []
 }
 
 // The colors' own lists have three items each.
