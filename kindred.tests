@@ -2,7 +2,7 @@
 // rivals, small categories, reviewing, deciding and finishing, and the checks on random corpora.
 
 import ./samples { category, metals, vocabulary, words }
-import ./tests/examples { added, rivals, run }
+import ./tests/examples { added, grow, lists, rivals, run, summary }
 
 test "lists and pairs make the same corpus, whatever their order and repeats" {
   from_lists = Corpus.of([
@@ -21,6 +21,18 @@ test "lists and pairs make the same corpus, whatever their order and repeats" {
 
   expect from_lists.incidence == from_pairs.incidence
   expect from_lists.has_item("lead") and not from_lists.has_item("Lead")
+}
+
+test "lists with the same name are merged, which can change what's added" {
+  (first, second) = (words("copper zinc iron"), words("red green gold"))
+  others = lists(1, "copper zinc iron") + lists(1, "copper zinc green")
+  for (second_name, expected) in [
+    ("See also", "metals: green 1, iron 2, too_little_support"),
+    ("Colors", "metals: iron 1, too_little_support"),
+  ] {
+    two = [Context { name: "See also", items: first }, Context { name: second_name, items: second }]
+    expect summary(grow(two + others, metals("copper zinc"))) == [expected]
+  }
 }
 
 test "an empty corpus has no items" { expect not Corpus.of([]).has_item("") }

@@ -51,6 +51,18 @@ test "a seed can't be rejected, and nor can an item of an unknown category" {
   expect expansion.reject("medals", "gold") fails :unknown_category("medals")
 }
 
+test "a misspelled item can be rejected, to no effect, but can't be accepted" {
+  expansion = grow(eight_lists(), rivals())
+  rejected = expansion.reject("metals", "Nickel")
+  expect rejected.request.bans == [Ban { item: "Nickel", category: "metals" }]
+  expect summary(rejected)
+    == ["metals: iron 1, nickel 1, rivals", "colors: green 1, rivals", "set aside: gold 1"]
+  expect expansion.accept("metals", "Nickel") fails :accepted_unknown(Acceptance {
+    item: "Nickel",
+    category: "metals",
+  })
+}
+
 test "an accepted item settles a contest, changes other additions and may end a trace" {
   expect summary(grow(eight_lists(), rivals()))
     == ["metals: iron 1, nickel 1, rivals", "colors: green 1, rivals", "set aside: gold 1"]

@@ -91,6 +91,16 @@ test "accepting and rejecting still work in a finished category, and leave it fi
   expect_fresh(expansion, eight_lists(), expansion.request)
 }
 
+test "once a category is finished, a rejection leaves what the item led to" {
+  expansion = grow(eight_lists(), rivals()).reject("colors", "gold")
+  expect expansion.category("metals").items() == words("iron nickel gold silver")
+  expect expansion.reject("metals", "gold").category("metals").items() == words("iron nickel")
+
+  finished = expansion.finish("metals").reject("metals", "gold")
+  expect summary(finished)[0] == "metals: iron accepted, nickel accepted, silver accepted, finished"
+  expect finished.trace("metals", "silver") == []
+}
+
 test "finishing and reopening a full category gives it room again" {
   full = grow(eight_lists(), Request { ..rivals(), options: Options { max_additions: 1 } })
   expect full.categories[0].items() == ["iron"]

@@ -1,7 +1,8 @@
 // Examples in which a category might take or block an item that's plainly its rival's.
 
-import kindred { Context, Options }
-import ./examples { compete, lists, padded, summary }
+import kindred { Context, Expansion, Options, Request }
+import /samples { category, words }
+import ./examples { compete, grow, lists, padded, rivals, summary }
 
 fn with_lists_of_everything(count: Size) -> List<Context> {
   (metals, colors) = ("copper zinc tin iron lead", "red blue green pink brown")
@@ -25,6 +26,15 @@ test "with no rival, only a higher bar keeps a category from drifting through su
     == ["metals: iron 1, lead 1, blue 2, brown 2, green 2, pink 3, red 3, exhausted"]
   expect summary(compete(contexts, [metals], Options { strictness: 70 }))
     == ["metals: iron 1, lead 1, poor_fit"]
+}
+
+test "a rival doesn't stop drift through lists that have just half of its members" {
+  contexts =
+    with_lists_of_everything(0) + lists(6, "copper zinc tin iron lead red green pink brown")
+  expect summary(grow(contexts, rivals()))
+    == ["metals: iron 1, lead 1, brown 2, green 2, pink 2, rivals", "colors: no_specific_contexts"]
+  expect summary(grow(contexts, rivals(colors: "red blue green")))
+    == ["metals: iron 1, lead 1, exhausted", "colors: brown 1, pink 1, exhausted"]
 }
 
 test "a context may list half of each rival, and no more than half of any" {
@@ -69,4 +79,36 @@ fn bids_for_etc(other_lists: Size) -> List<Text> {
 test "an item that fits neither rival is a poor fit for both, and isn't set aside" {
   expect bids_for_etc(5) == ["metals: rivals", "colors: rivals", "set aside: etc 1"]
   expect bids_for_etc(6) == ["metals: poor_fit", "colors: poor_fit"]
+}
+
+// Ten categories have lists of just their own seeds, but those of a, b and j also have gold.
+fn ten_categories(exclusive: [List<Text>]) -> Expansion {
+  categories = words("a b c d e f g h i j").map(name => category(name, "{name}1 {name}2 {name}3"))
+  contexts = categories.flat_map(each => {
+    gold = if words("a b j").has(each.name) { " gold" } else { "" }
+    lists(if each.name == "j" { 6 } else { 2 }, each.seeds.join(" ") + gold)
+  })
+
+  grow(contexts, Request { categories, exclusive, options: Options { strictness: 20 } })
+}
+
+test "a bid that's outvoted in a small group contests nothing in a large one" {
+  (nine, two) = (words("a b c d e f g h i"), words("a j"))
+  var pairs: List<List<Text>> = [two]
+  for at, first in nine {
+    for second in nine[..at] { pairs.push([first, second]) }
+  }
+
+  expect pairs.size == 37
+  for exclusive in [List.filled(1, nine) + [two], List.filled(1, two) + [nine], pairs] {
+    expansion = ten_categories(exclusive)
+    expect summary(expansion).filter(line => not line.ends_with(": exhausted"))
+      == ["a: rivals", "b: gold 1, exhausted", "j: gold 1, exhausted"]
+    expect expansion.why_not("a", "gold").verdict == :held(["b", "j"])
+  }
+
+  apart = ten_categories([nine])
+  expect summary(apart).filter(line => not line.ends_with(": exhausted"))
+    == ["a: rivals", "b: rivals", "j: gold 1, exhausted", "set aside: gold 1"]
+  expect apart.contested[0].contestants.map(side => copy side.category) == ["a", "b"]
 }

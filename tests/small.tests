@@ -1,8 +1,8 @@
 // Examples of how a category with three members or fewer picks its contexts.
 
-import kindred { Context, Options, Request }
-import /samples { category }
-import ./examples { added, compete, lists, padded, run, summary }
+import kindred { Context, Expansion, Options, Request }
+import /samples { category, metals }
+import ./examples { added, compete, grow, into, lists, padded, run, summary }
 
 // Iron is only ever listed beside one of copper and zinc.
 fn twice_then_iron(items: Str) -> List<Context> {
@@ -24,6 +24,13 @@ test "a category with four members doesn't lower min_members to find something n
   expect summary(compete(twice_then_iron(seeds), ["metals: {seeds}"])) == ["metals: exhausted"]
 }
 
+test "accepted items count toward a category's size, so rejecting one can make it small" {
+  request = Request { ..metals("copper zinc"), acceptances: into("metals", "tin lead") }
+  expansion = grow(twice_then_iron("copper zinc tin lead"), request)
+  expect summary(expansion) == ["metals: lead accepted, tin accepted, exhausted"]
+  expect summary(expansion.reject("metals", "lead")) == ["metals: tin accepted, iron 1, exhausted"]
+}
+
 test "a small category lowers min_members once its best lists have only members and banned items" {
   expansion = compete(twice_then_iron("copper zinc brass"), ["metals: copper zinc"])
   expect summary(expansion) == ["metals: brass 1, iron 2, exhausted"]
@@ -43,17 +50,24 @@ test "a category that's still small can drift through an item that it shares" {
 }
 
 // The colors' own lists have three items each.
-fn with_stray_lists(length: Size) -> List<Text> {
+fn with_stray_lists(length: Size) -> Expansion {
   contexts = lists(5, "copper zinc nickel")
     + lists(20, "red blue green")
     + padded(2, "red nickel", length - 2)
-  summary(compete(contexts, ["metals: copper zinc", "colors: red"]))
+  compete(contexts, ["metals: copper zinc", "colors: red"])
 }
 
 test "a rival with one seed doesn't contest an item through lists over ten times as long as its own" {
-  expect with_stray_lists(31)
+  expect summary(with_stray_lists(31))
     == ["metals: nickel 1, exhausted", "colors: blue 1, green 2, exhausted"]
-  expect with_stray_lists(30).last() == "set aside: nickel 1"
+  expect summary(with_stray_lists(30)).last() == "set aside: nickel 1"
+}
+
+test "a small category picks its long lists once bans leave the short ones nothing to support" {
+  one_ban = with_stray_lists(31).reject("colors", "blue")
+  expect summary(one_ban) == ["metals: nickel 1, exhausted", "colors: green 1, exhausted"]
+  expect summary(one_ban.reject("colors", "green"))
+    == ["metals: rivals", "colors: rivals", "set aside: nickel 1"]
 }
 
 fn other_metals() -> List<Text> { List.filled_by(47, at => "metal {at.zero_pad(2)}") }
@@ -63,9 +77,10 @@ fn long_lists() -> List<Context> {
 }
 
 test "one short list can lift the bar over the long ones, unless strictness is lowered" {
-  (contexts, metals) = (long_lists() + lists(1, "copper zinc"), "metals: copper zinc tin")
-  expect summary(compete(contexts, [metals])) == ["metals: exhausted"]
-  expect compete(contexts, [metals], Options { strictness: 20 }).categories[0].items()
+  contexts = long_lists() + lists(1, "copper zinc")
+  expect summary(compete(contexts, ["metals: copper zinc tin"])) == ["metals: exhausted"]
+  expect compete(contexts, ["metals: copper zinc tin"], Options { strictness: 20 }).categories[0]
+      .items()
     == other_metals()
 }
 
