@@ -185,8 +185,7 @@ test "items whose scores are equal are ranked by name, however their shares add 
 }
 
 test "an item whose score is exactly the bar is admitted" {
-  // The bar is 40% of 2/8, and iron's score is (1 + 1 + 1/3 + 1/3 + 1/3) / 30.
-  // 0.1.
+  // The bar is 40% of 2/8, and iron's score is (1 + 1 + 1/3 + 1/3 + 1/3) / 30. Both are 0.1.
   text = """
     a: tin zinc iron
     b: tin zinc iron

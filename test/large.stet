@@ -236,7 +236,8 @@ fn request_for(teams: [List<Category>], options: Options) -> Request {
   }
 }
 
-// Every category bids for every item, as those with one seed do if some contexts list everything.
+// Each category has one seed, whose only contexts list everything. With no shorter list to keep it
+// from those, every category bids for every item.
 fn crowds(count: Int) {
   items = List.filled_by(50, at => "{at}")
   contexts = [Context { name: "a", items }, Context { name: "b", items }]

@@ -86,6 +86,10 @@ test "no supporting context listed more than half of a rival as its round began"
   }
 }
 
+// A small category's limit on length is ten times that of some context, which has at least two
+// items. So it never rules out a context of this length or less.
+const least_length_limit = 10 * 2
+
 test "a category only contests an item that it would have taken if it had been alone" (seed: u64) {
   world = random_world(seed, each(Shape.all))
   expansion = world.expanded()
@@ -104,7 +108,8 @@ test "a category only contests an item that it would have taken if it had been a
       var request = Request { categories: [Category { name: side.category, seeds }], options }
 
       // Alone, a small category may find some other item in far shorter lists, and keep to those.
-      if seeds.size <= 3 and side.support.any(each => world.length_of(each.context) > 20) {
+      if seeds.size <= 3
+          and side.support.any(each => world.length_of(each.context) > least_length_limit) {
         request.bans = world.items()
           .filter(item => item != contest.item and not seeds.has(item))
           .map(item => Ban { item })
