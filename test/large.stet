@@ -12,15 +12,42 @@ fn check(holds: Bool, what: Str) {
   if not holds { fail Wrong { what } }
 }
 
-fn timed(name: Str, contexts: [Context], request: Request) -> Expansion {
+data Timed<T: Owned> { value: T, time: Duration }
+
+fn timed<T: Owned, E>(work: fn() -> T fails E) -> Timed<T> fails E {
   start = Clock.monotonic()
-  corpus = Corpus.of(contexts)
-  indexed = Clock.monotonic()
-  expansion = expand(corpus, request)
+  value = work()
+  Timed { value, time: Clock.monotonic() - start }
+}
+
+fn check_time(what: Str, time: Duration, limit: Duration) {
+  Console.print("{what}: {time}, with a limit of {limit}")
+  check(time < limit, "{what} took too long")
+}
+
+fn timed_run(corpus: Corpus, request: Request) -> Timed<Expansion> {
+  timed(() => expand(corpus, request))
+}
+
+// Indexes and expands a corpus whose times are only printed.
+fn run(name: Str, contexts: [Context], request: Request) -> Expansion {
+  corpus = timed(() => Corpus.of(contexts))
+  expansion = timed_run(corpus.value, request)
+  size = contexts.sum(each => each.items.size)
   Console.print(
-    "{name}: {contexts.sum(each => each.items.size)} appearances, indexed in {indexed - start}, expanded in {Clock.monotonic() - indexed}"
+    "{name}: {size} appearances, indexed in {corpus.time}, expanded in {expansion.time}"
   )
-  expansion
+  expansion.value
+}
+
+fn have_same_results(a: Expansion, b: Expansion) -> Bool {
+  a.categories == b.categories and a.contested == b.contested
+}
+
+fn names_of(categories: [Category]) -> List<Text> { categories.map(each => each.name) }
+
+fn as_rivals(categories: [Category]) -> Request {
+  Request { categories, exclusive: [names_of(categories)] }
 }
 
 // Plants categories of `size` items, whose lists favor some items over others. A tenth of each list
@@ -43,15 +70,24 @@ fn planted_lists(category_count: Int, size: Int, lists_each: Int) -> List<Contex
   contexts
 }
 
+// The first of the planted categories. Their seeds are by default their three commonest items.
+fn planted_categories(count: Int, seeds: [Int] = [0, 1, 2]) -> List<Category> {
+  List.filled_by(count, at => Category { name: "{at}/", seeds: seeds.map(seed => "{at}/{seed}") })
+}
+
+fn count_added(outcomes: [Outcome]) -> Int { outcomes.sum(outcome => outcome.additions.size) }
+
+// Counts the additions that were planted in the category that took them.
+fn count_right(outcomes: [Outcome]) -> Int {
+  outcomes.sum(outcome => outcome.items().count(item => item.starts_with(outcome.name)))
+}
+
 // The first `wanted` of the planted categories are asked for, as rivals.
 fn planted(category_count: Int, wanted: Int) {
+  name = "{wanted} of {category_count} planted categories"
   contexts = planted_lists(category_count, 500, 2000)
-  categories =
-    List.filled_by(wanted, at => Category { name: "{at}/", seeds: ["{at}/0", "{at}/1", "{at}/2"] })
-  request = Request { categories, exclusive: [categories.map(each => each.name)] }
-  expansion = timed("{wanted} of {category_count} planted categories", contexts, request)
-  for outcome in expansion.categories {
-    right = outcome.items().count(item => item.starts_with(outcome.name))
+  for outcome in run(name, contexts, as_rivals(planted_categories(wanted))).categories {
+    right = count_right([outcome])
     check(right == outcome.additions.size, "{outcome.name} drifted")
     check(right >= 450, "{outcome.name} found only {right} items")
   }
@@ -60,120 +96,104 @@ fn planted(category_count: Int, wanted: Int) {
 // Questions shouldn't run the rounds again, and any number of decisions should cost about one run.
 fn review(category_count: Int, wanted: Int) {
   corpus = Corpus.of(planted_lists(category_count, 500, 2000))
-  names = List.filled_by(wanted, at => "{at}/")
-  categories = names.map(name => Category { name, seeds: ["{name}0", "{name}1", "{name}2"] })
-  start = Clock.monotonic()
-  expansion = expand(corpus, Request { categories, exclusive: [names] })
-  expanded = Clock.monotonic()
-  answers = List.filled_by(1000, at => {
-    expansion.why_not(names[at % wanted], "{at * 7 % category_count}/{at % 500}")
-  })
+  first = timed_run(corpus, as_rivals(planted_categories(wanted)))
+  Console.print("a review of {wanted}: {first.time} to run")
+  check_questions(first.value, category_count, limit: first.time + 200ms)
+  check_decisions(first.value, limit: first.time * 2 + 500ms)
+}
 
-  asked = Clock.monotonic()
-  missed = names.flat_map(name => expansion.near_misses(name, Int.max_value()))
-  listed = Clock.monotonic()
+fn check_questions(expansion: Expansion, category_count: Int, limit: Duration) {
+  names = names_of(expansion.request.categories)
+  answers = timed(() => List.filled_by(1000, at => {
+    expansion.why_not(names[at % names.size], "{at * 7 % category_count}/{at % 500}")
+  }))
 
-  // Each category accepts 400 of its items. The second call overrules every one of those.
-  acceptances = names.flat_map(category => {
+  check(
+    answers.value.count(each => each.evidence is not none) >= 900,
+    "the questions were too easy",
+  )
+  check_time("1000 questions", answers.time, limit)
+
+  missed = timed(() => names.flat_map(name => expansion.near_misses(name, Int.max_value())))
+  check_time("{missed.value.size} near misses", missed.time, limit)
+}
+
+// Each category accepts 400 of its items. Each later call overrules all of the one before it.
+fn check_decisions(expansion: Expansion, limit: Duration) {
+  acceptances = names_of(expansion.request.categories).flat_map(category => {
     List.filled_by(400, at => Acceptance { item: "{category}{at + 3}", category })
   })
 
-  accepted = expansion.with_decisions(acceptances, [])
   bans = acceptances.map(each => Ban { item: each.item, category: each.category })
-  banned = accepted.with_bans(bans)
-  restored = banned.with_decisions(acceptances, [])
-  (time_run, time_decided) = (expanded - start, (Clock.monotonic() - listed) / 3)
+  accepted = timed(() => expansion.with_decisions(acceptances, []))
+  banned = timed(() => accepted.value.with_bans(bans))
+  restored = timed(() => banned.value.with_decisions(acceptances, []))
 
-  Console.print(
-    "a review of {wanted}: {time_run} to run, {asked - expanded} for 1000 questions, {listed - asked} for {missed.size} near misses, and {time_decided} for {bans.size} decisions"
-  )
-  check(answers.count(each => each.evidence is not none) >= 900, "the questions were too easy")
-  check(asked - expanded < time_run + 200ms, "the questions took longer than the run")
-  check(listed - asked < time_run + 200ms, "the near misses took longer than the run")
-  check(banned.request.acceptances.is_empty(), "the bans left acceptances standing")
+  check(banned.value.request.acceptances.is_empty(), "the bans left acceptances standing")
   check(
-    restored.request == accepted.request and restored.categories == accepted.categories,
+    restored.value.request == accepted.value.request
+      and have_same_results(restored.value, accepted.value),
     "accepting didn't lift the bans",
   )
-  check(time_decided < time_run * 2 + 500ms, "the decisions took longer than a run")
+  check_time("{bans.size} decisions", (accepted.time + banned.time + restored.time) / 3, limit)
 }
 
 // Reviews some rivals one at a time. Each takes its best near misses, loses its last addition and
 // is finished, and should then be left alone by the work on the others.
 fn finishing(category_count: Int, wanted: Int, reviewed: Int) {
   corpus = Corpus.of(planted_lists(category_count, 500, 200))
-  names = List.filled_by(wanted, at => "{at}/")
-  categories = names.map(name => Category { name, seeds: ["{name}0", "{name}1", "{name}2"] })
-  var expansion = expand(corpus, Request { categories, exclusive: [names] })
+  categories = planted_categories(wanted)
+  var expansion = expand(corpus, as_rivals(categories))
   var as_left = List<Outcome>(), time_finishing = 0s, time_running = 0s
-  for category in names[..reviewed] {
+  for category in names_of(categories[..reviewed]) {
     missed =
       expansion.near_misses(category, 10).map(each => Acceptance { item: each.item, category })
     last = expansion.category(category).items().last_items(1).map(item => Ban { item, category })
     decided = expansion.with_decisions(missed, last)
     outcome = decided.category(category)
-
-    start = Clock.monotonic()
-    expansion = decided.finish(category)
-    middle = Clock.monotonic()
-    saved = expand(corpus, expansion.request)
-    time_finishing += middle - start
-    time_running += Clock.monotonic() - middle
-
-    check(saved.categories == expansion.categories, "the saved review differs")
+    finished = timed(() => decided.finish(category))
+    saved = timed_run(corpus, finished.value.request)
+    check(saved.value.categories == finished.value.categories, "the saved review differs")
     check(not outcome.additions.is_empty(), "{category} had nothing to keep")
+
     accepted = (outcome.accepted + outcome.items()).sorted()
     as_left.push(Outcome { name: category, accepted, additions: [], stop: :finished })
+    time_finishing += finished.time
+    time_running += saved.time
+    expansion = finished.value
   }
 
-  start = Clock.monotonic()
-  reopened = expansion.reopen(names[0])
-  time_reopening = Clock.monotonic() - start
-
-  Console.print(
-    "finishing {reviewed} of {wanted}: {time_running / reviewed} to run, {time_finishing / reviewed} to finish one, and {time_reopening} to reopen one"
-  )
   check(expansion.categories[..reviewed] == as_left, "a finished category changed")
-  check(reopened.categories[1..reviewed] == as_left[1..], "reopening changed another category")
-  check(time_finishing < time_running * 2 + 500ms, "finishing took longer than a run")
-  check(time_reopening < time_running / reviewed * 2 + 500ms, "reopening took longer than a run")
+  check_time("finishing {reviewed} of {wanted}", time_finishing, time_running * 2 + 500ms)
+
+  reopened = timed(() => expansion.reopen(categories[0].name))
+  check(
+    reopened.value.categories[1..reviewed] == as_left[1..],
+    "reopening changed another category",
+  )
+  check_time("reopening one", reopened.time, time_running / reviewed * 2 + 500ms)
 }
 
 // The lists are few and the seeds are rare, so most pairs only meet where every item does.
 fn rare_seeds(count: Int) {
-  categories =
-    List.filled_by(count, at => Category { name: "{at}/", seeds: ["{at}/60", "{at}/61"] })
-  request = Request { categories, exclusive: [categories.map(each => each.name)] }
-  outcomes = timed("rare seeds", planted_lists(count, 200, 200), request).categories
+  request = as_rivals(planted_categories(count, seeds: [60, 61]))
+  outcomes = run("rare seeds", planted_lists(count, 200, 200), request).categories
   started = outcomes.count(outcome => not outcome.additions.is_empty())
   check(started * 100 >= count * 95, "only {started} categories grew from rare seeds")
-
-  right = outcomes.sum(outcome => outcome.items().count(item => item.starts_with(outcome.name)))
-  check(right * 100 >= outcomes.sum(outcome => outcome.additions.size) * 99, "rare seeds drifted")
+  check(count_right(outcomes) * 100 >= count_added(outcomes) * 99, "rare seeds drifted")
 }
 
 // One seed sets no bar, so only their length keeps it from the lists of everything.
 fn single_seeds(count: Int) {
   corpus = Corpus.of(planted_lists(count, 200, 100))
-  names = List.filled_by(count, at => "{at}/")
   options = Options { max_additions: 10 }
-  threes = names.map(name => Category { name, seeds: ["{name}0", "{name}1", "{name}2"] })
-  ones = names.map(name => Category { name, seeds: ["{name}0"] })
+  three = timed_run(corpus, Request { categories: planted_categories(count), options })
+  one = timed_run(corpus, Request { categories: planted_categories(count, seeds: [0]), options })
 
-  start = Clock.monotonic()
-  _ = expand(corpus, Request { categories: threes, options })
-  middle = Clock.monotonic()
-  outcomes = expand(corpus, Request { categories: ones, options }).categories
-  (time_three, time_one) = (middle - start, Clock.monotonic() - middle)
-
-  added = outcomes.sum(outcome => outcome.additions.size)
-  right = outcomes.sum(outcome => outcome.items().count(item => item.starts_with(outcome.name)))
-  Console.print(
-    "single seeds: {added} additions in {time_one}, against {time_three} with three seeds each"
-  )
-  check(time_one < time_three * 3 + 1s, "single seeds were slow")
-  check(right == added, "single seeds drifted")
+  added = count_added(one.value.categories)
+  check(count_right(one.value.categories) == added, "single seeds drifted")
   check(added >= count * 9, "single seeds only added {added} items")
+  check_time("{added} additions from single seeds", one.time, three.time * 3 + 1s)
 }
 
 // Words that are in every category's lists fit none of them, so they stay free, and are scored in
@@ -190,48 +210,36 @@ fn common_words(category_count: Int, word_count: Int) {
     }
   }
 
-  categories = List.filled_by(category_count, at => Category {
-    name: "{at}/",
-    seeds: ["{at}/0", "{at}/1", "{at}/2"],
-  })
-
   corpus = Corpus.of(contexts)
-  request = request_for([categories], Options {})
-  start = Clock.monotonic()
-  banned = expand(corpus, Request { ..request, bans: words.map(item => Ban { item }) })
-  middle = Clock.monotonic()
-  free = expand(corpus, request)
-  (time_banned, time_free) = (middle - start, Clock.monotonic() - middle)
-
-  Console.print("{word_count} common words: {time_banned} banned, and {time_free} free")
+  request = as_rivals(planted_categories(category_count))
+  banned = timed_run(corpus, Request { ..request, bans: words.map(item => Ban { item }) })
+  free = timed_run(corpus, request)
   check(
-    free.categories.map(each => each.items()) == banned.categories.map(each => each.items())
-      and free.contested == banned.contested,
+    free.value.categories.map(each => each.items())
+        == banned.value.categories.map(each => each.items())
+      and free.value.contested == banned.value.contested,
     "common words changed the results",
   )
-  check(time_free < time_banned * 3 + 500ms, "common words slowed the categories down")
+  check_time("{word_count} common words", free.time, banned.time * 3 + 500ms)
 }
 
 // Categories in different teams aren't rivals, so asking for the teams together should give what
 // asking for each does, in about the same time.
 fn check_teams(name: Str, contexts: [Context], teams: [List<Category>], options: Options) {
   corpus = Corpus.of(contexts)
-  start = Clock.monotonic()
-  apart = teams.flat_map(team => copy expand(corpus, request_for([team], options)).categories)
-  middle = Clock.monotonic()
-  together = expand(corpus, request_for(teams, options)).categories
-  (time_apart, time_together) = (middle - start, Clock.monotonic() - middle)
-
-  Console.print("{name}: {time_apart} apart, and {time_together} together")
-  check(together.any(outcome => not outcome.additions.is_empty()), "{name} never bid")
-  check(together == apart, "{name} changed each other's results")
-  check(time_together < time_apart * 10 + 1s, "{name} slowed each other down")
+  apart = timed(
+    () => teams.flat_map(team => copy expand(corpus, request_for([team], options)).categories)
+  )
+  together = timed_run(corpus, request_for(teams, options))
+  check(count_added(together.value.categories) > 0, "{name} never bid")
+  check(together.value.categories == apart.value, "{name} changed each other's results")
+  check_time(name, together.time, apart.time * 10 + 1s)
 }
 
 fn request_for(teams: [List<Category>], options: Options) -> Request {
   Request {
     categories: teams.flat_map(team => copy team),
-    exclusive: teams.filter(team => team.size > 1).map(team => team.map(each => each.name)),
+    exclusive: teams.filter(team => team.size > 1).map(team => names_of(team)),
     options,
   }
 }
@@ -265,13 +273,10 @@ fn crowded_teams(count: Int, size: Int) {
 // rivals, but for a parent and its own child. Returns the request that says so in the fewest
 // groups.
 fn families(count: Int) -> Request {
-  children = List.filled_by(count * 10, at => "{at}/")
+  var request = as_rivals(planted_categories(count * 10))
+  children = names_of(request.categories)
   parents = List.filled_by(count, at => "parent {at}")
-  var request = Request {
-    categories: children.map(name => Category { name, seeds: ["{name}0", "{name}1", "{name}2"] }),
-    exclusive: [children, parents],
-  }
-
+  request.exclusive.push(parents)
   for at, name in parents {
     own = children[at * 10..at * 10 + 10]
     request.categories.push(Category { name, seeds: own.map(child => "{child}0") })
@@ -293,64 +298,46 @@ fn in_pairs(request: Request) -> Request {
   Request { ..request, exclusive: pairs.keys() }
 }
 
+// Two ways of declaring the same rivals should give the same results, in about the same time.
+fn check_same_rivals(name: Str, split: Timed<Expansion>, whole: Timed<Expansion>) {
+  check(have_same_results(split.value, whole.value), "{name} changed the results")
+  check_time(name, split.time, whole.time * 2 + 500ms)
+}
+
 // Rivals in pairs should give what they do in groups, in about the same time. So should a decision.
 fn paired_families(count: Int) {
   corpus = Corpus.of(planted_lists(count * 10, 100, 400))
-  var runs = List<Expansion>(), times = List<Duration>()
-  for request in [families(count), in_pairs(families(count))] {
-    start = Clock.monotonic()
-    expansion = expand(corpus, request)
-    middle = Clock.monotonic()
-    rejected = expansion.reject("0/", "0/3")
-    times.append([middle - start, Clock.monotonic() - middle])
-    runs.append([expansion, rejected])
-  }
+  grouped = timed_run(corpus, families(count))
+  paired = timed_run(corpus, in_pairs(families(count)))
+  check_same_rivals("{paired.value.request.exclusive.size} pairs", paired, grouped)
 
-  Console.print(
-    "{count} families: {times[0]} and {times[1]} to run and reject in {runs[0].request.exclusive.size} groups, and {times[2]} and {times[3]} in {runs[2].request.exclusive.size} pairs"
+  grouped_rejection = timed(() => grouped.value.reject("0/", "0/3"))
+  paired_rejection = timed(() => paired.value.reject("0/", "0/3"))
+  check(
+    grouped_rejection.value.categories != grouped.value.categories,
+    "the rejection changed nothing",
   )
-  check(runs[0].categories != runs[1].categories, "the rejection changed nothing")
-  for at in 0..2 {
-    (grouped, paired) = (runs[at], runs[at + 2])
-    check(
-      paired.categories == grouped.categories and paired.contested == grouped.contested,
-      "pairs changed the results",
-    )
-    check(times[at + 2] < times[at] * 2 + 500ms, "pairs were slower than groups")
-  }
+  check_same_rivals("a rejection among those pairs", paired_rejection, grouped_rejection)
 }
 
 // Any small groups that make everyone rivals should take about as long as one group does. These
 // come in no order, and each names two blocks of categories.
 fn small_groups(count: Int) {
   corpus = Corpus.of(planted_lists(count, 30, 150))
-  names = List.filled_by(count, at => "{at}/")
-  categories = names.map(name => Category { name, seeds: ["{name}0", "{name}1", "{name}2"] })
-  var request = Request { categories, exclusive: [names] }
-  start = Clock.monotonic()
-  whole = expand(corpus, request)
-  time_whole = Clock.monotonic() - start
+  categories = planted_categories(count)
+  whole = timed_run(corpus, as_rivals(categories))
 
   var rng = random.new(3)
   for size in 1..=4 {
-    blocks = names.chunks(size).map(block => copy block)
+    blocks = categories.chunks(size).map(block => names_of(block))
     var exclusive = List<List<Text>>()
     for at, first in blocks {
       for second in blocks[..at] { exclusive.push(first + second) }
     }
 
     rng.shuffle(edit exclusive)
-    request.exclusive = exclusive
-    before = Clock.monotonic()
-    split = expand(corpus, request)
-    time_split = Clock.monotonic() - before
-
-    Console.print("groups of {2 * size}: {time_split}, against {time_whole} for one group")
-    check(
-      split.categories == whole.categories and split.contested == whole.contested,
-      "groups of {2 * size} changed the results",
-    )
-    check(time_split < time_whole * 2 + 500ms, "groups of {2 * size} were slow")
+    split = timed_run(corpus, Request { categories: copy categories, exclusive })
+    check_same_rivals("groups of {2 * size}", split, whole)
   }
 }
 
@@ -359,18 +346,15 @@ fn long_lists(size: Int) {
   items = List.filled_by(size, at => "{at}")
   contexts = [Context { name: "a", items }, Context { name: "b", items }]
   request = Request { categories: [Category { name: "all", seeds: ["0", "1"] }] }
-  expansion = timed("two long lists", contexts, request)
+  expansion = run("two long lists", contexts, request)
   check(expansion.categories[0].additions.size == size - 2, "the lists weren't finished")
 
-  start = Clock.monotonic()
-  accepted = expansion.with_decisions(items.map(item => Acceptance { item, category: "all" }), [])
-  Console.print("accepting all of them: {Clock.monotonic() - start}")
-  check(accepted.categories[0].accepted.size == size - 2, "the lists weren't accepted")
-
-  middle = Clock.monotonic()
-  finished = expansion.finish("all")
-  Console.print("finishing them: {Clock.monotonic() - middle}")
-  check(finished.categories[0].accepted.size == size - 2, "finishing lost some items")
+  acceptances = items.map(item => Acceptance { item, category: "all" })
+  accepted = timed(() => expansion.with_decisions(acceptances, []))
+  finished = timed(() => expansion.finish("all"))
+  Console.print("all of their items: accepted in {accepted.time}, finished in {finished.time}")
+  check(accepted.value.categories[0].accepted.size == size - 2, "the lists weren't accepted")
+  check(finished.value.categories[0].accepted.size == size - 2, "finishing lost some items")
 }
 
 // Each item leads only to the next, so there are as many rounds as items.
@@ -381,7 +365,7 @@ fn chain(size: Int) {
   })
 
   request = Request { categories: [Category { name: "chain", seeds: ["0", "1"] }] }
-  trace = timed("a chain", contexts, request).trace("chain", "{size + 1}")
+  trace = run("a chain", contexts, request).trace("chain", "{size + 1}")
   check(trace is some(links) and links[0].round == size, "the chain's end wasn't reached")
 }
 
