@@ -1,9 +1,8 @@
 // Decides between the categories that want the same item in the same round.
 
 import ./plan { CategoryId, Plan }
+import ./rivalry { Field, rivals_are_in_the_field }
 import ./survey { Share }
-
-part proofs/contest
 
 // `support` is the number of the category's picked contexts that list the item. `score` has no say
 // here, and is kept to rank the item if the bid wins.
@@ -50,23 +49,25 @@ pub fn judge(plan: Plan, bids: [Bid]) -> Ruling {
   if bids.size == 1 { return Ruling { unopposed: copy bids, contested: [] } }
 
   standing = drop_outvoted(plan, bids)
-  field = Field.of(plan, standing)
+  field = Field.of(plan.rivalry, standing)
   prove every bid in standing {
-    field.has_rival(plan, bid.category, 0)
+    field.has_rival(plan.rivalry, bid.category, 0)
       == any other in standing { plan.opposes(bid.category, other.category) }
   } by {
-    rivals_are_in_the_field(plan, standing, field, bid.category, 0)
+    rivals_are_in_the_field(plan.rivalry, standing, field, bid.category, 0)
   }
 
   prove every bid in standing {
     every other in standing {
-      if plan.opposes(bid.category, other.category) { field.has_rival(plan, other.category, 0) }
+      if plan.opposes(bid.category, other.category) {
+        field.has_rival(plan.rivalry, other.category, 0)
+      }
     }
   }
 
   Ruling {
-    unopposed: standing.filter(bid => not field.has_rival(plan, bid.category, 0)),
-    contested: standing.filter(bid => field.has_rival(plan, bid.category, 0)),
+    unopposed: standing.filter(bid => not field.has_rival(plan.rivalry, bid.category, 0)),
+    contested: standing.filter(bid => field.has_rival(plan.rivalry, bid.category, 0)),
   }
 }
 
@@ -77,14 +78,15 @@ fn drop_outvoted(plan: Plan, bids: [Bid]) -> List<Bid> {
   claim if bids.all_distinct(bid => bid.category) { result.all_distinct(bid => bid.category) }
 
   ratio = plan.options.winning_ratio else return copy bids
-  field = Field.of(plan, bids)
+  field = Field.of(plan.rivalry, bids)
   prove every bid in bids {
-    field.has_rival(plan, bid.category, i128(ratio) * bid.support) == is_outvoted(plan, bids, bid)
+    field.has_rival(plan.rivalry, bid.category, i128(ratio) * bid.support)
+      == is_outvoted(plan, bids, bid)
   } by {
-    rivals_are_in_the_field(plan, bids, field, bid.category, i128(ratio) * bid.support)
+    rivals_are_in_the_field(plan.rivalry, bids, field, bid.category, i128(ratio) * bid.support)
   }
 
-  bids.filter(bid => not field.has_rival(plan, bid.category, i128(ratio) * bid.support))
+  bids.filter(bid => not field.has_rival(plan.rivalry, bid.category, i128(ratio) * bid.support))
 }
 
 // Returns the rivals whose bids have the winning ratio over a bid.
@@ -99,66 +101,4 @@ pub fn outvoters(plan: Plan, bids: [Bid], bid: Bid) -> List<CategoryId> {
   ratio = plan.options.winning_ratio else return []
   stronger = bids.filter(other => other.support >= i128(ratio) * bid.support)
   stronger.map(other => other.category).filter(other => plan.are_rivals(other, bid.category))
-}
-
-// The bids for an item, sorted so that a bid needn't be compared with those of categories that
-// aren't its rivals, of which there may be thousands.
-type Field { by_group: Groups, by_paired: Map<CategoryId, List<Bid>> }
-
-// The bids in each exclusive group.
-type Groups = Map<Int, List<Bid>>
-
-fn Field.of(plan: Plan, bids: [Bid]) -> Field {
-  proved require every bid in bids { Int(bid.category) < plan.categories.size }
-  claim result.is_of(plan, bids)
-
-  paired = bids.filter(bid => not plan.paired[bid.category].is_empty())
-  Field { by_group: by_group(plan, bids), by_paired: paired.group_by(bid => bid.category) }
-}
-
-fn by_group(plan: Plan, bids: [Bid]) -> Groups {
-  proved require every bid in bids { Int(bid.category) < plan.categories.size }
-  claim are_groups_of(plan, bids, result)
-
-  var groups = Groups()
-  for at, bid in bids {
-    invariant are_groups_of(plan, bids[..at], groups)
-
-    spec before = groups
-    own = plan.categories[bid.category].groups
-    for group in own {
-      invariant every other: Int, each: Bid {
-        is_in(groups, other, each)
-          == (is_in(before, other, each)
-            or (each == bid and own.has(other) and not _rest.has(other)))
-      }
-
-      groups.get_or_insert(group, []).push(bid)
-    }
-  }
-
-  groups
-}
-
-// Whether a rival of a category has a bid with at least this much support.
-fn Field.has_rival(self, plan: Plan, category: CategoryId, support: i128) -> Bool {
-  require Int(category) < plan.categories.size
-
-  in_a_group = plan.categories[category].groups.any(group => {
-    @by_group.get(group) is some(bids) and has_other(bids, category, support)
-  })
-
-  if in_a_group { return true }
-
-  // This goes through the paired rivals or the bidders, whichever are fewer.
-  rivals = plan.paired[category]
-  if rivals.size <= @by_paired.size {
-    rivals.any(rival => @by_paired.get(rival) is some(bids) and has_other(bids, category, support))
-  } else {
-    @by_paired.any((bidder, bids) => has_other(bids, category, support) and rivals.has(bidder))
-  }
-}
-
-fn has_other(bids: [Bid], category: CategoryId, support: i128) -> Bool {
-  bids.any(other => other.category != category and other.support >= support)
 }

@@ -5,7 +5,7 @@ import ./samples { category, incidence_of, words }
 fn verdicts(groups: [Str], supports: [Size], options: Options = Options {}) -> Text {
   categories = ["a", "b", "c"].map(name => category(name, name))
 
-  // Groups of one make no rivals, but the groups that overlap them are recorded as pairs.
+  // Groups of one make no rivals, but the groups that overlap them are kept as pairs.
   exclusive = words(each("", "a b c")).map(name => words(name)) + groups.map(words)
   request = Request { categories, exclusive, options }
   bids = List.filled_by(supports.size, i => Bid { category: CategoryId(i), support: supports[i] })

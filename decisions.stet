@@ -84,8 +84,11 @@ pub spec fn is_taken_back(
 // Adds one call's decisions to a request, and drops the earlier ones that they overrule. Decisions
 // that can't both stand are left in, so that the request is refused as a fresh one would be.
 pub fn revise(request: Request, plan: Plan, acceptances: [Acceptance], bans: [Ban]) -> Request {
-  proved require every a: Text, b: Text { plan.names_rivals(a, b) == request.are_rivals(a, b) }
-  proved require every name: Text { plan.names_finished(name) == request.finished.has(name) }
+  proved require every a: Text, b: Text {
+    plan.are_rivals_by_name(a, b) == request.are_rivals(a, b)
+  }
+
+  proved require every name: Text { plan.is_finished_by_name(name) == request.finished.has(name) }
   claim is_revision(result, request, acceptances, bans)
 
   (accepted, banned) = (Set.of(acceptances), Set.of(bans))
@@ -107,7 +110,7 @@ pub fn revise(request: Request, plan: Plan, acceptances: [Acceptance], bans: [Ba
   // A finished category doesn't give an item up to a rival.
   kept_acceptances = request.acceptances.filter(each => {
     not is_covered(banned, each)
-      and (plan.names_finished(each.category) or not has_rival_in(plan, by_item, each))
+      and (plan.is_finished_by_name(each.category) or not has_rival_in(plan, by_item, each))
   })
 
   Request { ..request, bans: kept_bans + bans, acceptances: kept_acceptances + acceptances }
@@ -130,5 +133,5 @@ fn is_covered(bans: Set<Ban>, acceptance: Acceptance) -> Bool {
 
 fn has_rival_in(plan: Plan, by_item: Map<Text, List<Acceptance>>, acceptance: Acceptance) -> Bool {
   by_item.get(acceptance.item) is some(others)
-    and others.any(other => plan.names_rivals(acceptance.category, other.category))
+    and others.any(other => plan.are_rivals_by_name(acceptance.category, other.category))
 }

@@ -2,16 +2,12 @@
 
 import ./incidence { Incidence, ItemId }
 import ./request { Acceptance, Ban, Clash, Options, Problem, Request, Seed, SharedSeed }
+import ./rivalry { Rivalry }
 
 part proofs/plan
 
 // Categories are numbered in the request's order.
 pub type CategoryId = index of Plan.categories
-
-// A category may be in thousands of small exclusive groups, which would be slow to search. So one
-// with no more names than this is recorded as pairs, if it overlaps an earlier group. A large group
-// would make too many pairs.
-const few_names = 8
 
 pub data Category {
   name: Text,
@@ -19,16 +15,11 @@ pub data Category {
   seeds: List<ItemId> = [],
   accepted: Set<ItemId> = Set(),
   banned: Set<ItemId> = Set(),
-  // The positions of the exclusive groups that name this category, but for those in `paired`.
-  groups: Set<Int> = Set(),
 }
-
-// The rivals that each category has from the groups that are recorded as pairs.
-pub type Pairs = SideTable<CategoryId, Set<CategoryId>>
 
 pub type Plan {
   pub readonly categories: List<Category>,
-  pub readonly paired: Pairs,
+  pub readonly rivalry: Rivalry,
   pub readonly options: Options,
   pub readonly finished: Set<CategoryId>,
   by_name: Map<Text, CategoryId>,
@@ -37,8 +28,7 @@ pub type Plan {
   claim @categories.size <= 1 << 32
   claim every name, id in @by_name { Int(id) < @categories.size and @categories[id].name == name }
   claim every id, category in @categories { @by_name.get(category.name) == CategoryId(id) }
-  claim @paired.items.size == @categories.size
-  claim every a: CategoryId, b: CategoryId { has_pair(@paired, a, b) == has_pair(@paired, b, a) }
+  claim @rivalry.category_count() == @categories.size
 
 // Whether a plan says of ids just what a request says of their names.
 pub spec fn Plan.follows(self, incidence: Incidence, request: Request) -> Bool {
@@ -178,7 +168,7 @@ pub fn Plan.new(incidence: Incidence, request: Request) -> Plan fails Problem {
       every name in done { request.has_category(name) }
     }
 
-    plan.add_group(group, names)
+    plan.rivalry.add_group(plan.ids_of(names))
   }
 
   for at, ban in request.bans {
@@ -226,7 +216,7 @@ pub fn Plan.new(incidence: Incidence, request: Request) -> Plan fails Problem {
     plan.categories[id].seeds = plan.find_seeds(incidence, CategoryId(id), category.seeds)
   }
 
-  plan.finished = plan.ids_of(request.finished)
+  plan.finished = Set.of(plan.ids_of(request.finished))
   prove every a, first in plan.categories {
     every b, second in plan.categories {
       plan.opposes(CategoryId(a), CategoryId(b)) == request.are_rivals(first.name, second.name)
@@ -260,12 +250,12 @@ fn Plan.of_names(request: Request) -> Plan fails Problem {
     result.has_names_of(request)
       and result.options == request.options
       and result.banned_everywhere.is_empty()
-      and every rivals in result.paired.items { rivals.is_empty() }
+      and every a: CategoryId, b: CategoryId { not result.opposes(a, b) }
   }
 
   claim if succeeds {
     every category in result.categories {
-      category.groups.is_empty() and category.banned.is_empty() and category.accepted.is_empty()
+      category.banned.is_empty() and category.accepted.is_empty()
     }
   }
 
@@ -280,7 +270,6 @@ fn Plan.of_names(request: Request) -> Plan fails Problem {
     invariant categories.size == id and id <= 1 << 32
     invariant every at, each in categories {
       each.name == request.categories[at].name
-        and each.groups.is_empty()
         and each.banned.is_empty()
         and each.accepted.is_empty()
     }
@@ -292,92 +281,14 @@ fn Plan.of_names(request: Request) -> Plan fails Problem {
     categories.push(Category { name: category.name })
   }
 
-  paired = Pairs.filled(categories, Set())
+  rivalry = Rivalry(categories.size)
   Plan {
     categories,
-    paired,
+    rivalry,
     options: request.options,
     finished: Set(),
     by_name,
     banned_everywhere: Set(),
-  }
-}
-
-fn Plan.add_group(edit self, group: Int, names: [Text]) fails Problem {
-  proved require @has_groups_before(group)
-  claim @options == old @options
-    and identical(@banned_everywhere, old @banned_everywhere)
-    and @categories.size == old @categories.size
-  claim every id, was in old @categories {
-    @categories[id].name == was.name
-      and identical(@categories[id].banned, was.banned)
-      and identical(@categories[id].accepted, was.accepted)
-  }
-
-  claim if succeeds {
-    @has_groups_before(group + 1) and every a, first in @categories {
-      every b, second in @categories {
-        @opposes(CategoryId(a), CategoryId(b))
-          == ((old self).opposes(CategoryId(a), CategoryId(b))
-            or (a != b and names.has(first.name) and names.has(second.name)))
-      }
-    }
-  }
-
-  claim if succeeds {
-    every name in names {
-      any category in @categories { category.name == name }
-    }
-  }
-
-  claim if fails problem {
-    problem is :unknown_category(name)
-      and names.has(name)
-      and every category in @categories { category.name != name }
-  }
-
-  ids = @ids_of(names)
-  if names.size <= few_names and ids.any(id => not @categories[id].groups.is_empty()) {
-    pair_up(edit @paired, ids)
-  } else {
-    for id in ids {
-      invariant @categories.size == old @categories.size
-      invariant every at, was in old @categories {
-        every other: Int {
-          @categories[at].groups.has(other)
-            == (was.groups.has(other)
-              or (other == group and ids.has(CategoryId(at)) and not _rest.has(CategoryId(at))))
-        }
-      }
-
-      @categories[id].groups.add(group)
-    }
-  }
-}
-
-fn pair_up(edit paired: Pairs, ids: Set<CategoryId>) {
-  proved require every id in ids { Int(id) < paired.items.size }
-  claim paired.items.size == old paired.items.size
-  claim every a: CategoryId, b: CategoryId {
-    has_pair(paired, a, b) == (has_pair(old paired, a, b) or (a != b and ids.has(a) and ids.has(b)))
-  }
-
-  for first in ids {
-    invariant every a: CategoryId, b: CategoryId {
-      has_pair(paired, a, b)
-        == (has_pair(old paired, a, b)
-          or (a != b and ids.has(a) and not _rest.has(a) and ids.has(b)))
-    }
-
-    spec before = paired
-    for second in ids {
-      invariant every a: CategoryId, b: CategoryId {
-        has_pair(paired, a, b)
-          == (has_pair(before, a, b) or (a == first and a != b and ids.has(b) and not _rest.has(b)))
-      }
-
-      if first != second { paired[first].add(second) }
-    }
   }
 }
 
@@ -397,7 +308,7 @@ pub fn Plan.id_of(self, name: Str) -> CategoryId fails Problem {
   @by_name.get(name) else fail :unknown_category(name)
 }
 
-fn Plan.ids_of(self, names: [Text]) -> Set<CategoryId> fails Problem {
+fn Plan.ids_of(self, names: [Text]) -> List<CategoryId> fails Problem {
   claim if succeeds {
     every id in result { Int(id) < @categories.size }
   }
@@ -415,22 +326,12 @@ fn Plan.ids_of(self, names: [Text]) -> Set<CategoryId> fails Problem {
       and every category in @categories { category.name != name }
   }
 
-  Set.of(names.map(name => @id_of(name)))
+  names.map(name => @id_of(name))
 }
 
 // The claims use `opposes` and `bars` in place of `are_rivals` and `is_banned`, since these have an
 // answer for any id.
-pub spec fn Plan.opposes(self, a: CategoryId, b: CategoryId) -> Bool {
-  a != b
-    and Int(a) < @categories.size
-    and Int(b) < @categories.size
-    and (has_pair(@paired, a, b)
-      or any group in @categories[a].groups { @categories[b].groups.has(group) })
-}
-
-spec fn has_pair(paired: Pairs, a: CategoryId, b: CategoryId) -> Bool {
-  paired.get(a) is some(rivals) and rivals.has(b)
-}
+pub spec fn Plan.opposes(self, a: CategoryId, b: CategoryId) -> Bool { @rivalry.opposes(a, b) }
 
 pub spec fn Plan.bars(self, category: CategoryId, item: ItemId) -> Bool {
   @banned_everywhere.has(item)
@@ -441,23 +342,21 @@ pub fn Plan.are_rivals(self, a: CategoryId, b: CategoryId) -> Bool {
   require Int(a) < @categories.size and Int(b) < @categories.size
   claim result == @opposes(a, b)
 
-  // Most requests have no pairs, and this is asked too often to search an empty set.
-  is_paired = not @paired[a].is_empty() and @paired[a].has(b)
-  a != b and (is_paired or @categories[a].groups.has_any(@categories[b].groups))
+  @rivalry.are_rivals(a, b)
 }
 
 pub fn Plan.may_have_rivals(self, category: CategoryId) -> Bool {
   require Int(category) < @categories.size
   claim result or every other: CategoryId { not @opposes(category, other) }
 
-  not @categories[category].groups.is_empty() or not @paired[category].is_empty()
+  @rivalry.may_have_rivals(category)
 }
 
-pub fn Plan.names_rivals(self, a: Str, b: Str) -> Bool {
+pub fn Plan.are_rivals_by_name(self, a: Str, b: Str) -> Bool {
   @by_name.get(a) is some(first) and @by_name.get(b) is some(second) and @are_rivals(first, second)
 }
 
-pub fn Plan.names_finished(self, name: Str) -> Bool {
+pub fn Plan.is_finished_by_name(self, name: Str) -> Bool {
   @by_name.get(name) is some(id) and @finished.has(id)
 }
 
@@ -474,9 +373,7 @@ pub fn Plan.is_banned(self, category: CategoryId, item: ItemId) -> Bool {
 fn Plan.add_ban(edit self, incidence: Incidence, ban: Ban) fails Problem {
   claim @options == old @options and @categories.size == old @categories.size
   claim every id, was in old @categories {
-    @categories[id].name == was.name
-      and identical(@categories[id].groups, was.groups)
-      and identical(@categories[id].accepted, was.accepted)
+    @categories[id].name == was.name and identical(@categories[id].accepted, was.accepted)
   }
 
   claim if succeeds {
@@ -520,9 +417,7 @@ fn Plan.add_acceptance(edit self, incidence: Incidence, acceptance: Acceptance) 
     and identical(@banned_everywhere, old @banned_everywhere)
     and @categories.size == old @categories.size
   claim every id, was in old @categories {
-    @categories[id].name == was.name
-      and identical(@categories[id].groups, was.groups)
-      and identical(@categories[id].banned, was.banned)
+    @categories[id].name == was.name and identical(@categories[id].banned, was.banned)
   }
 
   claim if succeeds {

@@ -4,17 +4,11 @@
 part of plan
 
 spec fn Plan.has_groups(self, groups: [List<Text>]) -> Bool {
-  @has_groups_before(groups.size) and every a, first in @categories {
+  every a, first in @categories {
     every b, second in @categories {
       @opposes(CategoryId(a), CategoryId(b))
         == (a != b and any group in groups { group.has(first.name) and group.has(second.name) })
     }
-  }
-}
-
-spec fn Plan.has_groups_before(self, end: Int) -> Bool {
-  every category in @categories {
-    every group in category.groups { group < end }
   }
 }
 
@@ -85,8 +79,8 @@ proof fn seeds_are_fair(plan: Plan, incidence: Incidence, request: Request) {
 
 pub proof fn names_as_asked(plan: Plan, incidence: Incidence, request: Request) {
   require plan.follows(incidence, request)
-  claim every a: Text, b: Text { plan.names_rivals(a, b) == request.are_rivals(a, b) }
-  claim every name: Text { plan.names_finished(name) == request.finished.has(name) }
+  claim every a: Text, b: Text { plan.are_rivals_by_name(a, b) == request.are_rivals(a, b) }
+  claim every name: Text { plan.is_finished_by_name(name) == request.finished.has(name) }
 }
 
 proof fn sharing_is_a_mistake(plan: Plan, incidence: Incidence, request: Request) {
