@@ -1,7 +1,7 @@
 // Checks a request against a corpus, and replaces its names with ids.
 
 import ./incidence { Incidence, ItemId }
-import ./request { Acceptance, Ban, Clash, Options, Problem, Request, Seed, SharedSeed }
+import ./request as input { Acceptance, Ban, Clash, Options, Problem, Request, Seed, SharedSeed }
 import ./rivalry { Rivalry }
 
 part proofs/plan
@@ -12,29 +12,37 @@ pub type CategoryId = index of Plan.categories
 pub data Category {
   name: Text,
   // These include the accepted items, which the rounds treat as seeds.
-  seeds: List<ItemId> = [],
-  accepted: Set<ItemId> = Set(),
-  banned: Set<ItemId> = Set(),
+  seeds: List<ItemId>,
+  accepted: Set<ItemId>,
 }
+
+// The id of each category, by its name.
+type Directory = Map<Text, CategoryId>
+
+type ItemsByCategory = SideTable<CategoryId, Set<ItemId>>
+type Bans { from_all: Set<ItemId>, from_one: ItemsByCategory }
 
 pub type Plan {
   pub readonly categories: List<Category>,
   pub readonly rivalry: Rivalry,
   pub readonly options: Options,
   pub readonly finished: Set<CategoryId>,
-  by_name: Map<Text, CategoryId>,
-  banned_everywhere: Set<ItemId>,
+  by_name: Directory,
+  bans: Bans,
 }
   claim @categories.size <= 1 << 32
   claim every name, id in @by_name { Int(id) < @categories.size and @categories[id].name == name }
   claim every id, category in @categories { @by_name.get(category.name) == CategoryId(id) }
   claim @rivalry.category_count() == @categories.size
+    and @bans.from_one.items.size == @categories.size
 
 // Whether a plan says of ids just what a request says of their names.
 pub spec fn Plan.follows(self, incidence: Incidence, request: Request) -> Bool {
   @has_names_of(request)
     and @options == request.options
-    and @has_acceptances(incidence, request.acceptances)
+    and every category in @categories {
+      are_accepted_by(incidence, category.accepted, category.name, request.acceptances)
+    }
     and every each in request.acceptances { request.has_category(each.category) }
     and every name in request.finished { request.has_category(name) }
     and every id, category in @categories {
@@ -63,18 +71,21 @@ spec fn Plan.has_names_of(self, request: Request) -> Bool {
     and every id, category in @categories { category.name == request.categories[id].name }
 }
 
-spec fn Plan.has_acceptances(self, incidence: Incidence, acceptances: [Acceptance]) -> Bool {
-  every category in @categories {
-    every id in category.accepted {
-      Int(id) < incidence.items.size and any each in acceptances {
-        each.category == category.name and each.item == incidence.items[id].name
-      }
+// Whether some ids are those of the items that some acceptances put in a category.
+spec fn are_accepted_by(
+  incidence: Incidence,
+  ids: Set<ItemId>,
+  category: Str,
+  acceptances: [Acceptance],
+) -> Bool {
+  every id in ids {
+    Int(id) < incidence.items.size and any each in acceptances {
+      each.category == category and each.item == incidence.items[id].name
     }
-      and every each in acceptances {
-        each.category != category.name
-          or any id in category.accepted { incidence.items[id].name == each.item }
-      }
   }
+    and every each in acceptances {
+      each.category != category or any id in ids { incidence.items[id].name == each.item }
+    }
 }
 
 // Whether some ids are those of a category's own seeds and its accepted items, in order.
@@ -147,151 +158,6 @@ pub spec fn has_mistake(incidence: Incidence, request: Request, problem: Problem
   }
 }
 
-pub fn Plan.new(incidence: Incidence, request: Request) -> Plan fails Problem {
-  // The plan has the request's categories, seeds, rivals and decisions, and no others.
-  claim if succeeds { result.follows(incidence, request) }
-  claim if succeeds { result.has_fair_seeds(incidence) }
-
-  // A request is refused exactly when it has a mistake, and for one that it has.
-  claim if fails problem { has_mistake(incidence, request, problem) }
-  claim if succeeds {
-    every problem: Problem { not has_mistake(incidence, request, problem) }
-  }
-
-  var plan = Plan.of_names(request)
-  for group, names in request.exclusive {
-    invariant plan.has_names_of(request) and plan.options == request.options
-    invariant plan.has_groups(request.exclusive[..group]) and plan.has_bans(incidence, [])
-    invariant plan.has_bans_from_all(incidence, [])
-    invariant every category in plan.categories { category.accepted.is_empty() }
-    invariant every done in request.exclusive[..group] {
-      every name in done { request.has_category(name) }
-    }
-
-    plan.rivalry.add_group(plan.ids_of(names))
-  }
-
-  for at, ban in request.bans {
-    invariant plan.has_names_of(request) and plan.options == request.options
-    invariant plan.has_groups(request.exclusive) and plan.has_bans(incidence, request.bans[..at])
-    invariant plan.has_bans_from_all(incidence, request.bans[..at])
-    invariant every category in plan.categories { category.accepted.is_empty() }
-    invariant every done in request.bans[..at] {
-      if done.category is some(name) { request.has_category(name) }
-    }
-
-    plan.add_ban(incidence, ban)
-  }
-
-  for at, acceptance in request.acceptances {
-    invariant plan.has_names_of(request) and plan.options == request.options
-    invariant plan.has_groups(request.exclusive) and plan.has_bans(incidence, request.bans)
-    invariant plan.has_bans_from_all(incidence, request.bans)
-    invariant plan.has_acceptances(incidence, request.acceptances[..at])
-    invariant plan.allows_acceptances()
-    invariant every done in request.acceptances[..at] { request.has_category(done.category) }
-
-    spec before = plan
-    plan.add_acceptance(incidence, acceptance)
-
-    // This spares the prover a long search.
-    proof one_more_acceptance(plan, before, incidence, request.acceptances, at)
-  }
-
-  for id, category in request.categories {
-    invariant plan.has_names_of(request) and plan.options == request.options
-    invariant plan.has_groups(request.exclusive) and plan.has_bans(incidence, request.bans)
-    invariant plan.has_acceptances(incidence, request.acceptances) and plan.allows_acceptances()
-    invariant every done in 0..id {
-      not request.categories[done].seeds.is_empty()
-        and are_ids_of(
-          incidence,
-          plan.categories[done].seeds,
-          request.categories[done].seeds,
-          plan.categories[done].accepted,
-        )
-        and every seed in plan.categories[done].seeds { not plan.bars(CategoryId(done), seed) }
-    }
-
-    plan.categories[id].seeds = plan.find_seeds(incidence, CategoryId(id), category.seeds)
-  }
-
-  plan.finished = Set.of(plan.ids_of(request.finished))
-  prove every a, first in plan.categories {
-    every b, second in plan.categories {
-      plan.opposes(CategoryId(a), CategoryId(b)) == request.are_rivals(first.name, second.name)
-    }
-  }
-
-  proof sharing_is_a_mistake(plan, incidence, request)
-  plan.refuse_shared_seeds(incidence)
-
-  // That only compared each category with the earlier ones, which is enough as rivalry is mutual.
-  prove every a: CategoryId, b: CategoryId { plan.opposes(a, b) == plan.opposes(b, a) }
-  prove every a, first in plan.categories {
-    every b, second in plan.categories {
-      every seed in first.seeds {
-        if second.seeds.has(seed) { not plan.opposes(CategoryId(a), CategoryId(b)) }
-      }
-    }
-  } by {
-    cases a < b
-  }
-
-  // This spares the prover a long search.
-  proof seeds_are_fair(plan, incidence, request)
-  proof fair_seeds_leave_no_mistake(plan, incidence, request)
-  plan
-}
-
-// Returns a plan that has a request's categories, with nothing in them yet.
-fn Plan.of_names(request: Request) -> Plan fails Problem {
-  claim if succeeds {
-    result.has_names_of(request)
-      and result.options == request.options
-      and result.banned_everywhere.is_empty()
-      and every a: CategoryId, b: CategoryId { not result.opposes(a, b) }
-  }
-
-  claim if succeeds {
-    every category in result.categories {
-      category.banned.is_empty() and category.accepted.is_empty()
-    }
-  }
-
-  claim if fails problem {
-    problem is :repeated_category(name) and any b in 0..request.categories.size {
-      request.categories[b].name == name and any a in 0..b { request.categories[a].name == name }
-    }
-  }
-
-  var categories = List<Category>(), by_name = Map<Text, CategoryId>()
-  for id, category in request.categories {
-    invariant categories.size == id and id <= 1 << 32
-    invariant every at, each in categories {
-      each.name == request.categories[at].name
-        and each.banned.is_empty()
-        and each.accepted.is_empty()
-    }
-
-    invariant every name, at in by_name { Int(at) < id and categories[Int(at)].name == name }
-
-    if by_name.has(category.name) { fail :repeated_category(category.name) }
-    by_name[category.name] = CategoryId(id)
-    categories.push(Category { name: category.name })
-  }
-
-  rivalry = Rivalry(categories.size)
-  Plan {
-    categories,
-    rivalry,
-    options: request.options,
-    finished: Set(),
-    by_name,
-    banned_everywhere: Set(),
-  }
-}
-
 pub fn Plan.ids(self) -> List<CategoryId> { List.filled_by(@categories.size, at => CategoryId(at)) }
 
 pub fn Plan.id_of(self, name: Str) -> CategoryId fails Problem {
@@ -305,28 +171,11 @@ pub fn Plan.id_of(self, name: Str) -> CategoryId fails Problem {
       and every category in @categories { category.name != name }
   }
 
-  @by_name.get(name) else fail :unknown_category(name)
+  find_id(@by_name, name)
 }
 
-fn Plan.ids_of(self, names: [Text]) -> List<CategoryId> fails Problem {
-  claim if succeeds {
-    every id in result { Int(id) < @categories.size }
-  }
-
-  claim if succeeds {
-    every id, category in @categories { result.has(CategoryId(id)) == names.has(category.name) }
-      and every name in names {
-        any category in @categories { category.name == name }
-      }
-  }
-
-  claim if fails problem {
-    problem is :unknown_category(name)
-      and names.has(name)
-      and every category in @categories { category.name != name }
-  }
-
-  names.map(name => @id_of(name))
+fn find_id(by_name: Directory, name: Str) -> CategoryId fails Problem {
+  by_name.get(name) else fail :unknown_category(name)
 }
 
 // The claims use `opposes` and `bars` in place of `are_rivals` and `is_banned`, since these have an
@@ -334,8 +183,11 @@ fn Plan.ids_of(self, names: [Text]) -> List<CategoryId> fails Problem {
 pub spec fn Plan.opposes(self, a: CategoryId, b: CategoryId) -> Bool { @rivalry.opposes(a, b) }
 
 pub spec fn Plan.bars(self, category: CategoryId, item: ItemId) -> Bool {
-  @banned_everywhere.has(item)
-    or (Int(category) < @categories.size and @categories[category].banned.has(item))
+  @bans.bar(category, item)
+}
+
+spec fn Bans.bar(self, category: CategoryId, item: ItemId) -> Bool {
+  @from_all.has(item) or (@from_one.get(category) is some(own) and own.has(item))
 }
 
 pub fn Plan.are_rivals(self, a: CategoryId, b: CategoryId) -> Bool {
@@ -367,145 +219,239 @@ pub fn Plan.is_banned(self, category: CategoryId, item: ItemId) -> Bool {
   require Int(category) < @categories.size
   claim result == @bars(category, item)
 
-  @banned_everywhere.has(item) or @categories[category].banned.has(item)
+  @bans.has(category, item)
 }
 
-fn Plan.add_ban(edit self, incidence: Incidence, ban: Ban) fails Problem {
-  claim @options == old @options and @categories.size == old @categories.size
-  claim every id, was in old @categories {
-    @categories[id].name == was.name and identical(@categories[id].accepted, was.accepted)
+fn Bans.has(self, category: CategoryId, item: ItemId) -> Bool {
+  proved require Int(category) < @from_one.items.size
+  claim result == @bar(category, item)
+
+  @from_all.has(item) or @from_one[category].has(item)
+}
+
+// Each step reads one part of the request, so their order says which of several mistakes is named.
+pub fn Plan.new(incidence: Incidence, request: Request) -> Plan fails Problem {
+  // The plan has the request's categories, seeds, rivals and decisions, and no others.
+  claim if succeeds { result.follows(incidence, request) }
+  claim if succeeds { result.has_fair_seeds(incidence) }
+
+  // A request is refused exactly when it has a mistake, and for one that it has.
+  claim if fails problem { has_mistake(incidence, request, problem) }
+  claim if succeeds {
+    every problem: Problem { not has_mistake(incidence, request, problem) }
   }
 
-  claim if succeeds {
-    every category, was in old @categories {
-      every id, item in incidence.items {
-        @bars(CategoryId(category), ItemId(id))
-          == ((old self).bars(CategoryId(category), ItemId(id)) or ban.covers(was.name, item.name))
-      }
+  by_name = read_names(request)
+  rivalry = read_groups(request, by_name)
+  bans = read_bans(incidence, request, by_name)
+  accepted = read_acceptances(incidence, request, by_name, bans)
+  categories = read_seeds(incidence, request, bans, accepted)
+  finished = Set.of(find_ids(request, by_name, request.finished))
+  plan = Plan { categories, rivalry, options: request.options, finished, by_name, bans }
+  prove plan.follows(incidence, request)
+
+  proof sharing_is_a_mistake(plan, incidence, request)
+  plan.refuse_shared_seeds(incidence)
+  proof seeds_are_fair(plan, incidence, request)
+  proof fair_seeds_leave_no_mistake(plan, incidence, request)
+  plan
+}
+
+fn read_names(request: Request) -> Directory fails Problem {
+  claim if succeeds { is_directory_of(result, request) }
+  claim if fails problem {
+    problem is :repeated_category(name) and any b in 0..request.categories.size {
+      request.categories[b].name == name and any a in 0..b { request.categories[a].name == name }
     }
   }
 
-  claim if succeeds {
-    every id, item in incidence.items {
-      @banned_everywhere.has(ItemId(id))
-        == ((old @banned_everywhere).has(ItemId(id))
-          or (ban.category is none and ban.item == item.name))
+  var by_name = Directory()
+  for id, category in request.categories {
+    invariant id <= 1 << 32
+    invariant every name, at in by_name {
+      Int(at) < id and request.categories[Int(at)].name == name
     }
+
+    invariant every at in 0..id { by_name.get(request.categories[at].name) == CategoryId(at) }
+
+    if by_name.has(category.name) { fail :repeated_category(category.name) }
+    by_name[category.name] = CategoryId(id)
   }
 
-  claim if succeeds and ban.category is some(name) {
-    any category in @categories { category.name == name }
+  by_name
+}
+
+fn find_ids(request: Request, by_name: Directory, names: [Text]) -> List<CategoryId> fails Problem {
+  proved require is_directory_of(by_name, request)
+  claim if succeeds {
+    every id in result { Int(id) < request.categories.size }
   }
 
+  claim if succeeds {
+    every id, category in request.categories {
+      result.has(CategoryId(id)) == names.has(category.name)
+    } and every name in names { request.has_category(name) }
+  }
+
+  claim if fails problem {
+    problem is :unknown_category(name) and names.has(name) and not request.has_category(name)
+  }
+
+  names.map(name => find_id(by_name, name))
+}
+
+fn read_groups(request: Request, by_name: Directory) -> Rivalry fails Problem {
+  proved require is_directory_of(by_name, request)
+  claim if succeeds { has_groups(result, request, request.exclusive) }
   claim if fails problem {
     problem is :unknown_category(name)
-      and ban.category == name
-      and every category in @categories { category.name != name }
+      and not request.has_category(name)
+      and any group in request.exclusive { group.has(name) }
   }
 
-  edit banned = match ban.category {
-    some(name) => @categories[@id_of(name)].banned
-    none => @banned_everywhere
+  var rivalry = Rivalry(request.categories.size)
+  for at, group in request.exclusive {
+    invariant has_groups(rivalry, request, request.exclusive[..at])
+
+    rivalry.add_group(find_ids(request, by_name, group))
   }
 
-  // An item that the corpus lacks can't be proposed anyway, so one stop list can serve any corpus.
-  if incidence.find_item(ban.item) is some(item) { banned.add(item) }
+  rivalry
 }
 
-fn Plan.add_acceptance(edit self, incidence: Incidence, acceptance: Acceptance) fails Problem {
-  claim @options == old @options
-    and identical(@banned_everywhere, old @banned_everywhere)
-    and @categories.size == old @categories.size
-  claim every id, was in old @categories {
-    @categories[id].name == was.name and identical(@categories[id].banned, was.banned)
-  }
+fn read_bans(incidence: Incidence, request: Request, by_name: Directory) -> Bans fails Problem {
+  proved require is_directory_of(by_name, request)
+  claim if succeeds { has_bans(result, incidence, request, request.bans) }
+  claim if fails problem { has_mistake(incidence, request, problem) }
 
-  claim if succeeds {
-    incidence.find_item(acceptance.item) is some(item)
-      and any id, category in @categories {
-        category.name == acceptance.category and not @bars(CategoryId(id), item)
-      }
-      and every id, was in old @categories {
-        every other: ItemId {
-          @categories[id].accepted.has(other)
-            == (was.accepted.has(other) or (other == item and was.name == acceptance.category))
-        }
-      }
-  }
+  var bans = Bans { from_all: Set(), from_one: ItemsByCategory.filled(request.categories, Set()) }
+  for at, ban in request.bans {
+    invariant has_bans(bans, incidence, request, request.bans[..at])
 
-  claim if fails problem {
-    match problem {
-      :unknown_category(name) => name == acceptance.category
-        and every category in @categories { category.name != name }
-      :accepted_unknown(each) => each == acceptance and not incidence.has_item(each.item)
-      :accepted_and_banned_from_all(each) => each == acceptance
-        and incidence.find_item(each.item) is some(item)
-        and @banned_everywhere.has(item)
-      :accepted_and_banned(each) => each == acceptance
-        and incidence.find_item(each.item) is some(item)
-        and not @banned_everywhere.has(item)
-        and any category in @categories {
-          category.name == each.category and category.banned.has(item)
-        }
-      else => false
+    edit banned = match ban.category {
+      some(name) => bans.from_one[find_id(by_name, name)]
+      none => bans.from_all
     }
+
+    // An item that the corpus lacks can't be proposed anyway, so one stop list can serve any
+    // corpus.
+    if incidence.find_item(ban.item) is some(item) { banned.add(item) }
   }
 
-  id = @id_of(acceptance.category)
-  item = incidence.find_item(acceptance.item) else fail :accepted_unknown(acceptance)
-  if @banned_everywhere.has(item) { fail :accepted_and_banned_from_all(acceptance) }
-  if @categories[id].banned.has(item) { fail :accepted_and_banned(acceptance) }
-  @categories[id].accepted.add(item)
+  bans
+}
+
+fn read_acceptances(
+  incidence: Incidence,
+  request: Request,
+  by_name: Directory,
+  bans: Bans,
+) -> ItemsByCategory fails Problem {
+  proved require is_directory_of(by_name, request)
+    and has_bans(bans, incidence, request, request.bans)
+  claim if succeeds {
+    has_accepted(result, incidence, request, request.acceptances) and allows(bans, result)
+  }
+
+  claim if fails problem { has_mistake(incidence, request, problem) }
+
+  var accepted = ItemsByCategory.filled(request.categories, Set())
+  for at, acceptance in request.acceptances {
+    invariant has_accepted(accepted, incidence, request, request.acceptances[..at])
+    invariant allows(bans, accepted)
+
+    id = find_id(by_name, acceptance.category)
+    item = incidence.find_item(acceptance.item) else fail :accepted_unknown(acceptance)
+    if bans.from_all.has(item) { fail :accepted_and_banned_from_all(acceptance) }
+    if bans.from_one[id].has(item) { fail :accepted_and_banned(acceptance) }
+    accepted[id].add(item)
+  }
+
+  accepted
+}
+
+fn read_seeds(
+  incidence: Incidence,
+  request: Request,
+  bans: Bans,
+  accepted: ItemsByCategory,
+) -> List<Category> fails Problem {
+  proved require request.categories.size <= 1 << 32
+    and has_bans(bans, incidence, request, request.bans)
+  proved require has_accepted(accepted, incidence, request, request.acceptances)
+    and allows(bans, accepted)
+  claim if succeeds {
+    result.size == request.categories.size
+      and are_seeded(result, incidence, request, bans, accepted)
+  }
+
+  claim if fails problem { has_mistake(incidence, request, problem) }
+
+  var categories = List<Category>()
+  for at, asked in request.categories {
+    invariant categories.size == at and are_seeded(categories, incidence, request, bans, accepted)
+
+    id = CategoryId(at)
+    seeds = find_seeds(incidence, bans, id, asked, accepted[id])
+    categories.push(Category { name: asked.name, seeds, accepted: accepted[id] })
+  }
+
+  categories
 }
 
 // Returns a category's own seeds and its accepted items, in order and without repeats.
-fn Plan.find_seeds(self, incidence: Incidence, id: CategoryId, names: [Text]) -> List<ItemId>
-    fails Problem {
-  require Int(id) < @categories.size
-  proved require every item in @categories[id].accepted {
-    Int(item) < incidence.items.size and not @bars(id, item)
+fn find_seeds(
+  incidence: Incidence,
+  bans: Bans,
+  id: CategoryId,
+  asked: input.Category,
+  accepted: Set<ItemId>,
+) -> List<ItemId> fails Problem {
+  proved require Int(id) < bans.from_one.items.size
+  proved require every item in accepted {
+    Int(item) < incidence.items.size and not bans.bar(id, item)
   }
 
   claim if succeeds {
-    not names.is_empty() and are_ids_of(incidence, result, names, @categories[id].accepted)
+    not asked.seeds.is_empty() and are_ids_of(incidence, result, asked.seeds, accepted)
   }
 
   claim if succeeds {
-    every seed in result { not @bars(id, seed) }
+    every seed in result { not bans.bar(id, seed) }
   }
 
   claim if fails problem {
     match problem {
-      :no_seeds(name) => name == @categories[id].name and names.is_empty()
-      :unknown_seed(seed) => seed.category == @categories[id].name
-        and names.has(seed.item)
+      :no_seeds(name) => name == asked.name and asked.seeds.is_empty()
+      :unknown_seed(seed) => seed.category == asked.name
+        and asked.seeds.has(seed.item)
         and not incidence.has_item(seed.item)
-      :banned_seed(seed) => seed.category == @categories[id].name
-        and names.has(seed.item)
-        and any at, item in incidence.items { item.name == seed.item and @bars(id, ItemId(at)) }
+      :banned_seed(seed) => seed.category == asked.name
+        and asked.seeds.has(seed.item)
+        and any at, item in incidence.items { item.name == seed.item and bans.bar(id, ItemId(at)) }
       else => false
     }
   }
 
-  category = @categories[id].name
-  if names.is_empty() { fail :no_seeds(category) }
+  category = asked.name
+  if asked.seeds.is_empty() { fail :no_seeds(category) }
 
   var seeds = List<ItemId>()
-  for at, item in names {
+  for at, item in asked.seeds {
     invariant seeds.size == at
     invariant every done, seed in seeds {
       Int(seed) < incidence.items.size
-        and incidence.items[seed].name == names[done]
-        and not @bars(id, seed)
+        and incidence.items[seed].name == asked.seeds[done]
+        and not bans.bar(id, seed)
     }
 
     // A misspelled seed would otherwise change the category without anyone noticing.
     seed = incidence.find_item(item) else fail :unknown_seed(Seed { category, item })
-    if @is_banned(id, seed) { fail :banned_seed(Seed { category, item }) }
+    if bans.has(id, seed) { fail :banned_seed(Seed { category, item }) }
     seeds.push(seed)
   }
 
-  seeds.append(@categories[id].accepted.keys())
+  seeds.append(accepted.keys())
   seeds.sort()
   seeds.dedup()
   seeds
@@ -516,16 +462,7 @@ fn Plan.refuse_shared_seeds(self, incidence: Incidence) fails Problem {
     every seed in category.seeds { Int(seed) < incidence.items.size }
   }
 
-  claim if succeeds {
-    every b in 0..@categories.size {
-      every a in 0..b {
-        every seed in @categories[a].seeds {
-          if @categories[b].seeds.has(seed) { not @opposes(CategoryId(b), CategoryId(a)) }
-        }
-      }
-    }
-  }
-
+  claim if succeeds { @has_no_shared_seed_before(@categories.size) }
   claim if fails problem {
     any b in 0..@categories.size {
       any a in 0..@categories.size {
@@ -553,13 +490,7 @@ fn Plan.refuse_shared_seeds(self, incidence: Incidence) fails Problem {
       }
     }
 
-    invariant every b in 0..Int(id) {
-      every a in 0..b {
-        every seed in @categories[a].seeds {
-          if @categories[b].seeds.has(seed) { not @opposes(CategoryId(b), CategoryId(a)) }
-        }
-      }
-    }
+    invariant @has_no_shared_seed_before(Int(id))
 
     for at, seed in category.seeds {
       invariant every each, ids in owners {
