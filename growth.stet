@@ -413,7 +413,7 @@ fn side_for(
   item: ItemId,
   round: Size,
 ) -> Contestant {
-  proved require survey.is_of(roster, category) and is_supported(roster, survey, item)
+  proved require survey.is_of(roster, category) and picked_contexts_support(roster, survey, item)
   claim result.category == category and result.round == round and roster.is_backed(item, result)
   claim every each in result.support { survey.picked.has(each.context) }
 
@@ -435,7 +435,7 @@ fn admit_all(
 
   proved require candidates.all_distinct(each => each.item)
   proved require every each in candidates {
-    roster.is_free(category, each.item) and is_supported(roster, survey, each.item)
+    roster.is_free(category, each.item) and picked_contexts_support(roster, survey, each.item)
   }
 
   claim roster.extends(old roster) and roster.is_before(round + 1)

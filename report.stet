@@ -3,7 +3,7 @@
 import ./growth { Stop }
 import ./incidence { Incidence, ItemId }
 import ./plan { CategoryId }
-import ./roster as records { Member, Roster }
+import ./roster as records { Member, Overlap, Roster }
 import ./survey
 
 // A context that supported an item. `specificity` is the share of its other items that were members
@@ -95,7 +95,7 @@ spec fn is_side_of(roster: Roster, side: records.Contestant, reported: Contestan
     and is_support_of(roster, side.support, reported.support)
 }
 
-spec fn is_support_of(roster: Roster, support: [records.Support], reported: [Support]) -> Bool {
+spec fn is_support_of(roster: Roster, support: [Overlap], reported: [Support]) -> Bool {
   reported.size == support.size and every at, each in support {
     Int(each.context) < roster.incidence.contexts.size
       and reported[at].context == roster.incidence.contexts[each.context].name
@@ -107,7 +107,7 @@ pub spec fn is_name_of(roster: Roster, item: ItemId, name: Str) -> Bool {
   Int(item) < roster.incidence.items.size and roster.incidence.items[item].name == name
 }
 
-spec fn can_name(roster: Roster, support: [records.Support]) -> Bool {
+spec fn can_name(roster: Roster, support: [Overlap]) -> Bool {
   every each in support {
     Int(each.context) < roster.incidence.contexts.size
       and Int(each.via) < roster.incidence.items.size
@@ -270,14 +270,14 @@ fn named_sides(roster: Roster, sides: [records.Contestant]) -> List<Contestant> 
   contestants
 }
 
-pub fn named_supports(roster: Roster, support: [records.Support]) -> List<Support> {
+pub fn named_supports(roster: Roster, support: [Overlap]) -> List<Support> {
   proved require can_name(roster, support)
   claim is_support_of(roster, support, result)
 
   support.map(each => named_support(roster, each))
 }
 
-fn named_support(roster: Roster, support: records.Support) -> Support {
+fn named_support(roster: Roster, support: Overlap) -> Support {
   proved require can_name(roster, [support])
 
   Support {

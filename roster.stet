@@ -9,15 +9,15 @@ part proofs/roster
 // A Map, which holds the members, has room for no more.
 pub type MemberCount = Int where 0 <= it <= 1 << 32
 
-// A context that supported an addition. It listed `members` of the category's members at the time,
-// and `via` was the first of those to join.
-pub data Support { context: ContextId, members: MemberCount, via: ItemId }
+// A context that listed `members` of a category's members as a round began. `via` was the first of
+// those to join. An item's *support* is the overlaps of the picked contexts that list it.
+pub data Overlap { context: ContextId, members: MemberCount, via: ItemId }
 
 // A seed is in round 0, and has no score or support. Here an accepted item counts as a seed.
-pub data Member { round: Size, score: Int = 0, support: List<Support> = [] }
+pub data Member { round: Size, score: Int = 0, support: List<Overlap> = [] }
 
 // One side of a contest.
-pub data Contestant { category: CategoryId, round: Size, support: List<Support> }
+pub data Contestant { category: CategoryId, round: Size, support: List<Overlap> }
 
 pub type Roster {
   pub readonly incidence: Frozen<Incidence>,

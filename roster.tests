@@ -30,8 +30,8 @@ fn four_seeded() -> Roster {
   seeded(text, request)
 }
 
-fn support(contexts: [ContextId], via: Str) -> List<Support> {
-  contexts.map(context => Support { context, members: 1, via: id(via) })
+fn support(contexts: [ContextId], via: Str) -> List<Overlap> {
+  contexts.map(context => Overlap { context, members: 1, via: id(via) })
 }
 
 fn addition(round: Size, contexts: [ContextId], via: Str) -> Member {

@@ -6,7 +6,7 @@
 
 import ./incidence { ContextId, Incidence, ItemId }
 import ./plan { CategoryId }
-import ./roster { Roster, Support }
+import ./roster { Overlap, Roster }
 import ./sum { Sum }
 
 part proofs/survey
@@ -30,9 +30,9 @@ const length_ratio = 10
 
 pub type Survey {
   // Every context that lists a member.
-  overlaps: Map<ContextId, Support>,
+  overlaps: Map<ContextId, Overlap>,
   pub readonly bar: Int,
-  pub readonly picked: Map<ContextId, Support>,
+  pub readonly picked: Map<ContextId, Overlap>,
   // How many picked contexts list each item, leaving out members and banned items.
   pub readonly candidates: Map<ItemId, Int>,
   // The scores that were quicker to work out together.
@@ -45,9 +45,9 @@ pub type Survey {
 pub spec fn Survey.is_of(self, roster: Roster, category: CategoryId) -> Bool {
   @is_within(roster.incidence)
     and are_overlaps(roster, category, @picked)
-    and every item, votes in @candidates {
+    and every item, count in @candidates {
       Int(item) < roster.incidence.items.size
-        and votes == votes_for(roster.incidence, @picked.keys(), item)
+        and count == times_listed(roster.incidence, @picked.keys(), item)
     }
 }
 
@@ -59,7 +59,7 @@ pub spec fn Survey.is_within(self, incidence: Incidence) -> Bool {
 spec fn are_overlaps(
   roster: Roster,
   category: CategoryId,
-  overlaps: Map<ContextId, Support>,
+  overlaps: Map<ContextId, Overlap>,
 ) -> Bool {
   every context, overlap in overlaps {
     overlap.context == context
@@ -79,17 +79,17 @@ pub spec fn are_left_out(
   }
 }
 
-spec fn votes_for(incidence: Incidence, voters: [ContextId], item: ItemId) -> Int {
-  incidence.items[item].contexts.count(context => voters.has(context))
+spec fn times_listed(incidence: Incidence, contexts: [ContextId], item: ItemId) -> Int {
+  incidence.items[item].contexts.count(context => contexts.has(context))
 }
 
 // Whether `min_support` of some contexts list an item that's neither a member nor banned.
-spec fn has_support(roster: Roster, category: CategoryId, voters: [ContextId]) -> Bool {
+spec fn support_some_item(roster: Roster, category: CategoryId, contexts: [ContextId]) -> Bool {
   any item: ItemId {
     Int(item) < roster.incidence.items.size
       and not roster.has(category, item)
       and not roster.plan.bars(category, item)
-      and votes_for(roster.incidence, voters, item) >= roster.plan.options.min_support
+      and times_listed(roster.incidence, contexts, item) >= roster.plan.options.min_support
   }
 }
 
@@ -140,7 +140,7 @@ pub fn Survey.score(self, roster: Roster, item: ItemId) -> Share {
   average(total, contexts.size)
 }
 
-fn add_company(edit total: Sum, roster: Roster, overlap: Support) {
+fn add_company(edit total: Sum, roster: Roster, overlap: Overlap) {
   proved require Int(overlap.context) < roster.incidence.contexts.size
   proved require total.rounded_down <= (1 << 56) * (whole << 32)
   claim total.rounded_down <= old total.rounded_down + (whole << 32)
@@ -160,7 +160,7 @@ fn average(total: Sum, contexts: Size) -> Share {
 fn find_common(
   roster: Roster,
   category: CategoryId,
-  overlaps: Map<ContextId, Support>,
+  overlaps: Map<ContextId, Overlap>,
   bar: Int,
   candidates: Map<ItemId, Int>,
 ) -> Set<ItemId> {
@@ -187,7 +187,7 @@ fn find_common(
 // Gives some items the scores that they'd get one by one, in one pass over the category's contexts.
 fn score_together(
   roster: Roster,
-  overlaps: Map<ContextId, Support>,
+  overlaps: Map<ContextId, Overlap>,
   items: Set<ItemId>,
 ) -> Map<ItemId, Share> {
   proved require every context, overlap in overlaps {
@@ -201,11 +201,11 @@ fn score_together(
 
   var totals = Map<ItemId, Sum>()
   incidence = roster.incidence
-  voters = overlaps.keys()
-  for at, context in voters {
+  contexts = overlaps.keys()
+  for at, context in contexts {
     invariant every item, total in totals {
       items.has(item)
-        and total.rounded_down <= votes_for(incidence, voters[..at], item) * (whole << 32)
+        and total.rounded_down <= times_listed(incidence, contexts[..at], item) * (whole << 32)
     }
 
     listed = incidence.listed_among(context, items)
@@ -213,7 +213,7 @@ fn score_together(
       invariant every each, total in totals {
         items.has(each)
           and total.rounded_down
-            <= (votes_for(incidence, voters[..at], each) + Int(listed[..done].has(each)))
+            <= (times_listed(incidence, contexts[..at], each) + Int(listed[..done].has(each)))
               * (whole << 32)
       }
 
@@ -221,10 +221,11 @@ fn score_together(
     }
 
     prove every item in items {
-      votes_for(incidence, voters[..at + 1], item)
-        == votes_for(incidence, voters[..at], item) + Int(listed.has(item))
+      times_listed(incidence, contexts[..at + 1], item)
+        == times_listed(incidence, contexts[..at], item) + Int(listed.has(item))
     } by {
-      one_more_voter(incidence.items[item].contexts, voters, at)
+      prove contexts[..at + 1] == contexts[..at] + [context]
+      listed_by_one_more(incidence, contexts[..at], context)
     }
   }
 
@@ -238,11 +239,11 @@ fn score_together(
 }
 
 // Returns the picked contexts that list an item, the most specific first.
-pub fn Survey.support_for(self, roster: Roster, item: ItemId) -> List<Support> {
+pub fn Survey.support_for(self, roster: Roster, item: ItemId) -> List<Overlap> {
   proved require Int(item) < roster.incidence.items.size and @is_within(roster.incidence)
 
   // Every picked context that lists the item is there once, and no other is.
-  claim result.size == votes_for(roster.incidence, @picked.keys(), item)
+  claim result.size == times_listed(roster.incidence, @picked.keys(), item)
   claim every context, overlap in @picked {
     if roster.incidence.appears(item, context) { result.has(overlap) }
   }
@@ -260,7 +261,7 @@ pub fn Survey.support_for(self, roster: Roster, item: ItemId) -> List<Support> {
 }
 
 // The company that a context offers to an item that isn't a member.
-pub fn specificity(roster: Roster, overlap: Support) -> Share {
+pub fn specificity(roster: Roster, overlap: Overlap) -> Share {
   require Int(overlap.context) < roster.incidence.contexts.size
 
   overlap.members * whole / others_in(roster, overlap.context)
@@ -273,11 +274,11 @@ fn others_in(roster: Roster, context: ContextId) -> Int {
   roster.incidence.contexts[context].items.size - 1
 }
 
-fn find_overlaps(roster: Roster, category: CategoryId) -> Map<ContextId, Support> {
+fn find_overlaps(roster: Roster, category: CategoryId) -> Map<ContextId, Overlap> {
   require Int(category) < roster.plan.categories.size
   claim are_overlaps(roster, category, result)
 
-  var overlaps = Map<ContextId, Support>()
+  var overlaps = Map<ContextId, Overlap>()
   members = roster.members[category]
   for via, _ in members {
     invariant are_overlaps(roster, category, overlaps)
@@ -293,7 +294,7 @@ fn find_overlaps(roster: Roster, category: CategoryId) -> Map<ContextId, Support
           <= (before.get(each)?.members else 0) + if contexts[..at].has(each) { 1 } else { 0 }
       }
 
-      overlaps.get_or_insert(context, Support { context, members: 0, via }).members += 1
+      overlaps.get_or_insert(context, Overlap { context, members: 0, via }).members += 1
     }
   }
 
@@ -301,7 +302,7 @@ fn find_overlaps(roster: Roster, category: CategoryId) -> Map<ContextId, Support
 }
 
 // Returns `strictness` percent of the members' average company, over all of their appearances.
-fn find_bar(roster: Roster, overlaps: Map<ContextId, Support>) -> Share {
+fn find_bar(roster: Roster, overlaps: Map<ContextId, Overlap>) -> Share {
   proved require every context, overlap in overlaps {
     Int(context) < roster.incidence.contexts.size and overlap.members >= 1
   }
@@ -325,30 +326,30 @@ fn find_bar(roster: Roster, overlaps: Map<ContextId, Support>) -> Share {
 fn pick_contexts(
   roster: Roster,
   category: CategoryId,
-  overlaps: Map<ContextId, Support>,
+  overlaps: Map<ContextId, Overlap>,
   bar: Int,
-) -> Map<ContextId, Support> {
+) -> Map<ContextId, Overlap> {
   require Int(category) < roster.plan.categories.size
   proved require are_overlaps(roster, category, overlaps)
   claim every context, overlap in result { overlaps.get(context) == overlap }
 
-  // Only specific contexts are picked, and none is passed over if too few are left to support an
+  // Only usable contexts are picked, and none is passed over if too few are left to support an
   // item.
-  claim every _, overlap in result { is_specific(roster, category, overlap, bar) }
+  claim every _, overlap in result { is_usable(roster, category, overlap, bar) }
   claim result.size >= roster.plan.options.min_support or every context, overlap in overlaps {
-    if is_specific(roster, category, overlap, bar) { result.has(context) }
+    if is_usable(roster, category, overlap, bar) { result.has(context) }
   }
 
-  // If a small category's specific contexts support some item, so do those that it picks.
+  // If a small category's usable contexts support some item, so do those that it picks.
   claim roster.members[category].size > 3
-    or has_support(roster, category, result.keys())
+    or support_some_item(roster, category, result.keys())
     or every context, overlap in overlaps {
-      if is_specific(roster, category, overlap, bar) { result.has(context) }
+      if is_usable(roster, category, overlap, bar) { result.has(context) }
     }
 
   if roster.members[category].size <= few_members {
     picked = pick_while_small(roster, category, overlaps, bar)
-    proof support_takes_enough(roster, category, picked.keys())
+    proof listed_at_most_once_by_each(roster.incidence, picked.keys())
     return picked
   }
 
@@ -357,7 +358,7 @@ fn pick_contexts(
     decreases needed
 
     picked = overlaps.filter((_, overlap) => {
-      overlap.members >= needed and is_specific(roster, category, overlap, bar)
+      overlap.members >= needed and is_usable(roster, category, overlap, bar)
     })
 
     if picked.size >= roster.plan.options.min_support { return picked }
@@ -373,43 +374,43 @@ fn pick_contexts(
 fn pick_while_small(
   roster: Roster,
   category: CategoryId,
-  overlaps: Map<ContextId, Support>,
+  overlaps: Map<ContextId, Overlap>,
   bar: Int,
-) -> Map<ContextId, Support> {
+) -> Map<ContextId, Overlap> {
   require Int(category) < roster.plan.categories.size
   proved require are_overlaps(roster, category, overlaps)
   claim every context, overlap in result { overlaps.get(context) == overlap }
-  claim every _, overlap in result { is_specific(roster, category, overlap, bar) }
-  claim has_support(roster, category, result.keys()) or every context, overlap in overlaps {
-    if is_specific(roster, category, overlap, bar) { result.has(context) }
+  claim every _, overlap in result { is_usable(roster, category, overlap, bar) }
+  claim support_some_item(roster, category, result.keys()) or every context, overlap in overlaps {
+    if is_usable(roster, category, overlap, bar) { result.has(context) }
   }
 
   short = find_short(roster, category, overlaps, bar)
   for needed in reverse 2..=min(roster.plan.options.min_members, few_members) {
     picked = short.filter((_, overlap) => overlap.members >= needed)
-    if supports_an_item(roster, category, picked) { return picked }
+    if find_supported_item(roster, category, picked) is not none { return picked }
   }
 
   short
 }
 
-// Returns the specific contexts that aren't too long for a small category. It takes the shortest
+// Returns the usable contexts that aren't too long for a small category. It takes the shortest
 // until they support an item, which sets the limit. So it needn't look inside a list of everything.
 fn find_short(
   roster: Roster,
   category: CategoryId,
-  overlaps: Map<ContextId, Support>,
+  overlaps: Map<ContextId, Overlap>,
   bar: Int,
-) -> Map<ContextId, Support> {
+) -> Map<ContextId, Overlap> {
   require Int(category) < roster.plan.categories.size
   proved require are_overlaps(roster, category, overlaps)
   claim every context, overlap in result { overlaps.get(context) == overlap }
-  claim every _, overlap in result { is_specific(roster, category, overlap, bar) }
-  claim has_support(roster, category, result.keys()) or every context, overlap in overlaps {
-    if is_specific(roster, category, overlap, bar) { result.has(context) }
+  claim every _, overlap in result { is_usable(roster, category, overlap, bar) }
+  claim support_some_item(roster, category, result.keys()) or every context, overlap in overlaps {
+    if is_usable(roster, category, overlap, bar) { result.has(context) }
   }
 
-  var short = Map<ContextId, Support>(), votes = Map<ItemId, Int>(), limit: Int? = none
+  var short = Map<ContextId, Overlap>(), tally = Map<ItemId, Int>(), limit: Int? = none
   incidence = roster.incidence
   by_length = overlaps.keys().sorted_by(each => incidence.contexts[each].items.size)
   prove by_length.all_distinct(each => each)
@@ -417,30 +418,30 @@ fn find_short(
     invariant every each, overlap in short {
       by_length[..at].has(each)
         and overlaps.get(each) == overlap
-        and is_specific(roster, category, overlap, bar)
+        and is_usable(roster, category, overlap, bar)
     }
 
-    // Until they support an item, every specific context is taken and its votes are counted.
-    invariant limit is none or has_support(roster, category, short.keys())
+    // Until they support an item, every usable context is taken and its items are tallied.
+    invariant limit is none or support_some_item(roster, category, short.keys())
     invariant limit is not none or every each in by_length[..at] {
-      short.has(each) or not is_specific(roster, category, overlaps[each], bar)
+      short.has(each) or not is_usable(roster, category, overlaps[each], bar)
     }
 
-    invariant limit is not none or are_votes_of(incidence, short.keys(), votes)
+    invariant limit is not none or is_tally_of(incidence, short.keys(), tally)
 
     items = incidence.contexts[context].items
     if limit is some(longest) and items.size > longest { break }
-    if not is_specific(roster, category, overlaps[context], bar) { continue }
+    if not is_usable(roster, category, overlaps[context], bar) { continue }
 
-    spec voters = short.keys()
+    spec contexts = short.keys()
     short[context] = overlaps[context]
-    prove short.keys() == voters + [context]
-    proof one_more_vote(incidence, voters, context)
+    prove short.keys() == contexts + [context]
+    proof listed_by_one_more(incidence, contexts, context)
     if limit is not none { continue }
 
-    add_votes(edit votes, items)
+    add_to_tally(edit tally, items)
     is_enough = items.any(item => {
-      votes[item] >= roster.plan.options.min_support and is_candidate(roster, category, item)
+      tally[item] >= roster.plan.options.min_support and is_candidate(roster, category, item)
     })
 
     if is_enough { limit = items.size * length_ratio }
@@ -449,16 +450,20 @@ fn find_short(
   short
 }
 
-fn supports_an_item(roster: Roster, category: CategoryId, picked: Map<ContextId, Support>) -> Bool {
+fn find_supported_item(
+  roster: Roster,
+  category: CategoryId,
+  picked: Map<ContextId, Overlap>,
+) -> ItemId? {
   require Int(category) < roster.plan.categories.size
   proved require are_overlaps(roster, category, picked)
-  claim if result { has_support(roster, category, picked.keys()) }
+  claim if result is not none { support_some_item(roster, category, picked.keys()) }
 
   candidates = find_candidates(roster, category, picked)
-  candidates.any((_, votes) => votes >= roster.plan.options.min_support)
+  candidates.keys().first_where(item => candidates[item] >= roster.plan.options.min_support)
 }
 
-fn is_specific(roster: Roster, category: CategoryId, overlap: Support, bar: Int) -> Bool {
+fn is_usable(roster: Roster, category: CategoryId, overlap: Overlap, bar: Int) -> Bool {
   require Int(category) < roster.plan.categories.size
   require Int(overlap.context) < roster.incidence.contexts.size
 
@@ -471,20 +476,20 @@ fn is_specific(roster: Roster, category: CategoryId, overlap: Support, bar: Int)
 fn find_candidates(
   roster: Roster,
   category: CategoryId,
-  picked: Map<ContextId, Support>,
+  picked: Map<ContextId, Overlap>,
 ) -> Map<ItemId, Int> {
   require Int(category) < roster.plan.categories.size
   proved require are_overlaps(roster, category, picked)
   claim every item, count in result {
     Int(item) < roster.incidence.items.size
-      and count == votes_for(roster.incidence, picked.keys(), item)
+      and count == times_listed(roster.incidence, picked.keys(), item)
   }
 
   claim are_left_out(roster, category, result)
 
-  var votes = count_votes(roster.incidence, picked.keys())
-  votes.retain((item, _) => is_candidate(roster, category, item))
-  votes
+  var tally = tally_of(roster.incidence, picked.keys())
+  tally.retain((item, _) => is_candidate(roster, category, item))
+  tally
 }
 
 fn is_candidate(roster: Roster, category: CategoryId, item: ItemId) -> Bool {
@@ -494,39 +499,39 @@ fn is_candidate(roster: Roster, category: CategoryId, item: ItemId) -> Bool {
 }
 
 // Returns how many of some contexts list each item.
-fn count_votes(incidence: Incidence, voters: [ContextId]) -> Map<ItemId, Int> {
-  proved require every context in voters { Int(context) < incidence.contexts.size }
-  proved require voters.all_distinct(context => context)
+fn tally_of(incidence: Incidence, contexts: [ContextId]) -> Map<ItemId, Int> {
+  proved require every context in contexts { Int(context) < incidence.contexts.size }
+  proved require contexts.all_distinct(context => context)
   claim every item, count in result {
-    Int(item) < incidence.items.size and count == votes_for(incidence, voters, item)
+    Int(item) < incidence.items.size and count == times_listed(incidence, contexts, item)
   }
 
-  var votes = Map<ItemId, Int>()
-  for at, context in voters {
-    invariant are_votes_of(incidence, voters[..at], votes)
+  var tally = Map<ItemId, Int>()
+  for at, context in contexts {
+    invariant is_tally_of(incidence, contexts[..at], tally)
 
-    prove voters[..at + 1] == voters[..at] + [context]
-    proof one_more_vote(incidence, voters[..at], context)
-    add_votes(edit votes, incidence.contexts[context].items)
+    prove contexts[..at + 1] == contexts[..at] + [context]
+    proof listed_by_one_more(incidence, contexts[..at], context)
+    add_to_tally(edit tally, incidence.contexts[context].items)
   }
 
-  votes
+  tally
 }
 
-fn add_votes(edit votes: Map<ItemId, Int>, items: [ItemId]) {
-  proved require items.all_distinct(item => item) and every _, count in votes { count <= 1 << 56 }
+fn add_to_tally(edit tally: Map<ItemId, Int>, items: [ItemId]) {
+  proved require items.all_distinct(item => item) and every _, count in tally { count <= 1 << 56 }
   claim every item: ItemId {
-    votes.has(item) == ((old votes).has(item) or items.has(item))
-      and (votes.get(item) else 0) == ((old votes).get(item) else 0) + Int(items.has(item))
+    tally.has(item) == ((old tally).has(item) or items.has(item))
+      and (tally.get(item) else 0) == ((old tally).get(item) else 0) + Int(items.has(item))
   }
 
   for done, item in items {
     invariant every each: ItemId {
-      votes.has(each) == ((old votes).has(each) or items[..done].has(each))
-        and (votes.get(each) else 0)
-          == ((old votes).get(each) else 0) + Int(items[..done].has(each))
+      tally.has(each) == ((old tally).has(each) or items[..done].has(each))
+        and (tally.get(each) else 0)
+          == ((old tally).get(each) else 0) + Int(items[..done].has(each))
     }
 
-    votes.increment(item)
+    tally.increment(item)
   }
 }

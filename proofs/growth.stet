@@ -2,8 +2,8 @@
 
 part of growth
 
-// Whether a category has the support to bid for an item.
-spec fn is_supported(roster: Roster, survey: Survey, item: ItemId) -> Bool {
+// Whether a survey's picked contexts support an item, as they have to before it's bid for.
+spec fn picked_contexts_support(roster: Roster, survey: Survey, item: ItemId) -> Bool {
   survey.candidates.get(item) is some(support) and support >= roster.plan.options.min_support
 }
 
@@ -15,7 +15,7 @@ spec fn may_bid(
 ) -> Bool {
   roster.is_free(category, item)
     and surveys.get(category) is some(survey)
-    and is_supported(roster, survey, item)
+    and picked_contexts_support(roster, survey, item)
     and survey.is_within(roster.incidence)
     and survey.score(roster, item) >= survey.bar
 }
