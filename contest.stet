@@ -1,8 +1,8 @@
 // Decides between the categories that want the same item in the same round.
 
+import ./company { Share }
 import ./plan { CategoryId, Plan }
 import ./rivalry { Field, rivals_are_in_the_field }
-import ./survey { Share }
 
 // `support` is the number of the category's picked contexts that list the item. `score` has no say
 // here, and is kept to rank the item if the bid wins.

@@ -1,11 +1,13 @@
 // Grows the categories in rounds. Everything in a round is decided from the roster as it was when
 // the round began, so no category gains by being listed first.
 
+import ./company { Share }
 import ./contest { Bid }
 import ./incidence { ItemId }
 import ./plan { CategoryId }
 import ./roster { Contestant, Member, Roster, closing_leaves_fewer }
-import ./survey { Share, Survey, are_left_out }
+import ./survey { Survey }
+import ./tally { are_left_out }
 
 part proofs/growth
 
@@ -219,7 +221,7 @@ fn collect_bids(roster: Roster, surveys: SideTable<CategoryId, Survey>) -> Map<I
       }
 
       if not is_enough(roster, support) or not roster.is_open(category, item) { continue }
-      score = survey.fit(roster, item) else continue
+      score = survey.scorer.fit(roster, item) else continue
       bids.get_or_insert(item, []).push(Bid { category, support, score })
     }
   }
@@ -299,7 +301,7 @@ fn Proposal.stop(self, roster: Roster, category: CategoryId) -> Stop {
   has_poor_fit = survey.candidates.any((item, support) => {
     is_enough(roster, support)
       and roster.is_open(category, item)
-      and survey.fit(roster, item) is none
+      and survey.scorer.fit(roster, item) is none
   })
 
   if has_poor_fit { return :poor_fit }

@@ -1,10 +1,10 @@
 // What a caller gets back: the roster, with names in place of ids.
 
+import ./company
 import ./growth { Stop }
 import ./incidence { Incidence, ItemId }
 import ./plan { CategoryId }
 import ./roster as records { Member, Overlap, Roster }
-import ./survey
 
 // A context that supported an item. `specificity` is the share of its other items that were members
 // at the time, from 0 to 1, and `via` is the first of those to have joined.
@@ -282,7 +282,7 @@ fn named_support(roster: Roster, support: Overlap) -> Support {
 
   Support {
     context: roster.incidence.contexts[support.context].name,
-    specificity: fraction(survey.specificity(roster, support)),
+    specificity: fraction(company.specificity(roster, support)),
     via: item_name(roster, support.via),
   }
 }
@@ -293,4 +293,4 @@ pub fn item_name(roster: Roster, item: ItemId) -> Text {
   roster.incidence.items[item].name
 }
 
-pub fn fraction(share: Int) -> F64 { F64(share) / F64(survey.whole) }
+pub fn fraction(share: Int) -> F64 { F64(share) / F64(company.whole) }

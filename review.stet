@@ -1,12 +1,13 @@
 // Says why a category left an item out, from the round that would have come next.
 
+import ./company { Share }
 import ./contest
 import ./growth { LastLook }
 import ./incidence { ItemId }
 import ./plan { CategoryId, Plan }
 import ./report { Support }
 import ./roster { Contestant, Roster }
-import ./survey { Share, Survey }
+import ./survey { Survey }
 
 part proofs/review
 
@@ -84,7 +85,7 @@ fn rank_misses(roster: Roster, survey: Survey, category: CategoryId) -> List<Ite
   var scored = List<(ItemId, Share)>()
   for item, _ in survey.candidates {
     if not roster.is_held_by_rival(category, item) {
-      scored.push((item, survey.score(roster, item)))
+      scored.push((item, survey.scorer.score(roster, item)))
     }
   }
 
@@ -106,7 +107,7 @@ pub fn answer(roster: Roster, look: LastLook, category: CategoryId, item: ItemId
   if roster.plan.is_banned(category, item) { return Answer { item: name, verdict: :banned } }
 
   survey = look.surveys[category]
-  (score, support) = (survey.score(roster, item), survey.support_for(roster, item))
+  (score, support) = (survey.scorer.score(roster, item), survey.support_for(roster, item))
   named = report.named_supports(roster, support)
 
   // This spares the prover a long search.
@@ -123,7 +124,7 @@ pub fn answer(roster: Roster, look: LastLook, category: CategoryId, item: ItemId
     verdict: verdict(roster, look, category, item, support.size, score),
     evidence: Evidence {
       score: report.fraction(score),
-      bar: report.fraction(survey.bar),
+      bar: report.fraction(survey.scorer.bar),
       support: named,
     },
   }
@@ -147,7 +148,7 @@ fn verdict(
   if not holders.is_empty() { return :held(names_of(roster.plan, holders)) }
   if not roster.is_open(category, item) { return :set_aside }
   if support < roster.plan.options.min_support { return :too_little_support }
-  if score < look.surveys[category].bar { return :poor_fit }
+  if score < look.surveys[category].scorer.bar { return :poor_fit }
 
   bids = look.bids.get(item) else panic("a free item that's supported and fits has bids")
   bid = bids.first_where(each => each.category == category)

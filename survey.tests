@@ -1,67 +1,8 @@
-import random
-import ./request { Ban, Options, Request }
-import ./samples { category, item_id, metals, seeded, words }
+import ./company { whole }
+import ./request { Ban, Request }
+import ./samples { item_id, metals, seeded }
 
 const metal = CategoryId(0)
-
-fn picked_names(text: Str, request: Request) -> List<Text> {
-  roster = seeded(text, request)
-  Survey.of(roster, metal).picked.map((id, _) => copy roster.incidence.contexts[id].name).sorted()
-}
-
-test "a context that lists the members among too much else isn't picked" {
-  text = "ores: tin zinc iron\npair: tin zinc\nnouns: tin zinc a b c d e f g h i"
-
-  // The members' company is 1/2, 1 and 1/10, and the nouns' specificity is 2/10.
-  expect Survey.of(seeded(text, metals("tin zinc")), metal).bar == 213_333_333
-  expect picked_names(text, metals("tin zinc")) == ["ores", "pair"]
-  expect picked_names(text, Request { ..metals("tin zinc"), options: Options { strictness: 37 } })
-    == ["nouns", "ores", "pair"]
-}
-
-test "one member isn't enough to pick a context, unless too few contexts have more" {
-  text = "ores: tin zinc iron\ncans: tin foil\nwire: copper steel"
-  solder = "\nsolder: tin zinc lead"
-  expect picked_names(text + solder, metals("tin zinc copper steel")) == ["ores", "solder", "wire"]
-  expect picked_names(text + solder + " iron", metals("tin zinc")) == ["ores", "solder"]
-  expect picked_names(text + solder, metals("tin zinc")) == ["cans", "ores", "solder"]
-  expect picked_names(text, metals("tin zinc")) == ["cans", "ores"]
-  expect picked_names(text, metals("tin")) == ["cans", "ores"]
-  expect picked_names(text, metals("tin copper")) == ["cans", "ores", "wire"]
-}
-
-test "min_members is only lowered until there are enough contexts to support an item" {
-  text = "a: tin zinc lead iron\nb: tin zinc foil\nc: tin lead solder\nd: tin can\ne: gold"
-  options = Options { min_members: each(3, Int.max_value()), strictness: 0 }
-  expect picked_names(text, Request { ..metals("tin zinc lead gold"), options }) == ["a", "b", "c"]
-
-  // For a small category, they have to support one.
-  small = Request { ..metals("tin zinc lead"), options }
-  expect picked_names(text + "\nb: iron", small) == ["a", "b", "c"]
-  expect picked_names(text, small) == ["a", "b", "c", "d"]
-}
-
-test "a context isn't picked if rivals have as many of its items" {
-  text = "ores: tin zinc red iron\npaints: tin zinc red blue\nfabrics: pink tan"
-  colors = category("colors", each("red blue", "red blue pink tan"))
-  request = Request { categories: [category("metals", "tin zinc"), colors] }
-  expect picked_names(text, request) == ["ores", "paints"]
-  expect picked_names(text, Request { ..request, exclusive: [words("metals colors")] }) == ["ores"]
-}
-
-test "a context with most of a rival is never picked, but counts in the bar and in scores" {
-  text = "index: tin zinc lead iron red blue\ncans: tin iron\nflags: green white"
-  categories = [category("metals", "tin zinc lead"), category("colors", "red blue green")]
-  apart = Request { categories, options: Options { min_members: each(1, 2, 3) } }
-  rivals = Request { ..apart, exclusive: [words("metals colors")] }
-  expect picked_names(text, apart) == ["cans", "index"] and picked_names(text, rivals) == ["cans"]
-
-  // The members' company is 2/5 three times and 0 once, and iron's is 3/5 and 1.
-  roster = seeded(text, rivals)
-  survey = Survey.of(roster, metal)
-  expect survey.bar == 120_000_000
-  expect survey.score(roster, item_id(roster.incidence, "iron")) == 533_333_333
-}
 
 test "a candidate is scored on all of its contexts, and supported by the picked ones" {
   text = "a: tin zinc iron etc lead\nb: tin zinc iron\nc: tin iron foil\nd: iron starch"
@@ -70,44 +11,12 @@ test "a candidate is scored on all of its contexts, and supported by the picked 
   survey = Survey.of(roster, metal)
 
   // Iron's company is 1/2, 1, 1/2 and 0, and lead's is 1/2.
-  expect survey.score(roster, iron) == 2 * whole / 5 and survey.score(roster, lead) == whole / 4
+  expect survey.scorer.score(roster, iron) == 2 * whole / 5
+    and survey.scorer.score(roster, lead) == whole / 4
   expect survey.candidates == Map.of_pairs([(iron, 2), (lead, 1)])
 
   support = survey.support_for(roster, iron)
   expect support.map(each => copy roster.incidence.contexts[each.context].name) == ["b", "a"]
-}
-
-test "common words get the same scores together as they would one by one" (seed: u64) {
-  var rng = random.new(seed), lines: List<Text> = ["a: tin zinc w0", "b: tin zinc w0"]
-  word_count = 1 + rng.below(4)
-  for at in 0..rng.below(12) {
-    items = List.filled_by(rng.below(6), _ => "w{rng.below(word_count)}")
-      + List.filled_by(rng.below(2) * rng.below(70), _ => "other{rng.below(200)}")
-    lines.push("{at}: {["tin", "zinc", "tin zinc"][rng.below(3)]} {items.join(" ")}")
-  }
-
-  prose = List.filled_by(word_count, at => "w{at}").join(" ")
-  lines.append(List.filled_by(250, at => "prose {at}: {prose} the"))
-  roster =
-    seeded(lines.join("\n"), Request { ..metals("tin zinc"), options: Options { strictness: 0 } })
-  survey = Survey.of(roster, metal)
-  one_by_one = Survey { ..survey, common_scores: Map() }
-  expect survey.common_scores.has(item_id(roster.incidence, "w0"))
-  for item, _ in survey.candidates {
-    expect survey.score(roster, item) == one_by_one.score(roster, item)
-  }
-}
-
-test "an item fits exactly when its score reaches the bar, however many contexts it's in" {
-  elsewhere = List.filled_by(each(0..12), at => "\nother {at}: iron word{at}").join("")
-  options = Options { strictness: each(40, 100) }
-  roster = seeded("a: tin zinc iron\nb: tin zinc iron" + elsewhere, Request {
-    ..metals("tin zinc"),
-    options,
-  })
-
-  (survey, iron) = (Survey.of(roster, metal), item_id(roster.incidence, "iron"))
-  expect (survey.fit(roster, iron) is none) == (survey.score(roster, iron) < survey.bar)
 }
 
 test "a seed that's alone in its contexts suggests nothing" {

@@ -17,7 +17,7 @@ spec fn may_bid(
     and surveys.get(category) is some(survey)
     and picked_contexts_support(roster, survey, item)
     and survey.is_within(roster.incidence)
-    and survey.score(roster, item) >= survey.bar
+    and survey.scorer.score(roster, item) >= survey.scorer.bar
 }
 
 // Whether each side of a contest that's been recorded since an earlier roster had the right to bid.

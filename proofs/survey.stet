@@ -1,43 +1,8 @@
-// Lemmas for counting the picked contexts that list an item.
+// Shows that no context is counted twice in an item's support.
 
 part of survey
 
-// Whether a tally says how many of some contexts list each item.
-spec fn is_tally_of(incidence: Incidence, contexts: [ContextId], tally: Map<ItemId, Int>) -> Bool {
-  every item, count in tally { Int(item) < incidence.items.size and count <= contexts.size }
-    and every item: ItemId {
-      if Int(item) < incidence.items.size {
-        (tally.get(item) else 0) == times_listed(incidence, contexts, item)
-      }
-    }
-}
-
-proof fn listed_by_one_more(incidence: Incidence, contexts: [ContextId], context: ContextId) {
-  require not contexts.has(context), Int(context) < incidence.contexts.size
-  claim every item: ItemId {
-    if Int(item) < incidence.items.size {
-      times_listed(incidence, contexts + [context], item)
-        == times_listed(incidence, contexts, item) + Int(incidence.appears(item, context))
-    }
-  }
-}
-
-proof fn listed_at_most_once_by_each(incidence: Incidence, contexts: [ContextId]) {
-  require contexts.all_distinct(context => context)
-  require every context in contexts { Int(context) < incidence.contexts.size }
-  claim every item: ItemId {
-    if Int(item) < incidence.items.size { times_listed(incidence, contexts, item) <= contexts.size }
-  }
-
-  if contexts.last() is some(last) {
-    earlier = contexts[..contexts.size - 1]
-    prove contexts == earlier + [last]
-    listed_at_most_once_by_each(incidence, earlier)
-    listed_by_one_more(incidence, earlier, last)
-  }
-}
-
-proof fn found_once(contexts: [ContextId], picked: Map<ContextId, Overlap>) {
+proof fn found_once(contexts: [ContextId], picked: Overlaps) {
   require contexts.all_distinct(context => context),
     every context, overlap in picked { overlap.context == context }
   claim contexts.filter_map(id => picked.get(id)).all_distinct(each => each.context)
