@@ -31,7 +31,7 @@ pub spec fn are_left_out(roster: Roster, category: CategoryId, candidates: Tally
 }
 
 // A candidate is an item that's neither a member nor banned, whoever holds or contests it.
-pub fn is_candidate(roster: Roster, category: CategoryId, item: ItemId) -> Bool {
+fn is_candidate(roster: Roster, category: CategoryId, item: ItemId) -> Bool {
   require Int(category) < roster.plan.categories.size
 
   not roster.members[category].has(item) and not roster.plan.is_banned(category, item)
@@ -53,16 +53,27 @@ pub fn find_candidates(roster: Roster, category: CategoryId, picked: Overlaps) -
   tally
 }
 
-pub fn find_supported_item(roster: Roster, category: CategoryId, picked: Overlaps) -> ItemId? {
+// Returns one of some items that a tally's contexts support.
+pub fn find_supported_item(
+  roster: Roster,
+  category: CategoryId,
+  tally: Tally,
+  items: [ItemId],
+) -> ItemId? {
   require Int(category) < roster.plan.categories.size
-  proved require are_overlaps(roster, category, picked)
-  claim if result is not none { support_some_item(roster, category, picked.keys()) }
+  proved require every item in items { tally.has(item) }
+  claim if result is some(item) {
+    tally.get(item) is some(count)
+      and count >= roster.plan.options.min_support
+      and is_candidate(roster, category, item)
+  }
 
-  candidates = find_candidates(roster, category, picked)
-  candidates.keys().first_where(item => candidates[item] >= roster.plan.options.min_support)
+  items.first_where(item => {
+    tally[item] >= roster.plan.options.min_support and is_candidate(roster, category, item)
+  })
 }
 
-fn tally_of(incidence: Incidence, contexts: [ContextId]) -> Tally {
+pub fn tally_of(incidence: Incidence, contexts: [ContextId]) -> Tally {
   proved require every context in contexts { Int(context) < incidence.contexts.size }
   proved require contexts.all_distinct(context => context)
   claim every item, count in result {

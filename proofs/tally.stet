@@ -36,3 +36,19 @@ pub proof fn listed_at_most_once_by_each(incidence: Incidence, contexts: [Contex
     listed_by_one_more(incidence, earlier, last)
   }
 }
+
+pub proof fn more_contexts_keep_support(
+  roster: Roster,
+  category: CategoryId,
+  fewer: [ContextId],
+  more: [ContextId],
+) {
+  require support_some_item(roster, category, fewer), every context in fewer { more.has(context) }
+  claim support_some_item(roster, category, more)
+
+  prove every item: ItemId {
+    if Int(item) < roster.incidence.items.size {
+      times_listed(roster.incidence, fewer, item) <= times_listed(roster.incidence, more, item)
+    }
+  }
+}
