@@ -115,6 +115,30 @@ pub fn Builder.add(edit self, item: Str, context: Str) {
   @contexts.get_or_insert(context, []).push(position)
 }
 
+pub fn Builder.add_all(edit self, items: [Text], context: Str) {
+  claim every name: Text {
+    @has_item(name) == (items.has(name) or (old self).has_item(name))
+  }
+
+  claim every name: Text, list: Text {
+    @has_appearance(name, list)
+      == ((list == context and items.has(name)) or (old self).has_appearance(name, list))
+  }
+
+  for done, item in items {
+    invariant every name: Text {
+      @has_item(name) == (items[..done].has(name) or (old self).has_item(name))
+    }
+
+    invariant every name: Text, list: Text {
+      @has_appearance(name, list)
+        == ((list == context and items[..done].has(name)) or (old self).has_appearance(name, list))
+    }
+
+    @add(item, context)
+  }
+}
+
 pub fn Builder.finish(take self) -> Incidence {
   // The index has exactly what was added, but for the contexts that have only one item.
   claim every name: Text { result.has_item(name) == (old self).has_item(name) }

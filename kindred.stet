@@ -15,7 +15,8 @@ import ./request as input
 import ./review
 import ./roster { Roster }
 
-part proofs/kindred
+// terms.stet defines the terms that the claims here use, and proofs/kindred.stet has the lemmas.
+part terms, proofs/kindred
 
 // request.stet, report.stet and review.stet describe these.
 pub type Request = input.Request
@@ -52,14 +53,7 @@ pub data Context { name: Text, items: List<Text> }
 // contexts with the same name are one context.
 pub type Corpus { incidence: Frozen<Incidence> }
 
-pub spec fn Corpus.has_appearance(self, item: Str, context: Str) -> Bool {
-  @incidence.has_appearance(item, context)
-}
-
-spec fn is_listed(contexts: [Context], item: Str, context: Str) -> Bool {
-  any each in contexts { each.name == context and each.items.has(item) }
-}
-
+// Makes a corpus from lists.
 pub fn Corpus.of(contexts: [Context]) -> Corpus {
   // The corpus has exactly what it was given, but for the contexts that have only one item.
   claim every item: Text {
@@ -88,27 +82,10 @@ pub fn Corpus.of(contexts: [Context]) -> Corpus {
       builder.has_appearance(name, list) == is_listed(contexts[..at], name, list)
     }
 
-    spec before = builder
-    for done, item in context.items {
-      invariant every name: Text {
-        builder.has_item(name) == (before.has_item(name) or context.items[..done].has(name))
-      }
-
-      invariant every name: Text, list: Text {
-        builder.has_appearance(name, list)
-          == (before.has_appearance(name, list)
-            or (list == context.name and context.items[..done].has(name)))
-      }
-
-      builder.add(item, context.name)
-    }
+    builder.add_all(context.items, context.name)
   }
 
   Corpus { incidence: Frozen.of(builder.finish()) }
-}
-
-spec fn is_paired(pairs: [(Str, Str)], item: Str, context: Str) -> Bool {
-  any pair in pairs { pair.0 == item and pair.1 == context }
 }
 
 // Makes a corpus from (item, context) pairs.
@@ -143,12 +120,14 @@ pub fn Corpus.of_pairs(pairs: [(Str, Str)]) -> Corpus {
   Corpus { incidence: Frozen.of(builder.finish()) }
 }
 
+// Whether an item is known, as every seed and accepted item has to be.
 pub fn Corpus.has_item(self, item: Str) -> Bool {
   claim result == @incidence.has_item(item)
 
   @incidence.find_item(item) is not none
 }
 
+// What a request grew into. It never changes, so each decision returns a new one.
 pub type Expansion {
   // What was asked for, with just the decisions that still stand.
   pub readonly request: Request,
@@ -161,6 +140,7 @@ pub type Expansion {
   // This is kept so that a question needn't run a round.
   last_look: Frozen<LastLook>,
 }
+  // The private fields describe the same run as the public ones.
   claim is_report_of(@roster, @request, @categories)
     and report.are_contests_of(@roster, @contested)
     and identical(@roster.incidence, @corpus.incidence)
@@ -172,21 +152,19 @@ pub type Expansion {
 
   // No item is in two categories that the request declares exclusive.
   claim every a: Text, b: Text, item: Text {
-    if is_member(@request, @categories, a, item) and is_member(@request, @categories, b, item) {
-      not @request.are_rivals(a, b)
-    }
+    if @has(a, item) and @has(b, item) { not @request.are_rivals(a, b) }
   }
 
   // No category has an item that the request bans from it.
   claim every category: Text, item: Text {
-    if is_member(@request, @categories, category, item) { not @request.is_banned(category, item) }
+    if @has(category, item) { not @request.is_banned(category, item) }
   }
 
   // An item that was set aside is in none of the contestants, and none of their rivals.
   claim every contest in @contested {
     every side in contest.contestants {
       every category: Text {
-        if is_member(@request, @categories, category, contest.item) {
+        if @has(category, contest.item) {
           category != side.category and not @request.are_rivals(category, side.category)
         }
       }
@@ -212,69 +190,6 @@ pub type Expansion {
   // Just the finished categories stop as `finished`, and they add nothing.
   claim every outcome in @categories { is_finished_as_asked(@request, outcome) }
 
-spec fn is_finished_as_asked(request: Request, outcome: Outcome) -> Bool {
-  (outcome.stop is :finished) == request.finished.has(outcome.name)
-    and (outcome.stop is not :finished or outcome.additions.is_empty())
-}
-
-spec fn lists_its_acceptances(request: Request, outcome: Outcome) -> Bool {
-  every item: Text {
-    outcome.accepted.has(item) == request.has_accepted(outcome.name, item)
-  }
-}
-
-spec fn keeps_max_additions(options: Options, outcome: Outcome) -> Bool {
-  match options.max_additions {
-    some(limit) => outcome.additions.size <= limit
-      and (outcome.stop is not :addition_limit or outcome.additions.size == limit)
-    none => outcome.stop is not :addition_limit
-  }
-}
-
-spec fn keeps_max_rounds(options: Options, outcome: Outcome) -> Bool {
-  match options.max_rounds {
-    some(limit) => every addition in outcome.additions { addition.round <= limit }
-    none => outcome.stop is not :round_limit
-  }
-}
-
-// Whether an item is a seed, an accepted item or an addition of a category.
-spec fn is_member(request: Request, outcomes: [Outcome], category: Str, item: Str) -> Bool {
-  request.starts_with(category, item) or any outcome in outcomes {
-    outcome.name == category and any addition in outcome.additions { addition.item == item }
-  }
-}
-
-spec fn Expansion.has(self, category: Str, item: Str) -> Bool {
-  is_member(@request, @categories, category, item)
-}
-
-spec fn is_between_rivals(request: Request, contest: Contest) -> Bool {
-  not contest.contestants.is_empty() and every side in contest.contestants {
-    side.support.size >= request.options.min_support and any other in contest.contestants {
-      other.round == side.round and request.are_rivals(side.category, other.category)
-    }
-  }
-}
-
-spec fn is_well_supported(
-  incidence: Incidence,
-  request: Request,
-  outcome: Outcome,
-  addition: Addition,
-) -> Bool {
-  addition.round >= 1
-    and addition.support.size >= request.options.min_support
-    and addition.support.all_distinct(support => support.context)
-    and every support in addition.support {
-      incidence.has_appearance(addition.item, support.context)
-        and incidence.has_appearance(support.via, support.context)
-        and (request.starts_with(outcome.name, support.via) or any earlier in outcome.additions {
-          earlier.item == support.via and earlier.round < addition.round
-        })
-    }
-}
-
 // Grows all of the request's categories together, in rounds, until none of them can grow.
 pub fn expand(corpus: Corpus, request: Request) -> Expansion fails Problem {
   claim terminates
@@ -298,6 +213,7 @@ pub fn expand(corpus: Corpus, request: Request) -> Expansion fails Problem {
   contested = report.contests(roster)
   proof acceptances_are_listed(roster, standing, categories)
   proof rounds_keep_their_limit(roster, categories)
+  proof members_are_in_the_roster(roster, standing, categories)
   proof names_keep_the_rules(roster, standing, categories, contested)
   proof contests_are_between_rivals(roster, standing, contested)
   Expansion {
@@ -310,6 +226,7 @@ pub fn expand(corpus: Corpus, request: Request) -> Expansion fails Problem {
   }
 }
 
+// Returns a category's accepted items, its additions and why it stopped.
 pub fn Expansion.category(self, name: Str) -> read Outcome fails Problem {
   claim succeeds == @request.has_category(name)
   claim if succeeds {
@@ -324,9 +241,7 @@ pub fn Expansion.category(self, name: Str) -> read Outcome fails Problem {
 pub fn Expansion.trace(self, category: Str, item: Str) -> List<Link>? fails Problem {
   claim terminates
   claim succeeds == @request.has_category(category)
-  claim if succeeds {
-    (result is not none) == is_member(@request, @categories, category, item)
-  }
+  claim if succeeds { (result is not none) == @has(category, item) }
 
   // The steps lead from the item to one of those without a break, and each is a real appearance.
   claim if succeeds and result is some(links) {
@@ -354,18 +269,6 @@ pub fn Expansion.trace(self, category: Str, item: Str) -> List<Link>? fails Prob
   links
 }
 
-spec fn is_step_of(outcomes: [Outcome], category: Str, link: Link) -> Bool {
-  any outcome in outcomes {
-    outcome.name == category and any addition in outcome.additions {
-      addition.item == link.item
-        and addition.round == link.round
-        and any support in addition.support {
-          support.context == link.context and support.via == link.via
-        }
-    }
-  }
-}
-
 // Says why a category didn't add an item, as judged in the round that would have come next.
 pub fn Expansion.why_not(self, category: Str, item: Str) -> Answer fails Problem {
   claim succeeds == @request.has_category(category)
@@ -376,76 +279,6 @@ pub fn Expansion.why_not(self, category: Str, item: Str) -> Answer fails Problem
   answer = review.answer(@roster, @last_look, id, known)
   proof answer_agrees(self, id, known, answer)
   answer
-}
-
-// Whether an answer agrees with the corpus, the request, the additions and the contests, and no
-// earlier verdict applies. This says nothing of scores, or of which contexts were picked.
-spec fn Expansion.agrees_with(self, category: Str, answer: Answer) -> Bool {
-  @is_verdict(category, answer.item, answer.support().size, answer.verdict)
-    and (answer.evidence is none) == (answer.verdict is :unknown | :member | :banned)
-    and answer.support().all_distinct(each => each.context)
-    and every each in answer.support() {
-      @corpus.has_appearance(answer.item, each.context)
-        and @corpus.has_appearance(each.via, each.context)
-        and is_member(@request, @categories, category, each.via)
-    }
-}
-
-spec fn Expansion.is_verdict(
-  self,
-  category: Str,
-  item: Str,
-  support: Int,
-  verdict: Verdict,
-) -> Bool {
-  is_known = @corpus.incidence.has_item(item)
-  is_left = is_known
-    and not is_member(@request, @categories, category, item)
-    and not @request.is_banned(category, item)
-  is_unheld = is_left and every rival: Text { not @is_held_by(category, rival, item) }
-  is_free = is_unheld and not @is_set_aside(category, item)
-  is_supported = is_free and support >= @request.options.min_support
-  is_finished = @request.finished.has(category)
-  match verdict {
-    :unknown => not is_known
-    :member => is_known and is_member(@request, @categories, category, item)
-    :banned => is_known and @request.is_banned(category, item)
-    :held(rivals) => is_left
-      and not rivals.is_empty()
-      and every rival: Text { rivals.has(rival) == @is_held_by(category, rival, item) }
-    :set_aside => is_unheld and @is_set_aside(category, item)
-    :too_little_support => is_free and not is_supported
-    :poor_fit => is_supported
-    :outvoted(rivals) => is_supported
-      and not rivals.is_empty()
-      and every rival in rivals { @request.are_rivals(category, rival) }
-    :finished => is_supported and is_finished
-    :full => is_supported and not is_finished and @is_full(category)
-    :out_of_rounds => is_supported
-      and not is_finished
-      and not @is_full(category)
-      and @request.options.max_rounds is not none
-  }
-}
-
-spec fn Expansion.is_held_by(self, category: Str, rival: Str, item: Str) -> Bool {
-  @request.are_rivals(category, rival) and is_member(@request, @categories, rival, item)
-}
-
-spec fn Expansion.is_set_aside(self, category: Str, item: Str) -> Bool {
-  any contest in @contested {
-    contest.item == item and any side in contest.contestants {
-      side.category == category or @request.are_rivals(category, side.category)
-    }
-  }
-}
-
-spec fn Expansion.is_full(self, category: Str) -> Bool {
-  any outcome in @categories {
-    outcome.name == category
-      and @request.options.max_additions is some(limit)
-      and outcome.additions.size == limit
-  }
 }
 
 // Returns `why_not`'s answers for the items that a category's picked contexts list, but for those
@@ -476,9 +309,7 @@ pub fn Expansion.near_misses(self, category: Str, at_most: Count) -> List<Answer
 // the start. The item needn't be an addition, since an earlier rejection may have taken it away.
 // If the category had accepted it, that's taken back.
 pub fn Expansion.reject(self, category: Str, item: Str) -> Expansion fails Problem {
-  claim if succeeds {
-    not is_member(result.request, result.categories, category, item)
-  }
+  claim if succeeds { not result.has(category, item) }
 
   @with_bans([Ban { item, category }])
 }
@@ -525,23 +356,6 @@ pub fn Expansion.with_decisions(self, acceptances: [Acceptance], bans: [Ban]) ->
   decided
 }
 
-spec fn Expansion.changes_finished_as_told(
-  self,
-  earlier: Expansion,
-  acceptances: [Acceptance],
-  bans: [Ban],
-) -> Bool {
-  opaque
-
-  every category in earlier.request.finished {
-    every item: Text {
-      @has(category, item)
-        == (acceptances.has(Acceptance { item, category })
-          or (earlier.has(category, item) and every ban in bans { not ban.covers(category, item) }))
-    }
-  }
-}
-
 // Returns the expansion in which a category has its additions as accepted items, and adds no more.
 // Its items then change only when one is accepted into it or rejected from it.
 pub fn Expansion.finish(self, category: Str) -> Expansion fails Problem {
@@ -582,14 +396,6 @@ pub fn Expansion.finish(self, category: Str) -> Expansion fails Problem {
   finished = expand(@corpus, revised)
   proof finishing_keeps_items(self, category, revised, finished)
   finished
-}
-
-spec fn Expansion.has_items_of(self, earlier: Expansion, categories: [Text]) -> Bool {
-  opaque
-
-  every category in categories {
-    every item: Text { @has(category, item) == earlier.has(category, item) }
-  }
 }
 
 // Returns the expansion in which a finished category may grow again. It keeps its accepted items.

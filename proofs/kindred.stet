@@ -1,15 +1,7 @@
-// Carries the roster's rules, which are about ids, over to the names that a caller sees.
+// Carries the roster's rules, which are about ids, over to the names that a caller sees. A
+// term is only defined here if no claim outside this file uses it. The others are in terms.stet.
 
 part of kindred
-
-// Whether a roster was made for a request, and some outcomes report it.
-spec fn is_report_of(roster: Roster, request: Request, outcomes: [Outcome]) -> Bool {
-  roster.plan.follows(roster.incidence, request)
-    and report.are_outcomes_of(roster, outcomes)
-    and every id, category in roster.plan.categories {
-      every seed in category.seeds { roster.has(CategoryId(id), seed) }
-    }
-}
 
 spec fn has_by_name(roster: Roster, category: Str, item: Str) -> Bool {
   any c: CategoryId, i: ItemId {
@@ -22,7 +14,11 @@ spec fn has_by_name(roster: Roster, category: Str, item: Str) -> Bool {
 proof fn members_are_in_the_roster(roster: Roster, request: Request, outcomes: [Outcome]) {
   require is_report_of(roster, request, outcomes)
   claim every category: Text, item: Text {
-    if is_member(request, outcomes, category, item) { has_by_name(roster, category, item) }
+    if request.starts_with(category, item) { has_by_name(roster, category, item) }
+  }
+
+  claim every outcome in outcomes {
+    every addition in outcome.additions { has_by_name(roster, outcome.name, addition.item) }
   }
 }
 
@@ -34,19 +30,19 @@ proof fn names_keep_the_rules(
 ) {
   require is_report_of(roster, request, outcomes), report.are_contests_of(roster, contested)
   claim every a: Text, b: Text, item: Text {
-    if is_member(request, outcomes, a, item) and is_member(request, outcomes, b, item) {
+    if has_by_name(roster, a, item) and has_by_name(roster, b, item) {
       not request.are_rivals(a, b)
     }
   }
 
   claim every category: Text, item: Text {
-    if is_member(request, outcomes, category, item) { not request.is_banned(category, item) }
+    if has_by_name(roster, category, item) { not request.is_banned(category, item) }
   }
 
   claim every contest in contested {
     every side in contest.contestants {
       every category: Text {
-        if is_member(request, outcomes, category, contest.item) {
+        if has_by_name(roster, category, contest.item) {
           category != side.category and not request.are_rivals(category, side.category)
         }
       }
@@ -58,8 +54,6 @@ proof fn names_keep_the_rules(
       is_well_supported(roster.incidence, request, outcome, addition)
     }
   }
-
-  members_are_in_the_roster(roster, request, outcomes)
 
   // This spares the prover a long search.
   prove every contest in contested {
@@ -202,12 +196,8 @@ proof fn membership_keeps_its_names(expansion: Expansion, category: CategoryId, 
 
   require Int(category) < roster.plan.categories.size, Int(item) < roster.incidence.items.size
 
-  claim roster.has(category, item) == is_member(
-    expansion.request,
-    expansion.categories,
-    roster.plan.categories[category].name,
-    roster.incidence.items[item].name,
-  )
+  claim roster.has(category, item)
+    == expansion.has(roster.plan.categories[category].name, roster.incidence.items[item].name)
 
   members_are_in_the_roster(roster, expansion.request, expansion.categories)
   if roster.has(category, item) {
@@ -236,12 +226,7 @@ proof fn holders_keep_their_names(expansion: Expansion, category: CategoryId, it
   members_are_in_the_roster(roster, expansion.request, expansion.categories)
   prove every other: CategoryId {
     if roster.has(other, item) {
-      is_member(
-        expansion.request,
-        expansion.categories,
-        roster.plan.categories[other].name,
-        roster.incidence.items[item].name,
-      )
+      expansion.has(roster.plan.categories[other].name, roster.incidence.items[item].name)
     }
   } by {
     membership_keeps_its_names(expansion, other, item)
@@ -313,12 +298,7 @@ proof fn answer_agrees(expansion: Expansion, category: CategoryId, item: ItemId,
   verdict_agrees(expansion, category, item, answer.support().size, answer.verdict)
   prove every via: ItemId {
     if roster.has(category, via) {
-      is_member(
-        expansion.request,
-        expansion.categories,
-        roster.plan.categories[category].name,
-        roster.incidence.items[via].name,
-      )
+      expansion.has(roster.plan.categories[category].name, roster.incidence.items[via].name)
     }
   } by {
     membership_keeps_its_names(expansion, category, via)
@@ -347,8 +327,6 @@ proof fn member_is_reported(
     or any addition in outcomes[Int(category)].additions {
       addition.item == name and addition.round == roster.members[category][item].round
     }
-
-  claim is_member(request, outcomes, roster.plan.categories[category].name, name)
 }
 
 proof fn link_is_reported(roster: Roster, outcomes: [Outcome], category: CategoryId, link: Link) {
@@ -364,12 +342,6 @@ proof fn rounds_keep_their_limit(roster: Roster, outcomes: [Outcome]) {
       every addition in outcome.additions { addition.round <= limit }
     }
   }
-}
-
-spec fn is_sound(incidence: Incidence, request: Request) -> Bool {
-  opaque
-
-  every problem: Problem { not has_mistake(incidence, request, problem) }
 }
 
 proof fn finished_have_what_was_given(expansion: Expansion) {
