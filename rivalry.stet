@@ -184,7 +184,8 @@ fn file_by_group(groups: Memberships, bids: [Bid]) -> BidsByGroup {
 
 // Whether a rival of a category has a bid with at least this much support.
 pub fn Field.has_rival(self, rivalry: Rivalry, category: CategoryId, support: i128) -> Bool {
-  proved require Int(category) < rivalry.category_count()
+  // With `proved require`, the prover can't follow a `filter` that calls this.
+  require Int(category) < rivalry.groups.items.size
 
   in_a_group = rivalry.groups[category].any(group => {
     @by_group.get(group) is some(bids) and has_other(bids, category, support)
