@@ -1,10 +1,12 @@
 # kindred
-A Stet package that grows a few seed items into the category they suggest. Given copper, zinc and
-tin, and some lists of words, it proposes more metals and stops before it reaches the colors.
+kindred is a Stet package that grows a few seed items into the category they suggest. Given copper,
+zinc and tin, and some lists of words, it proposes more metals and stops before it reaches the
+colors. It's for programs that build vocabularies, and it says what each proposal rests on.
 
-## Using it
-Add it to your project with `stet add PATH/TO/THIS/FOLDER words/kindred`. It uses no ports.
-Your first `stet release` takes a minute or two, as it proves the package's claims again.
+## Growing two rivals
+In an empty folder, start a project with `stet new . tool empty`, and add the package to it with
+`stet add PATH/TO/THIS/FOLDER words/kindred`. Save this program as src/main.stet, and run it with
+`stet run src/main.stet`.
 
 ```stet
 import words/kindred { Category, Context, Corpus, Request, expand }
@@ -28,20 +30,94 @@ fn main() {
   })
 
   for outcome in expansion.categories {
-    Console.print("{outcome.name}: {outcome.items().join(", ")} ({outcome.stop.name})")
+    Console.print("{outcome.name}: {outcome.items().join(", ")}")
   }
 
   for contest in expansion.contested { Console.print("set aside: {contest.item}") }
+}
+```
+```text
+metals: iron, nickel
+colors: green
+set aside: gold
+```
 
-  corrected = expansion.reject("metals", "nickel")
-  Console.print("without nickel: {corrected.category("metals").items().join(", ")}")
+A *context* is a list, or anywhere else that items appear together, and a *corpus* is all of your
+contexts. Categories that are named in the same `exclusive` group are *rivals*, and never share an
+item. Here both of them want gold, so it's *contested*, and is set aside for you to decide. A
+category's *members* are its seeds, the items that you accept into it and its *additions*.
 
-  // A review: see what was left out, and say yes to some of it.
+The package uses no ports. Your first `stet release` takes a few minutes, as it proves the package's
+claims again. demo/main.stet is a longer example, which `stet run demo/main.stet` runs from this
+folder. Before you use your own lists, read "Limits on the data" below.
+
+## The calls
+| Making a corpus | What it does |
+|-|-|
+| `Corpus.of(contexts)`, `Corpus.of_pairs(pairs)` | It indexes lists, or (item, context) pairs, for any number of requests. |
+| `corpus.has_item(item)` | It says whether an item is known, as every seed and accepted item has to be. |
+
+| Growing categories | What it does |
+|-|-|
+| `expand(corpus, request)` | It grows the categories, and returns an *expansion*. A request has `categories`, and may have `exclusive` groups, `bans`, `acceptances`, the names of `finished` categories and `options`. A mistake in it, such as a misspelled name, fails with a `Problem`. |
+| `expansion.categories`, `expansion.category(name)` | They give each category's `accepted` items, its ranked `additions`, with their rounds, scores and supporting contexts, and its reason to `stop`. |
+| `expansion.contested` | It lists the items that were set aside, with each side's contexts. |
+
+| Asking why | What it does |
+|-|-|
+| `expansion.trace(category, item)` | It returns the steps from an addition back to a seed or an accepted item. |
+| `expansion.why_not(category, item)` | It returns an `Answer`, with the `verdict` on any item and the `evidence` for it. |
+| `expansion.near_misses(category, at_most)` | It returns the answers for the best items that the category left out. |
+
+| Deciding | What it does |
+|-|-|
+| `expansion.reject(category, item)`, `expansion.with_bans(bans)` | They return the expansion without an item, or several. Each runs the rounds again, once. |
+| `expansion.accept(category, item)`, `expansion.with_decisions(acceptances, bans)` | They return the expansion with an item accepted, or with many accepted and banned. Each runs the rounds again, once. |
+
+| Finishing and saving | What it does |
+|-|-|
+| `expansion.finish(category)`, `expansion.reopen(category)` | They return the expansion with a category kept as it is, or free to grow again. Each runs the rounds again, once at most. |
+| `expansion.request` | It's the request, with just the decisions that still stand. Save it to save a review. |
+
+request.stet describes a request and its options, report.stet the results, and review.stet the
+answers. Each option's type has a range, and building `Options` with a number outside it panics, as
+does a negative `at_most`. So check one that comes from a user first, as in `Percent.of(n)`.
+
+## Reviewing and finishing
+This program grows the same two rivals. It then asks what was left out, makes some decisions and
+finishes a category.
+
+```stet
+import words/kindred { Category, Context, Corpus, Request, expand }
+
+fn main() {
+  corpus = Corpus.of([
+    Context { name: "coins", items: ["copper", "zinc", "nickel", "gold"] },
+    Context { name: "alloys", items: ["copper", "tin", "nickel", "iron", "gold"] },
+    Context { name: "cans", items: ["zinc", "tin", "iron"] },
+    Context { name: "solder", items: ["copper", "tin", "lead"] },
+    Context { name: "flags", items: ["red", "blue", "green", "gold"] },
+    Context { name: "crayons", items: ["red", "blue", "green", "gold", "copper"] },
+  ])
+
+  expansion = expand(corpus, Request {
+    categories: [
+      Category { name: "metals", seeds: ["copper", "zinc", "tin"] },
+      Category { name: "colors", seeds: ["red", "blue"] },
+    ],
+    exclusive: [["metals", "colors"]],
+  })
+
+  // See what was left out, and why.
   for answer in expansion.near_misses("metals", 10) {
     Console.print("near miss: {answer.item}. {answer.verdict}")
   }
 
   Console.print("why not green? {expansion.why_not("metals", "green").verdict}")
+
+  // Each decision returns a new expansion.
+  corrected = expansion.reject("metals", "nickel")
+  Console.print("without nickel: {corrected.category("metals").items().join(", ")}")
   reviewed = expansion.accept("metals", "lead").accept("metals", "gold")
   for outcome in reviewed.categories {
     Console.print("{outcome.name}: accepted {outcome.accepted}, added {outcome.items()}")
@@ -54,41 +130,18 @@ fn main() {
 }
 ```
 ```text
-metals: iron, nickel (rivals)
-colors: green (rivals)
-set aside: gold
-without nickel: iron
 near miss: lead. Too few of the category's picked contexts list it.
 near miss: gold. It was set aside, as the category or a rival contested it.
 why not green? It's held by "colors".
+without nickel: iron
 metals: accepted ["gold", "lead"], added ["iron", "nickel"]
 colors: accepted [], added []
 colors: accepted ["green"] (finished)
 ```
-demo/main.stet is a longer example, which `stet run demo/main.stet` builds and runs.
 
-| Call | What it does |
-|-|-|
-| `Corpus.of(contexts)`, `Corpus.of_pairs(pairs)` | Indexes lists, or (item, context) pairs, for any number of requests. Names are compared exactly, so fold case first if you need to. |
-| `corpus.has_item(item)` | Says whether an item is known, as every seed and accepted item has to be. |
-| `expand(corpus, request)` | Grows the categories. A request has `categories`, and may have `exclusive` groups, `bans`, `acceptances`, the names of `finished` categories and `options`. A mistake in it, such as a misspelled name, fails with a `Problem`. |
-| `expansion.categories`, `expansion.category(name)` | Each category's `accepted` items, its ranked `additions`, with their rounds, scores and supporting contexts, and its `stop`. |
-| `expansion.contested` | The items that were set aside, with each side's contexts. |
-| `expansion.trace(category, item)` | The steps from an addition back to a seed or an accepted item. |
-| `expansion.reject(category, item)`, `expansion.with_bans(bans)` | Returns the expansion without an item, or several. It runs the rounds again. |
-| `expansion.why_not(category, item)` | An `Answer`, with the `verdict` on any item and the `evidence` for it. |
-| `expansion.near_misses(category, at_most)` | The answers for the best items that the category left out. |
-| `expansion.accept(category, item)`, `expansion.with_decisions(acceptances, bans)` | Returns the expansion with an item accepted, or with many accepted and banned. It runs the rounds again, once. |
-| `expansion.finish(category)`, `expansion.reopen(category)` | Returns the expansion with a category kept as it is, or free to grow again. It runs the rounds again, once at most. |
-| `expansion.request` | The request, with just the decisions that still stand. Save it to save a review. |
-
-request.stet describes a request and its options, report.stet the results, and review.stet the
-answers. Each option's type has a range, and building `Options` with a number outside it panics, as
-does a negative `at_most`. So check one that comes from a user first, as in `Percent.of(n)`.
-
-## Reviewing
+### What was left out
 `why_not` gives the first verdict that applies, as judged in the round that would come next. Each
-prints as a sentence.
+prints as a sentence. "How it chooses", below, explains picked contexts, scores, the bar and bids.
 
 | `verdict` | The item |
 |-|-|
@@ -109,6 +162,9 @@ the picked contexts that list the item, as `support`. The *near misses* are the 
 context lists, and whose verdict is `set_aside` or later. The best score is first, with ties by
 name.
 
+### Accepting and rejecting
+Rejecting an item bans it from that category, as if it had been banned from the start.
+
 An accepted item acts just as a seed would have, from the start. It needs no support, keeps rivals
 off and doesn't count toward `max_additions`. But unlike a seed, a decision can be overruled by a
 later call:
@@ -123,7 +179,7 @@ can one call or request both accept and ban an item for a category, or accept it
 metal, the crayons list as many metals as colors. So the colors no longer pick that list, and lose
 green. Look at every category again after a decision, or finish each one as you go.
 
-## Finishing a category
+### Finishing a category
 `finish` turns a category's additions into accepted items, and it adds nothing more. From then on,
 its items change only when you accept one into it or reject one from it, and it stays finished.
 - A ban from all categories rejects an item from the finished ones too.
@@ -149,10 +205,10 @@ category. In each round, all categories take these steps at once:
    2 members (`min_members`), but that's lowered as far as it takes to pick enough contexts for a
    bid. One that isn't picked still counts in the bar and in scores. A small category has rules of
    its own, which are below.
-3. **Score** each item that 2 picked contexts list (`min_support`), unless it's banned, a rival holds
-   it, or the category or a rival has contested it. Its score is its total company in all of its
-   contexts, divided by one more than the number of those contexts. A word such as "etc", which is
-   everywhere, scores badly.
+3. **Score** each item that 2 picked contexts list (`min_support`), unless it's banned, a rival
+   holds it, or the category or a rival has contested it. Its score is its total company in all of
+   its contexts, divided by one more than the number of those contexts. A word such as "etc", which
+   is everywhere, scores badly.
 4. **Bid** for those whose scores reach the bar. The others are scored again in later rounds.
 5. **Settle with rivals.** A bid is dropped if a rival's has 3 times as many contexts
    (`winning_ratio`). If rivals' bids still stand, the item is contested, and set aside for good.
@@ -184,6 +240,47 @@ first of these that applies:
 | `exhausted` | Nothing but members and banned items, in the picked contexts |
 | `no_specific_contexts` | No context that could be picked |
 
+## Limits on the data
+Whether the additions are what you meant depends on your data. A category *drifts* when it grows
+into items of another kind.
+
+**Names**
+- **Names are compared exactly,** so fold case first if you need to. A misspelled seed or accepted
+  item is refused, but rejecting "Nickel" succeeds and leaves nickel in.
+- **Lists with the same name are merged into one.** Two unrelated lists that are both named "See
+  also" put all of their items side by side, so give each list a name of its own.
+- **Long context names multiply memory,** since each addition has a copy of the name of every
+  context that supports it. Three lists of 10,000 words took 2.5 GB when each was named by its own
+  text, and 15 MB with short names.
+
+**Drift**
+- **A category with no rival can drift through lists of everything,** since nothing says where
+  they divide. Given two lists of five metals, two of five colors and three of all ten,
+  copper, zinc and tin alone grow into every color. Name the colors as a rival, drop those lists, or
+  raise `strictness`, which also finds fewer of the right items.
+- **A rival doesn't stop drift through lists that have half of its members or fewer.** Take six
+  lists of five metals and four colors, which have red but not blue. If the colors' seeds are red
+  and blue, the metals take green, pink and brown. With green as a third seed, they take no color.
+- **Whole lines of text can drift very far as contexts,** even with rivals, and short phrases do
+  better. In lines of source code, sin, cos and tan grew by 117,523 words. In phrases such as
+  "a _ c", they grew by 605.
+- **The rules for small categories are guesses.** One seed still contests more than three do, and
+  one rare seed in sparse, noisy lists can drift. So can a category that's still small once it has
+  added an item with two meanings. Give more seeds where you can.
+
+**Stopping early**
+- **One short list can stop a category.** Given five lists of the same 50 metals, copper, zinc and
+  tin grow into all of them. Add the list "copper zinc", and they stop at once as `exhausted`, with
+  no near misses. The short list lifts the bar over what the long ones offer, and nothing shows
+  that those aren't lists of everything. Lower `strictness`: at 20, all 47 are added again.
+- **In sparse lists, a category can stop as soon as it has four members.** `min_members: 1` avoids
+  that. But if the lists are also noisy, it lets the category drift.
+
+**Bans**
+- **No call lifts a ban from all categories,** and accepting the item is refused. To get it back,
+  edit the request and call `expand` again, or keep the earlier expansion.
+
+## Speed
 An expansion keeps what it saw in its last round, so a question runs no round. Beside a run of 1 s,
 a thousand calls of `why_not` take 4 ms. `near_misses` scores everything that the picked contexts
 list, however few you ask for, which there takes about 1 ms a category.
@@ -202,10 +299,16 @@ either way, as 150,475 pairs or as 52 groups. Four things cost more than their s
 - **Hundreds of common words.** An item under the bar is scored again in every round. Beside many
   long contexts, such words can nearly double the time, and banning them avoids that.
 
-## What's proved, and what isn't
-The proofs rule out wrong kinds of answer, for any corpus and request. They would still hold if
-nothing were ever added or contested, so **which items are added or contested is only tested.**
-Below, a category's *members* are its seeds, its accepted items and its additions.
+## What's proved, and what's only tested
+It's proved, for any corpus and request, that rivals never share an item and that no category has
+one that's banned from it. It's also proved that every addition traces back to a seed or an accepted
+item, through contexts that really list it, and that rejecting an item gives the same result as
+banning it from the start.
+
+The proofs rule out wrong kinds of answer. They would still hold if nothing were ever added or
+contested, so **which items are added or contested is only tested.** So are the scores, the ranking
+and most of the reasons for stopping. The tests compare those with a slow, exact model, on random
+corpora. The full lists follow.
 
 **Proved of an expansion:**
 - No item is a member of two exclusive categories, or of one that it's banned from.
@@ -282,23 +385,11 @@ Random corpora also test that:
 - Common words get the same scores together as one by one.
 
 Examples test the wording of reasons, verdicts and refusals, and that an item with a thousand
-supporting contexts is reported with all of them. test/large.stet times finishing and reopening
-against one run, one seed against three, and pairs against groups. Two checks are too slow for the
-gate. slow/larger.sh runs test/large.stet at twice the size. slow/release.sh releases three programs
-that import the package, one of which is the example above. Run that one last, after any change.
+supporting contexts is reported with all of them. test/large.stet checks that planted categories are
+found, without drift, in noisy lists, and that rare seeds get started. It also times finishing and
+reopening against one run, one seed against three, and pairs against groups.
 
-Whether the additions are what you meant depends on your data. test/large.stet checks that
-planted categories are found, without drift, in noisy lists, and that rare seeds get started.
-- **Lists of everything.** Without a rival, nothing says where such a list divides, so a category
-  can drift through it. Given two lists of five metals, two of five colors and three of all ten,
-  copper, zinc and tin alone grow into every color. Name the colors as a rival, drop those lists, or
-  raise `strictness`, which also finds fewer of the right items.
-- **One short list can stop a category.** Given five lists of the same 50 metals, copper, zinc and
-  tin grow into all of them. Add the list "copper zinc", and they stop at once as `exhausted`, with
-  no near misses. The short list lifts the bar over what the long ones offer, and nothing shows
-  that those aren't lists of everything. Lower `strictness`: at 20, all 47 are added again.
-- **The rules for small categories are guesses.** One seed still contests more than three do, and
-  one rare seed in sparse, noisy lists can drift. So can a category that's still small once it has
-  added an item with two meanings. Give more seeds where you can.
-- **Sparse lists.** A category can stop as soon as it has four members, which `min_members: 1`
-  avoids. But if the lists are also noisy, that lets it drift.
+To run the proofs and the tests, use `stet prove --thorough` and `stet test --thorough --scripts`.
+Two more checks are too slow for those. slow/larger.sh runs test/large.stet at twice the size.
+slow/release.sh releases four programs that import the package. Two of them are the examples above,
+and it checks that they print what's shown. Run that one last, after any change.

@@ -10,8 +10,14 @@ package=$(cd "$(dirname "$0")/.." && pwd)
 work=$(mktemp -d)
 trap 'rm -rf "$work"' EXIT
 
-# Prints README.md's block of code in a language.
-readme_block() { sed -n "/^\`\`\`$1\$/,/^\`\`\`\$/p" "$package/README.md" | sed '1d;$d'; }
+# Prints one of README.md's blocks in a language, counting from 1.
+readme_block() {
+  awk -v opening='```'"$1" -v wanted="$2" '
+    $0 == "```" { inside = 0 }
+    inside { print }
+    $0 == opening { inside = ++count == wanted }
+  ' "$package/README.md"
+}
 
 # Releases a new project whose whole program is on standard input, with nothing from the cache.
 release() {
@@ -24,9 +30,12 @@ release() {
   stet release --fresh
 }
 
-readme_block stet | release example
-readme_block text > "$work/shown"
-"$work/example/out/main" | diff "$work/shown" -
+examples=$(grep -c '^```stet$' "$package/README.md")
+for number in $(seq "$examples"); do
+  readme_block stet "$number" | release "example$number"
+  readme_block text "$number" > "$work/shown"
+  "$work/example$number/out/main" | diff "$work/shown" -
+done
 
 # What's proved again depends on what a caller uses. So one uses little, and one uses everything.
 release least <<'END'
