@@ -255,9 +255,9 @@ into items of another kind.
 
 **Drift**
 - **A category with no rival can drift through lists of everything,** since nothing says where
-  they divide. Given two lists of five metals, two of five colors and three of all ten,
-  copper, zinc and tin alone grow into every color. Name the colors as a rival, drop those lists, or
-  raise `strictness`, which also finds fewer of the right items.
+  they divide. Given two lists of five metals, two of five colors and three of all ten, copper, zinc
+  and tin alone grow into every color. Name the colors as a rival, drop those lists, or raise
+  `strictness`, which also finds fewer of the right items.
 - **A rival doesn't stop drift through lists that have half of its members or fewer.** Take six
   lists of five metals and four colors, which have red but not blue. If the colors' seeds are red
   and blue, the metals take green, pink and brown. With green as a third seed, they take no color.

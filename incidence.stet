@@ -125,18 +125,7 @@ pub fn Builder.add_all(edit self, items: [Text], context: Str) {
       == ((list == context and items.has(name)) or (old self).has_appearance(name, list))
   }
 
-  for done, item in items {
-    invariant every name: Text {
-      @has_item(name) == (items[..done].has(name) or (old self).has_item(name))
-    }
-
-    invariant every name: Text, list: Text {
-      @has_appearance(name, list)
-        == ((list == context and items[..done].has(name)) or (old self).has_appearance(name, list))
-    }
-
-    @add(item, context)
-  }
+  for item in items { @add(item, context) }
 }
 
 pub fn Builder.finish(take self) -> Incidence {

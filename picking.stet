@@ -157,7 +157,6 @@ fn find_short(roster: Roster, category: CategoryId, overlaps: Overlaps, bar: Int
 
   spec needed = short
   for context in by_length[last + 1..] {
-    invariant has_only_usable(roster, category, overlaps, bar, short)
     invariant every each, _ in needed { short.has(each) }
 
     if length_of(roster, context) > limit { break }

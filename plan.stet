@@ -267,12 +267,9 @@ fn read_names(request: Request) -> Directory fails Problem {
 
   var by_name = Directory()
   for id, category in request.categories {
-    invariant id <= 1 << 32
     invariant every name, at in by_name {
       Int(at) < id and request.categories[Int(at)].name == name
     }
-
-    invariant every at in 0..id { by_name.get(request.categories[at].name) == CategoryId(at) }
 
     if by_name.has(category.name) { fail :repeated_category(category.name) }
     by_name[category.name] = CategoryId(id)
@@ -358,7 +355,6 @@ fn read_acceptances(
   var accepted = ItemsByCategory.filled(request.categories, Set())
   for at, acceptance in request.acceptances {
     invariant has_accepted(accepted, incidence, request, request.acceptances[..at])
-    invariant allows(bans, accepted)
 
     id = find_id(by_name, acceptance.category)
     item = incidence.find_item(acceptance.item) else fail :accepted_unknown(acceptance)

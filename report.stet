@@ -221,12 +221,15 @@ fn additions(roster: Roster, category: CategoryId) -> List<Addition> {
   members = roster.members[category]
   for at in 0..members.size {
     invariant reported.size == members.entry_list()[..at].count(entry => entry.value.round > 0)
+
+    // The prover can find these two, but they spare it a long search.
     invariant every addition in reported {
       any item, member in members {
         member.round > 0 and is_addition_of(roster, item, member, addition)
       }
     }
 
+    // So far, every addition is reported.
     invariant every done in 0..at {
       members.value_at(done).round == 0 or any addition in reported {
         is_addition_of(roster, members.key_at(done), members.value_at(done), addition)

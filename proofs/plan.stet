@@ -114,8 +114,6 @@ proof fn seeds_are_fair(plan: Plan, incidence: Incidence, request: Request) {
         if second.seeds.has(seed) { not plan.opposes(CategoryId(a), CategoryId(b)) }
       }
     }
-  } by {
-    cases a < b
   }
 
   // A category's first seed has an id.

@@ -31,7 +31,6 @@ pub proof fn listed_at_most_once_by_each(incidence: Incidence, contexts: [Contex
 
   if contexts.last() is some(last) {
     earlier = contexts[..contexts.size - 1]
-    prove contexts == earlier + [last]
     listed_at_most_once_by_each(incidence, earlier)
     listed_by_one_more(incidence, earlier, last)
   }
@@ -45,10 +44,4 @@ pub proof fn more_contexts_keep_support(
 ) {
   require support_some_item(roster, category, fewer), every context in fewer { more.has(context) }
   claim support_some_item(roster, category, more)
-
-  prove every item: ItemId {
-    if Int(item) < roster.incidence.items.size {
-      times_listed(roster.incidence, fewer, item) <= times_listed(roster.incidence, more, item)
-    }
-  }
 }
