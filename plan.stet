@@ -183,10 +183,10 @@ fn find_id(by_name: Directory, name: Str) -> CategoryId fails Problem {
 pub spec fn Plan.opposes(self, a: CategoryId, b: CategoryId) -> Bool { @rivalry.opposes(a, b) }
 
 pub spec fn Plan.bars(self, category: CategoryId, item: ItemId) -> Bool {
-  @bans.bar(category, item)
+  @bans.cover(category, item)
 }
 
-spec fn Bans.bar(self, category: CategoryId, item: ItemId) -> Bool {
+spec fn Bans.cover(self, category: CategoryId, item: ItemId) -> Bool {
   @from_all.has(item) or (@from_one.get(category) is some(own) and own.has(item))
 }
 
@@ -224,7 +224,7 @@ pub fn Plan.is_banned(self, category: CategoryId, item: ItemId) -> Bool {
 
 fn Bans.has(self, category: CategoryId, item: ItemId) -> Bool {
   proved require Int(category) < @from_one.items.size
-  claim result == @bar(category, item)
+  claim result == @cover(category, item)
 
   @from_all.has(item) or @from_one[category].has(item)
 }
@@ -405,7 +405,7 @@ fn find_seeds(
 ) -> List<ItemId> fails Problem {
   proved require Int(id) < bans.from_one.items.size
   proved require every item in accepted {
-    Int(item) < incidence.items.size and not bans.bar(id, item)
+    Int(item) < incidence.items.size and not bans.cover(id, item)
   }
 
   claim if succeeds {
@@ -413,7 +413,7 @@ fn find_seeds(
   }
 
   claim if succeeds {
-    every seed in result { not bans.bar(id, seed) }
+    every seed in result { not bans.cover(id, seed) }
   }
 
   claim if fails problem {
@@ -424,7 +424,9 @@ fn find_seeds(
         and not incidence.has_item(seed.item)
       :banned_seed(seed) => seed.category == asked.name
         and asked.seeds.has(seed.item)
-        and any at, item in incidence.items { item.name == seed.item and bans.bar(id, ItemId(at)) }
+        and any at, item in incidence.items {
+          item.name == seed.item and bans.cover(id, ItemId(at))
+        }
       else => false
     }
   }
@@ -438,7 +440,7 @@ fn find_seeds(
     invariant every done, seed in seeds {
       Int(seed) < incidence.items.size
         and incidence.items[seed].name == asked.seeds[done]
-        and not bans.bar(id, seed)
+        and not bans.cover(id, seed)
     }
 
     // A misspelled seed would otherwise change the category without anyone noticing.

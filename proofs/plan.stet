@@ -61,7 +61,7 @@ spec fn has_accepted(
 
 spec fn allows(bans: Bans, accepted: ItemsByCategory) -> Bool {
   every id: CategoryId, item: ItemId {
-    if accepted.get(id) is some(own) and own.has(item) { not bans.bar(id, item) }
+    if accepted.get(id) is some(own) and own.has(item) { not bans.cover(id, item) }
   }
 }
 
@@ -81,7 +81,7 @@ spec fn are_seeded(
         and identical(category.accepted, accepted.items[id])
         and not request.categories[id].seeds.is_empty()
         and are_ids_of(incidence, category.seeds, request.categories[id].seeds, category.accepted)
-        and every seed in category.seeds { not bans.bar(CategoryId(id), seed) }
+        and every seed in category.seeds { not bans.cover(CategoryId(id), seed) }
     }
 }
 
