@@ -125,7 +125,9 @@ fn pair_up(edit paired: Pairs, ids: Set<CategoryId>) {
   }
 }
 
-pub fn Rivalry.are_rivals(self, a: CategoryId, b: CategoryId) -> Bool {
+// This is asked for each item of each context that might be picked. Without `inline`, a run with
+// many rivals takes about 5% more instructions.
+pub inline fn Rivalry.are_rivals(self, a: CategoryId, b: CategoryId) -> Bool {
   proved require Int(a) < @category_count() and Int(b) < @category_count()
   claim result == @opposes(a, b)
 
